@@ -1,0 +1,65 @@
+// The stations of a corridor, in the order that buses reach them, and the CSV file that lists them.
+import csv
+
+// The simulation keeps times and counts in 32-bit lanes, and these ranges make them fit.
+pub type Berths = Int where 1 <= it <= 100
+pub type Seconds = Decimal(3) where 0 <= it <= 3600
+pub type HourlyRiders = Int where 0 <= it <= 100_000
+pub type Percent = Decimal(2) where 0 <= it <= 100
+
+pub data Station {
+  name: Text,
+  berths: Berths,
+  travel: Seconds,         // The mean drive from the station before, or else from the depot.
+  travel_spread: Seconds,  // That drive's standard deviation.
+  riders_per_hour: HourlyRiders,
+  alighting: Percent,  // The share of a bus's riders who get off here.
+}
+
+pub Station is csv.Csv {
+  name as "station"
+  travel as "travel_seconds"
+  travel_spread as "travel_spread_seconds"
+  alighting as "alight_percent"
+}
+
+pub type Corridor { pub readonly stations: List<Station> } where stations.size >= 2
+
+pub table Flaw        | message: Str {
+  too_few_stations    | "a corridor needs at least two stations"
+  blank_name          | "a station has no name"
+  repeated_name       | "two stations have this name"
+  spread_above_travel | "travel_spread_seconds can't be more than travel_seconds"
+  boarding_at_the_end | "riders_per_hour has to be 0 at the last station"
+  riding_past_the_end | "alight_percent has to be 100 at the last station"
+}
+
+pub data InvalidCorridor { flaw: Flaw, station: Text = "" }
+
+pub fn Corridor.of(take stations: List<Station>) -> Corridor {
+  if stations.size < 2 { fail InvalidCorridor { flaw: :too_few_stations } }
+
+  var names = Set<Text>()
+  for at, station in stations {
+    if flaw_of(station, names, at == stations.size - 1) is some(flaw) {
+      fail InvalidCorridor { flaw, station: station.name }
+    }
+
+    names.add(station.name)
+  }
+
+  Corridor { stations }
+}
+
+pub fn Corridor.parse(text: Str) -> Corridor {
+  Corridor.of(csv.decode<Station>(text, ',', csv.RecordOptions { trim_cells: true }))
+}
+
+fn flaw_of(station: Station, earlier_names: Set<Text>, is_last: Bool) -> Flaw? {
+  if station.name.is_blank() { return :blank_name }
+  if earlier_names.has(station.name) { return :repeated_name }
+  if station.travel_spread > station.travel { return :spread_above_travel }
+  if is_last and station.riders_per_hour > 0 { return :boarding_at_the_end }
+  if is_last and station.alighting < 100 { return :riding_past_the_end }
+  none
+}

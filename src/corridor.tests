@@ -1,0 +1,43 @@
+const header = "station,berths,travel_seconds,travel_spread_seconds,riders_per_hour,alight_percent"
+
+fn parse_rows(rows: Str) -> Corridor { Corridor.parse("{header}\n{rows}") }
+
+test "a row becomes a station" {
+  corridor = parse_rows("Héroes, 2, 80.5, 30, 480, 12.25\nEnd,1,60,0,0,100\n")
+  expect corridor.stations.size == 2
+  expect corridor.stations[0] == Station {
+    name: "Héroes",
+    berths: 2,
+    travel: 80.5,
+    travel_spread: 30,
+    riders_per_hour: 480,
+    alighting: 12.25,
+  }
+}
+
+fn flaw_in(rows: Str) -> Flaw? {
+  _ = parse_rows(rows) catch InvalidCorridor(invalid) { return invalid.flaw }
+  none
+}
+
+test flaw_in {
+  ""                                  => :too_few_stations
+  "A,1,60,0,0,100"                    => :too_few_stations
+  " ,1,60,0,9,0\nB,1,60,0,0,100"      => :blank_name
+  "A,1,60,0,9,0\nA,1,60,0,0,100"      => :repeated_name
+  "A,1,60,60.001,9,0\nB,1,60,0,0,100" => :spread_above_travel
+  "A,1,60,60,9,0\nB,1,60,0,0,100"     => none
+  "A,1,60,0,9,0\nB,1,60,0,1,100"      => :boarding_at_the_end
+  "A,1,60,0,9,0\nB,1,60,0,0,99.99"    => :riding_past_the_end
+}
+
+test "a number outside its range is refused, with its line" {
+  row = each(
+    "A,0,60,0,9,0",
+    "A,1,-1,0,9,0",
+    "A,1,3601,0,9,0",
+    "A,1,60,0,100001,0",
+    "A,1,60,0,9,101",
+  )
+  expect parse_rows("{row}\nB,1,60,0,0,100") fails csv.RecordError { line: 2, .. }
+}
