@@ -1,9 +1,7 @@
-const header = "station,berths,travel_seconds,travel_spread_seconds,riders_per_hour,alight_percent"
-
-fn parse_rows(rows: Str) -> Corridor { Corridor.parse("{header}\n{rows}") }
+import ./samples { corridor_of }
 
 test "a row becomes a station" {
-  corridor = parse_rows("Héroes, 2, 80.5, 30, 480, 12.25\nEnd,1,60,0,0,100\n")
+  corridor = corridor_of("Héroes, 2, 80.5, 30, 480, 12.25\nEnd,1,60,0,0,100\n")
   expect corridor.stations.size == 2
   expect corridor.stations[0] == Station {
     name: "Héroes",
@@ -16,7 +14,7 @@ test "a row becomes a station" {
 }
 
 fn flaw_in(rows: Str) -> Flaw? {
-  _ = parse_rows(rows) catch InvalidCorridor(invalid) { return invalid.flaw }
+  _ = corridor_of(rows) catch InvalidCorridor(invalid) { return invalid.flaw }
   none
 }
 
@@ -39,5 +37,5 @@ test "a number outside its range is refused, with its line" {
     "A,1,60,0,100001,0",
     "A,1,60,0,9,101",
   )
-  expect parse_rows("{row}\nB,1,60,0,0,100") fails csv.RecordError { line: 2, .. }
+  expect corridor_of("{row}\nB,1,60,0,0,100") fails csv.RecordError { line: 2, .. }
 }

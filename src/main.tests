@@ -1,7 +1,6 @@
 // These tests run the real main on a simulated machine.
 import server/scenarios { CommandResult, run_command }
-
-const header = "station,berths,travel_seconds,travel_spread_seconds,riders_per_hour,alight_percent"
+import ./samples { header }
 
 // Runs a test's commands on a machine where line.csv has these stations.
 fn with_stations(rows: Str, scene: fn()) {
