@@ -27,9 +27,13 @@ pub data NeverClears {}
 // The number of buses that the timetable gives to the rush.
 pub fn Service.rush_buses(self) -> Size { Int(@rush).ceil_div(@headway) }
 
+pub fn Service.buses_in_a_day(self) -> Size { day / Int(@headway) }
+
 // Bus 0 leaves one headway into the morning, so that it finds as many riders as any other.
 pub fn Service.dispatch_time(self, bus: Size) -> Time {
-  Time.of((bus + 1) * Int(@headway)) else fail NeverClears {}
+  require bus < @buses_in_a_day()
+
+  Time((bus + 1) * Int(@headway))
 }
 
 // Returns when bus 0 would leave each station, if every drive and every crowd were the average.

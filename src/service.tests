@@ -21,5 +21,5 @@ test "the rush's buses cover all of it" {
   expect Service { ..round_service, rush: 1_000_001 }.rush_buses() == 11
   expect round_service.dispatch_time(0) == 100_000
   expect round_service.dispatch_time(863) == day
-  expect round_service.dispatch_time(864) fails NeverClears {}
+  expect round_service.buses_in_a_day() == 864
 }
