@@ -1,5 +1,7 @@
 // Corridors and services that several modules' tests share.
+import random
 import ./corridor { Corridor }
+import ./line { Line }
 import ./service { Service }
 
 pub const header =
@@ -17,3 +19,29 @@ pub const round_service = Service {
   alighting: 500,
   max_hold: 30_000,
 }
+
+// A short corridor with anything from no traffic to gridlock, and from empty to overflowing buses.
+pub fn random_line(edit rng: random.Rng) -> Line {
+  count = rng.between(2, 6)
+  var rows = ""
+  for at in 0..count {
+    is_last = at == count - 1
+    travel = one_of(edit rng, [0, 5, 60, 200])
+    spread = travel * one_of(edit rng, [0, 1, 4]) / 4
+    riders = if is_last { 0 } else { one_of(edit rng, [0, 30, 400, 1500]) }
+    alighting = if is_last { 100 } else { one_of(edit rng, [0, 13, 50, 100]) }
+    rows.add("S{at},{rng.between(1, 3)},{travel},{spread},{riders},{alighting}\n")
+  }
+
+  Line.of(corridor_of(rows), Service {
+    capacity: i32(one_of(edit rng, [7, 20, 60, 5000])),
+    headway: i32(one_of(edit rng, [10_000, 45_000, 120_000])),
+    rush: i32(one_of(edit rng, [1, 16_384, 200_000, 400_001])),
+    doors: i32(one_of(edit rng, [0, 12_000])),
+    boarding: i32(one_of(edit rng, [0, 700, 3000])),
+    alighting: i32(one_of(edit rng, [0, 400])),
+    max_hold: i32(one_of(edit rng, [0, 1, 20_000, 3_600_000])),
+  })
+}
+
+fn one_of(edit rng: random.Rng, choices: [Int]) -> Int { choices[rng.below(choices.size)] }

@@ -1,4 +1,6 @@
-import ./samples { corridor_of, round_service }
+import random
+import ./model
+import ./samples { corridor_of, random_line, round_service }
 import ./service { Service }
 
 // A simulator with no traffic, whose only riders are these crowds in the first station's slots.
@@ -70,4 +72,15 @@ test "a corridor that can't be emptied in a day is a failure" {
   line = Line.of(corridor_of("A,1,60,20,9000,0\nB,1,30,0,0,100"), service)
   var simulator = Simulator.new(line, 1, 0)
   expect simulator.run() fails NeverClears {}
+}
+
+test "every lane matches the model that follows each rider" (seed: u32) {
+  var rng = random.new(seed)
+  line = random_line(edit rng)
+  var simulator = Simulator.new(line, seed, 0)
+  outcomes = simulator.run()
+
+  // The model gets extra buses, which mustn't matter.
+  batch = Batch.draw(line, seed, 0, simulator.batch.buses + 2)
+  for lane, outcome in outcomes { expect outcome == model.plain_morning(line, batch, lane) }
 }

@@ -1,0 +1,82 @@
+// A slow and obvious simulation of one morning, which follows every rider. It shares the random
+// draws with the real one, and none of its code.
+import ./line { Line }
+import ./mornings { Batch }
+import ./simulator { Outcome }
+
+data Rider { came: Int, was_left_behind: Bool = false }
+data Bus { left: Int, riders: List<Rider> = [] }
+
+// Everyone who comes to a station, in order.
+fn riders_of(line: Line, batch: Batch, at: Int, lane: Int) -> Deque<Rider> {
+  var riders = Deque<Rider>()
+  for slot, row in batch.arrivals[at].slots {
+    crowd = Int(row[lane]) % 1024
+    for n in 0..crowd {
+      elapsed = slot * 16_384 + ((2 * n + 1) * 8192).ceil_div(crowd)
+      if elapsed <= line.service.rush {
+        riders.push_back(Rider { came: line.stops[at].opens + elapsed })
+      }
+    }
+  }
+
+  riders
+}
+
+// Moves the first rider from the platform to the bus, if they've come and there's room.
+fn board_one(edit platform: Deque<Rider>, edit bus: Bus, capacity: Int, now: Int) -> Bool {
+  next = platform.first() else return false
+  if next.came > now or bus.riders.size == capacity { return false }
+  bus.riders.push(platform.pop_front() else panic("it has a first rider"))
+  true
+}
+
+// Returns none if the batch has too few buses to deliver everyone.
+pub fn plain_morning(line: Line, batch: Batch, lane: Int) -> Outcome? {
+  service = line.service
+  var outcome = Outcome {}
+  var buses = List.filled_by(batch.buses, n => Bus { left: (n + 1) * Int(service.headway) })
+  for at, stop in line.stops {
+    var platform = riders_of(line, batch, at, lane), last_docking = 0
+    for n in 0..buses.size {
+      ahead_left = if n > 0 { buses[n - 1].left } else { 0 }
+      berth_free = if n >= stop.berths { buses[n - stop.berths].left } else { 0 }
+      leg = batch.legs[at][n]
+      edit bus = buses[n]
+
+      reached = bus.left + leg.drive[lane]
+      docked = [reached, berth_free, last_docking].max() else 0
+      last_docking = docked
+      outcome.extra_aboard += bus.riders.size * (docked - reached)
+
+      var now = docked + service.doors
+      for _ in 0..(bus.riders.size * stop.alighting + leg.rounding[lane]) / 65_536 {
+        _ = bus.riders.pop() else panic("only those aboard can get off")
+        outcome.riders += 1
+        now += service.alighting
+      }
+
+      seated = bus.riders.size
+      while board_one(edit platform, edit bus, service.capacity, now) { now += service.boarding }
+
+      now = max(now, ahead_left)
+      while board_one(edit platform, edit bus, service.capacity, now) {}
+      bus.left = now
+
+      outcome.extra_aboard += seated * (now - docked)
+      for rider in bus.riders[seated..] {
+        outcome.waiting += now - rider.came
+        if rider.was_left_behind { outcome.left_behind += 1 }
+      }
+
+      for place in 0..platform.size {
+        if platform[place].came > now { break }
+        platform[place].was_left_behind = true
+      }
+    }
+
+    if platform.size > 0 { return none }
+  }
+
+  if buses.all(bus => bus.riders.is_empty()) { outcome } else { none }
+}
