@@ -1,11 +1,12 @@
 // A slow and obvious simulation of one morning, which follows every rider. It shares the random
 // draws with the real one, and none of its code.
+import ./holding { Plan, Rule }
 import ./line { Line }
 import ./mornings { Batch }
 import ./simulator { Outcome }
 
 data Rider { came: Int, was_left_behind: Bool = false }
-data Bus { left: Int, riders: List<Rider> = [] }
+data Bus { left: Int, riders: List<Rider> = [], departures: List<Int> = [] }
 
 // Everyone who comes to a station, in order.
 fn riders_of(line: Line, batch: Batch, at: Int, lane: Int) -> Deque<Rider> {
@@ -31,8 +32,30 @@ fn board_one(edit platform: Deque<Rider>, edit bus: Bus, capacity: Int, now: Int
   true
 }
 
+fn planned_time(line: Line, at: Int, bus: Int) -> Int {
+  line.stops[at].planned + bus * Int(line.service.headway)
+}
+
+// When the dispatcher at a station would like bus n to leave, knowing only what's happened by now.
+fn wanted_time(rule: Rule, line: Line, buses: [Bus], at: Int, n: Int, now: Int) -> Int {
+  headway = Int(line.service.headway)
+  if rule is :timetable { return planned_time(line, at, n) }
+  if n == 0 { return now }
+
+  ahead_left = buses[n - 1].left
+  reports = buses[n + 1].departures.filter(time => time <= now)
+  lateness = reports.last().map(time => time - planned_time(line, reports.size - 1, n + 1)) else 0
+  next_leaves = planned_time(line, at, n + 1) + lateness
+  match rule {
+    :gap_60 => ahead_left + headway * 6 / 10
+    :gap_80 => ahead_left + headway * 8 / 10
+    :midway => min((ahead_left + next_leaves) / 2, ahead_left + headway)
+    else => ahead_left + headway
+  }
+}
+
 // Returns none if the batch has too few buses to deliver everyone.
-pub fn plain_morning(line: Line, batch: Batch, lane: Int) -> Outcome? {
+pub fn plain_morning(line: Line, batch: Batch, lane: Int, plan: Plan) -> Outcome? {
   service = line.service
   var outcome = Outcome {}
   var buses = List.filled_by(batch.buses, n => Bus { left: (n + 1) * Int(service.headway) })
@@ -42,7 +65,7 @@ pub fn plain_morning(line: Line, batch: Batch, lane: Int) -> Outcome? {
       ahead_left = if n > 0 { buses[n - 1].left } else { 0 }
       berth_free = if n >= stop.berths { buses[n - stop.berths].left } else { 0 }
       leg = batch.legs[at][n]
-      edit bus = buses[n]
+      var bus = buses[n]
 
       reached = bus.left + leg.drive[lane]
       docked = [reached, berth_free, last_docking].max() else 0
@@ -59,10 +82,23 @@ pub fn plain_morning(line: Line, batch: Batch, lane: Int) -> Outcome? {
       seated = bus.riders.size
       while board_one(edit platform, edit bus, service.capacity, now) { now += service.boarding }
 
+      ready = now
       now = max(now, ahead_left)
+      if plan.stations.has(at) and n * Int(service.headway) < service.rush {
+        hold = min(wanted_time(plan.rule, line, buses, at, n, now), ready + service.max_hold) - now
+        if hold > 0 {
+          now += hold
+          outcome.holds += 1
+          outcome.held += hold
+          outcome.longest_hold = max(outcome.longest_hold, hold)
+        }
+      }
+
       while board_one(edit platform, edit bus, service.capacity, now) {}
       bus.left = now
+      bus.departures.push(now)
 
+      outcome.fullest = max(outcome.fullest, bus.riders.size)
       outcome.extra_aboard += seated * (now - docked)
       for rider in bus.riders[seated..] {
         outcome.waiting += now - rider.came
@@ -73,6 +109,8 @@ pub fn plain_morning(line: Line, batch: Batch, lane: Int) -> Outcome? {
         if platform[place].came > now { break }
         platform[place].was_left_behind = true
       }
+
+      buses[n] = bus
     }
 
     if platform.size > 0 { return none }

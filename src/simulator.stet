@@ -1,4 +1,5 @@
 // Runs a batch of mornings down the whole corridor, and says how each went for its riders.
+import ./holding { Plan }
 import ./line { Line }
 import ./mornings { Batch, Lane, lanes }
 import ./service { NeverClears, day }
@@ -10,6 +11,10 @@ pub data Outcome {
   waiting: Int = 0,       // From reaching the platform until the rider's bus pulls out.
   extra_aboard: Int = 0,  // On a bus that's standing at a station or stuck behind another.
   left_behind: Int = 0,
+  holds: Int = 0,
+  held: Int = 0,  // The holds' total length, in milliseconds.
+  longest_hold: Int = 0,
+  fullest: Int = 0,  // The most riders on one bus.
 }
 
 // Where a morning's riders are once its last bus has run.
@@ -46,9 +51,9 @@ fn Simulator.with_spare_buses(line: Line, seed: Int, first: Int, spare: Size) ->
 }
 
 // Returns each lane's outcome, with all of its riders delivered.
-pub fn Simulator.run(edit self) -> List<Outcome> {
+pub fn Simulator.run(edit self, plan: Plan) -> List<Outcome> {
   loop {
-    @drive()
+    @drive(plan)
     if @has_delivered_everyone() { return List.filled_by(lanes, lane => @outcome(lane)) }
     if @batch.buses == @line.service.buses_in_a_day() { fail NeverClears {} }
 
@@ -57,14 +62,14 @@ pub fn Simulator.run(edit self) -> List<Outcome> {
   }
 }
 
-fn Simulator.drive(edit self) {
-  for at, stop in @line.stops {
+fn Simulator.drive(edit self, plan: Plan) {
+  for at in 0..@line.stops.size {
     @tallies[at] = station.serve(
-      @line.service,
-      stop,
+      @line,
+      plan.rule_at(at),
       @batch.arrivals[at],
       @batch.legs[at],
-      @departures[at],
+      @departures[..at + 1],
       edit @departures[at + 1],
     )
   }
@@ -102,6 +107,10 @@ fn Simulator.outcome(self, lane: Lane) -> Outcome {
     outcome.waiting += tally.boarding_time_sum[lane] - @batch.arrivals[at].time_sum[lane]
     outcome.extra_aboard += tally.extra_aboard[lane]
     outcome.left_behind += tally.left_behind[lane]
+    outcome.holds += tally.holds[lane]
+    outcome.held += tally.held[lane]
+    outcome.longest_hold = max(outcome.longest_hold, tally.longest_hold[lane])
+    outcome.fullest = max(outcome.fullest, tally.fullest[lane])
   }
 
   outcome

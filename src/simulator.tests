@@ -1,4 +1,5 @@
 import random
+import ./holding { Rule, no_holding }
 import ./model
 import ./samples { corridor_of, random_line, round_service }
 import ./service { Service }
@@ -26,18 +27,20 @@ test "four riders, worked by hand" {
   // 10 s for its doors and 4 s of boarding. At B they stand for 10 s.
   line = Line.of(corridor_of(three_stations), round_service)
   var simulator = with_crowds(line, [4])
-  expect simulator.run()[0] == Outcome { riders: 4, waiting: 4 * 95_808, extra_aboard: 4 * 10_000 }
+  expect simulator.run(no_holding)[0]
+    == Outcome { riders: 4, waiting: 4 * 95_808, extra_aboard: 4 * 10_000, fullest: 4 }
 }
 
 test "a rider who is left behind twice counts once" {
   // Buses of 3 leave A at 173 s, 273 s and 372 s.
   line = Line.of(corridor_of(three_stations), Service { ..round_service, capacity: 3 })
   var simulator = with_crowds(line, [8])
-  expect simulator.run()[0] == Outcome {
+  expect simulator.run(no_holding)[0] == Outcome {
     riders: 8,
     waiting: 3 * 173_000 + 3 * 273_000 + 2 * 372_000 - 8 * 78_192,
     extra_aboard: 8 * 10_000,
     left_behind: 5,
+    fullest: 3,
   }
 }
 
@@ -47,7 +50,7 @@ test "a late bus collects more riders, until the next one catches it" {
     Line.of(corridor_of("{rows}\nEnd,2,60,0,0,100"), Service { ..round_service, capacity: 200 })
   var simulator = Simulator.new(line, 1, 0)
   for edit drive in simulator.batch.legs[0][3].drive { drive += 30_000 }
-  _ = simulator.run()
+  _ = simulator.run(no_holding)
 
   gaps = simulator.departures.map(
     buses => buses[4].time.sum(t => Int(t)) - buses[3].time.sum(t => Int(t))
@@ -59,7 +62,7 @@ test "a late bus collects more riders, until the next one catches it" {
 test "buses keep coming until a crowded corridor is empty" {
   line = Line.of(corridor_of("A,1,60,20,9000,0\nB,1,30,0,0,100"), round_service)
   var simulator = Simulator.new(line, 1, 0)
-  for lane, outcome in simulator.run() {
+  for lane, outcome in simulator.run(no_holding) {
     expect outcome.riders == simulator.batch.arrivals[0].riders[lane]
     expect outcome.riders > 2300 and outcome.left_behind >= outcome.riders - 50
   }
@@ -71,16 +74,78 @@ test "a corridor that can't be emptied in a day is a failure" {
     each(Service { ..round_service, capacity: 1 }, Service { ..round_service, boarding: 60_000 })
   line = Line.of(corridor_of("A,1,60,20,9000,0\nB,1,30,0,0,100"), service)
   var simulator = Simulator.new(line, 1, 0)
-  expect simulator.run() fails NeverClears {}
+  expect simulator.run(no_holding) fails NeverClears {}
+}
+
+// Two riders, whose bus would be ready to leave B at 212 s, which is 2 s behind the timetable.
+fn hold_at_b(rule: Rule, bus: Size, first_drive: i32) -> Outcome {
+  line = Line.of(corridor_of(three_stations), round_service)
+  var simulator = with_crowds(line, [2])
+  simulator.batch.legs[0][bus].drive = [first_drive; lanes]
+  simulator.run(Plan { rule, stations: [1] })[0]
+}
+
+test "holding an early bus costs the riders aboard, up to the maximum" {
+  expect hold_at_b(:timetable, 0, 60_000).holds == 0
+  expect hold_at_b(:timetable, 0, 50_000)
+    is Outcome { holds: 1, held: 8000, extra_aboard: 36_000, .. }
+  expect hold_at_b(:timetable, 0, 5000)
+    is Outcome { holds: 1, held: 30_000, extra_aboard: 80_000, .. }
+}
+
+test "the gap rules hold the bus behind a late one" {
+  // Bus 8 is 45 s late, so bus 9 follows it by 55 s. That's the last bus of the rush.
+  expect hold_at_b(:gap_60, 8, 105_000).held == 5000
+  expect hold_at_b(:gap_80, 8, 105_000).held == 25_000
+  expect hold_at_b(:gap_100, 8, 105_000).longest_hold == 30_000
+}
+
+test "the midway rule can't see a delay that hasn't been reported" {
+  line = Line.of(corridor_of(three_stations), round_service)
+  var simulator = with_crowds(line, [])
+
+  // Bus 4 is ready at B at 590 s, which is 20 s early. Bus 5 hasn't left the depot by then.
+  simulator.batch.legs[0][4].drive = [40_000; lanes]
+  simulator.batch.legs[0][5].drive = [each(i32(0), 60_000, 900_000); lanes]
+  _ = simulator.run(Plan { rule: :midway, stations: [1] })
+  expect simulator.departures[2][4].time[0] == 610_000
+}
+
+fn random_plan(edit rng: random.Rng, line: Line) -> Plan {
+  var stations = List<Size>()
+  for at in 0..line.stops.size {
+    if rng.chance(0.5) { stations.push(at) }
+  }
+
+  Plan { rule: Rule.all[rng.below(Rule.all.size)], stations }
 }
 
 test "every lane matches the model that follows each rider" (seed: u32) {
   var rng = random.new(seed)
   line = random_line(edit rng)
   var simulator = Simulator.new(line, seed, 0)
-  outcomes = simulator.run()
+  for _ in 0..3 {
+    plan = random_plan(edit rng, line)
+    outcomes = simulator.run(plan)
 
-  // The model gets extra buses, which mustn't matter.
-  batch = Batch.draw(line, seed, 0, simulator.batch.buses + 2)
-  for lane, outcome in outcomes { expect outcome == model.plain_morning(line, batch, lane) }
+    // The model gets extra buses, which mustn't matter.
+    batch = Batch.draw(line, seed, 0, simulator.batch.buses + 2)
+    for lane, outcome in outcomes {
+      expect outcome == model.plain_morning(line, batch, lane, plan)
+    }
+  }
+}
+
+test "no plan loses a rider, overfills a bus or holds one too long" (seed: u32) {
+  var rng = random.new(seed)
+  line = random_line(edit rng)
+  var simulator = Simulator.new(line, seed, 0)
+  for lane, outcome in simulator.run(random_plan(edit rng, line)) {
+    expect outcome.riders == simulator.batch.arrivals.sum(at => Int(at.riders[lane]))
+    expect outcome.longest_hold <= line.service.max_hold
+    for buses in simulator.departures {
+      expect buses.all(bus => bus.load[lane] <= line.service.capacity)
+      expect buses.map(bus => bus.time[lane]).is_sorted()
+    }
+  }
 }

@@ -1,0 +1,37 @@
+// The holding rules: when a bus that's ready to go should leave.
+import ./service { Span, Time, day }
+
+// A rule's `gap` is the most room that it asks for behind the bus ahead, in percent of the headway.
+pub table Rule | title: Str                   | gap: Int {
+  timetable    | "keep to the timetable"      | 0
+  gap_60       | "keep 60% of the headway"    | 60
+  gap_80       | "keep 80% of the headway"    | 80
+  gap_100      | "keep the full headway"      | 100
+  midway       | "leave midway between buses" | 100
+}
+
+// A rule, and the positions of the stations that apply it.
+pub data Plan { rule: Rule, stations: List<Size> }
+
+pub const no_holding = Plan { rule: :timetable, stations: [] }
+
+pub fn Plan.rule_at(self, station: Size) -> Rule? {
+  if @stations.has(station) { @rule } else { none }
+}
+
+// Returns when a bus leaves, if it's `ready` to and a rule would like it to wait until `wanted`.
+// Every departure comes from here. The maximum counts from `ready`, so that holds don't pile up
+// when a bus has already stood behind a held one.
+pub inline fn leaving_time(ready: Time, ahead_left: Time, wanted: i32, max_hold: Span) -> Time {
+  // It never leaves before it's ready, or passes the bus ahead.
+  claim result >= ready and result >= ahead_left
+
+  // Only a bus in its way can keep it past the maximum.
+  claim result <= ready + max_hold or result == ahead_left
+
+  // It waits no longer than the rule asks, and that long if the maximum allows.
+  claim result <= wanted or result == ready or result == ahead_left
+  claim if wanted <= ready + max_hold and wanted <= day { result >= wanted }
+
+  max(max(ready, ahead_left), min(min(wanted, day), ready + max_hold))
+}
