@@ -1,0 +1,71 @@
+import ./holding { no_holding }
+import ./model
+import ./mornings { Batch }
+import ./samples { corridor_of, round_service }
+
+fn short_line() -> Line {
+  Line.of(corridor_of("A,1,60,40,900,0\nB,2,50,20,900,30\nC,1,40,9,0,100"), round_service)
+}
+
+const gap_at_a = Plan { rule: :gap_80, stations: [0] }
+
+test "a score adds up exactly the sample's mornings, as the model sees them" {
+  line = short_line()
+  count = each(2, 16, 19)
+  trials = [Trial { plan: no_holding, baseline: 0 }, Trial { plan: gap_at_a, baseline: 0 }]
+  score = compare(line, Sample { seed: 4, first: 7, count }, trials)[1]
+
+  var held = List<Outcome>(), savings = List<Int>()
+  for morning in 7..7 + count {
+    batch = Batch.draw(line, 4, morning, 30)
+    before = model.plain_morning(line, batch, 0, no_holding) else panic("30 buses are enough")
+    after = model.plain_morning(line, batch, 0, gap_at_a) else panic("30 buses are enough")
+    held.push(after)
+    savings.push(before.waiting - after.waiting + before.extra_aboard - after.extra_aboard)
+  }
+
+  expect Score { ..score, saved_squares: 0.0 } == Score {
+    plan: gap_at_a,
+    mornings: count,
+    riders: held.sum(it => it.riders),
+    waiting: held.sum(it => it.waiting),
+    extra_aboard: held.sum(it => it.extra_aboard),
+    left_behind: held.sum(it => it.left_behind),
+    holds: held.sum(it => it.holds),
+    held: held.sum(it => it.held),
+    longest_hold: held.map(it => it.longest_hold).max() else 0,
+    fullest: held.map(it => it.fullest).max() else 0,
+    saved: savings.sum(),
+  }
+
+  expect (score.saved_squares / F64(savings.sum(it => it * it))).is_near(1.0, 1e-12)
+}
+
+test "a plan's score doesn't depend on its rivals, and it ties exactly with itself" {
+  line = short_line()
+  sample = Sample { seed: 1, first: 0, count: 40 }
+  trial = Trial { plan: gap_at_a, baseline: 0 }
+  rival = Trial { plan: Plan { rule: :midway, stations: [0, 1] }, baseline: 0 }
+  alone = compare(line, sample, [trial])[0]
+  expect compare(line, sample, [trial, rival, trial])[2] == alone
+  expect (alone.saving(), alone.margin(), alone.is_clear_gain()) == (0.0, 0.0, false)
+}
+
+test "the margin is two standard errors" {
+  // One rider saves 1, 2 and 6 seconds, whose mean is 3 and whose variance is 7.
+  var score = Score { plan: gap_at_a }
+  for saved in [1000, 2000, 6000] {
+    score.add_morning(Outcome { riders: 1 }, Outcome { riders: 1, waiting: saved })
+  }
+
+  expect score.saving() == 3.0
+  expect score.margin().is_near(2.0 * F64(7.0 / 3.0).sqrt(), 1e-12)
+  expect not score.is_clear_gain()
+}
+
+test "a plan that cuts waiting loses if it costs seated riders more, and a tie keeps its order" {
+  free = Score { plan: no_holding, waiting: 100, extra_aboard: 50 }
+  costly = Score { plan: gap_at_a, waiting: 60, extra_aboard: 91 }
+  tied = Score { plan: gap_at_a, waiting: 60, extra_aboard: 90 }
+  expect ranked([costly, free, tied]) == [free, tied, costly]
+}
