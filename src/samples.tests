@@ -45,3 +45,6 @@ pub fn random_line(edit rng: random.Rng) -> Line {
 }
 
 fn one_of(edit rng: random.Rng, choices: [Int]) -> Int { choices[rng.below(choices.size)] }
+
+// Buses reach A at ragged times and nearly empty, and most riders wait at C. Holding at A is cheap.
+pub const ragged_rows = "A,2,100,45,20,0\nB,2,60,0,200,0\nC,2,60,0,900,0\nD,2,60,0,0,100"

@@ -1,0 +1,79 @@
+// Finds the stations where each rule pays off, and then ranks the rules.
+import ./comparison { MorningCount, Sample, Score, Trial, compare, ranked }
+import ./holding { Plan, Rule, no_holding }
+import ./line { Line }
+
+pub data Settings {
+  seed: Int,
+  mornings: MorningCount,
+  most_stations: Size,
+  least_saving: Duration,  // What a station has to save the average rider, to be worth staffing.
+}
+
+pub data Study {
+  unheld: Score,
+  ranking: List<Score>,  // No holding and each rule's plan, best first, against no holding.
+  steps: List<Score>,    // The best plan, a station at a time, each against the one before.
+} where ranking.size > 0
+
+// The best of many candidates owes some of its lead to luck. So the stations are chosen on one
+// sample of mornings, and everything that's reported is measured on another.
+pub fn Study.of(line: Line, settings: Settings) -> Study {
+  search = Sample { seed: settings.seed, first: 0, count: settings.mornings }
+  fresh = Sample { ..search, first: settings.mornings }
+
+  plans = [no_holding] + choose_plans(line, search, settings)
+  scores = compare(line, fresh, plans.map(plan => Trial { plan, baseline: 0 }))
+  ranking = ranked(scores)
+  Study { unheld: scores[0], ranking, steps: steps_to(ranking[0].plan, line, fresh) }
+}
+
+// Returns a plan for each rule. Each round gives every rule the one station that helps it most,
+// until it has enough or none pays off.
+fn choose_plans(line: Line, sample: Sample, settings: Settings) -> List<Plan> {
+  var plans = Rule.all.map(rule => Plan { rule, stations: [] })
+  for round in 0..settings.most_stations {
+    var trials = List<Trial>()
+    for plan in plans {
+      if plan.stations.size == round { add_candidates(edit trials, plan, line) }
+    }
+
+    if trials.is_empty() { break }
+    paying = compare(line, sample, trials).filter(score => pays_off(score, settings.least_saving))
+    for edit plan in plans {
+      rivals = paying.filter(score => score.plan.rule == plan.rule)
+      if ranked(rivals).first() is some(best) { plan = best.plan }
+    }
+  }
+
+  plans
+}
+
+// Adds the plan as a baseline, and then the plan with each station that it lacks. Everyone gets off
+// at the last station, so there's no point in holding there.
+fn add_candidates(edit trials: List<Trial>, plan: Plan, line: Line) {
+  baseline = trials.size
+  trials.push(Trial { plan, baseline })
+  for station in 0..line.stops.size - 1 {
+    if plan.stations.has(station) { continue }
+    trials.push(Trial { plan: Plan { ..plan, stations: plan.stations + [station] }, baseline })
+  }
+}
+
+fn pays_off(score: Score, least_saving: Duration) -> Bool {
+  score.is_clear_gain() and score.saving() >= least_saving.float_seconds()
+}
+
+fn steps_to(plan: Plan, line: Line, sample: Sample) -> List<Score> {
+  if plan.stations.is_empty() { return [] }
+
+  var trials: List<Trial> = [Trial { plan: no_holding, baseline: 0 }]
+  for last in 0..plan.stations.size {
+    trials.push(Trial {
+      plan: Plan { ..plan, stations: plan.stations[..last + 1] },
+      baseline: last,
+    })
+  }
+
+  compare(line, sample, trials)[1..]
+}

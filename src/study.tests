@@ -1,0 +1,74 @@
+import ./samples { corridor_of, ragged_rows, round_service }
+import ./service { Service }
+
+const settings = Settings { seed: 1, mornings: 64, most_stations: 3, least_saving: 500ms }
+const roomy = Service { ..round_service, capacity: 200 }
+
+fn study_of(rows: Str, service: Service, chosen: Settings) -> Study {
+  Study.of(Line.of(corridor_of(rows), service), chosen)
+}
+
+test "ragged buses are held while they're still empty" {
+  study = study_of(ragged_rows, roomy, settings)
+  best = study.ranking[0]
+  expect best.plan.stations[0] == 0 and best.is_clear_gain()
+  expect best.waiting < study.unheld.waiting and best.cost() < study.unheld.cost()
+  expect study.ranking.size == Rule.all.size + 1
+  expect study.ranking.all(score => score.riders == study.unheld.riders)
+  expect study.steps.map(step => step.plan.stations.last() else 9) == best.plan.stations
+  expect study.steps.sum(step => step.saved) == best.saved
+}
+
+test "a station isn't chosen if holding there cuts waiting but costs seated riders more" {
+  // Full buses get ragged on the way to B, and a few riders wait at C.
+  rows = "A,2,60,0,3000,0\nB,2,100,45,0,0\nC,2,60,0,100,0\nD,2,60,0,0,100"
+  line = Line.of(corridor_of(rows), Service { ..roomy, boarding: 0 })
+  trials =
+    [no_holding, Plan { rule: :gap_80, stations: [1] }].map(plan => Trial { plan, baseline: 0 })
+  scores = compare(line, Sample { seed: 1, first: 0, count: 64 }, trials)
+  expect scores[1].waiting < scores[0].waiting and scores[1].saved < 0
+
+  study = Study.of(line, Settings { ..settings, least_saving: 0s })
+  expect study.ranking.all(score => score.plan.stations.is_empty())
+  expect study.ranking[0].plan == no_holding and study.steps.is_empty()
+}
+
+test "the first station is the best of all single stations" {
+  line = Line.of(corridor_of(ragged_rows), roomy)
+  sample = Sample { seed: 1, first: 0, count: 64 }
+  for plan in choose_plans(line, sample, Settings { ..settings, most_stations: 1 }) {
+    costs = List.filled_by(4, station => {
+      trial = Trial { plan: Plan { ..plan, stations: [station] }, baseline: 0 }
+      compare(line, sample, [trial])[0].cost()
+    })
+
+    expect plan.stations.map(station => costs[station]) == [costs.min() else 0]
+  }
+}
+
+test "no plan has more stations than were allowed" {
+  most = each(0, 1, 2)
+  few = study_of(ragged_rows, roomy, Settings { ..settings, most_stations: most, least_saving: 0s })
+  expect few.ranking.map(score => score.plan.stations.size).max() == most
+}
+
+test "nothing is chosen if it can't save enough, can't hold, or has no riders to help" {
+  for study in [
+    study_of(ragged_rows, roomy, Settings { ..settings, least_saving: 1m }),
+    study_of(
+      ragged_rows,
+      Service { ..roomy, max_hold: 0 },
+      Settings { ..settings, least_saving: 0s },
+    ),
+    study_of("A,1,100,45,0,0\nB,1,60,0,0,100", roomy, Settings { ..settings, least_saving: 0s }),
+  ] {
+    expect study.ranking.all(score => score.plan.stations.is_empty())
+  }
+}
+
+test "the results come from mornings that the search didn't see" {
+  line = Line.of(corridor_of(ragged_rows), roomy)
+  later = Sample { seed: 1, first: 64, count: 64 }
+  expect Study.of(line, settings).unheld
+    == compare(line, later, [Trial { plan: no_holding, baseline: 0 }])[0]
+}
