@@ -11,9 +11,9 @@ pub table Rule | title: Str                   | gap: Int {
 }
 
 // A rule, and the positions of the stations that apply it.
-pub data Plan { rule: Rule, stations: List<Size> }
+pub data Plan { rule: Rule?, stations: List<Size> }
 
-pub const no_holding = Plan { rule: :timetable, stations: [] }
+pub const no_holding = Plan { rule: none, stations: [] }
 
 pub fn Plan.rule_at(self, station: Size) -> Rule? {
   if @stations.has(station) { @rule } else { none }

@@ -1,19 +1,66 @@
-// bunching STATIONS.csv
+// bunching STATIONS.csv --capacity N --headway TIME --max-hold TIME
 //
-// Reads a bus corridor, and says how many stations it has.
+// Simulates rush hours on a bus corridor, and says where holding a bus helps riders most.
 import cli
 import csv
 import io
 import system
+import ./comparison { MorningCount }
 import ./corridor { Corridor, InvalidCorridor }
+import ./line { Line }
+import ./report { report }
+import ./service { NeverClears, Service, max_capacity }
+import ./study { Settings, Study }
 
-// Reads a bus corridor.
-data Options { stations: cli.File }
+type Capacity = Int where 1 <= it <= max_capacity
+type Headway = Duration where 10s <= it <= 1h, "must be 10s to 1h"
+type Rush = Duration where 1s <= it <= 12h, "must be 1s to 12h"
+type Pause = Duration where 0s <= it <= 1h, "must be 0s to 1h"
+type PerRider = Duration where 0s <= it <= 1m, "must be 0s to 1m"
+type Saving = Duration where it >= 0s, "can't be negative"
+type StationCount = Int where it >= 1
 
-Options is cli.Cli { stations as "STATIONS.csv" }
+// Simulates rush hours on a bus corridor, and says where holding a bus helps riders most.
+data Options {
+  file: cli.File,
+  capacity: Capacity,             // the most riders that a bus can carry
+  headway: Headway,               // the planned time between buses, such as 90s
+  max_hold: Pause,                // the longest that a bus may be held at one station
+  rush: Rush = 2h,                // how long riders keep coming
+  doors: Pause = 12s,             // what a stop takes if nobody gets on or off
+  boarding: PerRider = 800ms,     // what each rider takes to get on
+  alighting: PerRider = 500ms,    // what each rider takes to get off
+  stations: StationCount = 3,     // the most stations to hold at
+  least_saving: Saving = 500ms,   // what a station has to save the average rider
+  mornings: MorningCount = 4000,  // how many to choose the stations on, and as many to rank on
+  seed: Int = 1,                  // which random mornings to use
+}
 
-// The ways that a run can fail. Each one holds the message for the user.
-type Failure = bad_input(Text) | lost_output(Text)
+Options is cli.Cli { file as "STATIONS.csv" }
+
+// The ways that a run can fail. Those with a Text hold the message for the user.
+type Failure = bad_input(Text) | never_clears | lost_output(Text)
+
+fn Options.service(self) -> Service {
+  Service {
+    capacity: i32(@capacity),
+    headway: i32(@headway.ms()),
+    rush: i32(@rush.ms()),
+    doors: i32(@doors.ms()),
+    boarding: i32(@boarding.ms()),
+    alighting: i32(@alighting.ms()),
+    max_hold: i32(@max_hold.ms()),
+  }
+}
+
+fn Options.settings(self, corridor: Corridor) -> Settings {
+  Settings {
+    seed: @seed,
+    mornings: @mornings,
+    most_stations: min(@stations, corridor.stations.size),
+    least_saving: @least_saving,
+  }
+}
 
 fn read_corridor(file: cli.File) -> Corridor {
   text = io.read_text(file.path()) catch e { fail Failure.bad_input("{e.unquoted()}") }
@@ -31,8 +78,13 @@ fn read_corridor(file: cli.File) -> Corridor {
 }
 
 fn run(options: Options) {
-  corridor = read_corridor(options.stations)
-  io.write_stdout("{corridor.stations.size} stations\n") catch e {
+  corridor = read_corridor(options.file)
+  service = options.service()
+  study = Study.of(Line.of(corridor, service), options.settings(corridor)) catch NeverClears(_) {
+    fail Failure.never_clears
+  }
+
+  io.write_stdout(report(corridor, service, study)) catch e {
     fail Failure.lost_output("the output is incomplete: {e}")
   }
 }
@@ -46,6 +98,8 @@ fn main() -> u8 {
   run(options) catch failure {
     return match failure {
       :bad_input(message) => report_error(2, message)
+      :never_clears =>
+        report_error(1, "these buses can't deliver a morning's riders within 24 hours")
       :lost_output(message) => report_error(3, message)
     }
   }

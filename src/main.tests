@@ -1,6 +1,8 @@
 // These tests run the real main on a simulated machine.
 import server/scenarios { CommandResult, run_command }
-import ./samples { header }
+import ./samples { header, ragged_rows }
+
+const ragged_report: Str = embed "ragged_report.txt"
 
 // Runs a test's commands on a machine where line.csv has these stations.
 fn with_stations(rows: Str, scene: fn()) {
@@ -11,16 +13,52 @@ fn refusal(message: Str) -> CommandResult {
   CommandResult { exit_code: 2, stderr: "bunching: {message}\n" }
 }
 
-test "a corridor is read" with scenarios {
-  with_stations("A,1,60,0,9,0\nB,1,60,0,0,100", () => {
-    expect run_command("line.csv") == CommandResult { stdout: "2 stations\n" }
+const buses = "--capacity 200 --headway 100s --max-hold 30s --rush 1000s --mornings 64"
+
+test "the report ranks the rules and names the stations" with scenarios {
+  with_stations(ragged_rows, () => {
+    expect run_command("line.csv {buses}") == CommandResult { stdout: ragged_report }
+  })
+}
+
+test "a corridor with no riders has nothing to gain" with scenarios {
+  with_stations("A,1,60,30,0,0\nB,1,60,0,0,100", () => {
+    result = run_command("line.csv {buses}")
+    expect result.exit_code == 0
+    expect result.stdout.lines()[4].words().list().join(" ") == "no holding 0.0 0.0 0.0 - 0.0% -"
+    expect result.stdout.contains("Holding doesn't clearly pay off at any station.")
+  })
+}
+
+test "a corridor that never clears has no report" with scenarios {
+  with_stations("A,1,60,0,9000,0\nB,1,60,0,0,100", () => {
+    expect run_command("line.csv --capacity 1 --headway 1h --max-hold 0s") == CommandResult {
+      exit_code: 1,
+      stderr: "bunching: these buses can't deliver a morning's riders within 24 hours\n",
+    }
+  })
+}
+
+test "an option outside its range is refused by name" with scenarios {
+  (option, value) = each(
+    ("--capacity", "0"),
+    ("--headway", "9s"),
+    ("--max-hold", "61m"),
+    ("--rush", "13h"),
+    ("--boarding", "61s"),
+    ("--mornings", "1"),
+    ("--stations", "0"),
+  )
+  with_stations(ragged_rows, () => {
+    result = run_command("line.csv {buses} {option} {value}")
+    expect result.exit_code == 2 and result.stdout == "" and result.stderr.contains("{option}")
   })
 }
 
 test "a file that's missing or wrong is refused, and the message says where" with scenarios {
   with_stations("A,1,60,0,9,0\nB,1,60,0,5,100", () => {
-    expect run_command("x.csv") == refusal("x.csv: no such file or folder")
-    expect run_command("line.csv")
+    expect run_command("x.csv {buses}") == refusal("x.csv: no such file or folder")
+    expect run_command("line.csv {buses}")
       == refusal("line.csv: B: riders_per_hour has to be 0 at the last station")
   })
 }

@@ -84,8 +84,10 @@ pub fn plain_morning(line: Line, batch: Batch, lane: Int, plan: Plan) -> Outcome
 
       ready = now
       now = max(now, ahead_left)
-      if plan.stations.has(at) and n * Int(service.headway) < service.rush {
-        hold = min(wanted_time(plan.rule, line, buses, at, n, now), ready + service.max_hold) - now
+      if plan.rule is some(rule)
+          and plan.stations.has(at)
+          and n * Int(service.headway) < service.rush {
+        hold = min(wanted_time(rule, line, buses, at, n, now), ready + service.max_hold) - now
         if hold > 0 {
           now += hold
           outcome.holds += 1

@@ -1,0 +1,96 @@
+// Writes a study up for a planner.
+import unicode
+import ./comparison { Score }
+import ./corridor { Corridor }
+import ./service { Service }
+import ./study { Study }
+
+pub fn report(corridor: Corridor, service: Service, study: Study) -> Text {
+  [
+    heading(corridor, study),
+    ranking_table(corridor, study),
+    advice(corridor, study),
+    limits(service, study),
+  ].join("\n")
+}
+
+fn heading(corridor: Corridor, study: Study) -> Text {
+  riders = Int(study.unheld.riders / study.unheld.mornings).with_commas()
+  mornings = study.unheld.mornings.with_commas()
+  """
+    {corridor.stations.size} stations, and about {riders} riders a morning.
+    Every rule met the same {mornings} mornings. Times are in seconds for the average rider.
+
+    """
+}
+
+fn ranking_table(corridor: Corridor, study: Study) -> Text {
+  var rows: List<List<Text>> = [
+    ["Rule", "Waiting", "Extra aboard", "Total", "Saved", "Left behind", "Holds at"],
+  ]
+  for score in study.ranking {
+    rows.push([
+      title(score),
+      seconds_each(score, score.waiting),
+      seconds_each(score, score.extra_aboard),
+      seconds_each(score, score.cost()),
+      saving(score),
+      "{(100.0 * ratio(score.left_behind, score.riders)).to_fixed(1)}%",
+      station_names(corridor, score),
+    ])
+  }
+
+  unicode.format_table(rows, [:left, :right, :right, :right, :right, :right, :left])
+}
+
+fn advice(corridor: Corridor, study: Study) -> Text {
+  best = study.ranking[0]
+  if not best.is_clear_gain() { return "Holding doesn't clearly pay off at any station.\n" }
+
+  var rows: List<List<Text>> = [["Add station", "Saves a further"]]
+  for step in study.steps {
+    added = step.plan.stations.last() else panic("every step adds a station")
+    rows.push([corridor.stations[added].name, saving(step)])
+  }
+
+  holds = ratio(best.holds, best.mornings).to_fixed(1)
+  length = (ratio(best.held, best.holds) / 1000.0).to_fixed(1)
+  """
+    Best: {title(best)}. It makes {holds} holds a morning, which average {length} seconds.
+
+    {unicode.format_table(rows, [:left, :right])}
+    """
+}
+
+fn limits(service: Service, study: Study) -> Text {
+  var fullest = 0, longest = 0
+  for score in study.ranking {
+    fullest = max(fullest, score.fullest)
+    longest = max(longest, score.longest_hold)
+  }
+
+  bus = "Fullest bus: {fullest} of {service.capacity}."
+  hold = "Longest hold: {Duration.from_ms(longest)} of {Duration.from_ms(service.max_hold)}."
+  "Every rider was delivered. {bus} {hold}\n"
+}
+
+fn title(score: Score) -> Str {
+  if score.plan.rule is some(rule) { rule.title } else { "no holding" }
+}
+
+fn station_names(corridor: Corridor, score: Score) -> Text {
+  names = score.plan.stations.sorted().map(at => corridor.stations[at].name)
+  if names.is_empty() { "-" } else { names.join(", ") }
+}
+
+fn seconds_each(score: Score, total: i128) -> Text { score.seconds_each(F64(total)).to_fixed(1) }
+
+fn saving(score: Score) -> Text {
+  if score.plan.stations.is_empty() { return "-" }
+  "{score.saving().to_fixed(2)} ± {score.margin().to_fixed(2)}"
+}
+
+// An average over nothing is shown as 0.
+fn ratio(total: i128, count: i128) -> F64 {
+  if count == 0 { 0.0 } else { F64(total) / F64(count) }
+}
