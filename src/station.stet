@@ -5,8 +5,8 @@
 import cpu/simd
 import ./holding { Rule, leaving_time }
 import ./line { Line, Share, share_bits, slot_bits }
-import ./mornings { Arrivals, Lane, Leg, Riders, Rounding, arrived_by, lanes }
-import ./service { Load, Time, day }
+import ./mornings { Arrivals, Leg, Riders, Rounding, Slot, arrived_by, lanes }
+import ./service { Load, Service, Time, day, max_capacity }
 
 // A bus as it pulls out of a station or the depot.
 pub data Departure { time: [Time; lanes] = [0; lanes], load: [Load; lanes] = [0; lanes] }
@@ -15,14 +15,26 @@ pub data Departure { time: [Time; lanes] = [0; lanes], load: [Load; lanes] = [0;
 pub data Tally {
   boarded: [Riders; lanes] = [0; lanes],
   delivered: [i32; lanes] = [0; lanes],
-  left_behind: [Riders; lanes] = [0; lanes],     // Riders who saw at least one full bus leave.
+  left_behind: [i32; lanes] = [0; lanes],        // Riders who saw at least one full bus leave.
   boarding_time_sum: [Int; lanes] = [0; lanes],  // The sum of the times at which riders left.
   extra_aboard: [Int; lanes] = [0; lanes],       // Time on a bus that's standing or stuck in line.
   last_delivery: [Time; lanes] = [0; lanes],
   holds: [i32; lanes] = [0; lanes],
-  held: [Time; lanes] = [0; lanes],  // The holds' total length.
+  held: [i32; lanes] = [0; lanes],  // The holds' total length.
   longest_hold: [Time; lanes] = [0; lanes],
   fullest: [Load; lanes] = [0; lanes],
+}
+
+// A station's arrivals, and the time that they cover.
+data Platform { slots: [[Slot; lanes]], opens: Time, rush: Time }
+
+// A bus that has docked and let its riders off.
+data Docking {
+  queued: [Time; lanes] = [0; lanes],  // How long it was kept from its berth.
+  time: [Time; lanes] = [0; lanes],
+  unloaded: [Time; lanes] = [0; lanes],  // When boarding starts.
+  off: [Load; lanes] = [0; lanes],
+  staying: [Load; lanes] = [0; lanes],
 }
 
 // Time stops at the end of the day. The caller fails if a rider was still traveling then.
@@ -38,15 +50,23 @@ inline fn alighters(load: Load, share: Share, rounding: Rounding) -> Load {
 
 // Riders board in the order that they came. A bus ahead that's still at the platform may already
 // count on riders who have yet to come, so `boarded` can be above `arrived`.
-inline fn boarders(arrived: Riders, boarded: Riders, room: Load) -> Load {
-  min(max(arrived - boarded, 0), room)
+inline fn boarders(arrived: Riders, boarded: Riders, room: i32) -> Load {
+  require room <= max_capacity
+
+  max(min(arrived - boarded, room), 0)
 }
 
-inline fn arrived_at(arrivals: Arrivals, lane: Lane, opens: Time, rush: Time, now: Time) -> Riders {
-  require (rush >> slot_bits) < arrivals.slots.size
+// Returns how many riders have come to the station by `now`, with one gather.
+inline fn Platform.arrived(self, now: [Time; lanes]) -> [Riders; lanes] {
+  require (@rush >> slot_bits) < @slots.size
 
-  elapsed = min(max(now - opens, 0), rush)
-  arrived_by(arrivals.slots[Int(elapsed >> slot_bits)][lane], elapsed)
+  var arrived: [Riders; lanes] = [0; lanes]
+  for lane in 0..lanes {
+    elapsed = min(max(now[lane] - @opens, 0), @rush)
+    arrived[lane] = arrived_by(@slots[Int(elapsed >> slot_bits)][lane], elapsed)
+  }
+
+  arrived
 }
 
 // Returns how late a bus was at the last station that it has left by `now`. `upstream` has its
@@ -106,6 +126,54 @@ inline fn wanted_times(
   wanted
 }
 
+// Docks a bus once the one ahead has docked and a berth is free, and lets its riders off.
+inline fn dock(
+  service: Service,
+  share: Share,
+  incoming: Departure,
+  leg: Leg,
+  earliest: [Time; lanes],
+) -> Docking {
+  var docking = Docking {}
+  for lane in 0..lanes {
+    reached = within_day(incoming.time[lane] + leg.drive[lane])
+    docked = max(reached, earliest[lane])
+    off = alighters(incoming.load[lane], share, leg.rounding[lane])
+    docking.queued[lane] = docked - reached
+    docking.time[lane] = docked
+    docking.off[lane] = off
+    docking.staying[lane] = incoming.load[lane] - off
+    docking.unloaded[lane] = within_day(docked + service.doors + off * service.alighting)
+  }
+
+  docking
+}
+
+// Returns when the bus has taken everyone that it can. More riders come while the first ones board,
+// which is what makes a late bus later, so it goes on until no lane has changed.
+inline fn ready_times(
+  service: Service,
+  platform: Platform,
+  docking: Docking,
+  boarded: [Riders; lanes],
+) -> [Time; lanes] {
+  require (platform.rush >> slot_bits) < platform.slots.size
+
+  var ready = docking.unloaded
+  loop {
+    arrived = platform.arrived(ready)
+    var moved: i32 = 0
+    for lane in 0..lanes {
+      on = boarders(arrived[lane], boarded[lane], service.capacity - docking.staying[lane])
+      loaded = within_day(docking.unloaded[lane] + on * service.boarding)
+      moved |= loaded ^ ready[lane]
+      ready[lane] = loaded
+    }
+
+    if moved == 0 { return ready }
+  }
+}
+
 // Works out the buses' departures from a station. `upstream` has those from the depot and from each
 // station before it.
 pub simd fn serve(
@@ -124,44 +192,20 @@ pub simd fn serve(
   service = line.service
   stop = line.stops[upstream.size - 1]
   incoming = upstream[upstream.size - 1]
+  platform = Platform { slots: arrivals.slots, opens: stop.opens, rush: service.rush }
   rush_buses = service.rush_buses()
   var tally = Tally {}
   var docked: [Time; lanes] = [0; lanes], left: [Time; lanes] = [0; lanes]
   var seen: [Riders; lanes] = [0; lanes]  // The riders who had come when the last bus left.
   for bus, leg in legs {
-    // The bus docks when the one ahead has, and a berth is free.
-    var berth_free: [Time; lanes] = [0; lanes]
-    if bus >= stop.berths { berth_free = outgoing[bus - stop.berths].time }
-    var staying: [Load; lanes] = [0; lanes], room: [Load; lanes] = [0; lanes]
-    var unloaded: [Time; lanes] = [0; lanes]
-    for lane in 0..lanes {
-      load = incoming[bus].load[lane]
-      reached = within_day(incoming[bus].time[lane] + leg.drive[lane])
-      docked[lane] = max(max(reached, berth_free[lane]), docked[lane])
-      off = alighters(load, stop.alighting, leg.rounding[lane])
-      staying[lane] = load - off
-      room[lane] = service.capacity - staying[lane]
-      unloaded[lane] = within_day(docked[lane] + service.doors + off * service.alighting)
-      tally.delivered[lane] += off
-      tally.last_delivery[lane] = if off > 0 { docked[lane] } else { tally.last_delivery[lane] }
-      tally.extra_aboard[lane] += Int(load) * Int(docked[lane] - reached)
+    if bus >= stop.berths {
+      berth_free = outgoing[bus - stop.berths].time
+      for lane in 0..lanes { docked[lane] = max(docked[lane], berth_free[lane]) }
     }
 
-    // More riders come while the first ones board, which is what makes a late bus later. Go on
-    // until every lane's platform is empty or its bus is full.
-    var ready = copy unloaded
-    loop {
-      var moved: i32 = 0
-      for lane in 0..lanes {
-        arrived = arrived_at(arrivals, lane, stop.opens, service.rush, ready[lane])
-        on = boarders(arrived, tally.boarded[lane], room[lane])
-        loaded = within_day(unloaded[lane] + on * service.boarding)
-        moved |= loaded ^ ready[lane]
-        ready[lane] = loaded
-      }
-
-      if moved == 0 { break }
-    }
+    docking = dock(service, stop.alighting, incoming[bus], leg, docked)
+    docked = copy docking.time
+    ready = ready_times(service, platform, docking, tally.boarded)
 
     // Only the rush's buses are held, so that the number that come after them changes nothing.
     var wanted = [i32(0); lanes]
@@ -169,8 +213,6 @@ pub simd fn serve(
       wanted = wanted_times(holding, line, upstream, bus, ready, left)
     }
 
-    // Anyone who comes while it's held or blocked steps on without delaying it.
-    var leaving = Departure {}
     for lane in 0..lanes {
       free_to_go = max(ready[lane], left[lane])
       left[lane] = leaving_time(ready[lane], left[lane], wanted[lane], service.max_hold)
@@ -178,20 +220,34 @@ pub simd fn serve(
       tally.holds[lane] += min(hold, 1)
       tally.held[lane] += hold
       tally.longest_hold[lane] = max(tally.longest_hold[lane], hold)
-
-      arrived = arrived_at(arrivals, lane, stop.opens, service.rush, left[lane])
-      on = boarders(arrived, tally.boarded[lane], room[lane])
-      leaving.time[lane] = left[lane]
-      leaving.load[lane] = staying[lane] + on
-      tally.fullest[lane] = max(tally.fullest[lane], leaving.load[lane])
-      tally.boarded[lane] += on
-      tally.left_behind[lane] += arrived - max(tally.boarded[lane], seen[lane])
-      seen[lane] = arrived
-      tally.boarding_time_sum[lane] += Int(on) * Int(left[lane])
-      tally.extra_aboard[lane] += Int(staying[lane]) * Int(left[lane] - docked[lane])
     }
 
-    outgoing[bus] = leaving
+    // Anyone who comes while it's held or blocked steps on without delaying it.
+    arrived = platform.arrived(left)
+    var on: [Load; lanes] = [0; lanes], load: [Load; lanes] = [0; lanes]
+    for lane in 0..lanes {
+      on[lane] =
+        boarders(arrived[lane], tally.boarded[lane], service.capacity - docking.staying[lane])
+      load[lane] = docking.staying[lane] + on[lane]
+      tally.boarded[lane] += on[lane]
+      tally.left_behind[lane] += arrived[lane] - max(tally.boarded[lane], seen[lane])
+      tally.fullest[lane] = max(tally.fullest[lane], load[lane])
+      tally.delivered[lane] += docking.off[lane]
+      tally.last_delivery[lane] = if docking.off[lane] > 0 {
+        docked[lane]
+      } else {
+        tally.last_delivery[lane]
+      }
+    }
+
+    for lane in 0..lanes {
+      tally.boarding_time_sum[lane] += Int(on[lane]) * Int(left[lane])
+      tally.extra_aboard[lane] += Int(incoming[bus].load[lane]) * Int(docking.queued[lane])
+        + Int(docking.staying[lane]) * Int(left[lane] - docked[lane])
+    }
+
+    seen = arrived
+    outgoing[bus] = Departure { time: left, load }
   }
 
   tally
