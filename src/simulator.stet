@@ -28,6 +28,7 @@ pub type Simulator {
   seed: Int,
   first: Int,
   batch: Batch,
+  last_plan: Plan? = none,            // The plan that the departures and tallies come from.
   departures: List<List<Departure>>,  // From the depot and then from each station, by bus.
   tallies: List<Tally>,               // By station.
 }
@@ -62,8 +63,16 @@ pub fn Simulator.run(edit self, plan: Plan) -> List<Outcome> {
   }
 }
 
+// A hold changes nothing upstream, so this starts at the first station where the plan differs from
+// the last one.
 fn Simulator.drive(edit self, plan: Plan) {
-  for at in 0..@line.stops.size {
+  var start = 0
+  if @last_plan is some(last) {
+    while start < @line.stops.size and plan.rule_at(start) == last.rule_at(start) { start += 1 }
+  }
+
+  @last_plan = plan
+  for at in start..@line.stops.size {
     @tallies[at] = station.serve(
       @line,
       plan.rule_at(at),

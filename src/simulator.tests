@@ -136,6 +136,26 @@ test "every lane matches the model that follows each rider" (seed: u32) {
   }
 }
 
+test "a run doesn't depend on the one before it" (seed: u32) {
+  var rng = random.new(seed)
+  line = random_line(edit rng)
+  var reused = Simulator.new(line, seed, 0), plan = random_plan(edit rng, line)
+  for _ in 0..6 {
+    var fresh = Simulator.new(line, seed, 0)
+    expect reused.run(plan) == fresh.run(plan)
+
+    // Change one station, as the search does, or else just the rule.
+    station = rng.below(line.stops.size + 1)
+    if station == line.stops.size {
+      plan.rule = rng.choice(Rule.all)
+    } else if plan.stations.has(station) {
+      plan.stations.retain(each => each != station)
+    } else {
+      plan.stations.push(station)
+    }
+  }
+}
+
 test "no plan loses a rider, overfills a bus or holds one too long" (seed: u32) {
   var rng = random.new(seed)
   line = random_line(edit rng)

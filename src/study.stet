@@ -54,7 +54,9 @@ fn choose_plans(line: Line, sample: Sample, settings: Settings) -> List<Plan> {
 fn add_candidates(edit trials: List<Trial>, plan: Plan, line: Line) {
   baseline = trials.size
   trials.push(Trial { plan, baseline })
-  for station in 0..line.stops.size - 1 {
+
+  // Going backward lets each run reuse all that's upstream of its new station.
+  for station in reverse 0..line.stops.size - 1 {
     if plan.stations.has(station) { continue }
     trials.push(Trial { plan: Plan { ..plan, stations: plan.stations + [station] }, baseline })
   }
