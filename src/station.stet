@@ -5,8 +5,8 @@
 import cpu/simd
 import ./holding { Rule, leaving_time }
 import ./line { Line, Share, share_bits, slot_bits }
-import ./mornings { Arrivals, Leg, Riders, Rounding, Slot, arrived_by, lanes }
-import ./service { Load, Service, Time, day, max_capacity }
+import ./mornings { Arrivals, Lane, Leg, Riders, Rounding, Slot, arrived_by, lanes }
+import ./service { Load, Service, Span, Time, day, max_capacity }
 
 // A bus as it pulls out of a station or the depot.
 pub data Departure { time: [Time; lanes] = [0; lanes], load: [Load; lanes] = [0; lanes] }
@@ -134,6 +134,10 @@ inline fn dock(
   leg: Leg,
   earliest: [Time; lanes],
 ) -> Docking {
+  claim every lane in 0..lanes {
+    result.staying[lane] + result.off[lane] == incoming.load[lane]
+  }
+
   var docking = Docking {}
   for lane in 0..lanes {
     reached = within_day(incoming.time[lane] + leg.drive[lane])
@@ -174,6 +178,79 @@ inline fn ready_times(
   }
 }
 
+// Returns when the bus leaves, and counts its hold.
+inline fn Tally.release(
+  edit self,
+  ready: [Time; lanes],
+  ahead_left: [Time; lanes],
+  wanted: [i32; lanes],
+  max_hold: Span,
+) -> [Time; lanes] {
+  var left: [Time; lanes] = [0; lanes]
+  for lane in 0..lanes {
+    left[lane] = leaving_time(ready[lane], ahead_left[lane], wanted[lane], max_hold)
+    hold = left[lane] - max(ready[lane], ahead_left[lane])
+    @holds[lane] += min(hold, 1)
+    @held[lane] += hold
+    @longest_hold[lane] = max(@longest_hold[lane], hold)
+  }
+
+  left
+}
+
+// Boards those who have `arrived` and fit, and returns the bus's load. `seen` is how many had come
+// when the bus ahead left, so that nobody is counted as left behind twice.
+inline fn Tally.count_riders(
+  edit self,
+  capacity: Load,
+  docking: Docking,
+  arrived: [Riders; lanes],
+  seen: [Riders; lanes],
+) -> [Load; lanes] {
+  claim every lane in 0..lanes {
+    result[lane] - docking.staying[lane] == @boarded[lane] - (old @boarded)[lane]
+      and @delivered[lane] == (old @delivered)[lane] + docking.off[lane]
+      and result[lane] <= max(capacity, docking.staying[lane])
+  }
+
+  var load: [Load; lanes] = [0; lanes]
+  for lane in 0..lanes {
+    on = boarders(arrived[lane], @boarded[lane], capacity - docking.staying[lane])
+    load[lane] = docking.staying[lane] + on
+    @boarded[lane] += on
+    @delivered[lane] += docking.off[lane]
+    @left_behind[lane] += arrived[lane] - max(@boarded[lane], seen[lane])
+    @fullest[lane] = max(@fullest[lane], load[lane])
+  }
+
+  load
+}
+
+inline fn Tally.count_times(edit self, docking: Docking, left: [Time; lanes], load: [Load; lanes]) {
+  for lane in 0..lanes {
+    @last_delivery[lane] = if docking.off[lane] > 0 {
+      docking.time[lane]
+    } else {
+      @last_delivery[lane]
+    }
+  }
+
+  for lane in 0..lanes {
+    staying = docking.staying[lane]
+    @boarding_time_sum[lane] += Int(load[lane] - staying) * Int(left[lane])
+    @extra_aboard[lane] += Int(staying + docking.off[lane]) * Int(docking.queued[lane])
+      + Int(staying) * Int(left[lane] - docking.time[lane])
+  }
+}
+
+pub spec fn are_within(buses: [Departure], capacity: Int) -> Bool {
+  every bus in buses {
+    every lane in 0..lanes { bus.load[lane] <= capacity }
+  }
+}
+
+pub spec fn aboard(buses: [Departure], lane: Lane) -> Int { buses.sum(bus => Int(bus.load[lane])) }
+
 // Works out the buses' departures from a station. `upstream` has those from the depot and from each
 // station before it.
 pub simd fn serve(
@@ -188,6 +265,19 @@ pub simd fn serve(
   require upstream[upstream.size - 1].size == legs.size, outgoing.size == legs.size
   require (line.service.rush >> slot_bits) < arrivals.slots.size
 
+  // No bus leaves with more than its capacity, if none came with more.
+  claim if are_within(upstream[upstream.size - 1], line.service.capacity) {
+    are_within(outgoing, line.service.capacity)
+  }
+
+  // Everyone who rode in or got on here either got off or rides on.
+  claim every lane in 0..lanes {
+    aboard(upstream[upstream.size - 1], lane) + result.boarded[lane]
+      == result.delivered[lane] + aboard(outgoing, lane)
+  }
+
+  claim every lane in 0..lanes { result.longest_hold[lane] <= line.service.max_hold }
+
   simd.enable_gathers()
   service = line.service
   stop = line.stops[upstream.size - 1]
@@ -198,6 +288,17 @@ pub simd fn serve(
   var docked: [Time; lanes] = [0; lanes], left: [Time; lanes] = [0; lanes]
   var seen: [Riders; lanes] = [0; lanes]  // The riders who had come when the last bus left.
   for bus, leg in legs {
+    invariant if are_within(incoming, service.capacity) {
+      are_within(outgoing[..bus], service.capacity)
+    }
+
+    invariant every lane in 0..lanes {
+      aboard(incoming[..bus], lane) + tally.boarded[lane]
+        == tally.delivered[lane] + aboard(outgoing[..bus], lane)
+    }
+
+    invariant every lane in 0..lanes { tally.longest_hold[lane] <= service.max_hold }
+
     if bus >= stop.berths {
       berth_free = outgoing[bus - stop.berths].time
       for lane in 0..lanes { docked[lane] = max(docked[lane], berth_free[lane]) }
@@ -213,41 +314,18 @@ pub simd fn serve(
       wanted = wanted_times(holding, line, upstream, bus, ready, left)
     }
 
-    for lane in 0..lanes {
-      free_to_go = max(ready[lane], left[lane])
-      left[lane] = leaving_time(ready[lane], left[lane], wanted[lane], service.max_hold)
-      hold = left[lane] - free_to_go
-      tally.holds[lane] += min(hold, 1)
-      tally.held[lane] += hold
-      tally.longest_hold[lane] = max(tally.longest_hold[lane], hold)
-    }
+    left = tally.release(ready, left, wanted, service.max_hold)
 
     // Anyone who comes while it's held or blocked steps on without delaying it.
     arrived = platform.arrived(left)
-    var on: [Load; lanes] = [0; lanes], load: [Load; lanes] = [0; lanes]
-    for lane in 0..lanes {
-      on[lane] =
-        boarders(arrived[lane], tally.boarded[lane], service.capacity - docking.staying[lane])
-      load[lane] = docking.staying[lane] + on[lane]
-      tally.boarded[lane] += on[lane]
-      tally.left_behind[lane] += arrived[lane] - max(tally.boarded[lane], seen[lane])
-      tally.fullest[lane] = max(tally.fullest[lane], load[lane])
-      tally.delivered[lane] += docking.off[lane]
-      tally.last_delivery[lane] = if docking.off[lane] > 0 {
-        docked[lane]
-      } else {
-        tally.last_delivery[lane]
-      }
-    }
-
-    for lane in 0..lanes {
-      tally.boarding_time_sum[lane] += Int(on[lane]) * Int(left[lane])
-      tally.extra_aboard[lane] += Int(incoming[bus].load[lane]) * Int(docking.queued[lane])
-        + Int(docking.staying[lane]) * Int(left[lane] - docked[lane])
-    }
-
+    load = tally.count_riders(service.capacity, docking, arrived, seen)
+    tally.count_times(docking, left, load)
     seen = arrived
+
+    spec before = outgoing[..bus]
     outgoing[bus] = Departure { time: left, load }
+    prove outgoing[..bus + 1] == before + [outgoing[bus]]
+    prove incoming[..bus + 1] == incoming[..bus] + [incoming[bus]]
   }
 
   tally
