@@ -3,7 +3,7 @@ import ./holding { Plan }
 import ./line { Line }
 import ./mornings { Batch, Lane, lanes }
 import ./service { NeverClears, day }
-import ./station { Departure, Tally }
+import ./station { Departure, Tally, are_within }
 
 // How one morning went. Times are in rider-milliseconds.
 pub data Outcome {
@@ -32,6 +32,8 @@ pub type Simulator {
   departures: List<List<Departure>>,  // From the depot and then from each station, by bus.
   tallies: List<Tally>,               // By station.
 }
+  // No bus ever leaves a station with more than its capacity.
+  claim every buses in @departures { are_within(buses, @line.service.capacity) }
 
 // Makes a simulator for the mornings whose numbers start at `first`.
 pub fn Simulator.new(line: Line, seed: Int, first: Int) -> Simulator {
