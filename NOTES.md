@@ -13,3 +13,17 @@
 4. A rule's rank includes the delay to riders who are already aboard.
 5. Every rule is judged on the same mornings as its rivals, and has to deliver all of their riders.
 6. A rule only uses what a dispatcher could know at that moment.
+
+## Other rules
+- Buses leave the depot exactly one headway apart, and never pass each other, even at a station with several berths.
+- A bus docks once the bus ahead has docked and a berth is free. Riders get off, and then board in the order that they came, taking the front bus if it has room.
+- A bus is ready when the platform is empty or the bus is full. Riders who come while it's held or blocked step on without delaying it.
+- The maximum hold counts from when a bus is ready, so time spent blocked by the bus ahead uses it up. Only the time after that is reported as a hold.
+- Drives are lognormal, and independent of each other. Riders come as a Poisson count for each 16.384 seconds, evenly spaced within it.
+- At each station, the rush starts one headway before the first bus is due to leave.
+- After the rush, buses keep coming until every rider is delivered. Those buses are never held, and nor is any bus at the last station.
+- If any plan leaves a rider undelivered 24 hours into any morning, there's no report.
+- The midway rule expects the bus behind to be as late as it was at the last station that it left.
+- A station is chosen only if it saves at least `--least-saving`, and more than two standard errors. The report names a best rule only if its saving on the fresh mornings is above two standard errors too.
+- A rule with no station that pays off is listed with the numbers for no holding, just below it.
+- Times are kept in whole milliseconds, and an option's finer part is dropped. The ranges of the options and columns are what makes them fit in 32-bit lanes.

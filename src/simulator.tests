@@ -169,3 +169,12 @@ test "no plan loses a rider, overfills a bus or holds one too long" (seed: u32) 
     }
   }
 }
+
+test "with evenly spaced buses, riders wait half a headway" {
+  line =
+    Line.of(corridor_of("A,1,60,0,900,0\nB,1,60,0,0,100"), Service { ..round_service, boarding: 0 })
+  var simulator = Simulator.new(line, 1, 0)
+  outcomes = simulator.run(no_holding)
+  wait = outcomes.sum(outcome => outcome.waiting) / outcomes.sum(outcome => outcome.riders)
+  expect (wait - 50_000).abs() < 1400  // That's three standard errors, for 4,000 riders.
+}

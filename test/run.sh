@@ -1,12 +1,31 @@
 #!/bin/sh
-# Runs the example corridor through the built program, $PROGRAM, in an empty folder.
+# Runs full-size studies through the built program, $PROGRAM, in an empty folder.
 set -eu
 
-example=$(dirname "$0")/../examples/caracas.csv
-study() { "$PROGRAM" "$example" --capacity 160 --headway 90s --max-hold 45s "$@"; }
+project=$(dirname "$0")/..
+study() { "$PROGRAM" "$project/examples/caracas.csv" --capacity 160 --headway 90s --max-hold 45s "$@"; }
+
+# README.md shows what the example really prints.
+study > report
+sed -n '/^24 stations/,/^Every rider was delivered/p' "$project/README.md" | diff - report
 
 # The answer is the same on any number of cores.
 study --mornings 200 > all_cores
 STET_CORES=1 study --mornings 200 > one_core
 diff all_cores one_core
-grep -q '^Best: keep the full headway' all_cores
+
+# The longest rush, the most buses and the largest crowds fit in their lanes.
+{
+  head -n 1 "$project/examples/caracas.csv"
+  for n in 1 2 3 4 5 6 7 8 9 10 11; do echo "S$n,100,60,60,100000,20"; done
+  echo 'End,100,60,0,0,100'
+} > largest.csv
+largest() { "$PROGRAM" largest.csv --capacity 5000 --max-hold 1h --rush 12h --mornings 64 "$@"; }
+largest --headway 10s --doors 0s --boarding 10ms --alighting 10ms > report
+grep -q '^Every rider was delivered. Fullest bus: 5000 of 5000' report
+
+# The slowest stops end in a message, and not in an overflow.
+code=0
+largest --headway 1h --doors 1h --boarding 1m --alighting 1m 2> error || code=$?
+[ "$code" = 1 ]
+grep -q 'within 24 hours' error
