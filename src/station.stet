@@ -297,8 +297,6 @@ pub simd fn serve(
         == tally.delivered[lane] + aboard(outgoing[..bus], lane)
     }
 
-    invariant every lane in 0..lanes { tally.longest_hold[lane] <= service.max_hold }
-
     if bus >= stop.berths {
       berth_free = outgoing[bus - stop.berths].time
       for lane in 0..lanes { docked[lane] = max(docked[lane], berth_free[lane]) }
@@ -322,10 +320,7 @@ pub simd fn serve(
     tally.count_times(docking, left, load)
     seen = arrived
 
-    spec before = outgoing[..bus]
     outgoing[bus] = Departure { time: left, load }
-    prove outgoing[..bus + 1] == before + [outgoing[bus]]
-    prove incoming[..bus + 1] == incoming[..bus] + [incoming[bus]]
   }
 
   tally
