@@ -62,3 +62,15 @@ test "a file that's missing or wrong is refused, and the message says where" wit
       == refusal("line.csv: B: riders_per_hour has to be 0 at the last station")
   })
 }
+
+test "a bad row is refused with its line, and a short corridor as a whole" with scenarios {
+  (rows, detail) = each(
+    ("A,0,60,0,9,0\nB,1,60,0,0,100", "line 2"),
+    ("A,1,60,0,9,0\nB,1,60", "line 3"),
+    ("A,1,60,0,0,100", "line.csv: a corridor needs at least two stations"),
+  )
+  with_stations(rows, () => {
+    result = run_command("line.csv {buses}")
+    expect result.exit_code == 2 and result.stdout == "" and result.stderr.contains(detail)
+  })
+}
