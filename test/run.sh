@@ -9,6 +9,10 @@ study() { "$PROGRAM" "$project/examples/caracas.csv" --capacity 160 --headway 90
 study > report
 sed -n '/^24 stations/,/^Every rider was delivered/p' "$project/README.md" | diff - report
 
+# A long, busy corridor, with buses that are often full.
+"$PROGRAM" "$project/examples/trunk.csv" --capacity 160 --headway 60s --rush 3h --max-hold 45s \
+  --stations 5 --mornings 600 | diff "$project/test/trunk_report.txt" -
+
 # The answer is the same on any number of cores.
 study --mornings 200 > all_cores
 STET_CORES=1 study --mornings 200 > one_core
