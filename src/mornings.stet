@@ -2,12 +2,13 @@
 //
 // It's all drawn before any bus moves, and without knowing the holding rule. That's what lets rival
 // rules meet the same riders at the same moments, and the same traffic.
-import random { Rng }
+import cpu/simd
+import ./dice { Dice }
 import ./line { Crowd, Line, Stop, share_bits, slot_bits, slot_length }
 import ./quantiles
 import ./service { Time }
 
-pub const lanes = 16
+pub const lanes = dice.lanes
 pub type Lane = Int where 0 <= it < lanes
 
 // A number of riders at one station.
@@ -41,22 +42,20 @@ pub data Batch {
 // Draws the mornings whose numbers start at `first`. Each depends only on the seed and its own
 // number, and drawing it again with more buses only adds to it.
 pub fn Batch.draw(line: Line, seed: Int, first: Int, buses: Size) -> Batch {
-  var rngs = List.filled_by(lanes, lane => random.stream(seed, first + lane))
-  var arrivals = List<Arrivals>(), legs = List.filled(line.stops.size, List<Leg>())
+  var source = Dice.new(seed, first)
+  var arrivals = List<Arrivals>()
   for stop in line.stops {
-    arrivals.push(draw_arrivals(stop, line.service.rush, edit rngs))
+    arrivals.push(draw_arrivals(stop, line.service.rush, edit source))
   }
 
-  for _ in 0..buses {
-    for at, stop in line.stops { legs[at].push(draw_leg(stop, edit rngs)) }
-  }
-
-  Batch { buses, arrivals, legs }
+  Batch { buses, arrivals, legs: draw_legs(line, buses, edit source) }
 }
+
+pub inline fn crowd_of(slot: Slot) -> i32 { slot & ((1 << crowd_bits) - 1) }
 
 // Returns how many riders have come by `elapsed` into the rush, given the slot which that falls in.
 pub inline fn arrived_by(slot: Slot, elapsed: Time) -> Riders {
-  crowd = slot & ((1 << crowd_bits) - 1)
+  crowd = crowd_of(slot)
   (slot >> crowd_bits) + ((crowd * (elapsed & (slot_length - 1)) + slot_length / 2) >> slot_bits)
 }
 
@@ -67,42 +66,79 @@ fn offset_sum(crowd: Int, riders: Int) -> Int {
   sum
 }
 
-const whole_offset_sums: List<Int> = List.filled_by(1 << crowd_bits, n => offset_sum(n, n))
+const whole_offset_sums: List<i32> = List.filled_by(1 << crowd_bits, n => i32(offset_sum(n, n)))
 
-inline fn quantile_of(bits: u64) -> Int { Int(bits >> (64 - quantiles.bits)) }
+type Quantile = i32 where 0 <= it < quantiles.count
 
-fn draw_arrivals(stop: Stop, rush: Time, edit rngs: [Rng]) -> Arrivals {
-  require rngs.size == lanes
+inline fn quantiles_of(bits: [u64; lanes]) -> [Quantile; lanes] {
+  var picks = [Quantile(0); lanes]
+  for lane in 0..lanes { picks[lane] = i32(bits[lane] >> (64 - quantiles.bits)) }
+  picks
+}
 
-  last = Int(rush >> slot_bits)
-  var slots = List.filled(last + 1, [Slot(0); lanes])
-  var riders = [Riders(0); lanes], time_sum = [0; lanes]
-  for at, edit row in slots {
-    start = stop.opens + at * slot_length
+simd fn draw_arrivals(stop: Stop, rush: Time, edit source: Dice) -> Arrivals {
+  simd.enable_gathers()
+  var slots = List.filled(Int(rush >> slot_bits) + 1, [Slot(0); lanes])
+  var rolling = source, before = [Riders(0); lanes]
+  for edit row in slots {
+    picks = quantiles_of(rolling.roll())
+    var crowds = [Crowd(0); lanes]
+    for lane in 0..lanes { crowds[lane] = stop.crowds[Int(picks[lane])] }
     for lane in 0..lanes {
-      crowd = stop.crowds[quantile_of(rngs[lane].next())]
-      row[lane] = (riders[lane] << crowd_bits) | crowd
-
-      // The end of the rush cuts its last slot short.
-      comers = if at < last { crowd } else { arrived_by(crowd, rush) }
-      offsets = if at < last { whole_offset_sums[crowd] } else { offset_sum(crowd, comers) }
-      riders[lane] += comers
-      time_sum[lane] += comers * start + offsets
+      row[lane] = (before[lane] << crowd_bits) | crowds[lane]
+      before[lane] += crowds[lane]
     }
   }
 
+  source = rolling
+
+  // The end of the rush cuts its last slot short.
+  var riders = [Riders(0); lanes]
+  for lane in 0..lanes { riders[lane] = arrived_by(slots[slots.size - 1][lane], rush) }
+  time_sum = time_sums(slots, riders, stop.opens)
   Arrivals { slots, riders, time_sum }
 }
 
-fn draw_leg(stop: Stop, edit rngs: [Rng]) -> Leg {
-  require rngs.size == lanes
+simd fn time_sums(slots: [[Slot; lanes]], riders: [Riders; lanes], opens: Time) -> [Int; lanes] {
+  require slots.size > 0
 
-  var leg = Leg { drive: [0; lanes], rounding: [0; lanes] }
-  for lane in 0..lanes {
-    bits = rngs[lane].next()
-    leg.drive[lane] = stop.drives[quantile_of(bits)]
-    leg.rounding[lane] = i32(bits & ((1 << share_bits) - 1))
+  simd.enable_gathers()
+  last = slots.size - 1
+  var sums = [0; lanes]
+  for at, row in slots[..last] {
+    start = Time(at * slot_length)
+    var offsets = [i32(0); lanes]
+    for lane in 0..lanes { offsets[lane] = whole_offset_sums[Int(crowd_of(row[lane]))] }
+    for lane in 0..lanes {
+      sums[lane] += Int(crowd_of(row[lane])) * Int(start) + offsets[lane]
+    }
   }
 
-  leg
+  for lane, slot in slots[last] {
+    comers = Int(riders[lane] - (slot >> crowd_bits))
+    sums[lane] += comers * last * slot_length + offset_sum(crowd_of(slot), comers)
+    sums[lane] += Int(riders[lane]) * opens
+  }
+
+  sums
+}
+
+simd fn draw_legs(line: Line, buses: Size, edit source: Dice) -> List<List<Leg>> {
+  simd.enable_gathers()
+  var legs = List.filled(line.stops.size, List<Leg>())
+  for _ in 0..buses {
+    for at, stop in line.stops {
+      bits = source.roll()
+      picks = quantiles_of(bits)
+      var leg = Leg { drive: [0; lanes], rounding: [0; lanes] }
+      for lane in 0..lanes { leg.drive[lane] = stop.drives[Int(picks[lane])] }
+      for lane in 0..lanes {
+        leg.rounding[lane] = i32(bits[lane] & ((1 << share_bits) - 1))
+      }
+
+      legs[at].push(leg)
+    }
+  }
+
+  legs
 }

@@ -1,8 +1,16 @@
-import ./samples { corridor_of, round_service }
+import random
+import ./plain_mornings
+import ./samples { corridor_of, random_line, round_service }
 import ./service { Service }
 
 fn short_line() -> Line {
   Line.of(corridor_of("A,1,60,20,1800,0\nB,1,30,0,360,50\nC,1,40,9,0,100"), round_service)
+}
+
+test "the lanes draw what the plain version does" (seed: i32, first: u16) {
+  var rng = random.new(seed)
+  line = random_line(edit rng)
+  expect Batch.draw(line, seed, first, 5) == plain_mornings.draw(line, seed, first, 5)
 }
 
 test "a morning depends on its seed and its number, and not on its lane" {

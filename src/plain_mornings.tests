@@ -1,0 +1,49 @@
+// Draws mornings one number at a time, with the library's generator.
+import random { Rng }
+import ./line { Line, Stop }
+import ./mornings { Arrivals, Batch, Leg, Riders, Slot, lanes }
+import ./service { Time }
+
+pub fn draw(line: Line, seed: Int, first: Int, buses: Size) -> Batch {
+  var rngs = List.filled_by(lanes, lane => random.stream(seed, first + lane))
+  var arrivals = List<Arrivals>(), legs = List.filled(line.stops.size, List<Leg>())
+  for stop in line.stops {
+    arrivals.push(draw_arrivals(stop, line.service.rush, edit rngs))
+  }
+
+  for _ in 0..buses {
+    for at, stop in line.stops { legs[at].push(draw_leg(stop, edit rngs)) }
+  }
+
+  Batch { buses, arrivals, legs }
+}
+
+fn draw_arrivals(stop: Stop, rush: Time, edit rngs: [Rng]) -> Arrivals {
+  var slots = List.filled(Int(rush) / 16_384 + 1, [Slot(0); lanes])
+  var riders = [Riders(0); lanes], time_sum = [0; lanes]
+  for at, edit row in slots {
+    for lane in 0..lanes {
+      crowd = stop.crowds[Int(rngs[lane].next() >> 52)]
+      row[lane] = riders[lane] * 1024 + crowd
+      for rider in 0..Int(crowd) {
+        elapsed = at * 16_384 + ((2 * rider + 1) * 8192).ceil_div(crowd)
+        if elapsed > rush { break }
+        riders[lane] += 1
+        time_sum[lane] += stop.opens + elapsed
+      }
+    }
+  }
+
+  Arrivals { slots, riders, time_sum }
+}
+
+fn draw_leg(stop: Stop, edit rngs: [Rng]) -> Leg {
+  var leg = Leg { drive: [0; lanes], rounding: [0; lanes] }
+  for lane in 0..lanes {
+    bits = rngs[lane].next()
+    leg.drive[lane] = stop.drives[Int(bits >> 52)]
+    leg.rounding[lane] = i32(bits % 65_536)
+  }
+
+  leg
+}
