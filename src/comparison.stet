@@ -1,5 +1,6 @@
 // Scores rival plans on the same mornings, on all cores, and ranks them.
 import parallel
+import ./branching { Branching }
 import ./holding { Plan }
 import ./line { Line }
 import ./mornings { lanes }
@@ -31,30 +32,38 @@ pub data Score {
 }
 
 // This is fixed, so that sums of floats come out the same on any number of cores.
-const parts = 64
+const max_parts = 64
 
 // Returns the trials' scores, in order. Each batch is drawn once, and every plan is run on it.
 pub fn compare(line: Line, sample: Sample, trials: [Trial]) -> List<Score> {
-  require trials.all(trial => trial.baseline < trials.size)
+  require trials.size > 0, trials.all(trial => trial.baseline < trials.size)
 
-  parallel.fold(
-    sample.count.ceil_div(lanes),
-    parts,
-    trials.map(trial => Score { plan: trial.plan }),
-    (edit scores, batch) => {
-      var simulator = Simulator.new(line, sample.seed, sample.first + batch * lanes)
-      var outcomes = List<List<Outcome>>()
-      for trial in trials { outcomes.push(simulator.run(trial.plan)) }
+  plans = trials.map(trial => trial.plan)
+  branching = Branching.of(plans, line.stops.size)
+  spare = simulator.spare_buses_for(line, sample.seed, sample.first, plans[0])
+  batches = sample.count.ceil_div(lanes)
+  parts = min(batches, max_parts)
+  by_part = parallel.filled_by(parts, part => {
+    var scores = plans.map(plan => Score { plan })
+    var rivals = Simulator.new(line, plans, branching, spare)
+    for batch in batches * part / parts..batches * (part + 1) / parts {
+      rivals.run(sample.seed, sample.first + batch * lanes)
       for at, trial in trials {
         for lane in 0..min(lanes, sample.count - batch * lanes) {
-          scores[at].add_morning(outcomes[at][lane], outcomes[trial.baseline][lane])
+          scores[at].add_morning(rivals.outcome(at, lane), rivals.outcome(trial.baseline, lane))
         }
       }
-    },
-    (edit scores, take later) => {
-      for at, score in later { scores[at].merge(score) }
-    },
-  )
+    }
+
+    scores
+  })
+
+  var scores = plans.map(plan => Score { plan })
+  for part in by_part {
+    for at, score in part { scores[at].merge(score) }
+  }
+
+  scores
 }
 
 // Returns the scores from best to worst. Those that tie stay in order.

@@ -7,6 +7,7 @@ pub const max_capacity = 5000
 
 // Every time is in milliseconds. A morning starts at 0, and has to be over within a day.
 pub type Time = i32 where 0 <= it <= day
+pub type Late = i32 where 0 <= it <= 2 * day  // A Time, or the end of a drive that began at one.
 pub type Span = i32 where 0 <= it <= hour
 pub type TimePerRider = i32 where 0 <= it <= 60_000
 pub type Load = i32 where 0 <= it <= max_capacity

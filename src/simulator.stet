@@ -1,9 +1,14 @@
-// Runs a batch of mornings down the whole corridor, and says how each went for its riders.
+// Runs a batch of mornings down the whole corridor under rival plans, and says how each went.
+//
+// All the plans pass one station before any goes on to the next, so they share its riders and
+// traffic while those are in the cache.
+import ./branching { Branching, Junction }
+import ./dispatcher { Trail }
 import ./holding { Plan }
 import ./line { Line }
-import ./mornings { Batch, Lane, lanes }
-import ./service { NeverClears, day }
-import ./station { Departure, Tally, are_within }
+import ./mornings { Arrivals, Batch, Lane, Leg, lanes }
+import ./service { NeverClears }
+import ./station { Departure, Holder, Tally, are_within, group_size }
 
 // How one morning went. Times are in rider-milliseconds.
 pub data Outcome {
@@ -17,112 +22,169 @@ pub data Outcome {
   fullest: Int = 0,  // The most riders on one bus.
 }
 
-// Where a morning's riders are once its last bus has run.
-data Census { came: Int, waiting: Int, aboard: Int, delivered: Int }
-
 // This is only a first guess. Buses keep coming after the rush until everyone is delivered.
-const first_spare_buses = 3
+const first_spare_buses = 4
 
 pub type Simulator {
   line: read Line,
-  seed: Int,
-  first: Int,
-  batch: Batch,
-  last_plan: Plan? = none,            // The plan that the departures and tallies come from.
-  departures: List<List<Departure>>,  // From the depot and then from each station, by bus.
-  tallies: List<Tally>,               // By station.
+  plans: [Plan],
+  branching: read Branching,
+  spare_buses: Size,
+  groups: List<List<Departure>> = [],  // The latest departures, by group of branches and by bus.
+  tallies: List<Tally> = [],           // By branch.
+  trails: List<Trail> = [],            // By branch.
+  came: [Int; lanes] = [0; lanes],
+  arrival_time_sum: [Int; lanes] = [0; lanes],
 }
   // No bus ever leaves a station with more than its capacity.
-  claim every buses in @departures { are_within(buses, @line.service.capacity) }
+  tested claim every buses in @groups { are_within(buses, @line.service.capacity) }
 
-// Makes a simulator for the mornings whose numbers start at `first`.
-pub fn Simulator.new(line: Line, seed: Int, first: Int) -> Simulator {
-  Simulator.with_spare_buses(line, seed, first, first_spare_buses)
+pub fn Simulator.new(
+  line: Line,
+  plans: [Plan],
+  branching: Branching,
+  spare_buses: Size,
+) -> Simulator {
+  Simulator { line, plans, branching, spare_buses }
 }
 
-fn Simulator.with_spare_buses(line: Line, seed: Int, first: Int, spare: Size) -> Simulator {
-  buses = min(line.service.rush_buses() + spare, line.service.buses_in_a_day())
-  depot = List.filled_by(buses, bus => Departure { time: [line.service.dispatch_time(bus); lanes] })
-  Simulator {
-    line,
-    seed,
-    first,
-    batch: Batch.draw(line, seed, first, buses),
-    departures: List.filled(line.stops.size + 1, depot),
-    tallies: List.filled(line.stops.size, Tally {}),
-  }
-}
-
-// Returns each lane's outcome, with all of its riders delivered.
-pub fn Simulator.run(edit self, plan: Plan) -> List<Outcome> {
+// Returns how many buses should follow the rush's, to deliver everyone under this plan on the
+// mornings whose numbers start at `first`. It has some to spare, for other plans and mornings.
+pub fn spare_buses_for(
+  line: Line,
+  seed: Int,
+  first: Int,
+  plan: Plan,
+  at_least: Size = first_spare_buses,
+) -> Size {
+  plans = [plan]
+  branching = Branching.of(plans, line.stops.size)
+  var alone = Simulator.new(line, plans, branching, at_least)
   loop {
-    @drive(plan)
-    if @has_delivered_everyone() { return List.filled_by(lanes, lane => @outcome(lane)) }
-    if @batch.buses == @line.service.buses_in_a_day() { fail NeverClears {} }
-
-    spare = @batch.buses - @line.service.rush_buses()
-    self = Simulator.with_spare_buses(@line, @seed, @first, 2 * spare)
+    alone.drive(Batch.draw(line, seed, first, alone.buses()))
+    if alone.has_delivered_everyone(0) { return alone.spare_buses + alone.spare_buses / 4 }
+    if alone.buses() == line.service.buses_in_a_day() { fail NeverClears {} }
+    alone.spare_buses += alone.spare_buses / 2 + 1
   }
 }
 
-// A hold changes nothing upstream, so this starts at the first station where the plan differs from
-// the last one.
-fn Simulator.drive(edit self, plan: Plan) {
-  var start = 0
-  if @last_plan is some(last) {
-    while start < @line.stops.size and plan.rule_at(start) == last.rule_at(start) { start += 1 }
-  }
+// Runs every plan on the mornings whose numbers start at `first`, until all riders are delivered.
+pub fn Simulator.run(edit self, seed: Int, first: Int) {
+  loop {
+    @drive(Batch.draw(@line, seed, first, @buses()))
+    plan = @first_unfinished_plan() else return
 
-  @last_plan = plan
-  for at in start..@line.stops.size {
-    @tallies[at] = station.serve(
-      @line,
-      plan.rule_at(at),
-      @batch.arrivals[at],
-      @batch.legs[at],
-      @departures[..at + 1],
-      edit @departures[at + 1],
-    )
+    // It's far quicker to try more and more buses on one plan than on all of them.
+    @spare_buses = spare_buses_for(@line, seed, first, @plans[plan], @spare_buses + 1)
   }
 }
 
-fn Simulator.has_delivered_everyone(self) -> Bool {
+// Returns how a morning of the last run went, for the plan at this position.
+pub fn Simulator.outcome(self, plan: Size, lane: Lane) -> Outcome {
+  tally = @tallies[@branching.branch_of[plan]]
+  Outcome {
+    riders: tally.boarded[lane],
+    waiting: tally.boarding_time_sum[lane] - @arrival_time_sum[lane],
+    extra_aboard: tally.delivery_time_sum[lane] - tally.boarding_time_sum[lane],
+    left_behind: tally.left_behind[lane],
+    holds: tally.holds[lane],
+    held: tally.held[lane],
+    longest_hold: tally.longest_hold[lane],
+    fullest: tally.fullest[lane],
+  }
+}
+
+fn Simulator.buses(self) -> Size {
+  min(@line.service.rush_buses() + @spare_buses, @line.service.buses_in_a_day())
+}
+
+fn Simulator.drive(edit self, batch: Batch) {
+  @leave_depot(batch.buses)
+  for at in 0..@line.stops.size { @pass_station(at, batch.arrivals[at], batch.legs[at]) }
+}
+
+// Every plan starts on branch 0.
+fn Simulator.leave_depot(edit self, buses: Size) {
+  if @groups.first()?.size != buses { @groups = [List.filled(buses, Departure {})] }
+  for number, edit bus in @groups[0] {
+    bus.time[0] = [@line.service.dispatch_time(number); lanes]
+    bus.load[0] = [0; lanes]
+  }
+
+  @tallies.clear()
+  @tallies.push(Tally {})
+  @trails = [Trail.new()]
+  @came = [0; lanes]
+  @arrival_time_sum = [0; lanes]
+}
+
+fn Simulator.pass_station(edit self, at: Size, arrivals: Arrivals, legs: [Leg]) {
+  junction = @branching.junctions[at]
+  for parent in junction.parents { @split(parent) }
   for lane in 0..lanes {
-    census = @census(lane)
-    if census.came != census.waiting + census.aboard + census.delivered {
-      panic("riders were lost or made up")
+    @came[lane] += arrivals.riders[lane]
+    @arrival_time_sum[lane] += arrivals.time_sum[lane]
+  }
+
+  for first in 0..@tallies.size by group_size {
+    end = min(first + group_size, @tallies.size)
+    edit buses = @groups[first / group_size]
+    var holders = List<Holder>()
+    for member, branch in junction.branches[first..end] {
+      if branch.rule is some(rule) {
+        holders.push(Holder { member, rule, trail: @trails[first + member] })
+      }
     }
 
-    if census.delivered < census.came { return false }
+    station.serve(@line, at, arrivals, legs, holders, edit buses, edit @tallies[first..end])
+    for member, branch in junction.branches[first..end] {
+      edit trail = @trails[first + member]
+      if branch.is_remembered {
+        trail.add(buses.map(bus => bus.time[member]))
+      } else {
+        trail.clear()
+      }
+    }
   }
-
-  @tallies.all(tally => tally.last_delivery.all(time => time < day))
 }
 
-fn Simulator.census(self, lane: Lane) -> Census {
-  var came = 0, waiting = 0, delivered = 0
-  for at, tally in @tallies {
-    came += @batch.arrivals[at].riders[lane]
-    waiting += Size(@batch.arrivals[at].riders[lane] - tally.boarded[lane])
-    delivered += tally.delivered[lane]
+// Adds a branch that's a copy of this one.
+fn Simulator.split(edit self, parent: Size) {
+  child = @tallies.size
+  buses = @groups[0].size
+  if child == @groups.size * group_size { @groups.push(List.filled(buses, Departure {})) }
+  for number in 0..buses {
+    time = copy @groups[parent / group_size][number].time[parent % group_size]
+    load = copy @groups[parent / group_size][number].load[parent % group_size]
+    @groups[child / group_size][number].time[child % group_size] = time
+    @groups[child / group_size][number].load[child % group_size] = load
   }
 
-  aboard = @departures[@tallies.size].sum(bus => Int(bus.load[lane]))
-  Census { came, waiting, aboard, delivered }
+  @tallies.push(@tallies[parent])
+  @trails.push(@trails[parent])
 }
 
-fn Simulator.outcome(self, lane: Lane) -> Outcome {
-  var outcome = Outcome {}
-  for at, tally in @tallies {
-    outcome.riders += tally.boarded[lane]
-    outcome.waiting += tally.boarding_time_sum[lane] - @batch.arrivals[at].time_sum[lane]
-    outcome.extra_aboard += tally.extra_aboard[lane]
-    outcome.left_behind += tally.left_behind[lane]
-    outcome.holds += tally.holds[lane]
-    outcome.held += tally.held[lane]
-    outcome.longest_hold = max(outcome.longest_hold, tally.longest_hold[lane])
-    outcome.fullest = max(outcome.fullest, tally.fullest[lane])
+fn Simulator.first_unfinished_plan(self) -> Size? {
+  for plan in 0..@plans.size {
+    if not @has_delivered_everyone(plan) { return plan }
   }
 
-  outcome
+  none
+}
+
+fn Simulator.has_delivered_everyone(self, plan: Size) -> Bool {
+  branch = @branching.branch_of[plan]
+  tally = @tallies[branch]
+  var aboard = [0; lanes]
+  for bus in @groups[branch / group_size] {
+    for lane in 0..lanes { aboard[lane] += bus.load[branch % group_size][lane] }
+  }
+
+  for lane in 0..lanes {
+    if @came[lane] != tally.stranded[lane] + aboard[lane] + tally.delivered[lane] {
+      panic("riders were lost or made up")
+    }
+  }
+
+  tally.delivered == @came
 }

@@ -1,13 +1,15 @@
 import random
+import ./corridor { Corridor }
 import ./holding { Rule, no_holding }
 import ./model
+import ./plain_station
 import ./samples { corridor_of, random_line, round_service }
 import ./service { Service }
 
-// A simulator with no traffic, whose only riders are these crowds in the first station's slots.
-fn with_crowds(line: Line, crowds: [Int]) -> Simulator {
-  var simulator = Simulator.new(line, 1, 0), riders = 0, time_sum = 0
-  edit arrivals = simulator.batch.arrivals[0]
+// A batch with no traffic, whose only riders are these crowds in the first station's slots.
+fn with_crowds(line: Line, crowds: [Int]) -> Batch {
+  var batch = Batch.draw(line, 1, 0, 13), riders = 0, time_sum = 0
+  edit arrivals = batch.arrivals[0]
   for at, edit slot in arrivals.slots {
     crowd = crowds.get(at) else 0
     slot = [i32(riders * 1024 + crowd); lanes]
@@ -17,7 +19,39 @@ fn with_crowds(line: Line, crowds: [Int]) -> Simulator {
 
   arrivals.riders = [i32(riders); lanes]
   arrivals.time_sum = [time_sum; lanes]
-  simulator
+  batch
+}
+
+// One plan's outcomes by lane, and its departures from the depot and then each station, by bus.
+data Trace { outcomes: List<Outcome>, departures: List<List<Departure>> }
+
+fn follow(line: Line, batch: Batch, plan: Plan) -> Trace {
+  plans = [plan]
+  branching = Branching.of(plans, line.stops.size)
+  var simulator = Simulator.new(line, plans, branching, 0), departures = List<List<Departure>>()
+  simulator.leave_depot(batch.buses)
+  departures.push(simulator.groups[0])
+  for at, arrivals in batch.arrivals {
+    simulator.pass_station(at, arrivals, batch.legs[at])
+    departures.push(simulator.groups[0])
+  }
+
+  expect simulator.has_delivered_everyone(0)
+  Trace { outcomes: List.filled_by(lanes, lane => simulator.outcome(0, lane)), departures }
+}
+
+// Each plan's outcomes by lane, and the buses that it took to deliver everyone.
+data Run { outcomes: List<List<Outcome>>, buses: Size }
+
+fn run(line: Line, seed: Int, plans: [Plan]) -> Run {
+  branching = Branching.of(plans, line.stops.size)
+  var simulator = Simulator.new(line, plans, branching, 1)
+  simulator.run(seed, 0)
+  Run { outcomes: simulator.outcomes(), buses: simulator.buses() }
+}
+
+fn Simulator.outcomes(self) -> List<List<Outcome>> {
+  List.filled_by(@plans.size, plan => List.filled_by(lanes, lane => @outcome(plan, lane)))
 }
 
 const three_stations = "A,1,60,0,0,0\nB,1,30,0,0,0\nC,1,40,0,0,100"
@@ -26,16 +60,14 @@ test "four riders, worked by hand" {
   // A opens at 70 s, and they come at 78.192 s on average. Bus 0 docks at 160 s, and leaves after
   // 10 s for its doors and 4 s of boarding. At B they stand for 10 s.
   line = Line.of(corridor_of(three_stations), round_service)
-  var simulator = with_crowds(line, [4])
-  expect simulator.run(no_holding)[0]
+  expect follow(line, with_crowds(line, [4]), no_holding).outcomes[0]
     == Outcome { riders: 4, waiting: 4 * 95_808, extra_aboard: 4 * 10_000, fullest: 4 }
 }
 
 test "a rider who is left behind twice counts once" {
   // Buses of 3 leave A at 173 s, 273 s and 372 s.
   line = Line.of(corridor_of(three_stations), Service { ..round_service, capacity: 3 })
-  var simulator = with_crowds(line, [8])
-  expect simulator.run(no_holding)[0] == Outcome {
+  expect follow(line, with_crowds(line, [8]), no_holding).outcomes[0] == Outcome {
     riders: 8,
     waiting: 3 * 173_000 + 3 * 273_000 + 2 * 372_000 - 8 * 78_192,
     extra_aboard: 8 * 10_000,
@@ -48,22 +80,19 @@ test "a late bus collects more riders, until the next one catches it" {
   rows = List.filled_by(12, at => "S{at},2,60,0,720,50").join("\n")
   line =
     Line.of(corridor_of("{rows}\nEnd,2,60,0,0,100"), Service { ..round_service, capacity: 200 })
-  var simulator = Simulator.new(line, 1, 0)
-  for edit drive in simulator.batch.legs[0][3].drive { drive += 30_000 }
-  _ = simulator.run(no_holding)
+  var batch = Batch.draw(line, 1, 0, 13)
+  for edit drive in batch.legs[0][3].drive { drive += 30_000 }
 
-  gaps = simulator.departures.map(
-    buses => buses[4].time.sum(t => Int(t)) - buses[3].time.sum(t => Int(t))
-  )
+  gaps = follow(line, batch, no_holding).departures
+    .map(buses => buses[4].time[0].sum(t => Int(t)) - buses[3].time[0].sum(t => Int(t)))
   expect gaps[1] / lanes > 50_000
   expect gaps[12] / lanes < 5000
 }
 
 test "buses keep coming until a crowded corridor is empty" {
   line = Line.of(corridor_of("A,1,60,20,9000,0\nB,1,30,0,0,100"), round_service)
-  var simulator = Simulator.new(line, 1, 0)
-  for lane, outcome in simulator.run(no_holding) {
-    expect outcome.riders == simulator.batch.arrivals[0].riders[lane]
+  for lane, outcome in run(line, 1, [no_holding]).outcomes[0] {
+    expect outcome.riders == Batch.draw(line, 1, 0, 1).arrivals[0].riders[lane]
     expect outcome.riders > 2300 and outcome.left_behind >= outcome.riders - 50
   }
 }
@@ -73,16 +102,15 @@ test "a corridor that can't be emptied in a day is a failure" {
   service =
     each(Service { ..round_service, capacity: 1 }, Service { ..round_service, boarding: 60_000 })
   line = Line.of(corridor_of("A,1,60,20,9000,0\nB,1,30,0,0,100"), service)
-  var simulator = Simulator.new(line, 1, 0)
-  expect simulator.run(no_holding) fails NeverClears {}
+  expect run(line, 1, [no_holding]) fails NeverClears {}
 }
 
 // Two riders, whose bus would be ready to leave B at 212 s, which is 2 s behind the timetable.
 fn hold_at_b(rule: Rule, bus: Size, first_drive: i32) -> Outcome {
   line = Line.of(corridor_of(three_stations), round_service)
-  var simulator = with_crowds(line, [2])
-  simulator.batch.legs[0][bus].drive = [first_drive; lanes]
-  simulator.run(Plan { rule, stations: [1] })[0]
+  var batch = with_crowds(line, [2])
+  batch.legs[0][bus].drive = [first_drive; lanes]
+  follow(line, batch, Plan { rule, stations: [1] }).outcomes[0]
 }
 
 test "holding an early bus costs the riders aboard, up to the maximum" {
@@ -102,13 +130,13 @@ test "the gap rules hold the bus behind a late one" {
 
 test "the midway rule can't see a delay that hasn't been reported" {
   line = Line.of(corridor_of(three_stations), round_service)
-  var simulator = with_crowds(line, [])
+  var batch = with_crowds(line, [])
 
   // Bus 4 is ready at B at 590 s, which is 20 s early. Bus 5 hasn't left the depot by then.
-  simulator.batch.legs[0][4].drive = [40_000; lanes]
-  simulator.batch.legs[0][5].drive = [each(i32(0), 60_000, 900_000); lanes]
-  _ = simulator.run(Plan { rule: :midway, stations: [1] })
-  expect simulator.departures[2][4].time[0] == 610_000
+  batch.legs[0][4].drive = [40_000; lanes]
+  batch.legs[0][5].drive = [each(i32(0), 60_000, 900_000); lanes]
+  departures = follow(line, batch, Plan { rule: :midway, stations: [1] }).departures
+  expect departures[2][4].time[0][0] == 610_000
 }
 
 fn random_plan(edit rng: random.Rng, line: Line) -> Plan {
@@ -123,26 +151,32 @@ fn random_plan(edit rng: random.Rng, line: Line) -> Plan {
 test "every lane matches the model that follows each rider" (seed: u32) {
   var rng = random.new(seed)
   line = random_line(edit rng)
-  var simulator = Simulator.new(line, seed, 0)
-  for _ in 0..3 {
-    plan = random_plan(edit rng, line)
-    outcomes = simulator.run(plan)
+  plans = List.filled_by(3, _ => random_plan(edit rng, line))
+  result = run(line, seed, plans)
 
-    // The model gets extra buses, which mustn't matter.
-    batch = Batch.draw(line, seed, 0, simulator.batch.buses + 2)
-    for lane, outcome in outcomes {
+  // The model gets extra buses, which mustn't matter.
+  batch = Batch.draw(line, seed, 0, result.buses + 2)
+  for at, plan in plans {
+    for lane, outcome in result.outcomes[at] {
       expect outcome == model.plain_morning(line, batch, lane, plan)
     }
   }
 }
 
-test "a run doesn't depend on the one before it" (seed: u32) {
+fn expect_same_as_plain(line: Line, seed: Int, plans: [Plan]) {
+  result = run(line, seed, plans)
+  batch = Batch.draw(line, seed, 0, result.buses)
+  for at, plan in plans {
+    expect result.outcomes[at] == plain_station.run(line, batch, plan)
+  }
+}
+
+test "a plan doesn't depend on those beside it" (seed: u32) {
   var rng = random.new(seed)
   line = random_line(edit rng)
-  var reused = Simulator.new(line, seed, 0), plan = random_plan(edit rng, line)
-  for _ in 0..6 {
-    var fresh = Simulator.new(line, seed, 0)
-    expect reused.run(plan) == fresh.run(plan)
+  var plans = List<Plan>(), plan = random_plan(edit rng, line)
+  for _ in 0..rng.between(1, 3 * group_size) {
+    plans.push(plan)
 
     // Change one station, as the search does, or else just the rule.
     station = rng.below(line.stops.size + 1)
@@ -154,18 +188,72 @@ test "a run doesn't depend on the one before it" (seed: u32) {
       plan.stations.push(station)
     }
   }
+
+  expect_same_as_plain(line, seed, plans)
+}
+
+test "a run doesn't depend on the one before it" (seed: u32) {
+  var rng = random.new(seed)
+  line = random_line(edit rng)
+  plans = List.filled_by(6, _ => random_plan(edit rng, line))
+  branching = Branching.of(plans, line.stops.size)
+  var reused = Simulator.new(line, plans, branching, 1)
+  reused.run(seed, 100)
+  reused.run(seed, 0)
+  expect reused.outcomes() == run(line, seed, plans).outcomes
+}
+
+const trunk: Str = embed "../examples/trunk.csv"
+
+test "a whole rush on the trunk corridor matches the plain version" {
+  line = Line.of(Corridor.parse(trunk), Service {
+    capacity: 160,
+    headway: 60_000,
+    rush: 10_800_000,
+    doors: 12_000,
+    boarding: 800,
+    alighting: 500,
+    max_hold: 45_000,
+  })
+
+  plans = Rule.all.map(rule => Plan { rule, stations: [0, 18, 24, 31] })
+  expect_same_as_plain(line, 1, plans + [Plan { rule: :midway, stations: [0, 18, 20] }])
+}
+
+test "the day ends at the same moment as in the plain version" (seed: u32) {
+  // The rush's last bus reaches the end at about 24 hours, and may or may not have riders.
+  var rng = random.new(seed)
+  rows = List.filled_by(10, at => "S{at},2,3600,{rng.below(100)},{rng.below(2)},30").join("\n")
+  service = Service {
+    ..round_service,
+    headway: 3_600_000,
+    rush: i32(rng.between(36_000_000, 43_200_000)),
+    doors: i32(rng.between(300_000, 420_000)),
+    max_hold: 200_000,
+  }
+
+  line = Line.of(corridor_of("{rows}\nEnd,1,3600,100,0,100"), service)
+  plan = random_plan(edit rng, line)
+  expected = plain_station.run(line, Batch.draw(line, seed, 0, 24), plan)
+  if expected is some(outcomes) {
+    expect run(line, seed, [plan]).outcomes[0] == outcomes
+  } else {
+    expect run(line, seed, [plan]) fails NeverClears {}
+  }
 }
 
 test "no plan loses a rider, overfills a bus or holds one too long" (seed: u32) {
   var rng = random.new(seed)
   line = random_line(edit rng)
-  var simulator = Simulator.new(line, seed, 0)
-  for lane, outcome in simulator.run(random_plan(edit rng, line)) {
-    expect outcome.riders == simulator.batch.arrivals.sum(at => Int(at.riders[lane]))
+  plan = random_plan(edit rng, line)
+  batch = Batch.draw(line, seed, 0, run(line, seed, [plan]).buses)
+  followed = follow(line, batch, plan)
+  for lane, outcome in followed.outcomes {
+    expect outcome.riders == batch.arrivals.sum(at => Int(at.riders[lane]))
     expect outcome.longest_hold <= line.service.max_hold
-    for buses in simulator.departures {
-      expect buses.all(bus => bus.load[lane] <= line.service.capacity)
-      expect buses.map(bus => bus.time[lane]).is_sorted()
+    for buses in followed.departures {
+      expect buses.all(bus => i32(bus.load[0][lane]) <= line.service.capacity)
+      expect buses.map(bus => bus.time[0][lane]).is_sorted()
     }
   }
 }
@@ -173,8 +261,7 @@ test "no plan loses a rider, overfills a bus or holds one too long" (seed: u32) 
 test "with evenly spaced buses, riders wait half a headway" {
   line =
     Line.of(corridor_of("A,1,60,0,900,0\nB,1,60,0,0,100"), Service { ..round_service, boarding: 0 })
-  var simulator = Simulator.new(line, 1, 0)
-  outcomes = simulator.run(no_holding)
+  outcomes = run(line, 1, [no_holding]).outcomes[0]
   wait = outcomes.sum(outcome => outcome.waiting) / outcomes.sum(outcome => outcome.riders)
   expect (wait - 50_000).abs() < 1400  // That's three standard errors, for 4,000 riders.
 }

@@ -1,47 +1,78 @@
-// The hot loop: runs every bus through one station, on a whole batch of mornings at once.
+// The hot loop: runs every bus through one station, on a batch of mornings and a group of plans.
 //
 // Buses never pass each other, so a bus's stop depends only on its own departure from the station
-// before and on the buses ahead of it here. Each `for lane` is one vector operation.
+// before and on the buses ahead of it here. Each `for lane` is one vector operation. A stop is a
+// long chain of those, so it's cut into short stages, and each stage is done for every plan in the
+// group before the next begins. That gives the processor plenty that doesn't have to wait.
+import masks
 import cpu/simd
+import ./dispatcher { Trail, wanted_times }
 import ./holding { Rule, leaving_time }
 import ./line { Line, Share, share_bits, slot_bits }
 import ./mornings { Arrivals, Lane, Leg, Riders, Rounding, Slot, arrived_by, lanes }
-import ./service { Load, Service, Span, Time, day, max_capacity }
+import ./rider_time { RiderTime }
+import ./service { Late, Load, Service, Time, day, max_capacity }
 
-// A bus as it pulls out of a station or the depot.
-pub data Departure { time: [Time; lanes] = [0; lanes], load: [Load; lanes] = [0; lanes] }
+pub const group_size = 16
+pub type Member = Int where 0 <= it < group_size
+pub type Members = Int where 1 <= it <= group_size
 
-// What happened at one station. Sums of times are in rider-milliseconds.
+// A Load, in half the room.
+type ShortLoad = u16 where it <= max_capacity
+
+// One bus as it pulls out of a station or the depot, under each of a group's plans.
+pub data Departure {
+  time: [[Time; lanes]; group_size] = [[0; lanes]; group_size],
+  load: [[ShortLoad; lanes]; group_size] = [[0; lanes]; group_size],
+}
+
+const no_bus = Departure {}
+
+// Before the first bus, there's none in the way.
+inline fn departure_of(buses: [Departure], number: Int) -> read Departure {
+  if number >= 0 { buses[number] } else { no_bus }
+}
+
+// What has happened under one plan, at the stations so far. Sums of times are in
+// rider-milliseconds.
 pub data Tally {
-  boarded: [Riders; lanes] = [0; lanes],
-  delivered: [i32; lanes] = [0; lanes],
-  left_behind: [i32; lanes] = [0; lanes],        // Riders who saw at least one full bus leave.
+  boarded: [Int; lanes] = [0; lanes],
+  stranded: [Int; lanes] = [0; lanes],  // Riders who were still waiting when the last bus left.
+  delivered: [Int; lanes] = [0; lanes],
+  delivery_time_sum: [Int; lanes] = [0; lanes],  // When they got off, less their time driving.
   boarding_time_sum: [Int; lanes] = [0; lanes],  // The sum of the times at which riders left.
-  extra_aboard: [Int; lanes] = [0; lanes],       // Time on a bus that's standing or stuck in line.
-  last_delivery: [Time; lanes] = [0; lanes],
-  holds: [i32; lanes] = [0; lanes],
-  held: [i32; lanes] = [0; lanes],  // The holds' total length.
+  left_behind: [Int; lanes] = [0; lanes],        // Riders who saw at least one full bus leave.
+  holds: [Int; lanes] = [0; lanes],
+  held: [Int; lanes] = [0; lanes],  // The holds' total length.
   longest_hold: [Time; lanes] = [0; lanes],
   fullest: [Load; lanes] = [0; lanes],
 }
 
+// A member of the group whose plan holds buses at this station.
+pub data Holder { member: Member, rule: Rule, trail: read Trail }
+
 // A station's arrivals, and the time that they cover.
 data Platform { slots: [[Slot; lanes]], opens: Time, rush: Time }
 
-// A bus that has docked and let its riders off.
-data Docking {
-  queued: [Time; lanes] = [0; lanes],  // How long it was kept from its berth.
-  time: [Time; lanes] = [0; lanes],
-  unloaded: [Time; lanes] = [0; lanes],  // When boarding starts.
-  off: [Load; lanes] = [0; lanes],
-  staying: [Load; lanes] = [0; lanes],
-}
+// When a stop's stages end. They can run on past the day, but nobody gets off there.
+type Unloaded = i32 where 0 <= it <= 6 * day
+type Ready = i32 where 0 <= it <= 10 * day
 
-// Time stops at the end of the day. The caller fails if a rider was still traveling then.
-inline fn within_day(time: i32) -> Time {
-  require time >= 0
+// The station under each of a group's plans, and the bus that's stopping there.
+data Stand {
+  docked: [[Late; lanes]; group_size] = [[0; lanes]; group_size],
+  unloaded: [[Unloaded; lanes]; group_size] = [[0; lanes]; group_size],  // When boarding starts.
+  staying: [[Load; lanes]; group_size] = [[0; lanes]; group_size],
 
-  min(time, day)
+  // The riders who will have come when the platform is first empty, or enough to fill the bus.
+  wanting: [[Riders; lanes]; group_size] = [[0; lanes]; group_size],
+  ready: [[Ready; lanes]; group_size] = [[0; lanes]; group_size],
+  boarded: [[Riders; lanes]; group_size] = [[0; lanes]; group_size],
+  seen: [[Riders; lanes]; group_size] = [[0; lanes]; group_size],  // Come, when the last bus left.
+
+  // These two are moved to the tallies while they're still exact.
+  delivered: [[F32; lanes]; group_size] = [[0.0; lanes]; group_size],
+  delivery_time: [RiderTime; group_size] = [rider_time.zero; group_size],
 }
 
 inline fn alighters(load: Load, share: Share, rounding: Rounding) -> Load {
@@ -56,272 +87,287 @@ inline fn boarders(arrived: Riders, boarded: Riders, room: i32) -> Load {
   max(min(arrived - boarded, room), 0)
 }
 
-// Returns how many riders have come to the station by `now`, with one gather.
-inline fn Platform.arrived(self, now: [Time; lanes]) -> [Riders; lanes] {
+// Returns how many riders have come to the station by `now`.
+inline fn Platform.arrived(self, now: [Ready; lanes]) -> [Riders; lanes] {
   require (@rush >> slot_bits) < @slots.size
 
-  var arrived: [Riders; lanes] = [0; lanes]
-  for lane in 0..lanes {
-    elapsed = min(max(now[lane] - @opens, 0), @rush)
-    arrived[lane] = arrived_by(@slots[Int(elapsed >> slot_bits)][lane], elapsed)
-  }
-
+  var elapsed = [Time(0); lanes], slots = [Slot(0); lanes], arrived = [Riders(0); lanes]
+  for lane in 0..lanes { elapsed[lane] = min(max(now[lane] - @opens, 0), @rush) }
+  for lane in 0..lanes { slots[lane] = @slots[Int(elapsed[lane] >> slot_bits)][lane] }
+  for lane in 0..lanes { arrived[lane] = arrived_by(slots[lane], elapsed[lane]) }
   arrived
 }
 
-// Returns how late a bus was at the last station that it has left by `now`. `upstream` has its
-// later departures too, but a dispatcher couldn't know those yet.
-inline fn known_lateness(
-  line: Line,
-  upstream: [List<Departure>],
-  bus: Size,
-  now: [Time; lanes],
-) -> [i32; lanes] {
-  offset = line.service.dispatch_time(bus) - line.service.headway
-  var lateness = [i32(0); lanes], is_known = [i32(0); lanes]
-  for row in reverse 1..upstream.size {
-    planned = line.stops[row - 1].planned + offset
-    left = upstream[row][bus].time
-    var all_known: i32 = 1
-    for lane in 0..lanes {
-      has_left = if left[lane] <= now[lane] { i32(1) } else { 0 }
-      lateness[lane] = if has_left > is_known[lane] { left[lane] - planned } else { lateness[lane] }
-      is_known[lane] |= has_left
-      all_known &= is_known[lane]
-    }
-
-    if all_known == 1 { break }
-  }
-
-  lateness
-}
-
-// Returns when a rule would like a bus to leave the station that follows those in `upstream`.
-inline fn wanted_times(
-  rule: Rule,
-  line: Line,
-  upstream: [List<Departure>],
-  bus: Size,
-  ready: [Time; lanes],
-  ahead_left: [Time; lanes],
-) -> [i32; lanes] {
-  headway = line.service.headway
-  planned = line.stops[upstream.size - 1].planned + line.service.dispatch_time(bus) - headway
-  gap = i32(Int(headway) * rule.gap / 100)
-  var wanted = [planned; lanes]
-  match rule {
-    :timetable => {}
-    :gap_60 | :gap_80 | :gap_100 => for lane in 0..lanes { wanted[lane] = ahead_left[lane] + gap }
-    :midway => {
-      var now: [Time; lanes] = [0; lanes]
-      for lane in 0..lanes { now[lane] = max(ready[lane], ahead_left[lane]) }
-      lateness = known_lateness(line, upstream, bus + 1, now)
-      for lane in 0..lanes {
-        next_leaves = planned + headway + lateness[lane]
-        wanted[lane] = min((ahead_left[lane] + next_leaves) >> 1, ahead_left[lane] + gap)
-      }
-    }
-  }
-
-  wanted
-}
-
 // Docks a bus once the one ahead has docked and a berth is free, and lets its riders off.
-inline fn dock(
+inline fn Stand.dock(
+  edit self,
+  member: Member,
   service: Service,
   share: Share,
-  incoming: Departure,
   leg: Leg,
-  earliest: [Time; lanes],
-) -> Docking {
-  claim every lane in 0..lanes {
-    result.staying[lane] + result.off[lane] == incoming.load[lane]
-  }
-
-  var docking = Docking {}
+  bus: Departure,
+  berth_free: [Time; lanes],
+) {
   for lane in 0..lanes {
-    reached = within_day(incoming.time[lane] + leg.drive[lane])
-    docked = max(reached, earliest[lane])
-    off = alighters(incoming.load[lane], share, leg.rounding[lane])
-    docking.queued[lane] = docked - reached
-    docking.time[lane] = docked
-    docking.off[lane] = off
-    docking.staying[lane] = incoming.load[lane] - off
-    docking.unloaded[lane] = within_day(docked + service.doors + off * service.alighting)
+    load: Load = i32(bus.load[member][lane])
+    reached = bus.time[member][lane] + leg.drive[lane]
+    docked = max(max(reached, @docked[member][lane]), berth_free[lane])
+    off = if docked < day { alighters(load, share, leg.rounding[lane]) } else { 0 }
+    @docked[member][lane] = docked
+    @unloaded[member][lane] = docked + service.doors + off * service.alighting
+    @staying[member][lane] = load - off
+    @delivered[member][lane] += F32(off)
+    @delivery_time[member].add(lane, off, docked, load, leg.drive[lane])
   }
-
-  docking
 }
 
-// Returns when the bus has taken everyone that it can. More riders come while the first ones board,
-// which is what makes a late bus later, so it goes on until no lane has changed.
-inline fn ready_times(
-  service: Service,
-  platform: Platform,
-  docking: Docking,
-  boarded: [Riders; lanes],
-) -> [Time; lanes] {
+// Finds who wants each bus. More riders come while the first ones board, which is what makes a late
+// bus later, so it goes on until no lane has changed.
+inline fn Stand.count_riders(edit self, members: Members, service: Service, platform: Platform) {
   require (platform.rush >> slot_bits) < platform.slots.size
 
-  var ready = docking.unloaded
-  loop {
-    arrived = platform.arrived(ready)
-    var moved: i32 = 0
-    for lane in 0..lanes {
-      on = boarders(arrived[lane], boarded[lane], service.capacity - docking.staying[lane])
-      loaded = within_day(docking.unloaded[lane] + on * service.boarding)
-      moved |= loaded ^ ready[lane]
-      ready[lane] = loaded
-    }
+  for member in 0..members {
+    for lane in 0..lanes { @ready[member][lane] = @unloaded[member][lane] }
+  }
 
-    if moved == 0 { return ready }
+  var unsettled = (u64(1) << members) - 1
+  while unsettled != 0 {
+    var rest = unsettled
+    while rest != 0 {
+      member = Member(masks.first_set_bit(rest))
+      rest = masks.clear_first_set_bit(rest)
+      before = copy @ready[member]
+      @wanting[member] = platform.arrived(before)
+      for lane in 0..lanes {
+        room = service.capacity - @staying[member][lane]
+        on = boarders(@wanting[member][lane], @boarded[member][lane], room)
+        @ready[member][lane] = @unloaded[member][lane] + on * service.boarding
+      }
+
+      moved = masks.bitmask_x16(lane => @ready[member][lane] != before[lane])
+      unsettled ^= u64(Int(moved == 0)) << member
+    }
   }
 }
 
-// Returns when the bus leaves, and counts its hold.
-inline fn Tally.release(
+// Boards those who want the bus and fit, and lets it go once the bus ahead has.
+inline fn Stand.board(
   edit self,
-  ready: [Time; lanes],
+  member: Member,
+  service: Service,
   ahead_left: [Time; lanes],
-  wanted: [i32; lanes],
-  max_hold: Span,
-) -> [Time; lanes] {
-  var left: [Time; lanes] = [0; lanes]
+  edit bus: Departure,
+) {
+  var load = [Load(0); lanes]
   for lane in 0..lanes {
-    left[lane] = leaving_time(ready[lane], ahead_left[lane], wanted[lane], max_hold)
-    hold = left[lane] - max(ready[lane], ahead_left[lane])
-    @holds[lane] += min(hold, 1)
-    @held[lane] += hold
-    @longest_hold[lane] = max(@longest_hold[lane], hold)
+    room = service.capacity - @staying[member][lane]
+    on = boarders(@wanting[member][lane], @boarded[member][lane], room)
+    ready = @unloaded[member][lane] + on * service.boarding
+    load[lane] = @staying[member][lane] + on
+    @boarded[member][lane] += on
+    @ready[member][lane] = ready
+    bus.time[member][lane] = min(max(ready, ahead_left[lane]), day)
   }
 
-  left
+  for lane in 0..lanes { bus.load[member][lane] = u16(load[lane]) }
 }
 
-// Boards those who have `arrived` and fit, and returns the bus's load. `seen` is how many had come
-// when the bus ahead left, so that nobody is counted as left behind twice.
-inline fn Tally.count_riders(
+// Keeps a bus for as long as its rule asks and the maximum allows.
+inline fn Stand.hold(
+  self,
+  holder: Holder,
+  line: Line,
+  at: Size,
+  number: Size,
+  ahead_left: [Time; lanes],
+  edit bus: Departure,
+) {
+  var ready = [Time(0); lanes]
+  for lane in 0..lanes { ready[lane] = min(@ready[holder.member][lane], day) }
+  wanted = wanted_times(holder.rule, line, at, holder.trail, number, ready, ahead_left)
+  for lane in 0..lanes {
+    bus.time[holder.member][lane] =
+      leaving_time(ready[lane], ahead_left[lane], wanted[lane], line.service.max_hold)
+  }
+}
+
+// Anyone who comes while a bus is held or blocked steps on without delaying it. Returns how many
+// riders have come when it leaves.
+inline fn Stand.board_latecomers(
   edit self,
+  member: Member,
   capacity: Load,
-  docking: Docking,
-  arrived: [Riders; lanes],
-  seen: [Riders; lanes],
-) -> [Load; lanes] {
-  claim every lane in 0..lanes {
-    result[lane] - docking.staying[lane] == @boarded[lane] - (old @boarded)[lane]
-      and @delivered[lane] == (old @delivered)[lane] + docking.off[lane]
-      and result[lane] <= max(capacity, docking.staying[lane])
-  }
+  platform: Platform,
+  edit bus: Departure,
+) -> [Riders; lanes] {
+  require (platform.rush >> slot_bits) < platform.slots.size
 
-  var load: [Load; lanes] = [0; lanes]
+  var left = [Ready(0); lanes], load = [Load(0); lanes]
+  for lane in 0..lanes { left[lane] = bus.time[member][lane] }
+  arrived = platform.arrived(left)
   for lane in 0..lanes {
-    on = boarders(arrived[lane], @boarded[lane], capacity - docking.staying[lane])
-    load[lane] = docking.staying[lane] + on
-    @boarded[lane] += on
-    @delivered[lane] += docking.off[lane]
-    @left_behind[lane] += arrived[lane] - max(@boarded[lane], seen[lane])
-    @fullest[lane] = max(@fullest[lane], load[lane])
+    aboard: Load = i32(bus.load[member][lane])
+    on = boarders(arrived[lane], @boarded[member][lane], capacity - aboard)
+    load[lane] = aboard + on
+    @boarded[member][lane] += on
   }
 
-  load
+  for lane in 0..lanes { bus.load[member][lane] = u16(load[lane]) }
+  arrived
 }
 
-inline fn Tally.count_times(edit self, docking: Docking, left: [Time; lanes], load: [Load; lanes]) {
+// Counts what only the report needs. Nobody is counted as left behind twice.
+inline fn Stand.count_details(
+  edit self,
+  member: Member,
+  arrived: [Riders; lanes],
+  ahead_left: [Time; lanes],
+  bus: Departure,
+  edit tally: Tally,
+) {
+  var on = [i32(0); lanes], missed = [i32(0); lanes], hold = [i32(0); lanes]
+  left = bus.time[member]
   for lane in 0..lanes {
-    @last_delivery[lane] = if docking.off[lane] > 0 {
-      docking.time[lane]
-    } else {
-      @last_delivery[lane]
+    load: Load = i32(bus.load[member][lane])
+    on[lane] = load - @staying[member][lane]
+    missed[lane] = arrived[lane] - max(@boarded[member][lane], @seen[member][lane])
+    hold[lane] = left[lane] - max(min(@ready[member][lane], day), ahead_left[lane])
+    tally.longest_hold[lane] = max(tally.longest_hold[lane], hold[lane])
+    tally.fullest[lane] = max(tally.fullest[lane], load)
+  }
+
+  @seen[member] = arrived
+  for lane in 0..lanes {
+    tally.boarding_time_sum[lane] += Int(on[lane]) * Int(left[lane])
+    tally.left_behind[lane] += missed[lane]
+    tally.holds[lane] += min(hold[lane], 1)
+    tally.held[lane] += hold[lane]
+  }
+}
+
+// Takes the bus that follows the `earlier` ones through each stage of its stop.
+inline fn Stand.serve_bus(
+  edit self,
+  line: Line,
+  at: Size,
+  arrivals: Arrivals,
+  leg: Leg,
+  holders: [Holder],
+  earlier: [Departure],
+  edit bus: Departure,
+  edit tallies: [Tally],
+) {
+  require 1 <= tallies.size <= group_size, (line.service.rush >> slot_bits) < arrivals.slots.size
+
+  service = line.service
+  stop = line.stops[at]
+  (members, number) = (tallies.size, earlier.size)
+  platform = Platform { slots: arrivals.slots, opens: stop.opens, rush: service.rush }
+  ahead = departure_of(earlier, number - 1)
+  in_berth = departure_of(earlier, number - stop.berths)
+  for member in 0..members {
+    @dock(member, service, stop.alighting, leg, bus, in_berth.time[member])
+  }
+
+  @count_riders(members, service, platform)
+  for member in 0..members { @board(member, service, ahead.time[member], edit bus) }
+
+  // Only the rush's buses are held, so that the number that come after them changes nothing.
+  if number * service.headway < service.rush {
+    for holder in holders {
+      @hold(holder, line, at, number, ahead.time[holder.member], edit bus)
     }
   }
 
-  for lane in 0..lanes {
-    staying = docking.staying[lane]
-    @boarding_time_sum[lane] += Int(load[lane] - staying) * Int(left[lane])
-    @extra_aboard[lane] += Int(staying + docking.off[lane]) * Int(docking.queued[lane])
-      + Int(staying) * Int(left[lane] - docking.time[lane])
+  for member in 0..members {
+    arrived = @board_latecomers(member, service.capacity, platform, edit bus)
+    @count_details(member, arrived, ahead.time[member], bus, edit tallies[member])
   }
+}
+
+inline fn Stand.move_sums(edit self, member: Member, edit tally: Tally) {
+  for lane in 0..lanes {
+    tally.delivered[lane] += @delivered[member][lane].to_int_clamped(0, 1 << 24)
+    tally.delivery_time_sum[lane] += @delivery_time[member].total(lane)
+  }
+
+  @delivered[member] = [0.0; lanes]
+  @delivery_time[member] = rider_time.zero
 }
 
 pub spec fn are_within(buses: [Departure], capacity: Int) -> Bool {
   every bus in buses {
-    every lane in 0..lanes { bus.load[lane] <= capacity }
+    every load in bus.load {
+      every lane in 0..lanes { load[lane] <= capacity }
+    }
   }
 }
 
-pub spec fn aboard(buses: [Departure], lane: Lane) -> Int { buses.sum(bus => Int(bus.load[lane])) }
+pub spec fn aboard(buses: [Departure], member: Member, lane: Lane) -> Int {
+  buses.sum(bus => Int(bus.load[member][lane]))
+}
 
-// Works out the buses' departures from a station. `upstream` has those from the depot and from each
-// station before it.
+// Turns the buses' departures from the station before `at` into their departures from it, and adds
+// to a tally for each member of the group.
 pub simd fn serve(
   line: Line,
-  rule: Rule?,
+  at: Size,
   arrivals: Arrivals,
   legs: [Leg],
-  upstream: [List<Departure>],
-  edit outgoing: [Departure],
-) -> Tally {
-  require 1 <= upstream.size <= line.stops.size
-  require upstream[upstream.size - 1].size == legs.size, outgoing.size == legs.size
+  holders: [Holder],
+  edit buses: [Departure],
+  edit tallies: [Tally],
+) {
+  require at < line.stops.size, buses.size == legs.size, 1 <= tallies.size <= group_size
   require (line.service.rush >> slot_bits) < arrivals.slots.size
 
   // No bus leaves with more than its capacity, if none came with more.
-  claim if are_within(upstream[upstream.size - 1], line.service.capacity) {
-    are_within(outgoing, line.service.capacity)
+  tested claim if are_within(old buses, line.service.capacity) {
+    are_within(buses, line.service.capacity)
   }
 
   // Everyone who rode in or got on here either got off or rides on.
-  claim every lane in 0..lanes {
-    aboard(upstream[upstream.size - 1], lane) + result.boarded[lane]
-      == result.delivered[lane] + aboard(outgoing, lane)
+  tested claim every member in 0..tallies.size {
+    every lane in 0..lanes {
+      aboard(old buses, member, lane)
+          + tallies[member].boarded[lane]
+          - (old tallies)[member].boarded[lane]
+        == aboard(buses, member, lane)
+          + tallies[member].delivered[lane]
+          - (old tallies)[member].delivered[lane]
+    }
   }
 
-  claim every lane in 0..lanes { result.longest_hold[lane] <= line.service.max_hold }
+  tested claim every member in 0..tallies.size {
+    every lane in 0..lanes {
+      tallies[member].longest_hold[lane]
+        <= max((old tallies)[member].longest_hold[lane], line.service.max_hold)
+    }
+  }
 
   simd.enable_gathers()
-  service = line.service
-  stop = line.stops[upstream.size - 1]
-  incoming = upstream[upstream.size - 1]
-  platform = Platform { slots: arrivals.slots, opens: stop.opens, rush: service.rush }
-  rush_buses = service.rush_buses()
-  var tally = Tally {}
-  var docked: [Time; lanes] = [0; lanes], left: [Time; lanes] = [0; lanes]
-  var seen: [Riders; lanes] = [0; lanes]  // The riders who had come when the last bus left.
-  for bus, leg in legs {
-    invariant if are_within(incoming, service.capacity) {
-      are_within(outgoing[..bus], service.capacity)
+  members = tallies.size
+  var stand = Stand {}
+  for number, leg in legs {
+    stand.serve_bus(
+      line,
+      at,
+      arrivals,
+      leg,
+      holders,
+      buses[..number],
+      edit buses[number],
+      edit tallies,
+    )
+    if (number + 1) % rider_time.max_buses == 0 or number + 1 == legs.size {
+      for member in 0..members { stand.move_sums(member, edit tallies[member]) }
     }
-
-    invariant every lane in 0..lanes {
-      aboard(incoming[..bus], lane) + tally.boarded[lane]
-        == tally.delivered[lane] + aboard(outgoing[..bus], lane)
-    }
-
-    if bus >= stop.berths {
-      berth_free = outgoing[bus - stop.berths].time
-      for lane in 0..lanes { docked[lane] = max(docked[lane], berth_free[lane]) }
-    }
-
-    docking = dock(service, stop.alighting, incoming[bus], leg, docked)
-    docked = copy docking.time
-    ready = ready_times(service, platform, docking, tally.boarded)
-
-    // Only the rush's buses are held, so that the number that come after them changes nothing.
-    var wanted = [i32(0); lanes]
-    if rule is some(holding) and bus < rush_buses {
-      wanted = wanted_times(holding, line, upstream, bus, ready, left)
-    }
-
-    left = tally.release(ready, left, wanted, service.max_hold)
-
-    // Anyone who comes while it's held or blocked steps on without delaying it.
-    arrived = platform.arrived(left)
-    load = tally.count_riders(service.capacity, docking, arrived, seen)
-    tally.count_times(docking, left, load)
-    seen = arrived
-
-    outgoing[bus] = Departure { time: left, load }
   }
 
-  tally
+  for member, edit tally in tallies {
+    for lane in 0..lanes {
+      tally.boarded[lane] += stand.boarded[member][lane]
+      tally.stranded[lane] += Riders(arrivals.riders[lane] - stand.boarded[member][lane])
+    }
+  }
 }

@@ -55,7 +55,7 @@ fn add_candidates(edit trials: List<Trial>, plan: Plan, line: Line) {
   baseline = trials.size
   trials.push(Trial { plan, baseline })
 
-  // Going backward lets each run reuse all that's upstream of its new station.
+  // Of two stations that tie, the later one comes first, and is chosen.
   for station in reverse 0..line.stops.size - 1 {
     if plan.stations.has(station) { continue }
     trials.push(Trial { plan: Plan { ..plan, stations: plan.stations + [station] }, baseline })

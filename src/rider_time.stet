@@ -1,0 +1,31 @@
+// Adds up riders times milliseconds exactly, in 32-bit lanes, though the sums need 46 bits.
+//
+// An integer that wraps keeps a sum's low 32 bits, and a float is near enough to give the rest.
+import ./mornings { Lane, lanes }
+import ./service { Late, Load, Time }
+
+// A sum of this many buses is under 2^47, so each of its 128 roundings is off by under 2^22.
+pub const max_buses = 64
+
+pub type RiderTime { low_bits: [u32; lanes] = [0; lanes], estimate: [F32; lanes] = [0.0; lanes] }
+
+pub const zero = RiderTime {}
+
+// Counts the time until some riders got off, less the drive that all those aboard have just made.
+// Over a whole corridor, that leaves the times at which riders would have arrived with no driving.
+pub inline fn RiderTime.add(
+  edit self,
+  lane: Lane,
+  off: Load,
+  docked: Late,
+  aboard: Load,
+  drive: Time,
+) {
+  @low_bits[lane] = @low_bits[lane] +% u32(off) *% u32(docked) -% u32(aboard) *% u32(drive)
+  @estimate[lane] = F32(off).mul_add(F32(docked), F32(aboard).mul_add(-F32(drive), @estimate[lane]))
+}
+
+pub inline fn RiderTime.total(self, lane: Lane) -> Int {
+  estimate = @estimate[lane].to_int_clamped(-(1 << 48), 1 << 48)
+  estimate + i32.wrap(@low_bits[lane] -% u32.wrap(estimate))
+}
