@@ -30,6 +30,7 @@ pub data Leg { drive: [Time; lanes], rounding: [Rounding; lanes] }
 pub data Arrivals {
   slots: List<[Slot; lanes]>,
   riders: [Riders; lanes],
+  largest_crowd: Crowd,
   time_sum: [Int; lanes],  // The sum of the times at which they come.
 }
 
@@ -79,7 +80,7 @@ inline fn quantiles_of(bits: [u64; lanes]) -> [Quantile; lanes] {
 simd fn draw_arrivals(stop: Stop, rush: Time, edit source: Dice) -> Arrivals {
   simd.enable_gathers()
   var slots = List.filled(Int(rush >> slot_bits) + 1, [Slot(0); lanes])
-  var rolling = source, before = [Riders(0); lanes]
+  var rolling = source, before = [Riders(0); lanes], largest = [Crowd(0); lanes]
   for edit row in slots {
     picks = quantiles_of(rolling.roll())
     var crowds = [Crowd(0); lanes]
@@ -87,6 +88,7 @@ simd fn draw_arrivals(stop: Stop, rush: Time, edit source: Dice) -> Arrivals {
     for lane in 0..lanes {
       row[lane] = (before[lane] << crowd_bits) | crowds[lane]
       before[lane] += crowds[lane]
+      largest[lane] = max(largest[lane], crowds[lane])
     }
   }
 
@@ -96,7 +98,7 @@ simd fn draw_arrivals(stop: Stop, rush: Time, edit source: Dice) -> Arrivals {
   var riders = [Riders(0); lanes]
   for lane in 0..lanes { riders[lane] = arrived_by(slots[slots.size - 1][lane], rush) }
   time_sum = time_sums(slots, riders, stop.opens)
-  Arrivals { slots, riders, time_sum }
+  Arrivals { slots, riders, largest_crowd: largest.max() else 0, time_sum }
 }
 
 simd fn time_sums(slots: [[Slot; lanes]], riders: [Riders; lanes], opens: Time) -> [Int; lanes] {

@@ -1,6 +1,6 @@
 // Draws mornings one number at a time, with the library's generator.
 import random { Rng }
-import ./line { Line, Stop }
+import ./line { Crowd, Line, Stop }
 import ./mornings { Arrivals, Batch, Leg, Riders, Slot, lanes }
 import ./service { Time }
 
@@ -20,11 +20,12 @@ pub fn draw(line: Line, seed: Int, first: Int, buses: Size) -> Batch {
 
 fn draw_arrivals(stop: Stop, rush: Time, edit rngs: [Rng]) -> Arrivals {
   var slots = List.filled(Int(rush) / 16_384 + 1, [Slot(0); lanes])
-  var riders = [Riders(0); lanes], time_sum = [0; lanes]
+  var riders = [Riders(0); lanes], time_sum = [0; lanes], largest_crowd = Crowd(0)
   for at, edit row in slots {
     for lane in 0..lanes {
       crowd = stop.crowds[Int(rngs[lane].next() >> 52)]
       row[lane] = riders[lane] * 1024 + crowd
+      largest_crowd = max(largest_crowd, crowd)
       for rider in 0..Int(crowd) {
         elapsed = at * 16_384 + ((2 * rider + 1) * 8192).ceil_div(crowd)
         if elapsed > rush { break }
@@ -34,7 +35,7 @@ fn draw_arrivals(stop: Stop, rush: Time, edit rngs: [Rng]) -> Arrivals {
     }
   }
 
-  Arrivals { slots, riders, time_sum }
+  Arrivals { slots, riders, largest_crowd, time_sum }
 }
 
 fn draw_leg(stop: Stop, edit rngs: [Rng]) -> Leg {

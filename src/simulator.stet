@@ -2,6 +2,7 @@
 //
 // All the plans pass one station before any goes on to the next, so they share its riders and
 // traffic while those are in the cache.
+import ./boarding { Table }
 import ./branching { Branching, Junction }
 import ./dispatcher { Trail }
 import ./holding { Plan }
@@ -33,6 +34,7 @@ pub type Simulator {
   groups: List<List<Departure>> = [],  // The latest departures, by group of branches and by bus.
   tallies: List<Tally> = [],           // By branch.
   trails: List<Trail> = [],            // By branch.
+  table: Table = Table.new(),
   came: [Int; lanes] = [0; lanes],
   arrival_time_sum: [Int; lanes] = [0; lanes],
 }
@@ -126,6 +128,12 @@ fn Simulator.pass_station(edit self, at: Size, arrivals: Arrivals, legs: [Leg]) 
     @arrival_time_sum[lane] += arrivals.time_sum[lane]
   }
 
+  has_table = boarding.suits(arrivals, @line.service.boarding)
+  if has_table {
+    @table.fill(arrivals, @line.stops[at].opens, @line.service.boarding)
+  }
+
+  table: read Table? = if has_table { @table } else { none }
   for first in 0..@tallies.size by group_size {
     end = min(first + group_size, @tallies.size)
     edit buses = @groups[first / group_size]
@@ -136,7 +144,7 @@ fn Simulator.pass_station(edit self, at: Size, arrivals: Arrivals, legs: [Leg]) 
       }
     }
 
-    station.serve(@line, at, arrivals, legs, holders, edit buses, edit @tallies[first..end])
+    station.serve(@line, at, arrivals, table, legs, holders, edit buses, edit @tallies[first..end])
     for member, branch in junction.branches[first..end] {
       edit trail = @trails[first + member]
       if branch.is_remembered {

@@ -18,6 +18,7 @@ fn with_crowds(line: Line, crowds: [Int]) -> Batch {
   }
 
   arrivals.riders = [i32(riders); lanes]
+  arrivals.largest_crowd = i32(crowds.max() else 0)
   arrivals.time_sum = [time_sum; lanes]
   batch
 }

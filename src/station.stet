@@ -6,6 +6,7 @@
 // group before the next begins. That gives the processor plenty that doesn't have to wait.
 import masks
 import cpu/simd
+import ./boarding { Scratch, Table, Unloaded, Wanting }
 import ./dispatcher { Trail, wanted_times }
 import ./holding { Rule, leaving_time }
 import ./line { Line, Share, share_bits, slot_bits }
@@ -54,8 +55,7 @@ pub data Holder { member: Member, rule: Rule, trail: read Trail }
 // A station's arrivals, and the time that they cover.
 data Platform { slots: [[Slot; lanes]], opens: Time, rush: Time }
 
-// When a stop's stages end. They can run on past the day, but nobody gets off there.
-type Unloaded = i32 where 0 <= it <= 6 * day
+// When a bus has taken all the riders that it can. Like an Unloaded, it can be past the day's end.
 type Ready = i32 where 0 <= it <= 10 * day
 
 // The station under each of a group's plans, and the bus that's stopping there.
@@ -65,10 +65,15 @@ data Stand {
   staying: [[Load; lanes]; group_size] = [[0; lanes]; group_size],
 
   // The riders who will have come when the platform is first empty, or enough to fill the bus.
-  wanting: [[Riders; lanes]; group_size] = [[0; lanes]; group_size],
+  wanting: [[Wanting; lanes]; group_size] = [[0; lanes]; group_size],
   ready: [[Ready; lanes]; group_size] = [[0; lanes]; group_size],
   boarded: [[Riders; lanes]; group_size] = [[0; lanes]; group_size],
   seen: [[Riders; lanes]; group_size] = [[0; lanes]; group_size],  // Come, when the last bus left.
+
+  scratch: Scratch<group_size> = Scratch {
+    keys: [[0; lanes]; group_size],
+    cells: [[0; lanes]; group_size],
+  },
 
   // These two are moved to the tallies while they're still exact.
   delivered: [[F32; lanes]; group_size] = [[0.0; lanes]; group_size],
@@ -81,7 +86,7 @@ inline fn alighters(load: Load, share: Share, rounding: Rounding) -> Load {
 
 // Riders board in the order that they came. A bus ahead that's still at the platform may already
 // count on riders who have yet to come, so `boarded` can be above `arrived`.
-inline fn boarders(arrived: Riders, boarded: Riders, room: i32) -> Load {
+inline fn boarders(arrived: Wanting, boarded: Riders, room: i32) -> Load {
   require room <= max_capacity
 
   max(min(arrived - boarded, room), 0)
@@ -137,10 +142,11 @@ inline fn Stand.count_riders(edit self, members: Members, service: Service, plat
       member = Member(masks.first_set_bit(rest))
       rest = masks.clear_first_set_bit(rest)
       before = copy @ready[member]
-      @wanting[member] = platform.arrived(before)
+      arrived = platform.arrived(before)
       for lane in 0..lanes {
+        @wanting[member][lane] = arrived[lane]
         room = service.capacity - @staying[member][lane]
-        on = boarders(@wanting[member][lane], @boarded[member][lane], room)
+        on = boarders(arrived[lane], @boarded[member][lane], room)
         @ready[member][lane] = @unloaded[member][lane] + on * service.boarding
       }
 
@@ -251,6 +257,7 @@ inline fn Stand.serve_bus(
   line: Line,
   at: Size,
   arrivals: Arrivals,
+  table: read Table?,
   leg: Leg,
   holders: [Holder],
   earlier: [Departure],
@@ -269,7 +276,12 @@ inline fn Stand.serve_bus(
     @dock(member, service, stop.alighting, leg, bus, in_berth.time[member])
   }
 
-  @count_riders(members, service, platform)
+  if table is some(lines) {
+    lines.look_up(members, @unloaded, @boarded, edit @scratch, edit @wanting)
+  } else if arrivals.largest_crowd > 0 {
+    @count_riders(members, service, platform)
+  }
+
   for member in 0..members { @board(member, service, ahead.time[member], edit bus) }
 
   // Only the rush's buses are held, so that the number that come after them changes nothing.
@@ -313,6 +325,7 @@ pub simd fn serve(
   line: Line,
   at: Size,
   arrivals: Arrivals,
+  table: read Table?,
   legs: [Leg],
   holders: [Holder],
   edit buses: [Departure],
@@ -353,6 +366,7 @@ pub simd fn serve(
       line,
       at,
       arrivals,
+      table,
       leg,
       holders,
       buses[..number],
