@@ -3,8 +3,9 @@ import parallel
 import ./branching { Branching }
 import ./holding { Plan }
 import ./line { Line }
-import ./mornings { lanes }
-import ./simulator { Outcome, Simulator }
+import ./mornings { Lane, lanes }
+import ./simulator { Difference, Outcome, Simulator }
+import ./station { Detail }
 
 // It takes two mornings to see how much they vary.
 pub type MorningCount = Int where 2 <= it <= 1_000_000_000
@@ -15,11 +16,18 @@ pub data Sample { seed: Int, first: Size, count: MorningCount }
 // A plan, and the position in the same list of the one whose cost it should be compared with.
 pub data Trial { plan: Plan, baseline: Size }
 
+// How much less a plan cost than its baseline, added up over a sample, in rider-milliseconds.
+pub data Gain {
+  mornings: Int = 0,
+  riders: i128 = 0,
+  saved: i128 = 0,
+  saved_squares: F64 = 0.0,  // The sum of the squares of each morning's saving.
+}
+
 // A plan's outcomes, added up over a sample. Times are in rider-milliseconds.
 pub data Score {
   plan: Plan,
-  mornings: Int = 0,
-  riders: i128 = 0,
+  gain: Gain = Gain {},
   waiting: i128 = 0,
   extra_aboard: i128 = 0,
   left_behind: i128 = 0,
@@ -27,15 +35,53 @@ pub data Score {
   held: i128 = 0,
   longest_hold: Int = 0,
   fullest: Int = 0,
-  saved: i128 = 0,           // How much less it cost than its baseline.
-  saved_squares: F64 = 0.0,  // The sum of the squares of each morning's saving.
 }
 
 // This is fixed, so that sums of floats come out the same on any number of cores.
 const max_parts = 64
 
-// Returns the trials' scores, in order. Each batch is drawn once, and every plan is run on it.
+// Returns the trials' scores, in order.
 pub fn compare(line: Line, sample: Sample, trials: [Trial]) -> List<Score> {
+  add_up(
+    line,
+    sample,
+    trials,
+    :full,
+    trials.map(trial => Score { plan: trial.plan }),
+    (edit score, rivals, at, lane) => {
+      score.add_morning(rivals.outcome(at, lane))
+      score.gain.add_morning(rivals.difference(at, trials[at].baseline, lane))
+    },
+    (edit score, later) => score.merge(later),
+  )
+}
+
+// Returns just the scores' gains, which is about twice as fast.
+pub fn gains(line: Line, sample: Sample, trials: [Trial]) -> List<Gain> {
+  add_up(
+    line,
+    sample,
+    trials,
+    :cost_only,
+    List.filled(trials.size, Gain {}),
+    (edit gain, rivals, at, lane) => gain.add_morning(
+      rivals.difference(at, trials[at].baseline, lane)
+    ),
+    (edit gain, later) => gain.merge(later),
+  )
+}
+
+// Adds each morning to a total for each trial. Each batch is drawn once, and every plan is run on
+// it.
+inline fn add_up<T: Copy + Owned>(
+  line: Line,
+  sample: Sample,
+  trials: [Trial],
+  detail: Detail,
+  zeros: List<T>,
+  add: pure fn(edit T, Simulator, Size, Lane),
+  merge: fn(edit T, T),
+) -> List<T> {
   require trials.size > 0, trials.all(trial => trial.baseline < trials.size)
 
   plans = trials.map(trial => trial.plan)
@@ -44,26 +90,25 @@ pub fn compare(line: Line, sample: Sample, trials: [Trial]) -> List<Score> {
   batches = sample.count.ceil_div(lanes)
   parts = min(batches, max_parts)
   by_part = parallel.filled_by(parts, part => {
-    var scores = plans.map(plan => Score { plan })
-    var rivals = Simulator.new(line, plans, branching, spare)
+    var totals = copy zeros, rivals = Simulator.new(line, plans, branching, detail, spare)
     for batch in batches * part / parts..batches * (part + 1) / parts {
       rivals.run(sample.seed, sample.first + batch * lanes)
-      for at, trial in trials {
+      for at, edit total in totals {
         for lane in 0..min(lanes, sample.count - batch * lanes) {
-          scores[at].add_morning(rivals.outcome(at, lane), rivals.outcome(trial.baseline, lane))
+          add(edit total, rivals, at, lane)
         }
       }
     }
 
-    scores
+    totals
   })
 
-  var scores = plans.map(plan => Score { plan })
+  var totals = copy zeros
   for part in by_part {
-    for at, score in part { scores[at].merge(score) }
+    for at, later in part { merge(edit totals[at], later) }
   }
 
-  scores
+  totals
 }
 
 // Returns the scores from best to worst. Those that tie stay in order.
@@ -84,15 +129,15 @@ pub fn ranked(scores: [Score]) -> List<Score> {
 pub fn Score.cost(self) -> i128 { @waiting + @extra_aboard }
 
 // Turns a total in rider-milliseconds into seconds for the average rider.
-pub fn Score.seconds_each(self, total: F64) -> F64 {
+pub fn Gain.seconds_each(self, total: F64) -> F64 {
   if @riders == 0 { 0.0 } else { total / F64(@riders) / 1000.0 }
 }
 
 // The seconds that the average rider saves, against the trial's baseline.
-pub fn Score.saving(self) -> F64 { @seconds_each(F64(@saved)) }
+pub fn Gain.saving(self) -> F64 { @seconds_each(F64(@saved)) }
 
 // Two standard errors of that saving. It's small because the plans are compared morning by morning.
-pub fn Score.margin(self) -> F64 {
+pub fn Gain.margin(self) -> F64 {
   mornings = F64(@mornings)
 
   // Rounding can take this just below 0, if every morning saved the same.
@@ -101,14 +146,23 @@ pub fn Score.margin(self) -> F64 {
 }
 
 // Whether the plan beat its baseline by more than luck would explain.
-pub fn Score.is_clear_gain(self) -> Bool { @saving() > @margin() }
+pub fn Gain.is_clear(self) -> Bool { @saving() > @margin() }
 
-fn Score.add_morning(edit self, outcome: Outcome, baseline: Outcome) {
-  if outcome.riders != baseline.riders { panic("rival plans met different riders") }
-
-  saved = baseline.waiting + baseline.extra_aboard - outcome.waiting - outcome.extra_aboard
+fn Gain.add_morning(edit self, difference: Difference) {
   @mornings += 1
-  @riders += outcome.riders
+  @riders += difference.riders
+  @saved += difference.saved
+  @saved_squares += F64(difference.saved) * F64(difference.saved)
+}
+
+fn Gain.merge(edit self, other: Gain) {
+  @mornings += other.mornings
+  @riders += other.riders
+  @saved += other.saved
+  @saved_squares += other.saved_squares
+}
+
+fn Score.add_morning(edit self, outcome: Outcome) {
   @waiting += outcome.waiting
   @extra_aboard += outcome.extra_aboard
   @left_behind += outcome.left_behind
@@ -116,13 +170,10 @@ fn Score.add_morning(edit self, outcome: Outcome, baseline: Outcome) {
   @held += outcome.held
   @longest_hold = max(@longest_hold, outcome.longest_hold)
   @fullest = max(@fullest, outcome.fullest)
-  @saved += saved
-  @saved_squares += F64(saved) * F64(saved)
 }
 
 fn Score.merge(edit self, other: Score) {
-  @mornings += other.mornings
-  @riders += other.riders
+  @gain.merge(other.gain)
   @waiting += other.waiting
   @extra_aboard += other.extra_aboard
   @left_behind += other.left_behind
@@ -130,6 +181,4 @@ fn Score.merge(edit self, other: Score) {
   @held += other.held
   @longest_hold = max(@longest_hold, other.longest_hold)
   @fullest = max(@fullest, other.fullest)
-  @saved += other.saved
-  @saved_squares += other.saved_squares
 }

@@ -24,10 +24,9 @@ test "a score adds up exactly the sample's mornings, as the model sees them" {
     savings.push(before.waiting - after.waiting + before.extra_aboard - after.extra_aboard)
   }
 
-  expect Score { ..score, saved_squares: 0.0 } == Score {
+  expect Score { ..score, gain: Gain { ..score.gain, saved_squares: 0.0 } } == Score {
     plan: gap_at_a,
-    mornings: count,
-    riders: held.sum(it => it.riders),
+    gain: Gain { mornings: count, riders: held.sum(it => it.riders), saved: savings.sum() },
     waiting: held.sum(it => it.waiting),
     extra_aboard: held.sum(it => it.extra_aboard),
     left_behind: held.sum(it => it.left_behind),
@@ -35,10 +34,10 @@ test "a score adds up exactly the sample's mornings, as the model sees them" {
     held: held.sum(it => it.held),
     longest_hold: held.map(it => it.longest_hold).max() else 0,
     fullest: held.map(it => it.fullest).max() else 0,
-    saved: savings.sum(),
   }
 
-  expect (score.saved_squares / F64(savings.sum(it => it * it))).is_near(1.0, 1e-12)
+  expect (score.gain.saved_squares / F64(savings.sum(it => it * it))).is_near(1.0, 1e-12)
+  expect gains(line, Sample { seed: 4, first: 7, count }, trials)[1] == score.gain
 }
 
 test "a plan's score doesn't depend on its rivals, and it ties exactly with itself" {
@@ -48,19 +47,17 @@ test "a plan's score doesn't depend on its rivals, and it ties exactly with itse
   rival = Trial { plan: Plan { rule: :midway, stations: [0, 1] }, baseline: 0 }
   alone = compare(line, sample, [trial])[0]
   expect compare(line, sample, [trial, rival, trial])[2] == alone
-  expect (alone.saving(), alone.margin(), alone.is_clear_gain()) == (0.0, 0.0, false)
+  expect (alone.gain.saving(), alone.gain.margin(), alone.gain.is_clear()) == (0.0, 0.0, false)
 }
 
 test "the margin is two standard errors" {
   // One rider saves 1, 2 and 6 seconds, whose mean is 3 and whose variance is 7.
-  var score = Score { plan: gap_at_a }
-  for saved in [1000, 2000, 6000] {
-    score.add_morning(Outcome { riders: 1 }, Outcome { riders: 1, waiting: saved })
-  }
+  var gain = Gain {}
+  for saved in [1000, 2000, 6000] { gain.add_morning(Difference { riders: 1, saved }) }
 
-  expect score.saving() == 3.0
-  expect score.margin().is_near(2.0 * F64(7.0 / 3.0).sqrt(), 1e-12)
-  expect not score.is_clear_gain()
+  expect gain.saving() == 3.0
+  expect gain.margin().is_near(2.0 * F64(7.0 / 3.0).sqrt(), 1e-12)
+  expect not gain.is_clear()
 }
 
 test "a plan that cuts waiting loses if it costs seated riders more, and a tie keeps its order" {

@@ -27,12 +27,7 @@ pub type Rounding = i32 where 0 <= it < 1 << share_bits
 pub data Leg { drive: [Time; lanes], rounding: [Rounding; lanes] }
 
 // The riders who come to one station. Those of a slot are evenly spaced across it.
-pub data Arrivals {
-  slots: List<[Slot; lanes]>,
-  riders: [Riders; lanes],
-  largest_crowd: Crowd,
-  time_sum: [Int; lanes],  // The sum of the times at which they come.
-}
+pub data Arrivals { slots: List<[Slot; lanes]>, riders: [Riders; lanes], largest_crowd: Crowd }
 
 pub data Batch {
   buses: Size,
@@ -97,17 +92,17 @@ simd fn draw_arrivals(stop: Stop, rush: Time, edit source: Dice) -> Arrivals {
   // The end of the rush cuts its last slot short.
   var riders = [Riders(0); lanes]
   for lane in 0..lanes { riders[lane] = arrived_by(slots[slots.size - 1][lane], rush) }
-  time_sum = time_sums(slots, riders, stop.opens)
-  Arrivals { slots, riders, largest_crowd: largest.max() else 0, time_sum }
+  Arrivals { slots, riders, largest_crowd: largest.max() else 0 }
 }
 
-simd fn time_sums(slots: [[Slot; lanes]], riders: [Riders; lanes], opens: Time) -> [Int; lanes] {
-  require slots.size > 0
+// Returns the sum of the times at which the riders come, if the rush starts at `opens`.
+pub simd fn Arrivals.time_sums(self, opens: Time) -> [Int; lanes] {
+  require @slots.size > 0
 
   simd.enable_gathers()
-  last = slots.size - 1
+  last = @slots.size - 1
   var sums = [0; lanes]
-  for at, row in slots[..last] {
+  for at, row in @slots[..last] {
     start = Time(at * slot_length)
     var offsets = [i32(0); lanes]
     for lane in 0..lanes { offsets[lane] = whole_offset_sums[Int(crowd_of(row[lane]))] }
@@ -116,10 +111,10 @@ simd fn time_sums(slots: [[Slot; lanes]], riders: [Riders; lanes], opens: Time) 
     }
   }
 
-  for lane, slot in slots[last] {
-    comers = Int(riders[lane] - (slot >> crowd_bits))
+  for lane, slot in @slots[last] {
+    comers = Int(@riders[lane] - (slot >> crowd_bits))
     sums[lane] += comers * last * slot_length + offset_sum(crowd_of(slot), comers)
-    sums[lane] += Int(riders[lane]) * opens
+    sums[lane] += Int(@riders[lane]) * opens
   }
 
   sums

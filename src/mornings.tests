@@ -19,7 +19,7 @@ test "a morning depends on its seed and its number, and not on its lane" {
   shifted = Batch.draw(line, 7, 5, 3)
   expect batch.arrivals[0].slots.map(row => row[5]) == shifted.arrivals[0].slots.map(row => row[0])
   expect batch.legs[2].map(leg => leg.drive[5]) == shifted.legs[2].map(leg => leg.drive[0])
-  expect batch.arrivals[0].time_sum[0] != batch.arrivals[0].time_sum[1]
+  expect batch.arrivals[0].time_sums(0)[0] != batch.arrivals[0].time_sums(0)[1]
   expect batch.arrivals != Batch.draw(line, 8, 0, 3).arrivals
 }
 
@@ -60,7 +60,7 @@ test "the totals agree with watching the platform each millisecond" {
     seen = now
   }
 
-  expect (Int(arrivals.riders[4]), arrivals.time_sum[4]) == (seen, time_sum)
+  expect (Int(arrivals.riders[4]), arrivals.time_sums(line.stops[0].opens)[4]) == (seen, time_sum)
 }
 
 test "the busiest station and the slowest drive fit their lanes" {

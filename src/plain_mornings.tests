@@ -20,7 +20,7 @@ pub fn draw(line: Line, seed: Int, first: Int, buses: Size) -> Batch {
 
 fn draw_arrivals(stop: Stop, rush: Time, edit rngs: [Rng]) -> Arrivals {
   var slots = List.filled(Int(rush) / 16_384 + 1, [Slot(0); lanes])
-  var riders = [Riders(0); lanes], time_sum = [0; lanes], largest_crowd = Crowd(0)
+  var riders = [Riders(0); lanes], largest_crowd = Crowd(0)
   for at, edit row in slots {
     for lane in 0..lanes {
       crowd = stop.crowds[Int(rngs[lane].next() >> 52)]
@@ -30,12 +30,11 @@ fn draw_arrivals(stop: Stop, rush: Time, edit rngs: [Rng]) -> Arrivals {
         elapsed = at * 16_384 + ((2 * rider + 1) * 8192).ceil_div(crowd)
         if elapsed > rush { break }
         riders[lane] += 1
-        time_sum[lane] += stop.opens + elapsed
       }
     }
   }
 
-  Arrivals { slots, riders, largest_crowd, time_sum }
+  Arrivals { slots, riders, largest_crowd }
 }
 
 fn draw_leg(stop: Stop, edit rngs: [Rng]) -> Leg {

@@ -296,9 +296,10 @@ pub fn run(line: Line, batch: Batch, plan: Plan) -> List<Outcome>? {
     tally =
       serve(line, rule, arrivals, batch.legs[at], departures[..at + 1], edit departures[at + 1])
     if tally.boarded != arrivals.riders or tally.last_delivery.has(day) { return none }
+    time_sums = arrivals.time_sums(line.stops[at].opens)
     for lane, edit outcome in outcomes {
       outcome.riders += tally.delivered[lane]
-      outcome.waiting += tally.boarding_time_sum[lane] - arrivals.time_sum[lane]
+      outcome.waiting += tally.boarding_time_sum[lane] - time_sums[lane]
       outcome.extra_aboard += tally.extra_aboard[lane]
       outcome.left_behind += tally.left_behind[lane]
       outcome.holds += tally.holds[lane]

@@ -1,6 +1,6 @@
 // Writes a study up for a planner.
 import unicode
-import ./comparison { Score }
+import ./comparison { Gain, Score }
 import ./corridor { Corridor }
 import ./service { Service }
 import ./study { Study }
@@ -15,8 +15,8 @@ pub fn report(corridor: Corridor, service: Service, study: Study) -> Text {
 }
 
 fn heading(corridor: Corridor, study: Study) -> Text {
-  riders = Int(study.unheld.riders / study.unheld.mornings).with_commas()
-  mornings = study.unheld.mornings.with_commas()
+  riders = Int(study.unheld.gain.riders / study.unheld.gain.mornings).with_commas()
+  mornings = study.unheld.gain.mornings.with_commas()
   """
     {corridor.stations.size} stations, and about {riders} riders a morning.
     Every rule met the same {mornings} mornings. Times are in seconds for the average rider.
@@ -34,8 +34,8 @@ fn ranking_table(corridor: Corridor, study: Study) -> Text {
       seconds_each(score, score.waiting),
       seconds_each(score, score.extra_aboard),
       seconds_each(score, score.cost()),
-      saving(score),
-      "{(100.0 * ratio(score.left_behind, score.riders)).to_fixed(1)}%",
+      if score.plan.stations.is_empty() { "-" } else { saving(score.gain) },
+      "{(100.0 * ratio(score.left_behind, score.gain.riders)).to_fixed(1)}%",
       station_names(corridor, score),
     ])
   }
@@ -45,15 +45,14 @@ fn ranking_table(corridor: Corridor, study: Study) -> Text {
 
 fn advice(corridor: Corridor, study: Study) -> Text {
   best = study.ranking[0]
-  if not best.is_clear_gain() { return "Holding doesn't clearly pay off at any station.\n" }
+  if not best.gain.is_clear() { return "Holding doesn't clearly pay off at any station.\n" }
 
   var rows: List<List<Text>> = [["Add station", "Saves a further"]]
-  for step in study.steps {
-    added = step.plan.stations.last() else panic("every step adds a station")
-    rows.push([corridor.stations[added].name, saving(step)])
+  for step, added in best.plan.stations {
+    rows.push([corridor.stations[added].name, saving(study.steps[step])])
   }
 
-  holds = ratio(best.holds, best.mornings).to_fixed(1)
+  holds = ratio(best.holds, best.gain.mornings).to_fixed(1)
   length = (ratio(best.held, best.holds) / 1000.0).to_fixed(1)
   """
     Best: {title(best)}. It makes {holds} holds a morning, which average {length} seconds.
@@ -83,12 +82,11 @@ fn station_names(corridor: Corridor, score: Score) -> Text {
   if names.is_empty() { "-" } else { names.join(", ") }
 }
 
-fn seconds_each(score: Score, total: i128) -> Text { score.seconds_each(F64(total)).to_fixed(1) }
-
-fn saving(score: Score) -> Text {
-  if score.plan.stations.is_empty() { return "-" }
-  "{score.saving().to_fixed(2)} ± {score.margin().to_fixed(2)}"
+fn seconds_each(score: Score, total: i128) -> Text {
+  score.gain.seconds_each(F64(total)).to_fixed(1)
 }
+
+fn saving(gain: Gain) -> Text { "{gain.saving().to_fixed(2)} ± {gain.margin().to_fixed(2)}" }
 
 // An average over nothing is shown as 0.
 fn ratio(total: i128, count: i128) -> F64 {

@@ -26,6 +26,7 @@ pub inline fn RiderTime.add(
 }
 
 pub inline fn RiderTime.total(self, lane: Lane) -> Int {
-  estimate = @estimate[lane].to_int_clamped(-(1 << 48), 1 << 48)
+  // It goes by way of 32 bits, which vectors can convert.
+  estimate = (@estimate[lane] * (1.0 / 131_072.0)).to_int_clamped(-(1 << 30), 1 << 30) * 131_072
   estimate + i32.wrap(@low_bits[lane] -% u32.wrap(estimate))
 }

@@ -9,7 +9,7 @@ import ./holding { Plan }
 import ./line { Line }
 import ./mornings { Arrivals, Batch, Lane, Leg, lanes }
 import ./service { NeverClears }
-import ./station { Departure, Holder, Tally, are_within, group_size }
+import ./station { Departure, Detail, Holder, Tally, are_within, group_size }
 
 // How one morning went. Times are in rider-milliseconds.
 pub data Outcome {
@@ -23,6 +23,9 @@ pub data Outcome {
   fullest: Int = 0,  // The most riders on one bus.
 }
 
+// The waiting and extra time aboard that a plan saved a morning's riders.
+pub data Difference { riders: Int, saved: Int }
+
 // This is only a first guess. Buses keep coming after the rush until everyone is delivered.
 const first_spare_buses = 4
 
@@ -30,6 +33,7 @@ pub type Simulator {
   line: read Line,
   plans: [Plan],
   branching: read Branching,
+  detail: Detail,
   spare_buses: Size,
   groups: List<List<Departure>> = [],  // The latest departures, by group of branches and by bus.
   tallies: List<Tally> = [],           // By branch.
@@ -45,9 +49,10 @@ pub fn Simulator.new(
   line: Line,
   plans: [Plan],
   branching: Branching,
+  detail: Detail,
   spare_buses: Size,
 ) -> Simulator {
-  Simulator { line, plans, branching, spare_buses }
+  Simulator { line, plans, branching, detail, spare_buses }
 }
 
 // Returns how many buses should follow the rush's, to deliver everyone under this plan on the
@@ -61,7 +66,7 @@ pub fn spare_buses_for(
 ) -> Size {
   plans = [plan]
   branching = Branching.of(plans, line.stops.size)
-  var alone = Simulator.new(line, plans, branching, at_least)
+  var alone = Simulator.new(line, plans, branching, :cost_only, at_least)
   loop {
     alone.drive(Batch.draw(line, seed, first, alone.buses()))
     if alone.has_delivered_everyone(0) { return alone.spare_buses + alone.spare_buses / 4 }
@@ -83,6 +88,8 @@ pub fn Simulator.run(edit self, seed: Int, first: Int) {
 
 // Returns how a morning of the last run went, for the plan at this position.
 pub fn Simulator.outcome(self, plan: Size, lane: Lane) -> Outcome {
+  require @detail is :full
+
   tally = @tallies[@branching.branch_of[plan]]
   Outcome {
     riders: tally.boarded[lane],
@@ -93,6 +100,19 @@ pub fn Simulator.outcome(self, plan: Size, lane: Lane) -> Outcome {
     held: tally.held[lane],
     longest_hold: tally.longest_hold[lane],
     fullest: tally.fullest[lane],
+  }
+}
+
+// Returns how a plan did against a baseline, on a morning of the last run.
+pub fn Simulator.difference(self, plan: Size, baseline: Size, lane: Lane) -> Difference {
+  tally = @tallies[@branching.branch_of[plan]]
+  rival = @tallies[@branching.branch_of[baseline]]
+  if tally.boarded[lane] != rival.boarded[lane] { panic("rival plans met different riders") }
+
+  // They came at the same times, so the riders save as much as they arrive sooner.
+  Difference {
+    riders: tally.boarded[lane],
+    saved: rival.delivery_time_sum[lane] - tally.delivery_time_sum[lane],
   }
 }
 
@@ -123,9 +143,9 @@ fn Simulator.leave_depot(edit self, buses: Size) {
 fn Simulator.pass_station(edit self, at: Size, arrivals: Arrivals, legs: [Leg]) {
   junction = @branching.junctions[at]
   for parent in junction.parents { @split(parent) }
-  for lane in 0..lanes {
-    @came[lane] += arrivals.riders[lane]
-    @arrival_time_sum[lane] += arrivals.time_sum[lane]
+  for lane in 0..lanes { @came[lane] += arrivals.riders[lane] }
+  if @detail is :full {
+    for lane, sum in arrivals.time_sums(@line.stops[at].opens) { @arrival_time_sum[lane] += sum }
   }
 
   has_table = boarding.suits(arrivals, @line.service.boarding)
@@ -144,7 +164,17 @@ fn Simulator.pass_station(edit self, at: Size, arrivals: Arrivals, legs: [Leg]) 
       }
     }
 
-    station.serve(@line, at, arrivals, table, legs, holders, edit buses, edit @tallies[first..end])
+    station.serve(
+      @line,
+      at,
+      arrivals,
+      table,
+      legs,
+      holders,
+      @detail,
+      edit buses,
+      edit @tallies[first..end],
+    )
     for member, branch in junction.branches[first..end] {
       edit trail = @trails[first + member]
       if branch.is_remembered {

@@ -8,18 +8,16 @@ import ./service { Service }
 
 // A batch with no traffic, whose only riders are these crowds in the first station's slots.
 fn with_crowds(line: Line, crowds: [Int]) -> Batch {
-  var batch = Batch.draw(line, 1, 0, 13), riders = 0, time_sum = 0
+  var batch = Batch.draw(line, 1, 0, 13), riders = 0
   edit arrivals = batch.arrivals[0]
   for at, edit slot in arrivals.slots {
     crowd = crowds.get(at) else 0
     slot = [i32(riders * 1024 + crowd); lanes]
     riders += crowd
-    time_sum += crowd * (line.stops[0].opens + at * 16_384 + 8192)
   }
 
   arrivals.riders = [i32(riders); lanes]
   arrivals.largest_crowd = i32(crowds.max() else 0)
-  arrivals.time_sum = [time_sum; lanes]
   batch
 }
 
@@ -29,7 +27,8 @@ data Trace { outcomes: List<Outcome>, departures: List<List<Departure>> }
 fn follow(line: Line, batch: Batch, plan: Plan) -> Trace {
   plans = [plan]
   branching = Branching.of(plans, line.stops.size)
-  var simulator = Simulator.new(line, plans, branching, 0), departures = List<List<Departure>>()
+  var simulator = Simulator.new(line, plans, branching, :full, 0)
+  var departures = List<List<Departure>>()
   simulator.leave_depot(batch.buses)
   departures.push(simulator.groups[0])
   for at, arrivals in batch.arrivals {
@@ -46,9 +45,17 @@ data Run { outcomes: List<List<Outcome>>, buses: Size }
 
 fn run(line: Line, seed: Int, plans: [Plan]) -> Run {
   branching = Branching.of(plans, line.stops.size)
-  var simulator = Simulator.new(line, plans, branching, 1)
+  var simulator = Simulator.new(line, plans, branching, :full, 1)
   simulator.run(seed, 0)
-  Run { outcomes: simulator.outcomes(), buses: simulator.buses() }
+  outcomes = simulator.outcomes()
+
+  // Counting only the cost takes shortcuts, so every run in these tests checks that too.
+  var quick = Simulator.new(line, plans, branching, :cost_only, simulator.spare_buses)
+  quick.run(seed, 0)
+  expect quick.tallies.map(tally => tally.delivery_time_sum)
+    == simulator.tallies.map(tally => tally.delivery_time_sum)
+  expect quick.groups == simulator.groups
+  Run { outcomes, buses: simulator.buses() }
 }
 
 fn Simulator.outcomes(self) -> List<List<Outcome>> {
@@ -198,7 +205,7 @@ test "a run doesn't depend on the one before it" (seed: u32) {
   line = random_line(edit rng)
   plans = List.filled_by(6, _ => random_plan(edit rng, line))
   branching = Branching.of(plans, line.stops.size)
-  var reused = Simulator.new(line, plans, branching, 1)
+  var reused = Simulator.new(line, plans, branching, :full, 1)
   reused.run(seed, 100)
   reused.run(seed, 0)
   expect reused.outcomes() == run(line, seed, plans).outcomes

@@ -41,6 +41,8 @@ pub data Tally {
   stranded: [Int; lanes] = [0; lanes],  // Riders who were still waiting when the last bus left.
   delivered: [Int; lanes] = [0; lanes],
   delivery_time_sum: [Int; lanes] = [0; lanes],  // When they got off, less their time driving.
+
+  // The rest are only counted in full detail.
   boarding_time_sum: [Int; lanes] = [0; lanes],  // The sum of the times at which riders left.
   left_behind: [Int; lanes] = [0; lanes],        // Riders who saw at least one full bus leave.
   holds: [Int; lanes] = [0; lanes],
@@ -48,6 +50,9 @@ pub data Tally {
   longest_hold: [Time; lanes] = [0; lanes],
   fullest: [Load; lanes] = [0; lanes],
 }
+
+// Choosing stations only takes each plan's cost. The other sums are nearly half of the work.
+pub type Detail = cost_only | full
 
 // A member of the group whose plan holds buses at this station.
 pub data Holder { member: Member, rule: Rule, trail: read Trail }
@@ -74,6 +79,11 @@ data Stand {
     keys: [[0; lanes]; group_size],
     cells: [[0; lanes]; group_size],
   },
+
+  // A bit for each lane in which the last bus left riders behind, and in which this one may have
+  // had room for some who came while it was blocked.
+  overflowed: [u16; group_size] = [0; group_size],
+  in_doubt: [u16; group_size] = [0; group_size],
 
   // These two are moved to the tallies while they're still exact.
   delivered: [[F32; lanes]; group_size] = [[0.0; lanes]; group_size],
@@ -164,18 +174,27 @@ inline fn Stand.board(
   ahead_left: [Time; lanes],
   edit bus: Departure,
 ) {
-  var load = [Load(0); lanes]
+  var load = [Load(0); lanes], ready = [Ready(0); lanes]
+  overflowed = masks.bitmask_x16(lane => {
+    @wanting[member][lane] - @boarded[member][lane] > service.capacity - @staying[member][lane]
+  })
+
   for lane in 0..lanes {
     room = service.capacity - @staying[member][lane]
     on = boarders(@wanting[member][lane], @boarded[member][lane], room)
-    ready = @unloaded[member][lane] + on * service.boarding
+    ready[lane] = @unloaded[member][lane] + on * service.boarding
     load[lane] = @staying[member][lane] + on
     @boarded[member][lane] += on
-    @ready[member][lane] = ready
-    bus.time[member][lane] = min(max(ready, ahead_left[lane]), day)
+    bus.time[member][lane] = min(max(ready[lane], ahead_left[lane]), day)
   }
 
   for lane in 0..lanes { bus.load[member][lane] = u16(load[lane]) }
+  @ready[member] = ready
+
+  // A blocked bus leaves with the one ahead, so it finds nobody more unless that one overflowed.
+  blocked = masks.bitmask_x16(lane => ready[lane] < ahead_left[lane])
+  @in_doubt[member] = blocked & @overflowed[member] & ~overflowed
+  @overflowed[member] = overflowed
 }
 
 // Keeps a bus for as long as its rule asks and the maximum allows.
@@ -219,6 +238,7 @@ inline fn Stand.board_latecomers(
   }
 
   for lane in 0..lanes { bus.load[member][lane] = u16(load[lane]) }
+  @overflowed[member] = masks.bitmask_x16(lane => arrived[lane] > @boarded[member][lane])
   arrived
 }
 
@@ -260,6 +280,7 @@ inline fn Stand.serve_bus(
   table: read Table?,
   leg: Leg,
   holders: [Holder],
+  detail: Detail,
   earlier: [Departure],
   edit bus: Departure,
   edit tallies: [Tally],
@@ -285,22 +306,45 @@ inline fn Stand.serve_bus(
   for member in 0..members { @board(member, service, ahead.time[member], edit bus) }
 
   // Only the rush's buses are held, so that the number that come after them changes nothing.
+  var held = u64(0)
   if number * service.headway < service.rush {
     for holder in holders {
       @hold(holder, line, at, number, ahead.time[holder.member], edit bus)
+      held |= u64(1) << holder.member
     }
   }
 
-  for member in 0..members {
-    arrived = @board_latecomers(member, service.capacity, platform, edit bus)
-    @count_details(member, arrived, ahead.time[member], bus, edit tallies[member])
+  if detail is :full {
+    for member in 0..members {
+      arrived = @board_latecomers(member, service.capacity, platform, edit bus)
+      @count_details(member, arrived, ahead.time[member], bus, edit tallies[member])
+    }
+
+    return
+  }
+
+  var lingering = held | u64(masks.bitmask_x16(member => @in_doubt[member] != 0))
+  while lingering != 0 {
+    _ = @board_latecomers(
+      Member(masks.first_set_bit(lingering)),
+      service.capacity,
+      platform,
+      edit bus,
+    )
+    lingering = masks.clear_first_set_bit(lingering)
   }
 }
 
 inline fn Stand.move_sums(edit self, member: Member, edit tally: Tally) {
+  var delivered = [i32(0); lanes], time = [0; lanes]
   for lane in 0..lanes {
-    tally.delivered[lane] += @delivered[member][lane].to_int_clamped(0, 1 << 24)
-    tally.delivery_time_sum[lane] += @delivery_time[member].total(lane)
+    delivered[lane] = i32(@delivered[member][lane].to_int_clamped(0, 1 << 24))
+  }
+
+  for lane in 0..lanes { time[lane] = @delivery_time[member].total(lane) }
+  for lane in 0..lanes {
+    tally.delivered[lane] += delivered[lane]
+    tally.delivery_time_sum[lane] += time[lane]
   }
 
   @delivered[member] = [0.0; lanes]
@@ -328,6 +372,7 @@ pub simd fn serve(
   table: read Table?,
   legs: [Leg],
   holders: [Holder],
+  detail: Detail,
   edit buses: [Departure],
   edit tallies: [Tally],
 ) {
@@ -369,6 +414,7 @@ pub simd fn serve(
       table,
       leg,
       holders,
+      detail,
       buses[..number],
       edit buses[number],
       edit tallies,

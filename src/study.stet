@@ -1,5 +1,5 @@
 // Finds the stations where each rule pays off, and then ranks the rules.
-import ./comparison { MorningCount, Sample, Score, Trial, compare, ranked }
+import ./comparison { Gain, MorningCount, Sample, Score, Trial, compare, gains, ranked }
 import ./holding { Plan, Rule, no_holding }
 import ./line { Line }
 
@@ -13,7 +13,7 @@ pub data Settings {
 pub data Study {
   unheld: Score,
   ranking: List<Score>,  // No holding and each rule's plan, best first, against no holding.
-  steps: List<Score>,    // The best plan, a station at a time, each against the one before.
+  steps: List<Gain>,     // What each of the best plan's stations adds to those before it.
 } where ranking.size > 0
 
 // The best of many candidates owes some of its lead to luck. So the stations are chosen on one
@@ -39,10 +39,15 @@ fn choose_plans(line: Line, sample: Sample, settings: Settings) -> List<Plan> {
     }
 
     if trials.is_empty() { break }
-    paying = compare(line, sample, trials).filter(score => pays_off(score, settings.least_saving))
+    results = gains(line, sample, trials)
     for edit plan in plans {
-      rivals = paying.filter(score => score.plan.rule == plan.rule)
-      if ranked(rivals).first() is some(best) { plan = best.plan }
+      var most_saved = i128(0)
+      for at, gain in results {
+        is_rival = trials[at].plan.rule == plan.rule and pays_off(gain, settings.least_saving)
+        if is_rival and gain.saved > most_saved {
+          (plan, most_saved) = (copy trials[at].plan, gain.saved)
+        }
+      }
     }
   }
 
@@ -62,11 +67,11 @@ fn add_candidates(edit trials: List<Trial>, plan: Plan, line: Line) {
   }
 }
 
-fn pays_off(score: Score, least_saving: Duration) -> Bool {
-  score.is_clear_gain() and score.saving() >= least_saving.float_seconds()
+fn pays_off(gain: Gain, least_saving: Duration) -> Bool {
+  gain.is_clear() and gain.saving() >= least_saving.float_seconds()
 }
 
-fn steps_to(plan: Plan, line: Line, sample: Sample) -> List<Score> {
+fn steps_to(plan: Plan, line: Line, sample: Sample) -> List<Gain> {
   if plan.stations.is_empty() { return [] }
 
   var trials: List<Trial> = [Trial { plan: no_holding, baseline: 0 }]
@@ -77,5 +82,5 @@ fn steps_to(plan: Plan, line: Line, sample: Sample) -> List<Score> {
     })
   }
 
-  compare(line, sample, trials)[1..]
+  gains(line, sample, trials)[1..]
 }

@@ -11,12 +11,12 @@ fn study_of(rows: Str, service: Service, chosen: Settings) -> Study {
 test "ragged buses are held while they're still empty" {
   study = study_of(ragged_rows, roomy, settings)
   best = study.ranking[0]
-  expect best.plan.stations[0] == 0 and best.is_clear_gain()
+  expect best.plan.stations[0] == 0 and best.gain.is_clear()
   expect best.waiting < study.unheld.waiting and best.cost() < study.unheld.cost()
   expect study.ranking.size == Rule.all.size + 1
-  expect study.ranking.all(score => score.riders == study.unheld.riders)
-  expect study.steps.map(step => step.plan.stations.last() else 9) == best.plan.stations
-  expect study.steps.sum(step => step.saved) == best.saved
+  expect study.ranking.all(score => score.gain.riders == study.unheld.gain.riders)
+  expect study.steps.size == best.plan.stations.size
+  expect study.steps.sum(step => step.saved) == best.gain.saved
 }
 
 test "a station isn't chosen if holding there cuts waiting but costs seated riders more" {
@@ -26,7 +26,7 @@ test "a station isn't chosen if holding there cuts waiting but costs seated ride
   trials =
     [no_holding, Plan { rule: :gap_80, stations: [1] }].map(plan => Trial { plan, baseline: 0 })
   scores = compare(line, Sample { seed: 1, first: 0, count: 64 }, trials)
-  expect scores[1].waiting < scores[0].waiting and scores[1].saved < 0
+  expect scores[1].waiting < scores[0].waiting and scores[1].gain.saved < 0
 
   study = Study.of(line, Settings { ..settings, least_saving: 0s })
   expect study.ranking.all(score => score.plan.stations.is_empty())
