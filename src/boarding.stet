@@ -29,10 +29,14 @@ const max_slot_boarding = slot_length - (1 << cell_bits)
 
 type Pace = i32 where 0 <= it <= max_slot_boarding
 type FewRiders = i32 where 0 <= it <= max_crowd * max_slots
-pub type Cell = i32 where 0 <= it < max_cells
+type Spent = i32 where 0 <= it <= 65_535 * max_slot_boarding
+type Cell = i32 where 0 <= it < max_cells
 
 // When boarding can start. It can be past the end of the day, but nobody gets off there.
 pub type Unloaded = i32 where 0 <= it <= 6 * day
+
+// The riders who will have come when a platform is first empty.
+pub type Wanting = i32 where -lift <= it < 1 << 22
 
 // A cell describes the last slot that starts before the cell ends. It has the riders who came
 // before that slot in its low 16 bits, then the crowds of the slot before and of the slot itself,
@@ -59,6 +63,13 @@ pub type Table {
   slopes: [F32; max_crowd + 1] = [0.0; max_crowd + 1],
   intercepts: [F32; max_crowd + 1] = [0.0; max_crowd + 1],
 } where every lane in 0..lanes { last_cell[lane] < cells.size }
+
+// What the first stage of a lookup hands to the second, for each of n buses.
+pub type Scratch<n> { keys: [[i32; lanes]; n], cells: [[Cell; lanes]; n] }
+
+pub inline fn Scratch.new<n>() -> Scratch<n> {
+  Scratch { keys: [[0; lanes]; n], cells: [[0; lanes]; n] }
+}
 
 pub fn Table.new() -> Table { Table {} }
 
@@ -139,48 +150,54 @@ pub simd fn Table.look_up<n>(
 ) {
   require count <= n
 
+  // Its caller uses gather instructions, and sixteen separate loads are faster here.
   hint.no_inline()
   simd512.enable()
   cells = @cells[..]
+  (pace, origin) = (@pace, @origin)
+  first = copy @first_cell
+  last = copy @last_cell
   for bus in 0..count {
-    invariant every earlier in 0..bus {
-      every lane in 0..lanes { scratch.cells[earlier][lane] < cells.size }
-    }
+    invariant are_below(scratch.cells, bus, cells.size)
 
-    var few = [FewRiders(0); lanes]
-    row = copy boarded[bus]
-    for lane in 0..lanes { few[lane] = FewRiders(row[lane]) }
+    var spent = [Spent(0); lanes]
+    for lane in 0..lanes { spent[lane] = i32(u16(boarded[bus][lane])) * pace }
     for lane in 0..lanes {
-      key = unloaded[bus][lane] - @origin - few[lane] * @pace
-      first = @first_cell[lane]
-      scratch.keys[bus][lane] = u32.wrap(key)
-      scratch.cells[bus][lane] = min(max(first + (key >> cell_bits), first), @last_cell[lane])
+      key = unloaded[bus][lane] - origin - spent[lane]
+      scratch.keys[bus][lane] = key
+      scratch.cells[bus][lane] = min(max(first[lane] + (key >> cell_bits), first[lane]), last[lane])
     }
   }
 
   slopes = copy @slopes
   intercepts = copy @intercepts
+  riders = copy @riders
   for bus in 0..count {
     var words = [u32(0); lanes]
     for lane in 0..lanes { words[lane] = cells[Int(scratch.cells[bus][lane])] }
     for lane in 0..lanes {
       word = words[lane]
-
-      // A slot starts at key number * slot_length - before * pace.
-      distance = i32.wrap(
-        ((scratch.keys[bus][lane] +% word *% u32(@pace)) <<% distance_shift) ^ (word & odd_bit)
-      )
+      distance = distance_into(word, scratch.keys[bus][lane], pace)
       crowd = Int(
         (if distance < 0 { word >> earlier_crowd_shift } else { word >> crowd_shift }) & max_crowd
       )
       lifted = F32(distance).mul_add(slopes[crowd], intercepts[crowd]).to_int_clamped(0, 2 * lift)
 
       // The end of the rush cuts its last slot short.
-      wanting[bus][lane] = min(i32(word & 0xffff) + i32(lifted) - lift, @riders[lane])
+      wanting[bus][lane] = min(i32(word & 0xffff) - lift + i32(lifted), riders[lane])
     }
   }
 }
 
-pub type Wanting = i32 where -lift <= it < 1 << 22
+// Returns how far a key is past the start of its cell's slot, times 2^distance_shift. That starts
+// at `number * slot_length - before * pace`, and the cell has enough of those to give the low 15
+// bits.
+inline fn distance_into(word: u32, key: i32, pace: Pace) -> i32 {
+  i32.wrap(((u32.wrap(key) +% word *% u32(pace)) <<% distance_shift) ^ (word & odd_bit))
+}
 
-pub data Scratch<n> { keys: [[u32; lanes]; n], cells: [[Cell; lanes]; n] }
+spec fn are_below(rows: [[Cell; lanes]], count: Int, limit: Int) -> Bool {
+  every row in 0..count {
+    every lane in 0..lanes { rows[row][lane] < limit }
+  }
+}

@@ -33,7 +33,7 @@ fn plain_wanting(times: [Int], pace: Int, start: Int, boarded: Int) -> Int {
 }
 
 fn Table.wanting(self, lane: Int, start: Int, boarded: Int) -> Int {
-  var scratch = Scratch { keys: [[u32(0); lanes]], cells: [[Cell(0); lanes]] }
+  var scratch: Scratch<1> = Scratch.new()
   var wanting = [[Wanting(0); lanes]]
   @look_up(1, [[Unloaded(start); lanes]], [[Riders(boarded); lanes]], edit scratch, edit wanting)
   max(Int(wanting[0][lane]), boarded)

@@ -75,10 +75,7 @@ data Stand {
   boarded: [[Riders; lanes]; group_size] = [[0; lanes]; group_size],
   seen: [[Riders; lanes]; group_size] = [[0; lanes]; group_size],  // Come, when the last bus left.
 
-  scratch: Scratch<group_size> = Scratch {
-    keys: [[0; lanes]; group_size],
-    cells: [[0; lanes]; group_size],
-  },
+  scratch: Scratch<group_size> = Scratch.new(),
 
   // A bit for each lane in which the last bus left riders behind, and in which this one may have
   // had room for some who came while it was blocked.
