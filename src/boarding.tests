@@ -1,5 +1,5 @@
+import ./batch { Batch }
 import ./line { Line }
-import ./mornings { Batch }
 import ./quantiles
 import ./samples { corridor_of, round_service }
 import ./service { Service }

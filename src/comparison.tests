@@ -1,6 +1,6 @@
+import ./batch { Batch }
 import ./holding { no_holding }
 import ./model
-import ./mornings { Batch }
 import ./samples { corridor_of, round_service }
 
 fn short_line() -> Line {

@@ -47,3 +47,10 @@ pub inline fn Dice.roll(edit self) -> [u64; lanes] {
 
   bits
 }
+
+// Returns the dice as they'll be after this many rolls.
+pub simd fn Dice.after(self, rolls: Size) -> Dice {
+  var later = copy self
+  for _ in 0..rolls { _ = later.roll() }
+  later
+}

@@ -1,8 +1,8 @@
 // A slow and obvious simulation of one morning, which follows every rider. It shares the random
 // draws with the real one, and none of its code.
+import ./batch { Batch }
 import ./holding { Plan, Rule }
 import ./line { Line }
-import ./mornings { Batch }
 import ./simulator { Outcome }
 
 data Rider { came: Int, was_left_behind: Bool = false }

@@ -1,10 +1,10 @@
 // Everything that's random about a batch of mornings, with one morning in each SIMD lane.
 //
-// It's all drawn before any bus moves, and without knowing the holding rule. That's what lets rival
-// rules meet the same riders at the same moments, and the same traffic.
+// It's all settled before any bus moves, and without knowing the holding rule. That's what lets
+// rival rules meet the same riders at the same moments, and the same traffic.
 import cpu/simd
 import ./dice { Dice }
-import ./line { Crowd, Line, Stop, share_bits, slot_bits, slot_length }
+import ./line { Crowd, Line, share_bits, slot_bits, slot_length }
 import ./quantiles
 import ./service { Time }
 
@@ -27,25 +27,96 @@ pub type Rounding = i32 where 0 <= it < 1 << share_bits
 pub data Leg { drive: [Time; lanes], rounding: [Rounding; lanes] }
 
 // The riders who come to one station. Those of a slot are evenly spaced across it.
-pub data Arrivals { slots: List<[Slot; lanes]>, riders: [Riders; lanes], largest_crowd: Crowd }
-
-pub data Batch {
-  buses: Size,
-  arrivals: List<Arrivals>,  // By station.
-  legs: List<List<Leg>>,     // By station, and then by bus.
+pub data Arrivals {
+  slots: List<[Slot; lanes]> = [],
+  riders: [Riders; lanes] = [0; lanes],
+  largest_crowd: Crowd = 0,
 }
+
+// A roll's top bits pick a quantile, and its bottom bits are a Rounding.
+type Quantile = i32 where 0 <= it < quantiles.count
+const quantile_shift = 64 - quantiles.bits
+type LegBits = u32 where it < 1 << (quantiles.bits + share_bits)
+const rounding_mask: u64 = (1 << share_bits) - 1
+
+// A batch of mornings, kept small. A station's riders and traffic are only filled in on request.
+pub type Mornings {
+  line: read Line,
+  pub readonly buses: Size = 0,
+  crowd_dice: List<Dice> = [],  // By station, as they are before its first slot.
+  // By station, and then by bus: a quantile, and a rounding.
+  leg_bits: List<[LegBits; lanes]> = [],
+}
+
+pub fn Mornings.new(line: Line) -> Mornings { Mornings { line } }
 
 // Draws the mornings whose numbers start at `first`. Each depends only on the seed and its own
 // number, and drawing it again with more buses only adds to it.
-pub fn Batch.draw(line: Line, seed: Int, first: Int, buses: Size) -> Batch {
+pub simd fn Mornings.draw(edit self, seed: Int, first: Int, buses: Size) {
+  stations = @line.stops.size
   var source = Dice.new(seed, first)
-  var arrivals = List<Arrivals>()
-  for stop in line.stops {
-    arrivals.push(draw_arrivals(stop, line.service.rush, edit source))
+  @crowd_dice.clear()
+  for _ in 0..stations {
+    @crowd_dice.push(source)
+    source = source.after(slot_count(@line.service.rush))
   }
 
-  Batch { buses, arrivals, legs: draw_legs(line, buses, edit source) }
+  @buses = buses
+  @leg_bits.grow_to(stations * buses, [0; lanes])
+  for bus in 0..buses {
+    for at in 0..stations {
+      bits = source.roll()
+      var packed = [LegBits(0); lanes]
+      for lane in 0..lanes {
+        packed[lane] =
+          u32(((bits[lane] >> quantile_shift) << share_bits) | (bits[lane] & rounding_mask))
+      }
+
+      @leg_bits[at * buses + bus] = packed
+    }
+  }
 }
+
+// Replaces `arrivals` with a station's.
+pub simd fn Mornings.fill_arrivals(self, at: Size, edit arrivals: Arrivals) {
+  simd.enable_gathers()
+  rush = @line.service.rush
+  table = @line.stops[at].crowds[..quantiles.count]
+  arrivals.slots.grow_to(slot_count(rush), [0; lanes])
+  arrivals.slots.truncate(slot_count(rush))
+  var source = copy @crowd_dice[at], before = [Riders(0); lanes], largest = [Crowd(0); lanes]
+  for edit row in arrivals.slots {
+    bits = source.roll()
+    var picks = [Quantile(0); lanes], crowds = [Crowd(0); lanes]
+    for lane in 0..lanes { picks[lane] = i32(bits[lane] >> quantile_shift) }
+    for lane in 0..lanes { crowds[lane] = table[Int(picks[lane])] }
+    for lane in 0..lanes {
+      row[lane] = (before[lane] << crowd_bits) | crowds[lane]
+      before[lane] += crowds[lane]
+      largest[lane] = max(largest[lane], crowds[lane])
+    }
+  }
+
+  // The end of the rush cuts its last slot short.
+  last = copy arrivals.slots[arrivals.slots.size - 1]
+  for lane in 0..lanes { arrivals.riders[lane] = arrived_by(last[lane], rush) }
+  arrivals.largest_crowd = largest.max() else 0
+}
+
+// Replaces `legs` with those that end at a station, by bus.
+pub simd fn Mornings.fill_legs(self, at: Size, edit legs: List<Leg>) {
+  simd.enable_gathers()
+  table = @line.stops[at].drives[..quantiles.count]
+  legs.clear()
+  for packed in @leg_bits[at * @buses..(at + 1) * @buses] {
+    var leg = Leg { drive: [0; lanes], rounding: [0; lanes] }
+    for lane in 0..lanes { leg.drive[lane] = table[Int(packed[lane] >> share_bits)] }
+    for lane in 0..lanes { leg.rounding[lane] = i32(packed[lane] & u32(rounding_mask)) }
+    legs.push(leg)
+  }
+}
+
+inline fn slot_count(rush: Time) -> Size { Int(rush >> slot_bits) + 1 }
 
 pub inline fn crowd_of(slot: Slot) -> i32 { slot & ((1 << crowd_bits) - 1) }
 
@@ -63,37 +134,6 @@ fn offset_sum(crowd: Int, riders: Int) -> Int {
 }
 
 const whole_offset_sums: List<i32> = List.filled_by(1 << crowd_bits, n => i32(offset_sum(n, n)))
-
-type Quantile = i32 where 0 <= it < quantiles.count
-
-inline fn quantiles_of(bits: [u64; lanes]) -> [Quantile; lanes] {
-  var picks = [Quantile(0); lanes]
-  for lane in 0..lanes { picks[lane] = i32(bits[lane] >> (64 - quantiles.bits)) }
-  picks
-}
-
-simd fn draw_arrivals(stop: Stop, rush: Time, edit source: Dice) -> Arrivals {
-  simd.enable_gathers()
-  var slots = List.filled(Int(rush >> slot_bits) + 1, [Slot(0); lanes])
-  var rolling = source, before = [Riders(0); lanes], largest = [Crowd(0); lanes]
-  for edit row in slots {
-    picks = quantiles_of(rolling.roll())
-    var crowds = [Crowd(0); lanes]
-    for lane in 0..lanes { crowds[lane] = stop.crowds[Int(picks[lane])] }
-    for lane in 0..lanes {
-      row[lane] = (before[lane] << crowd_bits) | crowds[lane]
-      before[lane] += crowds[lane]
-      largest[lane] = max(largest[lane], crowds[lane])
-    }
-  }
-
-  source = rolling
-
-  // The end of the rush cuts its last slot short.
-  var riders = [Riders(0); lanes]
-  for lane in 0..lanes { riders[lane] = arrived_by(slots[slots.size - 1][lane], rush) }
-  Arrivals { slots, riders, largest_crowd: largest.max() else 0 }
-}
 
 // Returns the sum of the times at which the riders come, if the rush starts at `opens`.
 pub simd fn Arrivals.time_sums(self, opens: Time) -> [Int; lanes] {
@@ -118,24 +158,4 @@ pub simd fn Arrivals.time_sums(self, opens: Time) -> [Int; lanes] {
   }
 
   sums
-}
-
-simd fn draw_legs(line: Line, buses: Size, edit source: Dice) -> List<List<Leg>> {
-  simd.enable_gathers()
-  var legs = List.filled(line.stops.size, List<Leg>())
-  for _ in 0..buses {
-    for at, stop in line.stops {
-      bits = source.roll()
-      picks = quantiles_of(bits)
-      var leg = Leg { drive: [0; lanes], rounding: [0; lanes] }
-      for lane in 0..lanes { leg.drive[lane] = stop.drives[Int(picks[lane])] }
-      for lane in 0..lanes {
-        leg.rounding[lane] = i32(bits[lane] & ((1 << share_bits) - 1))
-      }
-
-      legs[at].push(leg)
-    }
-  }
-
-  legs
 }

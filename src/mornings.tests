@@ -1,4 +1,5 @@
 import random
+import ./batch { Batch }
 import ./plain_mornings
 import ./samples { corridor_of, random_line, round_service }
 import ./service { Service }

@@ -1,7 +1,8 @@
 // Draws mornings one number at a time, with the library's generator.
 import random { Rng }
+import ./batch { Batch }
 import ./line { Crowd, Line, Stop }
-import ./mornings { Arrivals, Batch, Leg, Riders, Slot, lanes }
+import ./mornings { Arrivals, Leg, Riders, Slot, lanes }
 import ./service { Time }
 
 pub fn draw(line: Line, seed: Int, first: Int, buses: Size) -> Batch {

@@ -2,9 +2,10 @@
 //
 // Buses never pass each other, so a bus's stop depends only on its own departure from the station
 // before and on the buses ahead of it here. Each `for lane` is one vector operation.
+import ./batch { Batch }
 import ./holding { Plan, Rule, leaving_time }
 import ./line { Line, Share, share_bits, slot_bits }
-import ./mornings { Arrivals, Batch, Leg, Riders, Rounding, Slot, arrived_by, lanes }
+import ./mornings { Arrivals, Leg, Riders, Rounding, Slot, arrived_by, lanes }
 import ./service { Load, Service, Span, Time, day, max_capacity }
 import ./simulator { Outcome }
 

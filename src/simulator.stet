@@ -7,7 +7,7 @@ import ./branching { Branching, Junction }
 import ./dispatcher { Trail }
 import ./holding { Plan }
 import ./line { Line }
-import ./mornings { Arrivals, Batch, Lane, Leg, lanes }
+import ./mornings { Arrivals, Lane, Leg, Mornings, lanes }
 import ./service { NeverClears }
 import ./station { Departure, Detail, Holder, Tally, are_within, group_size }
 
@@ -35,6 +35,7 @@ pub type Simulator {
   branching: read Branching,
   detail: Detail,
   spare_buses: Size,
+  mornings: Mornings,
   groups: List<List<Departure>> = [],  // The latest departures, by group of branches and by bus.
   tallies: List<Tally> = [],           // By branch.
   trails: List<Trail> = [],            // By branch.
@@ -52,7 +53,7 @@ pub fn Simulator.new(
   detail: Detail,
   spare_buses: Size,
 ) -> Simulator {
-  Simulator { line, plans, branching, detail, spare_buses }
+  Simulator { line, plans, branching, detail, spare_buses, mornings: Mornings.new(line) }
 }
 
 // Returns how many buses should follow the rush's, to deliver everyone under this plan on the
@@ -68,7 +69,7 @@ pub fn spare_buses_for(
   branching = Branching.of(plans, line.stops.size)
   var alone = Simulator.new(line, plans, branching, :cost_only, at_least)
   loop {
-    alone.drive(Batch.draw(line, seed, first, alone.buses()))
+    alone.drive(seed, first)
     if alone.has_delivered_everyone(0) { return alone.spare_buses + alone.spare_buses / 4 }
     if alone.buses() == line.service.buses_in_a_day() { fail NeverClears {} }
     alone.spare_buses += alone.spare_buses / 2 + 1
@@ -78,7 +79,7 @@ pub fn spare_buses_for(
 // Runs every plan on the mornings whose numbers start at `first`, until all riders are delivered.
 pub fn Simulator.run(edit self, seed: Int, first: Int) {
   loop {
-    @drive(Batch.draw(@line, seed, first, @buses()))
+    @drive(seed, first)
     plan = @first_unfinished_plan() else return
 
     // It's far quicker to try more and more buses on one plan than on all of them.
@@ -120,9 +121,15 @@ fn Simulator.buses(self) -> Size {
   min(@line.service.rush_buses() + @spare_buses, @line.service.buses_in_a_day())
 }
 
-fn Simulator.drive(edit self, batch: Batch) {
-  @leave_depot(batch.buses)
-  for at in 0..@line.stops.size { @pass_station(at, batch.arrivals[at], batch.legs[at]) }
+fn Simulator.drive(edit self, seed: Int, first: Int) {
+  @mornings.draw(seed, first, @buses())
+  @leave_depot(@mornings.buses)
+  var arrivals = Arrivals {}, legs = List<Leg>()
+  for at in 0..@line.stops.size {
+    @mornings.fill_arrivals(at, edit arrivals)
+    @mornings.fill_legs(at, edit legs)
+    @pass_station(at, arrivals, legs)
+  }
 }
 
 // Every plan starts on branch 0.

@@ -1,4 +1,5 @@
 import random
+import ./batch { Batch }
 import ./corridor { Corridor }
 import ./holding { Rule, no_holding }
 import ./model
