@@ -3,7 +3,7 @@ import masks
 import ./holding { Rule }
 import ./line { Line }
 import ./mornings { lanes }
-import ./service { Time }
+import ./service { Span, Time, day }
 
 // When each bus left one station. Branches that split further on share it.
 pub type Record = Frozen<List<[Time; lanes]>>
@@ -34,21 +34,66 @@ simd fn is_old_news(earlier: [[Time; lanes]], latest: [[Time; lanes]]) -> Bool {
   true
 }
 
-// Returns how late a bus was at the last station before `at` that it has left by `now`. The trail
-// has its later departures too, but a dispatcher couldn't know those yet.
-inline fn Trail.known_lateness(
+// A station's rule, with all that it needs worked out before the first bus.
+pub type Dispatcher {
+  rule: Rule,
+  planned: Time,  // When the timetable has bus 0 leave.
+  headway: Span,
+  gap: Span,
+  reports: List<Report>,  // From the stations before, nearest first.
+}
+
+data Report { planned: Time, left: [[Time; lanes]] }
+
+// Makes the dispatcher for the station `at`. The trail ends at the one before it.
+pub fn Dispatcher.new(rule: Rule, line: Line, at: Size, trail: Trail) -> Dispatcher {
+  from trail
+
+  var reports = List<Report>()
+  for back in 1..=trail.records.size {
+    left = trail.records[trail.records.size - back].value[..]
+    reports.push(Report { planned: line.stops[at - back].planned, left })
+  }
+
+  headway = line.service.headway
+  gap = Span(Int(headway) * rule.gap / 100)
+  Dispatcher { rule, planned: line.stops[at].planned, headway, gap, reports }
+}
+
+// Returns when the rule would like a bus to leave.
+pub inline fn Dispatcher.wanted_times(
   self,
-  line: Line,
-  at: Size,
   bus: Size,
-  now: [Time; lanes],
+  ready: [Time; lanes],
+  ahead_left: [Time; lanes],
 ) -> [i32; lanes] {
-  offset = line.service.dispatch_time(bus) - line.service.headway
-  stops = line.stops[at - @records.size..at]
-  var lateness = [i32(0); lanes]
-  for row, record in @records {
-    planned = stops[row].planned + offset
-    left = record.value[bus]
+  planned = @planned + Time(bus * @headway)
+  var wanted = [planned; lanes]
+  match @rule {
+    :timetable => {}
+    :gap_60 | :gap_80 | :gap_100 => for lane in 0..lanes { wanted[lane] = ahead_left[lane] + @gap }
+    :midway => {
+      var now: [Time; lanes] = [0; lanes]
+      for lane in 0..lanes { now[lane] = max(ready[lane], ahead_left[lane]) }
+      lateness = @known_lateness(bus + 1, now)
+      for lane in 0..lanes {
+        next_leaves = planned + @headway + lateness[lane]
+        wanted[lane] = min((ahead_left[lane] + next_leaves) >> 1, ahead_left[lane] + @gap)
+      }
+    }
+  }
+
+  wanted
+}
+
+// Returns how late a bus was at the last station that it has left by `now`. The reports have its
+// later departures too, but a dispatcher couldn't know those yet.
+inline fn Dispatcher.known_lateness(self, bus: Size, now: [Time; lanes]) -> [Lateness; lanes] {
+  offset = Time(bus * @headway)
+  var lateness = [Lateness(0); lanes]
+  for report in reverse @reports {
+    planned = report.planned + offset
+    left = report.left[bus]
     for lane in 0..lanes {
       lateness[lane] = if left[lane] <= now[lane] { left[lane] - planned } else { lateness[lane] }
     }
@@ -57,33 +102,4 @@ inline fn Trail.known_lateness(
   lateness
 }
 
-// Returns when a rule would like a bus to leave the station `at`.
-pub inline fn wanted_times(
-  rule: Rule,
-  line: Line,
-  at: Size,
-  trail: Trail,
-  bus: Size,
-  ready: [Time; lanes],
-  ahead_left: [Time; lanes],
-) -> [i32; lanes] {
-  headway = line.service.headway
-  planned = line.stops[at].planned + line.service.dispatch_time(bus) - headway
-  gap = i32(Int(headway) * rule.gap / 100)
-  var wanted = [planned; lanes]
-  match rule {
-    :timetable => {}
-    :gap_60 | :gap_80 | :gap_100 => for lane in 0..lanes { wanted[lane] = ahead_left[lane] + gap }
-    :midway => {
-      var now: [Time; lanes] = [0; lanes]
-      for lane in 0..lanes { now[lane] = max(ready[lane], ahead_left[lane]) }
-      lateness = trail.known_lateness(line, at, bus + 1, now)
-      for lane in 0..lanes {
-        next_leaves = planned + headway + lateness[lane]
-        wanted[lane] = min((ahead_left[lane] + next_leaves) >> 1, ahead_left[lane] + gap)
-      }
-    }
-  }
-
-  wanted
-}
+type Lateness = i32 where -2 * day <= it <= day

@@ -4,7 +4,7 @@
 // traffic while those are in the cache.
 import ./boarding { Table }
 import ./branching { Branching, Junction }
-import ./dispatcher { Trail }
+import ./dispatcher { Dispatcher, Trail }
 import ./holding { Plan }
 import ./line { Line }
 import ./mornings { Arrivals, Lane, Leg, Mornings, lanes }
@@ -167,7 +167,10 @@ fn Simulator.pass_station(edit self, at: Size, arrivals: Arrivals, legs: [Leg]) 
     var holders = List<Holder>()
     for member, branch in junction.branches[first..end] {
       if branch.rule is some(rule) {
-        holders.push(Holder { member, rule, trail: @trails[first + member] })
+        holders.push(Holder {
+          member,
+          dispatcher: Dispatcher.new(rule, @line, at, @trails[first + member]),
+        })
       }
     }
 

@@ -7,12 +7,12 @@
 import masks
 import cpu/simd
 import ./boarding { Scratch, Table, Unloaded, Wanting }
-import ./dispatcher { Trail, wanted_times }
-import ./holding { Rule, leaving_time }
+import ./dispatcher { Dispatcher }
+import ./holding { leaving_time }
 import ./line { Line, Share, share_bits, slot_bits }
 import ./mornings { Arrivals, Lane, Leg, Riders, Rounding, Slot, arrived_by, lanes }
 import ./rider_time { RiderTime }
-import ./service { Late, Load, Service, Time, day, max_capacity }
+import ./service { Late, Load, Service, Span, Time, day, max_capacity }
 
 pub const group_size = 16
 pub type Member = Int where 0 <= it < group_size
@@ -55,7 +55,7 @@ pub data Tally {
 pub type Detail = cost_only | full
 
 // A member of the group whose plan holds buses at this station.
-pub data Holder { member: Member, rule: Rule, trail: read Trail }
+pub data Holder { member: Member, dispatcher: Dispatcher }
 
 // A station's arrivals, and the time that they cover.
 data Platform { slots: [[Slot; lanes]], opens: Time, rush: Time }
@@ -77,10 +77,7 @@ data Stand {
 
   scratch: Scratch<group_size> = Scratch.new(),
 
-  // A bit for each lane in which the last bus left riders behind, and in which this one may have
-  // had room for some who came while it was blocked.
-  overflowed: [u16; group_size] = [0; group_size],
-  in_doubt: [u16; group_size] = [0; group_size],
+  overflowed: [u16; group_size] = [0; group_size],  // The lanes where the last bus left riders.
 
   // These two are moved to the tallies while they're still exact.
   delivered: [[F32; lanes]; group_size] = [[0.0; lanes]; group_size],
@@ -163,14 +160,15 @@ inline fn Stand.count_riders(edit self, members: Members, service: Service, plat
   }
 }
 
-// Boards those who want the bus and fit, and lets it go once the bus ahead has.
+// Boards those who want the bus and fit, and lets it go once the bus ahead has. Returns whether it
+// may have had room for riders who came while it was blocked.
 inline fn Stand.board(
   edit self,
   member: Member,
   service: Service,
   ahead_left: [Time; lanes],
   edit bus: Departure,
-) {
+) -> Bool {
   var load = [Load(0); lanes], ready = [Ready(0); lanes]
   overflowed = masks.bitmask_x16(lane => {
     @wanting[member][lane] - @boarded[member][lane] > service.capacity - @staying[member][lane]
@@ -190,26 +188,26 @@ inline fn Stand.board(
 
   // A blocked bus leaves with the one ahead, so it finds nobody more unless that one overflowed.
   blocked = masks.bitmask_x16(lane => ready[lane] < ahead_left[lane])
-  @in_doubt[member] = blocked & @overflowed[member] & ~overflowed
+  in_doubt = blocked & @overflowed[member] & ~overflowed
   @overflowed[member] = overflowed
+  in_doubt != 0
 }
 
 // Keeps a bus for as long as its rule asks and the maximum allows.
 inline fn Stand.hold(
   self,
   holder: Holder,
-  line: Line,
-  at: Size,
+  max_hold: Span,
   number: Size,
   ahead_left: [Time; lanes],
   edit bus: Departure,
 ) {
   var ready = [Time(0); lanes]
   for lane in 0..lanes { ready[lane] = min(@ready[holder.member][lane], day) }
-  wanted = wanted_times(holder.rule, line, at, holder.trail, number, ready, ahead_left)
+  wanted = holder.dispatcher.wanted_times(number, ready, ahead_left)
   for lane in 0..lanes {
     bus.time[holder.member][lane] =
-      leaving_time(ready[lane], ahead_left[lane], wanted[lane], line.service.max_hold)
+      leaving_time(ready[lane], ahead_left[lane], wanted[lane], max_hold)
   }
 }
 
@@ -300,14 +298,16 @@ inline fn Stand.serve_bus(
     @count_riders(members, service, platform)
   }
 
-  for member in 0..members { @board(member, service, ahead.time[member], edit bus) }
+  var lingering = u64(0)  // A bit for each member whose bus may have latecomers.
+  for member in 0..members {
+    lingering |= u64(Int(@board(member, service, ahead.time[member], edit bus))) << member
+  }
 
   // Only the rush's buses are held, so that the number that come after them changes nothing.
-  var held = u64(0)
   if number * service.headway < service.rush {
     for holder in holders {
-      @hold(holder, line, at, number, ahead.time[holder.member], edit bus)
-      held |= u64(1) << holder.member
+      @hold(holder, service.max_hold, number, ahead.time[holder.member], edit bus)
+      lingering |= u64(1) << holder.member
     }
   }
 
@@ -320,7 +320,6 @@ inline fn Stand.serve_bus(
     return
   }
 
-  var lingering = held | u64(masks.bitmask_x16(member => @in_doubt[member] != 0))
   while lingering != 0 {
     _ = @board_latecomers(
       Member(masks.first_set_bit(lingering)),
