@@ -47,6 +47,8 @@ pub fn Branching.of(plans: [Plan], stations: Size) -> Branching {
   Branching { junctions, branch_of }
 }
 
+pub fn Branching.count(self) -> Size { @junctions[@junctions.size - 1].branches.size }
+
 // The first way out of a branch keeps its number.
 fn Junction.add_branch(edit self, parent: Size, rule: Rule?, is_split: Bool) -> Size {
   if not is_split {

@@ -36,15 +36,16 @@ pub type Simulator {
   detail: Detail,
   spare_buses: Size,
   mornings: Mornings,
-  groups: List<List<Departure>> = [],  // The latest departures, by group of branches and by bus.
-  tallies: List<Tally> = [],           // By branch.
-  trails: List<Trail> = [],            // By branch.
+  buses: Size = 0,
+  departures: List<Departure> = [],  // The latest ones, by group of branches and then by bus.
+  tallies: List<Tally> = [],         // By branch.
+  trails: List<Trail> = [],          // By branch.
   table: Table = Table.new(),
   came: [Int; lanes] = [0; lanes],
   arrival_time_sum: [Int; lanes] = [0; lanes],
 }
   // No bus ever leaves a station with more than its capacity.
-  tested claim every buses in @groups { are_within(buses, @line.service.capacity) }
+  tested claim are_within(@departures, @line.service.capacity)
 
 pub fn Simulator.new(
   line: Line,
@@ -71,7 +72,7 @@ pub fn spare_buses_for(
   loop {
     alone.drive(seed, first)
     if alone.has_delivered_everyone(0) { return alone.spare_buses + alone.spare_buses / 4 }
-    if alone.buses() == line.service.buses_in_a_day() { fail NeverClears {} }
+    if alone.buses == line.service.buses_in_a_day() { fail NeverClears {} }
     alone.spare_buses += alone.spare_buses / 2 + 1
   }
 }
@@ -117,12 +118,12 @@ pub fn Simulator.difference(self, plan: Size, baseline: Size, lane: Lane) -> Dif
   }
 }
 
-fn Simulator.buses(self) -> Size {
+fn Simulator.buses_to_run(self) -> Size {
   min(@line.service.rush_buses() + @spare_buses, @line.service.buses_in_a_day())
 }
 
 fn Simulator.drive(edit self, seed: Int, first: Int) {
-  @mornings.draw(seed, first, @buses())
+  @mornings.draw(seed, first, @buses_to_run())
   @leave_depot(@mornings.buses)
   var arrivals = Arrivals {}, legs = List<Leg>()
   for at in 0..@line.stops.size {
@@ -134,8 +135,13 @@ fn Simulator.drive(edit self, seed: Int, first: Int) {
 
 // Every plan starts on branch 0.
 fn Simulator.leave_depot(edit self, buses: Size) {
-  if @groups.first()?.size != buses { @groups = [List.filled(buses, Departure {})] }
-  for number, edit bus in @groups[0] {
+  if buses != @buses {
+    @buses = buses
+    @departures = []
+    @departures = List.filled(@branching.count().ceil_div(group_size) * buses, Departure {})
+  }
+
+  for number, edit bus in @departures[..buses] {
     bus.time[0] = [@line.service.dispatch_time(number); lanes]
     bus.load[0] = [0; lanes]
   }
@@ -163,7 +169,7 @@ fn Simulator.pass_station(edit self, at: Size, arrivals: Arrivals, legs: [Leg]) 
   table: read Table? = if has_table { @table } else { none }
   for first in 0..@tallies.size by group_size {
     end = min(first + group_size, @tallies.size)
-    edit buses = @groups[first / group_size]
+    edit buses = @departures.chunk(first / group_size, @buses)
     var holders = List<Holder>()
     for member, branch in junction.branches[first..end] {
       if branch.rule is some(rule) {
@@ -199,13 +205,12 @@ fn Simulator.pass_station(edit self, at: Size, arrivals: Arrivals, legs: [Leg]) 
 // Adds a branch that's a copy of this one.
 fn Simulator.split(edit self, parent: Size) {
   child = @tallies.size
-  buses = @groups[0].size
-  if child == @groups.size * group_size { @groups.push(List.filled(buses, Departure {})) }
-  for number in 0..buses {
-    time = copy @groups[parent / group_size][number].time[parent % group_size]
-    load = copy @groups[parent / group_size][number].load[parent % group_size]
-    @groups[child / group_size][number].time[child % group_size] = time
-    @groups[child / group_size][number].load[child % group_size] = load
+  (source, target) = (parent / group_size * @buses, child / group_size * @buses)
+  for number in 0..@buses {
+    time = copy @departures[source + number].time[parent % group_size]
+    load = copy @departures[source + number].load[parent % group_size]
+    @departures[target + number].time[child % group_size] = time
+    @departures[target + number].load[child % group_size] = load
   }
 
   @tallies.push(@tallies[parent])
@@ -224,7 +229,7 @@ fn Simulator.has_delivered_everyone(self, plan: Size) -> Bool {
   branch = @branching.branch_of[plan]
   tally = @tallies[branch]
   var aboard = [0; lanes]
-  for bus in @groups[branch / group_size] {
+  for bus in @departures.chunk(branch / group_size, @buses) {
     for lane in 0..lanes { aboard[lane] += bus.load[branch % group_size][lane] }
   }
 

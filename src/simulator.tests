@@ -31,10 +31,10 @@ fn follow(line: Line, batch: Batch, plan: Plan) -> Trace {
   var simulator = Simulator.new(line, plans, branching, :full, 0)
   var departures = List<List<Departure>>()
   simulator.leave_depot(batch.buses)
-  departures.push(simulator.groups[0])
+  departures.push(simulator.departures)
   for at, arrivals in batch.arrivals {
     simulator.pass_station(at, arrivals, batch.legs[at])
-    departures.push(simulator.groups[0])
+    departures.push(simulator.departures)
   }
 
   expect simulator.has_delivered_everyone(0)
@@ -55,8 +55,8 @@ fn run(line: Line, seed: Int, plans: [Plan]) -> Run {
   quick.run(seed, 0)
   expect quick.tallies.map(tally => tally.delivery_time_sum)
     == simulator.tallies.map(tally => tally.delivery_time_sum)
-  expect quick.groups == simulator.groups
-  Run { outcomes, buses: simulator.buses() }
+  expect quick.departures == simulator.departures
+  Run { outcomes, buses: simulator.buses }
 }
 
 fn Simulator.outcomes(self) -> List<List<Outcome>> {
