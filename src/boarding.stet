@@ -13,7 +13,7 @@
 import hint
 import cpu/simd512
 import ./line { slot_bits, slot_length }
-import ./mornings { Arrivals, Riders, crowd_of, lanes }
+import ./mornings { Arrivals, Riders, crowd_bits, crowd_of, lanes }
 import ./service { Time, TimePerRider, day, hour }
 
 const cell_bits = 12
@@ -29,6 +29,7 @@ const max_slot_boarding = slot_length - (1 << cell_bits)
 
 type Pace = i32 where 0 <= it <= max_slot_boarding
 type FewRiders = i32 where 0 <= it <= max_crowd * max_slots
+type SlotCrowd = u32 where it < 1 << crowd_bits
 type Spent = i32 where 0 <= it <= 65_535 * max_slot_boarding
 type Cell = i32 where 0 <= it < max_cells
 
@@ -107,18 +108,18 @@ simd fn Table.fill_cells(edit self, arrivals: Arrivals) {
 
   edit cells = @cells[..]
   pace = @pace
-  var before = [FewRiders(0); lanes], earlier_crowds = [u32(0); lanes]
+  var before = [FewRiders(0); lanes], earlier_crowds = [SlotCrowd(0); lanes]
   for number in 0..slots {
     slot = if 1 <= number < slots - 2 { arrivals.slots[number - 1] } else { no_riders }
     start = Time(number * slot_length)
     odd = if number % 2 == 1 { odd_bit } else { 0 }
-    var words = [u32(0); lanes], crowds = [u32(0); lanes]
+    var words = [u32(0); lanes], crowds = [SlotCrowd(0); lanes]
     for lane in 0..lanes {
       crowds[lane] = u32(crowd_of(slot[lane]))
       cell[lane] = first_cell[lane] + ((start - before[lane] * pace) >> cell_bits)
       words[lane] = odd
         | u32(before[lane])
-        | (earlier_crowds[lane] <<% earlier_crowd_shift)
+        | (earlier_crowds[lane] << earlier_crowd_shift)
         | (crowds[lane] << crowd_shift)
     }
 
@@ -189,9 +190,9 @@ pub simd fn Table.look_up<n>(
   }
 }
 
-// Returns how far a key is past the start of its cell's slot, times 2^distance_shift. That starts
-// at `number * slot_length - before * pace`, and the cell has enough of those to give the low 15
-// bits.
+// Returns how far a key is past the start of its cell's slot, times 2^distance_shift. The slot
+// starts at `number * slot_length - before * pace`. Only the low 15 bits of that matter, so this
+// wraps on purpose, and the cell's other fields drop out.
 inline fn distance_into(word: u32, key: i32, pace: Pace) -> i32 {
   i32.wrap(((u32.wrap(key) +% word *% u32(pace)) <<% distance_shift) ^ (word & odd_bit))
 }

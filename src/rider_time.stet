@@ -4,7 +4,8 @@
 import ./mornings { Lane, lanes }
 import ./service { Late, Load, Time }
 
-// A sum of this many buses is under 2^47, so each of its 128 roundings is off by under 2^22.
+// A sum of this many buses is under 2^46, so each of its 128 roundings is off by at most 2^21, and
+// the estimate is well within the 2^31 that the low bits can correct.
 pub const max_buses = 64
 
 pub type RiderTime { low_bits: [u32; lanes] = [0; lanes], estimate: [F32; lanes] = [0.0; lanes] }

@@ -5,7 +5,7 @@ import ./holding { Rule, no_holding }
 import ./model
 import ./plain_station
 import ./samples { corridor_of, random_line, round_service }
-import ./service { Service }
+import ./service { Service, hour }
 
 // A batch with no traffic, whose only riders are these crowds in the first station's slots.
 fn with_crowds(line: Line, crowds: [Int]) -> Batch {
@@ -227,6 +227,17 @@ test "a whole rush on the trunk corridor matches the plain version" {
 
   plans = Rule.all.map(rule => Plan { rule, stations: [0, 18, 24, 31] })
   expect_same_as_plain(line, 1, plans + [Plan { rule: :midway, stations: [0, 18, 20] }])
+}
+
+test "a rider can be delivered in the day's last millisecond, and no later" {
+  // The rush's last bus leaves the depot at 12 hours, and has twelve drives of about an hour.
+  service = Service { ..round_service, headway: hour, rush: 12 * hour, doors: 0, boarding: 0 }
+  rows = List.filled_by(11, at => "S{at},1,3600,0,1,0").join("\n")
+  in_time = Line.of(corridor_of("{rows}\nEnd,1,3599.999,0,0,100"), service)
+  expect_same_as_plain(in_time, 1, [no_holding])
+
+  too_late = Line.of(corridor_of("{rows}\nEnd,1,3600,0,0,100"), service)
+  expect run(too_late, 1, [no_holding]) fails NeverClears {}
 }
 
 test "the day ends at the same moment as in the plain version" (seed: u32) {

@@ -169,6 +169,12 @@ inline fn Stand.board(
   ahead_left: [Time; lanes],
   edit bus: Departure,
 ) -> Bool {
+  claim every lane in 0..lanes {
+    i32(bus.load[member][lane]) - @staying[member][lane]
+        == @boarded[member][lane] - (old @boarded)[member][lane]
+      and i32(bus.load[member][lane]) <= max(service.capacity, @staying[member][lane])
+  }
+
   var load = [Load(0); lanes], ready = [Ready(0); lanes]
   overflowed = masks.bitmask_x16(lane => {
     @wanting[member][lane] - @boarded[member][lane] > service.capacity - @staying[member][lane]
@@ -221,6 +227,12 @@ inline fn Stand.board_latecomers(
   edit bus: Departure,
 ) -> [Riders; lanes] {
   require (platform.rush >> slot_bits) < platform.slots.size
+
+  claim every lane in 0..lanes {
+    i32(bus.load[member][lane]) - i32((old bus).load[member][lane])
+        == @boarded[member][lane] - (old @boarded)[member][lane]
+      and i32(bus.load[member][lane]) <= max(capacity, i32((old bus).load[member][lane]))
+  }
 
   var left = [Ready(0); lanes], load = [Load(0); lanes]
   for lane in 0..lanes { left[lane] = bus.time[member][lane] }
