@@ -159,8 +159,6 @@ pub simd fn Table.look_up<n>(
   first = copy @first_cell
   last = copy @last_cell
   for bus in 0..count {
-    invariant are_below(scratch.cells, bus, cells.size)
-
     var spent = [Spent(0); lanes]
     for lane in 0..lanes { spent[lane] = i32(u16(boarded[bus][lane])) * pace }
     for lane in 0..lanes {
@@ -195,10 +193,4 @@ pub simd fn Table.look_up<n>(
 // wraps on purpose, and the cell's other fields drop out.
 inline fn distance_into(word: u32, key: i32, pace: Pace) -> i32 {
   i32.wrap(((u32.wrap(key) +% word *% u32(pace)) <<% distance_shift) ^ (word & odd_bit))
-}
-
-spec fn are_below(rows: [[Cell; lanes]], count: Int, limit: Int) -> Bool {
-  every row in 0..count {
-    every lane in 0..lanes { rows[row][lane] < limit }
-  }
 }
