@@ -27,7 +27,7 @@ Portal Norte      6.08 ± 0.17
 Every rider was delivered. Fullest bus: 160 of 160. Longest hold: 45s of 45s.
 ```
 
-That takes about 2.5 seconds on four cores. The time grows with the mornings, the buses and the square of the stations. The example has Bogotá's station names, but its numbers are made up.
+That takes about half a second on four cores. The time grows with the mornings, the buses and the square of the stations. The example has Bogotá's station names, but its numbers are made up.
 
 `--help` lists the other options, such as boarding times, the number of mornings and the most stations to hold at. The exit code is 1 if the buses can't deliver a morning's riders within 24 hours, 2 for a bad file or option, and 3 if the report couldn't be written.
 
@@ -58,20 +58,38 @@ It's a CSV file with a header, and a row for each station in the order that buse
 Each rule gets its stations one at a time, taking whichever helps most, so a slightly better combination may exist. The stations are chosen on one set of mornings, and the report is measured on a fresh set, so that a lucky pick doesn't flatter a rule. NOTES.md has the rest of the model.
 
 ## How it's fast
-Each of 16 SIMD lanes runs its own morning in 32-bit integers (src/station.stet), and batches of 16 run on all cores. A batch's riders and traffic are drawn once for all the plans that it compares (src/mornings.stet), and a plan reruns only the stations from its first change onward (src/simulator.stet). A seed gives the same report on any number of cores.
+Each of 16 SIMD lanes runs its own morning in 32-bit integers, and batches of 16 run on all cores. A seed gives the same report on any number of cores.
+
+- Rival plans are simulated as one until the first station where they differ (src/branching.stet).
+- They all pass a station before any goes on, so its riders and traffic are filled in once (src/simulator.stet, src/mornings.stet).
+- Each stage of a stop is done for 16 plans before the next, so the processor seldom waits (src/station.stet).
+- One lookup says when a platform will be empty (src/boarding.stet). That needs riders to come well apart, which with the default boarding time means up to about 1,100 an hour. A busier station counts its riders again until they settle, which is slower.
+- While stations are being chosen, only each plan's total cost is added up.
+
+This full study of a 40-station trunk corridor takes 4 to 5 seconds and 39 MB on four cores with AVX-512, and about half as long again with only AVX2:
+
+    tmp/main examples/trunk.csv --capacity 160 --headway 60s --rush 3h --max-hold 45s --stations 5 --mornings 5000
+
+Memory grows with the cores, the buses and the stations, and not with the mornings.
 
 ## What's proved, checked and tested
 **Proved,** for every input:
-- No bus leaves any station with more than its capacity.
-- At each station, the riders who rode in or got on equal those who got off or rode on.
-- The function that sets a departure never keeps a bus more than the maximum after it's ready, unless the bus ahead is still in its way. No hold that a station counts is longer than the maximum.
+- Each of the two steps that board riders adds to the bus exactly those that it counts as boarded, and never takes it over its capacity.
+- The function that sets a held bus's departure never keeps it more than the maximum after it's ready, unless the bus ahead is still in its way.
 - The ranking keeps every score, in order of waiting plus extra time aboard. Adding up those times is only tested.
 
 **Checked on every simulated morning,** with a panic if it fails:
 - When the last bus has run, the riders who came equal those waiting, aboard and delivered.
 - A plan and the one that it's compared with delivered the same number of riders.
 
+**Claimed, but only tested:**
+- No bus leaves any station with more than its capacity.
+- At each station, the riders who rode in or got on equal those who got off or rode on.
+- No hold that a station counts is longer than the maximum.
+
 **Only tested:**
 - All the times and counts match a slow model that follows each rider, on random corridors and plans. That model's dispatcher sees only what has already happened.
-- Rival rules meet the same mornings, and a run doesn't depend on the one before it.
+- They also match a plain version that runs one plan at a time (src/plain_station.tests), on random corridors and on a whole rush of the trunk corridor. Adding up only the cost gives the same cost.
+- The boarding lookup agrees with letting riders on one at a time, to the millisecond.
+- Rival rules meet the same mornings, and a plan's result doesn't depend on its rivals or on the run before it.
 - The random draws, the choice of stations, the margins, the stations file and the report.
