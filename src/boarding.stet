@@ -10,7 +10,6 @@
 // apart then their keys rise, and those who want the bus are just those whose keys are at most its
 // own. A slot's riders are evenly spaced, so that count is a straight line in each slot's range of
 // keys. The table has a cell for each 4,096 keys, which names the two lines that can cross it.
-import hint
 import cpu/simd512
 import ./line { slot_bits, slot_length }
 import ./mornings { Arrivals, Riders, crowd_bits, crowd_of, lanes }
@@ -151,8 +150,8 @@ pub simd fn Table.look_up<n>(
 ) {
   require count <= n
 
-  // Its caller uses gather instructions, and sixteen separate loads are faster here.
-  hint.no_inline()
+  // Sixteen separate loads are faster here than a gather, so this is kept apart from its caller,
+  // which enables gathers.
   simd512.enable()
   cells = @cells[..]
   (pace, origin) = (@pace, @origin)
