@@ -19,6 +19,23 @@ test "ragged buses are held while they're still empty" {
   expect study.steps.sum(step => step.saved) == best.gain.saved
 }
 
+test "each step is what the best plan's next station adds, in the order that they were chosen" {
+  line = Line.of(corridor_of(ragged_rows), Service { ..roomy, doors: 12_000, boarding: 800 })
+  study = Study.of(line, settings)
+  best = study.ranking[0].plan
+  expect best.stations == [0, 2, 1]
+
+  fresh = Sample { seed: 1, first: 64, count: 64 }
+  expect study.steps == List.filled_by(3, step => {
+    trials = [best.stations[..step], best.stations[..step + 1]].map(stations => Trial {
+      plan: Plan { ..best, stations },
+      baseline: 0,
+    })
+
+    compare(line, fresh, trials)[1].gain
+  })
+}
+
 test "a station isn't chosen if holding there cuts waiting but costs seated riders more" {
   // Full buses get ragged on the way to B, and a few riders wait at C.
   rows = "A,2,60,0,3000,0\nB,2,100,45,0,0\nC,2,60,0,100,0\nD,2,60,0,0,100"
