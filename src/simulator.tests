@@ -148,6 +148,20 @@ test "the midway rule can't see a delay that hasn't been reported" {
   expect departures[2][4].time[0][0] == 610_000
 }
 
+test "the midway rule hears of a departure in that millisecond, and not before" {
+  line = Line.of(corridor_of(three_stations), round_service)
+  var batch = with_crowds(line, [])
+
+  // Bus 3 leaves B at 570 s, and bus 4 is ready there at 610 s. Bus 5 leaves A a minute early, at
+  // 610 s or just after. Until that's known, it's expected to leave B at 710 s.
+  (drive, leaves) = each((i32(0), 610_000), (i32(1), 640_000))
+  batch.legs[1][3].drive = [90_000; lanes]
+  batch.legs[0][5].drive = [drive; lanes]
+  departures = follow(line, batch, Plan { rule: :midway, stations: [1] }).departures
+  expect departures[1][5].time[0][0] == 610_000 + drive
+  expect departures[2][4].time[0][0] == leaves
+}
+
 fn random_plan(edit rng: random.Rng, line: Line) -> Plan {
   var stations = List<Size>()
   for at in 0..line.stops.size {
