@@ -28,6 +28,16 @@ largest() { "$PROGRAM" largest.csv --capacity 5000 --max-hold 1h --rush 12h --mo
 largest --headway 10s --doors 0s --boarding 10ms --alighting 10ms > report
 grep -q '^Every rider was delivered. Fullest bus: 5000 of 5000' report
 
+# Sums of riders and their times stay exact over thousands of full buses and a long day.
+{
+  head -n 1 "$project/examples/caracas.csv"
+  for n in $(seq 17); do echo "S$n,100,2000,60,100000,0"; done
+  echo 'End,100,60,0,0,100'
+} > long.csv
+"$PROGRAM" long.csv --capacity 5000 --max-hold 1m --rush 12h --mornings 16 --stations 1 \
+  --headway 10s --doors 0s --boarding 0s --alighting 0s > report
+grep -q '^no holding  *177\.5  *560\.8 ' report
+
 # The slowest stops end in a message, and not in an overflow.
 code=0
 largest --headway 1h --doors 1h --boarding 1m --alighting 1m 2> error || code=$?
