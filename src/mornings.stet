@@ -2,6 +2,8 @@
 //
 // It's all settled before any bus moves, and without knowing the holding rule. That's what lets
 // rival rules meet the same riders at the same moments, and the same traffic.
+part proofs/mornings
+
 import cpu/simd
 import ./dice { Dice }
 import ./line { Crowd, Line, share_bits, slot_bits, slot_length }
@@ -31,6 +33,43 @@ pub data Arrivals {
   slots: List<[Slot; lanes]> = [],
   riders: [Riders; lanes] = [0; lanes],
   largest_crowd: Crowd = 0,
+}
+
+// The riders of a slot. Those before and after the rush are empty.
+pub spec fn Arrivals.crowd(self, lane: Lane, slot: Int) -> Int {
+  if 0 <= slot < @slots.size { Int(@slots[slot][lane]) % (1 << crowd_bits) } else { 0 }
+}
+
+// The riders of all earlier slots.
+pub spec fn Arrivals.before(self, lane: Lane, slot: Int) -> Int {
+  known = min(slot, @slots.size - 1)
+  if known < 0 { return 0 }
+  Int(@slots[known][lane]) / (1 << crowd_bits) + if known < slot { @crowd(lane, known) } else { 0 }
+}
+
+// The riders who would have come by `elapsed` into the rush, if its end didn't cut a slot short.
+pub spec fn Arrivals.spread(self, lane: Lane, elapsed: Int) -> Int {
+  opaque
+  slot = elapsed.floor_div(slot_length)
+  into = elapsed - slot * slot_length
+  @before(lane, slot) + (@crowd(lane, slot) * into + slot_length / 2) / slot_length
+}
+
+// The riders who have come by `elapsed` into the rush.
+pub spec fn Arrivals.come_by(self, lane: Lane, elapsed: Int) -> Int {
+  min(@spread(lane, elapsed), @riders[lane])
+}
+
+// Whether the totals agree with the crowds.
+pub spec fn Arrivals.add_up(self, rush: Int) -> Bool {
+  @slots.size == rush / slot_length + 1 and every lane in 0..lanes {
+    @before(lane, 0) == 0
+      and @riders[lane] == @spread(lane, rush)
+      and every slot in 0..@slots.size {
+        @before(lane, slot + 1) == @before(lane, slot) + @crowd(lane, slot)
+          and @crowd(lane, slot) <= @largest_crowd
+      }
+  }
 }
 
 // A roll's top bits pick a quantile, and its bottom bits are a Rounding.
@@ -79,13 +118,19 @@ pub simd fn Mornings.draw(edit self, seed: Int, first: Int, buses: Size) {
 
 // Replaces `arrivals` with a station's.
 pub simd fn Mornings.fill_arrivals(self, at: Size, edit arrivals: Arrivals) {
+  claim arrivals.add_up(@line.service.rush)
+
   simd.enable_gathers()
   rush = @line.service.rush
   table = @line.stops[at].crowds[..quantiles.count]
   arrivals.slots.grow_to(slot_count(rush), [0; lanes])
   arrivals.slots.truncate(slot_count(rush))
   var source = copy @crowd_dice[at], before = [Riders(0); lanes], largest = [Crowd(0); lanes]
-  for edit row in arrivals.slots {
+  for number, edit row in arrivals.slots {
+    invariant every lane in 0..lanes {
+      are_chained(arrivals.slots, number, lane, before[lane], largest[lane])
+    }
+
     bits = source.roll()
     var picks = [Quantile(0); lanes], crowds = [Crowd(0); lanes]
     for lane in 0..lanes { picks[lane] = i32(bits[lane] >> quantile_shift) }
@@ -101,6 +146,9 @@ pub simd fn Mornings.fill_arrivals(self, at: Size, edit arrivals: Arrivals) {
   last = copy arrivals.slots[arrivals.slots.size - 1]
   for lane in 0..lanes { arrivals.riders[lane] = arrived_by(last[lane], rush) }
   arrivals.largest_crowd = largest.max() else 0
+  prove every lane in 0..lanes { arrivals.riders[lane] == arrivals.spread(lane, rush) } by {
+    arrived_by_is_spread(arrivals, lane, rush)
+  }
 }
 
 // Replaces `legs` with those that end at a station, by bus.
