@@ -10,9 +10,11 @@
 // apart then their keys rise, and those who want the bus are just those whose keys are at most its
 // own. A slot's riders are evenly spaced, so that count is a straight line in each slot's range of
 // keys. The table has a cell for each 4,096 keys, which names the two lines that can cross it.
+part proofs/boarding
+
 import cpu/simd512
 import ./line { slot_bits, slot_length }
-import ./mornings { Arrivals, Riders, crowd_bits, crowd_of, lanes }
+import ./mornings { Arrivals, Lane, Riders, crowd_bits, crowd_of, lanes }
 import ./service { Time, TimePerRider, day, hour }
 
 const cell_bits = 12
@@ -78,48 +80,101 @@ pub fn suits(arrivals: Arrivals, pace: TimePerRider) -> Bool {
   0 < arrivals.largest_crowd <= max_crowd and arrivals.largest_crowd * pace <= max_slot_boarding
 }
 
+// Whether the riders who are there in time for a bus with this key are just the first `count`. The
+// key is counted from the start of the rush.
+pub spec fn are_in_time(arrivals: Arrivals, lane: Lane, pace: Int, key: Int, count: Int) -> Bool {
+  opaque
+  every rider in 0..1 << 23 {
+    (arrivals.come_by(lane, key + rider * pace) > rider) == (rider < count)
+  }
+}
+
+// Whether every lookup gives the right answer for this station.
+pub spec fn Table.is_for(self, arrivals: Arrivals, opens: Int, pace: Int) -> Bool {
+  opaque
+  every lane in 0..lanes {
+    every start in 0..=6 * day {
+      every boarded in 0..1 << 16 {
+        count = @answer(lane, start, boarded)
+        are_in_time(arrivals, lane, pace, start - opens - boarded * pace, count)
+      }
+    }
+  }
+}
+
 // Makes this the table for a station that suits one.
 pub fn Table.fill(edit self, arrivals: Arrivals, opens: Time, pace: TimePerRider) {
   require suits(arrivals, pace)
+  proved require arrivals.add_up()
+  claim @is_for(arrivals, opens, pace)
 
   @pace = Pace(pace)
 
   // Half a pace puts each slot's start midway between its first rider's key and the one before.
   @origin = opens + @pace / 2 - slot_length
   @riders = arrivals.riders
-  for crowd in 0..=Int(arrivals.largest_crowd) {
-    // Rider r has come if crowd * distance >= r * keys + slot_length / 2 - crowd * (pace / 2). With
-    // the half that's added, no count is within 2^-15 of a whole number, and a float is closer.
-    keys = F64(slot_length - crowd * @pace)
-    head_start = F64(crowd * (@pace / 2) - slot_length / 2) + 0.5
-    @slopes[crowd] = F32(F64(crowd) / keys / F64(1 << distance_shift))
-    @intercepts[crowd] = F32(head_start / keys + F64(1 + lift))
+  for crowd in 0..Int(arrivals.largest_crowd) + 1 {
+    invariant @has_lines(crowd)
+
+    @slopes[crowd] = slope_of(crowd, @pace)
+    @intercepts[crowd] = intercept_of(crowd, @pace)
   }
 
   @fill_cells(arrivals)
+  proof table_is_right(self, arrivals, opens)
+}
+
+// Rider r has come if crowd * distance >= r * keys + slot_length / 2 - crowd * (pace / 2). With the
+// half that's added, no count is within 2^-15 of a whole number, and a float is closer.
+fn slope_of(crowd: Int, pace: Pace) -> F32 {
+  F32(F64(crowd) / F64(slot_length - crowd * pace) / F64(1 << distance_shift))
+}
+
+fn intercept_of(crowd: Int, pace: Pace) -> F32 {
+  head_start = F64(crowd * (pace / 2) - slot_length / 2) + 0.5
+  F32(head_start / F64(slot_length - crowd * pace) + F64(1 + lift))
 }
 
 simd fn Table.fill_cells(edit self, arrivals: Arrivals) {
+  proved require arrivals.add_up(), suits(arrivals, @pace)
+  claim every lane in 0..lanes { @has_cells(arrivals, lane) }
+
   slots = arrivals.slots.size + 3
   @cells.grow_to(lanes * slots * cells_per_slot, 0)
   var first_cell = [Cell(0); lanes], cell = [i32(0); lanes]
   for lane in 0..lanes { first_cell[lane] = Cell(lane * slots * cells_per_slot) }
 
+  prove are_apart(first_cell, slots)
   edit cells = @cells[..]
   pace = @pace
   var before = [FewRiders(0); lanes], earlier_crowds = [SlotCrowd(0); lanes]
   for number in 0..slots {
+    invariant every lane in 0..lanes {
+      before[lane] == arrivals.before(lane, number - 1)
+        and earlier_crowds[lane] == arrivals.crowd(lane, number - 2)
+        and (number == 0
+          or cell[lane] == first_cell[lane] + cell_of(arrivals, lane, pace, number - 1))
+        and are_filled(cells, first_cell[lane], arrivals, lane, pace, number)
+    }
+
+    prove every lane in 0..lanes { slot_fits(arrivals, lane, pace, number) } by {
+      slots_fit(arrivals, lane, pace, number)
+    }
+
     slot = if 1 <= number < slots - 2 { arrivals.slots[number - 1] } else { no_riders }
     start = Time(number * slot_length)
-    odd = if number % 2 == 1 { odd_bit } else { 0 }
     var words = [u32(0); lanes], crowds = [SlotCrowd(0); lanes]
+    prove every lane in 0..lanes { crowd_of(slot[lane]) == arrivals.crowd(lane, number - 1) }
     for lane in 0..lanes {
+      invariant every done in 0..lane {
+        crowds[done] == arrivals.crowd(done, number - 1)
+          and words[done] == word_of(arrivals, done, number)
+          and cell[done] == first_cell[done] + cell_of(arrivals, done, pace, number)
+      }
+
       crowds[lane] = u32(crowd_of(slot[lane]))
       cell[lane] = first_cell[lane] + ((start - before[lane] * pace) >> cell_bits)
-      words[lane] = odd
-        | u32(before[lane])
-        | (earlier_crowds[lane] << earlier_crowd_shift)
-        | (crowds[lane] << crowd_shift)
+      words[lane] = cell_word(number, before[lane], earlier_crowds[lane], crowds[lane])
     }
 
     for lane in 0..lanes { before[lane] += crowd_of(slot[lane]) }
@@ -127,13 +182,26 @@ simd fn Table.fill_cells(edit self, arrivals: Arrivals) {
 
     // The next slot overwrites whichever of these cells it reaches.
     for lane in 0..lanes {
+      invariant are_filled_to(cells, first_cell, arrivals, pace, number, lane)
+
+      spec was = cells
       edit span = cells[Int(cell[lane])..Int(cell[lane]) + cells_per_slot]
       for k in 0..cells_per_slot { span[k] = words[lane] }
+      proof slot_is_added(was, cells, first_cell, arrivals, pace, number, lane)
     }
   }
 
   @first_cell = first_cell
   for lane in 0..lanes { @last_cell[lane] = Cell(cell[lane]) }
+}
+
+inline fn cell_word(number: Size, before: FewRiders, earlier: SlotCrowd, crowd: SlotCrowd) -> u32 {
+  claim if earlier <= max_crowd and crowd <= max_crowd {
+    result == packed(number, before, earlier, crowd)
+  }
+
+  odd = if number % 2 == 1 { odd_bit } else { 0 }
+  odd | u32(before) | (earlier << earlier_crowd_shift) | (crowd << crowd_shift)
 }
 
 const no_riders = [mornings.Slot(0); lanes]
@@ -149,6 +217,12 @@ pub simd fn Table.look_up<n>(
   edit wanting: [[Wanting; lanes]; n],
 ) {
   require count <= n
+  claim every bus in 0..count {
+    every lane in 0..lanes {
+      boarded[bus][lane] < 1 << 16
+        and wanting[bus][lane] == @answer(lane, unloaded[bus][lane], boarded[bus][lane])
+    }
+  }
 
   // Sixteen separate loads are faster here than a gather, so this is kept apart from its caller,
   // which enables gathers.
@@ -158,6 +232,14 @@ pub simd fn Table.look_up<n>(
   first = copy @first_cell
   last = copy @last_cell
   for bus in 0..count {
+    invariant every done in 0..bus {
+      every lane in 0..lanes {
+        boarded[done][lane] < 1 << 16
+          and scratch.keys[done][lane] == @key(unloaded[done][lane], boarded[done][lane])
+          and scratch.cells[done][lane] == @cell_at(lane, scratch.keys[done][lane])
+      }
+    }
+
     var spent = [Spent(0); lanes]
     for lane in 0..lanes { spent[lane] = i32(u16(boarded[bus][lane])) * pace }
     for lane in 0..lanes {
@@ -171,15 +253,19 @@ pub simd fn Table.look_up<n>(
   intercepts = copy @intercepts
   riders = copy @riders
   for bus in 0..count {
+    invariant every done in 0..bus {
+      every lane in 0..lanes {
+        wanting[done][lane] == @count_at(lane, scratch.keys[done][lane])
+      }
+    }
+
     var words = [u32(0); lanes]
     for lane in 0..lanes { words[lane] = cells[Int(scratch.cells[bus][lane])] }
     for lane in 0..lanes {
       word = words[lane]
       distance = distance_into(word, scratch.keys[bus][lane], pace)
-      crowd = Int(
-        (if distance < 0 { word >> earlier_crowd_shift } else { word >> crowd_shift }) & max_crowd
-      )
-      lifted = F32(distance).mul_add(slopes[crowd], intercepts[crowd]).to_int_clamped(0, 2 * lift)
+      crowd = crowd_at(word, distance)
+      lifted = lifted_count(distance, slopes[crowd], intercepts[crowd])
 
       // The end of the rush cuts its last slot short.
       wanting[bus][lane] = min(i32(word & 0xffff) - lift + i32(lifted), riders[lane])
@@ -192,4 +278,13 @@ pub simd fn Table.look_up<n>(
 // wraps on purpose, and the cell's other fields drop out.
 inline fn distance_into(word: u32, key: i32, pace: Pace) -> i32 {
   i32.wrap(((u32.wrap(key) +% word *% u32(pace)) <<% distance_shift) ^ (word & odd_bit))
+}
+
+// A key that's before the start of its cell's slot is in the slot before.
+inline fn crowd_at(word: u32, distance: i32) -> Int {
+  Int((if distance < 0 { word >> earlier_crowd_shift } else { word >> crowd_shift }) & max_crowd)
+}
+
+inline fn lifted_count(distance: i32, slope: F32, intercept: F32) -> Int {
+  F32(distance).mul_add(slope, intercept).to_int_clamped(0, 2 * lift)
 }

@@ -60,16 +60,21 @@ pub spec fn Arrivals.come_by(self, lane: Lane, elapsed: Int) -> Int {
   min(@spread(lane, elapsed), @riders[lane])
 }
 
-// Whether the totals agree with the crowds.
-pub spec fn Arrivals.add_up(self, rush: Int) -> Bool {
-  @slots.size == rush / slot_length + 1 and every lane in 0..lanes {
-    @before(lane, 0) == 0
-      and @riders[lane] == @spread(lane, rush)
-      and every slot in 0..@slots.size {
-        @before(lane, slot + 1) == @before(lane, slot) + @crowd(lane, slot)
-          and @crowd(lane, slot) <= @largest_crowd
-      }
+// Whether the running totals agree with the crowds.
+pub spec fn Arrivals.add_up(self) -> Bool {
+  every lane in 0..lanes {
+    @before(lane, 0) == 0 and every slot in 0..@slots.size {
+      @before(lane, slot + 1) == @before(lane, slot) + @crowd(lane, slot)
+        and @crowd(lane, slot) <= @largest_crowd
+    }
   }
+}
+
+// Whether they add up, and end with the rush.
+pub spec fn Arrivals.cover(self, rush: Time) -> Bool {
+  @add_up()
+    and @slots.size == rush / slot_length + 1
+    and every lane in 0..lanes { @riders[lane] == @spread(lane, rush) }
 }
 
 // A roll's top bits pick a quantile, and its bottom bits are a Rounding.
@@ -80,7 +85,7 @@ const rounding_mask: u64 = (1 << share_bits) - 1
 
 // A batch of mornings, kept small. A station's riders and traffic are only filled in on request.
 pub type Mornings {
-  line: read Line,
+  pub readonly line: read Line,
   pub readonly buses: Size = 0,
   crowd_dice: List<Dice> = [],  // By station, as they are before its first slot.
   // By station, and then by bus: a quantile, and a rounding.
@@ -118,7 +123,7 @@ pub simd fn Mornings.draw(edit self, seed: Int, first: Int, buses: Size) {
 
 // Replaces `arrivals` with a station's.
 pub simd fn Mornings.fill_arrivals(self, at: Size, edit arrivals: Arrivals) {
-  claim arrivals.add_up(@line.service.rush)
+  claim arrivals.cover(@line.service.rush)
 
   simd.enable_gathers()
   rush = @line.service.rush

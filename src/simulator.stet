@@ -44,6 +44,8 @@ pub type Simulator {
   came: [Int; lanes] = [0; lanes],
   arrival_time_sum: [Int; lanes] = [0; lanes],
 }
+  claim @mornings.line == @line
+
   // No bus ever leaves a station with more than its capacity.
   tested claim are_within(@departures, @line.service.capacity)
 
@@ -154,6 +156,8 @@ fn Simulator.leave_depot(edit self, buses: Size) {
 }
 
 fn Simulator.pass_station(edit self, at: Size, arrivals: Arrivals, legs: [Leg]) {
+  proved require arrivals.cover(@line.service.rush)
+
   junction = @branching.junctions[at]
   for parent in junction.parents { @split(parent) }
   for lane in 0..lanes { @came[lane] += arrivals.riders[lane] }

@@ -26,47 +26,47 @@ pub proof fn arrived_by_is_spread(arrivals: Arrivals, lane: Lane, elapsed: Time)
   unfold arrivals.spread(lane, elapsed)
 }
 
-pub proof fn next_slot(arrivals: Arrivals, rush: Int, lane: Lane, slot: Int) {
-  require rush >= 0, arrivals.add_up(rush)
+pub proof fn next_slot(arrivals: Arrivals, lane: Lane, slot: Int) {
+  require arrivals.add_up()
   claim arrivals.before(lane, slot + 1) == arrivals.before(lane, slot) + arrivals.crowd(lane, slot)
   claim 0 <= arrivals.crowd(lane, slot) <= arrivals.largest_crowd
   claim arrivals.before(lane, slot) >= 0
 }
 
-pub proof fn later_slot(arrivals: Arrivals, rush: Int, lane: Lane, slot: Int, later: Int) {
-  require rush >= 0, arrivals.add_up(rush), slot <= later
+pub proof fn later_slot(arrivals: Arrivals, lane: Lane, slot: Int, later: Int) {
+  require arrivals.add_up(), slot <= later
   decreases later - slot
   claim arrivals.before(lane, slot) <= arrivals.before(lane, later)
   claim arrivals.before(lane, later) - arrivals.before(lane, slot)
     <= (later - slot) * arrivals.largest_crowd
 
   if slot < later {
-    later_slot(arrivals, rush, lane, slot, later - 1)
-    next_slot(arrivals, rush, lane, later - 1)
+    later_slot(arrivals, lane, slot, later - 1)
+    next_slot(arrivals, lane, later - 1)
   }
 }
 
-pub proof fn within_slot(arrivals: Arrivals, rush: Int, lane: Lane, elapsed: Int) {
-  require rush >= 0, arrivals.add_up(rush)
+pub proof fn within_slot(arrivals: Arrivals, lane: Lane, elapsed: Int) {
+  require arrivals.add_up()
 
   spec slot = elapsed.floor_div(slot_length)
   claim 0 <= arrivals.before(lane, slot) <= arrivals.spread(lane, elapsed)
   claim arrivals.spread(lane, elapsed) <= arrivals.before(lane, slot + 1)
 
-  next_slot(arrivals, rush, lane, slot)
+  next_slot(arrivals, lane, slot)
   unfold arrivals.spread(lane, elapsed)
 }
 
 // Nobody who has come goes away again.
-pub proof fn riders_only_come(arrivals: Arrivals, rush: Int, lane: Lane, early: Int, late: Int) {
-  require rush >= 0, arrivals.add_up(rush), early <= late
+pub proof fn riders_only_come(arrivals: Arrivals, lane: Lane, early: Int, late: Int) {
+  require arrivals.add_up(), early <= late
   claim 0 <= arrivals.spread(lane, early) <= arrivals.spread(lane, late)
 
-  within_slot(arrivals, rush, lane, early)
-  within_slot(arrivals, rush, lane, late)
+  within_slot(arrivals, lane, early)
+  within_slot(arrivals, lane, late)
   (first, last) = (early.floor_div(slot_length), late.floor_div(slot_length))
   if first < last {
-    later_slot(arrivals, rush, lane, first + 1, last)
+    later_slot(arrivals, lane, first + 1, last)
   } else {
     crowd = arrivals.crowd(lane, first)
     prove crowd * (early - first * slot_length) <= crowd * (late - first * slot_length)
@@ -76,34 +76,27 @@ pub proof fn riders_only_come(arrivals: Arrivals, rush: Int, lane: Lane, early: 
 }
 
 // Nobody comes before the rush or after it.
-pub proof fn only_in_the_rush(arrivals: Arrivals, rush: Int, lane: Lane, elapsed: Int) {
-  require rush >= 0, arrivals.add_up(rush)
+pub proof fn only_in_the_rush(arrivals: Arrivals, rush: Time, lane: Lane, elapsed: Int) {
+  require arrivals.cover(rush)
   claim arrivals.come_by(lane, elapsed) == arrivals.spread(lane, min(max(elapsed, 0), rush))
 
   prove arrivals.spread(lane, 0) == 0 by { unfold arrivals.spread(lane, 0) }
 
-  riders_only_come(arrivals, rush, lane, min(elapsed, 0), max(elapsed, 0))
-  riders_only_come(arrivals, rush, lane, min(elapsed, rush), max(elapsed, rush))
+  riders_only_come(arrivals, lane, min(elapsed, 0), max(elapsed, 0))
+  riders_only_come(arrivals, lane, min(elapsed, rush), max(elapsed, rush))
 }
 
-pub proof fn empty_station(arrivals: Arrivals, rush: Int, lane: Lane, elapsed: Int) {
-  require rush >= 0, arrivals.add_up(rush), arrivals.largest_crowd == 0
+pub proof fn empty_station(arrivals: Arrivals, lane: Lane, elapsed: Int) {
+  require arrivals.add_up(), arrivals.largest_crowd == 0
   claim arrivals.come_by(lane, elapsed) == 0
 
-  within_slot(arrivals, rush, lane, elapsed)
-  later_slot(arrivals, rush, lane, 0, max(elapsed.floor_div(slot_length) + 1, 0))
+  within_slot(arrivals, lane, elapsed)
+  later_slot(arrivals, lane, 0, max(elapsed.floor_div(slot_length) + 1, 0))
 }
 
 // When the rider at this `place` in a slot's crowd has come.
-pub proof fn when_rider_comes(
-  arrivals: Arrivals,
-  rush: Int,
-  lane: Lane,
-  slot: Int,
-  place: Int,
-  elapsed: Int,
-) {
-  require rush >= 0, arrivals.add_up(rush), 0 <= place < arrivals.crowd(lane, slot)
+pub proof fn when_rider_comes(arrivals: Arrivals, lane: Lane, slot: Int, place: Int, elapsed: Int) {
+  require arrivals.add_up(), 0 <= place < arrivals.crowd(lane, slot)
 
   spec crowd = arrivals.crowd(lane, slot)
   spec into = elapsed - slot * slot_length
@@ -111,13 +104,13 @@ pub proof fn when_rider_comes(
     == (crowd * into >= place * slot_length + slot_length / 2)
 
   now = elapsed.floor_div(slot_length)
-  within_slot(arrivals, rush, lane, elapsed)
-  next_slot(arrivals, rush, lane, slot)
+  within_slot(arrivals, lane, elapsed)
+  next_slot(arrivals, lane, slot)
   if now < slot {
-    later_slot(arrivals, rush, lane, now + 1, slot)
+    later_slot(arrivals, lane, now + 1, slot)
     prove crowd * into <= 0
   } else if now > slot {
-    later_slot(arrivals, rush, lane, slot + 1, now)
+    later_slot(arrivals, lane, slot + 1, now)
     prove crowd * into >= crowd * slot_length
   } else {
     unfold arrivals.spread(lane, elapsed)
