@@ -1,0 +1,232 @@
+// What happens on one morning under one plan, a bus at a time and in exact arithmetic.
+//
+// None of this is compiled. The simulator is proved to do just what it says, so the spec's rules
+// are proved here, where there are no lanes, tables or rival plans.
+part proofs/reference
+
+import ./holding { Rule }
+import ./line { Line, Stop }
+import ./mornings { Arrivals, Lane, Leg }
+import ./service { Load, Service, Time, day, max_capacity }
+
+// A bus as it pulls out of a station or the depot.
+pub data Bus { time: Time = 0, load: Load = 0 }
+
+// When each bus left an earlier station, and when the timetable has bus 0 leave it.
+pub spec data Report { planned: Int, left: List<Int> }
+
+// What has happened so far. Sums of times are in rider-milliseconds.
+pub spec data Sums {
+  boarded: Int = 0,
+  delivered: Int = 0,
+  boarding_time_sum: Int = 0,  // The times at which riders' buses pulled out with them.
+  delivery_time_sum: Int = 0,  // The times at which they got off, less all their time driving.
+  extra_aboard: Int = 0,
+  left_behind: Int = 0,
+  holds: Int = 0,
+  held: Int = 0,
+  longest_hold: Int = 0,
+  fullest: Int = 0,
+}
+
+// A morning, after every bus has passed some of the stations.
+pub spec data Progress {
+  buses: List<Bus> = [],
+  reports: List<Report> = [],  // By station.
+  came: Int = 0,
+  stranded: Int = 0,  // Riders who were still waiting when the last bus left.
+  sums: Sums = Sums {},
+}
+
+// The riders and the traffic at one station, on a batch of mornings.
+pub spec data Draw { arrivals: Arrivals, legs: List<Leg> }
+
+// The next station of a morning.
+pub spec data Scene {
+  service: Service,
+  stop: Stop,
+  draw: Draw,
+  lane: Lane,
+  rule: Rule?,
+  past: Progress,
+}
+
+// One bus's stop. The default stands for the bus before the first, which is in nobody's way.
+pub spec data Visit {
+  aboard: Int = 0,  // The riders that it came with.
+  drive: Int = 0,
+  reached: Int = 0,
+  docked: Int = 0,
+  off: Int = 0,
+  unloaded: Int = 0,
+  queued: Int = 0,  // The riders who got on before it was ready.
+  ready: Int = 0,
+  free: Int = 0,  // When nothing but a hold could keep it any longer.
+  left: Int = 0,
+  on: Int = 0,       // All the riders who got on.
+  boarded: Int = 0,  // Those who got on this bus or one ahead of it.
+}
+
+pub spec fn Visit.staying(self) -> Int { @aboard - @off }
+
+pub spec fn Visit.load(self) -> Int { @aboard - @off + @on }
+
+pub spec fn Visit.hold(self) -> Int { @left - @free }
+
+// The time that its riders lose in line for a berth, standing at the platform, and being held.
+pub spec fn Visit.delay(self) -> Int {
+  @aboard * (@docked - @reached) + @staying() * (@free - @docked) + @staying() * @hold()
+}
+
+pub spec fn Progress.bus(self, number: Int) -> Bus { @buses.get(number) else Bus {} }
+
+pub spec fn Report.time(self, bus: Int) -> Int { @left.get(bus) else 0 }
+
+pub spec fn Scene.come_by(self, time: Int) -> Int {
+  @draw.arrivals.come_by(@lane, time - @stop.opens)
+}
+
+// Lets riders on one at a time from `now`, until the bus is full or the next hasn't come.
+pub spec fn Scene.boarders(self, now: Int, boarded: Int, room: Int) -> Int {
+  decreases room
+  claim 0 <= result <= max(room, 0)
+
+  if room <= 0 or @come_by(now) <= boarded { return 0 }
+  1 + @boarders(now + @service.boarding, boarded + 1, room - 1)
+}
+
+// How late a bus was at the last station that it has left by `now`.
+pub spec fn known_lateness(reports: [Report], headway: Int, bus: Int, now: Int) -> Int {
+  last = reports.last() else return 0
+  if last.time(bus) <= now { return last.time(bus) - (last.planned + bus * headway) }
+  known_lateness(reports[..reports.size - 1], headway, bus, now)
+}
+
+// When a rule would like a bus to leave, if it's asked at `now`.
+pub spec fn Scene.wanted(self, rule: Rule, bus: Int, ahead_left: Int, now: Int) -> Int {
+  headway = Int(@service.headway)
+  planned = @stop.planned + bus * headway
+  next_leaves = planned + headway + known_lateness(@past.reports, headway, bus + 1, now)
+  match rule {
+    :timetable => planned
+    :gap_60 => ahead_left + headway * 60 / 100
+    :gap_80 => ahead_left + headway * 80 / 100
+    :gap_100 => ahead_left + headway
+    :midway => min((ahead_left + next_leaves).floor_div(2), ahead_left + headway)
+  }
+}
+
+// Only the rush's buses are held.
+pub spec fn Scene.holds(self, bus: Int) -> Bool {
+  @rule is not none and bus * @service.headway < @service.rush
+}
+
+// Time stops at the end of the day, and nobody gets off after that.
+pub spec fn Scene.visit(self, number: Int) -> Visit {
+  decreases number + 1
+  claim result.is_in_range()
+
+  leg = @draw.legs.get(number) else return Visit {}
+  bus = @past.bus(number)
+  ahead = @visit(number - 1)
+  berth_free = @visit(max(number - @stop.berths, -1)).left
+
+  (aboard, drive) = (Int(bus.load), Int(leg.drive[@lane]))
+  reached = bus.time + drive
+  docked = max(max(reached, ahead.docked), berth_free)
+  off = if docked < day { (aboard * @stop.alighting + leg.rounding[@lane]) / 65_536 } else { 0 }
+  prove 0 <= aboard * @stop.alighting <= aboard * 65_536
+  unloaded = docked + @service.doors + off * @service.alighting
+
+  room = @service.capacity - (aboard - off)
+  queued = @boarders(unloaded, ahead.boarded, room)
+  ready = unloaded + queued * @service.boarding
+  free = min(max(ready, ahead.left), day)
+  left = if @holds(number) and @rule is some(rule) {
+    max(free, min(min(@wanted(rule, number, ahead.left, free), ready + @service.max_hold), day))
+  } else {
+    free
+  }
+
+  // Those who come while it's held or blocked step on without delaying it.
+  on = max(min(@come_by(left) - ahead.boarded, room), queued)
+  boarded = ahead.boarded + on
+  Visit { aboard, drive, reached, docked, off, unloaded, queued, ready, free, left, on, boarded }
+}
+
+// The sums once this many buses have left.
+pub spec fn Scene.sums(self, buses: Int) -> Sums {
+  decreases buses
+
+  if buses <= 0 { return @past.sums }
+  (sums, visit, ahead) = (@sums(buses - 1), @visit(buses - 1), @visit(buses - 2))
+  seen = if buses == 1 { 0 } else { @come_by(ahead.left) }
+  Sums {
+    boarded: sums.boarded + visit.on,
+    delivered: sums.delivered + visit.off,
+    boarding_time_sum: sums.boarding_time_sum + visit.on * visit.left,
+    delivery_time_sum: sums.delivery_time_sum
+      + visit.off * visit.docked
+      - visit.aboard * visit.drive,
+    extra_aboard: sums.extra_aboard + visit.delay(),
+    left_behind: sums.left_behind + @come_by(visit.left) - max(visit.boarded, seen),
+    holds: sums.holds + min(visit.hold(), 1),
+    held: sums.held + visit.hold(),
+    longest_hold: max(sums.longest_hold, visit.hold()),
+    fullest: max(sums.fullest, visit.load()),
+  }
+}
+
+// The spec's rules, for one bus at one station.
+pub proof fn every_stop_keeps_the_rules(scene: Scene, number: Int) {
+  spec visit = scene.visit(number)
+  spec ahead = scene.visit(number - 1)
+
+  require scene.draw.arrivals.add_up(), 0 <= number < scene.draw.legs.size
+  decreases number
+
+  // Only those who are aboard get off, and only those who have come get on.
+  claim visit.aboard == scene.past.bus(number).load and 0 <= visit.off <= visit.aboard
+  claim visit.on >= 0 and visit.boarded == ahead.boarded + visit.on
+  claim 0 <= visit.boarded <= scene.draw.arrivals.riders[scene.lane]
+  claim if visit.left < day { visit.boarded <= scene.come_by(visit.left) }
+
+  // It isn't overfilled, and it only leaves someone behind if it's full.
+  claim visit.load() <= max(scene.service.capacity, visit.staying())
+  claim visit.boarded >= scene.come_by(visit.left) or visit.load() >= scene.service.capacity
+
+  // It never passes the bus ahead, and only that bus can keep it past the maximum hold.
+  claim 0 <= ahead.left <= visit.free <= visit.left <= day
+  claim visit.left <= visit.ready + scene.service.max_hold or visit.left == ahead.left
+  claim visit.hold() <= if scene.holds(number) { Int(scene.service.max_hold) } else { 0 }
+
+  if number > 0 { every_stop_keeps_the_rules(scene, number - 1) }
+  room = scene.service.capacity - visit.staying()
+  boarders_have_come(scene, visit.unloaded, ahead.boarded, room)
+  only_more_come(scene, min(visit.ready, visit.left), visit.left)
+  only_more_come(scene, ahead.left, visit.left)
+}
+
+// A rule only uses what a dispatcher could know. It decides the same on another morning whose
+// departures only differ after that moment, whatever that morning's riders and traffic are.
+pub proof fn rules_cannot_see_ahead(one: Scene, other: Scene, rule: Rule, number: Int) {
+  spec now = one.visit(number).free
+  spec ahead_left = one.visit(number - 1).left
+
+  require one.service == other.service, one.stop.planned == other.stop.planned
+  require agree_until(one.past.reports, other.past.reports, now)
+
+  claim one.wanted(rule, number, ahead_left, now) == other.wanted(rule, number, ahead_left, now)
+
+  lateness_is_known(one.past.reports, other.past.reports, one.service.headway, number + 1, now)
+}
+
+pub spec fn agree_until(one: [Report], other: [Report], now: Int) -> Bool {
+  one.size == other.size and every at in 0..one.size {
+    one[at].planned == other[at].planned
+      and every bus in 0..max(one[at].left.size, other[at].left.size) {
+        one[at].time(bus) == other[at].time(bus)
+          or min(one[at].time(bus), other[at].time(bus)) > now
+      }
+  }
+}
