@@ -177,6 +177,97 @@ pub spec fn Scene.sums(self, buses: Int) -> Sums {
   }
 }
 
+// The morning once every bus has left this station.
+pub spec fn Scene.after(self) -> Progress {
+  count = @draw.legs.size
+  numbers = range_list(0, count)
+  riders = @draw.arrivals.riders[@lane]
+  report = Report { planned: @stop.planned, left: numbers.map(number => @visit(number).left) }
+  Progress {
+    buses: numbers.map(number => Bus {
+      time: i32(@visit(number).left),
+      load: i32(@visit(number).load()),
+    }),
+    reports: @past.reports + [report],
+    came: @past.came + riders,
+    stranded: @past.stranded + riders - @visit(count - 1).boarded,
+    sums: @sums(count),
+  }
+}
+
+// A batch of mornings, as far as the stations that have been drawn. It has no rules in it.
+pub spec data Rush { line: Line, buses: Int, draws: List<Draw> }
+
+pub spec fn Rush.is_whole(self) -> Bool {
+  @buses >= 0
+    and @draws.size <= @line.stops.size
+    and every draw in @draws { draw.legs.size == @buses and draw.arrivals.add_up() }
+}
+
+// One of those mornings, after as many stations as there are `rules`. Each station has its own.
+pub spec fn Rush.progress(self, lane: Lane, rules: [Rule?]) -> Progress {
+  decreases rules.size
+
+  at = rules.size - 1
+  if not (0 <= at < min(@draws.size, @line.stops.size)) {
+    return Progress { buses: range_list(0, @buses).map(number => at_depot(@line.service, number)) }
+  }
+
+  past = @progress(lane, rules[..at])
+  Scene {
+    service: @line.service,
+    stop: @line.stops[at],
+    draw: @draws[at],
+    lane,
+    rule: rules[at],
+    past,
+  }.after()
+}
+
+pub spec fn at_depot(service: Service, number: Int) -> Bus {
+  Bus { time: i32(min(max(number + 1, 0) * service.headway, day)) }
+}
+
+pub spec fn Progress.aboard(self) -> Int { @buses.sum(bus => Int(bus.load)) }
+
+// The spec's rules, after any number of stations, whichever rules hold buses there.
+pub proof fn every_morning_keeps_the_rules(rush: Rush, lane: Lane, rules: [Rule?]) {
+  spec service = rush.line.service
+  spec morning = rush.progress(lane, rules)
+  spec sums = morning.sums
+
+  require rush.is_whole(), rules.size <= rush.draws.size
+  decreases rules.size
+
+  // Those who have come equal those waiting, aboard and delivered.
+  claim morning.came == rush.draws[..rules.size].sum(draw => Int(draw.arrivals.riders[lane]))
+  claim morning.came == morning.stranded + morning.aboard() + sums.delivered
+  claim morning.came == morning.stranded + sums.boarded, morning.stranded >= 0
+
+  claim morning.buses.size == rush.buses
+  claim every bus in morning.buses { bus.load <= service.capacity }
+  claim sums.fullest <= service.capacity, sums.longest_hold <= service.max_hold
+
+  // The simulator only adds up when riders got on and off. Once they're all off, the difference
+  // is exactly the time that they lost aboard, in holds and otherwise.
+  claim sums.extra_aboard
+    == sums.delivery_time_sum - sums.boarding_time_sum + morning.riding_since()
+
+  at = rules.size - 1
+  if at >= 0 {
+    every_morning_keeps_the_rules(rush, lane, rules[..at])
+    past = rush.progress(lane, rules[..at])
+    station_keeps_the_rules(Scene {
+      service,
+      stop: rush.line.stops[at],
+      draw: rush.draws[at],
+      lane,
+      rule: rules[at],
+      past,
+    })
+  }
+}
+
 // The spec's rules, for one bus at one station.
 pub proof fn every_stop_keeps_the_rules(scene: Scene, number: Int) {
   spec visit = scene.visit(number)

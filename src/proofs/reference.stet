@@ -41,3 +41,100 @@ proof fn lateness_is_known(one: [Report], other: [Report], headway: Int, bus: In
     lateness_is_known(one[..one.size - 1], other[..one.size - 1], headway, bus, now)
   }
 }
+
+// The sum of the times at which the riders who are aboard left their last station.
+pub spec fn Progress.riding_since(self) -> Int { riding_since(@buses) }
+
+spec fn riding_since(buses: [Bus]) -> Int { buses.sum(bus => Int(bus.load) * Int(bus.time)) }
+
+spec fn aboard(buses: [Bus]) -> Int { buses.sum(bus => Int(bus.load)) }
+
+pub proof fn each_bus_after(scene: Scene, number: Int) {
+  require 0 <= number < scene.draw.legs.size
+  claim scene.after().buses.size == scene.draw.legs.size
+  claim scene.after().bus(number).time == scene.visit(number).left
+  claim scene.after().bus(number).load == scene.visit(number).load()
+  claim scene.after().bus(number).time >= scene.past.bus(number).time
+}
+
+proof fn delay_is_the_rest(visit: Visit, left_before: Int) {
+  require visit.reached == left_before + visit.drive
+  claim visit.delay()
+    == visit.off * visit.docked
+      - visit.aboard * visit.drive
+      - visit.on * visit.left
+      + visit.load() * visit.left
+      - visit.aboard * left_before
+}
+
+// It's true partway through a station too, when only `count` buses have left it.
+proof fn sums_keep_the_rules(scene: Scene, count: Int) {
+  spec service = scene.service
+  spec came = scene.past.buses[..count]
+  spec went = scene.after().buses[..count]
+  spec was = scene.past.sums
+  spec sums = scene.sums(count)
+
+  require scene.draw.arrivals.add_up(), scene.past.buses.size == scene.draw.legs.size
+  require 0 <= count <= scene.draw.legs.size
+  require every bus in scene.past.buses { bus.load <= service.capacity }
+  decreases count
+
+  claim sums.boarded == was.boarded + scene.visit(count - 1).boarded
+  claim aboard(came) + sums.boarded - was.boarded == aboard(went) + sums.delivered - was.delivered
+  claim every number in 0..count { scene.visit(number).load() <= service.capacity }
+  claim sums.fullest <= max(was.fullest, service.capacity)
+  claim sums.longest_hold <= max(was.longest_hold, service.max_hold)
+  claim sums.extra_aboard - sums.delivery_time_sum + sums.boarding_time_sum - riding_since(went)
+    == was.extra_aboard - was.delivery_time_sum + was.boarding_time_sum - riding_since(came)
+
+  if count > 0 {
+    last = count - 1
+    sums_keep_the_rules(scene, last)
+    every_stop_keeps_the_rules(scene, last)
+    each_bus_after(scene, last)
+    delay_is_the_rest(scene.visit(last), scene.past.bus(last).time)
+    one_more_bus(scene.past.buses, last)
+    one_more_bus(scene.after().buses, last)
+  }
+}
+
+proof fn one_more_bus(buses: [Bus], count: Int) {
+  require 0 <= count < buses.size
+
+  spec bus = buses[count]
+  claim aboard(buses[..count + 1]) == aboard(buses[..count]) + bus.load
+  claim riding_since(buses[..count + 1])
+    == riding_since(buses[..count]) + Int(bus.load) * Int(bus.time)
+}
+
+proof fn station_keeps_the_rules(scene: Scene) {
+  spec service = scene.service
+  spec past = scene.past
+  spec next = scene.after()
+
+  require scene.draw.arrivals.add_up(), past.buses.size == scene.draw.legs.size
+  require every bus in past.buses { bus.load <= service.capacity }
+
+  claim next.buses.size == past.buses.size, next.stranded >= past.stranded
+  claim next.came == past.came + scene.draw.arrivals.riders[scene.lane]
+  claim next.came - next.stranded - next.sums.boarded
+    == past.came - past.stranded - past.sums.boarded
+  claim next.sums.boarded - next.aboard() - next.sums.delivered
+    == past.sums.boarded - past.aboard() - past.sums.delivered
+  claim every bus in next.buses { bus.load <= service.capacity }
+  claim next.sums.fullest <= max(past.sums.fullest, service.capacity)
+  claim next.sums.longest_hold <= max(past.sums.longest_hold, service.max_hold)
+  claim next.sums.extra_aboard
+      - next.sums.delivery_time_sum
+      + next.sums.boarding_time_sum
+      - next.riding_since()
+    == past.sums.extra_aboard
+      - past.sums.delivery_time_sum
+      + past.sums.boarding_time_sum
+      - past.riding_since()
+
+  count = scene.draw.legs.size
+  sums_keep_the_rules(scene, count)
+  if count > 0 { every_stop_keeps_the_rules(scene, count - 1) }
+}
