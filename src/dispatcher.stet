@@ -1,8 +1,11 @@
 // When each rule would like a bus to leave, knowing only what has already happened.
+part proofs/dispatcher
+
 import masks
 import ./holding { Rule }
 import ./line { Line }
-import ./mornings { lanes }
+import ./mornings { Lane, lanes }
+import ./reference { Progress, Scene }
 import ./service { Span, Time, day }
 
 // When each bus left one station. Branches that split further on share it.
@@ -17,8 +20,12 @@ pub fn Trail.clear(edit self) { @records.clear() }
 
 // Adds the next station's departures, and forgets those that no dispatcher will need again.
 pub fn Trail.add(edit self, take times: List<[Time; lanes]>) {
+  claim @follows(old self, times)
+
   @records.push(Frozen.of(times))
   while @records.size > 1 and is_old_news(@records[1].value, @records[@records.size - 1].value) {
+    invariant @follows(old self, old times)
+
     _ = @records.remove(0)
   }
 }
@@ -26,6 +33,9 @@ pub fn Trail.add(edit self, take times: List<[Time; lanes]>) {
 // Whether each bus had left the `earlier` station by the time that the bus ahead left the `latest`.
 simd fn is_old_news(earlier: [[Time; lanes]], latest: [[Time; lanes]]) -> Bool {
   require earlier.size == latest.size
+  claim if result {
+    every lane in 0..lanes { had_left(earlier, latest, lane) }
+  }
 
   for bus in 1..earlier.size {
     if masks.bitmask_x16(lane => earlier[bus][lane] > latest[bus - 1][lane]) != 0 { return false }
@@ -48,9 +58,12 @@ data Report { planned: Time, left: [[Time; lanes]] }
 // Makes the dispatcher for the station `at`. The trail ends at the one before it.
 pub fn Dispatcher.new(rule: Rule, line: Line, at: Size, trail: Trail) -> Dispatcher {
   from trail
+  claim result.is_made_from(rule, line, at, trail)
 
   var reports = List<Report>()
-  for back in 1..=trail.records.size {
+  for back in 1..trail.records.size + 1 {
+    invariant reports.size == back - 1 and are_read_from(reports, line, at, trail)
+
     left = trail.records[trail.records.size - back].value[..]
     reports.push(Report { planned: line.stops[at - back].planned, left })
   }
@@ -67,6 +80,11 @@ pub inline fn Dispatcher.wanted_times(
   ready: [Time; lanes],
   ahead_left: [Time; lanes],
 ) -> [i32; lanes] {
+  claim every lane in 0..lanes {
+    now = max(ready[lane], ahead_left[lane])
+    result[lane] == @wanted(bus, ahead_left[lane], now, lane)
+  }
+
   planned = @planned + Time(bus * @headway)
   var wanted = [planned; lanes]
   match @rule {
@@ -89,9 +107,15 @@ pub inline fn Dispatcher.wanted_times(
 // Returns how late a bus was at the last station that it has left by `now`. The reports have its
 // later departures too, but a dispatcher couldn't know those yet.
 inline fn Dispatcher.known_lateness(self, bus: Size, now: [Time; lanes]) -> [Lateness; lanes] {
+  claim every lane in 0..lanes { result[lane] == @lateness_from(0, bus, now[lane], lane) }
+
   offset = Time(bus * @headway)
   var lateness = [Lateness(0); lanes]
-  for report in reverse @reports {
+  for back, report in reverse @reports {
+    invariant every lane in 0..lanes {
+      lateness[lane] == @lateness_from(back, bus, now[lane], lane)
+    }
+
     planned = report.planned + offset
     left = report.left[bus]
     for lane in 0..lanes {

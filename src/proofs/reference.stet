@@ -49,6 +49,12 @@ spec fn riding_since(buses: [Bus]) -> Int { buses.sum(bus => Int(bus.load) * Int
 
 spec fn aboard(buses: [Bus]) -> Int { buses.sum(bus => Int(bus.load)) }
 
+// Whether its reports are from this line's first stations.
+pub spec fn Progress.is_on(self, line: Line) -> Bool {
+  @reports.size <= line.stops.size
+    and every at in 0..@reports.size { @reports[at].planned == line.stops[at].planned }
+}
+
 pub proof fn each_bus_after(scene: Scene, number: Int) {
   require 0 <= number < scene.draw.legs.size
   claim scene.after().buses.size == scene.draw.legs.size
