@@ -79,8 +79,8 @@ data Stand {
 
   overflowed: [u16; group_size] = [0; group_size],  // The lanes where the last bus left riders.
 
-  // These two are moved to the tallies while they're still exact.
-  delivered: [[F32; lanes]; group_size] = [[0.0; lanes]; group_size],
+  // These two are moved to the tallies before they can outgrow their lanes.
+  delivered: [[i32; lanes]; group_size] = [[0; lanes]; group_size],
   delivery_time: [RiderTime; group_size] = [rider_time.zero; group_size],
 }
 
@@ -125,7 +125,7 @@ inline fn Stand.dock(
     @docked[member][lane] = docked
     @unloaded[member][lane] = docked + service.doors + off * service.alighting
     @staying[member][lane] = load - off
-    @delivered[member][lane] += F32(off)
+    @delivered[member][lane] +%= off
     @delivery_time[member].add(lane, off, docked, load, leg.drive[lane])
   }
 }
@@ -344,18 +344,14 @@ inline fn Stand.serve_bus(
 }
 
 inline fn Stand.move_sums(edit self, member: Member, edit tally: Tally) {
-  var delivered = [i32(0); lanes], time = [0; lanes]
-  for lane in 0..lanes {
-    delivered[lane] = i32(@delivered[member][lane].to_int_clamped(0, 1 << 24))
-  }
-
+  var time = [0; lanes]
   for lane in 0..lanes { time[lane] = @delivery_time[member].total(lane) }
   for lane in 0..lanes {
-    tally.delivered[lane] += delivered[lane]
+    tally.delivered[lane] += @delivered[member][lane]
     tally.delivery_time_sum[lane] += time[lane]
   }
 
-  @delivered[member] = [0.0; lanes]
+  @delivered[member] = [0; lanes]
   @delivery_time[member] = rider_time.zero
 }
 
