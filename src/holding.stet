@@ -20,8 +20,8 @@ pub fn Plan.rule_at(self, station: Size) -> Rule? {
 }
 
 // Returns when a bus leaves, if it's `ready` to and a rule would like it to wait until `wanted`.
-// Every departure comes from here. The maximum counts from `ready`, so that holds don't pile up
-// when a bus has already stood behind a held one.
+// A bus that no rule holds gets its time from `Stand.board` instead. The maximum counts from
+// `ready`, so that holds don't pile up when a bus has already stood behind a held one.
 pub inline fn leaving_time(ready: Time, ahead_left: Time, wanted: i32, max_hold: Span) -> Time {
   // It never leaves before it's ready, or passes the bus ahead.
   claim result >= ready and result >= ahead_left

@@ -8,6 +8,7 @@ import ./dispatcher { Dispatcher, Trail }
 import ./holding { Plan }
 import ./line { Line }
 import ./mornings { Arrivals, Lane, Leg, Mornings, lanes }
+import ./reference
 import ./service { NeverClears }
 import ./station { Departure, Detail, Holder, Tally, are_within, group_size }
 
@@ -194,6 +195,15 @@ fn Simulator.pass_station(edit self, at: Size, arrivals: Arrivals, legs: [Leg]) 
       @detail,
       edit buses,
       edit @tallies[first..end],
+      proof_only(
+        station.Group {
+          service: @line.service,
+          stop: @line.stops[at],
+          draw: reference.Draw { arrivals, legs },
+          rules: [],
+          pasts: [],
+        }
+      ),
     )
     for member, branch in junction.branches[first..end] {
       edit trail = @trails[first + member]

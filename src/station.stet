@@ -4,13 +4,16 @@
 // before and on the buses ahead of it here. Each `for lane` is one vector operation. A stop is a
 // long chain of those, so it's cut into short stages, and each stage is done for every plan in the
 // group before the next begins. That gives the processor plenty that doesn't have to wait.
+part proofs/station
+
 import masks
 import cpu/simd
 import ./boarding { Scratch, Table, Unloaded, Wanting }
 import ./dispatcher { Dispatcher }
-import ./holding { leaving_time }
-import ./line { Line, Share, share_bits, slot_bits }
+import ./holding { Rule, leaving_time }
+import ./line { Line, Share, Stop, share_bits, slot_bits }
 import ./mornings { Arrivals, Lane, Leg, Riders, Rounding, Slot, arrived_by, lanes }
+import ./reference { Draw, Progress, Scene, Sums, Visit }
 import ./rider_time { RiderTime }
 import ./service { Late, Load, Service, Span, Time, day, max_capacity }
 
@@ -65,6 +68,9 @@ type Ready = i32 where 0 <= it <= 10 * day
 
 // The station under each of a group's plans, and the bus that's stopping there.
 data Stand {
+  group: ProofOnly<Group>,
+  number: ProofOnly<Int> = proof_only(0),  // The bus's.
+
   docked: [[Late; lanes]; group_size] = [[0; lanes]; group_size],
   unloaded: [[Unloaded; lanes]; group_size] = [[0; lanes]; group_size],  // When boarding starts.
   staying: [[Load; lanes]; group_size] = [[0; lanes]; group_size],
@@ -99,6 +105,7 @@ inline fn boarders(arrived: Wanting, boarded: Riders, room: i32) -> Load {
 // Returns how many riders have come to the station by `now`.
 inline fn Platform.arrived(self, now: [Ready; lanes]) -> [Riders; lanes] {
   require (@rush >> slot_bits) < @slots.size
+  claim every lane in 0..lanes { result[lane] == @arrived_in(lane, now[lane]) }
 
   var elapsed = [Time(0); lanes], slots = [Slot(0); lanes], arrived = [Riders(0); lanes]
   for lane in 0..lanes { elapsed[lane] = min(max(now[lane] - @opens, 0), @rush) }
@@ -117,7 +124,29 @@ inline fn Stand.dock(
   bus: Departure,
   berth_free: [Time; lanes],
 ) {
+  proved require @is_waiting(member, bus), @is_cleared(member, @number % rider_time.max_buses)
+  proved require service == @group.service, share == @group.stop.alighting
+  proved require @group.draw.legs.get(@number) == leg
+  proved require @are_departures(berth_free, member, @number - @group.stop.berths)
+  claim @is_docked(member), @docks_only(old self, member)
+
+  // Those who stay and those who get off add up to the load.
+  claim every lane in 0..lanes {
+    off = @delivered[member][lane] - (old @delivered)[member][lane]
+    off >= 0 and @staying[member][lane] + off == i32(bus.load[member][lane])
+  }
+
   for lane in 0..lanes {
+    invariant @docks_only(old self, member)
+    invariant every other in 0..lanes {
+      if other < lane {
+        @is_docked_in(member, other)
+      } else {
+        @docking(member, other) == (old self).docking(member, other)
+      }
+    }
+
+    proof next_docking(@scene(member, lane), @number)
     load: Load = i32(bus.load[member][lane])
     reached = bus.time[member][lane] + leg.drive[lane]
     docked = max(max(reached, @docked[member][lane]), berth_free[lane])
@@ -134,20 +163,37 @@ inline fn Stand.dock(
 // bus later, so it goes on until no lane has changed.
 inline fn Stand.count_riders(edit self, members: Members, service: Service, platform: Platform) {
   require (platform.rush >> slot_bits) < platform.slots.size
+  proved require service == @group.service, @group.has_platform(platform)
+  proved require every member in 0..members { @is_docked(member) and @is_behind(member) }
+  claim every member in 0..members { @is_wanted(member) }
 
   for member in 0..members {
+    invariant every done in 0..member { @ready[done] == @unloaded[done] }
+
     for lane in 0..lanes { @ready[member][lane] = @unloaded[member][lane] }
   }
 
   var unsettled = (u64(1) << members) - 1
   while unsettled != 0 {
+    invariant @is_counting(members, unsettled)
+
     var rest = unsettled
     while rest != 0 {
+      invariant @is_counting(members, unsettled)
+      invariant every k in 0..64 {
+        if has_bit(rest, k) { has_bit(unsettled, k) }
+      }
+
       member = Member(masks.first_set_bit(rest))
       rest = masks.clear_first_set_bit(rest)
       before = copy @ready[member]
       arrived = platform.arrived(before)
+      spec was = self
       for lane in 0..lanes {
+        invariant @counts_only(was, member)
+        invariant every done in 0..lane { @has_counted(member, done, before[done]) }
+
+        proof one_more_count(was, platform, member, lane)
         @wanting[member][lane] = arrived[lane]
         room = service.capacity - @staying[member][lane]
         on = boarders(arrived[lane], @boarded[member][lane], room)
@@ -155,6 +201,7 @@ inline fn Stand.count_riders(edit self, members: Members, service: Service, plat
       }
 
       moved = masks.bitmask_x16(lane => @ready[member][lane] != before[lane])
+      proof flipping_a_bit(unsettled, member, moved == 0)
       unsettled ^= u64(Int(moved == 0)) << member
     }
   }
@@ -169,6 +216,11 @@ inline fn Stand.board(
   ahead_left: [Time; lanes],
   edit bus: Departure,
 ) -> Bool {
+  proved require service == @group.service, @are_departures(ahead_left, member, @number - 1)
+  proved require @is_docked(member), @is_behind(member), @is_wanted(member)
+  claim @is_loaded(member, bus), @loads_only(old self, bus, old bus, member)
+  claim @group.holds(member, @number) or @is_leaving(member, bus)
+  claim @group.holds(member, @number) or result or @has_left(member, bus)
   claim every lane in 0..lanes {
     i32(bus.load[member][lane]) - @staying[member][lane]
         == @boarded[member][lane] - (old @boarded)[member][lane]
@@ -181,6 +233,20 @@ inline fn Stand.board(
   })
 
   for lane in 0..lanes {
+    invariant @loads_only(old self, bus, old bus, member)
+    invariant every other in 0..lanes {
+      visit = @visit(member, other)
+      if other < lane {
+        ready[other] == visit.ready
+          and load[other] == visit.staying() + visit.queued
+          and @boarded[member][other] == @ahead(member, other).boarded + visit.queued
+          and bus.time[member][other] == visit.free
+      } else {
+        @boarded[member][other] == (old @boarded)[member][other]
+      }
+    }
+
+    proof next_boarding(@scene(member, lane), @number)
     room = service.capacity - @staying[member][lane]
     on = boarders(@wanting[member][lane], @boarded[member][lane], room)
     ready[lane] = @unloaded[member][lane] + on * service.boarding
@@ -196,6 +262,24 @@ inline fn Stand.board(
   blocked = masks.bitmask_x16(lane => ready[lane] < ahead_left[lane])
   in_doubt = blocked & @overflowed[member] & ~overflowed
   @overflowed[member] = overflowed
+  prove every lane in 0..lanes {
+    has_bit(u64(overflowed), lane) == (old self).overflows(member, lane)
+      and has_bit(u64(blocked), lane) == (@visit(member, lane).ready < @ahead(member, lane).left)
+  }
+
+  prove if in_doubt == 0 and not @group.holds(member, @number) { @has_left(member, bus) } by {
+    prove every lane in 0..lanes { @has_left_in(member, lane, bus) } by {
+      no_doubt(blocked, (old @overflowed)[member], overflowed, lane)
+      no_latecomers(old self, member, lane)
+    }
+  }
+
+  prove every lane in 0..lanes {
+    @group.holds(member, @number) or @visit(member, lane).hold() == 0
+  } by {
+    next_boarding(@scene(member, lane), @number)
+  }
+
   in_doubt != 0
 }
 
@@ -208,10 +292,23 @@ inline fn Stand.hold(
   ahead_left: [Time; lanes],
   edit bus: Departure,
 ) {
+  proved require max_hold == @group.service.max_hold, number == @number
+  proved require @are_departures(ahead_left, holder.member, @number - 1)
+  proved require @group.has_holder(holder), @group.holds(holder.member, number)
+  proved require @is_loaded(holder.member, bus)
+  claim @is_leaving(holder.member, bus), bus.load == old bus.load
+  claim are_same_but(bus.time, old bus.time, holder.member)
+
   var ready = [Time(0); lanes]
   for lane in 0..lanes { ready[lane] = min(@ready[holder.member][lane], day) }
   wanted = holder.dispatcher.wanted_times(number, ready, ahead_left)
   for lane in 0..lanes {
+    invariant are_same_but(bus.time, old bus.time, holder.member)
+    invariant every done in 0..lane {
+      bus.time[holder.member][done] == @visit(holder.member, done).left
+    }
+
+    proof next_hold(@scene(holder.member, lane), number, holder.dispatcher)
     bus.time[holder.member][lane] =
       leaving_time(ready[lane], ahead_left[lane], wanted[lane], max_hold)
   }
@@ -227,7 +324,10 @@ inline fn Stand.board_latecomers(
   edit bus: Departure,
 ) -> [Riders; lanes] {
   require (platform.rush >> slot_bits) < platform.slots.size
-
+  proved require capacity == @group.service.capacity, @group.has_platform(platform)
+  proved require @is_loaded(member, bus), @is_leaving(member, bus)
+  claim @has_left(member, bus), @loads_only(old self, bus, old bus, member)
+  claim @have_come(result, member)
   claim every lane in 0..lanes {
     i32(bus.load[member][lane]) - i32((old bus).load[member][lane])
         == @boarded[member][lane] - (old @boarded)[member][lane]
@@ -237,7 +337,22 @@ inline fn Stand.board_latecomers(
   var left = [Ready(0); lanes], load = [Load(0); lanes]
   for lane in 0..lanes { left[lane] = bus.time[member][lane] }
   arrived = platform.arrived(left)
+  prove every lane in 0..lanes { arrived[lane] == @scene(member, lane).come_by(left[lane]) } by {
+    platform_is_right(@group, platform, member, lane, left[lane])
+  }
+
   for lane in 0..lanes {
+    invariant are_same_but(@boarded, old @boarded, member)
+    invariant every other in 0..lanes {
+      visit = @visit(member, other)
+      if other < lane {
+        load[other] == visit.load() and @boarded[member][other] == visit.boarded
+      } else {
+        @boarded[member][other] == (old @boarded)[member][other]
+      }
+    }
+
+    proof next_boarding(@scene(member, lane), @number)
     aboard: Load = i32(bus.load[member][lane])
     on = boarders(arrived[lane], @boarded[member][lane], capacity - aboard)
     load[lane] = aboard + on
@@ -258,9 +373,25 @@ inline fn Stand.count_details(
   bus: Departure,
   edit tally: Tally,
 ) {
+  proved require @is_docked(member), @has_left(member, bus), @have_come(arrived, member)
+  proved require @are_departures(ahead_left, member, @number - 1)
+  proved require @has_details(member, tally, @number)
+  claim @has_details(member, tally, @number + 1), are_same_but(@seen, old @seen, member)
+
   var on = [i32(0); lanes], missed = [i32(0); lanes], hold = [i32(0); lanes]
   left = bus.time[member]
   for lane in 0..lanes {
+    invariant every other in 0..lanes {
+      (scene, visit) = (@scene(member, other), @visit(member, other))
+      sums = scene.sums(if other < lane { @number + 1 } else { @number })
+      tally.has_peaks(other, sums)
+        and (other >= lane
+          or (on[other] == visit.on
+            and hold[other] == visit.hold()
+            and missed[other] == sums.left_behind - scene.sums(@number).left_behind))
+    }
+
+    proof next_boarding(@scene(member, lane), @number)
     load: Load = i32(bus.load[member][lane])
     on[lane] = load - @staying[member][lane]
     missed[lane] = arrived[lane] - max(@boarded[member][lane], @seen[member][lane])
@@ -271,10 +402,142 @@ inline fn Stand.count_details(
 
   @seen[member] = arrived
   for lane in 0..lanes {
+    invariant every other in 0..lanes {
+      tally.has_counts(
+        other,
+        @scene(member, other).sums(if other < lane { @number + 1 } else { @number }),
+      )
+    }
+
     tally.boarding_time_sum[lane] += Int(on[lane]) * Int(left[lane])
     tally.left_behind[lane] += missed[lane]
     tally.holds[lane] += min(hold[lane], 1)
     tally.held[lane] += hold[lane]
+  }
+}
+
+// Returns a bit for each member whose bus may have latecomers.
+inline fn Stand.board_all(
+  edit self,
+  members: Members,
+  service: Service,
+  ahead: Departure,
+  edit bus: Departure,
+) -> u64 {
+  proved require members == @group.rules.size, service == @group.service, @is_ahead(ahead)
+  proved require every member in 0..members {
+    @is_docked(member) and @is_behind(member) and @is_wanted(member)
+  }
+
+  claim has_only(result, members), bus.is_same_from(old bus, members)
+  claim every member in 0..members { @has_boarded(member, bus, has_bit(result, member)) }
+
+  var lingering = u64(0)
+  for member in 0..members {
+    invariant has_only(lingering, member), bus.is_same_from(old bus, members)
+    invariant every other in 0..members {
+      if other < member {
+        @has_boarded(other, bus, has_bit(lingering, other))
+      } else {
+        @is_behind(other)
+      }
+    }
+
+    lingers = @board(member, service, ahead.time[member], edit bus)
+    proof setting_a_bit(lingering, member, lingers)
+    lingering |= u64(Int(lingers)) << member
+  }
+
+  lingering
+}
+
+inline fn Stand.hold_all(
+  self,
+  holders: [Holder],
+  max_hold: Span,
+  number: Size,
+  ahead: Departure,
+  edit bus: Departure,
+  edit lingering: u64,
+) {
+  spec members = @group.rules.size
+  proved require max_hold == @group.service.max_hold, number == @number, @is_ahead(ahead)
+  proved require number * @group.service.headway < @group.service.rush, @group.has_holders(holders)
+  proved require has_only(lingering, members)
+  proved require every member in 0..members {
+    @has_boarded(member, bus, has_bit(lingering, member))
+  }
+
+  claim @are_leaving(members, bus, lingering), bus.is_same_from(old bus, members)
+
+  for at, holder in holders {
+    invariant has_only(lingering, members), bus.is_same_from(old bus, members)
+    invariant every member in 0..members { @has_boarded(member, bus, has_bit(lingering, member)) }
+    invariant every done in 0..at {
+      @is_leaving(holders[done].member, bus) and has_bit(lingering, holders[done].member)
+    }
+
+    @hold(holder, max_hold, number, ahead.time[holder.member], edit bus)
+    proof setting_a_bit(lingering, holder.member, true)
+    lingering |= u64(1) << holder.member
+  }
+}
+
+inline fn Stand.finish_in_detail(
+  edit self,
+  capacity: Load,
+  platform: Platform,
+  ahead: Departure,
+  edit bus: Departure,
+  edit tallies: [Tally],
+) {
+  require tallies.size <= group_size, (platform.rush >> slot_bits) < platform.slots.size
+  proved require tallies.size == @group.rules.size, capacity == @group.service.capacity
+  proved require @group.has_platform(platform), @is_ahead(ahead)
+  proved require every member in 0..tallies.size {
+    @is_docked(member)
+      and @is_going(member, bus, true)
+      and @has_details(member, tallies[member], @number)
+  }
+
+  claim bus.is_same_from(old bus, tallies.size), have_same_totals(tallies, old tallies)
+  claim every member in 0..tallies.size {
+    @has_left(member, bus) and @has_details(member, tallies[member], @number + 1)
+  }
+
+  for member in 0..tallies.size {
+    invariant bus.is_same_from(old bus, tallies.size), have_same_totals(tallies, old tallies)
+    invariant every other in 0..tallies.size {
+      @is_going(other, bus, other >= member)
+        and @has_details(other, tallies[other], if other < member { @number + 1 } else { @number })
+    }
+
+    arrived = @board_latecomers(member, capacity, platform, edit bus)
+    @count_details(member, arrived, ahead.time[member], bus, edit tallies[member])
+  }
+}
+
+// Only looks for latecomers where there may be some.
+inline fn Stand.finish_quickly(
+  edit self,
+  lingering: u64,
+  capacity: Load,
+  platform: Platform,
+  edit bus: Departure,
+) {
+  require (platform.rush >> slot_bits) < platform.slots.size
+  spec members = (old @group).rules.size
+  proved require capacity == @group.service.capacity, @group.has_platform(platform)
+  proved require @are_leaving(members, bus, lingering)
+  claim bus.is_same_from(old bus, members)
+  claim every member in 0..members { @has_left(member, bus) }
+
+  var rest = lingering
+  while rest != 0 {
+    invariant @are_leaving(members, bus, rest), bus.is_same_from(old bus, members)
+
+    _ = @board_latecomers(Member(masks.first_set_bit(rest)), capacity, platform, edit bus)
+    rest = masks.clear_first_set_bit(rest)
   }
 }
 
@@ -293,6 +556,15 @@ inline fn Stand.serve_bus(
   edit tallies: [Tally],
 ) {
   require 1 <= tallies.size <= group_size, (line.service.rush >> slot_bits) < arrivals.slots.size
+  spec pending = old @number % rider_time.max_buses
+  proved require @group.is_station(line, at, arrivals, table, holders, tallies.size)
+  proved require earlier.size == @number, @group.draw.legs.get(@number) == leg
+  proved require @group.have_left(earlier, tallies.size),
+    @group.is_coming(bus, @number, tallies.size)
+  proved require @is_between_buses(tallies, detail, pending), table is not none or @is_quiet()
+  claim @number == old @number + 1, @group.has_left(bus, old @number, tallies.size)
+  claim @is_between_buses(tallies, detail, pending + 1), table is not none or @is_quiet()
+  claim bus.is_same_from(old bus, tallies.size)
 
   service = line.service
   stop = line.stops[at]
@@ -300,50 +572,55 @@ inline fn Stand.serve_bus(
   platform = Platform { slots: arrivals.slots, opens: stop.opens, rush: service.rush }
   ahead = departure_of(earlier, number - 1)
   in_berth = departure_of(earlier, number - stop.berths)
+  prove every member in 0..members {
+    @are_departures(ahead.time[member], member, number - 1)
+      and @are_departures(in_berth.time[member], member, number - stop.berths)
+  }
+
   for member in 0..members {
+    invariant every other in 0..members {
+      if other < member { @is_docked(other) } else { @is_cleared(other, pending) }
+    }
+
     @dock(member, service, stop.alighting, leg, bus, in_berth.time[member])
   }
 
   if table is some(lines) {
     lines.look_up(members, @unloaded, @boarded, edit @scratch, edit @wanting)
+    prove every member in 0..members { @is_wanted(member) } by {
+      table_is_enough(self, lines, member)
+    }
   } else if arrivals.largest_crowd > 0 {
     @count_riders(members, service, platform)
+  } else {
+    prove every member in 0..members { @is_wanted(member) } by { nobody_wants_it(self, member) }
   }
 
-  var lingering = u64(0)  // A bit for each member whose bus may have latecomers.
-  for member in 0..members {
-    lingering |= u64(Int(@board(member, service, ahead.time[member], edit bus))) << member
-  }
+  var lingering = @board_all(members, service, ahead, edit bus)
 
   // Only the rush's buses are held, so that the number that come after them changes nothing.
   if number * service.headway < service.rush {
-    for holder in holders {
-      @hold(holder, service.max_hold, number, ahead.time[holder.member], edit bus)
-      lingering |= u64(1) << holder.member
-    }
+    @hold_all(holders, service.max_hold, number, ahead, edit bus, edit lingering)
   }
 
+  prove @are_leaving(members, bus, lingering)
   if detail is :full {
-    for member in 0..members {
-      arrived = @board_latecomers(member, service.capacity, platform, edit bus)
-      @count_details(member, arrived, ahead.time[member], bus, edit tallies[member])
-    }
-
-    return
+    @finish_in_detail(service.capacity, platform, ahead, edit bus, edit tallies)
+  } else {
+    @finish_quickly(lingering, service.capacity, platform, edit bus)
   }
 
-  while lingering != 0 {
-    _ = @board_latecomers(
-      Member(masks.first_set_bit(lingering)),
-      service.capacity,
-      platform,
-      edit bus,
-    )
-    lingering = masks.clear_first_set_bit(lingering)
-  }
+  prove every member in 0..members { @has_left(member, bus) and @is_docked(member) }
+  @number = proof_only(@number + 1)
 }
 
 inline fn Stand.move_sums(edit self, member: Member, edit tally: Tally) {
+  spec pending = (old @delivery_time)[member].buses[0]
+  proved require @is_cleared(member, pending), @group.has_totals(member, tally, @number - pending)
+  claim @is_cleared(member, 0),
+    @group.has_totals(member, tally, @number),
+    @docks_only(old self, member)
+
   var time = [0; lanes]
   for lane in 0..lanes { time[lane] = @delivery_time[member].total(lane) }
   for lane in 0..lanes {
@@ -353,6 +630,46 @@ inline fn Stand.move_sums(edit self, member: Member, edit tally: Tally) {
 
   @delivered[member] = [0; lanes]
   @delivery_time[member] = rider_time.zero
+}
+
+// Adds up who got on and who didn't, once the last bus has left.
+inline fn Stand.close(self, member: Member, arrivals: Arrivals, edit tally: Tally) {
+  claim every lane in 0..lanes {
+    tally.boarded[lane] == (old tally).boarded[lane] + @boarded[member][lane]
+      and tally.stranded[lane]
+        == (old tally).stranded[lane] + arrivals.riders[lane] - @boarded[member][lane]
+  }
+
+  for lane in 0..lanes {
+    tally.boarded[lane] += @boarded[member][lane]
+    tally.stranded[lane] += Riders(arrivals.riders[lane] - @boarded[member][lane])
+  }
+}
+
+// Whether one lane of a member's buses and tally has this morning of the reference in it.
+pub spec fn shows(
+  buses: [Departure],
+  tally: Tally,
+  detail: Detail,
+  member: Member,
+  lane: Lane,
+  morning: Progress,
+) -> Bool {
+  buses.size == morning.buses.size
+    and (every number in 0..buses.size {
+      buses[number].is_bus(member, lane, morning.buses[number])
+    })
+    and tally.shows(detail, lane, morning)
+}
+
+pub spec fn Tally.shows(self, detail: Detail, lane: Lane, morning: Progress) -> Bool {
+  details = if detail is :full { morning.sums } else { Sums {} }
+  @boarded[lane] == morning.sums.boarded
+    and @stranded[lane] == morning.stranded
+    and @delivered[lane] == morning.sums.delivered
+    and @delivery_time_sum[lane] == morning.sums.delivery_time_sum
+    and @has_counts(lane, details)
+    and @has_peaks(lane, details)
 }
 
 pub spec fn are_within(buses: [Departure], capacity: Int) -> Bool {
@@ -379,17 +696,30 @@ pub simd fn serve(
   detail: Detail,
   edit buses: [Departure],
   edit tallies: [Tally],
+  group: ProofOnly<Group>,
 ) {
   require at < line.stops.size, buses.size == legs.size, 1 <= tallies.size <= group_size
   require (line.service.rush >> slot_bits) < arrivals.slots.size
-
-  // No bus leaves with more than its capacity, if none came with more.
-  tested claim if are_within(old buses, line.service.capacity) {
-    are_within(buses, line.service.capacity)
+  proved require group.is_station(line, at, arrivals, table, holders, tallies.size),
+    group.draw.legs == legs
+  proved require every member in 0..tallies.size {
+    every lane in 0..lanes {
+      shows(buses, tallies[member], detail, member, lane, group.scene(member, lane).past)
+    }
   }
 
+  // Each member does just what the reference does, whatever the others do, and in either detail.
+  claim every member in 0..tallies.size {
+    every lane in 0..lanes {
+      shows(buses, tallies[member], detail, member, lane, group.scene(member, lane).after())
+    }
+  }
+
+  // No bus leaves with more than its capacity, if none came with more.
+  claim if are_within(old buses, line.service.capacity) { are_within(buses, line.service.capacity) }
+
   // Everyone who rode in or got on here either got off or rides on.
-  tested claim every member in 0..tallies.size {
+  claim every member in 0..tallies.size {
     every lane in 0..lanes {
       aboard(old buses, member, lane)
           + tallies[member].boarded[lane]
@@ -400,7 +730,7 @@ pub simd fn serve(
     }
   }
 
-  tested claim every member in 0..tallies.size {
+  claim every member in 0..tallies.size {
     every lane in 0..lanes {
       tallies[member].longest_hold[lane]
         <= max((old tallies)[member].longest_hold[lane], line.service.max_hold)
@@ -409,8 +739,17 @@ pub simd fn serve(
 
   simd.enable_gathers()
   members = tallies.size
-  var stand = Stand {}
+  var stand = Stand { group }
+  proof starting_out(stand, buses, tallies, detail)
   for number, leg in legs {
+    spec pending = if number == legs.size { 0 } else { number % rider_time.max_buses }
+
+    invariant stand.number == number, stand.is_between_buses(tallies, detail, pending)
+    invariant table is not none or stand.is_quiet()
+    invariant group.have_left(buses[..number], members)
+    invariant every later in number..buses.size { buses[later] == (old buses)[later] }
+    invariant every done in 0..number { buses[done].is_same_from((old buses)[done], members) }
+
     stand.serve_bus(
       line,
       at,
@@ -424,14 +763,36 @@ pub simd fn serve(
       edit tallies,
     )
     if (number + 1) % rider_time.max_buses == 0 or number + 1 == legs.size {
-      for member in 0..members { stand.move_sums(member, edit tallies[member]) }
+      for member in 0..members {
+        invariant every other in 0..members {
+          stand.is_between(
+            other,
+            tallies[other],
+            detail,
+            if other < member { 0 } else { number % rider_time.max_buses + 1 },
+          )
+        }
+
+        stand.move_sums(member, edit tallies[member])
+      }
     }
   }
 
+  spec counted = tallies
   for member, edit tally in tallies {
-    for lane in 0..lanes {
-      tally.boarded[lane] += stand.boarded[member][lane]
-      tally.stranded[lane] += Riders(arrivals.riders[lane] - stand.boarded[member][lane])
+    invariant every other in 0..members {
+      if other < member {
+        stand.is_closed(other, tallies[other], detail)
+      } else {
+        tallies[other] == counted[other]
+      }
+    }
+
+    stand.close(member, arrivals, edit tally)
+    prove stand.is_closed(member, tally, detail) by {
+      closing(stand, member, counted[member], tally, detail)
     }
   }
+
+  proof all_have_left(stand, old buses, buses, old tallies, tallies, detail)
 }

@@ -83,13 +83,15 @@ proof fn sums_keep_the_rules(scene: Scene, count: Int) {
 
   require scene.draw.arrivals.add_up(), scene.past.buses.size == scene.draw.legs.size
   require 0 <= count <= scene.draw.legs.size
-  require every bus in scene.past.buses { bus.load <= service.capacity }
   decreases count
 
   claim sums.boarded == was.boarded + scene.visit(count - 1).boarded
   claim aboard(came) + sums.boarded - was.boarded == aboard(went) + sums.delivered - was.delivered
-  claim every number in 0..count { scene.visit(number).load() <= service.capacity }
-  claim sums.fullest <= max(was.fullest, service.capacity)
+  claim if every bus in scene.past.buses { bus.load <= service.capacity } {
+    sums.fullest <= max(was.fullest, service.capacity)
+      and every number in 0..count { scene.visit(number).load() <= service.capacity }
+  }
+
   claim sums.longest_hold <= max(was.longest_hold, service.max_hold)
   claim sums.extra_aboard - sums.delivery_time_sum + sums.boarding_time_sum - riding_since(went)
     == was.extra_aboard - was.delivery_time_sum + was.boarding_time_sum - riding_since(came)
@@ -114,13 +116,12 @@ proof fn one_more_bus(buses: [Bus], count: Int) {
     == riding_since(buses[..count]) + Int(bus.load) * Int(bus.time)
 }
 
-proof fn station_keeps_the_rules(scene: Scene) {
+pub proof fn station_keeps_the_rules(scene: Scene) {
   spec service = scene.service
   spec past = scene.past
   spec next = scene.after()
 
   require scene.draw.arrivals.add_up(), past.buses.size == scene.draw.legs.size
-  require every bus in past.buses { bus.load <= service.capacity }
 
   claim next.buses.size == past.buses.size, next.stranded >= past.stranded
   claim next.came == past.came + scene.draw.arrivals.riders[scene.lane]
@@ -128,8 +129,11 @@ proof fn station_keeps_the_rules(scene: Scene) {
     == past.came - past.stranded - past.sums.boarded
   claim next.sums.boarded - next.aboard() - next.sums.delivered
     == past.sums.boarded - past.aboard() - past.sums.delivered
-  claim every bus in next.buses { bus.load <= service.capacity }
-  claim next.sums.fullest <= max(past.sums.fullest, service.capacity)
+  claim if every bus in past.buses { bus.load <= service.capacity } {
+    next.sums.fullest <= max(past.sums.fullest, service.capacity)
+      and every bus in next.buses { bus.load <= service.capacity }
+  }
+
   claim next.sums.longest_hold <= max(past.sums.longest_hold, service.max_hold)
   claim next.sums.extra_aboard
       - next.sums.delivery_time_sum
