@@ -2,6 +2,8 @@
 //
 // A hold changes nothing upstream. So plans are on one *branch* until the first station where they
 // differ, and there the branch splits.
+part proofs/branching
+
 import ./holding { Plan, Rule }
 
 // One branch, at one station.
@@ -20,14 +22,50 @@ pub data Branching {
   branch_of: List<Size>,      // The branch that each plan ends on.
 }
 
+// The rules that a branch has met, from the first of these junctions to the last.
+pub spec fn rules_of(junctions: [Junction], branch: Int) -> List<Rule?> {
+  claim result.size == junctions.size
+
+  last = junctions.last() else return []
+  rules_of(junctions[..junctions.size - 1], last.source(branch)) + [last.branch(branch).rule]
+}
+
+// Whether each plan ends on a branch that has held just where the plan does.
+pub spec fn Branching.is_for(self, plans: [Plan], stations: Int) -> Bool {
+  @junctions.size == stations
+    and are_joined(@junctions)
+    and @branch_of.size == plans.size
+    and every number, branch in @branch_of {
+      branch < count_after(@junctions)
+        and rules_of(@junctions, branch) == plans[number].rules(stations)
+    }
+}
+
 pub fn Branching.of(plans: [Plan], stations: Size) -> Branching {
   require plans.size > 0
+  claim result.is_for(plans, stations)
 
   var junctions = List<Junction>(), branch_of = List.filled(plans.size, Size(0)), count: Size = 1
   for at in 0..stations {
+    invariant junctions.size == at, count == count_after(junctions), are_joined(junctions)
+    invariant branch_of.size == plans.size
+    invariant every number in 0..plans.size { is_on(plans[number], junctions, branch_of[number]) }
+
+    spec came_on = branch_of
     var junction = Junction { parents: [], branches: List.filled(count, Branch { rule: none }) }
     var taken = Map<(Size, Rule?), Size>(), continued = Set<Size>()
     for number, plan in plans {
+      invariant junction.follows(junctions), branch_of.size == plans.size
+      invariant every key, branch in taken {
+        junction.leads(key.0, key.1, branch) and continued.has(key.0)
+      }
+
+      invariant every later in number..plans.size { branch_of[later] == came_on[later] }
+      invariant every done in 0..number {
+        junction.takes(plans[done], at, came_on[done], branch_of[done])
+          and continued.has(came_on[done])
+      }
+
       (parent, rule) = (branch_of[number], plan.rule_at(at))
       if not taken.has((parent, rule)) {
         taken[(parent, rule)] = junction.add_branch(parent, rule, continued.has(parent))
@@ -40,6 +78,13 @@ pub fn Branching.of(plans: [Plan], stations: Size) -> Branching {
       }
     }
 
+    prove every number in 0..plans.size {
+      is_on(plans[number], junctions + [junction], branch_of[number])
+    } by {
+      plan_goes_on(plans[number], junctions, junction, came_on[number], branch_of[number])
+    }
+
+    proof joining(junctions, junction)
     count = junction.branches.size
     junctions.push(junction)
   }

@@ -16,7 +16,21 @@ pub data Plan { rule: Rule?, stations: List<Size> }
 pub const no_holding = Plan { rule: none, stations: [] }
 
 pub fn Plan.rule_at(self, station: Size) -> Rule? {
+  claim result == @rule_for(station)
+
   if @stations.has(station) { @rule } else { none }
+}
+
+pub spec fn Plan.rule_for(self, at: Int) -> Rule? {
+  if any station in @stations { station == at } { @rule } else { none }
+}
+
+// Its rule at each of the first stations.
+pub spec fn Plan.rules(self, stations: Int) -> List<Rule?> {
+  decreases stations
+  claim result.size == max(stations, 0)
+
+  if stations <= 0 { [] } else { @rules(stations - 1) + [@rule_for(stations - 1)] }
 }
 
 // Returns when a bus leaves, if it's `ready` to and a rule would like it to wait until `wanted`.
