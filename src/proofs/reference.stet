@@ -148,3 +148,31 @@ pub proof fn station_keeps_the_rules(scene: Scene) {
   sums_keep_the_rules(scene, count)
   if count > 0 { every_stop_keeps_the_rules(scene, count - 1) }
 }
+
+pub proof fn empty_buses(buses: [Bus]) {
+  claim aboard(buses) >= 0
+  claim if aboard(buses) == 0 { riding_since(buses) == 0 }
+
+  if buses.size > 0 {
+    empty_buses(buses[..buses.size - 1])
+    one_more_bus(buses, buses.size - 1)
+  }
+}
+
+pub proof fn reports_are_on_the_line(rush: Rush, lane: Lane, rules: [Rule?]) {
+  require rush.is_whole(), rules.size <= rush.draws.size
+  claim rush.progress(lane, rules).reports.size == rules.size,
+    rush.progress(lane, rules).is_on(rush.line)
+
+  if rules.size > 0 { reports_are_on_the_line(rush, lane, rules[..rules.size - 1]) }
+}
+
+pub proof fn later_draws_change_nothing(rush: Rush, draw: Draw, lane: Lane, rules: [Rule?]) {
+  require rules.size <= rush.draws.size
+  claim Rush { ..rush, draws: rush.draws + [draw] }.progress(lane, rules)
+    == rush.progress(lane, rules)
+
+  if rules.size > 0 {
+    later_draws_change_nothing(rush, draw, lane, rules[..rules.size - 1])
+  }
+}

@@ -46,6 +46,18 @@ pub spec fn Group.has_holders(self, holders: [Holder]) -> Bool {
     }
 }
 
+pub spec fn Group.is_at(self, line: Line, at: Int) -> Bool {
+  0 <= at < line.stops.size
+    and @service == line.service
+    and @stop == line.stops[at]
+    and every member in 0..@rules.size {
+      every lane in 0..lanes {
+        past = @scene(member, lane).past
+        past.reports.size == at and past.is_on(line)
+      }
+    }
+}
+
 // Whether this is the group that the code was given.
 pub spec fn Group.is_station(
   self,
@@ -628,7 +640,15 @@ proof fn nobody_wants_it(stand: Stand, member: Member) {
   }
 }
 
-spec fn Group.is_before(self, buses: [Departure], tallies: [Tally], detail: Detail) -> Bool {
+pub spec fn Group.is_after(self, buses: [Departure], tallies: [Tally], detail: Detail) -> Bool {
+  tallies.size <= group_size and every member in 0..tallies.size {
+    every lane in 0..lanes {
+      shows(buses, tallies[member], detail, member, lane, @scene(member, lane).after())
+    }
+  }
+}
+
+pub spec fn Group.is_before(self, buses: [Departure], tallies: [Tally], detail: Detail) -> Bool {
   tallies.size <= group_size and every member in 0..tallies.size {
     every lane in 0..lanes {
       shows(buses, tallies[member], detail, member, lane, @scene(member, lane).past)
