@@ -282,6 +282,9 @@ pub proof fn every_stop_keeps_the_rules(scene: Scene, number: Int) {
   claim 0 <= visit.boarded <= scene.draw.arrivals.riders[scene.lane]
   claim if visit.left < day { visit.boarded <= scene.come_by(visit.left) }
 
+  // Time stops at the end of the day, so whoever is aboard then is never delivered.
+  claim if scene.past.bus(number).time == day { visit.off == 0 and visit.left == day }
+
   // It isn't overfilled, and it only leaves someone behind if it's full.
   claim visit.load() <= max(scene.service.capacity, visit.staying())
   claim visit.boarded >= scene.come_by(visit.left) or visit.load() >= scene.service.capacity
@@ -298,20 +301,29 @@ pub proof fn every_stop_keeps_the_rules(scene: Scene, number: Int) {
   only_more_come(scene, ahead.left, visit.left)
 }
 
-// A rule only uses what a dispatcher could know. It decides the same on another morning whose
-// departures only differ after that moment, whatever that morning's riders and traffic are.
-pub proof fn rules_cannot_see_ahead(one: Scene, other: Scene, rule: Rule, number: Int) {
-  spec now = one.visit(number).free
-  spec ahead_left = one.visit(number - 1).left
+// A rule only uses what a dispatcher could know when a bus is free to go. So the bus leaves at the
+// same time on any other morning that has looked the same until then, whatever comes later.
+pub proof fn rules_cannot_see_ahead(one: Scene, other: Scene, number: Int) {
+  spec visit = one.visit(number)
+  spec twin = other.visit(number)
 
-  require one.service == other.service, one.stop.planned == other.stop.planned
-  require agree_until(one.past.reports, other.past.reports, now)
+  require one.service == other.service, one.stop == other.stop, one.rule == other.rule
+  require 0 <= number < min(one.draw.legs.size, other.draw.legs.size)
+  require visit.ready == twin.ready, one.visit(number - 1).left == other.visit(number - 1).left
+  require agree_until(one.past.reports, other.past.reports, visit.free)
 
-  claim one.wanted(rule, number, ahead_left, now) == other.wanted(rule, number, ahead_left, now)
+  claim visit.left == twin.left
 
-  lateness_is_known(one.past.reports, other.past.reports, one.service.headway, number + 1, now)
+  lateness_is_known(
+    one.past.reports,
+    other.past.reports,
+    one.service.headway,
+    number + 1,
+    visit.free,
+  )
 }
 
+// Whether the only departures that differ are after `now` in both.
 pub spec fn agree_until(one: [Report], other: [Report], now: Int) -> Bool {
   one.size == other.size and every at in 0..one.size {
     one[at].planned == other[at].planned

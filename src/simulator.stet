@@ -53,6 +53,8 @@ pub type Simulator {
   // No bus ever leaves a station with more than its capacity.
   claim are_within(@departures, @line.service.capacity)
 
+spec fn Simulator.rush(self) -> Rush { Rush { line: @line, buses: @buses, draws: @draws } }
+
 // What the reference says of a plan on one of these mornings. The other plans have no part in it,
 // and nor does the detail. Every plan gets the same draws.
 pub spec fn Simulator.morning(self, plan: Plan, lane: Lane) -> Progress {

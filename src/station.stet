@@ -646,6 +646,34 @@ inline fn Stand.close(self, member: Member, arrivals: Arrivals, edit tally: Tall
   }
 }
 
+// A station on a batch of mornings, and each member's rule there and its progress in each lane.
+pub spec data Group {
+  service: Service,
+  stop: Stop,
+  draw: Draw,
+  rules: List<Rule?>,
+  pasts: List<List<Progress>>,
+}
+
+pub spec fn Group.scene(self, member: Int, lane: Lane) -> Scene {
+  opaque
+
+  claim result.service == @service, result.stop == @stop, result.draw == @draw
+  claim result.lane == lane, result.rule == @rule(member)
+
+  past = if 0 <= member < @pasts.size and lane < @pasts[member].size {
+    @pasts[member][lane]
+  } else {
+    Progress {}
+  }
+
+  Scene { service: @service, stop: @stop, draw: @draw, lane, rule: @rule(member), past }
+}
+
+pub spec fn Group.rule(self, member: Int) -> Rule? {
+  if 0 <= member < @rules.size { @rules[member] } else { none }
+}
+
 // Whether one lane of a member's buses and tally has this morning of the reference in it.
 pub spec fn shows(
   buses: [Departure],
@@ -670,6 +698,15 @@ pub spec fn Tally.shows(self, detail: Detail, lane: Lane, morning: Progress) -> 
     and @delivery_time_sum[lane] == morning.sums.delivery_time_sum
     and @has_counts(lane, details)
     and @has_peaks(lane, details)
+}
+
+// Whether a bus leaves within the maximum hold of being ready, or else along with the bus ahead.
+spec fn leaves_in_time(buses: [Departure], member: Member, scene: Scene, number: Int) -> Bool {
+  require 0 <= number < buses.size
+
+  ahead_left = if number > 0 { buses[number - 1].time[member][scene.lane] } else { 0 }
+  latest = scene.visit(number).ready + scene.service.max_hold
+  ahead_left <= buses[number].time[member][scene.lane] <= max(latest, ahead_left)
 }
 
 pub spec fn are_within(buses: [Departure], capacity: Int) -> Bool {
@@ -737,6 +774,15 @@ pub simd fn serve(
     }
   }
 
+  // The maximum holds of the departure times themselves, even when no hold is counted.
+  claim every member in 0..tallies.size {
+    every lane in 0..lanes {
+      every number in 0..buses.size {
+        leaves_in_time(buses, member, group.scene(member, lane), number)
+      }
+    }
+  }
+
   simd.enable_gathers()
   members = tallies.size
   var stand = Stand { group }
@@ -795,4 +841,13 @@ pub simd fn serve(
   }
 
   proof all_have_left(stand, old buses, buses, old tallies, tallies, detail)
+  prove every member in 0..members {
+    every lane in 0..lanes {
+      every number in 0..buses.size {
+        leaves_in_time(buses, member, group.scene(member, lane), number)
+      }
+    }
+  } by {
+    reference.every_stop_keeps_the_rules(group.scene(member, lane), number)
+  }
 }

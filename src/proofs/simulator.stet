@@ -4,8 +4,6 @@ part of simulator
 // The stations that have been passed, and how the plans branch.
 spec data Course { rush: Rush, junctions: List<Junction> }
 
-spec fn Simulator.rush(self) -> Rush { Rush { line: @line, buses: @buses, draws: @draws } }
-
 spec fn Simulator.course(self) -> Course {
   Course { rush: @rush(), junctions: @branching.junctions }
 }

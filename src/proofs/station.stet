@@ -1,34 +1,6 @@
 // What each stage of a stop has done, in the reference's terms, and why.
 part of station
 
-// A station on a batch of mornings, and each member's rule there and its progress in each lane.
-pub spec data Group {
-  service: Service,
-  stop: Stop,
-  draw: Draw,
-  rules: List<Rule?>,
-  pasts: List<List<Progress>>,
-}
-
-pub spec fn Group.scene(self, member: Int, lane: Lane) -> Scene {
-  opaque
-
-  claim result.service == @service, result.stop == @stop, result.draw == @draw
-  claim result.lane == lane, result.rule == @rule(member)
-
-  past = if 0 <= member < @pasts.size and lane < @pasts[member].size {
-    @pasts[member][lane]
-  } else {
-    Progress {}
-  }
-
-  Scene { service: @service, stop: @stop, draw: @draw, lane, rule: @rule(member), past }
-}
-
-pub spec fn Group.rule(self, member: Int) -> Rule? {
-  if 0 <= member < @rules.size { @rules[member] } else { none }
-}
-
 spec fn Group.holds(self, member: Int, number: Int) -> Bool {
   @rule(member) is not none and number * @service.headway < @service.rush
 }
