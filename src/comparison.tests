@@ -40,6 +40,20 @@ test "a score adds up exactly the sample's mornings, as the model sees them" {
   expect gains(line, Sample { seed: 4, first: 7, count }, trials)[1] == score.gain
 }
 
+test "a sample with more batches than parts counts each morning once" {
+  line = Line.of(corridor_of("A,1,60,40,900,0\nB,1,40,9,0,100"), round_service)
+  trials = [Trial { plan: no_holding, baseline: 0 }, Trial { plan: gap_at_a, baseline: 0 }]
+  count = (max_parts + 3) * lanes + 5
+  whole = compare(line, Sample { seed: 2, first: 0, count }, trials)[1]
+  early = compare(line, Sample { seed: 2, first: 0, count: 500 }, trials)[1]
+  late = compare(line, Sample { seed: 2, first: 500, count: count - 500 }, trials)[1]
+  expect whole.gain.mornings == count
+  expect whole.gain.riders == early.gain.riders + late.gain.riders
+  expect whole.gain.saved == early.gain.saved + late.gain.saved
+  expect whole.waiting == early.waiting + late.waiting
+  expect whole.extra_aboard == early.extra_aboard + late.extra_aboard
+}
+
 test "a plan's score doesn't depend on its rivals, and it ties exactly with itself" {
   line = short_line()
   sample = Sample { seed: 1, first: 0, count: 40 }
