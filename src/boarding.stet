@@ -114,8 +114,6 @@ pub fn Table.fill(edit self, arrivals: Arrivals, opens: Time, pace: TimePerRider
   @origin = opens + @pace / 2 - slot_length
   @riders = arrivals.riders
   for crowd in 0..Int(arrivals.largest_crowd) + 1 {
-    invariant @has_lines(crowd)
-
     @slopes[crowd] = slope_of(crowd, @pace)
     @intercepts[crowd] = intercept_of(crowd, @pace)
   }
@@ -164,7 +162,6 @@ simd fn Table.fill_cells(edit self, arrivals: Arrivals) {
     slot = if 1 <= number < slots - 2 { arrivals.slots[number - 1] } else { no_riders }
     start = Time(number * slot_length)
     var words = [u32(0); lanes], crowds = [SlotCrowd(0); lanes]
-    prove every lane in 0..lanes { crowd_of(slot[lane]) == arrivals.crowd(lane, number - 1) }
     for lane in 0..lanes {
       invariant every done in 0..lane {
         crowds[done] == arrivals.crowd(done, number - 1)
@@ -184,10 +181,8 @@ simd fn Table.fill_cells(edit self, arrivals: Arrivals) {
     for lane in 0..lanes {
       invariant are_filled_to(cells, first_cell, arrivals, pace, number, lane)
 
-      spec was = cells
       edit span = cells[Int(cell[lane])..Int(cell[lane]) + cells_per_slot]
       for k in 0..cells_per_slot { span[k] = words[lane] }
-      proof slot_is_added(was, cells, first_cell, arrivals, pace, number, lane)
     }
   }
 

@@ -48,7 +48,6 @@ pub fn Branching.of(plans: [Plan], stations: Size) -> Branching {
   var junctions = List<Junction>(), branch_of = List.filled(plans.size, Size(0)), count: Size = 1
   for at in 0..stations {
     invariant junctions.size == at, count == count_after(junctions), are_joined(junctions)
-    invariant branch_of.size == plans.size
     invariant every number in 0..plans.size { is_on(plans[number], junctions, branch_of[number]) }
 
     spec came_on = branch_of
@@ -78,13 +77,6 @@ pub fn Branching.of(plans: [Plan], stations: Size) -> Branching {
       }
     }
 
-    prove every number in 0..plans.size {
-      is_on(plans[number], junctions + [junction], branch_of[number])
-    } by {
-      plan_goes_on(plans[number], junctions, junction, came_on[number], branch_of[number])
-    }
-
-    proof joining(junctions, junction)
     count = junction.branches.size
     junctions.push(junction)
   }

@@ -24,8 +24,6 @@ pub fn Trail.add(edit self, take times: List<[Time; lanes]>) {
 
   @records.push(Frozen.of(times))
   while @records.size > 1 and is_old_news(@records[1].value, @records[@records.size - 1].value) {
-    invariant @follows(old self, old times)
-
     _ = @records.remove(0)
   }
 }
@@ -62,8 +60,6 @@ pub fn Dispatcher.new(rule: Rule, line: Line, at: Size, trail: Trail) -> Dispatc
 
   var reports = List<Report>()
   for back in 1..trail.records.size + 1 {
-    invariant reports.size == back - 1 and are_read_from(reports, line, at, trail)
-
     left = trail.records[trail.records.size - back].value[..]
     reports.push(Report { planned: line.stops[at - back].planned, left })
   }
@@ -112,6 +108,7 @@ inline fn Dispatcher.known_lateness(self, bus: Size, now: [Time; lanes]) -> [Lat
   offset = Time(bus * @headway)
   var lateness = [Lateness(0); lanes]
   for back, report in reverse @reports {
+    // A nearer report replaces a farther one, if it's known.
     invariant every lane in 0..lanes {
       lateness[lane] == @lateness_from(back, bus, now[lane], lane)
     }

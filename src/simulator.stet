@@ -182,6 +182,7 @@ fn Simulator.drive(edit self, seed: Int, first: Int) {
   @leave_depot(@mornings.buses)
   var arrivals = Arrivals {}, legs = List<Leg>()
   for at in 0..@line.stops.size {
+    // Each branch has the reference's morning in it, as far as this station.
     invariant @has_passed(at)
 
     @mornings.fill_arrivals(at, edit arrivals)
@@ -201,9 +202,6 @@ fn Simulator.leave_depot(edit self, buses: Size) {
   }
 
   for number, edit bus in @departures[..buses] {
-    invariant are_within(@departures, @line.service.capacity)
-    invariant every done in 0..number { is_at_depot(@departures[done], @line.service, done) }
-
     bus.time[0] = [@line.service.dispatch_time(number); lanes]
     bus.load[0] = [0; lanes]
   }
@@ -299,11 +297,6 @@ fn holders_of(
 
   var holders = List<Holder>()
   for member, branch in branches {
-    invariant every holder in holders { group.has_holder(holder) }
-    invariant every done in 0..member {
-      branches[done].rule is none or any holder in holders { holder.member == done }
-    }
-
     if branch.rule is some(rule) {
       holder = Holder { member, dispatcher: Dispatcher.new(rule, line, at, trails[member]) }
       prove every lane in 0..lanes { holder.dispatcher.obeys(group.scene(member, lane)) } by {
@@ -331,14 +324,6 @@ fn remember(branches: [Branch], buses: [Departure], edit trails: [Trail], group:
   }
 
   for member, branch in branches {
-    invariant every other in 0..branches.size {
-      if other < member {
-        is_remembered(branches[other], trails[other], group, other)
-      } else {
-        identical(trails[other], (old trails)[other])
-      }
-    }
-
     edit trail = trails[member]
     if branch.is_remembered {
       times = buses.map(bus => bus.time[member])
@@ -380,8 +365,6 @@ fn Simulator.split(edit self, parent: Size) {
   child = @tallies.size
   (source, target) = (parent / group_size * @buses, child / group_size * @buses)
   for number in 0..@buses {
-    invariant are_within(@departures, @line.service.capacity), @has_copied(old self, parent, number)
-
     spec before = @departures
     time = copy @departures[source + number].time[parent % group_size]
     load = copy @departures[source + number].load[parent % group_size]
@@ -399,8 +382,6 @@ fn Simulator.first_unfinished_plan(self) -> Size? {
   claim if result is none { @has_run() }
 
   for plan in 0..@plans.size {
-    invariant every done in 0..plan { @delivers(@plans[done]) }
-
     if not @has_delivered_everyone(plan) { return plan }
     prove @delivers(@plans[plan]) by {
       prove every lane in 0..lanes {

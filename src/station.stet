@@ -4,6 +4,9 @@
 // before and on the buses ahead of it here. Each `for lane` is one vector operation. A stop is a
 // long chain of those, so it's cut into short stages, and each stage is done for every plan in the
 // group before the next begins. That gives the processor plenty that doesn't have to wait.
+//
+// Each stage claims that it has done its part of a stop in reference.stet, in terms that are
+// defined in proofs/station.stet. `stet doc src/station.stet --code` prints just the code.
 part proofs/station
 
 import masks
@@ -137,7 +140,6 @@ inline fn Stand.dock(
   }
 
   for lane in 0..lanes {
-    invariant @docks_only(old self, member)
     invariant every other in 0..lanes {
       if other < lane {
         @is_docked_in(member, other)
@@ -276,8 +278,6 @@ inline fn Stand.board(
 
   prove every lane in 0..lanes {
     @group.holds(member, @number) or @visit(member, lane).hold() == 0
-  } by {
-    next_boarding(@scene(member, lane), @number)
   }
 
   in_doubt != 0
@@ -303,7 +303,6 @@ inline fn Stand.hold(
   for lane in 0..lanes { ready[lane] = min(@ready[holder.member][lane], day) }
   wanted = holder.dispatcher.wanted_times(number, ready, ahead_left)
   for lane in 0..lanes {
-    invariant are_same_but(bus.time, old bus.time, holder.member)
     invariant every done in 0..lane {
       bus.time[holder.member][done] == @visit(holder.member, done).left
     }
@@ -359,8 +358,21 @@ inline fn Stand.board_latecomers(
     @boarded[member][lane] += on
   }
 
-  for lane in 0..lanes { bus.load[member][lane] = u16(load[lane]) }
+  for lane in 0..lanes {
+    // Without this, the prover's search is a long one.
+    invariant are_same_but(bus.load, (old bus).load, member)
+      and every done in 0..lane { i32(bus.load[member][done]) == load[done] }
+
+    bus.load[member][lane] = u16(load[lane])
+  }
+
   @overflowed[member] = masks.bitmask_x16(lane => arrived[lane] > @boarded[member][lane])
+
+  // A lane is marked if anyone is still waiting.
+  prove every lane in 0..lanes {
+    has_bit(u64(@overflowed[member]), lane) == (arrived[lane] > @visit(member, lane).boarded)
+  }
+
   arrived
 }
 
@@ -402,13 +414,6 @@ inline fn Stand.count_details(
 
   @seen[member] = arrived
   for lane in 0..lanes {
-    invariant every other in 0..lanes {
-      tally.has_counts(
-        other,
-        @scene(member, other).sums(if other < lane { @number + 1 } else { @number }),
-      )
-    }
-
     tally.boarding_time_sum[lane] += Int(on[lane]) * Int(left[lane])
     tally.left_behind[lane] += missed[lane]
     tally.holds[lane] += min(hold[lane], 1)
@@ -434,7 +439,6 @@ inline fn Stand.board_all(
 
   var lingering = u64(0)
   for member in 0..members {
-    invariant has_only(lingering, member), bus.is_same_from(old bus, members)
     invariant every other in 0..members {
       if other < member {
         @has_boarded(other, bus, has_bit(lingering, other))
@@ -444,13 +448,13 @@ inline fn Stand.board_all(
     }
 
     lingers = @board(member, service, ahead.time[member], edit bus)
-    proof setting_a_bit(lingering, member, lingers)
     lingering |= u64(Int(lingers)) << member
   }
 
   lingering
 }
 
+// Holds each holder's bus, which may then have latecomers.
 inline fn Stand.hold_all(
   self,
   holders: [Holder],
@@ -478,11 +482,11 @@ inline fn Stand.hold_all(
     }
 
     @hold(holder, max_hold, number, ahead.time[holder.member], edit bus)
-    proof setting_a_bit(lingering, holder.member, true)
     lingering |= u64(1) << holder.member
   }
 }
 
+// Looks for latecomers for every member, since the details need to know who has come.
 inline fn Stand.finish_in_detail(
   edit self,
   capacity: Load,
@@ -506,7 +510,6 @@ inline fn Stand.finish_in_detail(
   }
 
   for member in 0..tallies.size {
-    invariant bus.is_same_from(old bus, tallies.size), have_same_totals(tallies, old tallies)
     invariant every other in 0..tallies.size {
       @is_going(other, bus, other >= member)
         and @has_details(other, tallies[other], if other < member { @number + 1 } else { @number })
@@ -572,11 +575,6 @@ inline fn Stand.serve_bus(
   platform = Platform { slots: arrivals.slots, opens: stop.opens, rush: service.rush }
   ahead = departure_of(earlier, number - 1)
   in_berth = departure_of(earlier, number - stop.berths)
-  prove every member in 0..members {
-    @are_departures(ahead.time[member], member, number - 1)
-      and @are_departures(in_berth.time[member], member, number - stop.berths)
-  }
-
   for member in 0..members {
     invariant every other in 0..members {
       if other < member { @is_docked(other) } else { @is_cleared(other, pending) }

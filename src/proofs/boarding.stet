@@ -139,8 +139,6 @@ proof fn slot_keys(arrivals: Arrivals, lane: Lane, pace: Pace, number: Int) {
   claim 0 <= spent <= max_slot_boarding
   claim start_of(arrivals, lane, pace, number + 1)
     == start_of(arrivals, lane, pace, number) + slot_length - spent
-
-  mornings.next_slot(arrivals, lane, number - 1)
 }
 
 proof fn slots_fit(arrivals: Arrivals, lane: Lane, pace: Pace, number: Int) {
@@ -148,50 +146,8 @@ proof fn slots_fit(arrivals: Arrivals, lane: Lane, pace: Pace, number: Int) {
   decreases number
   claim slot_fits(arrivals, lane, pace, number)
 
-  mornings.next_slot(arrivals, lane, number - 1)
   slot_keys(arrivals, lane, pace, number - 1)
   if number > 0 { slots_fit(arrivals, lane, pace, number - 1) }
-}
-
-proof fn slot_is_added(
-  was: [u32],
-  cells: [u32],
-  first: [Cell; lanes],
-  arrivals: Arrivals,
-  pace: Pace,
-  number: Int,
-  lane: Lane,
-) {
-  spec start = first[lane] + cell_of(arrivals, lane, pace, number)
-
-  require arrivals.add_up(), suits(arrivals, pace), 0 <= number < arrivals.slots.size + 3
-  require are_apart(first, arrivals.slots.size + 3),
-    are_filled_to(was, first, arrivals, pace, number, lane)
-  require cells.size == was.size, start + cells_per_slot <= cells.size
-  require every at in 0..cells.size {
-    cells[at]
-      == if start <= at < start + cells_per_slot {
-        word_of(arrivals, lane, number)
-      } else {
-        was[at]
-      }
-  }
-
-  claim are_filled_to(cells, first, arrivals, pace, number, lane + 1)
-
-  slots_fit(arrivals, lane, pace, number)
-  prove are_filled(was, first[lane], arrivals, lane, pace, number)
-  prove are_filled(cells, first[lane], arrivals, lane, pace, number + 1)
-  prove every other in 0..lanes {
-    count = if other < lane { number + 1 } else { number }
-    other == lane or are_filled(cells, first[other], arrivals, other, pace, count)
-  } by {
-    count = if other < lane { number + 1 } else { number }
-    slots_fit(arrivals, other, pace, count - 1)
-    prove are_filled(was, first[other], arrivals, other, pace, count)
-    prove first[other] + (arrivals.slots.size + 3) * cells_per_slot <= start
-      or start + cells_per_slot <= first[other]
-  }
 }
 
 // Whether `count` riders of a crowd are in time for a key that's this far into their slot.
@@ -222,7 +178,6 @@ proof fn line_is_right(table: Table, crowd: Int, distance: Int) {
   claim is_on_line(crowd, table.pace, distance, lifted - lift)
 
   pace = table.pace
-  prove 0 <= crowd * (pace / 2) <= 6144
   float_is_near(crowd, slot_length - crowd * pace, crowd * (pace / 2) - slot_length / 2, distance)
 }
 
@@ -234,23 +189,12 @@ proof fn word_is_read(word: u32, number: Int, before: Int, earlier_crowd: Int, c
   claim (word >> crowd_shift) & max_crowd == crowd
 }
 
-proof fn top_bits(sum: u32, word: u32, distance: Int) {
-  require -slot_length <= distance < slot_length
-  require (sum + Int(word >> 31) * slot_length - distance).floor_mod(1 << 15) == 0
-  claim i32.wrap((sum <<% distance_shift) ^ (word & odd_bit)) == distance << distance_shift
-
-  prove (sum <<% 17) ^ (word & odd_bit) == (sum +% ((word >> 31) <<% 14)) <<% 17 by bits
-}
-
 proof fn distance_is_right(word: u32, key: i32, pace: Pace, number: Int, distance: Int) {
   require number >= 0, word >> 31 == number % 2, -slot_length <= distance < slot_length
   require distance == key - number * slot_length + Int(word & 0xffff) * pace
   claim distance_into(word, key, pace) == distance << distance_shift
 
   prove Int(word) * pace == Int(word & 0xffff) * pace + 65_536 * (Int(word >> 16) * pace)
-  prove (Int(word *% u32(pace)) - Int(word & 0xffff) * pace).floor_mod(1 << 16) == 0
-
-  top_bits(u32.wrap(key) +% word *% u32(pace), word, distance)
 }
 
 // Whether a rider has come by their turn, for a bus with this key.
@@ -278,7 +222,6 @@ proof fn in_own_slot(
 
   elapsed = key - slot_length + pace / 2 + rider * pace
   mornings.when_rider_comes(arrivals, lane, number - 1, place, elapsed)
-  prove elapsed - (number - 1) * slot_length == distance + pace / 2 + place * pace
 }
 
 // All the riders of the slots that a key is past are in time.
@@ -296,8 +239,6 @@ proof fn earlier_riders(
   decreases number
   claim is_in_time(arrivals, lane, pace, key, rider)
 
-  slot_keys(arrivals, lane, pace, number - 1)
-  mornings.next_slot(arrivals, lane, number - 2)
   place = rider - arrivals.before(lane, number - 2)
   if place < 0 {
     earlier_riders(arrivals, lane, pace, key, number - 1, rider)
@@ -314,10 +255,6 @@ proof fn past_the_slot(crowd: Int, pace: Pace, distance: Int, place: Int) {
   require 0 <= place < crowd <= max_crowd, 4096 <= keys <= distance
 
   claim crowd * distance + crowd * (pace / 2) - slot_length / 2 >= place * keys
-
-  prove crowd * distance >= (place + 1) * keys
-  prove 2 * crowd * (pace / 2) <= crowd * pace
-  prove 2 * crowd * (pace / 2) >= crowd * pace - crowd
 }
 
 // None of the riders of the slots that a key hasn't reached is in time.
@@ -335,7 +272,6 @@ proof fn later_riders(
   claim not is_in_time(arrivals, lane, pace, key, rider)
 
   slot_keys(arrivals, lane, pace, number)
-  mornings.next_slot(arrivals, lane, number - 1)
   if number > arrivals.slots.size {
     elapsed = key - slot_length + pace / 2 + rider * pace
     slot = elapsed.floor_div(slot_length) + 1
@@ -345,9 +281,7 @@ proof fn later_riders(
     later_riders(arrivals, lane, pace, key, number + 1, rider)
   } else {
     crowd = arrivals.crowd(lane, number - 1)
-    prove crowd * (key - start_of(arrivals, lane, pace, number)) <= 0
     prove crowd * (pace / 2) < slot_length / 2
-    prove (rider - arrivals.before(lane, number - 1)) * (slot_length - crowd * pace) >= 0
     in_own_slot(arrivals, lane, pace, key, number, rider)
   }
 }
@@ -360,16 +294,6 @@ proof fn below_line(crowd: Int, pace: Pace, distance: Int, count: Int, place: In
 
   claim 0 <= count <= crowd
   claim (crowd * distance + crowd * (pace / 2) - slot_length / 2 >= place * keys) == (place < count)
-
-  prove 0 <= crowd * distance <= crowd * keys
-  prove crowd * pace - crowd <= 2 * crowd * (pace / 2) <= crowd * pace
-  prove if count < 0 { count * keys <= -keys }
-  prove if count > crowd { (count - 1) * keys >= crowd * keys }
-  prove if place < count {
-    place * keys <= (count - 1) * keys
-  } else {
-    place * keys >= count * keys
-  }
 }
 
 // Whether just the first `count` riders are in time.
@@ -389,8 +313,6 @@ proof fn in_slot(arrivals: Arrivals, lane: Lane, pace: Pace, key: Int, number: I
 
   claim is_count(arrivals, lane, pace, key, before + count)
 
-  slot_keys(arrivals, lane, pace, number)
-  mornings.next_slot(arrivals, lane, number - 1)
   prove every rider in 0..1 << 23 {
     is_in_time(arrivals, lane, pace, key, rider) == (rider < before + count)
   } by {
@@ -403,12 +325,6 @@ proof fn in_slot(arrivals: Arrivals, lane: Lane, pace: Pace, key: Int, number: I
       in_own_slot(arrivals, lane, pace, key, number, rider)
     }
   }
-}
-
-// A line goes on past the end of its slot, where the count has grown by the slot's crowd.
-proof fn line_goes_on(crowd: Int, pace: Int, distance: Int, count: Int) {
-  require is_on_line(crowd, pace, distance, count)
-  claim is_on_line(crowd, pace, distance + slot_length - crowd * pace, count + crowd)
 }
 
 // A key whose cell is in the table.
@@ -424,21 +340,19 @@ proof fn inner_key(table: Table, arrivals: Arrivals, lane: Lane, key: i32, numbe
 
   claim is_count(arrivals, lane, pace, key, table.count_from(word, key))
 
-  mornings.next_slot(arrivals, lane, number - 1)
   mornings.next_slot(arrivals, lane, number - 2)
-  slot_keys(arrivals, lane, pace, number)
   slot_keys(arrivals, lane, pace, number - 1)
   before = arrivals.before(lane, number - 1)
   (earlier, own) = (arrivals.crowd(lane, number - 2), arrivals.crowd(lane, number - 1))
   word_is_read(word, number, before, earlier, own)
   distance_is_right(word, key, pace, number, distance)
   crowd = if distance < 0 { earlier } else { own }
-  prove crowd_at(word, distance_into(word, key, pace)) == crowd
   line_is_right(table, crowd, distance)
   count = table.count_from(word, key) - before
   prove is_on_line(crowd, pace, distance, count)
   if distance < 0 {
-    line_goes_on(crowd, pace, distance, count)
+    // The earlier slot's line goes on past its end, where the count has grown by its crowd.
+    prove is_on_line(crowd, pace, distance + slot_length - crowd * pace, count + crowd)
     in_slot(arrivals, lane, pace, key, number - 1, count + crowd)
   } else {
     in_slot(arrivals, lane, pace, key, number, count)
@@ -472,7 +386,6 @@ proof fn any_key(table: Table, arrivals: Arrivals, lane: Lane, key: i32) {
   slots_fit(arrivals, lane, pace, last)
   cell = table.cell_at(lane, key) - table.first_cell[lane]
   number = slot_at(arrivals, lane, pace, cell, last + 1)
-  prove word == word_of(arrivals, lane, number)
   mornings.later_slot(arrivals, lane, number - 1, last - 1)
   if key < 0 {
     if number > 0 { cells_rise(arrivals, lane, pace, 0, number) }
@@ -482,9 +395,7 @@ proof fn any_key(table: Table, arrivals: Arrivals, lane: Lane, key: i32) {
     }
   } else if number == last {
     total = arrivals.before(lane, last - 1)
-    mornings.next_slot(arrivals, lane, last - 1)
     outer_key(table, word, key, last, total)
-    slot_keys(arrivals, lane, pace, last - 1)
     prove every rider in 0..1 << 23 {
       is_in_time(arrivals, lane, pace, key, rider) == (rider < total)
     } by {
@@ -495,9 +406,6 @@ proof fn any_key(table: Table, arrivals: Arrivals, lane: Lane, key: i32) {
       }
     }
   } else {
-    cells_rise(arrivals, lane, pace, number, last)
-    if number + 1 < last { cells_rise(arrivals, lane, pace, number + 1, last) }
-    prove cell == key >> cell_bits
     inner_key(table, arrivals, lane, key, number, word)
   }
 }
@@ -534,16 +442,6 @@ proof fn answer_is_right(
   )
 
   any_key(table, arrivals, lane, i32(table.key(start, boarded)))
-  count = table.answer(lane, start, boarded)
-  key = start - opens - boarded * pace
-  prove every rider in 0..1 << 23 {
-    (arrivals.come_by(lane, key + rider * pace) > rider) == (rider < count)
-  } by {
-    prove is_in_time(arrivals, lane, pace, table.key(start, boarded), rider)
-      == (arrivals.spread(lane, key + rider * pace) > rider)
-  }
-
-  unfold are_in_time(arrivals, lane, pace, key, count)
 }
 
 proof fn table_is_right(table: Table, arrivals: Arrivals, opens: Time) {
@@ -570,6 +468,4 @@ proof fn table_is_right(table: Table, arrivals: Arrivals, opens: Time) {
   } by {
     answer_is_right(table, arrivals, opens, lane, i32(start), boarded)
   }
-
-  unfold table.is_for(arrivals, opens, pace)
 }

@@ -53,17 +53,3 @@ spec fn Junction.takes(self, plan: Plan, at: Int, parent: Int, branch: Int) -> B
   @leads(parent, plan.rule_for(at), branch)
     and (not looks_back(plan, at + 1) or @branches[branch].is_remembered)
 }
-
-proof fn plan_goes_on(plan: Plan, junctions: [Junction], next: Junction, parent: Int, branch: Int) {
-  require is_on(plan, junctions, parent), next.takes(plan, junctions.size, parent, branch)
-  claim is_on(plan, junctions + [next], branch)
-
-  prove (junctions + [next])[..junctions.size] == junctions
-}
-
-proof fn joining(junctions: [Junction], next: Junction) {
-  require are_joined(junctions), next.follows(junctions)
-  claim are_joined(junctions + [next])
-
-  prove every at in 0..=junctions.size { (junctions + [next])[..at] == junctions[..at] }
-}

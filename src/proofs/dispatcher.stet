@@ -42,11 +42,6 @@ spec fn is_heard(past: Progress, at: Int) -> Bool {
   }
 }
 
-pub proof fn trail_starts(past: Progress, lane: Lane) {
-  require past.reports.is_empty()
-  claim Trail.new().recalls(past, lane)
-}
-
 pub proof fn trail_goes_on(trail: Trail, earlier: Trail, times: [[Time; lanes]], scene: Scene) {
   require trail.follows(earlier, times), earlier.recalls(scene.past, scene.lane)
   require times.size == scene.draw.legs.size, scene.past.buses.size == times.size
@@ -57,20 +52,16 @@ pub proof fn trail_goes_on(trail: Trail, earlier: Trail, times: [[Time; lanes]],
   unfold earlier.recalls(past, lane)
   prove every bus in 0..times.size {
     next.bus(bus).time == times[bus][lane] and next.bus(bus).time >= past.bus(bus).time
-  } by {
-    reference.each_bus_after(scene, bus)
   }
 
   prove next.reports.size == past.reports.size + 1
     and next.reports[..past.reports.size] == past.reports
-  prove is_report(times, next, past.reports.size, lane)
   forgotten = next.reports.size - trail.records.size
   prove every at in 0..trail.records.size {
     is_report(trail.records[at].value, next, forgotten + at, lane)
   }
 
   prove forgotten == 0 or is_heard(next, forgotten)
-  unfold trail.recalls(next, lane)
 }
 
 spec fn are_read_from(reports: [Report], line: Line, at: Int, trail: Trail) -> Bool {
@@ -143,14 +134,10 @@ proof fn same_lateness(
     now,
   )
 
-  unfold trail.recalls(past, lane)
   if back < trail.records.size {
     report = past.reports[at - back - 1]
-    prove is_report(trail.records[trail.records.size - 1 - back].value, past, at - back - 1, lane)
-    prove time_of(dispatcher.reports[back].left, bus + 1, lane) == report.time(bus + 1)
     if report.time(bus + 1) > now {
       same_lateness(dispatcher, line, trail, past, lane, back + 1, bus, now)
-      prove past.reports[..at - back][..at - back - 1] == past.reports[..at - back - 1]
     }
   }
 }
@@ -177,10 +164,7 @@ pub proof fn dispatcher_obeys(
     dispatcher.wanted(bus, ahead_left, now, scene.lane) == scene.wanted(rule, bus, ahead_left, now)
   } by {
     if rule is :midway {
-      unfold trail.recalls(scene.past, scene.lane)
       same_lateness(dispatcher, line, trail, scene.past, scene.lane, 0, bus, scene.visit(bus).free)
     }
   }
-
-  unfold dispatcher.obeys(scene)
 }

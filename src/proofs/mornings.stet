@@ -22,8 +22,6 @@ pub proof fn arrived_by_is_spread(arrivals: Arrivals, lane: Lane, elapsed: Time)
   require elapsed / slot_length < arrivals.slots.size
   claim arrived_by(arrivals.slots[elapsed / slot_length][lane], elapsed)
     == arrivals.spread(lane, elapsed)
-
-  unfold arrivals.spread(lane, elapsed)
 }
 
 pub proof fn next_slot(arrivals: Arrivals, lane: Lane, slot: Int) {
@@ -40,10 +38,7 @@ pub proof fn later_slot(arrivals: Arrivals, lane: Lane, slot: Int, later: Int) {
   claim arrivals.before(lane, later) - arrivals.before(lane, slot)
     <= (later - slot) * arrivals.largest_crowd
 
-  if slot < later {
-    later_slot(arrivals, lane, slot, later - 1)
-    next_slot(arrivals, lane, later - 1)
-  }
+  if slot < later { later_slot(arrivals, lane, slot, later - 1) }
 }
 
 pub proof fn within_slot(arrivals: Arrivals, lane: Lane, elapsed: Int) {
@@ -52,9 +47,6 @@ pub proof fn within_slot(arrivals: Arrivals, lane: Lane, elapsed: Int) {
   spec slot = elapsed.floor_div(slot_length)
   claim 0 <= arrivals.before(lane, slot) <= arrivals.spread(lane, elapsed)
   claim arrivals.spread(lane, elapsed) <= arrivals.before(lane, slot + 1)
-
-  next_slot(arrivals, lane, slot)
-  unfold arrivals.spread(lane, elapsed)
 }
 
 // Nobody who has come goes away again.
@@ -63,16 +55,8 @@ pub proof fn riders_only_come(arrivals: Arrivals, lane: Lane, early: Int, late: 
   claim 0 <= arrivals.spread(lane, early) <= arrivals.spread(lane, late)
 
   within_slot(arrivals, lane, early)
-  within_slot(arrivals, lane, late)
   (first, last) = (early.floor_div(slot_length), late.floor_div(slot_length))
-  if first < last {
-    later_slot(arrivals, lane, first + 1, last)
-  } else {
-    crowd = arrivals.crowd(lane, first)
-    prove crowd * (early - first * slot_length) <= crowd * (late - first * slot_length)
-    unfold arrivals.spread(lane, early)
-    unfold arrivals.spread(lane, late)
-  }
+  if first < last { later_slot(arrivals, lane, first + 1, last) }
 }
 
 // Nobody comes before the rush or after it.
@@ -80,9 +64,6 @@ pub proof fn only_in_the_rush(arrivals: Arrivals, rush: Time, lane: Lane, elapse
   require arrivals.cover(rush)
   claim arrivals.come_by(lane, elapsed) == arrivals.spread(lane, min(max(elapsed, 0), rush))
 
-  prove arrivals.spread(lane, 0) == 0 by { unfold arrivals.spread(lane, 0) }
-
-  riders_only_come(arrivals, lane, min(elapsed, 0), max(elapsed, 0))
   riders_only_come(arrivals, lane, min(elapsed, rush), max(elapsed, rush))
 }
 
@@ -90,7 +71,6 @@ pub proof fn empty_station(arrivals: Arrivals, lane: Lane, elapsed: Int) {
   require arrivals.add_up(), arrivals.largest_crowd == 0
   claim arrivals.come_by(lane, elapsed) == 0
 
-  within_slot(arrivals, lane, elapsed)
   later_slot(arrivals, lane, 0, max(elapsed.floor_div(slot_length) + 1, 0))
 }
 
@@ -105,14 +85,10 @@ pub proof fn when_rider_comes(arrivals: Arrivals, lane: Lane, slot: Int, place: 
 
   now = elapsed.floor_div(slot_length)
   within_slot(arrivals, lane, elapsed)
-  next_slot(arrivals, lane, slot)
   if now < slot {
     later_slot(arrivals, lane, now + 1, slot)
-    prove crowd * into <= 0
   } else if now > slot {
     later_slot(arrivals, lane, slot + 1, now)
     prove crowd * into >= crowd * slot_length
-  } else {
-    unfold arrivals.spread(lane, elapsed)
   }
 }

@@ -99,21 +99,9 @@ proof fn sums_keep_the_rules(scene: Scene, count: Int) {
   if count > 0 {
     last = count - 1
     sums_keep_the_rules(scene, last)
-    every_stop_keeps_the_rules(scene, last)
     each_bus_after(scene, last)
     delay_is_the_rest(scene.visit(last), scene.past.bus(last).time)
-    one_more_bus(scene.past.buses, last)
-    one_more_bus(scene.after().buses, last)
   }
-}
-
-proof fn one_more_bus(buses: [Bus], count: Int) {
-  require 0 <= count < buses.size
-
-  spec bus = buses[count]
-  claim aboard(buses[..count + 1]) == aboard(buses[..count]) + bus.load
-  claim riding_since(buses[..count + 1])
-    == riding_since(buses[..count]) + Int(bus.load) * Int(bus.time)
 }
 
 pub proof fn station_keeps_the_rules(scene: Scene) {
@@ -147,16 +135,6 @@ pub proof fn station_keeps_the_rules(scene: Scene) {
   count = scene.draw.legs.size
   sums_keep_the_rules(scene, count)
   if count > 0 { every_stop_keeps_the_rules(scene, count - 1) }
-}
-
-pub proof fn empty_buses(buses: [Bus]) {
-  claim aboard(buses) >= 0
-  claim if aboard(buses) == 0 { riding_since(buses) == 0 }
-
-  if buses.size > 0 {
-    empty_buses(buses[..buses.size - 1])
-    one_more_bus(buses, buses.size - 1)
-  }
 }
 
 pub proof fn reports_are_on_the_line(rush: Rush, lane: Lane, rules: [Rule?]) {

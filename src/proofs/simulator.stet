@@ -223,17 +223,6 @@ spec fn is_remembered(branch: Branch, trail: Trail, group: Group, member: Int) -
     or every lane in 0..lanes { trail.recalls(group.scene(member, lane).after(), lane) }
 }
 
-proof fn places_differ(group: Int, other: Int, buses: Int, number: Int) {
-  require 0 <= number < buses
-  claim place(group, buses, number) == group * buses + number
-  claim if group < other { place(group, buses, number) < other * buses }
-  claim if group > other { place(group, buses, number) >= (other + 1) * buses }
-
-  unfold place(group, buses, number)
-  prove if group < other { (group + 1) * buses <= other * buses }
-  prove if group > other { group * buses >= (other + 1) * buses }
-}
-
 proof fn one_more_copy(
   first: [Departure],
   before: [Departure],
@@ -264,25 +253,6 @@ proof fn one_more_copy(
   }
 
   claim are_copied(after, first, buses, parent, child, count + 1)
-
-  prove every branch in 0..=child {
-    every number in 0..if branch < child { buses } else { count + 1 } {
-      every lane in 0..lanes {
-        row_of(after, buses, branch, number, lane)
-          == row_of(first, buses, if branch < child { branch } else { parent }, number, lane)
-      }
-    }
-  } by {
-    places_differ(branch / group_size, child / group_size, buses, number)
-    places_differ(parent / group_size, 0, buses, count)
-    if branch == child and number == count {
-      prove row_of(after, buses, branch, number, lane)
-        == row_of(before, buses, parent, number, lane)
-    } else {
-      prove row_of(after, buses, branch, number, lane)
-        == row_of(before, buses, branch, number, lane)
-    }
-  }
 }
 
 proof fn at_the_depot(simulator: Simulator) {
@@ -298,19 +268,6 @@ proof fn at_the_depot(simulator: Simulator) {
   }
 
   claim simulator.has_passed(0)
-
-  prove every lane in 0..lanes {
-    simulator.shows(0, lane, simulator.course().morning(0, lane), true)
-  } by {
-    morning = simulator.course().morning(0, lane)
-    unfold simulator.course().morning(0, lane)
-    dispatcher.trail_starts(morning, lane)
-    prove every number in 0..buses {
-      row_of(simulator.departures, buses, 0, number, lane) == morning.buses[number]
-    } by {
-      places_differ(0, 0, buses, number)
-    }
-  }
 }
 
 proof fn before_splitting(simulator: Simulator, at: Int) {
@@ -336,22 +293,6 @@ proof fn one_more_branch(before: Simulator, after: Simulator, at: Int, parent: I
     identical(after.trails[child], before.trails[parent])
 
   claim after.is_split(at, child + 1)
-
-  course = before.course()
-  prove every branch in 0..=child {
-    every lane in 0..lanes {
-      source = course.next().source(branch)
-      after.shows(branch, lane, course.morning(source, lane), has_trail(course.passed(), source))
-    }
-  } by {
-    source = course.next().source(branch)
-    prove before.shows(
-      if branch < child { branch } else { parent },
-      lane,
-      course.morning(source, lane),
-      has_trail(course.passed(), source),
-    )
-  }
 }
 
 proof fn member_is_branch(course: Course, draw: Draw, group: Int, member: Int, lane: Lane) {
@@ -360,24 +301,6 @@ proof fn member_is_branch(course: Course, draw: Draw, group: Int, member: Int, l
   require course.has_next(), 0 <= member < group_size, branch < course.next().branches.size
 
   claim course.group(draw, group).scene(member, lane) == course.scene(draw, branch, lane)
-
-  unfold course.group(draw, group)
-  unfold course.group(draw, group).scene(member, lane)
-}
-
-proof fn group_is_whole(course: Course, draw: Draw, group: Int) {
-  require course.has_next(), 0 <= group * group_size < course.next().branches.size
-
-  spec members = course.group(draw, group)
-  claim members.service == course.rush.line.service,
-    members.stop == course.rush.line.stops[course.rush.draws.size]
-  claim members.draw == draw,
-    members.rules.size == min(group_size, course.next().branches.size - group * group_size)
-  claim every member in 0..members.rules.size {
-    members.rules[member] == course.next().branch(group * group_size + member).rule
-  }
-
-  unfold course.group(draw, group)
 }
 
 // A group's part of the departures has its branches' rows.
@@ -399,8 +322,6 @@ proof fn rows_are_in_chunk(
     chunk[number].is_bus(member, lane, morning.buses[number])
       == (row_of(departures, buses, group * group_size + member, number, lane)
         == morning.buses[number])
-  } by {
-    places_differ(group, group, buses, number)
   }
 }
 
@@ -423,7 +344,6 @@ proof fn group_is_ready(simulator: Simulator, at: Size, draw: Draw, group: Size)
     )
   }
 
-  group_is_whole(course, draw, group)
   prove every member in 0..end - first {
     every lane in 0..lanes {
       past = members.scene(member, lane).past
@@ -437,10 +357,7 @@ proof fn group_is_ready(simulator: Simulator, at: Size, draw: Draw, group: Size)
         and past.is_on(simulator.line)
     }
   } by {
-    member_is_branch(course, draw, group, member, lane)
-    prove simulator.is_coming(first + member, lane)
     source = course.next().source(first + member)
-    unfold course.morning(source, lane)
     reference.reports_are_on_the_line(course.rush, lane, rules_of(course.passed(), source))
   }
 
@@ -475,16 +392,6 @@ proof fn every_time_is_known(buses: [Departure], tallies: [Tally], detail: Detai
     group.is_after(buses, tallies, detail),
     buses.size == group.draw.legs.size
   claim are_times_of(buses, group)
-
-  prove every member in 0..tallies.size {
-    every lane in 0..lanes {
-      every number in 0..buses.size {
-        buses[number].time[member][lane] == group.scene(member, lane).visit(number).left
-      }
-    }
-  } by {
-    reference.each_bus_after(group.scene(member, lane), number)
-  }
 }
 
 proof fn group_is_served(before: Simulator, after: Simulator, at: Size, draw: Draw, group: Size) {
@@ -558,8 +465,6 @@ proof fn group_is_served(before: Simulator, after: Simulator, at: Size, draw: Dr
       prove every number in 0..buses {
         row_of(after.departures, buses, branch, number, lane)
           == row_of(before.departures, buses, branch, number, lane)
-      } by {
-        places_differ(branch / group_size, group, buses, number)
       }
 
       prove if branch < first {
@@ -622,7 +527,6 @@ proof fn station_is_passed(
       )
     }
   } by {
-    prove served.is_served(draw, branch, lane)
     one_more_station(course, draw, branch, lane)
   }
 }
@@ -635,9 +539,6 @@ proof fn after_a_drive(simulator: Simulator, plan: Size, lane: Lane) {
   claim simulator.shows(branch, lane, morning, false), simulator.came[lane] == morning.came
 
   stations = simulator.line.stops.size
-  prove simulator.course().passed() == simulator.branching.junctions
-  unfold simulator.course().morning(branch, lane)
-  prove simulator.course().morning(branch, lane) == morning
   reference.every_morning_keeps_the_rules(
     simulator.rush(),
     lane,
@@ -658,9 +559,6 @@ proof fn after_a_run(simulator: Simulator, plan: Size, lane: Lane) {
   claim sums.fullest <= simulator.line.service.capacity,
     sums.longest_hold <= simulator.line.service.max_hold
 
-  after_a_drive(simulator, plan, lane)
-  prove simulator.delivers(simulator.plans[plan])
   rules = simulator.plans[plan].rules(simulator.line.stops.size)
   reference.every_morning_keeps_the_rules(simulator.rush(), lane, rules)
-  reference.empty_buses(morning.buses)
 }

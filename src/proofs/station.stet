@@ -430,8 +430,6 @@ proof fn next_hold(scene: Scene, number: Int, dispatcher: Dispatcher) {
   spec wanted = dispatcher.wanted(number, ahead.left, visit.free, scene.lane)
   claim visit.free == min(max(visit.ready, ahead.left), day)
   claim visit.left == max(visit.free, min(min(wanted, visit.ready + scene.service.max_hold), day))
-
-  unfold dispatcher.obeys(scene)
 }
 
 proof fn platform_is_right(group: Group, platform: Platform, member: Int, lane: Lane, now: Int) {
@@ -468,11 +466,8 @@ proof fn next_guess(scene: Scene, number: Int, guess: Int) {
   claim ready != guess or is_wanting(scene, number, scene.come_by(guess))
 
   room = room_in(scene, number)
-  next_boarding(scene, number)
   reference.boarders_have_come(scene, visit.unloaded, boarded, room)
   reference.only_more_come(scene, guess, visit.ready)
-  prove on <= visit.queued
-  prove 0 <= on * scene.service.boarding <= visit.queued * scene.service.boarding
   if ready == guess and scene.come_by(guess) - boarded <= on {
     boarding_stops(scene, visit.unloaded, boarded, room, on)
   }
@@ -504,12 +499,6 @@ proof fn one_more_count(stand: Stand, platform: Platform, member: Member, lane: 
 proof fn flipping_a_bit(mask: u64, bit: Member, flips: Bool) {
   claim every k in 0..64 {
     has_bit(mask ^ (u64(Int(flips)) << bit), k) == (has_bit(mask, k) != (flips and k == bit))
-  }
-}
-
-proof fn setting_a_bit(mask: u64, bit: Member, sets: Bool) {
-  claim every k in 0..64 {
-    has_bit(mask | (u64(Int(sets)) << bit), k) == (has_bit(mask, k) or (sets and k == bit))
   }
 }
 
@@ -551,9 +540,6 @@ proof fn table_boards(scene: Scene, key: Int, count: Int, boarded: Int, room: In
   claim scene.boarders(now, boarded, room) == max(min(count - boarded, room), 0)
   claim (scene.come_by(now) > boarded) == (boarded < count)
 
-  unfold boarding.are_in_time(scene.draw.arrivals, scene.lane, pace, key, count)
-  prove (scene.draw.arrivals.come_by(scene.lane, key + boarded * pace) > boarded)
-    == (boarded < count)
   if room > 0 { table_boards(scene, key, count, boarded + 1, room - 1) }
 }
 
@@ -565,8 +551,6 @@ proof fn table_is_wanting(scene: Scene, number: Int, table: Table, start: Unload
 
   key = start - scene.stop.opens - boarded * scene.service.boarding
   count = table.answer(scene.lane, start, boarded)
-  unfold table.is_for(scene.draw.arrivals, scene.stop.opens, scene.service.boarding)
-  next_boarding(scene, number)
   table_boards(scene, key, count, boarded, room_in(scene, number))
   table_boards(scene, key, count, boarded + scene.visit(number).queued, 0)
 }
@@ -606,9 +590,7 @@ proof fn nobody_wants_it(stand: Stand, member: Member) {
 
   prove every lane in 0..lanes { is_wanting(stand.scene(member, lane), stand.number, 0) } by {
     (scene, visit) = (stand.scene(member, lane), stand.visit(member, lane))
-    next_boarding(scene, stand.number)
     mornings.empty_station(arrivals, lane, visit.unloaded - scene.stop.opens)
-    mornings.empty_station(arrivals, lane, visit.ready - scene.stop.opens)
   }
 }
 
@@ -639,9 +621,6 @@ proof fn starting_out(stand: Stand, buses: [Departure], tallies: [Tally], detail
 
   prove every member in 0..tallies.size {
     every lane in 0..lanes { stand.is_after(member, lane, -1) }
-  } by {
-    mornings.only_in_the_rush(group.draw.arrivals, group.service.rush, lane, -group.stop.opens)
-    unfold group.draw.arrivals.spread(lane, 0)
   }
 }
 
@@ -650,10 +629,7 @@ proof fn boarded_adds_up(scene: Scene, count: Int) {
   decreases count
   claim scene.sums(count).boarded == scene.past.sums.boarded + scene.visit(count - 1).boarded
 
-  if count > 0 {
-    boarded_adds_up(scene, count - 1)
-    next_boarding(scene, count - 1)
-  }
+  if count > 0 { boarded_adds_up(scene, count - 1) }
 }
 
 proof fn closing(stand: Stand, member: Member, was: Tally, tally: Tally, detail: Detail) {
@@ -706,7 +682,6 @@ proof fn lane_is_served(
     went[number].load[member][lane] <= max(capacity, came[number].load[member][lane])
   } by {
     reference.every_stop_keeps_the_rules(scene, number)
-    reference.each_bus_after(scene, number)
   }
 }
 
@@ -751,11 +726,6 @@ proof fn all_have_left(
     }
   } by {
     scene = group.scene(member, lane)
-    prove every number in 0..went.size {
-      went[number].is_bus(member, lane, scene.after().buses[number])
-    } by {
-      reference.each_bus_after(scene, number)
-    }
 
     lane_is_served(scene, member, came, went, were[member], tallies[member], detail)
   }
