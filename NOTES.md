@@ -7,7 +7,7 @@
 - **What form does demand take?** Riders an hour at each station, steady through the rush, and the share of a bus's load that gets off there. There's no table of origins and destinations.
 
 ## Rules that must always hold
-1. No rider is lost or made up: those who have come always equal those waiting, aboard and delivered.
+1. No rider is lost or made up: those who have come always equal those waiting, aboard and delivered. Nobody boards before they've come.
 2. No bus carries more than its capacity.
 3. No hold lasts beyond the stated maximum.
 4. A rule's rank includes the delay to riders who are already aboard.
@@ -23,7 +23,8 @@
 - At each station, the rush starts one headway before the first bus is due to leave.
 - After the rush, buses keep coming until every rider is delivered. Those buses are never held, and nor is any bus at the last station.
 - If any plan leaves a rider undelivered 24 hours into any morning, there's no report.
-- The midway rule expects the bus behind to be as late as it was at the last station that it left.
+- A rule decides once, when the bus is ready and the bus ahead has left. News that comes during the hold doesn't change it.
+- The midway rule expects the bus behind to be as late as it was at the last station that it left. A departure is known from that same millisecond.
 - A station is chosen only if it saves at least `--least-saving`, and more than two standard errors. The report names a best rule only if its saving on the fresh mornings is above two standard errors too.
 - If two stations would save exactly the same, the one further down the line is chosen.
 - A rule with no station that pays off is listed with the numbers for no holding, just below it.

@@ -27,7 +27,7 @@ Portal Norte      6.08 ± 0.17
 Every rider was delivered. Fullest bus: 160 of 160. Longest hold: 45s of 45s.
 ```
 
-That takes about half a second on four cores. The time grows with the mornings, the buses and the square of the stations. The example has Bogotá's station names, but its numbers are made up.
+That takes about half a second on four fast cores. The time grows with the mornings, the buses and the square of the stations. The example has Bogotá's station names, but its numbers are made up.
 
 `--help` lists the other options, such as boarding times, the number of mornings and the most stations to hold at. The exit code is 1 if the buses can't deliver a morning's riders within 24 hours, 2 for a bad file or option, and 3 if the report couldn't be written.
 
@@ -66,30 +66,39 @@ Each of 16 SIMD lanes runs its own morning in 32-bit integers, and batches of 16
 - One lookup says when a platform will be empty (src/boarding.stet). That needs riders to come well apart, which with the default boarding time means up to about 1,100 an hour. A busier station counts its riders again until they settle, which is slower.
 - While stations are being chosen, only each plan's total cost is added up.
 
-This full study of a 40-station trunk corridor takes 4 to 5 seconds and 39 MB on four cores with AVX-512, and about half as long again with only AVX2:
+This full study of a 40-station trunk corridor takes about 40 MB on four cores:
 
     tmp/main examples/trunk.csv --capacity 160 --headway 60s --rush 3h --max-hold 45s --stations 5 --mornings 5000
+
+Its time varies about threefold between machines. On four cores with AVX-512, it has taken 4 to 6 seconds on some and 13 to 14 on another, and runs on one shared machine differ by 25% or more. It takes about 60% longer with only AVX2, and nearly four times as long on one core.
 
 Memory grows with the cores, the buses and the stations, and not with the mornings.
 
 ## What's proved, checked and tested
-**Proved,** for every input:
-- Each of the two steps that board riders adds to the bus exactly those that it counts as boarded, and never takes it over its capacity.
-- The function that sets a held bus's departure never keeps it more than the maximum after it's ready, unless the bus ahead is still in its way.
-- The ranking keeps every score, in order of waiting plus extra time aboard. Adding up those times is only tested.
+src/reference.stet describes one morning under one plan, a bus at a time and in exact arithmetic. The simulator that the command runs is proved to do just what that says, in every lane, and the rules are proved of the reference. The lemmas are in src/proofs/.
 
-**Checked on every simulated morning,** with a panic if it fails:
-- When the last bus has run, the riders who came equal those waiting, aboard and delivered.
-- A plan and the one that it's compared with delivered the same number of riders.
+**Proved,** for every corridor, plan and draw of riders and traffic:
+- **No rider is lost or made up.** At each stop, a bus's load changes by just those who get off and on. After each station, those who have come equal those waiting, aboard and delivered. A morning is only scored once they're all delivered.
+- **Nobody leaves on a bus before they've come,** and a bus only leaves someone behind if it's full. The exception is a bus that's still there when the 24 hours end, and it never delivers its riders.
+- **No bus carries more than its capacity.**
+- **No hold lasts beyond the maximum.** A bus leaves within that time of being ready, unless the bus ahead is still in its way, and then it leaves with that one. This is about the departure times themselves, so it holds while stations are being chosen too.
+- **Extra time aboard has every rider's delay in it.** A morning's figure is exactly the time that riders spend in line for a berth, standing at stations and being held. The floats that help to add it up never change it.
+- **Rival plans meet the same riders and traffic,** and a plan's morning doesn't depend on which plans run beside it, given the same draws and the same number of buses.
+- **The search uses the same cost as the ranking.** A morning's saving is the difference in waiting plus extra time aboard.
+- **A rule only uses what a dispatcher could know.** A bus's departure depends on when it's ready, when the bus ahead left, the timetable, and those departures upstream that have happened by the time that it's free to go.
+- The boarding lookup and the counting loop both agree with letting riders on one at a time.
+- The ranking keeps every score, in order of waiting plus extra time aboard.
 
-**Claimed, but only tested:**
-- No bus leaves any station with more than its capacity.
-- At each station, the riders who rode in or got on equal those who got off or rode on.
-- No hold that a station counts is longer than the maximum.
+**Where the proofs stop.** They begin with a corridor in the simulator's units and a morning's draws, and apart from the ranking's order, they end with that morning's figures. They're about runs that finish, so they don't rule out a panic, or a wrong report that the buses can't deliver everyone.
+
+**Checked as it runs,** with a panic if it fails:
+- Any index or sum that the compiler hasn't shown to be in range.
+- That a morning's riders add up, and that a plan and its baseline delivered the same number. The proofs now cover both of these too.
 
 **Only tested:**
-- All the times and counts match a slow model that follows each rider, on random corridors and plans. That model's dispatcher sees only what has already happened.
-- They also match a plain version that runs one plan at a time (src/plain_station.tests), on random corridors and on a whole rush of the trunk corridor. Adding up only the cost gives the same cost.
-- The boarding lookup agrees with letting riders on one at a time, to the millisecond.
-- Rival rules meet the same mornings, and a plan's result doesn't depend on its rivals or on the run before it.
-- The random draws, the choice of stations, the margins, the stations file and the report.
+- Adding up the times at which riders came. Waiting depends on that sum, but it's the same for every plan, so it doesn't affect the savings or the order.
+- Adding up the mornings into scores, on any number of cores.
+- The random draws: their distributions, that each station gets its own, and that they depend only on the seed and the morning's number.
+- That spare buses after the rush change nothing, and that a morning is only given up when it can't end within 24 hours.
+- That the reference is the model in NOTES.md. All the times and counts match a slow model that follows each rider (src/model.tests), and a plain version that runs one plan at a time (src/plain_station.tests), on random corridors and plans.
+- The timetable, the choice of stations, the margins, the options, the stations file and the report.
