@@ -30,6 +30,17 @@ test "a corridor with no riders has nothing to gain" with scenarios {
   })
 }
 
+test "the advice doesn't deny a saving that the table shows to be clear" with scenarios {
+  // The timetable comes first with 5.16 ± 5.18, and the midway rule second with 4.40 ± 4.05.
+  with_stations("A,2,100,45,20,0\nB,2,60,0,0,100", () => {
+    lines = run_command("line.csv {buses} --seed 100").stdout.lines()
+    expect lines[4].contains("5.16 ± 5.18") and lines[5].contains("4.40 ± 4.05")
+    expect lines[11]
+      == "Holding pays off, but the top rule's saving is within its margin. "
+        + "Try more --mornings."
+  })
+}
+
 test "a corridor that never clears has no report" with scenarios {
   with_stations("A,1,60,0,9000,0\nB,1,60,0,0,100", () => {
     expect run_command("line.csv --capacity 1 --headway 1h --max-hold 0s") == CommandResult {
