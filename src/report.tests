@@ -1,0 +1,48 @@
+import ./comparison { ranked }
+import ./holding { Plan, Rule, no_holding }
+import ./samples { corridor_of, round_service }
+
+// What a rule saves a lone rider on each of two mornings, in seconds.
+type Seconds = Int where -3 <= it <= 9
+type Savings = (Seconds, Seconds)
+
+// With no holding, the rider waits a minute each morning.
+fn score_of(plan: Plan, savings: Savings) -> Score {
+  (first, second) = (savings.0 * 1000, savings.1 * 1000)
+  saved = first + second
+  saved_squares = F64(first * first + second * second)
+  Score {
+    plan,
+    gain: Gain { mornings: 2, riders: 2, saved, saved_squares },
+    waiting: 120_000 - saved,
+  }
+}
+
+fn report_of(by_rule: [Savings]) -> Text {
+  unheld = score_of(no_holding, (0, 0))
+  var scores: List<Score> = [unheld]
+  for at, savings in by_rule {
+    scores.push(score_of(Plan { rule: Rule.all[at], stations: [0] }, savings))
+  }
+
+  ranking = ranked(scores)
+  study = Study { unheld, ranking, steps: [ranking[0].gain] }
+  report(corridor_of("A,1,60,0,9,0\nB,1,60,0,0,100"), round_service, study)
+}
+
+// Whether a row of the printed table has a saving above its margin.
+fn shows_clear_saving(row: Str) -> Bool {
+  words = row.words().list()
+  at = words.find("±") else return false
+  saved = words[at - 1].to_float() else panic("a saving comes before the ±")
+  margin = words[at + 1].to_float() else panic("a margin comes after the ±")
+  saved > margin
+}
+
+test "the advice agrees with the table above it" (by_rule: [Savings; 3]) {
+  lines = report_of(by_rule).lines()
+  (rows, verdict) = (lines[4..8], lines[9])
+  expect verdict.starts_with("Best: ") == shows_clear_saving(rows[0])
+  expect verdict.contains("doesn't clearly pay off") == not rows.any(row => shows_clear_saving(row))
+  if verdict.strip_prefix("Best: ") is some(rest) { expect rows[0].starts_with(rest.cut('.').0) }
+}
