@@ -25,7 +25,7 @@
 - If any plan leaves a rider undelivered 24 hours into any morning, there's no report.
 - A rule decides once, when the bus is ready and the bus ahead has left. News that comes during the hold doesn't change it.
 - The midway rule expects the bus behind to be as late as it was at the last station that it left. A departure is known from that same millisecond.
-- A station is chosen only if it saves at least `--least-saving`, and more than two standard errors. The report names a best rule only if its saving on the fresh mornings is above two standard errors too.
+- A station is chosen only if it saves at least `--least-saving`, and more than two standard errors. The report names a best rule only if its saving on the fresh mornings is above two standard errors too. If only a lower rule's is, it asks for more mornings.
 - If two stations would save exactly the same, the one further down the line is chosen.
 - A rule with no station that pays off is listed with the numbers for no holding, just below it.
 - Times are kept in whole milliseconds, and an option's finer part is dropped. The ranges of the options and columns are what makes them fit in 32-bit lanes.

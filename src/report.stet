@@ -44,8 +44,14 @@ fn ranking_table(corridor: Corridor, study: Study) -> Text {
 }
 
 fn advice(corridor: Corridor, study: Study) -> Text {
+  if not study.ranking.any(score => score.gain.is_clear()) {
+    return "Holding doesn't clearly pay off at any station.\n"
+  }
+
   best = study.ranking[0]
-  if not best.gain.is_clear() { return "Holding doesn't clearly pay off at any station.\n" }
+  if not best.gain.is_clear() {
+    return "Holding pays off, but the top rule's saving is within its margin. Try more --mornings.\n"
+  }
 
   var rows: List<List<Text>> = [["Add station", "Saves a further"]]
   for step, added in best.plan.stations {
