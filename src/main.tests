@@ -50,6 +50,15 @@ test "a corridor that never clears has no report" with scenarios {
   })
 }
 
+test "a morning that's no part of the study can't stop its report" with scenarios {
+  // This seed's morning 8 has a drive so slow that it never clears.
+  with_stations("A,1,3600,3600,5,0\nB,1,3600,3600,0,100", () => {
+    study = "line.csv --capacity 40 --headway 30m --max-hold 0s --rush 12h --seed 27"
+    expect run_command("{study} --mornings 4").exit_code == 0  // Mornings 0 to 7.
+    expect run_command("{study} --mornings 5").exit_code == 1  // Mornings 0 to 9.
+  })
+}
+
 test "an option outside its range is refused by name" with scenarios {
   (option, value) = each(
     ("--capacity", "0"),
