@@ -1,7 +1,9 @@
+import random
 import ./batch { Batch }
 import ./holding { no_holding }
 import ./model
 import ./samples { corridor_of, round_service }
+import ./service { NeverClears, Service, hour }
 
 fn short_line() -> Line {
   Line.of(corridor_of("A,1,60,40,900,0\nB,2,50,20,900,30\nC,1,40,9,0,100"), round_service)
@@ -38,6 +40,29 @@ test "a score adds up exactly the sample's mornings, as the model sees them" {
 
   expect (score.gain.saved_squares / F64(savings.sum(it => it * it))).is_near(1.0, 1e-12)
   expect gains(line, Sample { seed: 4, first: 7, count }, trials)[1] == score.gain
+}
+
+test "a sample is refused just when one of its own mornings can't clear" (seed: u32) {
+  // The drives are so long and ragged that about one morning in thirty runs past 24 hours.
+  rows = List.filled_by(4, at => "S{at},1,3600,3600,1,0").join("\n")
+  service = Service { ..round_service, headway: hour, rush: 12 * hour }
+  line = Line.of(corridor_of("{rows}\nEnd,1,3600,0,0,100"), service)
+  var rng = random.new(seed)
+  sample = Sample { seed, first: rng.below(100), count: rng.between(2, 20) }
+
+  plans = [no_holding, gap_at_a]
+  clears = List.filled_by(sample.count, number => {
+    batch = Batch.draw(line, seed, sample.first + number, service.buses_in_a_day())
+    plans.all(plan => model.plain_morning(line, batch, 0, plan) is not none)
+  })
+
+  trials = plans.map(plan => Trial { plan, baseline: 0 })
+  if clears.has(false) {
+    expect compare(line, sample, trials) fails NeverClears {}
+    expect gains(line, sample, trials) fails NeverClears {}
+  } else {
+    expect compare(line, sample, trials)[1].gain == gains(line, sample, trials)[1]
+  }
 }
 
 test "a sample with more batches than parts counts each morning once" {

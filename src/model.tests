@@ -3,6 +3,7 @@
 import ./batch { Batch }
 import ./holding { Plan, Rule }
 import ./line { Line }
+import ./service { day }
 import ./simulator { Outcome }
 
 data Rider { came: Int, was_left_behind: Bool = false }
@@ -54,7 +55,7 @@ fn wanted_time(rule: Rule, line: Line, buses: [Bus], at: Int, n: Int, now: Int) 
   }
 }
 
-// Returns none if the batch has too few buses to deliver everyone.
+// Returns none if the batch's buses don't deliver everyone within the day.
 pub fn plain_morning(line: Line, batch: Batch, lane: Int, plan: Plan) -> Outcome? {
   service = line.service
   var outcome = Outcome {}
@@ -69,6 +70,7 @@ pub fn plain_morning(line: Line, batch: Batch, lane: Int, plan: Plan) -> Outcome
 
       reached = bus.left + leg.drive[lane]
       docked = [reached, berth_free, last_docking].max() else 0
+      if docked >= day and not bus.riders.is_empty() { return none }
       last_docking = docked
       outcome.extra_aboard += bus.riders.size * (docked - reached)
 
