@@ -1,6 +1,6 @@
 // A batch of mornings with every station filled in, for tests to read and change.
 import ./line { Line }
-import ./mornings { Arrivals, Leg, Mornings }
+import ./mornings { Arrivals, Leg, Mornings, Selection }
 
 pub data Batch {
   buses: Size,
@@ -10,7 +10,7 @@ pub data Batch {
 
 pub fn Batch.draw(line: Line, seed: Int, first: Int, buses: Size) -> Batch {
   var drawn = Mornings.new(line)
-  drawn.draw(seed, first, buses)
+  drawn.draw(Selection { seed, first }, buses)
   var arrivals = List.filled(line.stops.size, Arrivals {})
   var legs = List.filled(line.stops.size, List<Leg>())
   for at in 0..line.stops.size {

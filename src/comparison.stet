@@ -3,7 +3,7 @@ import parallel
 import ./branching { Branching }
 import ./holding { Plan }
 import ./line { Line }
-import ./mornings { Lane, lanes }
+import ./mornings { Lane, Selection, lanes }
 import ./simulator { Difference, Outcome, Simulator }
 import ./station { Detail }
 
@@ -12,6 +12,12 @@ pub type MorningCount = Int where 2 <= it <= 1_000_000_000
 
 // A run of a seed's numbered mornings.
 pub data Sample { seed: Int, first: Size, count: MorningCount }
+
+// Only the last batch can have fewer mornings than lanes.
+fn Sample.batch(self, number: Size) -> Selection {
+  before = number * lanes
+  Selection { seed: @seed, first: @first + before, count: min(@count - before, lanes) }
+}
 
 // A plan, and the position in the same list of the one whose cost it should be compared with.
 pub data Trial { plan: Plan, baseline: Size }
@@ -86,17 +92,16 @@ inline fn add_up<T: Copy + Owned>(
 
   plans = trials.map(trial => trial.plan)
   branching = Branching.of(plans, line.stops.size)
-  spare = simulator.spare_buses_for(line, sample.seed, sample.first, plans[0])
+  spare = simulator.spare_buses_for(line, sample.batch(0), plans[0])
   batches = sample.count.ceil_div(lanes)
   parts = min(batches, max_parts)
   by_part = parallel.filled_by(parts, part => {
     var totals = copy zeros, rivals = Simulator.new(line, plans, branching, detail, spare)
     for batch in batches * part / parts..batches * (part + 1) / parts {
-      rivals.run(sample.seed, sample.first + batch * lanes)
+      selection = sample.batch(batch)
+      rivals.run(selection)
       for at, edit total in totals {
-        for lane in 0..min(lanes, sample.count - batch * lanes) {
-          add(edit total, rivals, at, lane)
-        }
+        for lane in 0..selection.count { add(edit total, rivals, at, lane) }
       }
     }
 

@@ -10,21 +10,21 @@ const golden_gamma: u64 = 0x9e37_79b9_7f4a_7c15
 
 pub type Dice { a: [u64; lanes], b: [u64; lanes], c: [u64; lanes], d: [u64; lanes] }
 
-// Lane k gives the numbers of `random.stream(seed, first + k)`.
-pub fn Dice.new(seed: Int, first: Int) -> Dice {
+// Lane k gives the numbers of `random.stream(seed, streams[k])`.
+pub fn Dice.new(seed: Int, streams: [Int; lanes]) -> Dice {
   Dice {
-    a: seed_words(seed, first, 1),
-    b: seed_words(seed, first, 2),
-    c: seed_words(seed, first, 3),
-    d: seed_words(seed, first, 4),
+    a: seed_words(seed, streams, 1),
+    b: seed_words(seed, streams, 2),
+    c: seed_words(seed, streams, 3),
+    d: seed_words(seed, streams, 4),
   }
 }
 
 // Each stream takes the next four numbers of SplitMix64.
-fn seed_words(seed: Int, first: Int, word: Int) -> [u64; lanes] {
+fn seed_words(seed: Int, streams: [Int; lanes], word: Int) -> [u64; lanes] {
   var words = [u64(0); lanes]
   for lane in 0..lanes {
-    var bits = u64.wrap(seed) +% u64.wrap(4 * (first + lane) + word) *% golden_gamma
+    var bits = u64.wrap(seed) +% u64.wrap(4 * streams[lane] + word) *% golden_gamma
     bits = (bits ^ (bits >> 30)) *% 0xbf58_476d_1ce4_e5b9
     bits = (bits ^ (bits >> 27)) *% 0x94d0_49bb_1331_11eb
     words[lane] = bits ^ (bits >> 31)

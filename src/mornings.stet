@@ -83,6 +83,16 @@ const quantile_shift = 64 - quantiles.bits
 type LegBits = u32 where it < 1 << (quantiles.bits + share_bits)
 const rounding_mask: u64 = (1 << share_bits) - 1
 
+// Which of a seed's numbered mornings are in a batch.
+pub data Selection { seed: Int, first: Int, count: Int where 1 <= it <= lanes = lanes }
+
+// Spare lanes repeat the last morning. Any other might not clear, and that would fail the batch.
+fn Selection.by_lane(self) -> [Int; lanes] {
+  var numbers = [0; lanes]
+  for lane in 0..lanes { numbers[lane] = @first + min(lane, @count - 1) }
+  numbers
+}
+
 // A batch of mornings, kept small. A station's riders and traffic are only filled in on request.
 pub type Mornings {
   pub readonly line: read Line,
@@ -94,11 +104,11 @@ pub type Mornings {
 
 pub fn Mornings.new(line: Line) -> Mornings { Mornings { line } }
 
-// Draws the mornings whose numbers start at `first`. Each depends only on the seed and its own
-// number, and drawing it again with more buses only adds to it.
-pub simd fn Mornings.draw(edit self, seed: Int, first: Int, buses: Size) {
+// Each morning depends only on the seed and its own number, and drawing it again with more buses
+// only adds to it.
+pub simd fn Mornings.draw(edit self, selection: Selection, buses: Size) {
   stations = @line.stops.size
-  var source = Dice.new(seed, first)
+  var source = Dice.new(selection.seed, selection.by_lane())
   @crowd_dice.clear()
   for _ in 0..stations {
     @crowd_dice.push(source)

@@ -9,7 +9,7 @@ import ./branching { Branch, Branching, Junction, count_after, has_trail, rules_
 import ./dispatcher { Dispatcher, Trail }
 import ./holding { Plan }
 import ./line { Line }
-import ./mornings { Arrivals, Lane, Leg, Mornings, lanes }
+import ./mornings { Arrivals, Lane, Leg, Mornings, Selection, lanes }
 import ./reference { Draw, Progress, Rush, Scene }
 import ./service { NeverClears }
 import ./station { Departure, Detail, Group, Holder, Tally, are_within, group_size }
@@ -90,12 +90,11 @@ pub fn Simulator.new(
   Simulator { line, plans, branching, detail, spare_buses, mornings: Mornings.new(line) }
 }
 
-// Returns how many buses should follow the rush's, to deliver everyone under this plan on the
-// mornings whose numbers start at `first`. It has some to spare, for other plans and mornings.
+// Returns how many buses should follow the rush's, to deliver everyone under this plan on these
+// mornings. It has some to spare, for other plans and mornings.
 pub fn spare_buses_for(
   line: Line,
-  seed: Int,
-  first: Int,
+  selection: Selection,
   plan: Plan,
   at_least: Size = first_spare_buses,
 ) -> Size {
@@ -103,23 +102,23 @@ pub fn spare_buses_for(
   branching = Branching.of(plans, line.stops.size)
   var alone = Simulator.new(line, plans, branching, :cost_only, at_least)
   loop {
-    alone.drive(seed, first)
+    alone.drive(selection)
     if alone.has_delivered_everyone(0) { return alone.spare_buses + alone.spare_buses / 4 }
     if alone.buses == line.service.buses_in_a_day() { fail NeverClears {} }
     alone.spare_buses += alone.spare_buses / 2 + 1
   }
 }
 
-// Runs every plan on the mornings whose numbers start at `first`, until all riders are delivered.
-pub fn Simulator.run(edit self, seed: Int, first: Int) {
+// Runs every plan on these mornings, until all riders are delivered.
+pub fn Simulator.run(edit self, selection: Selection) {
   claim if succeeds { @has_run() }
 
   loop {
-    @drive(seed, first)
+    @drive(selection)
     plan = @first_unfinished_plan() else return
 
     // It's far quicker to try more and more buses on one plan than on all of them.
-    @spare_buses = spare_buses_for(@line, seed, first, @plans[plan], @spare_buses + 1)
+    @spare_buses = spare_buses_for(@line, selection, @plans[plan], @spare_buses + 1)
   }
 }
 
@@ -175,10 +174,10 @@ fn Simulator.buses_to_run(self) -> Size {
   min(@line.service.rush_buses() + @spare_buses, @line.service.buses_in_a_day())
 }
 
-fn Simulator.drive(edit self, seed: Int, first: Int) {
+fn Simulator.drive(edit self, selection: Selection) {
   claim @has_driven()
 
-  @mornings.draw(seed, first, @buses_to_run())
+  @mornings.draw(selection, @buses_to_run())
   @leave_depot(@mornings.buses)
   var arrivals = Arrivals {}, legs = List<Leg>()
   for at in 0..@line.stops.size {

@@ -47,12 +47,12 @@ data Run { outcomes: List<List<Outcome>>, buses: Size }
 fn run(line: Line, seed: Int, plans: [Plan]) -> Run {
   branching = Branching.of(plans, line.stops.size)
   var simulator = Simulator.new(line, plans, branching, :full, 1)
-  simulator.run(seed, 0)
+  simulator.run(Selection { seed, first: 0 })
   outcomes = simulator.outcomes()
 
   // Counting only the cost takes shortcuts, so every run in these tests checks that too.
   var quick = Simulator.new(line, plans, branching, :cost_only, simulator.spare_buses)
-  quick.run(seed, 0)
+  quick.run(Selection { seed, first: 0 })
   expect quick.tallies.map(tally => tally.delivery_time_sum)
     == simulator.tallies.map(tally => tally.delivery_time_sum)
   expect quick.departures == simulator.departures
@@ -221,8 +221,8 @@ test "a run doesn't depend on the one before it" (seed: u32) {
   plans = List.filled_by(6, _ => random_plan(edit rng, line))
   branching = Branching.of(plans, line.stops.size)
   var reused = Simulator.new(line, plans, branching, :full, 1)
-  reused.run(seed, 100)
-  reused.run(seed, 0)
+  reused.run(Selection { seed, first: 100 })
+  reused.run(Selection { seed, first: 0 })
   expect reused.outcomes() == run(line, seed, plans).outcomes
 }
 
