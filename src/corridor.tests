@@ -29,6 +29,13 @@ test flaw_in {
   "A,1,60,0,9,0\nB,1,60,0,0,99.99"    => :riding_past_the_end
 }
 
+test "a name is repeated even if it's typed another way" {
+  // These have a separate accent, a no-break space at the end, and capitals.
+  again = each("He\u{301}roes", "Héroes\u{a0}", "HÉROES")
+  expect flaw_in("Héroes,1,60,0,9,0\n{again},1,60,0,0,100") == :repeated_name
+  expect flaw_in("Heroes,1,60,0,9,0\n{again},1,60,0,0,100") is none
+}
+
 test "a number outside its range is refused, with its line" {
   row = each(
     "A,0,60,0,9,0",
