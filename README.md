@@ -36,7 +36,7 @@ It's a CSV file with a header, and a row for each station in the order that buse
 
 | Column | Meaning |
 |-|-|
-| `station` | Its name, which no other row has |
+| `station` | Its name, which no other row has, even in capitals |
 | `berths` | How many buses can stand at the platform, from 1 to 100 |
 | `travel_seconds` | The mean drive from the station before, or for the first row, from the depot. Up to 3,600 |
 | `travel_spread_seconds` | That drive's standard deviation, up to its mean |

@@ -1,5 +1,6 @@
 // The stations of a corridor, in the order that buses reach them, and the CSV file that lists them.
 import csv
+import unicode
 
 // The simulation keeps times and counts in 32-bit lanes, and these ranges make them fit.
 pub type Berths = Int where 1 <= it <= 100
@@ -45,7 +46,7 @@ pub fn Corridor.of(take stations: List<Station>) -> Corridor {
       fail InvalidCorridor { flaw, station: station.name }
     }
 
-    names.add(station.name)
+    names.add(unicode.name_key(station.name))
   }
 
   Corridor { stations }
@@ -57,7 +58,7 @@ pub fn Corridor.parse(text: Str) -> Corridor {
 
 fn flaw_of(station: Station, earlier_names: Set<Text>, is_last: Bool) -> Flaw? {
   if station.name.is_blank() { return :blank_name }
-  if earlier_names.has(station.name) { return :repeated_name }
+  if earlier_names.has(unicode.name_key(station.name)) { return :repeated_name }
   if station.travel_spread > station.travel { return :spread_above_travel }
   if is_last and station.riders_per_hour > 0 { return :boarding_at_the_end }
   if is_last and station.alighting < 100 { return :riding_past_the_end }
