@@ -45,9 +45,9 @@ It's a CSV file with a header, and a row for each station in the order that buse
 
 ## Reading the report
 - **Waiting** runs from reaching the platform until the rider's bus pulls out.
-- **Extra aboard** is time on a bus that's standing at a station, held, or stuck behind another. Rules are ranked by the **total** of the two.
+- **Extra aboard** is time on a bus that's standing at a station, held, or stuck behind another. A ride ends when the bus docks, so the wait to get off isn't in it. Rules are ranked by the **total** of the two.
 - **Saved** is against no holding, and the ± is two standard errors.
-- **Left behind** is the share of riders who saw at least one full bus leave.
+- **Left behind** is the share of riders who saw at least one full bus leave. With more than one berth, that includes those who are already on the bus behind.
 
 | Rule | It holds a bus until |
 |-|-|
@@ -82,7 +82,7 @@ src/reference.stet describes one morning under one plan, a bus at a time and in 
 - **Nobody leaves on a bus before they've come,** and a bus only leaves someone behind if it's full. The exception is a bus that's still there when the 24 hours end, and it never delivers its riders.
 - **No bus carries more than its capacity.**
 - **No hold lasts beyond the maximum.** A bus leaves within that time of being ready, unless the bus ahead is still in its way, and then it leaves with that one. This is about the departure times themselves, so it holds while stations are being chosen too.
-- **Extra time aboard has every rider's delay in it.** A morning's figure is exactly the time that riders spend in line for a berth, standing at stations and being held. The floats that help to add it up never change it.
+- **Extra time aboard has every rider's delay in it,** from when their bus pulls out until it docks at their own station. A morning's figure is exactly the part of that which they spend in line for a berth, standing at stations and being held. The floats that help to add it up never change it.
 - **Rival plans meet the same riders and traffic,** and a plan's morning doesn't depend on which plans run beside it, given the same draws and the same number of buses.
 - **The search uses the same cost as the ranking.** A morning's saving is the difference in waiting plus extra time aboard.
 - **A rule only uses what a dispatcher could know.** A bus's departure depends on when it's ready, when the bus ahead left, the timetable, and those departures upstream that have happened by the time that it's free to go.
