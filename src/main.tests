@@ -21,6 +21,13 @@ test "the report ranks the rules and names the stations" with scenarios {
   })
 }
 
+test "a station has to save as much as --least-saving" with scenarios {
+  // By default the best plan also has B, which saves 1.45 seconds.
+  with_stations(ragged_rows, () => {
+    expect run_command("line.csv {buses} --least-saving 2s").stdout.lines()[4].ends_with("  A, C")
+  })
+}
+
 test "a corridor with no riders has nothing to gain" with scenarios {
   with_stations("A,1,60,30,0,0\nB,1,60,0,0,100", () => {
     result = run_command("line.csv {buses}")
