@@ -9,6 +9,12 @@ fn with_stations(rows: Str, scene: fn()) {
   scenarios.run(main, autostart: false, files: [("line.csv", "{header}\n{rows}")], scene)
 }
 
+fn expect_report(rows: Str, options: Str, report: Str) {
+  with_stations(rows, () => {
+    expect run_command("line.csv {options}") == CommandResult { stdout: "{report}\n" }
+  })
+}
+
 fn refusal(message: Str) -> CommandResult {
   CommandResult { exit_code: 2, stderr: "bunching: {message}\n" }
 }
@@ -19,6 +25,48 @@ test "the report ranks the rules and names the stations" with scenarios {
   with_stations(ragged_rows, () => {
     expect run_command("line.csv {buses}") == CommandResult { stdout: ragged_report }
   })
+}
+
+test "riders who pull out together with a full bus aren't reported as left behind" with scenarios {
+  rows = "Norte,3,200,120,2000,0\nPrado,3,90,40,600,20\nCentro,3,90,30,0,100"
+  options = "--capacity 50 --headway 60s --max-hold 0s --mornings 50"
+  expect_report(rows, options, """
+    3 stations, and about 5,212 riders a morning.
+    Every rule met the same 50 mornings. Times are in seconds for the average rider.
+
+    Rule                        Waiting  Extra aboard  Total  Saved  Left behind  Holds at
+    no holding                    158.4          37.3  195.7      -        35.7%  -
+    keep to the timetable         158.4          37.3  195.7      -        35.7%  -
+    keep 60% of the headway       158.4          37.3  195.7      -        35.7%  -
+    keep 80% of the headway       158.4          37.3  195.7      -        35.7%  -
+    keep the full headway         158.4          37.3  195.7      -        35.7%  -
+    leave midway between buses    158.4          37.3  195.7      -        35.7%  -
+
+    Holding doesn't clearly pay off at any station.
+
+    Every rider was delivered. Fullest bus: 50 of 50. Longest hold: 0s of 0s.
+    """)
+}
+
+test "with one berth, all who miss a full bus are reported as left behind" with scenarios {
+  rows = "Norte,1,200,120,2000,0\nPrado,1,90,40,600,20\nCentro,1,90,30,0,100"
+  options = "--capacity 50 --headway 60s --max-hold 0s --mornings 50"
+  expect_report(rows, options, """
+    3 stations, and about 5,212 riders a morning.
+    Every rule met the same 50 mornings. Times are in seconds for the average rider.
+
+    Rule                        Waiting  Extra aboard  Total  Saved  Left behind  Holds at
+    no holding                    165.5          46.5  212.0      -        58.7%  -
+    keep to the timetable         165.5          46.5  212.0      -        58.7%  -
+    keep 60% of the headway       165.5          46.5  212.0      -        58.7%  -
+    keep 80% of the headway       165.5          46.5  212.0      -        58.7%  -
+    keep the full headway         165.5          46.5  212.0      -        58.7%  -
+    leave midway between buses    165.5          46.5  212.0      -        58.7%  -
+
+    Holding doesn't clearly pay off at any station.
+
+    Every rider was delivered. Fullest bus: 50 of 50. Longest hold: 0s of 0s.
+    """)
 }
 
 test "a station has to save as much as --least-saving" with scenarios {

@@ -85,6 +85,34 @@ test "a rider who is left behind twice counts once" {
   }
 }
 
+// A has three berths, and a bus takes 3 riders. With a drive of 60 s, bus 0 would leave it full at
+// 173 s, bus 1 at 273 s, and so on.
+fn left_behind_at_a(crowds: [Int], drives: [i32]) -> Int {
+  line =
+    Line.of(corridor_of("A,3,60,0,0,0\nB,1,30,0,0,100"), Service { ..round_service, capacity: 3 })
+  var batch = with_crowds(line, crowds)
+  for bus, drive in drives { batch.legs[0][bus].drive = [drive; lanes] }
+  follow(line, batch, no_holding).outcomes[0].left_behind
+}
+
+test "a rider isn't left behind by a bus that leaves in the same millisecond as their own" {
+  expect left_behind_at_a([6], [160_000, 60_000]) == 0
+  expect left_behind_at_a([6], [160_000, 60_001]) == 3
+  expect left_behind_at_a([8], [160_000, 60_000]) == 2
+  expect left_behind_at_a([8], [260_000, 160_000, 60_000]) == 0
+}
+
+test "a rider who missed an earlier bus counts, whichever of three they then take" {
+  // Bus 0 leaves 7 riders at 173 s, and 2 more come after that. Buses 1 to 3 all leave at 473 s.
+  expect left_behind_at_a([10, 0, 0, 0, 0, 0, 0, 2], [60_000, 260_000, 160_000, 60_000]) == 7
+}
+
+test "a rider is left behind by a full bus that leaves just as they come, and no sooner" {
+  // The fourth rider comes at 176.496 s.
+  expect left_behind_at_a([3, 0, 0, 0, 0, 0, 1], [63_496]) == 1
+  expect left_behind_at_a([3, 0, 0, 0, 0, 0, 1], [63_495]) == 0
+}
+
 test "a late bus collects more riders, until the next one catches it" {
   rows = List.filled_by(12, at => "S{at},2,60,0,720,50").join("\n")
   line =
