@@ -6,7 +6,7 @@ import ./line { Line }
 import ./service { day }
 import ./simulator { Outcome }
 
-data Rider { came: Int, was_left_behind: Bool = false }
+data Rider { came: Int }
 data Bus { left: Int, riders: List<Rider> = [], departures: List<Int> = [] }
 
 // Everyone who comes to a station, in order.
@@ -62,6 +62,7 @@ pub fn plain_morning(line: Line, batch: Batch, lane: Int, plan: Plan) -> Outcome
   var buses = List.filled_by(batch.buses, n => Bus { left: (n + 1) * Int(service.headway) })
   for at, stop in line.stops {
     var platform = riders_of(line, batch, at, lane), last_docking = 0
+    var full_departures = List<Int>()
     for n in 0..buses.size {
       ahead_left = if n > 0 { buses[n - 1].left } else { 0 }
       berth_free = if n >= stop.berths { buses[n - stop.berths].left } else { 0 }
@@ -106,14 +107,10 @@ pub fn plain_morning(line: Line, batch: Batch, lane: Int, plan: Plan) -> Outcome
       outcome.extra_aboard += seated * (now - docked)
       for rider in bus.riders[seated..] {
         outcome.waiting += now - rider.came
-        if rider.was_left_behind { outcome.left_behind += 1 }
+        if full_departures.any(time => rider.came <= time < now) { outcome.left_behind += 1 }
       }
 
-      for place in 0..platform.size {
-        if platform[place].came > now { break }
-        platform[place].was_left_behind = true
-      }
-
+      if bus.riders.size == service.capacity { full_departures.push(now) }
       buses[n] = bus
     }
 

@@ -16,7 +16,7 @@ data Departure { time: [Time; lanes] = [0; lanes], load: [Load; lanes] = [0; lan
 data Tally {
   boarded: [Riders; lanes] = [0; lanes],
   delivered: [i32; lanes] = [0; lanes],
-  left_behind: [i32; lanes] = [0; lanes],        // Riders who saw at least one full bus leave.
+  left_behind: [i32; lanes] = [0; lanes],        // Riders who saw a full bus leave before theirs.
   boarding_time_sum: [Int; lanes] = [0; lanes],  // The sum of the times at which riders left.
   extra_aboard: [Int; lanes] = [0; lanes],       // Time on a bus that's standing or stuck in line.
   last_delivery: [Time; lanes] = [0; lanes],
@@ -195,22 +195,34 @@ fn Tally.release(
   left
 }
 
-// Boards those who have `arrived` and fit, and returns the bus's load. `seen` is how many had come
-// when the bus ahead left, so that nobody is counted as left behind twice.
+// Returns when the last full bus left that did so before `now`. If none did, it's 0, when nobody
+// has come.
+fn last_full_before(now: [Time; lanes], buses: [Departure], capacity: Load) -> [Time; lanes] {
+  var times: [Time; lanes] = [0; lanes]
+  for lane in 0..lanes {
+    full = buses.last_where(bus => bus.load[lane] == capacity and bus.time[lane] < now[lane])
+    if full is some(bus) { times[lane] = bus.time[lane] }
+  }
+
+  times
+}
+
+// Boards those who have `arrived` and fit, and returns the bus's load. `passed` is how many had
+// come when a full bus last left, at an earlier time than this one.
 fn Tally.count_riders(
   edit self,
   capacity: Load,
   docking: Docking,
   arrived: [Riders; lanes],
-  seen: [Riders; lanes],
+  passed: [Riders; lanes],
 ) -> [Load; lanes] {
   var load: [Load; lanes] = [0; lanes]
   for lane in 0..lanes {
     on = boarders(arrived[lane], @boarded[lane], capacity - docking.staying[lane])
     load[lane] = docking.staying[lane] + on
+    @left_behind[lane] += (passed[lane] - @boarded[lane]).clamp(0, on)
     @boarded[lane] += on
     @delivered[lane] += docking.off[lane]
-    @left_behind[lane] += arrived[lane] - max(@boarded[lane], seen[lane])
     @fullest[lane] = max(@fullest[lane], load[lane])
   }
 
@@ -255,7 +267,6 @@ fn serve(
   rush_buses = service.rush_buses()
   var tally = Tally {}
   var docked: [Time; lanes] = [0; lanes], left: [Time; lanes] = [0; lanes]
-  var seen: [Riders; lanes] = [0; lanes]  // The riders who had come when the last bus left.
   for bus, leg in legs {
     if bus >= stop.berths {
       berth_free = outgoing[bus - stop.berths].time
@@ -276,9 +287,9 @@ fn serve(
 
     // Anyone who comes while it's held or blocked steps on without delaying it.
     arrived = platform.arrived(left)
-    load = tally.count_riders(service.capacity, docking, arrived, seen)
+    passed = platform.arrived(last_full_before(left, outgoing[..bus], service.capacity))
+    load = tally.count_riders(service.capacity, docking, arrived, passed)
     tally.count_times(docking, left, load)
-    seen = arrived
 
     outgoing[bus] = Departure { time: left, load }
   }

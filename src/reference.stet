@@ -154,13 +154,31 @@ pub spec fn Scene.visit(self, number: Int) -> Visit {
   Visit { aboard, drive, reached, docked, off, unloaded, queued, ready, free, left, on, boarded }
 }
 
+// Whether a full bus left once this rider had come, and their own `bus` left later than it. A
+// station's riders are numbered from 0, in the order that they came.
+pub spec fn Scene.is_left_behind(self, rider: Int, bus: Int) -> Bool {
+  any other in 0..@draw.legs.size {
+    full = @visit(other)
+    full.load() >= @service.capacity
+      and rider < @come_by(full.left)
+      and full.left < @visit(bus).left
+  }
+}
+
+// How many of those who get on this bus were left behind. A rider only gets on one.
+pub spec fn Scene.left_behind(self, bus: Int) -> Int {
+  claim 0 <= result <= @visit(bus).on
+
+  first = @visit(bus - 1).boarded
+  range_list(first, first + @visit(bus).on).count(rider => @is_left_behind(rider, bus))
+}
+
 // The sums once this many buses have left.
 pub spec fn Scene.sums(self, buses: Int) -> Sums {
   decreases buses
 
   if buses <= 0 { return @past.sums }
-  (sums, visit, ahead) = (@sums(buses - 1), @visit(buses - 1), @visit(buses - 2))
-  seen = if buses == 1 { 0 } else { @come_by(ahead.left) }
+  (sums, visit) = (@sums(buses - 1), @visit(buses - 1))
   Sums {
     boarded: sums.boarded + visit.on,
     delivered: sums.delivered + visit.off,
@@ -169,7 +187,7 @@ pub spec fn Scene.sums(self, buses: Int) -> Sums {
       + visit.off * visit.docked
       - visit.aboard * visit.drive,
     extra_aboard: sums.extra_aboard + visit.delay(),
-    left_behind: sums.left_behind + @come_by(visit.left) - max(visit.boarded, seen),
+    left_behind: sums.left_behind + @left_behind(buses - 1),
     holds: sums.holds + min(visit.hold(), 1),
     held: sums.held + visit.hold(),
     longest_hold: max(sums.longest_hold, visit.hold()),
@@ -247,6 +265,10 @@ pub proof fn every_morning_keeps_the_rules(rush: Rush, lane: Lane, rules: [Rule?
   claim morning.buses.size == rush.buses
   claim every bus in morning.buses { bus.load <= service.capacity }
   claim sums.fullest <= service.capacity, sums.longest_hold <= service.max_hold
+
+  // No more riders are left behind than got on, and none unless some bus was full.
+  claim 0 <= sums.left_behind <= sums.boarded
+  claim sums.left_behind == 0 or sums.fullest >= service.capacity
 
   // The simulator only adds up when riders got on and off. Once they're all off, the difference
   // is exactly the time that they lost aboard, in holds and otherwise.

@@ -92,6 +92,7 @@ proof fn sums_keep_the_rules(scene: Scene, count: Int) {
       and every number in 0..count { scene.visit(number).load() <= service.capacity }
   }
 
+  claim 0 <= sums.left_behind - was.left_behind <= sums.boarded - was.boarded
   claim sums.longest_hold <= max(was.longest_hold, service.max_hold)
   claim sums.extra_aboard - sums.delivery_time_sum + sums.boarding_time_sum - riding_since(went)
     == was.extra_aboard - was.delivery_time_sum + was.boarding_time_sum - riding_since(came)
@@ -102,6 +103,22 @@ proof fn sums_keep_the_rules(scene: Scene, count: Int) {
     each_bus_after(scene, last)
     delay_is_the_rest(scene.visit(last), scene.past.bus(last).time)
   }
+}
+
+proof fn only_full_buses_leave_riders(scene: Scene, count: Int) {
+  spec was = scene.past.sums
+  spec sums = scene.sums(count)
+
+  require 0 <= count <= scene.draw.legs.size
+  decreases count
+
+  claim sums.fullest >= was.fullest
+  claim every number in 0..count { scene.visit(number).load() <= sums.fullest }
+  claim sums.left_behind == was.left_behind or any number in 0..scene.draw.legs.size {
+    scene.visit(number).load() >= scene.service.capacity
+  }
+
+  if count > 0 { only_full_buses_leave_riders(scene, count - 1) }
 }
 
 pub proof fn station_keeps_the_rules(scene: Scene) {
@@ -122,6 +139,9 @@ pub proof fn station_keeps_the_rules(scene: Scene) {
       and every bus in next.buses { bus.load <= service.capacity }
   }
 
+  claim 0 <= next.sums.left_behind - past.sums.left_behind <= next.sums.boarded - past.sums.boarded
+  claim next.sums.fullest >= past.sums.fullest
+  claim next.sums.left_behind == past.sums.left_behind or next.sums.fullest >= service.capacity
   claim next.sums.longest_hold <= max(past.sums.longest_hold, service.max_hold)
   claim next.sums.extra_aboard
       - next.sums.delivery_time_sum
@@ -134,6 +154,7 @@ pub proof fn station_keeps_the_rules(scene: Scene) {
 
   count = scene.draw.legs.size
   sums_keep_the_rules(scene, count)
+  only_full_buses_leave_riders(scene, count)
   if count > 0 { every_stop_keeps_the_rules(scene, count - 1) }
 }
 
