@@ -10,12 +10,12 @@ A late bus collects more riders and gets later, until the next one catches it. T
 Every rule met the same 4,000 mornings. Times are in seconds for the average rider.
 
 Rule                        Waiting  Extra aboard  Total         Saved  Left behind  Holds at
-keep the full headway         100.1         207.8  307.9  22.46 ± 0.30         6.4%  Portal Norte, Calle 161, Calle 106
-leave midway between buses    108.0         202.8  310.8  19.50 ± 0.28         8.3%  Portal Norte, Toberín, Mazurén
-keep 80% of the headway       103.6         207.5  311.2  19.15 ± 0.28         7.5%  Portal Norte, Calle 161, Calle 106
-keep to the timetable         110.0         203.7  313.7  16.63 ± 0.28         8.7%  Portal Norte, Toberín, Calle 146
-keep 60% of the headway       109.4         206.5  315.9  14.41 ± 0.22         8.8%  Calle 161, Calle 142, Calle 106
-no holding                    123.1         207.3  330.3             -        12.6%  -
+keep the full headway         100.1         207.8  307.9  22.46 ± 0.30         5.0%  Portal Norte, Calle 161, Calle 106
+leave midway between buses    108.0         202.8  310.8  19.50 ± 0.28         6.1%  Portal Norte, Toberín, Mazurén
+keep 80% of the headway       103.6         207.5  311.2  19.15 ± 0.28         6.0%  Portal Norte, Calle 161, Calle 106
+keep to the timetable         110.0         203.7  313.7  16.63 ± 0.28         6.3%  Portal Norte, Toberín, Calle 146
+keep 60% of the headway       109.4         206.5  315.9  14.41 ± 0.22         7.1%  Calle 161, Calle 142, Calle 106
+no holding                    123.1         207.3  330.3             -         9.9%  -
 
 Best: keep the full headway. It makes 164.9 holds a morning, which average 37.8 seconds.
 
@@ -47,7 +47,7 @@ It's a CSV file with a header, and a row for each station in the order that buse
 - **Waiting** runs from reaching the platform until the rider's bus pulls out.
 - **Extra aboard** is time on a bus that's standing at a station, held, or stuck behind another. A ride ends when the bus docks, so the wait to get off isn't in it. Rules are ranked by the **total** of the two.
 - **Saved** is against no holding, and the ± is two standard errors.
-- **Left behind** is the share of riders who saw at least one full bus leave. With more than one berth, that includes those who are already on the bus behind.
+- **Left behind** is the share of riders who saw a full bus leave before their own did. A bus that pulls out in the same millisecond as theirs doesn't count.
 
 | Rule | It holds a bus until |
 |-|-|
@@ -82,6 +82,7 @@ src/reference.stet describes one morning under one plan, a bus at a time and in 
 - **Nobody leaves on a bus before they've come,** and a bus only leaves someone behind if it's full. The exception is a bus that's still there when the 24 hours end, and it never delivers its riders.
 - **No bus carries more than its capacity.**
 - **No hold lasts beyond the maximum.** A bus leaves within that time of being ready, unless the bus ahead is still in its way, and then it leaves with that one. This is about the departure times themselves, so it holds while stations are being chosen too.
+- **A rider counts as left behind just when a full bus left before their own,** at or after the moment that they came. Each counts once, however many buses they missed.
 - **Extra time aboard has every rider's delay in it,** from when their bus pulls out until it docks at their own station. A morning's figure is exactly the part of that which they spend in line for a berth, standing at stations and being held. The floats that help to add it up never change it.
 - **Rival plans meet the same riders and traffic,** and a plan's morning doesn't depend on which plans run beside it, given the same draws and the same number of buses.
 - **The search uses the same cost as the ranking.** A morning's saving is the difference in waiting plus extra time aboard.

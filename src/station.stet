@@ -50,7 +50,7 @@ pub data Tally {
 
   // The rest are only counted in full detail.
   boarding_time_sum: [Int; lanes] = [0; lanes],  // The sum of the times at which riders left.
-  left_behind: [Int; lanes] = [0; lanes],        // Riders who saw at least one full bus leave.
+  left_behind: [Int; lanes] = [0; lanes],        // Riders who saw a full bus leave before theirs.
   holds: [Int; lanes] = [0; lanes],
   held: [Int; lanes] = [0; lanes],  // The holds' total length.
   longest_hold: [Time; lanes] = [0; lanes],
@@ -83,6 +83,9 @@ data Stand {
   ready: [[Ready; lanes]; group_size] = [[0; lanes]; group_size],
   boarded: [[Riders; lanes]; group_size] = [[0; lanes]; group_size],
   seen: [[Riders; lanes]; group_size] = [[0; lanes]; group_size],  // Come, when the last bus left.
+
+  // The riders who had come when a bus last left at an earlier time than that one.
+  passed: [[Riders; lanes]; group_size] = [[0; lanes]; group_size],
 
   scratch: Scratch<group_size> = Scratch.new(),
 
@@ -376,7 +379,8 @@ inline fn Stand.board_latecomers(
   arrived
 }
 
-// Counts what only the report needs. Nobody is counted as left behind twice.
+// Counts what only the report needs. A rider counts as left behind when they get on, if they had
+// come when an earlier bus left, since they would have taken that one if it had room.
 inline fn Stand.count_details(
   edit self,
   member: Member,
@@ -388,10 +392,21 @@ inline fn Stand.count_details(
   proved require @is_docked(member), @has_left(member, bus), @have_come(arrived, member)
   proved require @are_departures(ahead_left, member, @number - 1)
   proved require @has_details(member, tally, @number)
-  claim @has_details(member, tally, @number + 1), are_same_but(@seen, old @seen, member)
+  proved require @group.draw.arrivals.add_up()
+  claim @has_details(member, tally, @number + 1)
+  claim are_same_but(@seen, old @seen, member), are_same_but(@passed, old @passed, member)
+
+  left = bus.time[member]
+  var passed = [Riders(0); lanes]
+  for lane in 0..lanes {
+    passed[lane] = if left[lane] > ahead_left[lane] {
+      @seen[member][lane]
+    } else {
+      @passed[member][lane]
+    }
+  }
 
   var on = [i32(0); lanes], missed = [i32(0); lanes], hold = [i32(0); lanes]
-  left = bus.time[member]
   for lane in 0..lanes {
     invariant every other in 0..lanes {
       (scene, visit) = (@scene(member, other), @visit(member, other))
@@ -404,15 +419,18 @@ inline fn Stand.count_details(
     }
 
     proof next_boarding(@scene(member, lane), @number)
+    proof passed_riders_are_counted(@scene(member, lane), @number)
     load: Load = i32(bus.load[member][lane])
     on[lane] = load - @staying[member][lane]
-    missed[lane] = arrived[lane] - max(@boarded[member][lane], @seen[member][lane])
+    came_since = max(@boarded[member][lane] - passed[lane], 0)
+    missed[lane] = max(on[lane] - came_since, 0)
     hold[lane] = left[lane] - max(min(@ready[member][lane], day), ahead_left[lane])
     tally.longest_hold[lane] = max(tally.longest_hold[lane], hold[lane])
     tally.fullest[lane] = max(tally.fullest[lane], load)
   }
 
   @seen[member] = arrived
+  @passed[member] = passed
   for lane in 0..lanes {
     tally.boarding_time_sum[lane] += Int(on[lane]) * Int(left[lane])
     tally.left_behind[lane] += missed[lane]

@@ -33,6 +33,27 @@ pub proof fn boarders_have_come(scene: Scene, now: Int, boarded: Int, room: Int)
   }
 }
 
+proof fn leaves_no_sooner(scene: Scene, early: Int, late: Int) {
+  require 0 <= early <= late < scene.draw.legs.size
+  decreases late
+  claim scene.visit(early).left <= scene.visit(late).left
+
+  if early < late { leaves_no_sooner(scene, early, late - 1) }
+}
+
+pub proof fn buses_leave_in_order(scene: Scene, number: Int) {
+  require 0 <= number < scene.draw.legs.size
+  claim every other in 0..number { scene.visit(other).left <= scene.visit(number).left } by {
+    leaves_no_sooner(scene, other, number)
+  }
+
+  claim every other in number..scene.draw.legs.size {
+    scene.visit(number).left <= scene.visit(other).left
+  } by {
+    leaves_no_sooner(scene, number, other)
+  }
+}
+
 proof fn lateness_is_known(one: [Report], other: [Report], headway: Int, bus: Int, now: Int) {
   require agree_until(one, other, now)
   claim known_lateness(one, headway, bus, now) == known_lateness(other, headway, bus, now)

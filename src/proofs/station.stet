@@ -298,6 +298,19 @@ spec fn Tally.has_counts(self, lane: Lane, sums: Sums) -> Bool {
     and @held[lane] == sums.held
 }
 
+// The riders who had come when a bus last left at an earlier time than this one.
+spec fn passed_before(scene: Scene, number: Int) -> Int {
+  decreases number
+
+  if number <= 0 { return 0 }
+  ahead_left = scene.visit(number - 1).left
+  if scene.visit(number).left > ahead_left {
+    scene.come_by(ahead_left)
+  } else {
+    passed_before(scene, number - 1)
+  }
+}
+
 // Whether this many buses have been counted in full detail.
 spec fn Stand.has_details(self, member: Member, tally: Tally, count: Int) -> Bool {
   every lane in 0..lanes {
@@ -306,6 +319,7 @@ spec fn Stand.has_details(self, member: Member, tally: Tally, count: Int) -> Boo
       and tally.has_counts(lane, scene.sums(count))
       and @seen[member][lane]
         == if count == 0 { 0 } else { scene.come_by(scene.visit(count - 1).left) }
+      and @passed[member][lane] == passed_before(scene, count - 1)
   }
 }
 
@@ -430,6 +444,54 @@ proof fn next_hold(scene: Scene, number: Int, dispatcher: Dispatcher) {
   spec wanted = dispatcher.wanted(number, ahead.left, visit.free, scene.lane)
   claim visit.free == min(max(visit.ready, ahead.left), day)
   claim visit.left == max(visit.free, min(min(wanted, visit.ready + scene.service.max_hold), day))
+}
+
+// A rider who isn't on a bus ahead was left behind just if they had come before an earlier
+// departure.
+proof fn passed_is_left_behind(scene: Scene, number: Int, rider: Int) {
+  require scene.draw.arrivals.add_up(), 0 <= number < scene.draw.legs.size
+  require rider >= scene.visit(number - 1).boarded
+  decreases number
+  claim scene.is_left_behind(rider, number) == (rider < passed_before(scene, number))
+
+  reference.buses_leave_in_order(scene, number)
+  if number > 0 {
+    ahead = scene.visit(number - 1)
+    reference.every_stop_keeps_the_rules(scene, number - 1)
+    passed_is_left_behind(scene, number - 1, rider)
+    prove every other in 0..number {
+      scene.come_by(scene.visit(other).left) <= scene.come_by(ahead.left)
+    } by {
+      reference.buses_leave_in_order(scene, number - 1)
+      reference.only_more_come(scene, scene.visit(other).left, ahead.left)
+    }
+  }
+}
+
+proof fn first_riders_are_counted(scene: Scene, number: Int, count: Int) {
+  spec first = scene.visit(number - 1).boarded
+
+  require scene.draw.arrivals.add_up(), 0 <= number < scene.draw.legs.size, count >= 0
+  decreases count
+
+  claim range_list(first, first + count).count(rider => scene.is_left_behind(rider, number))
+    == max(min(passed_before(scene, number) - first, count), 0)
+
+  if count > 0 {
+    first_riders_are_counted(scene, number, count - 1)
+    passed_is_left_behind(scene, number, first + count - 1)
+  }
+}
+
+proof fn passed_riders_are_counted(scene: Scene, number: Int) {
+  spec visit = scene.visit(number)
+
+  require scene.draw.arrivals.add_up(), 0 <= number < scene.draw.legs.size
+
+  claim scene.left_behind(number)
+    == max(visit.on - max(visit.boarded - passed_before(scene, number), 0), 0)
+
+  first_riders_are_counted(scene, number, visit.on)
 }
 
 proof fn platform_is_right(group: Group, platform: Platform, member: Int, lane: Lane, now: Int) {
