@@ -3,6 +3,7 @@ import server/scenarios { CommandResult, run_command }
 import ./samples { header, ragged_rows }
 
 const ragged_report: Str = embed "ragged_report.txt"
+const caracas: Str = embed "../examples/caracas.csv"
 
 // Runs a test's commands on a machine where line.csv has these stations.
 fn with_stations(rows: Str, scene: fn()) {
@@ -25,6 +26,131 @@ test "the report ranks the rules and names the stations" with scenarios {
   with_stations(ragged_rows, () => {
     expect run_command("line.csv {buses}") == CommandResult { stdout: ragged_report }
   })
+}
+
+test "the example's advice doesn't favor its one-berth stations" with scenarios {
+  rows = caracas.trim_prefix("{header}\n")
+  options = "--capacity 160 --headway 90s --max-hold 45s --mornings 48"
+  expect_report(rows, options, """
+    24 stations, and about 17,994 riders a morning.
+    Every rule met the same 48 mornings. Times are in seconds for the average rider.
+
+    Rule                        Waiting  Extra aboard  Total         Saved  Left behind  Holds at
+    leave midway between buses    108.5         203.6  312.1  18.04 ± 3.01         6.1%  Portal Norte, Toberín, Mazurén
+    keep the full headway         107.4         204.8  312.2  17.88 ± 3.23         5.6%  Portal Norte, Toberín, Mazurén
+    keep to the timetable         110.1         204.5  314.5  15.57 ± 2.64         6.3%  Portal Norte, Toberín, Calle 146
+    keep 80% of the headway       111.7         205.0  316.7  13.40 ± 2.88         6.9%  Portal Norte, Toberín, Calle 161
+    keep 60% of the headway       114.3         206.3  320.5   9.56 ± 2.13         8.1%  Portal Norte, Mazurén, Alcalá
+    no holding                    122.4         207.7  330.1             -         9.7%  -
+
+    Best: leave midway between buses. It makes 124.0 holds a morning, which average 27.1 seconds.
+
+    Add station   Saves a further
+    Portal Norte      7.43 ± 2.50
+    Mazurén           6.00 ± 1.51
+    Toberín           4.61 ± 1.60
+
+    Every rider was delivered. Fullest bus: 160 of 160. Longest hold: 45s of 45s.
+    """)
+}
+
+test "the example's advice is the same with a second berth at those stations" with scenarios {
+  rows = caracas.trim_prefix("{header}\n").replace(",1,", ",2,")
+  options = "--capacity 160 --headway 90s --max-hold 45s --mornings 48"
+  expect_report(rows, options, """
+    24 stations, and about 17,994 riders a morning.
+    Every rule met the same 48 mornings. Times are in seconds for the average rider.
+
+    Rule                        Waiting  Extra aboard  Total         Saved  Left behind  Holds at
+    leave midway between buses    109.6         202.9  312.4  19.11 ± 3.05         5.8%  Portal Norte, Toberín, Mazurén
+    keep the full headway         108.7         204.2  312.9  18.65 ± 3.20         5.4%  Portal Norte, Toberín, Mazurén
+    keep to the timetable         111.5         203.8  315.3  16.24 ± 2.60         6.0%  Portal Norte, Toberín, Calle 146
+    keep 80% of the headway       113.0         204.3  317.3  14.27 ± 2.90         6.6%  Portal Norte, Toberín, Calle 161
+    keep 60% of the headway       115.3         205.3  320.7  10.88 ± 2.06         7.8%  Portal Norte, Calle 142, Alcalá
+    no holding                    124.5         207.1  331.6             -         9.5%  -
+
+    Best: leave midway between buses. It makes 123.4 holds a morning, which average 27.1 seconds.
+
+    Add station   Saves a further
+    Portal Norte      7.85 ± 2.61
+    Toberín           5.86 ± 1.44
+    Mazurén           5.40 ± 1.67
+
+    Every rider was delivered. Fullest bus: 160 of 160. Longest hold: 45s of 45s.
+    """)
+}
+
+test "time in line for a berth uses up the maximum hold" with scenarios {
+  rows = "Norte,1,200,80,60,0\nPrado,1,60,5,100,0\nFlores,2,60,5,1500,50\nCentro,2,60,5,0,100"
+  options = "--capacity 160 --headway 90s --max-hold 30s --mornings 100 --stations 2"
+  expect_report(rows, options, """
+    4 stations, and about 3,325 riders a morning.
+    Every rule met the same 100 mornings. Times are in seconds for the average rider.
+
+    Rule                        Waiting  Extra aboard  Total         Saved  Left behind  Holds at
+    keep the full headway          99.0           5.7  104.7  22.19 ± 1.08         0.5%  Norte, Prado
+    leave midway between buses     99.8           6.2  106.0  20.92 ± 0.90         0.3%  Prado, Flores
+    keep to the timetable         101.5           6.3  107.9  19.07 ± 0.85         0.3%  Prado, Flores
+    keep 80% of the headway       102.4           6.1  108.5  18.37 ± 0.89         0.7%  Prado, Flores
+    keep 60% of the headway       106.6           6.3  112.9  14.06 ± 0.79         0.8%  Prado, Flores
+    no holding                    120.2           6.8  126.9             -         0.4%  -
+
+    Best: keep the full headway. It makes 82.8 holds a morning, which average 22.2 seconds.
+
+    Add station  Saves a further
+    Prado           11.74 ± 0.66
+    Norte           10.44 ± 0.64
+
+    Every rider was delivered. Fullest bus: 160 of 160. Longest hold: 30s of 30s.
+    """)
+}
+
+test "time stuck behind a slower bus uses up the maximum, though berths are free" with scenarios {
+  rows = "Norte,100,300,150,60,0\nPrado,100,60,5,1500,50\nCentro,100,60,5,0,100"
+  options = "--capacity 160 --headway 120s --max-hold 60s --mornings 100 --stations 1"
+  expect_report(rows, options, """
+    3 stations, and about 3,121 riders a morning.
+    Every rule met the same 100 mornings. Times are in seconds for the average rider.
+
+    Rule                        Waiting  Extra aboard  Total         Saved  Left behind  Holds at
+    keep the full headway         176.9           2.0  178.9  19.18 ± 1.41         3.6%  Norte
+    keep to the timetable         177.9           2.0  179.9  18.12 ± 1.45         3.3%  Norte
+    leave midway between buses    179.1           2.2  181.3  16.79 ± 1.10         3.9%  Prado
+    keep 80% of the headway       181.9           2.2  184.1  13.99 ± 1.10         6.1%  Prado
+    keep 60% of the headway       184.1           2.2  186.2  11.81 ± 1.02         6.2%  Prado
+    no holding                    195.8           2.2  198.0             -         4.3%  -
+
+    Best: keep the full headway. It makes 23.4 holds a morning, which average 40.8 seconds.
+
+    Add station  Saves a further
+    Norte           19.18 ± 1.41
+
+    Every rider was delivered. Fullest bus: 160 of 160. Longest hold: 60s of 60s.
+    """)
+}
+
+test "buses that are far apart get the whole maximum" with scenarios {
+  rows = "Norte,1,100,25,60,0\nPrado,1,60,5,900,50\nCentro,1,60,5,0,100"
+  options = "--capacity 160 --headway 300s --max-hold 30s --mornings 100 --stations 1"
+  expect_report(rows, options, """
+    3 stations, and about 1,919 riders a morning.
+    Every rule met the same 100 mornings. Times are in seconds for the average rider.
+
+    Rule                        Waiting  Extra aboard  Total        Saved  Left behind  Holds at
+    leave midway between buses    153.7           2.3  156.0  2.67 ± 0.39         0.0%  Norte
+    keep the full headway         153.8           2.3  156.1  2.64 ± 0.39         0.0%  Norte
+    keep to the timetable         153.8           2.5  156.3  2.37 ± 0.31         0.0%  Prado
+    keep 80% of the headway       155.3           2.3  157.6  1.05 ± 0.23         0.0%  Prado
+    no holding                    156.4           2.3  158.7            -         0.0%  -
+    keep 60% of the headway       156.4           2.3  158.7            -         0.0%  -
+
+    Best: leave midway between buses. It makes 13.9 holds a morning, which average 19.0 seconds.
+
+    Add station  Saves a further
+    Norte            2.67 ± 0.39
+
+    Every rider was delivered. Fullest bus: 148 of 160. Longest hold: 30s of 30s.
+    """)
 }
 
 test "riders who pull out together with a full bus aren't reported as left behind" with scenarios {

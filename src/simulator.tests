@@ -165,6 +165,38 @@ test "the gap rules hold the bus behind a late one" {
   expect hold_at_b(:gap_100, 8, 105_000).longest_hold == 30_000
 }
 
+// The rush has two buses, which may be held for 45 s, and whose doors take 20 s. Bus 0 docks at A
+// at 330 s and boards its `riders`. Bus 1 has caught up with it, so the rule asks for a long hold.
+fn catch_up(berths: Int, riders: Int, reached: i32, stations: List<Size>) -> Trace {
+  service = Service { ..round_service, rush: 200_000, doors: 20_000, max_hold: 45_000 }
+  line = Line.of(corridor_of("A,{berths},60,0,0,0\nB,2,30,0,0,0\nC,2,40,0,0,100"), service)
+  var batch = with_crowds(line, [riders])
+  batch.legs[0][0].drive = [230_000; lanes]
+  batch.legs[0][1].drive = [reached - 200_000; lanes]
+  follow(line, batch, Plan { rule: :gap_100, stations })
+}
+
+test "time in line and time blocked both use up the maximum, and neither is a hold" {
+  // Bus 1 docks with bus 0 and is ready at 350 s. Bus 0 leaves at 360 s, or else at 370 s.
+  (riders, leaves, held) = each((10, 365_000, 5000), (20, 370_000, 0))
+  followed = catch_up(2, riders, 300_000, [0])
+  expect followed.departures[1][1].time[0][0] == leaves
+  expect followed.outcomes[0].held == held
+}
+
+test "a bus that stood in line for the maximum or longer isn't held" {
+  // With one berth, bus 1 docks when bus 0 leaves at 350 s, and is ready at 370 s.
+  (reached, held) =
+    each((350_000, 45_000), (320_000, 15_000), (305_001, 1), (305_000, 0), (200_000, 0))
+  followed = catch_up(1, 0, i32(reached), [0])
+  expect followed.departures[1][1].time[0][0] == 370_000 + held
+  expect followed.outcomes[0].held == held
+}
+
+test "time in line at one station doesn't shorten the hold at the next" {
+  expect catch_up(1, 0, 200_000, [0, 1]).outcomes[0] is Outcome { holds: 1, held: 45_000, .. }
+}
+
 test "the midway rule can't see a delay that hasn't been reported" {
   line = Line.of(corridor_of(three_stations), round_service)
   var batch = with_crowds(line, [])
