@@ -90,7 +90,8 @@ pub fn plain_morning(line: Line, batch: Batch, lane: Int, plan: Plan) -> Outcome
       if plan.rule is some(rule)
           and plan.stations.has(at)
           and n * Int(service.headway) < service.rush {
-        hold = min(wanted_time(rule, line, buses, at, n, now), ready + service.max_hold) - now
+        idle = (docked - reached) + (now - ready)
+        hold = min(wanted_time(rule, line, buses, at, n, now) - now, service.max_hold - idle)
         if hold > 0 {
           now += hold
           outcome.holds += 1

@@ -71,11 +71,14 @@ pub spec fn Visit.staying(self) -> Int { @aboard - @off }
 
 pub spec fn Visit.load(self) -> Int { @aboard - @off + @on }
 
+// For a berth, or behind a slower bus.
+pub spec fn Visit.in_line(self) -> Int { @docked - @reached }
+
 pub spec fn Visit.hold(self) -> Int { @left - @free }
 
 // The time that its riders lose in line for a berth, standing at the platform, and being held.
 pub spec fn Visit.delay(self) -> Int {
-  @aboard * (@docked - @reached) + @staying() * (@free - @docked) + @staying() * @hold()
+  @aboard * @in_line() + @staying() * (@free - @docked) + @staying() * @hold()
 }
 
 pub spec fn Progress.bus(self, number: Int) -> Bus { @buses.get(number) else Bus {} }
@@ -315,6 +318,10 @@ pub proof fn every_stop_keeps_the_rules(scene: Scene, number: Int) {
   claim 0 <= ahead.left <= visit.free <= visit.left <= day
   claim visit.left <= visit.ready + scene.service.max_hold or visit.left == ahead.left
   claim visit.hold() <= if scene.holds(number) { Int(scene.service.max_hold) } else { 0 }
+
+  // When a hold ends, its time in line, blocked and held adds up to no more than the maximum.
+  spec blocked = max(ahead.left - visit.ready, 0)
+  claim visit.hold() == 0 or visit.in_line() + blocked + visit.hold() <= scene.service.max_hold
 
   if number > 0 { every_stop_keeps_the_rules(scene, number - 1) }
   room = scene.service.capacity - visit.staying()

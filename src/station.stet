@@ -716,12 +716,14 @@ pub spec fn Tally.shows(self, detail: Detail, lane: Lane, morning: Progress) -> 
     and @has_peaks(lane, details)
 }
 
-// Whether a bus leaves within the maximum hold of being ready, or else along with the bus ahead.
+// Whether a bus leaves once it's ready, or within what its time in line has left of the maximum, or
+// else along with the bus ahead.
 spec fn leaves_in_time(buses: [Departure], member: Member, scene: Scene, number: Int) -> Bool {
   require 0 <= number < buses.size
 
   ahead_left = if number > 0 { buses[number - 1].time[member][scene.lane] } else { 0 }
-  latest = scene.visit(number).ready + scene.service.max_hold
+  visit = scene.visit(number)
+  latest = visit.ready + max(scene.service.max_hold - visit.in_line(), 0)
   ahead_left <= buses[number].time[member][scene.lane] <= max(latest, ahead_left)
 }
 
