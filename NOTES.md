@@ -5,7 +5,6 @@
 - **Is the maximum for one hold, or for a whole trip?** It's taken to be for one hold. A bus that passes three holding stations may be held for the maximum at each.
 - **Who are the "seated riders"?** Everyone who stays aboard at a station, whether they sit or stand.
 - **What form does demand take?** Riders an hour at each station, steady through the rush, and the share of a bus's load that gets off there. There's no table of origins and destinations.
-- **Should time blocked by the bus ahead use up the maximum hold?** It does at the platform, but time in line for a berth doesn't. That favors stations with one berth, such as two of the three that README.md's example picks. Give its one-berth stations a second, and it picks two others and saves 20.9 seconds in place of 22.5. The alternative is to count from when a bus is free to go, which lets holds pile up.
 - **Does the wait to get off count as time aboard?** It doesn't, since a ride ends when the bus docks. On the example it would add about 19 seconds a rider, and 0.7 to the best rule's saving, which could swap two close rules.
 - **Should "Best" have to beat the runner-up clearly?** It only has to beat no holding, so another seed may name another rule when two are close.
 - **Should one plan that runs past 24 hours stop the whole report?** It does, even if it's only a candidate and the buses clear with no holding. The alternative is to drop that plan. It takes a corridor whose morning already lasts nearly a day.
@@ -13,17 +12,18 @@
 ## Rules that must always hold
 1. No rider is lost or made up: those who have come always equal those waiting, aboard and delivered. Nobody boards before they've come.
 2. No bus carries more than its capacity.
-3. No hold lasts beyond the stated maximum.
+3. No hold lasts beyond the stated maximum. When a hold ends, the bus's time in line, blocked and held at that station adds up to no more than it.
 4. A rule's rank includes the delay to riders who are already aboard.
 5. Every rule is judged on the same mornings as its rivals, and has to deliver all of their riders.
-6. A rule only uses what a dispatcher could know at that moment.
+6. A rule only uses what a dispatcher could know at that moment, which includes how long the bus stood in line.
 7. Nobody is counted as left behind twice, or unless a full bus left before their own.
 
 ## Other rules
 - Buses leave the depot exactly one headway apart, and never pass each other, even at a station with several berths.
 - A bus docks once the bus ahead has docked and a berth is free. Riders get off, and then board in the order that they came, taking the front bus if it has room.
 - A bus is ready when the platform is empty or the bus is full. Riders who come while it's held or blocked step on without delaying it.
-- The maximum hold counts from when a bus is ready, so time spent blocked by the bus ahead uses it up. Only the time after that is reported as a hold.
+- Time in line runs from when a bus's own drive would bring it to the station until it docks, so it includes being stuck behind a slower bus when a berth is free.
+- A hold ends no later than when the bus is ready, plus the maximum, less its time in line at that station. So time blocked by the bus ahead uses up the maximum too. Only the time after a bus is free to go is reported as a hold.
 - A rider is left behind if a full bus leaves at or after the moment that they come, and their own leaves at least a millisecond later than it. It doesn't matter how many buses leave together with either.
 - Drives are lognormal, and independent of each other. Riders come as a Poisson count for each 16.384 seconds, evenly spaced within it. Each draw is one of 4,096 equally likely values, so rarer delays never happen.
 - At each station, the rush starts one headway before the first bus is due to leave.

@@ -10,19 +10,19 @@ A late bus collects more riders and gets later, until the next one catches it. T
 Every rule met the same 4,000 mornings. Times are in seconds for the average rider.
 
 Rule                        Waiting  Extra aboard  Total         Saved  Left behind  Holds at
-keep the full headway         100.1         207.8  307.9  22.46 ± 0.30         5.0%  Portal Norte, Calle 161, Calle 106
-leave midway between buses    108.0         202.8  310.8  19.50 ± 0.28         6.1%  Portal Norte, Toberín, Mazurén
-keep 80% of the headway       103.6         207.5  311.2  19.15 ± 0.28         6.0%  Portal Norte, Calle 161, Calle 106
-keep to the timetable         110.0         203.7  313.7  16.63 ± 0.28         6.3%  Portal Norte, Toberín, Calle 146
-keep 60% of the headway       109.4         206.5  315.9  14.41 ± 0.22         7.1%  Calle 161, Calle 142, Calle 106
+keep the full headway         107.0         203.7  310.7  19.66 ± 0.30         5.7%  Portal Norte, Toberín, Mazurén
+leave midway between buses    108.4         202.9  311.3  19.03 ± 0.28         6.2%  Portal Norte, Toberín, Mazurén
+keep to the timetable         110.1         203.7  313.8  16.48 ± 0.28         6.3%  Portal Norte, Toberín, Calle 146
+keep 80% of the headway       111.5         204.3  315.8  14.55 ± 0.27         7.1%  Portal Norte, Toberín, Mazurén
+keep 60% of the headway       115.1         206.2  321.3   9.02 ± 0.19         8.6%  Portal Norte, Alcalá, Calle 100
 no holding                    123.1         207.3  330.3             -         9.9%  -
 
-Best: keep the full headway. It makes 164.9 holds a morning, which average 37.8 seconds.
+Best: keep the full headway. It makes 147.5 holds a morning, which average 31.7 seconds.
 
 Add station   Saves a further
-Calle 161         9.61 ± 0.22
-Calle 106         6.77 ± 0.17
-Portal Norte      6.08 ± 0.17
+Portal Norte      8.26 ± 0.24
+Toberín           6.56 ± 0.20
+Mazurén           4.84 ± 0.18
 
 Every rider was delivered. Fullest bus: 160 of 160. Longest hold: 45s of 45s.
 ```
@@ -55,6 +55,8 @@ It's a CSV file with a header, and a row for each station in the order that buse
 | keep 60%, 80% or the full headway | that much of the planned headway has passed since the bus ahead left |
 | leave midway between buses | halfway between the bus ahead and the forecast for the one behind, but at most a headway after the one ahead |
 
+`--max-hold` cuts any of these short. A bus's time in line to dock, and its time blocked by the bus ahead once it's ready, use up the maximum too, so a bus that has already stood that long at a station isn't held there.
+
 Each rule gets its stations one at a time, taking whichever helps most, so a slightly better combination may exist. The stations are chosen on one set of mornings, and the report is measured on a fresh set, so that a lucky pick doesn't flatter a rule. NOTES.md has the rest of the model.
 
 ## How it's fast
@@ -81,12 +83,12 @@ src/reference.stet describes one morning under one plan, a bus at a time and in 
 - **No rider is lost or made up.** At each stop, a bus's load changes by just those who get off and on. After each station, those who have come equal those waiting, aboard and delivered. A morning is only scored once they're all delivered.
 - **Nobody leaves on a bus before they've come,** and a bus only leaves someone behind if it's full. The exception is a bus that's still there when the 24 hours end, and it never delivers its riders.
 - **No bus carries more than its capacity.**
-- **No hold lasts beyond the maximum.** A bus leaves within that time of being ready, unless the bus ahead is still in its way, and then it leaves with that one. This is about the departure times themselves, so it holds while stations are being chosen too.
+- **No hold lasts beyond the maximum.** When a hold ends, the bus's time in line, blocked and held at that station adds up to no more than that. A bus that has none of it left goes as soon as it's ready and the bus ahead has gone. This is about the departure times themselves, so it holds while stations are being chosen too.
 - **A rider counts as left behind just when a full bus left before their own,** at or after the moment that they came. Each counts once, however many buses they missed.
 - **Extra time aboard has every rider's delay in it,** from when their bus pulls out until it docks at their own station. A morning's figure is exactly the part of that which they spend in line for a berth, standing at stations and being held. The floats that help to add it up never change it.
 - **Rival plans meet the same riders and traffic,** and a plan's morning doesn't depend on which plans run beside it, given the same draws and the same number of buses.
 - **The search uses the same cost as the ranking.** A morning's saving is the difference in waiting plus extra time aboard.
-- **A rule only uses what a dispatcher could know.** A bus's departure depends on when it's ready, when the bus ahead left, the timetable, and those departures upstream that have happened by the time that it's free to go.
+- **A rule only uses what a dispatcher could know.** A bus's departure depends on how long it stood in line, when it's ready, when the bus ahead left, the timetable, and those departures upstream that have happened by the time that it's free to go.
 - The boarding lookup and the counting loop both agree with letting riders on one at a time.
 - The ranking keeps every score, in order of waiting plus extra time aboard.
 

@@ -1,5 +1,5 @@
 // The holding rules: when a bus that's ready to go should leave.
-import ./service { Span, Time, day }
+import ./service { Late, Span, Time, day }
 
 // A rule's `gap` is the most room that it asks for behind the bus ahead, in percent of the headway.
 pub table Rule | title: Str                   | gap: Int {
@@ -34,18 +34,24 @@ pub spec fn Plan.rules(self, stations: Int) -> List<Rule?> {
 }
 
 // Returns when a bus leaves, if it's `ready` to and a rule would like it to wait until `wanted`.
-// A bus that no rule holds gets its time from `Stand.board` instead. The maximum counts from
-// `ready`, so that holds don't pile up when a bus has already stood behind a held one.
-pub inline fn leaving_time(ready: Time, ahead_left: Time, wanted: i32, max_hold: Span) -> Time {
+// A bus that no rule holds gets its time from `Stand.board` instead. Its time `in_line` and all its
+// time since `ready` use up the maximum, so that holds don't pile up behind a held bus.
+pub inline fn leaving_time(
+  ready: Time,
+  in_line: Late,
+  ahead_left: Time,
+  wanted: i32,
+  max_hold: Span,
+) -> Time {
   // It never leaves before it's ready, or passes the bus ahead.
   claim result >= ready and result >= ahead_left
 
-  // Only a bus in its way can keep it past the maximum.
-  claim result <= ready + max_hold or result == ahead_left
+  // It's never held past the maximum.
+  claim in_line + (result - ready) <= max_hold or result == ready or result == ahead_left
 
   // It waits no longer than the rule asks, and that long if the maximum allows.
   claim result <= wanted or result == ready or result == ahead_left
-  claim if wanted <= ready + max_hold and wanted <= day { result >= wanted }
+  claim if in_line + (wanted - ready) <= max_hold and wanted <= day { result >= wanted }
 
-  max(max(ready, ahead_left), min(min(wanted, day), ready + max_hold))
+  max(max(ready, ahead_left), min(min(wanted, day), ready + max_hold - in_line))
 }

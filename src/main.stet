@@ -25,7 +25,7 @@ data Options {
   file: cli.File,
   capacity: Capacity,             // the most riders that a bus can carry
   headway: Headway,               // the planned time between buses, such as 90s
-  max_hold: Pause,                // the longest that a bus may be held at one station
+  max_hold: Pause,                // the longest hold at a station, less time in line or blocked
   rush: Rush = 2h,                // how long riders keep coming
   doors: Pause = 12s,             // what a stop takes if nobody gets on or off
   boarding: PerRider = 800ms,     // what each rider takes to get on

@@ -196,9 +196,9 @@ test "with one berth, all who miss a full bus are reported as left behind" with 
 }
 
 test "a station has to save as much as --least-saving" with scenarios {
-  // By default the best plan also has B, which saves 1.45 seconds.
+  // By default the best plan also has C, which saves 1.59 seconds.
   with_stations(ragged_rows, () => {
-    expect run_command("line.csv {buses} --least-saving 2s").stdout.lines()[4].ends_with("  A, C")
+    expect run_command("line.csv {buses} --least-saving 2s").stdout.lines()[4].ends_with("  A, B")
   })
 }
 
@@ -212,10 +212,10 @@ test "a corridor with no riders has nothing to gain" with scenarios {
 }
 
 test "the advice doesn't deny a saving that the table shows to be clear" with scenarios {
-  // The timetable comes first with 5.16 ± 5.18, and the midway rule second with 4.40 ± 4.05.
+  // The timetable comes first with 4.88 ± 5.11, and the 80% rule third with 3.07 ± 2.99.
   with_stations("A,2,100,45,20,0\nB,2,60,0,0,100", () => {
     lines = run_command("line.csv {buses} --seed 100").stdout.lines()
-    expect lines[4].contains("5.16 ± 5.18") and lines[5].contains("4.40 ± 4.05")
+    expect lines[4].contains("4.88 ± 5.11") and lines[6].contains("3.07 ± 2.99")
     expect lines[11]
       == "Holding pays off, but the top rule's saving is within its margin. "
         + "Try more --mornings."

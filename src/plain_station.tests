@@ -179,13 +179,14 @@ fn ready_times(
 fn Tally.release(
   edit self,
   ready: [Time; lanes],
+  queued: [Time; lanes],
   ahead_left: [Time; lanes],
   wanted: [i32; lanes],
   max_hold: Span,
 ) -> [Time; lanes] {
   var left: [Time; lanes] = [0; lanes]
   for lane in 0..lanes {
-    left[lane] = leaving_time(ready[lane], ahead_left[lane], wanted[lane], max_hold)
+    left[lane] = leaving_time(ready[lane], queued[lane], ahead_left[lane], wanted[lane], max_hold)
     hold = left[lane] - max(ready[lane], ahead_left[lane])
     @holds[lane] += min(hold, 1)
     @held[lane] += hold
@@ -283,7 +284,7 @@ fn serve(
       wanted = wanted_times(holding, line, upstream, bus, ready, left)
     }
 
-    left = tally.release(ready, left, wanted, service.max_hold)
+    left = tally.release(ready, docking.queued, left, wanted, service.max_hold)
 
     // Anyone who comes while it's held or blocked steps on without delaying it.
     arrived = platform.arrived(left)

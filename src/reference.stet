@@ -146,7 +146,8 @@ pub spec fn Scene.visit(self, number: Int) -> Visit {
   ready = unloaded + queued * @service.boarding
   free = min(max(ready, ahead.left), day)
   left = if @holds(number) and @rule is some(rule) {
-    max(free, min(min(@wanted(rule, number, ahead.left, free), ready + @service.max_hold), day))
+    latest = ready + @service.max_hold - (docked - reached)
+    max(free, min(min(@wanted(rule, number, ahead.left, free), latest), day))
   } else {
     free
   }
@@ -338,6 +339,7 @@ pub proof fn rules_cannot_see_ahead(one: Scene, other: Scene, number: Int) {
 
   require one.service == other.service, one.stop == other.stop, one.rule == other.rule
   require 0 <= number < min(one.draw.legs.size, other.draw.legs.size)
+  require visit.in_line() == twin.in_line()
   require visit.ready == twin.ready, one.visit(number - 1).left == other.visit(number - 1).left
   require agree_until(one.past.reports, other.past.reports, visit.free)
 

@@ -75,6 +75,7 @@ data Stand {
   number: ProofOnly<Int> = proof_only(0),  // The bus's.
 
   docked: [[Late; lanes]; group_size] = [[0; lanes]; group_size],
+  in_line: [[Late; lanes]; group_size] = [[0; lanes]; group_size],  // How long it waited to dock.
   unloaded: [[Unloaded; lanes]; group_size] = [[0; lanes]; group_size],  // When boarding starts.
   staying: [[Load; lanes]; group_size] = [[0; lanes]; group_size],
 
@@ -157,6 +158,7 @@ inline fn Stand.dock(
     docked = max(max(reached, @docked[member][lane]), berth_free[lane])
     off = if docked < day { alighters(load, share, leg.rounding[lane]) } else { 0 }
     @docked[member][lane] = docked
+    @in_line[member][lane] = docked - reached
     @unloaded[member][lane] = docked + service.doors + off * service.alighting
     @staying[member][lane] = load - off
     @delivered[member][lane] +%= off
@@ -298,7 +300,7 @@ inline fn Stand.hold(
   proved require max_hold == @group.service.max_hold, number == @number
   proved require @are_departures(ahead_left, holder.member, @number - 1)
   proved require @group.has_holder(holder), @group.holds(holder.member, number)
-  proved require @is_loaded(holder.member, bus)
+  proved require @is_docked(holder.member), @is_loaded(holder.member, bus)
   claim @is_leaving(holder.member, bus), bus.load == old bus.load
   claim are_same_but(bus.time, old bus.time, holder.member)
 
@@ -311,8 +313,9 @@ inline fn Stand.hold(
     }
 
     proof next_hold(@scene(holder.member, lane), number, holder.dispatcher)
+    in_line = @in_line[holder.member][lane]
     bus.time[holder.member][lane] =
-      leaving_time(ready[lane], ahead_left[lane], wanted[lane], max_hold)
+      leaving_time(ready[lane], in_line, ahead_left[lane], wanted[lane], max_hold)
   }
 }
 
@@ -487,7 +490,7 @@ inline fn Stand.hold_all(
   proved require number * @group.service.headway < @group.service.rush, @group.has_holders(holders)
   proved require has_only(lingering, members)
   proved require every member in 0..members {
-    @has_boarded(member, bus, has_bit(lingering, member))
+    @is_docked(member) and @has_boarded(member, bus, has_bit(lingering, member))
   }
 
   claim @are_leaving(members, bus, lingering), bus.is_same_from(old bus, members)

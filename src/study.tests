@@ -21,11 +21,11 @@ test "ragged buses are held while they're still empty" {
 
 test "each step is what the best plan's next station adds, in the order that they were chosen" {
   line = Line.of(corridor_of(ragged_rows), Service { ..roomy, doors: 12_000, boarding: 800 })
-  study = Study.of(line, settings)
+  study = Study.of(line, Settings { ..settings, seed: 3 })
   best = study.ranking[0].plan
   expect best.stations == [0, 2, 1]
 
-  fresh = Sample { seed: 1, first: 64, count: 64 }
+  fresh = Sample { seed: 3, first: 64, count: 64 }
   expect study.steps == List.filled_by(3, step => {
     trials = [best.stations[..step], best.stations[..step + 1]].map(stations => Trial {
       plan: Plan { ..best, stations },

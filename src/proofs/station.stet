@@ -149,6 +149,7 @@ spec fn Stand.have_come(self, arrived: [Riders; lanes], member: Member) -> Bool 
 // All that docking changes in one lane.
 spec data Docking {
   docked: Int,
+  in_line: Int,
   unloaded: Int,
   staying: Int,
   delivered: Int,
@@ -159,6 +160,7 @@ spec data Docking {
 spec fn Stand.docking(self, member: Member, lane: Lane) -> Docking {
   Docking {
     docked: @docked[member][lane],
+    in_line: @in_line[member][lane],
     unloaded: @unloaded[member][lane],
     staying: @staying[member][lane],
     delivered: @delivered[member][lane],
@@ -197,6 +199,7 @@ pub spec fn Departure.is_bus(self, member: Member, lane: Lane, bus: reference.Bu
 spec fn Stand.is_docked_in(self, member: Member, lane: Lane) -> Bool {
   (docking, visit) = (@docking(member, lane), @visit(member, lane))
   docking.follows(@scene(member, lane), @number + 1, @number % rider_time.max_buses + 1)
+    and docking.in_line == visit.in_line()
     and docking.unloaded == visit.unloaded
     and docking.staying == visit.staying()
 }
@@ -207,6 +210,7 @@ spec fn Stand.is_docked(self, member: Member) -> Bool {
 
 spec fn Stand.docks_only(self, earlier: Stand, member: Member) -> Bool {
   are_same_but(@docked, earlier.docked, member)
+    and are_same_but(@in_line, earlier.in_line, member)
     and are_same_but(@unloaded, earlier.unloaded, member)
     and are_same_but(@staying, earlier.staying, member)
     and are_same_but(@delivered, earlier.delivered, member)
@@ -442,8 +446,9 @@ proof fn next_hold(scene: Scene, number: Int, dispatcher: Dispatcher) {
   spec visit = scene.visit(number)
   spec ahead = scene.visit(number - 1)
   spec wanted = dispatcher.wanted(number, ahead.left, visit.free, scene.lane)
+  spec latest = visit.ready + scene.service.max_hold - visit.in_line()
   claim visit.free == min(max(visit.ready, ahead.left), day)
-  claim visit.left == max(visit.free, min(min(wanted, visit.ready + scene.service.max_hold), day))
+  claim visit.left == max(visit.free, min(min(wanted, latest), day))
 }
 
 // A rider who isn't on a bus ahead was left behind just if they had come before an earlier
