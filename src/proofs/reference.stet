@@ -33,24 +33,11 @@ pub proof fn boarders_have_come(scene: Scene, now: Int, boarded: Int, room: Int)
   }
 }
 
-proof fn leaves_no_sooner(scene: Scene, early: Int, late: Int) {
-  require 0 <= early <= late < scene.draw.legs.size
-  decreases late
-  claim scene.visit(early).left <= scene.visit(late).left
-
-  if early < late { leaves_no_sooner(scene, early, late - 1) }
-}
-
 pub proof fn buses_leave_in_order(scene: Scene, number: Int) {
   require 0 <= number < scene.draw.legs.size
-  claim every other in 0..number { scene.visit(other).left <= scene.visit(number).left } by {
-    leaves_no_sooner(scene, other, number)
-  }
-
+  claim every other in 0..number { scene.visit(other).left <= scene.visit(number).left }
   claim every other in number..scene.draw.legs.size {
     scene.visit(number).left <= scene.visit(other).left
-  } by {
-    leaves_no_sooner(scene, number, other)
   }
 }
 

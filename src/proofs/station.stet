@@ -462,6 +462,8 @@ proof fn passed_is_left_behind(scene: Scene, number: Int, rider: Int) {
   reference.buses_leave_in_order(scene, number)
   if number > 0 {
     ahead = scene.visit(number - 1)
+
+    // If the bus ahead left without a rider who had come, it was full.
     reference.every_stop_keeps_the_rules(scene, number - 1)
     passed_is_left_behind(scene, number - 1, rider)
     prove every other in 0..number {
