@@ -1,13 +1,7 @@
 # Notes
 
 ## Open questions about the spec
-- **Is a second on the platform worse than a second on the bus?** The spec doesn't say, so they count the same. Many planners weigh waiting double, which would favor more holding.
-- **Is the maximum for one hold, or for a whole trip?** It's taken to be for one hold. A bus that passes three holding stations may be held for the maximum at each.
-- **Who are the "seated riders"?** Everyone who stays aboard at a station, whether they sit or stand.
-- **What form does demand take?** Riders an hour at each station, steady through the rush, and the share of a bus's load that gets off there. There's no table of origins and destinations.
-- **Does the wait to get off count as time aboard?** It doesn't, since a ride ends when the bus docks. On the example it would add about 19 seconds a rider, and 0.7 to the best rule's saving, which could swap two close rules.
-- **Should "Best" have to beat the runner-up clearly?** It only has to beat no holding, so another seed may name another rule when two are close.
-- **Should one plan that runs past 24 hours stop the whole report?** It does, even if it's only a candidate and the buses clear with no holding. The alternative is to drop that plan. It takes a corridor whose morning already lasts nearly a day.
+None.
 
 ## Rules that must always hold
 1. No rider is lost or made up: those who have come always equal those waiting, aboard and delivered. Nobody boards before they've come.
@@ -19,19 +13,25 @@
 7. Nobody is counted as left behind twice, or unless a full bus left before their own.
 
 ## Other rules
+- A second of waiting and a second of extra time aboard weigh the same.
+- The "seated riders" are all who stay aboard at a station, whether they sit or stand.
+- A ride ends when the bus docks, so the wait to get off doesn't count as time aboard.
+- Demand is riders an hour at each station, steady through the rush, and the share of a bus's load that gets off there. There's no table of origins and destinations.
 - Buses leave the depot exactly one headway apart, and never pass each other, even at a station with several berths.
 - A bus docks once the bus ahead has docked and a berth is free. Riders get off, and then board in the order that they came, taking the front bus if it has room.
 - A bus is ready when the platform is empty or the bus is full. Riders who come while it's held or blocked step on without delaying it.
 - Time in line runs from when a bus's own drive would bring it to the station until it docks, so it includes being stuck behind a slower bus when a berth is free.
 - A hold ends no later than when the bus is ready, plus the maximum, less its time in line at that station. So time blocked by the bus ahead uses up the maximum too. Only the time after a bus is free to go is reported as a hold.
+- The maximum is for one station, and not for a trip. Each station starts afresh.
 - A rider is left behind if a full bus leaves at or after the moment that they come, and their own leaves at least a millisecond later than it. It doesn't matter how many buses leave together with either.
 - Drives are lognormal, and independent of each other. Riders come as a Poisson count for each 16.384 seconds, evenly spaced within it. Each draw is one of 4,096 equally likely values, so rarer delays never happen.
 - At each station, the rush starts one headway before the first bus is due to leave.
 - After the rush, buses keep coming until every rider is delivered. Those buses are never held, and nor is any bus at the last station.
-- If any plan leaves a rider undelivered 24 hours into any morning, there's no report. Nor is there if the timetable's first bus would take that long.
+- If any plan leaves a rider undelivered 24 hours into any morning, there's no report, even if that plan is only a candidate and the buses clear with no holding. Nor is there if the timetable's first bus would take that long.
 - A rule decides once, when the bus is ready and the bus ahead has left. News that comes during the hold doesn't change it.
 - The midway rule expects the bus behind to be as late as it was at the last station that it left. A departure is known from that same millisecond.
 - A station is chosen only if it saves at least `--least-saving`, and more than two standard errors. The report names a best rule only if its saving on the fresh mornings is above two standard errors too. If only a lower rule's is, it asks for more mornings.
+- "Best" only has to beat no holding clearly, and not the runner-up, so another seed may name another rule when two are close.
 - If two stations would save exactly the same, the one further down the line is chosen.
 - A rule with no station that pays off is listed with the numbers for no holding, just below it.
 - Times are kept in whole milliseconds, and an option's finer part is dropped. The ranges of the options and columns are what makes them fit in 32-bit lanes.
