@@ -74,8 +74,8 @@ data Stand {
   group: ProofOnly<Group>,
   number: ProofOnly<Int> = proof_only(0),  // The bus's.
 
+  reached: [[Late; lanes]; group_size] = [[0; lanes]; group_size],  // Only kept for holders.
   docked: [[Late; lanes]; group_size] = [[0; lanes]; group_size],
-  in_line: [[Late; lanes]; group_size] = [[0; lanes]; group_size],  // How long it waited to dock.
   unloaded: [[Unloaded; lanes]; group_size] = [[0; lanes]; group_size],  // When boarding starts.
   staying: [[Load; lanes]; group_size] = [[0; lanes]; group_size],
 
@@ -121,6 +121,24 @@ inline fn Platform.arrived(self, now: [Ready; lanes]) -> [Riders; lanes] {
   arrived
 }
 
+// Notes when each holder's bus joins the line. Doing this in `dock`, for every member, is slower.
+inline fn Stand.reach(edit self, holders: [Holder], leg: Leg, bus: Departure) {
+  proved require @group.draw.legs.get(@number) == leg, @group.has_holders(holders)
+  proved require every member in 0..@group.rules.size { @is_waiting(member, bus) }
+  claim every holder in holders { @has_reached(holder.member) }
+
+  for at, holder in holders {
+    invariant every done in 0..at { @has_reached(holders[done].member) }
+
+    var reached = [Late(0); lanes]
+    for lane in 0..lanes {
+      reached[lane] = bus.time[holder.member][lane] + leg.drive[lane]
+    }
+
+    @reached[holder.member] = reached
+  }
+}
+
 // Docks a bus once the one ahead has docked and a berth is free, and lets its riders off.
 inline fn Stand.dock(
   edit self,
@@ -158,7 +176,6 @@ inline fn Stand.dock(
     docked = max(max(reached, @docked[member][lane]), berth_free[lane])
     off = if docked < day { alighters(load, share, leg.rounding[lane]) } else { 0 }
     @docked[member][lane] = docked
-    @in_line[member][lane] = docked - reached
     @unloaded[member][lane] = docked + service.doors + off * service.alighting
     @staying[member][lane] = load - off
     @delivered[member][lane] +%= off
@@ -300,7 +317,9 @@ inline fn Stand.hold(
   proved require max_hold == @group.service.max_hold, number == @number
   proved require @are_departures(ahead_left, holder.member, @number - 1)
   proved require @group.has_holder(holder), @group.holds(holder.member, number)
-  proved require @is_docked(holder.member), @is_loaded(holder.member, bus)
+  proved require @has_reached(holder.member),
+    @is_docked(holder.member),
+    @is_loaded(holder.member, bus)
   claim @is_leaving(holder.member, bus), bus.load == old bus.load
   claim are_same_but(bus.time, old bus.time, holder.member)
 
@@ -313,7 +332,7 @@ inline fn Stand.hold(
     }
 
     proof next_hold(@scene(holder.member, lane), number, holder.dispatcher)
-    in_line = @in_line[holder.member][lane]
+    in_line = @docked[holder.member][lane] - @reached[holder.member][lane]
     bus.time[holder.member][lane] =
       leaving_time(ready[lane], in_line, ahead_left[lane], wanted[lane], max_hold)
   }
@@ -488,7 +507,8 @@ inline fn Stand.hold_all(
   spec members = @group.rules.size
   proved require max_hold == @group.service.max_hold, number == @number, @is_ahead(ahead)
   proved require number * @group.service.headway < @group.service.rush, @group.has_holders(holders)
-  proved require has_only(lingering, members)
+  proved require has_only(lingering, members),
+    every holder in holders { @has_reached(holder.member) }
   proved require every member in 0..members {
     @is_docked(member) and @has_boarded(member, bus, has_bit(lingering, member))
   }
@@ -596,6 +616,7 @@ inline fn Stand.serve_bus(
   platform = Platform { slots: arrivals.slots, opens: stop.opens, rush: service.rush }
   ahead = departure_of(earlier, number - 1)
   in_berth = departure_of(earlier, number - stop.berths)
+  @reach(holders, leg, bus)
   for member in 0..members {
     invariant every other in 0..members {
       if other < member { @is_docked(other) } else { @is_cleared(other, pending) }

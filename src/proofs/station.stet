@@ -146,10 +146,13 @@ spec fn Stand.have_come(self, arrived: [Riders; lanes], member: Member) -> Bool 
   }
 }
 
+spec fn Stand.has_reached(self, member: Member) -> Bool {
+  every lane in 0..lanes { @reached[member][lane] == @visit(member, lane).reached }
+}
+
 // All that docking changes in one lane.
 spec data Docking {
   docked: Int,
-  in_line: Int,
   unloaded: Int,
   staying: Int,
   delivered: Int,
@@ -160,7 +163,6 @@ spec data Docking {
 spec fn Stand.docking(self, member: Member, lane: Lane) -> Docking {
   Docking {
     docked: @docked[member][lane],
-    in_line: @in_line[member][lane],
     unloaded: @unloaded[member][lane],
     staying: @staying[member][lane],
     delivered: @delivered[member][lane],
@@ -199,7 +201,6 @@ pub spec fn Departure.is_bus(self, member: Member, lane: Lane, bus: reference.Bu
 spec fn Stand.is_docked_in(self, member: Member, lane: Lane) -> Bool {
   (docking, visit) = (@docking(member, lane), @visit(member, lane))
   docking.follows(@scene(member, lane), @number + 1, @number % rider_time.max_buses + 1)
-    and docking.in_line == visit.in_line()
     and docking.unloaded == visit.unloaded
     and docking.staying == visit.staying()
 }
@@ -210,7 +211,6 @@ spec fn Stand.is_docked(self, member: Member) -> Bool {
 
 spec fn Stand.docks_only(self, earlier: Stand, member: Member) -> Bool {
   are_same_but(@docked, earlier.docked, member)
-    and are_same_but(@in_line, earlier.in_line, member)
     and are_same_but(@unloaded, earlier.unloaded, member)
     and are_same_but(@staying, earlier.staying, member)
     and are_same_but(@delivered, earlier.delivered, member)
