@@ -127,9 +127,7 @@ inline fn Stand.reach(edit self, holders: [Holder], leg: Leg, bus: Departure) {
   proved require every member in 0..@group.rules.size { @is_waiting(member, bus) }
   claim every holder in holders { @has_reached(holder.member) }
 
-  for at, holder in holders {
-    invariant every done in 0..at { @has_reached(holders[done].member) }
-
+  for holder in holders {
     var reached = [Late(0); lanes]
     for lane in 0..lanes {
       reached[lane] = bus.time[holder.member][lane] + leg.drive[lane]
