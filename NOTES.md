@@ -1,7 +1,8 @@
 # Notes
 
 ## Open questions about the spec
-None.
+1. A loss that rounds to 0.00 has no minus sign, but a report with no plans and no marked station was to stay exactly as it was, and could show `-0.00`. Which wins? For now the sign is dropped in every report, so that giving a plan never changes another row.
+2. Do capitals matter in a column's heading? For now they don't, in either file. Otherwise a column headed `Holding` would be ignored, and buses held at its `never` stations.
 
 ## Rules that must always hold
 1. No rider is lost or made up: those who have come always equal those waiting, aboard and delivered. Nobody boards before they've come.
@@ -11,6 +12,10 @@ None.
 5. Every rule is judged on the same mornings as its rivals, and has to deliver all of their riders.
 6. A rule only uses what a dispatcher could know at that moment, which includes how long the bus stood in line.
 7. Nobody is counted as left behind twice, or unless a full bus left before their own.
+8. No bus is held at a `never` station, in any row of the report.
+9. A row's figures depend only on where and how it holds. They're the same whether the plan was given or found, and whatever other plans are given.
+
+A planner's plan counts as a rule in all of these, even if it mixes rules.
 
 ## Other rules
 - A second of waiting and a second of extra time aboard weigh the same.
@@ -27,11 +32,16 @@ None.
 - Drives are lognormal, and independent of each other. Riders come as a Poisson count for each 16.384 seconds, evenly spaced within it. Each draw is one of 4,096 equally likely values, so rarer delays never happen.
 - At each station, the rush starts one headway before the first bus is due to leave.
 - After the rush, buses keep coming until every rider is delivered. Those buses are never held, and nor is any bus at the last station.
-- If any plan leaves a rider undelivered 24 hours into any morning, there's no report, even if that plan is only a candidate and the buses clear with no holding. Nor is there if the timetable's first bus would take that long.
+- If any plan leaves a rider undelivered 24 hours into any morning, there's no report, even if the buses clear with no holding. That goes for a planner's plan, a candidate in the search, and the first few stations of the top row. Nor is there if the timetable's first bus would take that long.
 - A rule decides once, when the bus is ready and the bus ahead has left. News that comes during the hold doesn't change it.
 - The midway rule expects the bus behind to be as late as it was at the last station that it left. A departure is known from that same millisecond.
-- A station is chosen only if it saves at least `--least-saving`, and more than two standard errors. The report names a best rule only if its saving on the fresh mornings is above two standard errors too. If only a lower rule's is, it asks for more mornings.
+- Unless it's marked `always`, a station is chosen only if it saves at least `--least-saving`, and more than two standard errors. The report names a best rule only if its saving on the fresh mornings is above two standard errors too. If only a lower rule's is, it asks for more mornings.
 - "Best" only has to beat no holding clearly, and not the runner-up, so another seed may name another rule when two are close.
 - If two stations would save exactly the same, the one further down the line is chosen.
-- A rule with no station that pays off is listed with the numbers for no holding, just below it.
+- A rule with no `always` station and none that pays off is listed with the numbers for no holding, just below it.
+- Ties in the ranking go to no holding, then the five rules in README.md's order, then the planner's plans in the order that the file first names them.
+- A planner's plan counts like any row for the advice and the last line.
+- A loss has a minus sign, unless it rounds to 0.00.
+- The last station may be marked `never`, though no bus is held there anyway.
+- In both files, a row of empty cells is skipped, as a spreadsheet's blank row, and so is a column that the command doesn't know.
 - Times are kept in whole milliseconds, and an option's finer part is dropped. The ranges of the options and columns are what makes them fit in 32-bit lanes.
