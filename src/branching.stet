@@ -72,7 +72,7 @@ pub fn Branching.of(plans: [Plan], stations: Size) -> Branching {
       }
 
       branch_of[number] = taken[(parent, rule)]
-      if plan.rule is some(:midway) and plan.stations.any(station => station > at) {
+      if plan.posts.any(post => post.rule is :midway and post.station > at) {
         junction.branches[branch_of[number]].is_remembered = true
       }
     }

@@ -9,7 +9,7 @@ fn short_line() -> Line {
   Line.of(corridor_of("A,1,60,40,900,0\nB,2,50,20,900,30\nC,1,40,9,0,100"), round_service)
 }
 
-const gap_at_a = Plan { rule: :gap_80, stations: [0] }
+const gap_at_a = Plan.of(:gap_80, [0])
 
 test "a score adds up exactly the sample's mornings, as the model sees them" {
   line = short_line()
@@ -83,7 +83,7 @@ test "a plan's score doesn't depend on its rivals, and it ties exactly with itse
   line = short_line()
   sample = Sample { seed: 1, first: 0, count: 40 }
   trial = Trial { plan: gap_at_a, baseline: 0 }
-  rival = Trial { plan: Plan { rule: :midway, stations: [0, 1] }, baseline: 0 }
+  rival = Trial { plan: Plan.of(:midway, [0, 1]), baseline: 0 }
   alone = compare(line, sample, [trial])[0]
   expect compare(line, sample, [trial, rival, trial])[2] == alone
   expect (alone.gain.saving(), alone.gain.margin(), alone.gain.is_clear()) == (0.0, 0.0, false)

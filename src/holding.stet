@@ -10,19 +10,32 @@ pub table Rule | title: Str                   | gap: Int {
   midway       | "leave midway between buses" | 100
 }
 
-// A rule, and the positions of the stations that apply it.
-pub data Plan { rule: Rule?, stations: List<Size> }
+// A station where a plan holds buses, by its position, and the rule that applies there.
+pub data Post { station: Size, rule: Rule }
 
-pub const no_holding = Plan { rule: none, stations: [] }
+// Where a plan came from. It names the plan's row in the report, and has no part in a morning.
+pub type Origin = unheld | found(Rule)
+
+// The posts are in the order that the report adds them.
+pub data Plan { origin: Origin, posts: List<Post> }
+
+pub const no_holding = Plan { origin: :unheld, posts: [] }
+
+// The plan that applies one rule at all of these stations.
+pub fn Plan.of(rule: Rule, stations: [Size]) -> Plan {
+  Plan { origin: :found(rule), posts: stations.map(station => Post { station, rule }) }
+}
+
+pub fn Plan.stations(self) -> List<Size> { @posts.map(post => post.station) }
 
 pub fn Plan.rule_at(self, station: Size) -> Rule? {
   claim result == @rule_for(station)
 
-  if @stations.has(station) { @rule } else { none }
+  @posts.first_where(post => post.station == station)?.rule
 }
 
 pub spec fn Plan.rule_for(self, at: Int) -> Rule? {
-  if any station in @stations { station == at } { @rule } else { none }
+  @posts.first_where(post => post.station == at)?.rule
 }
 
 // Its rule at each of the first stations.

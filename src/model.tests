@@ -58,6 +58,7 @@ fn wanted_time(rule: Rule, line: Line, buses: [Bus], at: Int, n: Int, now: Int) 
 // Returns none if the batch's buses don't deliver everyone within the day.
 pub fn plain_morning(line: Line, batch: Batch, lane: Int, plan: Plan) -> Outcome? {
   service = line.service
+  rules = Map.of(plan.posts, post => (Int(post.station), post.rule))
   var outcome = Outcome {}
   var buses = List.filled_by(batch.buses, n => Bus { left: (n + 1) * Int(service.headway) })
   for at, stop in line.stops {
@@ -87,9 +88,7 @@ pub fn plain_morning(line: Line, batch: Batch, lane: Int, plan: Plan) -> Outcome
 
       ready = now
       now = max(now, ahead_left)
-      if plan.rule is some(rule)
-          and plan.stations.has(at)
-          and n * Int(service.headway) < service.rush {
+      if rules.get(at) is some(rule) and n * Int(service.headway) < service.rush {
         idle = (docked - reached) + (now - ready)
         hold = min(wanted_time(rule, line, buses, at, n, now) - now, service.max_hold - idle)
         if hold > 0 {

@@ -34,7 +34,7 @@ fn ranking_table(corridor: Corridor, study: Study) -> Text {
       seconds_each(score, score.waiting),
       seconds_each(score, score.extra_aboard),
       seconds_each(score, score.cost()),
-      if score.plan.stations.is_empty() { "-" } else { saving(score.gain) },
+      if score.plan.posts.is_empty() { "-" } else { saving(score.gain) },
       "{(100.0 * ratio(score.left_behind, score.gain.riders)).to_fixed(1)}%",
       station_names(corridor, score),
     ])
@@ -54,7 +54,7 @@ fn advice(corridor: Corridor, study: Study) -> Text {
   }
 
   var rows: List<List<Text>> = [["Add station", "Saves a further"]]
-  for step, added in best.plan.stations {
+  for step, added in best.plan.stations() {
     rows.push([corridor.stations[added].name, saving(study.steps[step])])
   }
 
@@ -80,11 +80,14 @@ fn limits(service: Service, study: Study) -> Text {
 }
 
 fn title(score: Score) -> Str {
-  if score.plan.rule is some(rule) { rule.title } else { "no holding" }
+  match score.plan.origin {
+    :unheld => "no holding"
+    :found(rule) => rule.title
+  }
 }
 
 fn station_names(corridor: Corridor, score: Score) -> Text {
-  names = score.plan.stations.sorted().map(at => corridor.stations[at].name)
+  names = score.plan.stations().sorted().map(at => corridor.stations[at].name)
   if names.is_empty() { "-" } else { names.join(", ") }
 }
 

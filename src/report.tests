@@ -21,9 +21,7 @@ fn score_of(plan: Plan, savings: Savings) -> Score {
 fn report_of(by_rule: [Savings]) -> Text {
   unheld = score_of(no_holding, (0, 0))
   var scores: List<Score> = [unheld]
-  for at, savings in by_rule {
-    scores.push(score_of(Plan { rule: Rule.all[at], stations: [0] }, savings))
-  }
+  for at, savings in by_rule { scores.push(score_of(Plan.of(Rule.all[at], [0]), savings)) }
 
   ranking = ranked(scores)
   study = Study { unheld, ranking, steps: [ranking[0].gain] }

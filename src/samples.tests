@@ -1,6 +1,7 @@
 // Corridors and services that several modules' tests share.
 import random
 import ./corridor { Corridor }
+import ./holding { Plan, Post, Rule, no_holding }
 import ./line { Line }
 import ./service { Service }
 
@@ -8,6 +9,16 @@ pub const header =
   "station,berths,travel_seconds,travel_spread_seconds,riders_per_hour,alight_percent"
 
 pub fn corridor_of(rows: Str) -> Corridor { Corridor.parse("{header}\n{rows}") }
+
+// A plan with these rules, by station.
+pub fn plan_with(rules: [Rule?]) -> Plan {
+  var posts = List<Post>()
+  for station, choice in rules {
+    if choice is some(rule) { posts.push(Post { station, rule }) }
+  }
+
+  Plan { ..no_holding, posts }
+}
 
 // A bus of 50 every 100 seconds, with round numbers that are easy to follow by hand.
 pub const round_service = Service {

@@ -1,10 +1,10 @@
 import random
 import ./batch { Batch }
 import ./corridor { Corridor }
-import ./holding { Rule, no_holding }
+import ./holding { Post, Rule, no_holding }
 import ./model
 import ./plain_station
-import ./samples { corridor_of, random_line, round_service }
+import ./samples { corridor_of, plan_with, random_line, round_service }
 import ./service { Service, hour }
 
 // A batch with no traffic, whose only riders are these crowds in the first station's slots.
@@ -147,7 +147,7 @@ fn hold_at_b(rule: Rule, bus: Size, first_drive: i32) -> Outcome {
   line = Line.of(corridor_of(three_stations), round_service)
   var batch = with_crowds(line, [2])
   batch.legs[0][bus].drive = [first_drive; lanes]
-  follow(line, batch, Plan { rule, stations: [1] }).outcomes[0]
+  follow(line, batch, Plan.of(rule, [1])).outcomes[0]
 }
 
 test "holding an early bus costs the riders aboard, up to the maximum" {
@@ -173,7 +173,7 @@ fn catch_up(berths: Int, riders: Int, reached: i32, stations: List<Size>) -> Tra
   var batch = with_crowds(line, [riders])
   batch.legs[0][0].drive = [230_000; lanes]
   batch.legs[0][1].drive = [reached - 200_000; lanes]
-  follow(line, batch, Plan { rule: :gap_100, stations })
+  follow(line, batch, Plan.of(:gap_100, stations))
 }
 
 test "time in line and time blocked both use up the maximum, and neither is a hold" {
@@ -204,7 +204,7 @@ test "the midway rule can't see a delay that hasn't been reported" {
   // Bus 4 is ready at B at 590 s, which is 20 s early. Bus 5 hasn't left the depot by then.
   batch.legs[0][4].drive = [40_000; lanes]
   batch.legs[0][5].drive = [each(i32(0), 60_000, 900_000); lanes]
-  departures = follow(line, batch, Plan { rule: :midway, stations: [1] }).departures
+  departures = follow(line, batch, Plan.of(:midway, [1])).departures
   expect departures[2][4].time[0][0] == 610_000
 }
 
@@ -217,18 +217,23 @@ test "the midway rule hears of a departure in that millisecond, and not before" 
   (drive, leaves) = each((i32(0), 610_000), (i32(1), 640_000))
   batch.legs[1][3].drive = [90_000; lanes]
   batch.legs[0][5].drive = [drive; lanes]
-  departures = follow(line, batch, Plan { rule: :midway, stations: [1] }).departures
+  departures = follow(line, batch, Plan.of(:midway, [1])).departures
   expect departures[1][5].time[0][0] == 610_000 + drive
   expect departures[2][4].time[0][0] == leaves
 }
 
+fn random_rule(edit rng: random.Rng) -> Rule { Rule.all[rng.below(Rule.all.size)] }
+
+// Half of these plans keep to one rule, and the others draw one for each station.
 fn random_plan(edit rng: random.Rng, line: Line) -> Plan {
-  var stations = List<Size>()
-  for at in 0..line.stops.size {
-    if rng.chance(0.5) { stations.push(at) }
+  var rules = List<Rule?>(), rule = random_rule(edit rng)
+  is_mixed = rng.chance(0.5)
+  for _ in 0..line.stops.size {
+    if is_mixed { rule = random_rule(edit rng) }
+    rules.push(if rng.chance(0.5) { rule } else { none })
   }
 
-  Plan { rule: Rule.all[rng.below(Rule.all.size)], stations }
+  plan_with(rules)
 }
 
 test "every lane matches the model that follows each rider" (seed: u32) {
@@ -264,11 +269,11 @@ test "a plan doesn't depend on those beside it" (seed: u32) {
     // Change one station, as the search does, or else just the rule.
     station = rng.below(line.stops.size + 1)
     if station == line.stops.size {
-      plan.rule = rng.choice(Rule.all)
-    } else if plan.stations.has(station) {
-      plan.stations.retain(each => each != station)
+      plan = Plan.of(random_rule(edit rng), plan.stations())
+    } else if plan.stations().has(station) {
+      plan.posts.retain(post => post.station != station)
     } else {
-      plan.stations.push(station)
+      plan.posts.push(Post { station, rule: random_rule(edit rng) })
     }
   }
 
@@ -299,8 +304,9 @@ test "a whole rush on the trunk corridor matches the plain version" {
     max_hold: 45_000,
   })
 
-  plans = Rule.all.map(rule => Plan { rule, stations: [0, 18, 24, 31] })
-  expect_same_as_plain(line, 1, plans + [Plan { rule: :midway, stations: [0, 18, 20] }])
+  plans = Rule.all.map(rule => Plan.of(rule, [0, 18, 24, 31]))
+  mixed = plan_with(List.filled_by(39, at => Rule.all.get(at % 7)))
+  expect_same_as_plain(line, 1, plans + [Plan.of(:midway, [0, 18, 20]), mixed])
 }
 
 test "a rider can be delivered in the day's last millisecond, and no later" {

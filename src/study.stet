@@ -1,6 +1,6 @@
 // Finds the stations where each rule pays off, and then ranks the rules.
 import ./comparison { Gain, MorningCount, Sample, Score, Trial, compare, gains, ranked }
-import ./holding { Plan, Rule, no_holding }
+import ./holding { Plan, Post, Rule, no_holding }
 import ./line { Line }
 
 pub data Settings {
@@ -31,11 +31,11 @@ pub fn Study.of(line: Line, settings: Settings) -> Study {
 // Returns a plan for each rule. Each round gives every rule the one station that helps it most,
 // until it has enough or none pays off.
 fn choose_plans(line: Line, sample: Sample, settings: Settings) -> List<Plan> {
-  var plans = Rule.all.map(rule => Plan { rule, stations: [] })
+  var plans = Rule.all.map(rule => Plan.of(rule, []))
   for round in 0..settings.most_stations {
     var trials = List<Trial>()
-    for plan in plans {
-      if plan.stations.size == round { add_candidates(edit trials, plan, line) }
+    for at, plan in plans {
+      if plan.posts.size == round { add_candidates(edit trials, plan, Rule.all[at], line) }
     }
 
     if trials.is_empty() { break }
@@ -43,7 +43,7 @@ fn choose_plans(line: Line, sample: Sample, settings: Settings) -> List<Plan> {
     for edit plan in plans {
       var most_saved = i128(0)
       for at, gain in results {
-        is_rival = trials[at].plan.rule == plan.rule and pays_off(gain, settings.least_saving)
+        is_rival = trials[at].plan.origin == plan.origin and pays_off(gain, settings.least_saving)
         if is_rival and gain.saved > most_saved {
           (plan, most_saved) = (copy trials[at].plan, gain.saved)
         }
@@ -56,14 +56,15 @@ fn choose_plans(line: Line, sample: Sample, settings: Settings) -> List<Plan> {
 
 // Adds the plan as a baseline, and then the plan with each station that it lacks. Everyone gets off
 // at the last station, so there's no point in holding there.
-fn add_candidates(edit trials: List<Trial>, plan: Plan, line: Line) {
+fn add_candidates(edit trials: List<Trial>, plan: Plan, rule: Rule, line: Line) {
   baseline = trials.size
   trials.push(Trial { plan, baseline })
 
   // Of two stations that tie, the later one comes first, and is chosen.
   for station in reverse 0..line.stops.size - 1 {
-    if plan.stations.has(station) { continue }
-    trials.push(Trial { plan: Plan { ..plan, stations: plan.stations + [station] }, baseline })
+    if plan.rule_at(station) is not none { continue }
+    posts = plan.posts + [Post { station, rule }]
+    trials.push(Trial { plan: Plan { ..plan, posts }, baseline })
   }
 }
 
@@ -72,14 +73,11 @@ fn pays_off(gain: Gain, least_saving: Duration) -> Bool {
 }
 
 fn steps_to(plan: Plan, line: Line, sample: Sample) -> List<Gain> {
-  if plan.stations.is_empty() { return [] }
+  if plan.posts.is_empty() { return [] }
 
   var trials: List<Trial> = [Trial { plan: no_holding, baseline: 0 }]
-  for last in 0..plan.stations.size {
-    trials.push(Trial {
-      plan: Plan { ..plan, stations: plan.stations[..last + 1] },
-      baseline: last,
-    })
+  for last in 0..plan.posts.size {
+    trials.push(Trial { plan: Plan { ..plan, posts: plan.posts[..last + 1] }, baseline: last })
   }
 
   gains(line, sample, trials)[1..]

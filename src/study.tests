@@ -11,11 +11,11 @@ fn study_of(rows: Str, service: Service, chosen: Settings) -> Study {
 test "ragged buses are held while they're still empty" {
   study = study_of(ragged_rows, roomy, settings)
   best = study.ranking[0]
-  expect best.plan.stations[0] == 0 and best.gain.is_clear()
+  expect best.plan.stations()[0] == 0 and best.gain.is_clear()
   expect best.waiting < study.unheld.waiting and best.cost() < study.unheld.cost()
   expect study.ranking.size == Rule.all.size + 1
   expect study.ranking.all(score => score.gain.riders == study.unheld.gain.riders)
-  expect study.steps.size == best.plan.stations.size
+  expect study.steps.size == best.plan.posts.size
   expect study.steps.sum(step => step.saved) == best.gain.saved
 }
 
@@ -23,12 +23,12 @@ test "each step is what the best plan's next station adds, in the order that the
   line = Line.of(corridor_of(ragged_rows), Service { ..roomy, doors: 12_000, boarding: 800 })
   study = Study.of(line, Settings { ..settings, seed: 3 })
   best = study.ranking[0].plan
-  expect best.stations == [0, 2, 1]
+  expect best.stations() == [0, 2, 1]
 
   fresh = Sample { seed: 3, first: 64, count: 64 }
   expect study.steps == List.filled_by(3, step => {
-    trials = [best.stations[..step], best.stations[..step + 1]].map(stations => Trial {
-      plan: Plan { ..best, stations },
+    trials = [best.posts[..step], best.posts[..step + 1]].map(posts => Trial {
+      plan: Plan { ..best, posts },
       baseline: 0,
     })
 
@@ -40,33 +40,32 @@ test "a station isn't chosen if holding there cuts waiting but costs seated ride
   // Full buses get ragged on the way to B, and a few riders wait at C.
   rows = "A,2,60,0,3000,0\nB,2,100,45,0,0\nC,2,60,0,100,0\nD,2,60,0,0,100"
   line = Line.of(corridor_of(rows), Service { ..roomy, boarding: 0 })
-  trials =
-    [no_holding, Plan { rule: :gap_80, stations: [1] }].map(plan => Trial { plan, baseline: 0 })
+  trials = [no_holding, Plan.of(:gap_80, [1])].map(plan => Trial { plan, baseline: 0 })
   scores = compare(line, Sample { seed: 1, first: 0, count: 64 }, trials)
   expect scores[1].waiting < scores[0].waiting and scores[1].gain.saved < 0
 
   study = Study.of(line, Settings { ..settings, least_saving: 0s })
-  expect study.ranking.all(score => score.plan.stations.is_empty())
+  expect study.ranking.all(score => score.plan.posts.is_empty())
   expect study.ranking[0].plan == no_holding and study.steps.is_empty()
 }
 
 test "the first station is the best of all single stations" {
   line = Line.of(corridor_of(ragged_rows), roomy)
   sample = Sample { seed: 1, first: 0, count: 64 }
-  for plan in choose_plans(line, sample, Settings { ..settings, most_stations: 1 }) {
+  for at, plan in choose_plans(line, sample, Settings { ..settings, most_stations: 1 }) {
     costs = List.filled_by(4, station => {
-      trial = Trial { plan: Plan { ..plan, stations: [station] }, baseline: 0 }
+      trial = Trial { plan: Plan.of(Rule.all[at], [station]), baseline: 0 }
       compare(line, sample, [trial])[0].cost()
     })
 
-    expect plan.stations.map(station => costs[station]) == [costs.min() else 0]
+    expect plan.stations().map(station => costs[station]) == [costs.min() else 0]
   }
 }
 
 test "no plan has more stations than were allowed" {
   most = each(0, 1, 2)
   few = study_of(ragged_rows, roomy, Settings { ..settings, most_stations: most, least_saving: 0s })
-  expect few.ranking.map(score => score.plan.stations.size).max() == most
+  expect few.ranking.map(score => score.plan.posts.size).max() == most
 }
 
 test "nothing is chosen if it can't save enough, can't hold, or has no riders to help" {
@@ -79,7 +78,7 @@ test "nothing is chosen if it can't save enough, can't hold, or has no riders to
     ),
     study_of("A,1,100,45,0,0\nB,1,60,0,0,100", roomy, Settings { ..settings, least_saving: 0s }),
   ] {
-    expect study.ranking.all(score => score.plan.stations.is_empty())
+    expect study.ranking.all(score => score.plan.posts.is_empty())
   }
 }
 

@@ -36,7 +36,7 @@ pub spec fn are_joined(junctions: [Junction]) -> Bool {
 }
 
 spec fn looks_back(plan: Plan, at: Int) -> Bool {
-  plan.rule is some(:midway) and any station in plan.stations { station >= at }
+  any post in plan.posts { post.rule is :midway and post.station >= at }
 }
 
 spec fn is_on(plan: Plan, junctions: [Junction], branch: Int) -> Bool {
