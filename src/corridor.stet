@@ -1,12 +1,21 @@
 // The stations of a corridor, in the order that buses reach them, and the CSV file that lists them.
 import csv
+import format { Flat }
 import unicode
+import ./sheet
 
 // The simulation keeps times and counts in 32-bit lanes, and these ranges make them fit.
 pub type Berths = Int where 1 <= it <= 100
 pub type Seconds = Decimal(3) where 0 <= it <= 3600
 pub type HourlyRiders = Int where 0 <= it <= 100_000
 pub type Percent = Decimal(2) where 0 <= it <= 100
+
+// Whether the planner has ruled holding at a station out or in, and the file's word for that.
+pub table Mark | word: Str {
+  unmarked     | ""
+  barred       | "never"
+  staffed      | "always"
+}
 
 pub data Station {
   name: Text,
@@ -15,6 +24,7 @@ pub data Station {
   travel_spread: Seconds,  // That drive's standard deviation.
   riders_per_hour: HourlyRiders,
   alighting: Percent,  // The share of a bus's riders who get off here.
+  mark: Mark = :unmarked,
 }
 
 pub Station is csv.Csv {
@@ -22,7 +32,12 @@ pub Station is csv.Csv {
   travel as "travel_seconds"
   travel_spread as "travel_spread_seconds"
   alighting as "alight_percent"
+  skip mark
 }
+
+// The mark is read as text, so that the message for an unknown one can name its station.
+data Row { station: Flat<Station>, holding: Text = "" }
+Row is csv.Csv
 
 pub type Corridor { pub readonly stations: List<Station> } where stations.size >= 2
 
@@ -33,6 +48,8 @@ pub table Flaw        | message: Str {
   spread_above_travel | "travel_spread_seconds can't be more than travel_seconds"
   boarding_at_the_end | "riders_per_hour has to be 0 at the last station"
   riding_past_the_end | "alight_percent has to be 100 at the last station"
+  unknown_mark        | "holding has to be never, always or blank"
+  staffed_at_the_end  | "holding can't be always at the last station"
 }
 
 pub data InvalidCorridor { flaw: Flaw, station: Text = "" }
@@ -53,7 +70,25 @@ pub fn Corridor.of(take stations: List<Station>) -> Corridor {
 }
 
 pub fn Corridor.parse(text: Str) -> Corridor {
-  Corridor.of(csv.decode<Station>(text, ',', csv.RecordOptions { trim_cells: true }))
+  var stations = List<Station>()
+  for row in sheet.decode<Row>(text, optional: ["holding"]) {
+    (station, word) = (row.station.value, unicode.name_key(row.holding))
+    mark = Mark.all.first_where(mark => mark.word == word)
+      else fail InvalidCorridor { flaw: :unknown_mark, station: station.name }
+    stations.push(Station { ..station, mark })
+  }
+
+  Corridor.of(stations)
+}
+
+// Returns the positions of the stations with this mark, down the line.
+pub fn Corridor.marked(self, mark: Mark) -> List<Size> {
+  var positions = List<Size>()
+  for at, station in @stations {
+    if station.mark == mark { positions.push(at) }
+  }
+
+  positions
 }
 
 fn flaw_of(station: Station, earlier_names: Set<Text>, is_last: Bool) -> Flaw? {
@@ -62,5 +97,6 @@ fn flaw_of(station: Station, earlier_names: Set<Text>, is_last: Bool) -> Flaw? {
   if station.travel_spread > station.travel { return :spread_above_travel }
   if is_last and station.riders_per_hour > 0 { return :boarding_at_the_end }
   if is_last and station.alighting < 100 { return :riding_past_the_end }
+  if is_last and station.mark is :staffed { return :staffed_at_the_end }
   none
 }

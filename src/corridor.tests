@@ -1,4 +1,4 @@
-import ./samples { corridor_of }
+import ./samples { corridor_of, header }
 
 test "a row becomes a station" {
   corridor = corridor_of("Héroes, 2, 80.5, 30, 480, 12.25\nEnd,1,60,0,0,100\n")
@@ -45,4 +45,38 @@ test "a number outside its range is refused, with its line" {
     "A,1,60,0,9,101",
   )
   expect corridor_of("{row}\nB,1,60,0,0,100") fails csv.RecordError { line: 2, .. }
+}
+
+// A corridor of the stations S0, S1 and so on, with these words in its last column.
+fn marked_with(words: [Str], heading: Str = "holding") -> Corridor {
+  rows = List.filled_by(words.size, at => "S{at},1,60,0,0,100,{words[at]}")
+  Corridor.parse("{header},{heading}\n{rows.join("\n")}")
+}
+
+test "a station is marked whatever the capitals and spaces, in its word or the heading" {
+  heading = each("holding", "Holding", " HOLDING ")
+  corridor = marked_with(["ALWAYS", "", " Never ", "always\u{a0}", " ", "never"], heading)
+  expect corridor.marked(:staffed) == [0, 3]
+  expect corridor.marked(:barred) == [2, 5]
+  expect corridor.marked(:unmarked) == [1, 4]
+}
+
+test "an unknown mark, or always at the last station, is refused with its station" {
+  word = each("sometimes", "no", "barred", "never always")
+  expect marked_with(["", word, ""]) fails InvalidCorridor { flaw: :unknown_mark, station: "S1" }
+  expect marked_with(["", "always"]) fails InvalidCorridor {
+    flaw: :staffed_at_the_end,
+    station: "S1",
+  }
+}
+
+test "blank rows and unknown columns are skipped" {
+  rows = "A,1,60,0,9,0,x,y\n,,,,,,,\n\nB,1,60,0,0,100,,\n,,,,,,,"
+  expect Corridor.parse("{header},note,Note\n{rows}").stations
+    == corridor_of("A,1,60,0,9,0\nB,1,60,0,0,100").stations
+}
+
+test "a missing column is refused on the header's line, even with no rows" {
+  text = each("", "berths", "berths\n1")
+  expect Corridor.parse(text) fails csv.RecordError { column: "station", line: 1, .. }
 }
