@@ -91,6 +91,10 @@ pub fn Corridor.marked(self, mark: Mark) -> List<Size> {
   positions
 }
 
+pub fn Corridor.names(self, positions: [Size]) -> Text {
+  positions.map(at => @stations[at].name).join(", ")
+}
+
 fn flaw_of(station: Station, earlier_names: Set<Text>, is_last: Bool) -> Flaw? {
   if station.name.is_blank() { return :blank_name }
   if earlier_names.has(unicode.name_key(station.name)) { return :repeated_name }

@@ -30,7 +30,7 @@ data Options {
   doors: Pause = 12s,             // what a stop takes if nobody gets on or off
   boarding: PerRider = 800ms,     // what each rider takes to get on
   alighting: PerRider = 500ms,    // what each rider takes to get off
-  stations: StationCount = 3,     // the most stations to hold at
+  stations: StationCount = 3,     // the most stations for a rule, counting those marked always
   least_saving: Saving = 500ms,   // what a station has to save the average rider
   mornings: MorningCount = 4000,  // how many to choose the stations on, and as many to rank on
   seed: Int = 1,                  // which random mornings to use
@@ -54,11 +54,19 @@ fn Options.service(self) -> Service {
 }
 
 fn Options.settings(self, corridor: Corridor) -> Settings {
+  staffed = corridor.marked(:staffed)
+  if staffed.size > @stations {
+    limit = "--stations allows {@stations}, but holding is always at {staffed.size}"
+    fail Failure.bad_input("{@file.text()}: {limit}: {corridor.names(staffed)}")
+  }
+
   Settings {
     seed: @seed,
     mornings: @mornings,
     most_stations: min(@stations, corridor.stations.size),
     least_saving: @least_saving,
+    barred: corridor.marked(:barred),
+    staffed,
   }
 }
 
@@ -79,8 +87,8 @@ fn read_corridor(file: cli.File) -> Corridor {
 
 fn run(options: Options) {
   corridor = read_corridor(options.file)
-  service = options.service()
-  study = Study.of(Line.of(corridor, service), options.settings(corridor)) catch NeverClears(_) {
+  (service, settings) = (options.service(), options.settings(corridor))
+  study = Study.of(Line.of(corridor, service), settings) catch NeverClears(_) {
     fail Failure.never_clears
   }
 

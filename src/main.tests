@@ -10,6 +10,25 @@ fn with_stations(rows: Str, scene: fn()) {
   scenarios.run(main, autostart: false, files: [("line.csv", "{header}\n{rows}")], scene)
 }
 
+// Returns a stations file with the column `holding`, which has these words at the named stations.
+fn with_marks(rows: Str, marks: [(Str, Str)]) -> Text {
+  var text = "{header},holding\n"
+  for row in rows.lines() {
+    word = marks.first_where(mark => row.starts_with("{mark.0},"))?.1 else ""
+    text.add("{row},{word}\n")
+  }
+
+  text
+}
+
+fn expect_run(stations: Str, options: Str, result: CommandResult) {
+  scenarios.run(main, autostart: false, files: [("line.csv", stations)], () => {
+    expect run_command("line.csv {options}") == result
+  })
+}
+
+fn printed(report: Str) -> CommandResult { CommandResult { stdout: "{report}\n" } }
+
 fn expect_report(rows: Str, options: Str, report: Str) {
   with_stations(rows, () => {
     expect run_command("line.csv {options}") == CommandResult { stdout: "{report}\n" }
@@ -274,4 +293,66 @@ test "a bad row is refused with its line, and a short corridor as a whole" with 
     result = run_command("line.csv {buses}")
     expect result.exit_code == 2 and result.stdout == "" and result.stderr.contains(detail)
   })
+}
+
+const six_rows = """
+  Norte,3,120,50,900,0
+  Álamos,2,90,30,400,5
+  Centro,2,80,25,600,30
+  Museo,1,70,20,300,20
+  Parque,2,90,30,500,40
+  Sur,3,100,30,0,100
+  """
+const six_buses = "--capacity 160 --headway 180s"
+
+test "stations that are ruled out give way to the next best advice" with scenarios {
+  stations =
+    with_marks(caracas.trim_prefix("{header}\n"), [("Toberín", "never"), ("Mazurén", "never")])
+  options = "--capacity 160 --headway 90s --max-hold 45s --mornings 48"
+  expect_run(stations, options, printed("""
+    24 stations, and about 17,994 riders a morning.
+    Every rule met the same 48 mornings. Times are in seconds for the average rider.
+    Never at: Toberín, Mazurén.
+
+    Rule                        Waiting  Extra aboard  Total         Saved  Left behind  Holds at
+    leave midway between buses    108.8         203.6  312.4  17.70 ± 2.84         6.3%  Portal Norte, Calle 161, Calle 146
+    keep the full headway         107.9         205.6  313.5  16.63 ± 2.86         5.8%  Portal Norte, Calle 161, Calle 146
+    keep to the timetable         110.8         204.7  315.5  14.64 ± 2.66         6.5%  Portal Norte, Calle 161, Calle 146
+    keep 80% of the headway       111.0         205.8  316.8  13.26 ± 2.66         7.0%  Portal Norte, Calle 161, Alcalá
+    keep 60% of the headway       114.0         205.8  319.7  10.37 ± 2.02         8.0%  Portal Norte, Calle 146, Alcalá
+    no holding                    122.4         207.7  330.1             -         9.7%  -
+
+    Best: leave midway between buses. It makes 120.7 holds a morning, which average 27.0 seconds.
+
+    Add station   Saves a further
+    Portal Norte      7.43 ± 2.50
+    Calle 161         5.65 ± 1.46
+    Calle 146         4.62 ± 1.45
+
+    Every rider was delivered. Fullest bus: 160 of 160. Longest hold: 45s of 45s.
+    """))
+}
+
+test "more always stations than --stations allows are refused" with scenarios {
+  expect_run(
+    with_marks(six_rows, [("Norte", "always"), ("Centro", "always")]),
+    "{six_buses} --max-hold 60s --mornings 20 --stations 1",
+    refusal("line.csv: --stations allows 1, but holding is always at 2: Norte, Centro"),
+  )
+}
+
+test "a bad mark is refused, with its file and station" with scenarios {
+  (station, word, reason) = each(
+    ("Museo", "seldom", "holding has to be never, always or blank"),
+    ("Sur", "always", "holding can't be always at the last station"),
+  )
+  expect_run(
+    with_marks(six_rows, [(station, word)]),
+    buses,
+    refusal("line.csv: {station}: {reason}"),
+  )
+}
+
+test "a holding column with no marks changes nothing" with scenarios {
+  expect_run(with_marks(ragged_rows, []), buses, CommandResult { stdout: ragged_report })
 }

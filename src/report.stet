@@ -1,7 +1,7 @@
 // Writes a study up for a planner.
 import unicode
 import ./comparison { Gain, Score }
-import ./corridor { Corridor }
+import ./corridor { Corridor, Mark }
 import ./service { Service }
 import ./study { Study }
 
@@ -17,11 +17,17 @@ pub fn report(corridor: Corridor, service: Service, study: Study) -> Text {
 fn heading(corridor: Corridor, study: Study) -> Text {
   riders = Int(study.unheld.gain.riders / study.unheld.gain.mornings).with_commas()
   mornings = study.unheld.gain.mornings.with_commas()
-  """
+  var text = """
     {corridor.stations.size} stations, and about {riders} riders a morning.
     Every rule met the same {mornings} mornings. Times are in seconds for the average rider.
 
     """
+  for (label, mark) in [("Never", Mark.barred), ("Always", Mark.staffed)] {
+    marked = corridor.marked(mark)
+    if not marked.is_empty() { text.add(safe_line("{label} at: {corridor.names(marked)}.")) }
+  }
+
+  text
 }
 
 fn ranking_table(corridor: Corridor, study: Study) -> Text {
@@ -96,6 +102,9 @@ fn seconds_each(score: Score, total: i128) -> Text {
 }
 
 fn saving(gain: Gain) -> Text { "{gain.saving().to_fixed(2)} ± {gain.margin().to_fixed(2)}" }
+
+// Ends a line that has names in it, and shows any control characters in them as a table does.
+fn safe_line(text: Str) -> Text { unicode.format_table([[text]], []) }
 
 // An average over nothing is shown as 0.
 fn ratio(total: i128, count: i128) -> F64 {

@@ -7,7 +7,9 @@ pub data Settings {
   seed: Int,
   mornings: MorningCount,
   most_stations: Size,
-  least_saving: Duration,  // What a station has to save the average rider, to be worth staffing.
+  least_saving: Duration,    // What a station has to save the average rider, to be worth staffing.
+  barred: List<Size> = [],   // The stations that the search mustn't try.
+  staffed: List<Size> = [],  // Those that every rule starts with, whether they pay or not.
 }
 
 pub data Study {
@@ -31,11 +33,13 @@ pub fn Study.of(line: Line, settings: Settings) -> Study {
 // Returns a plan for each rule. Each round gives every rule the one station that helps it most,
 // until it has enough or none pays off.
 fn choose_plans(line: Line, sample: Sample, settings: Settings) -> List<Plan> {
-  var plans = Rule.all.map(rule => Plan.of(rule, []))
-  for round in 0..settings.most_stations {
+  var plans = Rule.all.map(rule => Plan.of(rule, settings.staffed))
+  for size in settings.staffed.size..settings.most_stations {
     var trials = List<Trial>()
     for at, plan in plans {
-      if plan.posts.size == round { add_candidates(edit trials, plan, Rule.all[at], line) }
+      if plan.posts.size == size {
+        add_candidates(edit trials, plan, Rule.all[at], line, settings.barred)
+      }
     }
 
     if trials.is_empty() { break }
@@ -54,15 +58,15 @@ fn choose_plans(line: Line, sample: Sample, settings: Settings) -> List<Plan> {
   plans
 }
 
-// Adds the plan as a baseline, and then the plan with each station that it lacks. Everyone gets off
-// at the last station, so there's no point in holding there.
-fn add_candidates(edit trials: List<Trial>, plan: Plan, rule: Rule, line: Line) {
+// Adds the plan as a baseline, and then the plan with each station that it lacks and may have.
+// Everyone gets off at the last station, so there's no point in holding there.
+fn add_candidates(edit trials: List<Trial>, plan: Plan, rule: Rule, line: Line, barred: [Size]) {
   baseline = trials.size
   trials.push(Trial { plan, baseline })
 
   // Of two stations that tie, the later one comes first, and is chosen.
   for station in reverse 0..line.stops.size - 1 {
-    if plan.rule_at(station) is not none { continue }
+    if plan.rule_at(station) is not none or barred.has(station) { continue }
     posts = plan.posts + [Post { station, rule }]
     trials.push(Trial { plan: Plan { ..plan, posts }, baseline })
   }

@@ -1,3 +1,4 @@
+import ./corridor { Mark }
 import ./samples { corridor_of, ragged_rows, round_service }
 import ./service { Service }
 
@@ -87,4 +88,35 @@ test "the results come from mornings that the search didn't see" {
   later = Sample { seed: 1, first: 64, count: 64 }
   expect Study.of(line, settings).unheld
     == compare(line, later, [Trial { plan: no_holding, baseline: 0 }])[0]
+}
+
+test "a barred station gives way to the next best" {
+  line = Line.of(corridor_of(ragged_rows), roomy)
+  sample = Sample { seed: 1, first: 0, count: 64 }
+  one = Settings { ..settings, most_stations: 1 }
+  expect choose_plans(line, sample, one)[0].stations() == [0]
+  expect choose_plans(line, sample, Settings { ..one, barred: [0] })[0].stations() == [1]
+  expect choose_plans(line, sample, Settings { ..one, barred: [0, 1, 2] })[0].stations() == []
+}
+
+test "every rule starts with the staffed stations, and keeps away from the barred ones" {
+  marks = [each(Mark.all), each(Mark.all), each(Mark.all)]
+  barred = [Size(0), 1, 2].filter(at => marks[at] is :barred)
+  staffed = [Size(0), 1, 2].filter(at => marks[at] is :staffed)
+  most_stations = staffed.size + each(0, 1)
+  study = study_of(ragged_rows, roomy, Settings { ..settings, most_stations, barred, staffed })
+  expect study.unheld.plan == no_holding and study.unheld.holds == 0
+  for score in study.ranking {
+    if score.plan == no_holding { continue }
+    stations = score.plan.stations()
+    expect stations[..staffed.size] == staffed and stations.size <= most_stations
+    expect Set.of(stations).size == stations.size and not stations.any(at => barred.has(at))
+  }
+}
+
+test "a staffed station is kept even if it costs riders time" {
+  rows = "A,2,60,0,3000,0\nB,2,100,45,0,0\nC,2,60,0,100,0\nD,2,60,0,0,100"
+  study = study_of(rows, Service { ..roomy, boarding: 0 }, Settings { ..settings, staffed: [1] })
+  expect study.ranking[0].plan == no_holding
+  expect study.ranking[1..].all(score => score.plan.stations()[0] == 1 and score.gain.saved < 0)
 }
