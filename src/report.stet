@@ -101,7 +101,11 @@ fn seconds_each(score: Score, total: i128) -> Text {
   score.gain.seconds_each(F64(total)).to_fixed(1)
 }
 
-fn saving(gain: Gain) -> Text { "{gain.saving().to_fixed(2)} ± {gain.margin().to_fixed(2)}" }
+fn saving(gain: Gain) -> Text {
+  rounded = gain.saving().to_fixed(2)
+  seconds = if rounded == "-0.00" { "0.00" } else { rounded }
+  "{seconds} ± {gain.margin().to_fixed(2)}"
+}
 
 // Ends a line that has names in it, and shows any control characters in them as a table does.
 fn safe_line(text: Str) -> Text { unicode.format_table([[text]], []) }

@@ -44,3 +44,16 @@ test "the advice agrees with the table above it" (by_rule: [Savings; 3]) {
   expect verdict.contains("doesn't clearly pay off") == not rows.any(row => shows_clear_saving(row))
   if verdict.strip_prefix("Best: ") is some(rest) { expect rows[0].starts_with(rest.cut('.').0) }
 }
+
+// What the report shows if a lone rider saves these milliseconds on each of two mornings.
+fn shown(ms: Int) -> Text {
+  saving(Gain { mornings: 2, riders: 2, saved: 2 * ms, saved_squares: F64(2 * ms * ms) })
+}
+
+test shown {
+  -1250 => "-1.25 ± 0.00"
+  -5    => "-0.01 ± 0.00"
+  -4    => "0.00 ± 0.00"
+  0     => "0.00 ± 0.00"
+  5     => "0.01 ± 0.00"
+}
