@@ -2,19 +2,20 @@
 import ./service { Late, Span, Time, day }
 
 // A rule's `gap` is the most room that it asks for behind the bus ahead, in percent of the headway.
-pub table Rule | title: Str                   | gap: Int {
-  timetable    | "keep to the timetable"      | 0
-  gap_60       | "keep 60% of the headway"    | 60
-  gap_80       | "keep 80% of the headway"    | 80
-  gap_100      | "keep the full headway"      | 100
-  midway       | "leave midway between buses" | 100
+// Its `word` is what a plans file calls it.
+pub table Rule | title: Str                   | word: Str   | gap: Int {
+  timetable    | "keep to the timetable"      | "timetable" | 0
+  gap_60       | "keep 60% of the headway"    | "60%"       | 60
+  gap_80       | "keep 80% of the headway"    | "80%"       | 80
+  gap_100      | "keep the full headway"      | "headway"   | 100
+  midway       | "leave midway between buses" | "midway"    | 100
 }
 
 // A station where a plan holds buses, by its position, and the rule that applies there.
 pub data Post { station: Size, rule: Rule }
 
 // Where a plan came from. It names the plan's row in the report, and has no part in a morning.
-pub type Origin = unheld | found(Rule)
+pub type Origin = unheld | found(Rule) | given(Text)
 
 // The posts are in the order that the report adds them.
 pub data Plan { origin: Origin, posts: List<Post> }

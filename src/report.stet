@@ -85,10 +85,11 @@ fn limits(service: Service, study: Study) -> Text {
   "Every rider was delivered. {bus} {hold}\n"
 }
 
-fn title(score: Score) -> Str {
+fn title(score: Score) -> Text {
   match score.plan.origin {
     :unheld => "no holding"
     :found(rule) => rule.title
+    :given(name) => "plan \"{name}\""
   }
 }
 

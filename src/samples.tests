@@ -1,7 +1,7 @@
 // Corridors and services that several modules' tests share.
 import random
 import ./corridor { Corridor }
-import ./holding { Plan, Post, Rule, no_holding }
+import ./holding { Plan, Post, Rule }
 import ./line { Line }
 import ./service { Service }
 
@@ -17,7 +17,7 @@ pub fn plan_with(rules: [Rule?]) -> Plan {
     if choice is some(rule) { posts.push(Post { station, rule }) }
   }
 
-  Plan { ..no_holding, posts }
+  Plan { origin: :given("Mixed"), posts }
 }
 
 // A bus of 50 every 100 seconds, with round numbers that are easy to follow by hand.

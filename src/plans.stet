@@ -1,0 +1,54 @@
+// A planner's own plans, and the CSV file that lists them.
+import csv
+import unicode { name_key }
+import ./corridor { Corridor }
+import ./holding { Plan, Post, Rule }
+import ./sheet
+
+data Row { plan: Text, station: Text, rule: Text }
+Row is csv.Csv
+
+pub table Flaw     | message: Str {
+  no_rows          | "the file has no plans"
+  blank_name       | "the plan has no name"
+  unknown_station  | "the stations file has no such station"
+  unknown_rule     | "the rule has to be timetable, 60%, 80%, headway or midway"
+  repeated_station | "the plan has this station twice"
+  barred_station   | "a plan can't hold at a station that's marked never"
+  last_station     | "a plan can't hold at the last station"
+}
+
+pub data InvalidPlans { flaw: Flaw, plan: Text = "", station: Text = "" }
+
+// A plan's rows so far, and its name as it was first spelt.
+data Draft { name: Text, posts: List<Post> = [] }
+
+// Returns the plans in the order that the file first names them, each with its posts down the line.
+pub fn parse(text: Str, corridor: Corridor) -> List<Plan> {
+  var positions = Map<Text, Size>(), drafts = Map<Text, Draft>()
+  for at, station in corridor.stations { positions[name_key(station.name)] = at }
+
+  for row in sheet.decode<Row>(text) {
+    edit draft = drafts.get_or_insert(name_key(row.plan), Draft { name: row.plan })
+    at = positions.get(name_key(row.station))
+      else fail InvalidPlans { flaw: :unknown_station, plan: draft.name, station: row.station }
+    draft.add(at, row.rule, corridor) catch Flaw(flaw) {
+      fail InvalidPlans { flaw, plan: draft.name, station: corridor.stations[at].name }
+    }
+  }
+
+  if drafts.is_empty() { fail InvalidPlans { flaw: :no_rows } }
+  drafts.values().map(draft => Plan {
+    origin: :given(draft.name),
+    posts: draft.posts.sorted_by(post => post.station),
+  })
+}
+
+fn Draft.add(edit self, station: Size, word: Str, corridor: Corridor) {
+  if name_key(@name).is_empty() { fail Flaw.blank_name }
+  rule = Rule.all.first_where(rule => rule.word == name_key(word)) else fail Flaw.unknown_rule
+  if @posts.any(post => post.station == station) { fail Flaw.repeated_station }
+  if corridor.stations[station].mark is :barred { fail Flaw.barred_station }
+  if station == corridor.stations.size - 1 { fail Flaw.last_station }
+  @posts.push(Post { station, rule })
+}

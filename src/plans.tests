@@ -1,0 +1,57 @@
+import ./samples { header }
+
+fn plans_in(text: Str) -> List<Plan> {
+  rows = "Norte,1,60,0,9,0,\nÁlamos,1,60,0,9,0,always\nMuseo,1,60,0,9,0,never\nSur,1,60,0,0,100,"
+  parse(text, Corridor.parse("{header},holding\n{rows}"))
+}
+
+fn plans_of(rows: Str) -> List<Plan> { plans_in("plan,station,rule\n{rows}") }
+
+test "rows in any order and spelling become plans, as first named and down the line" {
+  // The last row has a separate accent, and a no-break space.
+  rows =
+    "Zeta, ÁLAMOS ,Midway\nAño,norte,60%\n,,\nZETA,Norte,TIMETABLE\nan\u{303}o\u{a0},Álamos,80%"
+  expect plans_of(rows) == [
+    Plan {
+      origin: :given("Zeta"),
+      posts: [Post { station: 0, rule: :timetable }, Post { station: 1, rule: :midway }],
+    },
+    Plan {
+      origin: :given("Año"),
+      posts: [Post { station: 0, rule: :gap_60 }, Post { station: 1, rule: :gap_80 }],
+    },
+  ]
+}
+
+test "the columns may be in any order and capitals" {
+  expect plans_in("Rule,note,STATION,Plan\nheadway,since May,Norte,A")
+    == [Plan { origin: :given("A"), posts: [Post { station: 0, rule: :gap_100 }] }]
+}
+
+fn fault_in(rows: Str) -> (Flaw, Text, Text)? {
+  _ = plans_of(rows) catch InvalidPlans(fault) { return (fault.flaw, fault.plan, fault.station) }
+  none
+}
+
+test fault_in {
+  ""                         => (:no_rows, "", "")
+  ",,\n"                     => (:no_rows, "", "")
+  " ,norte,60%"              => (:blank_name, "", "Norte")
+  "\u{a0},Norte,60%"         => (:blank_name, "\u{a0}", "Norte")
+  "A,Alamos,60%"             => (:unknown_station, "A", "Alamos")
+  "A,,60%"                   => (:unknown_station, "A", "")
+  "A,Norte,60"               => (:unknown_rule, "A", "Norte")
+  "A,Norte,gap_60"           => (:unknown_rule, "A", "Norte")
+  "A,Norte,"                 => (:unknown_rule, "A", "Norte")
+  "A,Norte,60%\na,NORTE,60%" => (:repeated_station, "A", "Norte")
+  "A,Norte,60%\nB,Norte,60%" => none
+  "A,Norte,60%\nA,Museo,60%" => (:barred_station, "A", "Museo")
+  "A,Sur,60%"                => (:last_station, "A", "Sur")
+}
+
+test "a file that lacks a column is refused" {
+  expect plans_in("") fails csv.RecordError { column: "plan", .. }
+  expect plans_in("station,rule\nNorte,60%") fails csv.RecordError { column: "plan", .. }
+  expect plans_in("plan,rule\nA,60%") fails csv.RecordError { column: "station", .. }
+  expect plans_in("plan,station") fails csv.RecordError { column: "rule", .. }
+}
