@@ -12,22 +12,32 @@ pub data Settings {
   staffed: List<Size> = [],  // Those that every rule starts with, whether they pay or not.
 }
 
+// What each of the planner's plans saves against the best plan that isn't theirs.
+pub data Contest { rival: Plan, entries: List<(Plan, Gain)> }
+
 pub data Study {
   unheld: Score,
-  ranking: List<Score>,  // No holding and each rule's plan, best first, against no holding.
+  ranking: List<Score>,  // Every plan, found or given, best first and against no holding.
   steps: List<Gain>,     // What each of the best plan's stations adds to those before it.
+  contest: Contest? = none,
 } where ranking.size > 0
 
 // The best of many candidates owes some of its lead to luck. So the stations are chosen on one
 // sample of mornings, and everything that's reported is measured on another.
-pub fn Study.of(line: Line, settings: Settings) -> Study {
+pub fn Study.of(line: Line, settings: Settings, given: [Plan] = []) -> Study {
   search = Sample { seed: settings.seed, first: 0, count: settings.mornings }
   fresh = Sample { ..search, first: settings.mornings }
 
-  plans = [no_holding] + choose_plans(line, search, settings)
+  // Plans that tie stay in this order.
+  plans = [no_holding] + choose_plans(line, search, settings) + given
   scores = compare(line, fresh, plans.map(plan => Trial { plan, baseline: 0 }))
   ranking = ranked(scores)
-  Study { unheld: scores[0], ranking, steps: steps_to(ranking[0].plan, line, fresh) }
+  Study {
+    unheld: scores[0],
+    ranking,
+    steps: steps_to(ranking[0].plan, line, fresh),
+    contest: contest_of(given, ranking, line, fresh),
+  }
 }
 
 // Returns a plan for each rule. Each round gives every rule the one station that helps it most,
@@ -85,4 +95,14 @@ fn steps_to(plan: Plan, line: Line, sample: Sample) -> List<Gain> {
   }
 
   gains(line, sample, trials)[1..]
+}
+
+// The rival is only known once the plans are ranked, so the mornings are run again for the margins.
+fn contest_of(given: [Plan], ranking: [Score], line: Line, sample: Sample) -> Contest? {
+  if given.is_empty() { return none }
+
+  rival = ranking.first_where(score => score.plan.origin is not :given(_))?.plan
+    else panic("no holding is always ranked")
+  results = gains(line, sample, ([rival] + given).map(plan => Trial { plan, baseline: 0 }))
+  Contest { rival, entries: List.filled_by(given.size, at => (given[at], results[at + 1])) }
 }

@@ -1,5 +1,6 @@
+import random
 import ./corridor { Mark }
-import ./samples { corridor_of, ragged_rows, round_service }
+import ./samples { corridor_of, plan_with, ragged_rows, random_line, round_service }
 import ./service { Service }
 
 const settings = Settings { seed: 1, mornings: 64, most_stations: 3, least_saving: 500ms }
@@ -119,4 +120,48 @@ test "a staffed station is kept even if it costs riders time" {
   study = study_of(rows, Service { ..roomy, boarding: 0 }, Settings { ..settings, staffed: [1] })
   expect study.ranking[0].plan == no_holding
   expect study.ranking[1..].all(score => score.plan.stations()[0] == 1 and score.gain.saved < 0)
+}
+
+fn Study.row_of(self, plan: Plan) -> Score {
+  @ranking.first_where(score => score.plan == plan) else panic("every plan is ranked")
+}
+
+test "a row's figures are the same found or given, whatever else is given" (seed: u32) {
+  var rng = random.new(seed)
+  line = random_line(edit rng)
+  eager = Settings { ..settings, seed, mornings: 18, least_saving: 0s }
+  alone = Study.of(line, eager)
+
+  // Each row is given back with its posts in another order, among plans that may need more buses.
+  copies =
+    alone.ranking.map(score => Plan { origin: :given("Copy"), posts: score.plan.posts.reversed() })
+  others = List.filled_by(rng.between(1, 20), _ => {
+    plan_with(List.filled_by(line.stops.size - 1, _ => Rule.all.get(rng.below(7))))
+  })
+
+  crowded = Study.of(line, eager, others + copies)
+  for at, score in alone.ranking {
+    expect crowded.row_of(score.plan) == score
+    expect crowded.row_of(copies[at]) == Score { ..score, plan: copies[at] }
+  }
+
+  expect Study.of(line, eager, others[..1]).row_of(others[0]) == crowded.row_of(others[0])
+}
+
+test "given plans are set against the best that isn't theirs, though one of them wins" {
+  line = Line.of(corridor_of(ragged_rows), roomy)
+  given = [plan_with([none, none, :gap_60]), plan_with([:timetable, :midway, :timetable])]
+  study = Study.of(line, Settings { ..settings, most_stations: 1 }, given)
+  expect study.ranking[0].plan == given[1]
+  expect study.steps.size == 3
+    and study.steps.sum(step => step.saved) == study.ranking[0].gain.saved
+
+  rival = study.ranking[1].plan
+  entries = given.map(plan => {
+    trials = [Trial { plan: rival, baseline: 0 }, Trial { plan, baseline: 0 }]
+    (plan, compare(line, Sample { seed: 1, first: 64, count: 64 }, trials)[1].gain)
+  })
+
+  expect study.contest == Contest { rival, entries }
+  expect entries[0].1.saved < 0 < entries[1].1.saved
 }
