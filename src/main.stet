@@ -1,4 +1,4 @@
-// bunching STATIONS.csv --capacity N --headway TIME --max-hold TIME
+// bunching STATIONS.csv --capacity N --headway TIME --max-hold TIME [--plans PLANS.csv]
 //
 // Simulates rush hours on a bus corridor, and says where holding a bus helps riders most.
 import cli
@@ -7,7 +7,9 @@ import io
 import system
 import ./comparison { MorningCount }
 import ./corridor { Corridor, InvalidCorridor }
+import ./holding { Plan }
 import ./line { Line }
+import ./plans { InvalidPlans }
 import ./report { report }
 import ./service { NeverClears, Service, max_capacity }
 import ./study { Settings, Study }
@@ -26,6 +28,7 @@ data Options {
   capacity: Capacity,             // the most riders that a bus can carry
   headway: Headway,               // the planned time between buses, such as 90s
   max_hold: Pause,                // the longest hold at a station, less time in line or blocked
+  plans: cli.File?,               // your own plans to rank, with the columns plan, station and rule
   rush: Rush = 2h,                // how long riders keep coming
   doors: Pause = 12s,             // what a stop takes if nobody gets on or off
   boarding: PerRider = 800ms,     // what each rider takes to get on
@@ -36,7 +39,7 @@ data Options {
   seed: Int = 1,                  // which random mornings to use
 }
 
-Options is cli.Cli { file as "STATIONS.csv" }
+Options is cli.Cli { file as "STATIONS.csv", plans as "--plans PLANS.csv" }
 
 // The ways that a run can fail. Those with a Text hold the message for the user.
 type Failure = bad_input(Text) | never_clears | lost_output(Text)
@@ -70,8 +73,12 @@ fn Options.settings(self, corridor: Corridor) -> Settings {
   }
 }
 
+fn read_text(file: cli.File) -> Text {
+  io.read_text(file.path()) catch e { fail Failure.bad_input("{e.unquoted()}") }
+}
+
 fn read_corridor(file: cli.File) -> Corridor {
-  text = io.read_text(file.path()) catch e { fail Failure.bad_input("{e.unquoted()}") }
+  text = read_text(file)
   Corridor.parse(text) catch e {
     reason = match e {
       csv.ParseError(error) => "{error}"
@@ -85,10 +92,29 @@ fn read_corridor(file: cli.File) -> Corridor {
   }
 }
 
+fn read_plans(file: cli.File, corridor: Corridor) -> List<Plan> {
+  text = read_text(file)
+  plans.parse(text, corridor) catch e {
+    reason = match e {
+      csv.ParseError(error) => "{error}"
+      csv.RecordError(error) => "{error}"
+      InvalidPlans { flaw, plan, station } => {
+        var place = ""
+        if not plan.is_blank() { place.add("plan \"{plan}\": ") }
+        if not station.is_blank() { place.add("{station}: ") }
+        "{place}{flaw.message}"
+      }
+    }
+
+    fail Failure.bad_input("{file.text()}: {reason}")
+  }
+}
+
 fn run(options: Options) {
   corridor = read_corridor(options.file)
   (service, settings) = (options.service(), options.settings(corridor))
-  study = Study.of(Line.of(corridor, service), settings) catch NeverClears(_) {
+  given = if options.plans is some(file) { read_plans(file, corridor) } else { [] }
+  study = Study.of(Line.of(corridor, service), settings, given) catch NeverClears(_) {
     fail Failure.never_clears
   }
 

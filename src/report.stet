@@ -2,16 +2,19 @@
 import unicode
 import ./comparison { Gain, Score }
 import ./corridor { Corridor, Mark }
+import ./holding { Plan }
 import ./service { Service }
-import ./study { Study }
+import ./study { Contest, Study }
 
 pub fn report(corridor: Corridor, service: Service, study: Study) -> Text {
-  [
+  var parts: List<Text> = [
     heading(corridor, study),
     ranking_table(corridor, study),
     advice(corridor, study),
-    limits(service, study),
-  ].join("\n")
+  ]
+  if study.contest is some(contest) { parts.push(contest_table(contest)) }
+  parts.push(limits(service, study))
+  parts.join("\n")
 }
 
 fn heading(corridor: Corridor, study: Study) -> Text {
@@ -36,13 +39,13 @@ fn ranking_table(corridor: Corridor, study: Study) -> Text {
   ]
   for score in study.ranking {
     rows.push([
-      title(score),
+      title(score.plan),
       seconds_each(score, score.waiting),
       seconds_each(score, score.extra_aboard),
       seconds_each(score, score.cost()),
       if score.plan.posts.is_empty() { "-" } else { saving(score.gain) },
       "{(100.0 * ratio(score.left_behind, score.gain.riders)).to_fixed(1)}%",
-      station_names(corridor, score),
+      station_names(corridor, score.plan),
     ])
   }
 
@@ -66,11 +69,20 @@ fn advice(corridor: Corridor, study: Study) -> Text {
 
   holds = ratio(best.holds, best.gain.mornings).to_fixed(1)
   length = (ratio(best.held, best.holds) / 1000.0).to_fixed(1)
-  """
-    Best: {title(best)}. It makes {holds} holds a morning, which average {length} seconds.
+  summary = "It makes {holds} holds a morning, which average {length} seconds."
+  safe_line("Best: {title(best.plan)}. {summary}")
+    + "\n"
+    + unicode.format_table(rows, [:left, :right])
+}
 
-    {unicode.format_table(rows, [:left, :right])}
-    """
+fn contest_table(contest: Contest) -> Text {
+  var rows: List<List<Text>> = [["Your plan", "Saved against {title(contest.rival)}"]]
+  for (plan, gain) in contest.entries {
+    :given(name) = plan.origin else panic("only given plans are entered")
+    rows.push([name, saving(gain)])
+  }
+
+  unicode.format_table(rows, [:left, :right])
 }
 
 fn limits(service: Service, study: Study) -> Text {
@@ -85,16 +97,20 @@ fn limits(service: Service, study: Study) -> Text {
   "Every rider was delivered. {bus} {hold}\n"
 }
 
-fn title(score: Score) -> Text {
-  match score.plan.origin {
+fn title(plan: Plan) -> Text {
+  match plan.origin {
     :unheld => "no holding"
     :found(rule) => rule.title
     :given(name) => "plan \"{name}\""
   }
 }
 
-fn station_names(corridor: Corridor, score: Score) -> Text {
-  names = score.plan.stations().sorted().map(at => corridor.stations[at].name)
+fn station_names(corridor: Corridor, plan: Plan) -> Text {
+  names = plan.posts.sorted_by(post => post.station).map(post => {
+    name = corridor.stations[post.station].name
+    if plan.origin is :given(_) { "{name} ({post.rule.word})" } else { name }
+  })
+
   if names.is_empty() { "-" } else { names.join(", ") }
 }
 

@@ -1,5 +1,5 @@
 import ./comparison { ranked }
-import ./holding { Plan, Rule, no_holding }
+import ./holding { Rule, no_holding }
 import ./samples { corridor_of, round_service }
 
 // What a rule saves a lone rider on each of two mornings, in seconds.
