@@ -559,3 +559,42 @@ test "the help has --plans" with scenarios {
     expect run_command("--help").stdout.contains("--plans PLANS.csv")
   })
 }
+
+test "a plan counts for the advice and the last line, when no rule holds anywhere" with scenarios {
+  with_stations(ragged_rows, () => {
+    write_file("plans.csv", "plan,station,rule\nMine,A,timetable\n")
+    study = "line.csv {buses} --least-saving 1h"
+    expect run_command(study).stdout.ends_with("Longest hold: 0s of 30s.\n")
+
+    text = run_command("{study} --plans plans.csv").stdout
+    expect text.contains(`Best: plan "Mine".`) and text.contains("Saved against no holding\n")
+    expect text.ends_with("Longest hold: 30s of 30s.\n")
+  })
+}
+
+test "a plan that keeps riders past 24 hours stops the report" with scenarios {
+  // The drives take most of the day, and the search only adds one station's holds to them.
+  rows = List.filled_by(10, at => "S{at},1,3000,600,10,0").join("\n")
+  plan_rows = List.filled_by(10, at => "Slow,S{at},headway").join("\n")
+  options = "--capacity 5000 --headway 1h --rush 12h --max-hold 1h --mornings 16 --stations 1"
+  with_stations("{rows}\nEnd,1,3000,0,0,100", () => {
+    write_file("plans.csv", "plan,station,rule\n{plan_rows}")
+    expect run_command("line.csv {options}").exit_code == 0
+    expect run_command("line.csv {options} --plans plans.csv") == CommandResult {
+      exit_code: 1,
+      stderr: "bunching: these buses can't deliver a morning's riders within 24 hours\n",
+    }
+  })
+}
+
+test "a line break in a name can't forge a line of the report" with scenarios {
+  stations = with_marks(ragged_rows, [("D", "never")]).replace("\nD,", "\n\"D\nAlways at: A\",")
+  with_stations("", () => {
+    write_file("line.csv", stations)
+    write_file("plans.csv", "plan,station,rule\n\"Mine\nBest: me\",A,timetable\n")
+    lines = run_command("line.csv {buses} --least-saving 1h --plans plans.csv").stdout.lines()
+    expect lines[2] == "Never at: D\u{fffd}Always at: A."
+    expect lines.filter(line => line.starts_with("Best: ")).map(line => line.cut('.').0)
+      == ["Best: plan \"Mine\u{fffd}Best: me\""]
+  })
+}
