@@ -36,6 +36,12 @@ pub fn Plan.rule_at(self, station: Size) -> Rule? {
 }
 
 pub spec fn Plan.rule_for(self, at: Int) -> Rule? {
+  // A plan holds at its own stations and no others, each with that station's rule.
+  claim (result is none) == every post in @posts { post.station != at }
+  claim if result is some(rule) {
+    any post in @posts { post.station == at and post.rule == rule }
+  }
+
   @posts.first_where(post => post.station == at)?.rule
 }
 
@@ -43,6 +49,7 @@ pub spec fn Plan.rule_for(self, at: Int) -> Rule? {
 pub spec fn Plan.rules(self, stations: Int) -> List<Rule?> {
   decreases stations
   claim result.size == max(stations, 0)
+  claim every at in 0..stations { result[at] == @rule_for(at) }
 
   if stations <= 0 { [] } else { @rules(stations - 1) + [@rule_for(stations - 1)] }
 }

@@ -61,6 +61,20 @@ pub spec fn Simulator.morning(self, plan: Plan, lane: Lane) -> Progress {
   @rush().progress(lane, plan.rules(@line.stops.size))
 }
 
+// Plans that hold in the same places by the same rules have the same morning, whatever their
+// origins, the order of their posts and the plans that run beside them.
+pub proof fn only_where_and_how_matter(
+  one: Simulator,
+  plan: Plan,
+  other: Simulator,
+  twin: Plan,
+  lane: Lane,
+) {
+  require one.rush() == other.rush()
+  require every at in 0..one.line.stops.size { plan.rule_for(at) == twin.rule_for(at) }
+  claim one.morning(plan, lane) == other.morning(twin, lane)
+}
+
 // The time that a morning's riders spend waiting, and lose aboard.
 spec fn Simulator.cost(self, plan: Plan, lane: Lane) -> Int {
   sums = @morning(plan, lane).sums
