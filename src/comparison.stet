@@ -48,6 +48,10 @@ const max_parts = 64
 
 // Returns the trials' scores, in order.
 pub fn compare(line: Line, sample: Sample, trials: [Trial]) -> List<Score> {
+  claim if succeeds {
+    result.size == trials.size and every at, score in result { score.plan == trials[at].plan }
+  }
+
   add_up(
     line,
     sample,

@@ -83,6 +83,11 @@ pub fn Corridor.parse(text: Str) -> Corridor {
 
 // Returns the positions of the stations with this mark, down the line.
 pub fn Corridor.marked(self, mark: Mark) -> List<Size> {
+  claim every at in result { at < @stations.size and @stations[at].mark == mark }
+  claim every at, station in @stations {
+    if station.mark == mark { result.has(at) }
+  }
+
   var positions = List<Size>()
   for at, station in @stations {
     if station.mark == mark { positions.push(at) }

@@ -45,6 +45,10 @@ pub spec fn Plan.rule_for(self, at: Int) -> Rule? {
   @posts.first_where(post => post.station == at)?.rule
 }
 
+pub spec fn Plan.avoids(self, stations: [Size]) -> Bool {
+  every post in @posts { not stations.has(post.station) }
+}
+
 // Its rule at each of the first stations.
 pub spec fn Plan.rules(self, stations: Int) -> List<Rule?> {
   decreases stations

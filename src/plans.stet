@@ -23,12 +23,25 @@ pub data InvalidPlans { flaw: Flaw, plan: Text = "", station: Text = "" }
 // A plan's rows so far, and its name as it was first spelt.
 data Draft { name: Text, posts: List<Post> = [] }
 
+pub spec fn are_allowed(posts: [Post], corridor: Corridor) -> Bool {
+  every post in posts {
+    post.station < corridor.stations.size - 1
+      and corridor.stations[post.station].mark is not :barred
+  }
+}
+
 // Returns the plans in the order that the file first names them, each with its posts down the line.
 pub fn parse(text: Str, corridor: Corridor) -> List<Plan> {
+  claim if succeeds {
+    every plan in result { are_allowed(plan.posts, corridor) }
+  }
+
   var positions = Map<Text, Size>(), drafts = Map<Text, Draft>()
   for at, station in corridor.stations { positions[name_key(station.name)] = at }
 
   for row in sheet.decode<Row>(text) {
+    invariant every _, draft in drafts { are_allowed(draft.posts, corridor) }
+
     edit draft = drafts.get_or_insert(name_key(row.plan), Draft { name: row.plan })
     at = positions.get(name_key(row.station))
       else fail InvalidPlans { flaw: :unknown_station, plan: draft.name, station: row.station }

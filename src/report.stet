@@ -7,6 +7,13 @@ import ./service { Service }
 import ./study { Contest, Study }
 
 pub fn report(corridor: Corridor, service: Service, study: Study) -> Text {
+  // No row has a rule at a `never` station, and the reference only holds a bus where there's one.
+  proved require every score in study.ranking {
+    every at, station in corridor.stations {
+      if station.mark is :barred { score.plan.rule_for(at) is none }
+    }
+  }
+
   var parts: List<Text> = [
     heading(corridor, study),
     ranking_table(corridor, study),

@@ -12,6 +12,10 @@ pub data Settings {
   staffed: List<Size> = [],  // Those that every rule starts with, whether they pay or not.
 }
 
+spec fn Settings.agree(self) -> Bool {
+  every station in @staffed { not @barred.has(station) }
+}
+
 // What each of the planner's plans saves against the best plan that isn't theirs.
 pub data Contest { rival: Plan, entries: List<(Plan, Gain)> }
 
@@ -25,6 +29,11 @@ pub data Study {
 // The best of many candidates owes some of its lead to luck. So the stations are chosen on one
 // sample of mornings, and everything that's reported is measured on another.
 pub fn Study.of(line: Line, settings: Settings, given: [Plan] = []) -> Study {
+  proved require settings.agree(), every plan in given { plan.avoids(settings.barred) }
+  claim if succeeds {
+    every score in result.ranking { score.plan.avoids(settings.barred) }
+  }
+
   search = Sample { seed: settings.seed, first: 0, count: settings.mornings }
   fresh = Sample { ..search, first: settings.mornings }
 
@@ -43,10 +52,19 @@ pub fn Study.of(line: Line, settings: Settings, given: [Plan] = []) -> Study {
 // Returns a plan for each rule. Each round gives every rule the one station that helps it most,
 // until it has enough or none pays off.
 fn choose_plans(line: Line, sample: Sample, settings: Settings) -> List<Plan> {
+  proved require settings.agree()
+  claim if succeeds {
+    every plan in result { plan.avoids(settings.barred) }
+  }
+
   var plans = Rule.all.map(rule => Plan.of(rule, settings.staffed))
   for size in settings.staffed.size..settings.most_stations {
+    invariant every plan in plans { plan.avoids(settings.barred) }
+
     var trials = List<Trial>()
     for at, plan in plans {
+      invariant every trial in trials { trial.plan.avoids(settings.barred) }
+
       if plan.posts.size == size {
         add_candidates(edit trials, plan, Rule.all[at], line, settings.barred)
       }
@@ -55,8 +73,12 @@ fn choose_plans(line: Line, sample: Sample, settings: Settings) -> List<Plan> {
     if trials.is_empty() { break }
     results = gains(line, sample, trials)
     for edit plan in plans {
+      invariant every other in plans { other.avoids(settings.barred) }
+
       var most_saved = i128(0)
       for at, gain in results {
+        invariant plan.avoids(settings.barred)
+
         is_rival = trials[at].plan.origin == plan.origin and pays_off(gain, settings.least_saving)
         if is_rival and gain.saved > most_saved {
           (plan, most_saved) = (copy trials[at].plan, gain.saved)
@@ -71,6 +93,9 @@ fn choose_plans(line: Line, sample: Sample, settings: Settings) -> List<Plan> {
 // Adds the plan as a baseline, and then the plan with each station that it lacks and may have.
 // Everyone gets off at the last station, so there's no point in holding there.
 fn add_candidates(edit trials: List<Trial>, plan: Plan, rule: Rule, line: Line, barred: [Size]) {
+  proved require plan.avoids(barred), every trial in trials { trial.plan.avoids(barred) }
+  claim every trial in trials { trial.plan.avoids(barred) }
+
   baseline = trials.size
   trials.push(Trial { plan, baseline })
 
