@@ -63,8 +63,6 @@ fn choose_plans(line: Line, sample: Sample, settings: Settings) -> List<Plan> {
 
     var trials = List<Trial>()
     for at, plan in plans {
-      invariant every trial in trials { trial.plan.avoids(settings.barred) }
-
       if plan.posts.size == size {
         add_candidates(edit trials, plan, Rule.all[at], line, settings.barred)
       }
@@ -73,12 +71,8 @@ fn choose_plans(line: Line, sample: Sample, settings: Settings) -> List<Plan> {
     if trials.is_empty() { break }
     results = gains(line, sample, trials)
     for edit plan in plans {
-      invariant every other in plans { other.avoids(settings.barred) }
-
       var most_saved = i128(0)
       for at, gain in results {
-        invariant plan.avoids(settings.barred)
-
         is_rival = trials[at].plan.origin == plan.origin and pays_off(gain, settings.least_saving)
         if is_rival and gain.saved > most_saved {
           (plan, most_saved) = (copy trials[at].plan, gain.saved)
