@@ -1,6 +1,6 @@
 # Keeping buses from bunching
 
-A late bus collects more riders and gets later, until the next one catches it. This command simulates thousands of rush hours on a bus corridor, compares five rules for holding buses, and picks the few stations where a brief hold helps riders most.
+A late bus collects more riders and gets later, until the next one catches it. This command simulates thousands of rush hours on a bus corridor, compares five rules for holding buses, and picks the few stations where a brief hold helps riders most. It can score your own plans beside them.
 
     stet build
     tmp/main examples/caracas.csv --capacity 160 --headway 90s --max-hold 45s
@@ -42,12 +42,73 @@ It's a CSV file with a header, and a row for each station in the order that buse
 | `travel_spread_seconds` | That drive's standard deviation, up to its mean |
 | `riders_per_hour` | How many come to board, up to 100,000. It's 0 in the last row |
 | `alight_percent` | The share of a bus's riders who get off. It's 100 in the last row |
+| `holding` | `never`, `always` or a blank. The whole column may be left out, and the last row can't be `always` |
+
+## Your own plans, and stations ruled in or out
+In examples/marked.csv, Álamos has no room for a standing bus, and Centro is staffed already:
+
+```csv
+station,berths,travel_seconds,travel_spread_seconds,riders_per_hour,alight_percent,holding
+Norte,3,120,50,900,0,
+Álamos,2,90,30,400,5,never
+Centro,2,80,25,600,30,always
+Museo,1,70,20,300,20,
+Parque,2,90,30,500,40,
+Sur,3,100,30,0,100,
+```
+
+No bus is held at a `never` station. Each of the five rules starts with all the `always` stations, whether they pay or not, and they count toward `--stations`.
+
+examples/plans.csv has two plans, with a row for each station where one holds, in any order:
+
+```csv
+plan,station,rule
+Today,Norte,timetable
+Today,Parque,timetable
+Mixed,Norte,headway
+Mixed,Centro,midway
+```
+
+The rule is `timetable`, `60%`, `80%`, `headway` or `midway`, and may differ from station to station. A plan needn't use the `always` stations, and `--stations` and `--least-saving` don't limit it. It can't have a `never` station, the last station, or any station twice. Capitals don't matter in either file.
+
+    tmp/main examples/marked.csv --capacity 160 --headway 180s --max-hold 60s --plans examples/plans.csv
+
+```text
+6 stations, and about 5,401 riders a morning.
+Every rule met the same 4,000 mornings. Times are in seconds for the average rider.
+Never at: Álamos.
+Always at: Centro.
+
+Rule                        Waiting  Extra aboard  Total         Saved  Left behind  Holds at
+plan "Mixed"                  112.9          65.3  178.2  27.92 ± 0.23         0.3%  Norte (headway), Centro (midway)
+leave midway between buses    113.1          65.5  178.5  27.57 ± 0.23         0.3%  Norte, Centro
+keep the full headway         112.7          67.0  179.6  26.48 ± 0.23         0.3%  Norte, Centro
+keep to the timetable         114.9          65.3  180.2  25.86 ± 0.22         0.2%  Norte, Centro
+keep 80% of the headway       118.8          66.4  185.2  20.95 ± 0.21         0.5%  Norte, Centro
+plan "Today"                  118.3          67.0  185.3  20.80 ± 0.20         0.3%  Norte (timetable), Parque (timetable)
+keep 60% of the headway       123.0          68.9  191.8  14.27 ± 0.17         0.7%  Norte, Centro, Museo
+no holding                    136.4          69.7  206.1             -         0.7%  -
+
+Best: plan "Mixed". It makes 45.8 holds a morning, which average 42.2 seconds.
+
+Add station  Saves a further
+Norte           21.94 ± 0.21
+Centro           5.98 ± 0.08
+
+Your plan  Saved against leave midway between buses
+Today                                  -6.77 ± 0.11
+Mixed                                   0.34 ± 0.04
+
+Every rider was delivered. Fullest bus: 160 of 160. Longest hold: 60s of 60s.
+```
 
 ## Reading the report
 - **Waiting** runs from reaching the platform until the rider's bus pulls out.
 - **Extra aboard** is time on a bus that's standing at a station, held, or stuck behind another. A ride ends when the bus docks, so the wait to get off isn't in it. Rules are ranked by the **total** of the two.
 - **Saved** is against no holding, and the ± is two standard errors.
 - **Left behind** is the share of riders who saw a full bus leave before their own did. A bus that pulls out in the same millisecond as theirs doesn't count.
+- **Add station** builds up the best row. For a rule, the `always` stations come first, and then the others in the order that they were chosen. A plan of yours goes down the line.
+- **Your plan** is what each of yours saves against the highest row that isn't one of them. A loss has a minus sign.
 
 | Rule | It holds a bus until |
 |-|-|
@@ -74,25 +135,26 @@ This full study of a 40-station trunk corridor takes about 40 MB on four cores:
 
 Its time varies about threefold between machines. On four cores with AVX-512, it has taken 4 to 6 seconds on some and 13 to 14 on another, and runs on one shared machine differ by 25% or more. It takes about 60% longer with only AVX2, and nearly four times as long on one core.
 
-Memory grows with the cores, the buses and the stations, and not with the mornings.
+Memory grows with the cores, the buses, the stations and your own plans, and not with the mornings. On that corridor, 1,000 plans take about 340 MB.
 
 ## What's proved, checked and tested
 src/reference.stet describes one morning under one plan, a bus at a time and in exact arithmetic. The simulator that the command runs is proved to do just what that says, in every lane, and the rules are proved of the reference. The lemmas are in src/proofs/.
 
-**Proved,** for every corridor, plan and draw of riders and traffic:
+**Proved,** for every corridor, draw of riders and traffic, and plan, even one that mixes rules:
 - **No rider is lost or made up.** At each stop, a bus's load changes by just those who get off and on. After each station, those who have come equal those waiting, aboard and delivered. A morning is only scored once they're all delivered.
 - **Nobody leaves on a bus before they've come,** and a bus only leaves someone behind if it's full. The exception is a bus that's still there when the 24 hours end, and it never delivers its riders.
 - **No bus carries more than its capacity.**
 - **No hold lasts beyond the maximum.** When a hold ends, the bus's time in line, blocked and held at that station adds up to no more than that. A bus that has none of it left goes as soon as it's ready and the bus ahead has gone. This is about the departure times themselves, so it holds while stations are being chosen too.
 - **A rider counts as left behind just when a full bus left before their own,** at or after the moment that they came. Each counts once, however many buses they missed.
 - **Extra time aboard has every rider's delay in it,** from when their bus pulls out until it docks at their own station. A morning's figure is exactly the part of that which they spend in line for a berth, standing at stations and being held. The floats that help to add it up never change it.
-- **Rival plans meet the same riders and traffic,** and a plan's morning doesn't depend on which plans run beside it, given the same draws and the same number of buses.
+- **No row of the report holds a bus at a `never` station.** No plan that's ranked, found or given, has a rule at one, and a bus is only held where its plan has a rule. Reading the marks from the file is only tested.
+- **Rival plans meet the same riders and traffic,** and a plan's morning depends only on where and how it holds, given the same draws and the same number of buses. It doesn't matter whether it was given or found, or which plans run beside it.
 - **The search uses the same cost as the ranking.** A morning's saving is the difference in waiting plus extra time aboard.
 - **A rule only uses what a dispatcher could know.** A bus's departure depends on how long it stood in line, when it's ready, when the bus ahead left, the timetable, and those departures upstream that have happened by the time that it's free to go.
 - The boarding lookup and the counting loop both agree with letting riders on one at a time.
 - The ranking keeps every score, in order of waiting plus extra time aboard.
 
-**Where the proofs stop.** They begin with a corridor in the simulator's units and a morning's draws, and apart from the ranking's order, they end with that morning's figures. They're about runs that finish, so they don't rule out a panic, or a wrong report that the buses can't deliver everyone.
+**Where the proofs stop.** They begin with a corridor in the simulator's units and a morning's draws, and apart from the ranking's order and the `never` stations, they end with that morning's figures. They're about runs that finish, so they don't rule out a panic, or a wrong report that the buses can't deliver everyone.
 
 **Checked as it runs,** with a panic if it fails:
 - Any index or sum that the compiler hasn't shown to be in range.
@@ -100,8 +162,8 @@ src/reference.stet describes one morning under one plan, a bus at a time and in 
 
 **Only tested:**
 - Adding up the times at which riders came. Waiting depends on that sum, but it's the same for every plan, so it doesn't affect the savings or the order.
-- Adding up the mornings into scores, on any number of cores.
+- Adding up the mornings into scores, on any number of cores, and so that a row's figures are the same whatever plans are given.
 - The random draws: their distributions, that each station gets its own, and that they depend only on the seed and the morning's number.
 - That spare buses after the rush change nothing, and that a morning is only given up when it can't end within 24 hours.
 - That the reference is the model in NOTES.md. All the times and counts match a slow model that follows each rider (src/model.tests), and a plain version that runs one plan at a time (src/plain_station.tests), on random corridors and plans.
-- The timetable, the choice of stations, the margins, the options, the stations file and the report.
+- The timetable, the choice of stations, the `always` stations, the order of ties, the margins, the options, reading both files and writing the report.

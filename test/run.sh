@@ -9,6 +9,14 @@ study() { "$PROGRAM" "$project/examples/caracas.csv" --capacity 160 --headway 90
 study > report
 sed -n '/^24 stations/,/^Every rider was delivered/p' "$project/README.md" | diff - report
 
+# So does its example of plans and marks, with the files and the command that it shows.
+shown() { sed -n "/$1/,/$2/p" "$project/README.md" | grep -v '^```'; }
+shown '^station,berths' '^```' | diff - "$project/examples/marked.csv"
+shown '^plan,station' '^```' | diff - "$project/examples/plans.csv"
+arguments=$(sed -n 's|^    tmp/main \(.* --plans .*\)|\1|p' "$project/README.md")
+(cd "$project" && "$PROGRAM" $arguments) > report
+shown '^6 stations' '^```' | diff - report
+
 # A long, busy corridor, with buses that are often full.
 "$PROGRAM" "$project/examples/trunk.csv" --capacity 160 --headway 60s --rush 3h --max-hold 45s \
   --stations 5 --mornings 600 | diff "$project/test/trunk_report.txt" -
@@ -27,6 +35,21 @@ diff all_cores one_core
 largest() { "$PROGRAM" largest.csv --capacity 5000 --max-hold 1h --rush 12h --mornings 64 "$@"; }
 largest --headway 10s --doors 0s --boarding 10ms --alighting 10ms > report
 grep -q '^Every rider was delivered. Fullest bus: 5000 of 5000' report
+
+# They fit under a plan that mixes rules at every station too, and it changes no other row.
+{
+  echo plan,station,rule
+  n=0
+  for rule in midway timetable 60% 80% headway midway headway 80% 60% timetable midway; do
+    n=$((n + 1))
+    echo "All,S$n,$rule"
+  done
+} > plans.csv
+largest --headway 10s --doors 0s --boarding 10ms --alighting 10ms --plans plans.csv > with_plan
+grep -q '^plan "All" .* S11 (midway)$' with_plan
+rule_rows() { grep -E '^(keep|leave|no holding)' "$1" | tr -s ' '; }
+rule_rows report > rows
+rule_rows with_plan | diff rows -
 
 # Sums of riders and their times stay exact over thousands of full buses and a long day.
 {
