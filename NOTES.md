@@ -1,8 +1,7 @@
 # Notes
 
 ## Open questions about the spec
-1. A loss that rounds to 0.00 has no minus sign, but a report with no plans and no marked station was to stay exactly as it was, and could show `-0.00`. Which wins? For now the sign is dropped in every report, so that giving a plan never changes another row.
-2. Do capitals matter in a column's heading? For now they don't, in either file. Otherwise a column headed `Holding` would be ignored, and buses held at its `never` stations.
+1. With `--hold-step`, rounding a wait up can take it past the maximum, and stopping at the maximum can leave part of a step. What should the bus do? For now it's held for as many whole steps as fit, which keeps rules 3 and 10, and may be less than its rule asks. With steps of 10s and 45s of the maximum left, a wait of 42s becomes 40s. If not even one step fits, it isn't held, so a step above `--max-hold` means that no bus ever is.
 
 ## Rules that must always hold
 1. No rider is lost or made up: those who have come always equal those waiting, aboard and delivered. Nobody boards before they've come.
@@ -14,6 +13,7 @@
 7. Nobody is counted as left behind twice, or unless a full bus left before their own.
 8. No bus is held at a `never` station, in any row of the report.
 9. A row's figures depend only on where and how it holds. They're the same whether the plan was given or found, and whatever other plans are given.
+10. With `--hold-step`, every hold lasts a whole number of steps.
 
 A planner's plan counts as a rule in all of these, even if it mixes rules.
 
@@ -27,6 +27,7 @@ A planner's plan counts as a rule in all of these, even if it mixes rules.
 - A bus is ready when the platform is empty or the bus is full. Riders who come while it's held or blocked step on without delaying it.
 - Time in line runs from when a bus's own drive would bring it to the station until it docks, so it includes being stuck behind a slower bus when a berth is free.
 - A hold ends no later than when the bus is ready, plus the maximum, less its time in line at that station. So time blocked by the bus ahead uses up the maximum too. Only the time after a bus is free to go is reported as a hold.
+- With a step, the wait that a rule asks for is rounded up to whole steps, from when the bus is ready and the bus ahead has left. It's then cut to the whole steps that fit in what's left of the maximum, and of the morning's 24 hours. A bus that its rule wouldn't hold isn't held.
 - The maximum is for one station, and not for a trip. Each station starts afresh.
 - A rider is left behind if a full bus leaves at or after the moment that they come, and their own leaves at least a millisecond later than it. It doesn't matter how many buses leave together with either.
 - Drives are lognormal, and independent of each other. Riders come as a Poisson count for each 16.384 seconds, evenly spaced within it. Each draw is one of 4,096 equally likely values, so rarer delays never happen.
@@ -41,7 +42,8 @@ A planner's plan counts as a rule in all of these, even if it mixes rules.
 - A rule with no `always` station and none that pays off is listed with the numbers for no holding, just below it.
 - Ties in the ranking go to no holding, then the five rules in README.md's order, then the planner's plans in the order that the file first names them.
 - A planner's plan counts like any row for the advice and the last line.
-- A loss has a minus sign, unless it rounds to 0.00.
+- In every report, a loss has a minus sign, unless it rounds to 0.00.
 - The last station may be marked `never`, though no bus is held there anyway.
+- In both files, capitals don't matter in a column's heading.
 - In both files, a row of empty cells is skipped, as a spreadsheet's blank row, and so is a column that the command doesn't know.
 - Times are kept in whole milliseconds, and an option's finer part is dropped. The ranges of the options and columns are what makes them fit in 32-bit lanes.
