@@ -1,5 +1,5 @@
 // The holding rules: when a bus that's ready to go should leave.
-import ./service { Late, Span, Time, day }
+import ./service { Late, Span, Step, Time, day }
 
 // A rule's `gap` is the most room that it asks for behind the bus ahead, in percent of the headway.
 // Its `word` is what a plans file calls it.
@@ -79,4 +79,21 @@ pub inline fn leaving_time(
   claim if in_line + (wanted - ready) <= max_hold and wanted <= day { result >= wanted }
 
   max(max(ready, ahead_left), min(min(wanted, day), ready + max_hold - in_line))
+}
+
+// The same, for a driver who is told to wait a whole number of steps. The rule's wait is rounded
+// up, but the maximum comes first, so the bus only gets the steps that fit.
+pub inline fn leaving_time_in_steps(
+  ready: Time,
+  in_line: Late,
+  ahead_left: Time,
+  wanted: i32,
+  max_hold: Span,
+  step: Step,
+) -> Time {
+  free = max(ready, ahead_left)
+
+  // Rounding up is adding just under a step and rounding down, so one division does for both.
+  latest = leaving_time(ready, in_line, ahead_left, min(wanted, day) + step - 1, max_hold)
+  free + (latest - free) / step * step
 }

@@ -90,7 +90,18 @@ pub fn plain_morning(line: Line, batch: Batch, lane: Int, plan: Plan) -> Outcome
       now = max(now, ahead_left)
       if rules.get(at) is some(rule) and n * Int(service.headway) < service.rush {
         idle = (docked - reached) + (now - ready)
-        hold = min(wanted_time(rule, line, buses, at, n, now) - now, service.max_hold - idle)
+        wait = wanted_time(rule, line, buses, at, n, now) - now
+        var hold = min(wait, service.max_hold - idle)
+        if service.hold_step is some(step) {
+          // The driver is told one more step while the rule wants more, and there's time for it.
+          hold = 0
+          while hold < wait
+              and idle + hold + step <= service.max_hold
+              and now + hold + step <= day {
+            hold += step
+          }
+        }
+
         if hold > 0 {
           now += hold
           outcome.holds += 1

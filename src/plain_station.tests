@@ -6,7 +6,7 @@ import ./batch { Batch }
 import ./holding { Plan, Rule, leaving_time }
 import ./line { Line, Share, share_bits, slot_bits }
 import ./mornings { Arrivals, Leg, Riders, Rounding, Slot, arrived_by, lanes }
-import ./service { Load, Service, Span, Time, day, max_capacity }
+import ./service { Load, Service, Time, day, max_capacity }
 import ./simulator { Outcome }
 
 // A bus as it pulls out of a station or the depot.
@@ -182,12 +182,20 @@ fn Tally.release(
   queued: [Time; lanes],
   ahead_left: [Time; lanes],
   wanted: [i32; lanes],
-  max_hold: Span,
+  service: Service,
 ) -> [Time; lanes] {
   var left: [Time; lanes] = [0; lanes]
   for lane in 0..lanes {
-    left[lane] = leaving_time(ready[lane], queued[lane], ahead_left[lane], wanted[lane], max_hold)
-    hold = left[lane] - max(ready[lane], ahead_left[lane])
+    free = max(ready[lane], ahead_left[lane])
+    left[lane] =
+      leaving_time(ready[lane], queued[lane], ahead_left[lane], wanted[lane], service.max_hold)
+    if service.hold_step is some(step) {
+      latest = leaving_time(ready[lane], queued[lane], ahead_left[lane], day, service.max_hold)
+      left[lane] = free + i32(Int(left[lane] - free).round_up(step))
+      if left[lane] > latest { left[lane] -= step }
+    }
+
+    hold = left[lane] - free
     @holds[lane] += min(hold, 1)
     @held[lane] += hold
     @longest_hold[lane] = max(@longest_hold[lane], hold)
@@ -284,7 +292,7 @@ fn serve(
       wanted = wanted_times(holding, line, upstream, bus, ready, left)
     }
 
-    left = tally.release(ready, docking.queued, left, wanted, service.max_hold)
+    left = tally.release(ready, docking.queued, left, wanted, service)
 
     // Anyone who comes while it's held or blocked steps on without delaying it.
     arrived = platform.arrived(left)

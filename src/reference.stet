@@ -7,7 +7,7 @@ part proofs/reference
 import ./holding { Rule }
 import ./line { Line, Stop }
 import ./mornings { Arrivals, Lane, Leg }
-import ./service { Load, Service, Time, day, max_capacity }
+import ./service { Load, Service, Step, Time, day, max_capacity }
 
 // A bus as it pulls out of a station or the depot.
 pub data Bus { time: Time = 0, load: Load = 0 }
@@ -124,6 +124,13 @@ pub spec fn Scene.holds(self, bus: Int) -> Bool {
   @rule is not none and bus * @service.headway < @service.rush
 }
 
+// How long a bus is held if its rule asks for this `wait`, and it's `allowed` to stay that long.
+// With a step, the wait is rounded up, and then cut to the whole steps that are allowed.
+pub spec fn hold_for(wait: Int, allowed: Int, hold_step: Step?) -> Int {
+  step = hold_step else return max(min(wait, allowed), 0)
+  max(min(wait.ceil_div(step), allowed.floor_div(step)), 0) * step
+}
+
 // Time stops at the end of the day, and nobody gets off after that.
 pub spec fn Scene.visit(self, number: Int) -> Visit {
   decreases number + 1
@@ -146,8 +153,9 @@ pub spec fn Scene.visit(self, number: Int) -> Visit {
   ready = unloaded + queued * @service.boarding
   free = min(max(ready, ahead.left), day)
   left = if @holds(number) and @rule is some(rule) {
-    latest = ready + @service.max_hold - (docked - reached)
-    max(free, min(min(@wanted(rule, number, ahead.left, free), latest), day))
+    latest = min(ready + @service.max_hold - (docked - reached), day)
+    wait = @wanted(rule, number, ahead.left, free) - free
+    free + hold_for(wait, latest - free, @service.hold_step)
   } else {
     free
   }

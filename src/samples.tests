@@ -3,7 +3,7 @@ import random
 import ./corridor { Corridor }
 import ./holding { Plan, Post, Rule }
 import ./line { Line }
-import ./service { Service }
+import ./service { Service, Step }
 
 pub const header =
   "station,berths,travel_seconds,travel_spread_seconds,riders_per_hour,alight_percent"
@@ -52,7 +52,14 @@ pub fn random_line(edit rng: random.Rng) -> Line {
     boarding: i32(one_of(edit rng, [0, 700, 3000])),
     alighting: i32(one_of(edit rng, [0, 400])),
     max_hold: i32(one_of(edit rng, [0, 1, 20_000, 3_600_000])),
+    hold_step: random_step(edit rng),
   })
+}
+
+// Half of the time, there's none.
+pub fn random_step(edit rng: random.Rng) -> Step? {
+  if rng.chance(0.5) { return none }
+  Step(one_of(edit rng, [1000, 2501, 10_000, 15_000, 600_000]))
 }
 
 fn one_of(edit rng: random.Rng, choices: [Int]) -> Int { choices[rng.below(choices.size)] }

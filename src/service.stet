@@ -9,6 +9,7 @@ pub const max_capacity = 5000
 pub type Time = i32 where 0 <= it <= day
 pub type Late = i32 where 0 <= it <= 2 * day  // A Time, or the end of a drive that began at one.
 pub type Span = i32 where 0 <= it <= hour
+pub type Step = i32 where 1000 <= it <= 600_000
 pub type TimePerRider = i32 where 0 <= it <= 60_000
 pub type Load = i32 where 0 <= it <= max_capacity
 
@@ -20,6 +21,7 @@ pub data Service {
   boarding: TimePerRider,
   alighting: TimePerRider,
   max_hold: Span,
+  hold_step: Step? = none,  // If there is one, every hold is a whole number of these.
 }
 
 // The failure of a morning that would still have riders or buses on the corridor a day later.

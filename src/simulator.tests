@@ -4,8 +4,8 @@ import ./corridor { Corridor }
 import ./holding { Post, Rule, no_holding }
 import ./model
 import ./plain_station
-import ./samples { corridor_of, plan_with, random_line, round_service }
-import ./service { Service, hour }
+import ./samples { corridor_of, plan_with, random_line, random_step, round_service }
+import ./service { Service, Step, day, hour }
 
 // A batch with no traffic, whose only riders are these crowds in the first station's slots.
 fn with_crowds(line: Line, crowds: [Int]) -> Batch {
@@ -143,8 +143,8 @@ test "a corridor that can't be emptied in a day is a failure" {
 }
 
 // Two riders, whose bus would be ready to leave B at 212 s, which is 2 s behind the timetable.
-fn hold_at_b(rule: Rule, bus: Size, first_drive: i32) -> Outcome {
-  line = Line.of(corridor_of(three_stations), round_service)
+fn hold_at_b(rule: Rule, bus: Size, first_drive: i32, hold_step: Step? = none) -> Outcome {
+  line = Line.of(corridor_of(three_stations), Service { ..round_service, hold_step })
   var batch = with_crowds(line, [2])
   batch.legs[0][bus].drive = [first_drive; lanes]
   follow(line, batch, Plan.of(rule, [1])).outcomes[0]
@@ -167,8 +167,14 @@ test "the gap rules hold the bus behind a late one" {
 
 // The rush has two buses, which may be held for 45 s, and whose doors take 20 s. Bus 0 docks at A
 // at 330 s and boards its `riders`. Bus 1 has caught up with it, so the rule asks for a long hold.
-fn catch_up(berths: Int, riders: Int, reached: i32, stations: List<Size>) -> Trace {
-  service = Service { ..round_service, rush: 200_000, doors: 20_000, max_hold: 45_000 }
+fn catch_up(
+  berths: Int,
+  riders: Int,
+  reached: i32,
+  stations: List<Size>,
+  hold_step: Step? = none,
+) -> Trace {
+  service = Service { ..round_service, rush: 200_000, doors: 20_000, max_hold: 45_000, hold_step }
   line = Line.of(corridor_of("A,{berths},60,0,0,0\nB,2,30,0,0,0\nC,2,40,0,0,100"), service)
   var batch = with_crowds(line, [riders])
   batch.legs[0][0].drive = [230_000; lanes]
@@ -195,6 +201,54 @@ test "a bus that stood in line for the maximum or longer isn't held" {
 
 test "time in line at one station doesn't shorten the hold at the next" {
   expect catch_up(1, 0, 200_000, [0, 1]).outcomes[0] is Outcome { holds: 1, held: 45_000, .. }
+}
+
+test "a rule's wait is rounded up to whole steps, and no wait stays none" {
+  (wait, held) = each((12_000, 20_000), (20_000, 20_000), (1, 10_000), (0, 0), (-1, 0))
+  expect hold_at_b(:timetable, 0, i32(58_000 - wait)).held == max(wait, 0)
+  expect hold_at_b(:timetable, 0, i32(58_000 - wait), 10_000).held == held
+}
+
+test "rounding up never takes a hold past the maximum" {
+  // The rule asks for 29 s, and the maximum is 30 s.
+  (step, held) =
+    each((10_000, 30_000), (10_001, 20_002), (7000, 28_000), (30_000, 30_000), (30_001, 0))
+  expect hold_at_b(:timetable, 0, 29_000, Step(step)).held == held
+}
+
+test "time in line leaves a bus only the whole steps that still fit" {
+  (reached, held) = each((350_000, 40_000), (325_000, 20_000), (324_999, 10_000), (314_999, 0))
+  followed = catch_up(1, 0, i32(reached), [0], 10_000)
+  expect followed.departures[1][1].time[0][0] == 370_000 + held
+  expect followed.outcomes[0].held == held
+}
+
+test "steps are counted from when the bus ahead has left" {
+  // Bus 1 is ready at 350 s and blocked until 353 s, which leaves 42 s of the maximum.
+  (step, held) = each((10_000, 40_000), (14_000, 42_000), (15_000, 30_000))
+  followed = catch_up(2, 3, 330_000, [0], Step(step))
+  expect followed.departures[1][1].time[0][0] == 353_000 + held
+  expect followed.outcomes[0].held == held
+}
+
+test "a rider who comes in the rounded part of a hold steps on without delaying it" {
+  // Bus 0 is ready at A a second early, at 169 s. The rider comes at 176.496 s.
+  line = Line.of(corridor_of(three_stations), Service { ..round_service, hold_step: 10_000 })
+  var batch = with_crowds(line, [0, 0, 0, 0, 0, 0, 1])
+  batch.legs[0][0].drive = [59_000; lanes]
+  expect follow(line, batch, Plan.of(:timetable, [0])).outcomes[0]
+    is Outcome { waiting: 2504, holds: 1, held: 10_000, .. }
+}
+
+test "the end of the day doesn't leave part of a step" {
+  // The rush's two buses are empty, and are ready at A together, 25 s before the day ends.
+  service = Service { ..round_service, rush: 200_000, hold_step: 10_000 }
+  line = Line.of(corridor_of("A,2,60,0,0,0\nB,2,30,0,0,100"), service)
+  var batch = with_crowds(line, [])
+  batch.legs[0][0].drive = [day - 135_000; lanes]
+  batch.legs[0][1].drive = [day - 235_000; lanes]
+  expect follow(line, batch, Plan.of(:gap_100, [0])).outcomes[0]
+    == Outcome { holds: 1, held: 20_000, longest_hold: 20_000 }
 }
 
 test "the midway rule can't see a delay that hasn't been reported" {
@@ -302,6 +356,7 @@ test "a whole rush on the trunk corridor matches the plain version" {
     boarding: 800,
     alighting: 500,
     max_hold: 45_000,
+    hold_step: each<Step?>(none, 10_000),
   })
 
   plans = Rule.all.map(rule => Plan.of(rule, [0, 18, 24, 31]))
@@ -330,6 +385,7 @@ test "the day ends at the same moment as in the plain version" (seed: u32) {
     rush: i32(rng.between(36_000_000, 43_200_000)),
     doors: i32(rng.between(300_000, 420_000)),
     max_hold: 200_000,
+    hold_step: random_step(edit rng),
   }
 
   line = Line.of(corridor_of("{rows}\nEnd,1,3600,100,0,100"), service)
@@ -342,7 +398,9 @@ test "the day ends at the same moment as in the plain version" (seed: u32) {
   }
 }
 
-test "no plan loses a rider, overfills a bus or holds one too long" (seed: u32) {
+test "no plan loses a rider, overfills a bus, or holds one too long or for part of a step" (
+  seed: u32,
+) {
   var rng = random.new(seed)
   line = random_line(edit rng)
   plan = random_plan(edit rng, line)
@@ -351,6 +409,11 @@ test "no plan loses a rider, overfills a bus or holds one too long" (seed: u32) 
   for lane, outcome in followed.outcomes {
     expect outcome.riders == batch.arrivals.sum(at => Int(at.riders[lane]))
     expect outcome.longest_hold <= line.service.max_hold
+    if line.service.hold_step is some(step) {
+      expect outcome.held % step == 0 and outcome.longest_hold % step == 0
+      expect outcome.held >= outcome.holds * step
+    }
+
     for buses in followed.departures {
       expect buses.all(bus => i32(bus.load[0][lane]) <= line.service.capacity)
       expect buses.map(bus => bus.time[0][lane]).is_sorted()

@@ -13,12 +13,12 @@ import masks
 import cpu/simd
 import ./boarding { Scratch, Table, Unloaded, Wanting }
 import ./dispatcher { Dispatcher }
-import ./holding { Rule, leaving_time }
+import ./holding { Rule, leaving_time, leaving_time_in_steps }
 import ./line { Line, Share, Stop, share_bits, slot_bits }
 import ./mornings { Arrivals, Lane, Leg, Riders, Rounding, Slot, arrived_by, lanes }
 import ./reference { Draw, Progress, Scene, Sums, Visit }
 import ./rider_time { RiderTime }
-import ./service { Late, Load, Service, Span, Time, day, max_capacity }
+import ./service { Late, Load, Service, Time, day, max_capacity }
 
 pub const group_size = 16
 pub type Member = Int where 0 <= it < group_size
@@ -303,16 +303,16 @@ inline fn Stand.board(
   in_doubt != 0
 }
 
-// Keeps a bus for as long as its rule asks and the maximum allows.
+// Keeps a bus for as long as its rule asks and the maximum allows, in whole steps if it has to.
 inline fn Stand.hold(
   self,
   holder: Holder,
-  max_hold: Span,
+  service: Service,
   number: Size,
   ahead_left: [Time; lanes],
   edit bus: Departure,
 ) {
-  proved require max_hold == @group.service.max_hold, number == @number
+  proved require service == @group.service, number == @number
   proved require @are_departures(ahead_left, holder.member, @number - 1)
   proved require @group.has_holder(holder), @group.holds(holder.member, number)
   proved require @has_reached(holder.member),
@@ -321,6 +321,7 @@ inline fn Stand.hold(
   claim @is_leaving(holder.member, bus), bus.load == old bus.load
   claim are_same_but(bus.time, old bus.time, holder.member)
 
+  max_hold = service.max_hold
   var ready = [Time(0); lanes]
   for lane in 0..lanes { ready[lane] = min(@ready[holder.member][lane], day) }
   wanted = holder.dispatcher.wanted_times(number, ready, ahead_left)
@@ -331,8 +332,11 @@ inline fn Stand.hold(
 
     proof next_hold(@scene(holder.member, lane), number, holder.dispatcher)
     in_line = @docked[holder.member][lane] - @reached[holder.member][lane]
-    bus.time[holder.member][lane] =
+    bus.time[holder.member][lane] = if service.hold_step is some(step) {
+      leaving_time_in_steps(ready[lane], in_line, ahead_left[lane], wanted[lane], max_hold, step)
+    } else {
       leaving_time(ready[lane], in_line, ahead_left[lane], wanted[lane], max_hold)
+    }
   }
 }
 
@@ -496,14 +500,14 @@ inline fn Stand.board_all(
 inline fn Stand.hold_all(
   self,
   holders: [Holder],
-  max_hold: Span,
+  service: Service,
   number: Size,
   ahead: Departure,
   edit bus: Departure,
   edit lingering: u64,
 ) {
   spec members = @group.rules.size
-  proved require max_hold == @group.service.max_hold, number == @number, @is_ahead(ahead)
+  proved require service == @group.service, number == @number, @is_ahead(ahead)
   proved require number * @group.service.headway < @group.service.rush, @group.has_holders(holders)
   proved require has_only(lingering, members),
     every holder in holders { @has_reached(holder.member) }
@@ -520,7 +524,7 @@ inline fn Stand.hold_all(
       @is_leaving(holders[done].member, bus) and has_bit(lingering, holders[done].member)
     }
 
-    @hold(holder, max_hold, number, ahead.time[holder.member], edit bus)
+    @hold(holder, service, number, ahead.time[holder.member], edit bus)
     lingering |= u64(1) << holder.member
   }
 }
@@ -638,7 +642,7 @@ inline fn Stand.serve_bus(
 
   // Only the rush's buses are held, so that the number that come after them changes nothing.
   if number * service.headway < service.rush {
-    @hold_all(holders, service.max_hold, number, ahead, edit bus, edit lingering)
+    @hold_all(holders, service, number, ahead, edit bus, edit lingering)
   }
 
   prove @are_leaving(members, bus, lingering)
