@@ -11,13 +11,14 @@ import ./holding { Plan }
 import ./line { Line }
 import ./plans { InvalidPlans }
 import ./report { report }
-import ./service { NeverClears, Service, max_capacity }
+import ./service { NeverClears, Service, Step, max_capacity }
 import ./study { Settings, Study }
 
 type Capacity = Int where 1 <= it <= max_capacity
 type Headway = Duration where 10s <= it <= 1h, "must be 10s to 1h"
 type Rush = Duration where 1s <= it <= 12h, "must be 1s to 12h"
 type Pause = Duration where 0s <= it <= 1h, "must be 0s to 1h"
+type HoldStep = Duration where 1s <= it <= 10m, "must be 1s to 10m"
 type PerRider = Duration where 0s <= it <= 1m, "must be 0s to 1m"
 type Saving = Duration where it >= 0s, "can't be negative"
 type StationCount = Int where it >= 1
@@ -28,6 +29,7 @@ data Options {
   capacity: Capacity,             // the most riders that a bus can carry
   headway: Headway,               // the planned time between buses, such as 90s
   max_hold: Pause,                // the longest hold at a station, less time in line or blocked
+  hold_step: HoldStep?,           // hold for whole steps of this, rounded up within --max-hold
   plans: cli.File?,               // your own plans to rank, with the columns plan, station and rule
   rush: Rush = 2h,                // how long riders keep coming
   doors: Pause = 12s,             // what a stop takes if nobody gets on or off
@@ -53,6 +55,7 @@ fn Options.service(self) -> Service {
     boarding: i32(@boarding.ms()),
     alighting: i32(@alighting.ms()),
     max_hold: i32(@max_hold.ms()),
+    hold_step: @hold_step.map(step => Step(step.ms())),
   }
 }
 

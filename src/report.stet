@@ -15,7 +15,7 @@ pub fn report(corridor: Corridor, service: Service, study: Study) -> Text {
   }
 
   var parts: List<Text> = [
-    heading(corridor, study),
+    heading(corridor, service, study),
     ranking_table(corridor, study),
     advice(corridor, study),
   ]
@@ -24,7 +24,7 @@ pub fn report(corridor: Corridor, service: Service, study: Study) -> Text {
   parts.join("\n")
 }
 
-fn heading(corridor: Corridor, study: Study) -> Text {
+fn heading(corridor: Corridor, service: Service, study: Study) -> Text {
   riders = Int(study.unheld.gain.riders / study.unheld.gain.mornings).with_commas()
   mornings = study.unheld.gain.mornings.with_commas()
   var text = """
@@ -35,6 +35,10 @@ fn heading(corridor: Corridor, study: Study) -> Text {
   for (label, mark) in [("Never", Mark.barred), ("Always", Mark.staffed)] {
     marked = corridor.marked(mark)
     if not marked.is_empty() { text.add(safe_line("{label} at: {corridor.names(marked)}.")) }
+  }
+
+  if service.hold_step is some(step) {
+    text.add("Holds are in steps of {Duration.from_ms(step)}.\n")
   }
 
   text
