@@ -145,6 +145,7 @@ src/reference.stet describes one morning under one plan, a bus at a time and in 
 - **Nobody leaves on a bus before they've come,** and a bus only leaves someone behind if it's full. The exception is a bus that's still there when the 24 hours end, and it never delivers its riders.
 - **No bus carries more than its capacity.**
 - **No hold lasts beyond the maximum.** When a hold ends, the bus's time in line, blocked and held at that station adds up to no more than that. A bus that has none of it left goes as soon as it's ready and the bus ahead has gone. This is about the departure times themselves, so it holds while stations are being chosen too.
+- **With a step, every hold lasts a whole number of steps.** It's the fewest that cover the rule's wait, or else as many as fit in the maximum and the 24 hours, and a bus that its rule wouldn't hold isn't held. This is about the departure times too, and the maximum is proved with or without a step. Reading the step from the command line is only tested.
 - **A rider counts as left behind just when a full bus left before their own,** at or after the moment that they came. Each counts once, however many buses they missed.
 - **Extra time aboard has every rider's delay in it,** from when their bus pulls out until it docks at their own station. A morning's figure is exactly the part of that which they spend in line for a berth, standing at stations and being held. The floats that help to add it up never change it.
 - **No row of the report holds a bus at a `never` station.** No plan that's ranked, found or given, has a rule at one, and a bus is only held where its plan has a rule. Reading the marks from the file is only tested.

@@ -1,4 +1,5 @@
 // The holding rules: when a bus that's ready to go should leave.
+import ./reference
 import ./service { Late, Span, Step, Time, day }
 
 // A rule's `gap` is the most room that it asks for behind the bus ahead, in percent of the headway.
@@ -91,6 +92,11 @@ pub inline fn leaving_time_in_steps(
   max_hold: Span,
   step: Step,
 ) -> Time {
+  spec hold = result - max(ready, ahead_left)
+  spec wait = wanted - max(ready, ahead_left)
+  spec allowed = min(ready + max_hold - in_line, day) - max(ready, ahead_left)
+  claim hold == reference.hold_for(wait, allowed, step)
+
   free = max(ready, ahead_left)
 
   // Rounding up is adding just under a step and rounding down, so one division does for both.

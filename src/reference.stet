@@ -29,6 +29,11 @@ pub spec data Sums {
   fullest: Int = 0,
 }
 
+pub spec fn Sums.are_in_steps(self, service: Service) -> Bool {
+  step = service.hold_step else return true
+  @held % step == 0 and @longest_hold % step == 0
+}
+
 // A morning, after every bus has passed some of the stations.
 pub spec data Progress {
   buses: List<Bus> = [],
@@ -127,6 +132,11 @@ pub spec fn Scene.holds(self, bus: Int) -> Bool {
 // How long a bus is held if its rule asks for this `wait`, and it's `allowed` to stay that long.
 // With a step, the wait is rounded up, and then cut to the whole steps that are allowed.
 pub spec fn hold_for(wait: Int, allowed: Int, hold_step: Step?) -> Int {
+  opaque
+
+  claim 0 <= result <= max(allowed, 0)
+  claim if hold_step is none { result == max(min(wait, allowed), 0) }
+
   step = hold_step else return max(min(wait, allowed), 0)
   max(min(wait.ceil_div(step), allowed.floor_div(step)), 0) * step
 }
@@ -278,6 +288,9 @@ pub proof fn every_morning_keeps_the_rules(rush: Rush, lane: Lane, rules: [Rule?
   claim every bus in morning.buses { bus.load <= service.capacity }
   claim sums.fullest <= service.capacity, sums.longest_hold <= service.max_hold
 
+  // With a step, the longest hold and the holds' total length are whole numbers of steps.
+  claim sums.are_in_steps(service)
+
   // No more riders are left behind than got on, and none unless some bus was full.
   claim 0 <= sums.left_behind <= sums.boarded
   claim sums.left_behind == 0 or sums.fullest >= service.capacity
@@ -337,6 +350,29 @@ pub proof fn every_stop_keeps_the_rules(scene: Scene, number: Int) {
   boarders_have_come(scene, visit.unloaded, ahead.boarded, room)
   only_more_come(scene, min(visit.ready, visit.left), visit.left)
   only_more_come(scene, ahead.left, visit.left)
+}
+
+// With a step, every hold lasts a whole number of steps.
+pub proof fn every_hold_is_whole_steps(scene: Scene, number: Int, step: Step) {
+  require scene.service.hold_step == step
+  claim scene.visit(number).hold() % step == 0
+}
+
+// A bus is held for the fewest steps that cover its rule's wait, unless there's no time for them.
+pub proof fn waits_are_rounded_up(scene: Scene, number: Int, rule: Rule, step: Step) {
+  spec visit = scene.visit(number)
+  spec wait = scene.wanted(rule, number, scene.visit(number - 1).left, visit.free) - visit.free
+
+  require scene.service.hold_step == step, scene.rule == rule
+  require 0 <= number < scene.draw.legs.size, scene.holds(number)
+
+  claim if wait <= 0 { visit.hold() == 0 } else { visit.hold() < wait + step }
+
+  // It only leaves sooner than its rule asks if one more step would pass the maximum, or the day.
+  spec later = visit.left + step
+  claim visit.hold() >= wait
+    or visit.in_line() + (later - visit.ready) > scene.service.max_hold
+    or later > day
 }
 
 // A rule only uses what a dispatcher could know when a bus is free to go. So the bus leaves at the

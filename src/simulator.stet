@@ -147,6 +147,9 @@ pub fn Simulator.outcome(self, plan: Size, lane: Lane) -> Outcome {
   claim result.left_behind == sums.left_behind, result.holds == sums.holds, result.held == sums.held
   claim result.longest_hold == sums.longest_hold, result.fullest == sums.fullest
   claim result.longest_hold <= @line.service.max_hold, result.fullest <= @line.service.capacity
+  claim if @line.service.hold_step is some(step) {
+    result.held % step == 0 and result.longest_hold % step == 0
+  }
 
   proof after_a_run(self, plan, lane)
   tally = @tallies[@branching.branch_of[plan]]

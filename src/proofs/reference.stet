@@ -129,6 +129,17 @@ proof fn only_full_buses_leave_riders(scene: Scene, count: Int) {
   if count > 0 { only_full_buses_leave_riders(scene, count - 1) }
 }
 
+proof fn sums_stay_in_steps(scene: Scene, count: Int) {
+  require scene.past.sums.are_in_steps(scene.service)
+  decreases count
+  claim scene.sums(count).are_in_steps(scene.service)
+
+  if count > 0 and scene.service.hold_step is some(step) {
+    sums_stay_in_steps(scene, count - 1)
+    every_hold_is_whole_steps(scene, count - 1, step)
+  }
+}
+
 pub proof fn station_keeps_the_rules(scene: Scene) {
   spec service = scene.service
   spec past = scene.past
@@ -151,6 +162,7 @@ pub proof fn station_keeps_the_rules(scene: Scene) {
   claim next.sums.fullest >= past.sums.fullest
   claim next.sums.left_behind == past.sums.left_behind or next.sums.fullest >= service.capacity
   claim next.sums.longest_hold <= max(past.sums.longest_hold, service.max_hold)
+  claim if past.sums.are_in_steps(service) { next.sums.are_in_steps(service) }
   claim next.sums.extra_aboard
       - next.sums.delivery_time_sum
       + next.sums.boarding_time_sum
@@ -163,6 +175,7 @@ pub proof fn station_keeps_the_rules(scene: Scene) {
   count = scene.draw.legs.size
   sums_keep_the_rules(scene, count)
   only_full_buses_leave_riders(scene, count)
+  if past.sums.are_in_steps(service) { sums_stay_in_steps(scene, count) }
   if count > 0 { every_stop_keeps_the_rules(scene, count - 1) }
 }
 

@@ -558,6 +558,7 @@ proof fn after_a_run(simulator: Simulator, plan: Size, lane: Lane) {
     sums.extra_aboard == sums.delivery_time_sum - sums.boarding_time_sum
   claim sums.fullest <= simulator.line.service.capacity,
     sums.longest_hold <= simulator.line.service.max_hold
+  claim sums.are_in_steps(simulator.line.service)
 
   rules = simulator.plans[plan].rules(simulator.line.stops.size)
   reference.every_morning_keeps_the_rules(simulator.rush(), lane, rules)

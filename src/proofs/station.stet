@@ -446,9 +446,10 @@ proof fn next_hold(scene: Scene, number: Int, dispatcher: Dispatcher) {
   spec visit = scene.visit(number)
   spec ahead = scene.visit(number - 1)
   spec wanted = dispatcher.wanted(number, ahead.left, visit.free, scene.lane)
-  spec latest = visit.ready + scene.service.max_hold - visit.in_line()
+  spec latest = min(visit.ready + scene.service.max_hold - visit.in_line(), day)
   claim visit.free == min(max(visit.ready, ahead.left), day)
-  claim visit.left == max(visit.free, min(min(wanted, latest), day))
+  claim visit.hold()
+    == reference.hold_for(wanted - visit.free, latest - visit.free, scene.service.hold_step)
 }
 
 // A rider who isn't on a bus ahead was left behind just if they had come before an earlier
