@@ -191,8 +191,8 @@ fn Tally.release(
       leaving_time(ready[lane], queued[lane], ahead_left[lane], wanted[lane], service.max_hold)
     if service.hold_step is some(step) {
       latest = leaving_time(ready[lane], queued[lane], ahead_left[lane], day, service.max_hold)
-      left[lane] = free + i32(Int(left[lane] - free).round_up(step))
-      if left[lane] > latest { left[lane] -= step }
+      rounded = free + i32(Int(left[lane] - free).round_up(step))
+      left[lane] = if rounded > latest { rounded - step } else { rounded }
     }
 
     hold = left[lane] - free

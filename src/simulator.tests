@@ -375,7 +375,7 @@ test "a rider can be delivered in the day's last millisecond, and no later" {
   expect run(too_late, 1, [no_holding]) fails NeverClears {}
 }
 
-test "the day ends at the same moment as in the plain version" (seed: u32) {
+fn expect_same_end_of_day(seed: u32) {
   // The rush's last bus reaches the end at about 24 hours, and may or may not have riders.
   var rng = random.new(seed)
   rows = List.filled_by(10, at => "S{at},2,3600,{rng.below(100)},{rng.below(2)},30").join("\n")
@@ -396,6 +396,14 @@ test "the day ends at the same moment as in the plain version" (seed: u32) {
   } else {
     expect run(line, seed, [plan]) fails NeverClears {}
   }
+}
+
+test "the day ends at the same moment as in the plain version" (seed: u32) {
+  expect_same_end_of_day(seed)
+}
+
+test "it does so when a hold would be rounded up past the end" {
+  expect_same_end_of_day(2_962_139_969)
 }
 
 test "no plan loses a rider, overfills a bus, or holds one too long or for part of a step" (
