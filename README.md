@@ -102,6 +102,29 @@ Mixed                                   0.34 ± 0.04
 Every rider was delivered. Fullest bus: 160 of 160. Longest hold: 60s of 60s.
 ```
 
+## Holds in whole steps
+A driver is told "wait 10" or "wait 20", and not 12.347 seconds. `--hold-step`, from 1s to 10m, shows what each rule saves when it's run that way.
+
+    tmp/main examples/caracas.csv --capacity 160 --headway 90s --max-hold 45s --hold-step 10s
+
+```text
+Holds are in steps of 10s.
+
+Rule                        Waiting  Extra aboard  Total         Saved  Left behind  Holds at
+leave midway between buses    108.5         203.0  311.5  18.77 ± 0.28         6.1%  Portal Norte, Toberín, Mazurén
+keep the full headway         108.0         204.1  312.1  18.22 ± 0.29         5.9%  Portal Norte, Toberín, Mazurén
+keep to the timetable         110.1         203.6  313.7  16.59 ± 0.28         6.3%  Portal Norte, Toberín, Mazurén
+keep 80% of the headway       111.5         204.3  315.8  14.55 ± 0.27         7.0%  Portal Norte, Toberín, Mazurén
+keep 60% of the headway       115.4         205.8  321.2   9.14 ± 0.21         8.2%  Portal Norte, Mazurén, Alcalá
+no holding                    123.1         207.3  330.3             -         9.9%  -
+
+Best: leave midway between buses. It makes 121.3 holds a morning, which average 28.7 seconds.
+```
+
+That's the middle of the report. The wait that a rule asks for is rounded up to whole steps, counted from when the bus is ready and the bus ahead has left. So 12 seconds becomes 20, 20 stays 20, and a bus that its rule wouldn't hold still isn't held. The step applies to all five rules and to your own plans, both while stations are being chosen and in the report.
+
+`--max-hold` still comes first, so a bus only gets the whole steps that fit in what it has left of the maximum. Here no hold is longer than 40 seconds, and a bus with under 10 seconds left isn't held. If the step is longer than the maximum, no bus is.
+
 ## Reading the report
 - **Waiting** runs from reaching the platform until the rider's bus pulls out.
 - **Extra aboard** is time on a bus that's standing at a station, held, or stuck behind another. A ride ends when the bus docks, so the wait to get off isn't in it. Rules are ranked by the **total** of the two.
@@ -166,5 +189,5 @@ src/reference.stet describes one morning under one plan, a bus at a time and in 
 - Adding up the mornings into scores, on any number of cores, and so that a row's figures are the same whatever plans are given.
 - The random draws: their distributions, that each station gets its own, and that they depend only on the seed and the morning's number.
 - That spare buses after the rush change nothing, and that a morning is only given up when it can't end within 24 hours.
-- That the reference is the model in NOTES.md. All the times and counts match a slow model that follows each rider (src/model.tests), and a plain version that runs one plan at a time (src/plain_station.tests), on random corridors and plans.
+- That the reference is the model in NOTES.md. All the times and counts match a slow model that follows each rider (src/model.tests), and a plain version that runs one plan at a time (src/plain_station.tests), on random corridors, plans and steps.
 - The timetable, the choice of stations, the `always` stations, the order of ties, the margins, the options, reading both files and writing the report.

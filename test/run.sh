@@ -17,6 +17,13 @@ arguments=$(sed -n 's|^    tmp/main \(.* --plans .*\)|\1|p' "$project/README.md"
 (cd "$project" && "$PROGRAM" $arguments) > report
 shown '^6 stations' '^```' | diff - report
 
+# And so does its example of holds in whole steps, of which it shows the middle.
+arguments=$(sed -n 's|^    tmp/main \(.* --hold-step .*\)|\1|p' "$project/README.md")
+(cd "$project" && "$PROGRAM" $arguments) > report
+grep -q 'Longest hold: 40s of 45s' report
+sed -n '/^Holds are in steps/,/^Best/p' report > middle
+shown '^Holds are in steps' '^```' | diff - middle
+
 # A long, busy corridor, with buses that are often full.
 "$PROGRAM" "$project/examples/trunk.csv" --capacity 160 --headway 60s --rush 3h --max-hold 45s \
   --stations 5 --mornings 600 | diff "$project/test/trunk_report.txt" -
@@ -50,6 +57,15 @@ grep -q '^plan "All" .* S11 (midway)$' with_plan
 rule_rows() { grep -E '^(keep|leave|no holding)' "$1" | tr -s ' '; }
 rule_rows report > rows
 rule_rows with_plan | diff rows -
+
+# They fit with the shortest step and the longest, and the longest hold is whole steps.
+for step in 1 600; do
+  largest --headway 10s --doors 0s --boarding 10ms --alighting 10ms --plans plans.csv \
+    --stations 1 --hold-step "${step}s" > report
+  longest=$(sed -n 's/.* Longest hold: \([0-9]*\)s of 3600s\.$/\1/p' report)
+  [ "$longest" -gt 0 ]
+  [ $((longest % step)) = 0 ]
+done
 
 # Sums of riders and their times stay exact over thousands of full buses and a long day.
 {
