@@ -161,33 +161,35 @@ Its time varies about threefold between machines. On four cores with AVX-512, it
 Memory grows with the cores, the buses, the stations and your own plans, and not with the mornings. On that corridor, 1,000 plans take about 340 MB.
 
 ## What's proved, checked and tested
-src/reference.stet describes one morning under one plan, a bus at a time and in exact arithmetic. The simulator that the command runs is proved to do just what that says, in every lane, and the rules are proved of the reference. The lemmas are in src/proofs/.
+src/reference.stet describes one morning under one plan, a bus at a time and in exact arithmetic. The rules for a morning are proved of that description, and the fast simulator that the command runs is proved to match it. The lemmas are in src/proofs/.
 
-**Proved,** for every corridor, draw of riders and traffic, and plan, even one that mixes rules:
+**Proved of each morning,** for any corridor, riders, traffic and plan, even a plan that mixes rules:
 - **No rider is lost or made up.** At each stop, a bus's load changes by just those who get off and on. After each station, those who have come equal those waiting, aboard and delivered. A morning is only scored once they're all delivered.
-- **Nobody leaves on a bus before they've come,** and a bus only leaves someone behind if it's full. The exception is a bus that's still there when the 24 hours end, and it never delivers its riders.
+- **Nobody leaves on a bus before they've come,** and a bus only leaves someone behind if it's full. This leaves out a bus that's still at a station when the 24 hours end, but no morning is scored with riders on such a bus.
 - **No bus carries more than its capacity.**
-- **No hold lasts beyond the maximum.** When a hold ends, the bus's time in line, blocked and held at that station adds up to no more than that. A bus that has none of it left goes as soon as it's ready and the bus ahead has gone. This is about the departure times themselves, so it holds while stations are being chosen too.
-- **With a step, every hold lasts a whole number of steps.** It's the fewest that cover the rule's wait, or else as many as fit in the maximum and the 24 hours, and a bus that its rule wouldn't hold isn't held. This is about the departure times too, and the maximum is proved with or without a step. Reading the step from the command line is only tested.
+- **No hold lasts beyond the maximum.** When a hold ends, the bus's time in line, blocked and held at that station adds up to no more than the maximum. A bus that has used it all up goes as soon as it's ready and the bus ahead has gone.
+- **With a step, every hold lasts a whole number of steps.** It's the fewest that cover the rule's wait, or else as many as fit in the maximum and the 24 hours. A bus that its rule wouldn't hold isn't held.
 - **A rider counts as left behind just when a full bus left before their own,** at or after the moment that they came. Each counts once, however many buses they missed.
-- **Extra time aboard has every rider's delay in it,** from when their bus pulls out until it docks at their own station. A morning's figure is exactly the part of that which they spend in line for a berth, standing at stations and being held. The floats that help to add it up never change it.
-- **No row of the report holds a bus at a `never` station.** No plan that's ranked, found or given, has a rule at one, and a bus is only held where its plan has a rule. Reading the marks from the file is only tested.
-- **Rival plans meet the same riders and traffic,** and a plan's morning depends only on where and how it holds, given the same draws and the same number of buses. It doesn't matter whether it was given or found, or which plans run beside it.
-- **The search uses the same cost as the ranking.** A morning's saving is the difference in waiting plus extra time aboard.
-- **A rule only uses what a dispatcher could know.** A bus's departure depends on how long it stood in line, when it's ready, when the bus ahead left, the timetable, and those departures upstream that have happened by the time that it's free to go.
-- The boarding lookup and the counting loop both agree with letting riders on one at a time.
-- The ranking keeps every score, in order of waiting plus extra time aboard.
+- **Extra time aboard is exactly the time that riders spend in line, standing at stations and being held,** from when their bus pulls out until it docks at their own station.
+- **A rule only uses what a dispatcher could know.** It goes by the timetable, how long the bus stood in line, when it's ready, when the bus ahead left, and the departures from earlier stations that have happened by the time that it's free to go.
+- **Plans that are compared meet the same riders and traffic.** With the same riders, traffic and buses, a plan's morning depends only on where and how it holds, and not on whether it was given or found.
+- **A morning's saving is the drop in waiting plus extra time aboard.**
 
-**Where the proofs stop.** They begin with a corridor in the simulator's units and a morning's draws, and apart from the ranking's order and the `never` stations, they end with that morning's figures. They're about runs that finish, so they don't rule out a panic, or a wrong report that the buses can't deliver everyone.
+These hold on the mornings that choose the stations, as well as on those in the report.
 
-**Checked as it runs,** with a panic if it fails:
-- Any index or sum that the compiler hasn't shown to be in range.
-- That a morning's riders add up, and that a plan and its baseline delivered the same number. The proofs now cover both of these too.
+**Proved of the ranking:**
+- **No row holds a bus at a `never` station.** No plan that's ranked, found or given, has a rule at one, and a bus is only held where its plan has a rule.
+- **Rules are ranked by waiting plus extra time aboard.** Only the sorting is proved: it puts the lowest total first, and drops no row. That every plan is sorted, with the right totals, and printed in that order is only tested.
 
 **Only tested:**
+- Reading the options and both files, and handing them to the simulator. That includes the capacity, the maximum, the step and the `never` marks that the rules above go by.
+- Working out the timetable.
+- Drawing the riders and traffic: their distributions, that each station gets its own, and that they depend only on the seed and the morning's number.
 - Adding up the times at which riders came. Waiting depends on that sum, but it's the same for every plan, so it doesn't affect the savings or the order.
-- Adding up the mornings into scores, on any number of cores, and so that a row's figures are the same whatever plans are given.
-- The random draws: their distributions, that each station gets its own, and that they depend only on the seed and the morning's number.
-- That spare buses after the rush change nothing, and that a morning is only given up when it can't end within 24 hours.
-- That the reference is the model in NOTES.md. All the times and counts match a slow model that follows each rider (src/model.tests), and a plain version that runs one plan at a time (src/plain_station.tests), on random corridors, plans and steps.
-- The timetable, the choice of stations, the `always` stations, the order of ties, the margins, the options, reading both files and writing the report.
+- Adding up the mornings into each row's figures and its ±, on any number of cores.
+- That a row's figures are the same whether its plan was given or found, and whatever other plans are given. Another plan can call for more buses after the rush, and it's only tested that those spare buses change nothing.
+- Choosing the stations, starting with the `always` ones, and measuring the report on fresh mornings.
+- The order of ties, the advice, and writing the report.
+- That src/reference.stet is the model in NOTES.md. On random corridors, plans and steps, all the times and counts match a slow model that follows each rider (src/model.tests), and a plain version that runs one plan at a time (src/plain_station.tests).
+
+**The proofs are about runs that finish.** They don't rule out a wrong message that the buses can't deliver everyone within 24 hours, which is only tested, or a crash. Any index or sum that the compiler hasn't shown to be in range is checked as the command runs, and stops it with a panic if it's out of range.
