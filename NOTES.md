@@ -1,7 +1,7 @@
 # Notes
 
 ## Open questions about the spec
-1. With `--hold-step`, rounding a wait up can take it past the maximum, and stopping at the maximum can leave part of a step. What should the bus do? For now it's held for as many whole steps as fit, which keeps rules 3 and 10, and may be less than its rule asks. With steps of 10s and 45s of the maximum left, a wait of 42s becomes 40s. If not even one step fits, it isn't held, so a step above `--max-hold` means that no bus ever is.
+None.
 
 ## Rules that must always hold
 1. No rider is lost or made up: those who have come always equal those waiting, aboard and delivered. Nobody boards before they've come.
@@ -27,7 +27,7 @@ A planner's plan counts as a rule in all of these, even if it mixes rules.
 - A bus is ready when the platform is empty or the bus is full. Riders who come while it's held or blocked step on without delaying it.
 - Time in line runs from when a bus's own drive would bring it to the station until it docks, so it includes being stuck behind a slower bus when a berth is free.
 - A hold ends no later than when the bus is ready, plus the maximum, less its time in line at that station. So time blocked by the bus ahead uses up the maximum too. Only the time after a bus is free to go is reported as a hold.
-- With a step, the wait that a rule asks for is rounded up to whole steps, from when the bus is ready and the bus ahead has left. It's then cut to the whole steps that fit in what's left of the maximum, and of the morning's 24 hours. A bus that its rule wouldn't hold isn't held.
+- With a step, the wait that a rule asks for is rounded up to whole steps, from when the bus is ready and the bus ahead has left. The maximum comes first, so it's then cut to the whole steps that fit in what's left of that, and of the morning's 24 hours, which may be none. With steps of 10s and 45s left, a wait of 42s becomes 40s. A bus that its rule wouldn't hold isn't held.
 - The maximum is for one station, and not for a trip. Each station starts afresh.
 - A rider is left behind if a full bus leaves at or after the moment that they come, and their own leaves at least a millisecond later than it. It doesn't matter how many buses leave together with either.
 - Drives are lognormal, and independent of each other. Riders come as a Poisson count for each 16.384 seconds, evenly spaced within it. Each draw is one of 4,096 equally likely values, so rarer delays never happen.
