@@ -768,3 +768,71 @@ test "the longest hold is the whole steps that fit in the maximum" with scenario
     expect text.ends_with("Longest hold: {longest} of 30s.\n")
   })
 }
+
+// Holding at A saves about 10 seconds a rider, and holding at C loses more than that.
+const four_rows = "A,2,120,30,900,0\nB,2,120,40,300,0\nC,2,120,40,100,10\nD,2,120,30,0,100"
+
+test "if an always station makes every rule lose, the advice says so" with scenarios {
+  stations = with_marks(four_rows, [("C", "always")])
+  expect_run(stations, "{six_buses} --max-hold 60s --mornings 100", printed("""
+    4 stations, and about 2,599 riders a morning.
+    Every rule met the same 100 mornings. Times are in seconds for the average rider.
+    Always at: C.
+
+    Rule                        Waiting  Extra aboard  Total         Saved  Left behind  Holds at
+    no holding                    106.5          36.0  142.5             -         0.0%  -
+    keep 60% of the headway       102.8          40.6  143.3  -0.79 ± 0.55         0.0%  A, C
+    keep to the timetable          98.3          45.3  143.6  -1.11 ± 0.73         0.0%  A, C
+    keep 80% of the headway       100.2          45.6  145.8  -3.26 ± 0.71         0.0%  A, C
+    leave midway between buses     97.3          49.3  146.6  -4.10 ± 0.77         0.0%  A, C
+    keep the full headway          97.1          55.0  152.1  -9.57 ± 0.99         0.0%  A, C
+
+    No rule clearly pays off while it has to hold at C. Try without the always marks.
+
+    Every rider was delivered. Fullest bus: 155 of 160. Longest hold: 60s of 60s.
+    """))
+}
+
+test "if no step fits in the maximum, the advice says so" with scenarios {
+  stations = with_marks(six_rows, [("Álamos", "never"), ("Centro", "always")])
+  expect_run(stations, "{six_buses} --max-hold 45s --mornings 20 --hold-step 1m", printed("""
+    6 stations, and about 5,402 riders a morning.
+    Every rule met the same 20 mornings. Times are in seconds for the average rider.
+    Never at: Álamos.
+    Always at: Centro.
+    Holds are in steps of 60s.
+
+    Rule                        Waiting  Extra aboard  Total        Saved  Left behind  Holds at
+    no holding                    131.4          68.6  200.0            -         0.4%  -
+    keep to the timetable         131.4          68.6  200.0  0.00 ± 0.00         0.4%  Centro
+    keep 60% of the headway       131.4          68.6  200.0  0.00 ± 0.00         0.4%  Centro
+    keep 80% of the headway       131.4          68.6  200.0  0.00 ± 0.00         0.4%  Centro
+    keep the full headway         131.4          68.6  200.0  0.00 ± 0.00         0.4%  Centro
+    leave midway between buses    131.4          68.6  200.0  0.00 ± 0.00         0.4%  Centro
+
+    No bus can be held, because --hold-step is longer than --max-hold.
+
+    Every rider was delivered. Fullest bus: 160 of 160. Longest hold: 0s of 45s.
+    """))
+}
+
+test "if no station saves as much as --least-saving, the advice says so" with scenarios {
+  stations = with_marks(six_rows, [("Álamos", "never")])
+  expect_run(stations, "{six_buses} --max-hold 60s --mornings 50 --least-saving 30s", printed("""
+    6 stations, and about 5,402 riders a morning.
+    Every rule met the same 50 mornings. Times are in seconds for the average rider.
+    Never at: Álamos.
+
+    Rule                        Waiting  Extra aboard  Total  Saved  Left behind  Holds at
+    no holding                    137.9          70.5  208.3      -         0.7%  -
+    keep to the timetable         137.9          70.5  208.3      -         0.7%  -
+    keep 60% of the headway       137.9          70.5  208.3      -         0.7%  -
+    keep 80% of the headway       137.9          70.5  208.3      -         0.7%  -
+    keep the full headway         137.9          70.5  208.3      -         0.7%  -
+    leave midway between buses    137.9          70.5  208.3      -         0.7%  -
+
+    No allowed station clearly saves more than 30s a rider (--least-saving).
+
+    Every rider was delivered. Fullest bus: 160 of 160. Longest hold: 0s of 60s.
+    """))
+}
