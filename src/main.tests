@@ -1,5 +1,6 @@
 // These tests run the real main on a simulated machine.
 import server/scenarios { CommandResult, run_command, write_file }
+import ./corridor { Mark }
 import ./samples { header, ragged_rows }
 
 const ragged_report: Str = embed "ragged_report.txt"
@@ -835,4 +836,51 @@ test "if no station saves as much as --least-saving, the advice says so" with sc
 
     Every rider was delivered. Fullest bus: 160 of 160. Longest hold: 0s of 60s.
     """))
+}
+
+table Amount | seconds: Int {
+  zero       | 0
+  some_time  | 30
+  plenty     | 60
+}
+
+// What a planner can set to limit holding at A, B and C. A step of zero stands for none.
+data Limits { marks: [Mark; 3], max_hold: Amount, step: Amount, least_saving: Amount }
+
+fn Limits.report(self) -> Text {
+  marks = [("A", @marks[0].word), ("B", @marks[1].word), ("C", @marks[2].word)]
+  write_file("line.csv", with_marks(four_rows, marks))
+  var options = "--max-hold {@max_hold.seconds}s --least-saving {@least_saving.seconds}s"
+  if @step is not :zero { options.add(" --hold-step {@step.seconds}s") }
+  run_command("line.csv {six_buses} --mornings 48 {options}").stdout
+}
+
+// Lifts each limit that the advice names, if what it says of that limit is true.
+fn Limits.lift(edit self, advice: Str) {
+  if advice.contains("--hold-step is longer") and @step.seconds > @max_hold.seconds {
+    @step = :zero
+  }
+
+  if advice.contains("--max-hold is {@max_hold.seconds}s") { @max_hold = :plenty }
+  if advice.contains("saves more than {@least_saving.seconds}s") { @least_saving = :zero }
+  for edit mark in @marks {
+    if mark is :staffed and advice.contains("always marks") { mark = :unmarked }
+    if mark is :barred and advice.contains("allowed station") { mark = :unmarked }
+  }
+}
+
+test "lifting the limits that the advice names leads to the saving" (drawn: Limits) with scenarios {
+  with_stations("", () => {
+    var limits = copy drawn
+    loop {
+      text = limits.report()
+      advice = text.split_text("\n\n").get(2) else panic("the advice follows the ranking")
+      if advice.starts_with("Best: ") or advice.starts_with("Holding pays off") { break }
+      if advice.starts_with("No bus can be held") { expect text.contains("Longest hold: 0s of") }
+
+      tried = copy limits
+      limits.lift(advice)
+      expect limits != tried
+    }
+  })
 }
