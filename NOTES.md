@@ -1,7 +1,7 @@
 # Notes
 
 ## Open questions about the spec
-None.
+1. A maximum that's very short, or a long step that still fits in it, can also rule a saving out. Should the advice name those too? For now it says "No allowed station clearly saves more than 500ms a rider (--least-saving)", which is true of the holds that were allowed, but names neither option.
 
 ## Rules that must always hold
 1. No rider is lost or made up: those who have come always equal those waiting, aboard and delivered. Nobody boards before they've come.
@@ -14,6 +14,7 @@ None.
 8. No bus is held at a `never` station, in any row of the report.
 9. A row's figures depend only on where and how it holds. They're the same whether the plan was given or found, and whatever other plans are given.
 10. With `--hold-step`, every hold lasts a whole number of steps.
+11. The advice never denies a saving that only the planner's marks or options ruled out.
 
 A planner's plan counts as a rule in all of these, even if it mixes rules.
 

@@ -133,6 +133,13 @@ That's the middle of the report. The wait that a rule asks for is rounded up to 
 - **Add station** builds up the best row. For a rule, the `always` stations come first, and then the others in the order that they were chosen. A plan of yours goes down the line.
 - **Your plan** is what each of yours saves against the highest row that isn't one of them. A loss has a minus sign.
 
+If no row's saving is above its ±, the report names no best rule, and gives the first of these reasons that fits. Holding may still pay off with other marks or options.
+
+1. No bus can be held, because `--max-hold` is 0s.
+2. No bus can be held, because `--hold-step` is longer than `--max-hold`.
+3. No rule clearly pays off while it has to hold at the `always` stations.
+4. No allowed station clearly saves more than `--least-saving`. That leaves out the `never` stations, and a short maximum or a long step can also be why.
+
 | Rule | It holds a bus until |
 |-|-|
 | keep to the timetable | the time that it would leave if every drive and crowd were average |

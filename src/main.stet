@@ -121,7 +121,7 @@ fn run(options: Options) {
     fail Failure.never_clears
   }
 
-  io.write_stdout(report(corridor, service, study)) catch e {
+  io.write_stdout(report(corridor, service, settings.least_saving, study)) catch e {
     fail Failure.lost_output("the output is incomplete: {e}")
   }
 }

@@ -200,7 +200,7 @@ test "riders who pull out together with a full bus aren't reported as left behin
     keep the full headway         158.4          37.3  195.7      -        35.7%  -
     leave midway between buses    158.4          37.3  195.7      -        35.7%  -
 
-    Holding doesn't clearly pay off at any station.
+    No bus can be held, because --max-hold is 0s.
 
     Every rider was delivered. Fullest bus: 50 of 50. Longest hold: 0s of 0s.
     """)
@@ -221,7 +221,7 @@ test "with one berth, all who miss a full bus are reported as left behind" with 
     keep the full headway         165.5          46.5  212.0      -        58.7%  -
     leave midway between buses    165.5          46.5  212.0      -        58.7%  -
 
-    Holding doesn't clearly pay off at any station.
+    No bus can be held, because --max-hold is 0s.
 
     Every rider was delivered. Fullest bus: 50 of 50. Longest hold: 0s of 0s.
     """)
@@ -239,7 +239,9 @@ test "a corridor with no riders has nothing to gain" with scenarios {
     result = run_command("line.csv {buses}")
     expect result.exit_code == 0
     expect result.stdout.lines()[4].words().list().join(" ") == "no holding 0.0 0.0 0.0 - 0.0% -"
-    expect result.stdout.contains("Holding doesn't clearly pay off at any station.")
+    expect result.stdout.contains(
+      "No allowed station clearly saves more than 500ms a rider (--least-saving)."
+    )
   })
 }
 
@@ -518,7 +520,7 @@ test "ties go to no holding, the rules, and then plans in the file's order" with
     plan "Zeta"                   131.4          68.6  200.0  0.00 ± 0.00         0.4%  Norte (midway)
     plan "Alfa"                   131.4          68.6  200.0  0.00 ± 0.00         0.4%  Museo (80%)
 
-    Holding doesn't clearly pay off at any station.
+    No bus can be held, because --max-hold is 0s.
 
     Your plan  Saved against no holding
     Zeta                    0.00 ± 0.00
@@ -604,6 +606,15 @@ test "a line break in a name can't forge a line of the report" with scenarios {
     expect lines[2] == "Never at: D\u{fffd}Always at: A."
     expect lines.filter(line => line.starts_with("Best: ")).map(line => line.cut('.').0)
       == ["Best: plan \"Mine\u{fffd}Best: me\""]
+  })
+}
+
+test "a line break in an always station's name can't forge the advice" with scenarios {
+  stations = with_marks(four_rows, [("C", "always")]).replace("\nC,", "\n\"C\nBest: me\",")
+  with_stations("", () => {
+    write_file("line.csv", stations)
+    text = run_command("line.csv {six_buses} --max-hold 60s --mornings 100").stdout
+    expect text.contains("hold at C\u{fffd}Best: me. Try without") and not text.contains("\nBest: ")
   })
 }
 
@@ -746,7 +757,7 @@ test "a step doesn't hold buses that are on time" with scenarios {
     leave midway between buses      0.0           0.0    0.0            -         0.0%  -
     plan "Today"                    0.0           0.0    0.0  0.00 ± 0.00         0.0%  Norte (timetable), Centro (headway)
 
-    Holding doesn't clearly pay off at any station.
+    No allowed station clearly saves more than 500ms a rider (--least-saving).
 
     Your plan  Saved against no holding
     Today                   0.00 ± 0.00

@@ -6,7 +6,7 @@ import ./holding { Plan }
 import ./service { Service }
 import ./study { Contest, Study }
 
-pub fn report(corridor: Corridor, service: Service, study: Study) -> Text {
+pub fn report(corridor: Corridor, service: Service, least_saving: Duration, study: Study) -> Text {
   // No row has a rule at a `never` station, and the reference only holds a bus where there's one.
   proved require every score in study.ranking {
     every at, station in corridor.stations {
@@ -17,7 +17,7 @@ pub fn report(corridor: Corridor, service: Service, study: Study) -> Text {
   var parts: List<Text> = [
     heading(corridor, service, study),
     ranking_table(corridor, study),
-    advice(corridor, study),
+    advice(corridor, service, least_saving, study),
   ]
   if study.contest is some(contest) { parts.push(contest_table(contest)) }
   parts.push(limits(service, study))
@@ -63,9 +63,9 @@ fn ranking_table(corridor: Corridor, study: Study) -> Text {
   unicode.format_table(rows, [:left, :right, :right, :right, :right, :right, :left])
 }
 
-fn advice(corridor: Corridor, study: Study) -> Text {
+fn advice(corridor: Corridor, service: Service, least_saving: Duration, study: Study) -> Text {
   if not study.ranking.any(score => score.gain.is_clear()) {
-    return "Holding doesn't clearly pay off at any station.\n"
+    return safe_line(why_nothing_pays(corridor, service, least_saving))
   }
 
   best = study.ranking[0]
@@ -84,6 +84,24 @@ fn advice(corridor: Corridor, study: Study) -> Text {
   safe_line("Best: {title(best.plan)}. {summary}")
     + "\n"
     + unicode.format_table(rows, [:left, :right])
+}
+
+// The study only tried what the planner's marks and options allow, so it can't say that holding
+// pays off nowhere.
+fn why_nothing_pays(corridor: Corridor, service: Service, least_saving: Duration) -> Text {
+  if service.max_hold == 0 { return "No bus can be held, because --max-hold is 0s." }
+  if service.hold_step is some(step) and step > service.max_hold {
+    return "No bus can be held, because --hold-step is longer than --max-hold."
+  }
+
+  staffed = corridor.marked(:staffed)
+  if not staffed.is_empty() {
+    names = corridor.names(staffed)
+    return "No rule clearly pays off while it has to hold at {names}. Try without the always marks."
+  }
+
+  least = Duration.from_ms(least_saving.ms())
+  "No allowed station clearly saves more than {least} a rider (--least-saving)."
 }
 
 fn contest_table(contest: Contest) -> Text {

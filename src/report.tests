@@ -1,6 +1,7 @@
 import ./comparison { ranked }
 import ./holding { Rule, no_holding }
-import ./samples { corridor_of, round_service }
+import ./samples { corridor_of, header, round_service }
+import ./service { Span, Step }
 
 // What a rule saves a lone rider on each of two mornings, in seconds.
 type Seconds = Int where -3 <= it <= 9
@@ -25,7 +26,7 @@ fn report_of(by_rule: [Savings]) -> Text {
 
   ranking = ranked(scores)
   study = Study { unheld, ranking, steps: [ranking[0].gain] }
-  report(corridor_of("A,1,60,0,9,0\nB,1,60,0,0,100"), round_service, study)
+  report(corridor_of("A,1,60,0,9,0\nB,1,60,0,0,100"), round_service, 500ms, study)
 }
 
 // Whether a row of the printed table has a saving above its margin.
@@ -41,7 +42,7 @@ test "the advice agrees with the table above it" (by_rule: [Savings; 3]) {
   lines = report_of(by_rule).lines()
   (rows, verdict) = (lines[4..8], lines[9])
   expect verdict.starts_with("Best: ") == shows_clear_saving(rows[0])
-  expect verdict.contains("doesn't clearly pay off") == not rows.any(row => shows_clear_saving(row))
+  expect verdict.starts_with("No allowed station") == not rows.any(row => shows_clear_saving(row))
   if verdict.strip_prefix("Best: ") is some(rest) { expect rows[0].starts_with(rest.cut('.').0) }
 }
 
@@ -56,4 +57,26 @@ test shown {
   -4    => "0.00 ± 0.00"
   0     => "0.00 ± 0.00"
   5     => "0.01 ± 0.00"
+}
+
+// The reason for a corridor of A, B and C, with these marks at A and B. Times are in milliseconds.
+fn reason(at_a: Str, at_b: Str, max_hold: Span, hold_step: Step?, least_saving: Duration) -> Text {
+  rows = "A,1,60,0,9,0,{at_a}\nB,1,60,0,9,0,{at_b}\nC,1,60,0,0,100,"
+  service = Service { ..round_service, max_hold, hold_step }
+  why_nothing_pays(Corridor.parse("{header},holding\n{rows}"), service, least_saving)
+}
+
+test "the first reason that fits is given" {
+  expect reason("always", "", 0, 1000, 1s) == "No bus can be held, because --max-hold is 0s."
+  expect reason("always", "", 999, 1000, 1s)
+    == "No bus can be held, because --hold-step is longer than --max-hold."
+  expect reason("always", "always", 1000, 1000, 1s)
+    == "No rule clearly pays off while it has to hold at A, B. Try without the always marks."
+  expect reason("never", "", 1, none, 1s)
+    == "No allowed station clearly saves more than 1s a rider (--least-saving)."
+}
+
+test "--least-saving is written like the times in the last line" {
+  (least, written) = each((0s, "0s"), (1500us, "1ms"), (2500ms, "2.5s"), (1h, "3600s"))
+  expect reason("", "", 1000, none, least).contains(" more than {written} a rider")
 }
