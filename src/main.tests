@@ -895,3 +895,53 @@ test "lifting the limits that the advice names leads to the saving" (drawn: Limi
     }
   })
 }
+
+const marked_stations: Str = embed "../examples/marked.csv"
+const two_plans: Str = embed "../examples/plans.csv"
+
+fn expect_run_with_files(stations: Str, plans_file: Str, result: CommandResult) {
+  scenarios.run(main, autostart: false, files: [("line.csv", stations)], () => {
+    write_file("plans.csv", plans_file)
+    expect run_command("line.csv {six_buses} --max-hold 60s --mornings 50 --plans plans.csv")
+      == result
+  })
+}
+
+const marked_report = """
+  6 stations, and about 5,402 riders a morning.
+  Every rule met the same 50 mornings. Times are in seconds for the average rider.
+  Never at: Álamos.
+  Always at: Centro.
+
+  Rule                        Waiting  Extra aboard  Total         Saved  Left behind  Holds at
+  plan "Mixed"                  114.6          66.0  180.6  27.73 ± 2.17         0.4%  Norte (headway), Centro (midway)
+  leave midway between buses    114.6          66.2  180.8  27.49 ± 2.08         0.4%  Norte, Centro
+  keep the full headway         114.4          67.6  182.0  26.31 ± 2.12         0.4%  Norte, Centro
+  keep to the timetable         116.1          66.0  182.1  26.26 ± 1.91         0.2%  Norte, Centro
+  plan "Today"                  119.5          67.6  187.1  21.23 ± 1.77         0.3%  Norte (timetable), Parque (timetable)
+  keep 80% of the headway       121.1          67.4  188.4  19.89 ± 1.80         0.6%  Norte, Centro
+  keep 60% of the headway       125.1          70.1  195.2  13.16 ± 1.25         0.8%  Norte, Centro, Museo
+  no holding                    137.9          70.5  208.3             -         0.7%  -
+
+  Best: plan "Mixed". It makes 45.1 holds a morning, which average 42.7 seconds.
+
+  Add station  Saves a further
+  Norte           22.12 ± 1.93
+  Centro           5.61 ± 0.70
+
+  Your plan  Saved against leave midway between buses
+  Today                                  -6.27 ± 0.96
+  Mixed                                   0.24 ± 0.33
+
+  Every rider was delivered. Fullest bus: 160 of 160. Longest hold: 60s of 60s.
+  """
+
+test "blank rows of any length are skipped, anywhere in both files" with scenarios {
+  stations = marked_stations.replace("Centro,", ", , , , , ,\nCentro,")
+  plans_file = two_plans.replace("Mixed,Norte", ", ,\nMixed,Norte")
+  expect_run_with_files(
+    ",,,,,,\n{stations},,\n \n",
+    ",,\n{plans_file},,,,,\n",
+    printed(marked_report),
+  )
+}
