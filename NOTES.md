@@ -46,5 +46,6 @@ A planner's plan counts as a rule in all of these, even if it mixes rules.
 - In every report, a loss has a minus sign, unless it rounds to 0.00.
 - The last station may be marked `never`, though no bus is held there anyway.
 - In both files, capitals don't matter in a column's heading.
-- In both files, a row of empty cells is skipped, as a spreadsheet's blank row, and so is a column that the command doesn't know.
+- In both files, a column that the command doesn't know is skipped.
+- The spaces in a blank row may be of any kind, such as tabs or no-break spaces.
 - Times are kept in whole milliseconds, and an option's finer part is dropped. The ranges of the options and columns are what makes them fit in 32-bit lanes.

@@ -102,6 +102,9 @@ Mixed                                   0.34 ± 0.04
 Every rider was delivered. Fullest bus: 160 of 160. Longest hold: 60s of 60s.
 ```
 
+## What's skipped or refused in the files
+In both files, a row whose cells are all empty or spaces is skipped, wherever it is and however many cells it has. Line numbers in messages still count it.
+
 ## Holds in whole steps
 A driver is told "wait 10" or "wait 20", and not 12.347 seconds. `--hold-step`, from 1s to 10m, shows what each rule saves when it's run that way.
 
