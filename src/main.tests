@@ -945,3 +945,39 @@ test "blank rows of any length are skipped, anywhere in both files" with scenari
     printed(marked_report),
   )
 }
+
+test "unknown columns may share a heading, span lines or look like marks" with scenarios {
+  stations = """
+    station,berths,travel_seconds,travel_spread_seconds,riders_per_hour,alight_percent,holding,source,source,guard
+    Norte,3,120,50,900,0,,survey,GPS,always
+    Álamos,2,90,30,400,5,never,"counted in May,
+    and again in June",GPS,never
+    Centro,2,80,25,600,30,always,survey,GPS,
+    Museo,1,70,20,300,20,,survey,GPS,never
+    Parque,2,90,30,500,40,,survey,GPS,
+    Sur,3,100,30,0,100,,survey,GPS,
+    """
+  plans_file = """
+    plan,station,rule,note,note
+    Today,Norte,timetable,a,b
+    Today,Parque,timetable,a,b
+    Mixed,Norte,headway,always,
+    Mixed,Centro,midway,never,
+    """
+  expect_run_with_files(stations, plans_file, printed(marked_report))
+}
+
+// Returns the stations of examples/marked.csv with one more column, which has these cells.
+fn with_column(cells: [Str]) -> Text {
+  var text = ""
+  for at, line in marked_stations.lines() { text.add("{line},{cells[at]}\n") }
+  text
+}
+
+test "a known column that's there twice is refused by name" with scenarios {
+  expect_run(
+    with_column(["berths", "2", "2", "2", "2", "2", "2"]),
+    "{six_buses} --max-hold 60s --mornings 20",
+    refusal("line.csv: berths: two columns have this name, on line 1"),
+  )
+}
