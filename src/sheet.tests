@@ -52,3 +52,56 @@ test "a message's line counts the blank rows" (blanks: List<BlankRow>) {
   _ = Corridor.parse(lines.join("\n")) catch e { message = "{e}" }
   expect message.ends_with(", on line {at + 1}")
 }
+
+table Heading | typed: Str {
+  untitled    | ""
+  source      | "source"
+  spaced      | " source "
+  capital     | "Source"
+  mark        | "mark"
+}
+
+table Note  | typed: Str {
+  nothing   | ""
+  word      | "survey"
+  mark      | "never"
+  ditto     | "\"\"\"\""
+  two_lines | "\"in May,\nand in June\""
+  commas    | "\",,,,,,,,,,,,,,,,,,,,\""
+}
+
+// A column that the command doesn't know. Its notes repeat down the file.
+data Extra { place: u8, heading: Heading, notes: [Note; 3] }
+
+fn with_extras(lines: [Text], extras: [Extra]) -> List<Text> {
+  List.filled_by(lines.size, at => {
+    var cells = lines[at].split(',').map(cell => "{cell}")
+    for extra in extras {
+      cell = if at == 0 { extra.heading.typed } else { extra.notes[at % 3].typed }
+      cells.insert(Int(extra.place) % (cells.size + 1), cell)
+    }
+
+    cells.join(",")
+  })
+}
+
+test "unknown columns change nothing" (file: File, extras: List<Extra>, blanks: List<BlankRow>) {
+  expect file.reads_the_same(with_blank_rows(with_extras(file.lines(), extras), blanks))
+}
+
+test "a note beside a blank row changes nothing" (file: File, extras: List<Extra>, place: u8) {
+  var lines = file.lines()
+  lines.insert(1 + Int(place) % lines.size, ",".repeat(lines[0].count(",")))
+  expect file.reads_the_same(with_extras(lines, extras))
+}
+
+test "any known column that's there twice is refused by name" {
+  file = each(File.all)
+  var lines = file.lines()
+  names = lines[0].split(',').map(name => "{name}")
+  name = names[each(0..names.size)]
+  lines[0].add(",{each(name, " {name.upper_ascii()} ")}")
+  for edit line in lines[1..] { line.add(",") }
+
+  expect file.reads_the_same([","] + lines) fails csv.RecordError { column: name, line: 2, .. }
+}
