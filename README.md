@@ -105,6 +105,8 @@ Every rider was delivered. Fullest bus: 160 of 160. Longest hold: 60s of 60s.
 ## What's skipped or refused in the files
 In both files, a row whose cells are all empty or spaces is skipped, wherever it is and however many cells it has. Line numbers in messages still count it.
 
+A column that the command doesn't know is skipped too, even if it shares its heading with another, and so is a row that only has text in such columns. A known column that's there twice, in any capitals, is refused by name.
+
 ## Holds in whole steps
 A driver is told "wait 10" or "wait 20", and not 12.347 seconds. `--hold-step`, from 1s to 10m, shows what each rule saves when it's run that way.
 

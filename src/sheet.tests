@@ -21,6 +21,12 @@ fn File.reads_the_same(self, lines: [Text]) -> Bool {
   }
 }
 
+// Returns why the command refuses these lines, or nothing if it takes them.
+fn File.refusal(self, lines: [Text]) -> Text {
+  _ = @reads_the_same(lines) catch e { return "{e}" }
+  ""
+}
+
 table Space | typed: Str {
   nothing   | ""
   one       | " "
@@ -48,9 +54,7 @@ test "a message's line counts the blank rows" (blanks: List<BlankRow>) {
   faulty = File.stations_file.lines().map(line => line.replace(good, bad))
   lines = with_blank_rows(faulty, blanks)
   at = lines.find_where(line => line.contains(bad)) else panic("one line has the fault")
-  var message = ""
-  _ = Corridor.parse(lines.join("\n")) catch e { message = "{e}" }
-  expect message.ends_with(", on line {at + 1}")
+  expect File.stations_file.refusal(lines).ends_with(", on line {at + 1}")
 }
 
 table Heading | typed: Str {
@@ -103,5 +107,14 @@ test "any known column that's there twice is refused by name" {
   lines[0].add(",{each(name, " {name.upper_ascii()} ")}")
   for edit line in lines[1..] { line.add(",") }
 
-  expect file.reads_the_same([","] + lines) fails csv.RecordError { column: name, line: 2, .. }
+  expect file.refusal([","] + lines) == "{name}: two columns have this name, on line 2"
+}
+
+test "the message for a missing column lists the unknown headings, as they were typed" {
+  text = "plan,Stop,rule,Stop,notes"
+  expect plans.parse(text, Corridor.parse(stations_text)) fails csv.RecordError {
+    column: "station",
+    hint: "no field matches 'Stop' or 'notes'",
+    ..,
+  }
 }
