@@ -981,3 +981,23 @@ test "a known column that's there twice is refused by name" with scenarios {
     refusal("line.csv: berths: two columns have this name, on line 1"),
   )
 }
+
+const swallowed = "a quote may have swallowed a row, in the cell that begins on line"
+
+test "ditto marks that would drop a station are refused" with scenarios {
+  expect_run(
+    with_column(["source", "survey", `"`, `"`, "GPS", "GPS", "GPS"]),
+    "{six_buses} --max-hold 60s --mornings 20",
+    refusal("line.csv: {swallowed} 3"),
+  )
+}
+
+test "ditto marks that would drop a plan's station are refused" with scenarios {
+  plans_file = """
+    plan,station,rule,since
+    Today,Norte,timetable,May
+    Today,Centro,timetable,"
+    Today,Parque,timetable,"
+    """
+  expect_run_with_files(marked_stations, plans_file, refusal("plans.csv: {swallowed} 3"))
+}
