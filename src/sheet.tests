@@ -118,3 +118,30 @@ test "the message for a missing column lists the unknown headings, as they were 
     ..,
   }
 }
+
+// Adds a column that has a ditto mark on these lines, counted from 0, and is otherwise empty.
+fn with_dittos(lines: [Text], place: u8, dittos: [Bool; 8]) -> List<Text> {
+  List.filled_by(lines.size, at => {
+    var cells = lines[at].split(',').map(cell => "{cell}")
+    cells.insert(Int(place) % (cells.size + 1), if dittos[at] { "\"" } else { "" })
+    cells.join(",")
+  })
+}
+
+test "a column of ditto marks never loses a row" (
+  file: File,
+  place: u8,
+  dittos: [Bool; 8],
+  blanks: List<BlankRow>,
+) {
+  lines = with_blank_rows(with_dittos(file.lines(), place, dittos), blanks)
+  expect file.refusal(lines) != "" or file.reads_the_same(lines)
+}
+
+test "two or more ditto marks are refused at the first" (file: File, place: u8, dittos: [Bool; 8]) {
+  lines = with_dittos(file.lines(), place, dittos)
+  if dittos[..lines.size].count(is_ditto => is_ditto) >= 2 and dittos.find(true) is some(first) {
+    expect file.refusal(lines)
+      .ends_with("swallowed a row, in the cell that begins on line {first + 1}")
+  }
+}
