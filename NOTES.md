@@ -3,6 +3,7 @@
 ## Open questions about the spec
 1. A maximum that's very short, or a long step that still fits in it, can also rule a saving out. Should the advice name those too? For now it says "No allowed station clearly saves more than 500ms a rider (--least-saving)", which is true of the holds that were allowed, but names neither option.
 2. Is a row blank if its only text is in columns that the command doesn't know, such as a note below the table? For now it is, and it's skipped, since refusing it would break rule 12. It still needs as many cells as the header.
+3. Stray quotes can still swallow a row unseen, against rule 12, if the cell that they make has too few commas to be refused. README.md says when. Should every cell that spans lines be refused? For now they aren't, since the owner allows them.
 
 ## Rules that must always hold
 1. No rider is lost or made up: those who have come always equal those waiting, aboard and delivered. Nobody boards before they've come.
@@ -16,7 +17,7 @@
 9. A row's figures depend only on where and how it holds. They're the same whether the plan was given or found, and whatever other plans are given.
 10. With `--hold-step`, every hold lasts a whole number of steps.
 11. The advice never denies a saving that only the planner's marks or options ruled out.
-12. A file's blank rows and unknown columns never change a report. It's the same one, or else the file is refused as README.md says.
+12. A file's blank rows and unknown columns never change a report. It's the same one, or else the file is refused. Question 3 has the one known gap.
 
 A planner's plan counts as a rule in all of these, even if it mixes rules.
 

@@ -12,6 +12,7 @@ import ./line { Line }
 import ./plans { InvalidPlans }
 import ./report { report }
 import ./service { NeverClears, Service, Step, max_capacity }
+import ./sheet { SwallowedRow }
 import ./study { Settings, Study }
 
 type Capacity = Int where 1 <= it <= max_capacity
@@ -86,6 +87,7 @@ fn read_corridor(file: cli.File) -> Corridor {
     reason = match e {
       csv.ParseError(error) => "{error}"
       csv.RecordError(error) => "{error}"
+      SwallowedRow(error) => "{error}"
       InvalidCorridor { flaw, station } => {
         if station.is_blank() { "{flaw.message}" } else { "{station}: {flaw.message}" }
       }
@@ -101,6 +103,7 @@ fn read_plans(file: cli.File, corridor: Corridor) -> List<Plan> {
     reason = match e {
       csv.ParseError(error) => "{error}"
       csv.RecordError(error) => "{error}"
+      SwallowedRow(error) => "{error}"
       InvalidPlans { flaw, plan, station } => {
         var place = ""
         if not plan.is_blank() { place.add("plan \"{plan}\": ") }

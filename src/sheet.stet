@@ -5,10 +5,20 @@ import unicode { name_key }
 // A row's cells, and the line of the file where it begins.
 data Row { line: Size, cells: List<Text> }
 
+// The failure of a cell that looks as if it has a row inside it, with the line where it begins.
+pub data SwallowedRow { line: Size }
+
+pub SwallowedRow is Shown {
+  fn text(self) -> LogLine {
+    "a quote may have swallowed a row, in the cell that begins on line {@line}"
+  }
+}
+
 // Returns a record for each row that has something in a column that T knows.
 pub fn decode<T: csv.Csv + Owned>(text: Str, optional: [Str] = []) -> List<T> {
   var reader = csv.reader(text, ','), records = List<T>()
   header = next_row(edit reader) else Row { line: 1, cells: [] }
+  header.check_quotes(header.cells.size)
   known = known_columns(header, csv.column_names<T>())
   top = csv_line(known.keys())
 
@@ -18,6 +28,7 @@ pub fn decode<T: csv.Csv + Owned>(text: Str, optional: [Str] = []) -> List<T> {
   _ = decode_at<T>(header.line, csv_line(known.keys() + unknown.keys()), optional)
 
   while next_row(edit reader) is some(row) {
+    row.check_quotes(header.cells.size)
     if row.cells.size != header.cells.size {
       fail csv.ParseError { line: row.line, kind: :wrong_cell_count }
     }
@@ -49,6 +60,17 @@ fn known_columns(header: Row, names: [Text]) -> Map<Text, Size> {
   }
 
   known
+}
+
+// To CSV, all that's between two ditto marks is one cell. If one is below the other, that cell has
+// a line break and a whole row's commas.
+fn Row.check_quotes(self, columns: Size) {
+  var line = @line
+  for cell in @cells {
+    has_line_break = cell.has('\n') or cell.has('\r')
+    if has_line_break and cell.count(",") >= columns - 1 { fail SwallowedRow { line } }
+    line += cell.count("\n")
+  }
 }
 
 fn are_blank(cells: [Text]) -> Bool { cells.all(cell => cell.is_blank()) }

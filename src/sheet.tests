@@ -145,3 +145,21 @@ test "two or more ditto marks are refused at the first" (file: File, place: u8, 
       .ends_with("swallowed a row, in the cell that begins on line {first + 1}")
   }
 }
+
+// The line that's blamed for swallowing a row, in a plans file with five columns.
+fn swallowed_on(row: Str) -> Int? {
+  text = "plan,station,rule,note,note\r\n{row}\r\n"
+  _ = plans.parse(text, Corridor.parse(stations_text)) catch SwallowedRow(cell) { return cell.line }
+  none
+}
+
+test swallowed_on {
+  "A,Norte,60%,,\"a,b,c\nd,e\""           => none
+  "A,Norte,60%,,\"a,b,c\nd,e,f\""         => 2
+  "A,Norte,60%,,\"a,b,c\rd,e,f\""         => 2
+  "A,Norte,60%,,\"a,b,c,d,e,f\""          => none
+  "A,Norte,60%,\"a,b\nc,d\",\"a,b\nc,d\"" => none
+  "A,Norte,60%,\"a\r\nb\nc\",\",,\n,,\""  => 4
+  ",\n\n\"A,,\n,,\",Norte,60%,,"          => 4
+  "A,Norte,60%,\",\nA,Museo,60%,,\""      => 2
+}
