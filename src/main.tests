@@ -1001,3 +1001,14 @@ test "ditto marks that would drop a plan's station are refused" with scenarios {
     """
   expect_run_with_files(marked_stations, plans_file, refusal("plans.csv: {swallowed} 3"))
 }
+
+test "marks under a slip in the heading are refused, and not dropped" with scenarios {
+  (heading, named) = each(("holdings", "holdings"), ("", "column 7"))
+  expect_run(
+    marked_stations.replace("holding", heading),
+    "{six_buses} --max-hold 60s --mornings 20",
+    refusal(
+      "line.csv: {named}: has a never or always mark, but marks go under the heading holding"
+    ),
+  )
+}
