@@ -80,3 +80,56 @@ test "a missing column is refused on the header's line, even with no rows" {
   text = each("", "berths", "berths\n1")
   expect Corridor.parse(text) fails csv.RecordError { column: "station", line: 1, .. }
 }
+
+table Heading | typed: Str | named: Str? {
+  proper      | " Holding" | "holding"
+  plural      | "holdings" | "holdings"
+  spaced      | " Hold At" | "Hold At"
+  untitled    | ""         | none
+  just_spaces | "  "       | none
+}
+
+table Cell    | typed: Str      | mark: Mark? {
+  empty       | ""              | :unmarked
+  barred      | "never"         | :barred
+  loud_barred | " NEVER\u{a0}"  | :barred
+  staffed     | "Always "       | :staffed
+  remark      | "never on time" | none
+}
+
+// A column after the usual six, with cells for the first two of three stations.
+data Column { heading: Heading, cells: [Cell; 2] }
+
+fn Column.has_mark(self) -> Bool { @cells.any(cell => cell.mark is some(:barred | :staffed)) }
+
+fn file_with(columns: [Column]) -> Text {
+  var lines: List<Text> = [header, "A,1,60,0,9,0", "B,1,60,0,9,0", "C,1,60,0,0,100"]
+  for column in columns {
+    for at, cell in [column.heading.typed, column.cells[0].typed, column.cells[1].typed, ""] {
+      lines[at].add(",{cell}")
+    }
+  }
+
+  lines.join("\n")
+}
+
+test "a mark is followed, or else the file is refused" (drawn: [Column; 3], count: u8) {
+  columns = drawn[..Int(count) % 4]
+  holding = columns.filter(column => column.heading is :proper)
+  stray = if holding.is_empty() { columns.find_where(column => column.has_mark()) } else { none }
+  corridor = Corridor.parse(file_with(columns)) catch e {
+    if stray is some(at) {
+      expect "{e}".starts_with("{columns[at].heading.named else "column {7 + at}"}: ")
+    } else {
+      expect holding.size > 1 or holding.any(column => column.cells.has(:remark))
+    }
+
+    return
+  }
+
+  expect stray is none
+  for at in 0..2 {
+    expect corridor.stations[at].mark
+      == if holding is [column] { column.cells[at].mark } else { Mark.unmarked }
+  }
+}
