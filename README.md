@@ -107,6 +107,10 @@ In both files, a row whose cells are all empty or spaces is skipped, wherever it
 
 A column that the command doesn't know is skipped too, even if it shares its heading with another, and so is a row that only has text in such columns. A known column that's there twice, in any capitals, is refused by name.
 
+**Marks under the wrong heading.** A stations file with no `holding` column is refused if a skipped column has a cell that's just `never` or `always`, whatever its capitals and outer spaces. The message names the first such column.
+
+This misses marks in other words, such as `no`, `never!` or an `x` under the heading `never`. And with a `holding` column, even an empty one, other columns may say anything, so it misses marks that were typed in the next column too. The report's `Never at` and `Always at` lines show the marks that were read.
+
 **Ditto marks.** To CSV, a `"` opens a cell that runs to the next `"`, so two of them can swallow a row. In both files, a cell is refused if it has a line break and at least as many commas as separate the headings, and the message gives the line where it begins. That goes for a heading too, and for a real note with that many commas. Other cells may span lines.
 
 This catches ditto marks down one column, if every row has all its cells. It can miss a swallowed row that has fewer cells than the header, or ditto marks that are spread over several columns. Most of those are refused for their number of cells, but not all. So check the count of stations in the report's first line, and each plan's stations under "Holds at".

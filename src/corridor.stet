@@ -17,6 +17,11 @@ pub table Mark | word: Str {
   staffed      | "always"
 }
 
+fn Mark.read(cell: Str) -> Mark? {
+  word = unicode.name_key(cell)
+  Mark.all.first_where(mark => mark.word == word)
+}
+
 pub data Station {
   name: Text,
   berths: Berths,
@@ -54,6 +59,15 @@ pub table Flaw        | message: Str {
 
 pub data InvalidCorridor { flaw: Flaw, station: Text = "" }
 
+// The failure of a file that has marks in another column, and no `holding` column.
+pub data StrayMarks { column: Text }
+
+pub StrayMarks is Shown {
+  fn text(self) -> Text {
+    "{@column}: has a never or always mark, but marks go under the heading holding"
+  }
+}
+
 pub fn Corridor.of(take stations: List<Station>) -> Corridor {
   if stations.size < 2 { fail InvalidCorridor { flaw: :too_few_stations } }
 
@@ -70,10 +84,19 @@ pub fn Corridor.of(take stations: List<Station>) -> Corridor {
 }
 
 pub fn Corridor.parse(text: Str) -> Corridor {
+  file = sheet.decode<Row>(text, optional: ["holding"])
+  if not file.columns.has("holding") {
+    for column in file.skipped {
+      if column.cells.any(cell => Mark.read(cell) is some(:barred | :staffed)) {
+        fail StrayMarks { column: column.title }
+      }
+    }
+  }
+
   var stations = List<Station>()
-  for row in sheet.decode<Row>(text, optional: ["holding"]) {
-    (station, word) = (row.station.value, unicode.name_key(row.holding))
-    mark = Mark.all.first_where(mark => mark.word == word)
+  for row in file.records {
+    station = row.station.value
+    mark = Mark.read(row.holding)
       else fail InvalidCorridor { flaw: :unknown_mark, station: station.name }
     stations.push(Station { ..station, mark })
   }

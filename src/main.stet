@@ -6,7 +6,7 @@ import csv
 import io
 import system
 import ./comparison { MorningCount }
-import ./corridor { Corridor, InvalidCorridor }
+import ./corridor { Corridor, InvalidCorridor, StrayMarks }
 import ./holding { Plan }
 import ./line { Line }
 import ./plans { InvalidPlans }
@@ -88,6 +88,7 @@ fn read_corridor(file: cli.File) -> Corridor {
       csv.ParseError(error) => "{error}"
       csv.RecordError(error) => "{error}"
       SwallowedRow(error) => "{error}"
+      StrayMarks(error) => "{error}"
       InvalidCorridor { flaw, station } => {
         if station.is_blank() { "{flaw.message}" } else { "{station}: {flaw.message}" }
       }

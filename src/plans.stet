@@ -39,7 +39,7 @@ pub fn parse(text: Str, corridor: Corridor) -> List<Plan> {
   var positions = Map<Text, Size>(), drafts = Map<Text, Draft>()
   for at, station in corridor.stations { positions[name_key(station.name)] = at }
 
-  for row in sheet.decode<Row>(text) {
+  for row in sheet.decode<Row>(text).records {
     invariant every _, draft in drafts { are_allowed(draft.posts, corridor) }
 
     edit draft = drafts.get_or_insert(name_key(row.plan), Draft { name: row.plan })

@@ -5,6 +5,15 @@ import unicode { name_key }
 // A row's cells, and the line of the file where it begins.
 data Row { line: Size, cells: List<Text> }
 
+// A column that was skipped. Its title is its heading, or its place if it has none.
+pub data Skipped { title: Text, cells: List<Text> = [] }
+
+pub data Sheet<T> {
+  records: List<T>,        // One for each row that has something in a column that T knows.
+  columns: List<Text>,     // Those of T's columns that the file has.
+  skipped: List<Skipped>,  // The file's other columns, from left to right.
+}
+
 // The failure of a cell that looks as if it has a row inside it, with the line where it begins.
 pub data SwallowedRow { line: Size }
 
@@ -14,13 +23,14 @@ pub SwallowedRow is Shown {
   }
 }
 
-// Returns a record for each row that has something in a column that T knows.
-pub fn decode<T: csv.Csv + Owned>(text: Str, optional: [Str] = []) -> List<T> {
+// Blank rows are skipped, even above the header. The file may lack the `optional` columns.
+pub fn decode<T: csv.Csv + Owned>(text: Str, optional: [Str] = []) -> Sheet<T> {
   var reader = csv.reader(text, ','), records = List<T>()
   header = next_row(edit reader) else Row { line: 1, cells: [] }
   header.check_quotes(header.cells.size)
   known = known_columns(header, csv.column_names<T>())
   top = csv_line(known.keys())
+  var skipped = other_columns(header, known)
 
   // The header is decoded alone, so that a missing column isn't blamed on the first row. It keeps
   // its unknown headings, which the message lists as likely slips.
@@ -33,13 +43,14 @@ pub fn decode<T: csv.Csv + Owned>(text: Str, optional: [Str] = []) -> List<T> {
       fail csv.ParseError { line: row.line, kind: :wrong_cell_count }
     }
 
+    for at, edit column in skipped { column.cells.push(row.cells[at]) }
     cells = known.map((_, at) => row.cells[at])
     if not are_blank(cells) {
       records.append(decode_at<T>(row.line, top + csv_line(cells), optional))
     }
   }
 
-  records
+  Sheet { records, columns: known.keys(), skipped: skipped.values() }
 }
 
 // Returns the position of each of these columns that the header has. Headings match as names do,
@@ -60,6 +71,17 @@ fn known_columns(header: Row, names: [Text]) -> Map<Text, Size> {
   }
 
   known
+}
+
+// Returns the rest of the columns by their positions, with no cells yet.
+fn other_columns(header: Row, known: Map<Text, Size>) -> Map<Size, Skipped> {
+  var others = Map<Size, Skipped>()
+  for at, heading in header.cells {
+    title: Text = if heading.is_blank() { "column {at + 1}" } else { unicode.trim(heading) }
+    if not known.has(name_key(heading)) { others[at] = Skipped { title } }
+  }
+
+  others
 }
 
 // To CSV, all that's between two ditto marks is one cell. If one is below the other, that cell has
