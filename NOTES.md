@@ -50,4 +50,5 @@ A planner's plan counts as a rule in all of these, even if it mixes rules.
 - The last station may be marked `never`, though no bus is held there anyway.
 - In both files, capitals don't matter in a column's heading.
 - The spaces in a blank row may be of any kind, such as tabs or no-break spaces.
+- A carriage return alone in a quoted cell counts as a line break when looking for a swallowed row, but not in line numbers.
 - Times are kept in whole milliseconds, and an option's finer part is dropped. The ranges of the options and columns are what makes them fit in 32-bit lanes.

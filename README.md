@@ -202,14 +202,14 @@ These hold on the mornings that choose the stations, as well as on those in the 
 - **Rules are ranked by waiting plus extra time aboard.** Only the sorting is proved: it puts the lowest total first, and drops no row. That every plan is sorted, with the right totals, and printed in that order is only tested.
 
 **Only tested:**
-- Reading the options and both files, and handing them to the simulator. That includes the capacity, the maximum, the step and the `never` marks that the rules above go by.
+- Reading the options and both files, and handing them to the simulator. That includes the capacity, the maximum, the step and the `never` marks that the rules above go by. On generated files, blank rows and unknown columns change nothing, and neither a mark under the wrong heading nor a column of ditto marks is passed over (src/sheet.tests, src/corridor.tests).
 - Working out the timetable.
 - Drawing the riders and traffic: their distributions, that each station gets its own, and that they depend only on the seed and the morning's number.
 - Adding up the times at which riders came. Waiting depends on that sum, but it's the same for every plan, so it doesn't affect the savings or the order.
 - Adding up the mornings into each row's figures and its ±, on any number of cores.
 - That a row's figures are the same whether its plan was given or found, and whatever other plans are given. Another plan can call for more buses after the rush, and it's only tested that those spare buses change nothing.
 - Choosing the stations, starting with the `always` ones, and measuring the report on fresh mornings.
-- The order of ties, the advice, and writing the report.
+- The order of ties, the advice, and writing the report. On a corridor where holding pays off, with generated marks and options, lifting the limits that the advice names always leads to the saving (src/main.tests).
 - That src/reference.stet is the model in NOTES.md. On random corridors, plans and steps, all the times and counts match a slow model that follows each rider (src/model.tests), and a plain version that runs one plan at a time (src/plain_station.tests).
 
 **The proofs are about runs that finish.** They don't rule out a wrong message that the buses can't deliver everyone within 24 hours, which is only tested, or a crash. Any index or sum that the compiler hasn't shown to be in range is checked as the command runs, and stops it with a panic if it's out of range.

@@ -17,7 +17,20 @@ arguments=$(sed -n 's|^    tmp/main \(.* --plans .*\)|\1|p' "$project/README.md"
 (cd "$project" && "$PROGRAM" $arguments) > report
 shown '^6 stations' '^```' | diff - report
 
-# And so does its example of holds in whole steps, of which it shows the middle.
+# Thousands of blank rows and of columns with one heading leave that report as it is.
+clutter() {
+  notes=$(yes ,source | head -n 5000 | tr -d '\n')
+  while IFS= read -r row; do
+    yes ', ,' | head -n 5000
+    echo "$row$notes"
+  done < "$project/examples/$1" > "examples/$1"
+}
+mkdir examples
+clutter marked.csv
+clutter plans.csv
+"$PROGRAM" $arguments | diff report -
+
+# README.md also shows what's printed for holds in whole steps, but only the middle.
 arguments=$(sed -n 's|^    tmp/main \(.* --hold-step .*\)|\1|p' "$project/README.md")
 (cd "$project" && "$PROGRAM" $arguments) > report
 grep -q 'Longest hold: 40s of 45s' report
