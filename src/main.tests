@@ -1,15 +1,10 @@
 // These tests run the real main on a simulated machine.
-import server/scenarios { CommandResult, run_command, write_file }
+import server/scenarios { CommandResult, run_command }
 import ./corridor { Mark }
-import ./samples { header, ragged_rows }
+import ./samples { header, plans_csv, ragged_rows, stations_csv }
 
 const ragged_report: Str = embed "ragged_report.txt"
 const caracas: Str = embed "../examples/caracas.csv"
-
-// Runs a test's commands on a machine where line.csv has these stations.
-fn with_stations(rows: Str, scene: fn()) {
-  scenarios.run(main, autostart: false, files: [("line.csv", "{header}\n{rows}")], scene)
-}
 
 // Returns a stations file with the column `holding`, which has these words at the named stations.
 fn with_marks(rows: Str, marks: [(Str, Str)]) -> Text {
@@ -22,31 +17,15 @@ fn with_marks(rows: Str, marks: [(Str, Str)]) -> Text {
   text
 }
 
-fn expect_run(stations: Str, options: Str, result: CommandResult) {
-  scenarios.run(main, autostart: false, files: [("line.csv", stations)], () => {
-    expect run_command("line.csv {options}") == result
-  })
-}
-
-fn expect_run_with_plans(stations: Str, plan_rows: Str, options: Str, result: CommandResult) {
-  plans_file = "plan,station,rule\n{plan_rows}\n"
-  scenarios.run(
-    main,
-    autostart: false,
-    files: [("line.csv", stations), ("plans.csv", plans_file)],
-    () => {
-      expect run_command("line.csv {options} --plans plans.csv") == result
-    },
-  )
+// Runs the command on a new machine, where line.csv has these stations and plans.csv has any plans.
+fn bunching(arguments: Str, stations: Str, own_plans: Str? = none) -> CommandResult {
+  var files: List<(Str, [u8])> = [("line.csv", stations.bytes)], result = CommandResult {}
+  if own_plans is some(text) { files.push(("plans.csv", text.bytes)) }
+  scenarios.run(main, autostart: false, files: files, () => { result = run_command(arguments) })
+  result
 }
 
 fn printed(report: Str) -> CommandResult { CommandResult { stdout: "{report}\n" } }
-
-fn expect_report(rows: Str, options: Str, report: Str) {
-  with_stations(rows, () => {
-    expect run_command("line.csv {options}") == CommandResult { stdout: "{report}\n" }
-  })
-}
 
 fn refusal(message: Str) -> CommandResult {
   CommandResult { exit_code: 2, stderr: "bunching: {message}\n" }
@@ -55,15 +34,13 @@ fn refusal(message: Str) -> CommandResult {
 const buses = "--capacity 200 --headway 100s --max-hold 30s --rush 1000s --mornings 64"
 
 test "the report ranks the rules and names the stations" with scenarios {
-  with_stations(ragged_rows, () => {
-    expect run_command("line.csv {buses}") == CommandResult { stdout: ragged_report }
-  })
+  expect bunching("line.csv {buses}", stations_csv(ragged_rows))
+    == CommandResult { stdout: ragged_report }
 }
 
 test "the example's advice doesn't favor its one-berth stations" with scenarios {
-  rows = caracas.trim_prefix("{header}\n")
   options = "--capacity 160 --headway 90s --max-hold 45s --mornings 48"
-  expect_report(rows, options, """
+  expect bunching("line.csv {options}", caracas) == printed("""
     24 stations, and about 17,994 riders a morning.
     Every rule met the same 48 mornings. Times are in seconds for the average rider.
 
@@ -87,9 +64,9 @@ test "the example's advice doesn't favor its one-berth stations" with scenarios 
 }
 
 test "the example's advice is the same with a second berth at those stations" with scenarios {
-  rows = caracas.trim_prefix("{header}\n").replace(",1,", ",2,")
+  stations = caracas.replace(",1,", ",2,")
   options = "--capacity 160 --headway 90s --max-hold 45s --mornings 48"
-  expect_report(rows, options, """
+  expect bunching("line.csv {options}", stations) == printed("""
     24 stations, and about 17,994 riders a morning.
     Every rule met the same 48 mornings. Times are in seconds for the average rider.
 
@@ -115,7 +92,7 @@ test "the example's advice is the same with a second berth at those stations" wi
 test "time in line for a berth uses up the maximum hold" with scenarios {
   rows = "Norte,1,200,80,60,0\nPrado,1,60,5,100,0\nFlores,2,60,5,1500,50\nCentro,2,60,5,0,100"
   options = "--capacity 160 --headway 90s --max-hold 30s --mornings 100 --stations 2"
-  expect_report(rows, options, """
+  expect bunching("line.csv {options}", stations_csv(rows)) == printed("""
     4 stations, and about 3,325 riders a morning.
     Every rule met the same 100 mornings. Times are in seconds for the average rider.
 
@@ -140,7 +117,7 @@ test "time in line for a berth uses up the maximum hold" with scenarios {
 test "time stuck behind a slower bus uses up the maximum, though berths are free" with scenarios {
   rows = "Norte,100,300,150,60,0\nPrado,100,60,5,1500,50\nCentro,100,60,5,0,100"
   options = "--capacity 160 --headway 120s --max-hold 60s --mornings 100 --stations 1"
-  expect_report(rows, options, """
+  expect bunching("line.csv {options}", stations_csv(rows)) == printed("""
     3 stations, and about 3,121 riders a morning.
     Every rule met the same 100 mornings. Times are in seconds for the average rider.
 
@@ -164,7 +141,7 @@ test "time stuck behind a slower bus uses up the maximum, though berths are free
 test "buses that are far apart get the whole maximum" with scenarios {
   rows = "Norte,1,100,25,60,0\nPrado,1,60,5,900,50\nCentro,1,60,5,0,100"
   options = "--capacity 160 --headway 300s --max-hold 30s --mornings 100 --stations 1"
-  expect_report(rows, options, """
+  expect bunching("line.csv {options}", stations_csv(rows)) == printed("""
     3 stations, and about 1,919 riders a morning.
     Every rule met the same 100 mornings. Times are in seconds for the average rider.
 
@@ -188,7 +165,7 @@ test "buses that are far apart get the whole maximum" with scenarios {
 test "riders who pull out together with a full bus aren't reported as left behind" with scenarios {
   rows = "Norte,3,200,120,2000,0\nPrado,3,90,40,600,20\nCentro,3,90,30,0,100"
   options = "--capacity 50 --headway 60s --max-hold 0s --mornings 50"
-  expect_report(rows, options, """
+  expect bunching("line.csv {options}", stations_csv(rows)) == printed("""
     3 stations, and about 5,212 riders a morning.
     Every rule met the same 50 mornings. Times are in seconds for the average rider.
 
@@ -209,7 +186,7 @@ test "riders who pull out together with a full bus aren't reported as left behin
 test "with one berth, all who miss a full bus are reported as left behind" with scenarios {
   rows = "Norte,1,200,120,2000,0\nPrado,1,90,40,600,20\nCentro,1,90,30,0,100"
   options = "--capacity 50 --headway 60s --max-hold 0s --mornings 50"
-  expect_report(rows, options, """
+  expect bunching("line.csv {options}", stations_csv(rows)) == printed("""
     3 stations, and about 5,212 riders a morning.
     Every rule met the same 50 mornings. Times are in seconds for the average rider.
 
@@ -229,49 +206,44 @@ test "with one berth, all who miss a full bus are reported as left behind" with 
 
 test "a station has to save as much as --least-saving" with scenarios {
   // By default the best plan also has C, which saves 1.59 seconds.
-  with_stations(ragged_rows, () => {
-    expect run_command("line.csv {buses} --least-saving 2s").stdout.lines()[4].ends_with("  A, B")
-  })
+  text = bunching("line.csv {buses} --least-saving 2s", stations_csv(ragged_rows)).stdout
+  expect text.lines()[4].ends_with("  A, B")
 }
 
 test "a corridor with no riders has nothing to gain" with scenarios {
-  with_stations("A,1,60,30,0,0\nB,1,60,0,0,100", () => {
-    result = run_command("line.csv {buses}")
-    expect result.exit_code == 0
-    expect result.stdout.lines()[4].words().list().join(" ") == "no holding 0.0 0.0 0.0 - 0.0% -"
-    expect result.stdout.contains(
-      "No allowed station clearly saves more than 500ms a rider (--least-saving)."
-    )
-  })
+  result = bunching("line.csv {buses}", stations_csv("A,1,60,30,0,0\nB,1,60,0,0,100"))
+  expect result.exit_code == 0
+  expect result.stdout.lines()[4].words().list().join(" ") == "no holding 0.0 0.0 0.0 - 0.0% -"
+  expect result.stdout.contains(
+    "No allowed station clearly saves more than 500ms a rider (--least-saving)."
+  )
 }
 
 test "the advice doesn't deny a saving that the table shows to be clear" with scenarios {
   // The timetable comes first with 4.88 ± 5.11, and the 80% rule third with 3.07 ± 2.99.
-  with_stations("A,2,100,45,20,0\nB,2,60,0,0,100", () => {
-    lines = run_command("line.csv {buses} --seed 100").stdout.lines()
-    expect lines[4].contains("4.88 ± 5.11") and lines[6].contains("3.07 ± 2.99")
-    expect lines[11]
-      == "Holding pays off, but the top rule's saving is within its margin. "
-        + "Try more --mornings."
-  })
+  stations = stations_csv("A,2,100,45,20,0\nB,2,60,0,0,100")
+  lines = bunching("line.csv {buses} --seed 100", stations).stdout.lines()
+  expect lines[4].contains("4.88 ± 5.11") and lines[6].contains("3.07 ± 2.99")
+  expect lines[11]
+    == "Holding pays off, but the top rule's saving is within its margin. Try more --mornings."
+}
+
+const never_clears = CommandResult {
+  exit_code: 1,
+  stderr: "bunching: these buses can't deliver a morning's riders within 24 hours\n",
 }
 
 test "a corridor that never clears has no report" with scenarios {
-  with_stations("A,1,60,0,9000,0\nB,1,60,0,0,100", () => {
-    expect run_command("line.csv --capacity 1 --headway 1h --max-hold 0s") == CommandResult {
-      exit_code: 1,
-      stderr: "bunching: these buses can't deliver a morning's riders within 24 hours\n",
-    }
-  })
+  stations = stations_csv("A,1,60,0,9000,0\nB,1,60,0,0,100")
+  expect bunching("line.csv --capacity 1 --headway 1h --max-hold 0s", stations) == never_clears
 }
 
 test "a morning that's no part of the study can't stop its report" with scenarios {
   // This seed's morning 8 has a drive so slow that it never clears.
-  with_stations("A,1,3600,3600,5,0\nB,1,3600,3600,0,100", () => {
-    study = "line.csv --capacity 40 --headway 30m --max-hold 0s --rush 12h --seed 27"
-    expect run_command("{study} --mornings 4").exit_code == 0  // Mornings 0 to 7.
-    expect run_command("{study} --mornings 5").exit_code == 1  // Mornings 0 to 9.
-  })
+  stations = stations_csv("A,1,3600,3600,5,0\nB,1,3600,3600,0,100")
+  options = "--capacity 40 --headway 30m --max-hold 0s --rush 12h --seed 27"
+  expect bunching("line.csv {options} --mornings 4", stations).exit_code == 0  // Mornings 0 to 7.
+  expect bunching("line.csv {options} --mornings 5", stations).exit_code == 1  // Mornings 0 to 9.
 }
 
 test "an option outside its range is refused by name" with scenarios {
@@ -291,18 +263,15 @@ test "an option outside its range is refused by name" with scenarios {
     ("--mornings", "1"),
     ("--stations", "0"),
   )
-  with_stations(ragged_rows, () => {
-    result = run_command("line.csv {buses} {option} {value}")
-    expect result.exit_code == 2 and result.stdout == "" and result.stderr.contains("{option}")
-  })
+  result = bunching("line.csv {buses} {option} {value}", stations_csv(ragged_rows))
+  expect result.exit_code == 2 and result.stdout == "" and result.stderr.contains("{option}")
 }
 
 test "a file that's missing or wrong is refused, and the message says where" with scenarios {
-  with_stations("A,1,60,0,9,0\nB,1,60,0,5,100", () => {
-    expect run_command("x.csv {buses}") == refusal("x.csv: no such file or folder")
-    expect run_command("line.csv {buses}")
-      == refusal("line.csv: B: riders_per_hour has to be 0 at the last station")
-  })
+  stations = stations_csv("A,1,60,0,9,0\nB,1,60,0,5,100")
+  expect bunching("x.csv {buses}", stations) == refusal("x.csv: no such file or folder")
+  expect bunching("line.csv {buses}", stations)
+    == refusal("line.csv: B: riders_per_hour has to be 0 at the last station")
 }
 
 test "a bad row is refused with its line, and a short corridor as a whole" with scenarios {
@@ -311,10 +280,8 @@ test "a bad row is refused with its line, and a short corridor as a whole" with 
     ("A,1,60,0,9,0\nB,1,60", "line 3"),
     ("A,1,60,0,0,100", "line.csv: a corridor needs at least two stations"),
   )
-  with_stations(rows, () => {
-    result = run_command("line.csv {buses}")
-    expect result.exit_code == 2 and result.stdout == "" and result.stderr.contains(detail)
-  })
+  result = bunching("line.csv {buses}", stations_csv(rows))
+  expect result.exit_code == 2 and result.stdout == "" and result.stderr.contains(detail)
 }
 
 const six_rows = """
@@ -332,7 +299,7 @@ test "stations that are ruled out give way to the next best advice" with scenari
   stations =
     with_marks(caracas.trim_prefix("{header}\n"), [("Toberín", "never"), ("Mazurén", "never")])
   options = "--capacity 160 --headway 90s --max-hold 45s --mornings 48"
-  expect_run(stations, options, printed("""
+  expect bunching("line.csv {options}", stations) == printed("""
     24 stations, and about 17,994 riders a morning.
     Every rule met the same 48 mornings. Times are in seconds for the average rider.
     Never at: Toberín, Mazurén.
@@ -353,15 +320,13 @@ test "stations that are ruled out give way to the next best advice" with scenari
     Calle 146         4.62 ± 1.45
 
     Every rider was delivered. Fullest bus: 160 of 160. Longest hold: 45s of 45s.
-    """))
+    """)
 }
 
 test "more always stations than --stations allows are refused" with scenarios {
-  expect_run(
-    with_marks(six_rows, [("Norte", "always"), ("Centro", "always")]),
-    "{six_buses} --max-hold 60s --mornings 20 --stations 1",
-    refusal("line.csv: --stations allows 1, but holding is always at 2: Norte, Centro"),
-  )
+  stations = with_marks(six_rows, [("Norte", "always"), ("Centro", "always")])
+  expect bunching("line.csv {six_buses} --max-hold 60s --mornings 20 --stations 1", stations)
+    == refusal("line.csv: --stations allows 1, but holding is always at 2: Norte, Centro")
 }
 
 test "a bad mark is refused, with its file and station" with scenarios {
@@ -369,15 +334,13 @@ test "a bad mark is refused, with its file and station" with scenarios {
     ("Museo", "seldom", "holding has to be never, always or blank"),
     ("Sur", "always", "holding can't be always at the last station"),
   )
-  expect_run(
-    with_marks(six_rows, [(station, word)]),
-    buses,
-    refusal("line.csv: {station}: {reason}"),
-  )
+  expect bunching("line.csv {buses}", with_marks(six_rows, [(station, word)]))
+    == refusal("line.csv: {station}: {reason}")
 }
 
 test "a holding column with no marks changes nothing" with scenarios {
-  expect_run(with_marks(ragged_rows, []), buses, CommandResult { stdout: ragged_report })
+  expect bunching("line.csv {buses}", with_marks(ragged_rows, []))
+    == CommandResult { stdout: ragged_report }
 }
 
 test "a planner's plans are ranked, and set against the advice" with scenarios {
@@ -389,8 +352,8 @@ test "a planner's plans are ranked, and set against the advice" with scenarios {
     Mixed,Portal Norte,timetable
     Mixed,Toberín,headway
     """
-  options = "--capacity 160 --headway 90s --max-hold 45s --mornings 64"
-  expect_run_with_plans(caracas, plan_rows, options, printed("""
+  options = "--capacity 160 --headway 90s --max-hold 45s --mornings 64 --plans plans.csv"
+  expect bunching("line.csv {options}", caracas, plans_csv(plan_rows)) == printed("""
     24 stations, and about 17,968 riders a morning.
     Every rule met the same 64 mornings. Times are in seconds for the average rider.
 
@@ -416,7 +379,7 @@ test "a planner's plans are ranked, and set against the advice" with scenarios {
     Mixed                             -0.57 ± 1.12
 
     Every rider was delivered. Fullest bus: 160 of 160. Longest hold: 45s of 45s.
-    """))
+    """)
 }
 
 test "always stations come first, and a planner's plan needn't use them" with scenarios {
@@ -427,8 +390,8 @@ test "always stations come first, and a planner's plan needn't use them" with sc
     ("Sur", "never"),
   ])
   plan_rows = "Depot only,Norte,80%"
-  options = "{six_buses} --max-hold 60s --mornings 100"
-  expect_run_with_plans(stations, plan_rows, options, printed("""
+  options = "{six_buses} --max-hold 60s --mornings 100 --plans plans.csv"
+  expect bunching("line.csv {options}", stations, plans_csv(plan_rows)) == printed("""
     6 stations, and about 5,403 riders a morning.
     Every rule met the same 100 mornings. Times are in seconds for the average rider.
     Never at: Álamos, Sur.
@@ -454,7 +417,7 @@ test "always stations come first, and a planner's plan needn't use them" with sc
     Depot only                             -11.49 ± 0.84
 
     Every rider was delivered. Fullest bus: 160 of 160. Longest hold: 60s of 60s.
-    """))
+    """)
 }
 
 test "a planner's plan can be best, with more stations than --stations" with scenarios {
@@ -467,8 +430,8 @@ test "a planner's plan can be best, with more stations than --stations" with sce
     Everywhere,Museo,midway
     Everywhere,Centro,80%
     """
-  options = "{six_buses} --max-hold 60s --mornings 100 --stations 1"
-  expect_run_with_plans(six_stations, plan_rows, options, printed("""
+  options = "{six_buses} --max-hold 60s --mornings 100 --stations 1 --plans plans.csv"
+  expect bunching("line.csv {options}", six_stations, plans_csv(plan_rows)) == printed("""
     6 stations, and about 5,403 riders a morning.
     Every rule met the same 100 mornings. Times are in seconds for the average rider.
 
@@ -498,14 +461,14 @@ test "a planner's plan can be best, with more stations than --stations" with sce
     Late                              -22.38 ± 1.19
 
     Every rider was delivered. Fullest bus: 160 of 160. Longest hold: 60s of 60s.
-    """))
+    """)
 }
 
 test "ties go to no holding, the rules, and then plans in the file's order" with scenarios {
   stations = with_marks(six_rows, [("Centro", "always")])
   plan_rows = "Zeta,Norte,midway\nAlfa,Museo,80%"
-  options = "{six_buses} --max-hold 0s --mornings 20 --stations 1"
-  expect_run_with_plans(stations, plan_rows, options, printed("""
+  options = "{six_buses} --max-hold 0s --mornings 20 --stations 1 --plans plans.csv"
+  expect bunching("line.csv {options}", stations, plans_csv(plan_rows)) == printed("""
     6 stations, and about 5,402 riders a morning.
     Every rule met the same 20 mornings. Times are in seconds for the average rider.
     Always at: Centro.
@@ -527,16 +490,15 @@ test "ties go to no holding, the rules, and then plans in the file's order" with
     Alfa                    0.00 ± 0.00
 
     Every rider was delivered. Fullest bus: 160 of 160. Longest hold: 0s of 0s.
-    """))
+    """)
 }
 
 test "a plan that holds at a never station is refused" with scenarios {
-  expect_run_with_plans(
-    with_marks(six_rows, [("Museo", "never")]),
-    "Today,Norte,timetable\nToday,Museo,timetable",
-    "{six_buses} --max-hold 60s --mornings 20",
-    refusal(`plans.csv: plan "Today": Museo: a plan can't hold at a station that's marked never`),
-  )
+  stations = with_marks(six_rows, [("Museo", "never")])
+  plan_rows = "Today,Norte,timetable\nToday,Museo,timetable"
+  options = "{six_buses} --max-hold 60s --mornings 20 --plans plans.csv"
+  expect bunching("line.csv {options}", stations, plans_csv(plan_rows))
+    == refusal(`plans.csv: plan "Today": Museo: a plan can't hold at a station that's marked never`)
 }
 
 test "a bad plans file is refused, with any plan and station at fault" with scenarios {
@@ -551,76 +513,63 @@ test "a bad plans file is refused, with any plan and station at fault" with scen
     ("Today,Norte", "a row has a different number of cells than the header, on line 2"),
     ("", "the file has no plans"),
   )
-  options = "{six_buses} --max-hold 60s --mornings 20"
-  expect_run_with_plans(six_stations, plan_rows, options, refusal("plans.csv: {reason}"))
+  options = "{six_buses} --max-hold 60s --mornings 20 --plans plans.csv"
+  expect bunching("line.csv {options}", six_stations, plans_csv(plan_rows))
+    == refusal("plans.csv: {reason}")
 }
 
 test "a plans file that's missing or lacks a column is refused" with scenarios {
-  with_stations(ragged_rows, () => {
-    expect run_command("line.csv {buses} --plans x.csv") == refusal("x.csv: no such file or folder")
-    write_file("x.csv", "plan,station\nToday,A\n")
-    expect run_command("line.csv {buses} --plans x.csv")
-      == refusal("x.csv: rule: there's no column with this name, on line 1")
-  })
+  stations = stations_csv(ragged_rows)
+  expect bunching("line.csv {buses} --plans x.csv", stations)
+    == refusal("x.csv: no such file or folder")
+  expect bunching("line.csv {buses} --plans plans.csv", stations, "plan,station\nToday,A\n")
+    == refusal("plans.csv: rule: there's no column with this name, on line 1")
 }
 
 test "the help has --plans and --hold-step" with scenarios {
-  with_stations(ragged_rows, () => {
-    expect run_command("--help").stdout.contains(each("--plans PLANS.csv", "--hold-step TIME"))
-  })
+  help = bunching("--help", stations_csv(ragged_rows)).stdout
+  expect help.contains(each("--plans PLANS.csv", "--hold-step TIME"))
 }
 
 test "a plan counts for the advice and the last line, when no rule holds anywhere" with scenarios {
-  with_stations(ragged_rows, () => {
-    write_file("plans.csv", "plan,station,rule\nMine,A,timetable\n")
-    study = "line.csv {buses} --least-saving 1h"
-    expect run_command(study).stdout.ends_with("Longest hold: 0s of 30s.\n")
+  (stations, options) = (stations_csv(ragged_rows), "{buses} --least-saving 1h")
+  expect bunching("line.csv {options}", stations).stdout.ends_with("Longest hold: 0s of 30s.\n")
 
-    text = run_command("{study} --plans plans.csv").stdout
-    expect text.contains(`Best: plan "Mine".`) and text.contains("Saved against no holding\n")
-    expect text.ends_with("Longest hold: 30s of 30s.\n")
-  })
+  own_plans = plans_csv("Mine,A,timetable")
+  text = bunching("line.csv {options} --plans plans.csv", stations, own_plans).stdout
+  expect text.contains(`Best: plan "Mine".`) and text.contains("Saved against no holding\n")
+  expect text.ends_with("Longest hold: 30s of 30s.\n")
 }
 
 test "a plan that keeps riders past 24 hours stops the report" with scenarios {
   // The drives take most of the day, and the search only adds one station's holds to them.
   rows = List.filled_by(10, at => "S{at},1,3000,600,10,0").join("\n")
-  plan_rows = List.filled_by(10, at => "Slow,S{at},headway").join("\n")
+  stations = stations_csv("{rows}\nEnd,1,3000,0,0,100")
+  own_plans = plans_csv(List.filled_by(10, at => "Slow,S{at},headway").join("\n"))
   options = "--capacity 5000 --headway 1h --rush 12h --max-hold 1h --mornings 16 --stations 1"
-  with_stations("{rows}\nEnd,1,3000,0,0,100", () => {
-    write_file("plans.csv", "plan,station,rule\n{plan_rows}")
-    expect run_command("line.csv {options}").exit_code == 0
-    expect run_command("line.csv {options} --plans plans.csv") == CommandResult {
-      exit_code: 1,
-      stderr: "bunching: these buses can't deliver a morning's riders within 24 hours\n",
-    }
-  })
+  expect bunching("line.csv {options}", stations).exit_code == 0
+  expect bunching("line.csv {options} --plans plans.csv", stations, own_plans) == never_clears
 }
 
 test "a line break in a name can't forge a line of the report" with scenarios {
   stations = with_marks(ragged_rows, [("D", "never")]).replace("\nD,", "\n\"D\nAlways at: A\",")
-  with_stations("", () => {
-    write_file("line.csv", stations)
-    write_file("plans.csv", "plan,station,rule\n\"Mine\nBest: me\",A,timetable\n")
-    lines = run_command("line.csv {buses} --least-saving 1h --plans plans.csv").stdout.lines()
-    expect lines[2] == "Never at: D\u{fffd}Always at: A."
-    expect lines.filter(line => line.starts_with("Best: ")).map(line => line.cut('.').0)
-      == ["Best: plan \"Mine\u{fffd}Best: me\""]
-  })
+  own_plans = plans_csv("\"Mine\nBest: me\",A,timetable")
+  options = "{buses} --least-saving 1h --plans plans.csv"
+  lines = bunching("line.csv {options}", stations, own_plans).stdout.lines()
+  expect lines[2] == "Never at: D\u{fffd}Always at: A."
+  expect lines.filter(line => line.starts_with("Best: ")).map(line => line.cut('.').0)
+    == ["Best: plan \"Mine\u{fffd}Best: me\""]
 }
 
 test "a line break in an always station's name can't forge the advice" with scenarios {
   stations = with_marks(four_rows, [("C", "always")]).replace("\nC,", "\n\"C\nBest: me\",")
-  with_stations("", () => {
-    write_file("line.csv", stations)
-    text = run_command("line.csv {six_buses} --max-hold 60s --mornings 100").stdout
-    expect text.contains("hold at C\u{fffd}Best: me. Try without") and not text.contains("\nBest: ")
-  })
+  text = bunching("line.csv {six_buses} --max-hold 60s --mornings 100", stations).stdout
+  expect text.contains("hold at C\u{fffd}Best: me. Try without") and not text.contains("\nBest: ")
 }
 
 test "with a step, the stations are chosen and the rules ranked on rounded holds" with scenarios {
   options = "{six_buses} --max-hold 15m --rush 60m --mornings 100 --hold-step 10s"
-  expect_report(six_rows, options, """
+  expect bunching("line.csv {options}", six_stations) == printed("""
     6 stations, and about 2,701 riders a morning.
     Every rule met the same 100 mornings. Times are in seconds for the average rider.
     Holds are in steps of 10s.
@@ -648,8 +597,8 @@ test "the step applies to a planner's plans, and comes last in the heading" with
   stations = with_marks(six_rows, [("Álamos", "never"), ("Centro", "always")])
   plan_rows =
     "Today,Norte,timetable\nToday,Parque,timetable\nMixed,Norte,headway\nMixed,Centro,midway"
-  options = "{six_buses} --max-hold 15m --rush 60m --mornings 100 --hold-step 30s"
-  expect_run_with_plans(stations, plan_rows, options, printed("""
+  options = "{six_buses} --max-hold 15m --rush 60m --mornings 100 --hold-step 30s --plans plans.csv"
+  expect bunching("line.csv {options}", stations, plans_csv(plan_rows)) == printed("""
     6 stations, and about 2,701 riders a morning.
     Every rule met the same 100 mornings. Times are in seconds for the average rider.
     Never at: Álamos.
@@ -677,43 +626,41 @@ test "the step applies to a planner's plans, and comes last in the heading" with
     Mixed                                  -1.17 ± 1.27
 
     Every rider was delivered. Fullest bus: 160 of 160. Longest hold: 180s of 900s.
-    """))
+    """)
 }
 
 const three_rows = "Norte,2,120,40,600,0\nCentro,2,80,25,500,30\nSur,2,100,30,0,100"
 const three_buses = "--capacity 120 --headway 240s --max-hold 10m --rush 60m --mornings 50"
 
 test "a step needn't be whole seconds" with scenarios {
-  expect_report(
-    three_rows,
-    "{three_buses} --hold-step 2.5s",
-    """
-      3 stations, and about 1,106 riders a morning.
-      Every rule met the same 50 mornings. Times are in seconds for the average rider.
-      Holds are in steps of 2.5s.
+  options = "{three_buses} --hold-step 2.5s"
+  expect bunching("line.csv {options}", stations_csv(three_rows)) == printed("""
+    3 stations, and about 1,106 riders a morning.
+    Every rule met the same 50 mornings. Times are in seconds for the average rider.
+    Holds are in steps of 2.5s.
 
-      Rule                        Waiting  Extra aboard  Total        Saved  Left behind  Holds at
-      leave midway between buses    127.8          17.6  145.4  9.46 ± 1.61         0.2%  Norte
-      keep the full headway         128.7          17.6  146.3  8.51 ± 1.96         0.1%  Norte
-      keep to the timetable         129.1          17.8  147.0  7.86 ± 1.37         0.1%  Norte
-      keep 80% of the headway       130.8          17.8  148.7  6.16 ± 1.40         0.3%  Norte
-      keep 60% of the headway       134.4          18.2  152.6  2.28 ± 0.77         0.3%  Norte
-      no holding                    136.4          18.5  154.8            -         0.2%  -
+    Rule                        Waiting  Extra aboard  Total        Saved  Left behind  Holds at
+    leave midway between buses    127.8          17.6  145.4  9.46 ± 1.61         0.2%  Norte
+    keep the full headway         128.7          17.6  146.3  8.51 ± 1.96         0.1%  Norte
+    keep to the timetable         129.1          17.8  147.0  7.86 ± 1.37         0.1%  Norte
+    keep 80% of the headway       130.8          17.8  148.7  6.16 ± 1.40         0.3%  Norte
+    keep 60% of the headway       134.4          18.2  152.6  2.28 ± 0.77         0.3%  Norte
+    no holding                    136.4          18.5  154.8            -         0.2%  -
 
-      Best: leave midway between buses. It makes 9.5 holds a morning, which average 45.9 seconds.
+    Best: leave midway between buses. It makes 9.5 holds a morning, which average 45.9 seconds.
 
-      Add station  Saves a further
-      Norte            9.46 ± 1.61
+    Add station  Saves a further
+    Norte            9.46 ± 1.61
 
-      Every rider was delivered. Fullest bus: 120 of 120. Longest hold: 240s of 600s.
-      """,
-  )
+    Every rider was delivered. Fullest bus: 120 of 120. Longest hold: 240s of 600s.
+    """)
 }
 
 test "a long step can leave a rule with no station that pays" with scenarios {
+  stations = stations_csv(three_rows)
   plan_rows = "Today,Norte,timetable\nToday,Centro,80%"
-  options = "{three_buses} --seed 7 --hold-step 60s"
-  expect_run_with_plans("{header}\n{three_rows}\n", plan_rows, options, printed("""
+  options = "{three_buses} --seed 7 --hold-step 60s --plans plans.csv"
+  expect bunching("line.csv {options}", stations, plans_csv(plan_rows)) == printed("""
     3 stations, and about 1,098 riders a morning.
     Every rule met the same 50 mornings. Times are in seconds for the average rider.
     Holds are in steps of 60s.
@@ -736,14 +683,15 @@ test "a long step can leave a rule with no station that pays" with scenarios {
     Today                                  -7.81 ± 3.48
 
     Every rider was delivered. Fullest bus: 120 of 120. Longest hold: 240s of 600s.
-    """))
+    """)
 }
 
 test "a step doesn't hold buses that are on time" with scenarios {
-  stations = "{header}\nNorte,2,60,0,0,0\nCentro,2,60,0,0,0\nSur,2,60,0,0,100\n"
+  stations = stations_csv("Norte,2,60,0,0,0\nCentro,2,60,0,0,0\nSur,2,60,0,0,100")
   plan_rows = "Today,Norte,timetable\nToday,Centro,headway"
-  options = "--capacity 80 --headway 120s --max-hold 60s --mornings 20 --hold-step 15s"
-  expect_run_with_plans(stations, plan_rows, options, printed("""
+  options =
+    "--capacity 80 --headway 120s --max-hold 60s --mornings 20 --hold-step 15s --plans plans.csv"
+  expect bunching("line.csv {options}", stations, plans_csv(plan_rows)) == printed("""
     3 stations, and about 0 riders a morning.
     Every rule met the same 20 mornings. Times are in seconds for the average rider.
     Holds are in steps of 15s.
@@ -763,7 +711,7 @@ test "a step doesn't hold buses that are on time" with scenarios {
     Today                   0.00 ± 0.00
 
     Every rider was delivered. Fullest bus: 0 of 80. Longest hold: 0s of 60s.
-    """))
+    """)
 }
 
 test "the longest hold is the whole steps that fit in the maximum" with scenarios {
@@ -774,11 +722,9 @@ test "the longest hold is the whole steps that fit in the maximum" with scenario
     ("1m", "60s", "0s"),
     ("10m", "600s", "0s"),
   )
-  with_stations(ragged_rows, () => {
-    text = run_command("line.csv {buses} --hold-step {step}").stdout
-    expect text.lines()[2] == "Holds are in steps of {shown}."
-    expect text.ends_with("Longest hold: {longest} of 30s.\n")
-  })
+  text = bunching("line.csv {buses} --hold-step {step}", stations_csv(ragged_rows)).stdout
+  expect text.lines()[2] == "Holds are in steps of {shown}."
+  expect text.ends_with("Longest hold: {longest} of 30s.\n")
 }
 
 // Holding at A saves about 10 seconds a rider, and holding at C loses more than that.
@@ -786,7 +732,8 @@ const four_rows = "A,2,120,30,900,0\nB,2,120,40,300,0\nC,2,120,40,100,10\nD,2,12
 
 test "if an always station makes every rule lose, the advice says so" with scenarios {
   stations = with_marks(four_rows, [("C", "always")])
-  expect_run(stations, "{six_buses} --max-hold 60s --mornings 100", printed("""
+  options = "{six_buses} --max-hold 60s --mornings 100"
+  expect bunching("line.csv {options}", stations) == printed("""
     4 stations, and about 2,599 riders a morning.
     Every rule met the same 100 mornings. Times are in seconds for the average rider.
     Always at: C.
@@ -802,12 +749,13 @@ test "if an always station makes every rule lose, the advice says so" with scena
     No rule clearly pays off while it has to hold at C. Try without the always marks.
 
     Every rider was delivered. Fullest bus: 155 of 160. Longest hold: 60s of 60s.
-    """))
+    """)
 }
 
 test "if no step fits in the maximum, the advice says so" with scenarios {
   stations = with_marks(six_rows, [("Álamos", "never"), ("Centro", "always")])
-  expect_run(stations, "{six_buses} --max-hold 45s --mornings 20 --hold-step 1m", printed("""
+  options = "{six_buses} --max-hold 45s --mornings 20 --hold-step 1m"
+  expect bunching("line.csv {options}", stations) == printed("""
     6 stations, and about 5,402 riders a morning.
     Every rule met the same 20 mornings. Times are in seconds for the average rider.
     Never at: Álamos.
@@ -825,12 +773,13 @@ test "if no step fits in the maximum, the advice says so" with scenarios {
     No bus can be held, because --hold-step is longer than --max-hold.
 
     Every rider was delivered. Fullest bus: 160 of 160. Longest hold: 0s of 45s.
-    """))
+    """)
 }
 
 test "if no station saves as much as --least-saving, the advice says so" with scenarios {
   stations = with_marks(six_rows, [("Álamos", "never")])
-  expect_run(stations, "{six_buses} --max-hold 60s --mornings 50 --least-saving 30s", printed("""
+  options = "{six_buses} --max-hold 60s --mornings 50 --least-saving 30s"
+  expect bunching("line.csv {options}", stations) == printed("""
     6 stations, and about 5,402 riders a morning.
     Every rule met the same 50 mornings. Times are in seconds for the average rider.
     Never at: Álamos.
@@ -846,7 +795,7 @@ test "if no station saves as much as --least-saving, the advice says so" with sc
     No allowed station clearly saves more than 30s a rider (--least-saving).
 
     Every rider was delivered. Fullest bus: 160 of 160. Longest hold: 0s of 60s.
-    """))
+    """)
 }
 
 table Amount | seconds: Int {
@@ -860,10 +809,9 @@ data Limits { marks: [Mark; 3], max_hold: Amount, step: Amount, least_saving: Am
 
 fn Limits.report(self) -> Text {
   marks = [("A", @marks[0].word), ("B", @marks[1].word), ("C", @marks[2].word)]
-  write_file("line.csv", with_marks(four_rows, marks))
   var options = "--max-hold {@max_hold.seconds}s --least-saving {@least_saving.seconds}s"
   if @step is not :zero { options.add(" --hold-step {@step.seconds}s") }
-  run_command("line.csv {six_buses} --mornings 48 {options}").stdout
+  bunching("line.csv {six_buses} --mornings 48 {options}", with_marks(four_rows, marks)).stdout
 }
 
 // Lifts each limit that the advice names, if what it says of that limit is true.
@@ -881,32 +829,23 @@ fn Limits.lift(edit self, advice: Str) {
 }
 
 test "lifting the limits that the advice names leads to the saving" (drawn: Limits) with scenarios {
-  with_stations("", () => {
-    var limits = copy drawn
-    loop {
-      text = limits.report()
-      advice = text.split_text("\n\n").get(2) else panic("the advice follows the ranking")
-      if advice.starts_with("Best: ") or advice.starts_with("Holding pays off") { break }
-      if advice.starts_with("No bus can be held") { expect text.contains("Longest hold: 0s of") }
+  var limits = copy drawn
+  loop {
+    text = limits.report()
+    advice = text.split_text("\n\n").get(2) else panic("the advice follows the ranking")
+    if advice.starts_with("Best: ") or advice.starts_with("Holding pays off") { break }
+    if advice.starts_with("No bus can be held") { expect text.contains("Longest hold: 0s of") }
 
-      tried = copy limits
-      limits.lift(advice)
-      expect limits != tried
-    }
-  })
+    tried = copy limits
+    limits.lift(advice)
+    expect limits != tried
+  }
 }
 
 const marked_stations: Str = embed "../examples/marked.csv"
 const two_plans: Str = embed "../examples/plans.csv"
 
-fn expect_run_with_files(stations: Str, plans_file: Str, result: CommandResult) {
-  scenarios.run(main, autostart: false, files: [("line.csv", stations)], () => {
-    write_file("plans.csv", plans_file)
-    expect run_command("line.csv {six_buses} --max-hold 60s --mornings 50 --plans plans.csv")
-      == result
-  })
-}
-
+const marked_options = "{six_buses} --max-hold 60s --mornings 50 --plans plans.csv"
 const marked_report = """
   6 stations, and about 5,402 riders a morning.
   Every rule met the same 50 mornings. Times are in seconds for the average rider.
@@ -938,12 +877,12 @@ const marked_report = """
 
 test "blank rows of any length are skipped, anywhere in both files" with scenarios {
   stations = marked_stations.replace("Centro,", ", , , , , ,\nCentro,")
-  plans_file = two_plans.replace("Mixed,Norte", ", ,\nMixed,Norte")
-  expect_run_with_files(
+  own_plans = two_plans.replace("Mixed,Norte", ", ,\nMixed,Norte")
+  expect bunching(
+    "line.csv {marked_options}",
     ",,,,,,\n{stations},,\n \n",
-    ",,\n{plans_file},,,,,\n",
-    printed(marked_report),
-  )
+    ",,\n{own_plans},,,,,\n",
+  ) == printed(marked_report)
 }
 
 test "unknown columns may share a heading, span lines or look like marks" with scenarios {
@@ -957,14 +896,14 @@ test "unknown columns may share a heading, span lines or look like marks" with s
     Parque,2,90,30,500,40,,survey,GPS,
     Sur,3,100,30,0,100,,survey,GPS,
     """
-  plans_file = """
+  own_plans = """
     plan,station,rule,note,note
     Today,Norte,timetable,a,b
     Today,Parque,timetable,a,b
     Mixed,Norte,headway,always,
     Mixed,Centro,midway,never,
     """
-  expect_run_with_files(stations, plans_file, printed(marked_report))
+  expect bunching("line.csv {marked_options}", stations, own_plans) == printed(marked_report)
 }
 
 // Returns the stations of examples/marked.csv with one more column, which has these cells.
@@ -975,40 +914,34 @@ fn with_column(cells: [Str]) -> Text {
 }
 
 test "a known column that's there twice is refused by name" with scenarios {
-  expect_run(
-    with_column(["berths", "2", "2", "2", "2", "2", "2"]),
-    "{six_buses} --max-hold 60s --mornings 20",
-    refusal("line.csv: berths: two columns have this name, on line 1"),
-  )
+  stations = with_column(["berths", "2", "2", "2", "2", "2", "2"])
+  expect bunching("line.csv {six_buses} --max-hold 60s --mornings 20", stations)
+    == refusal("line.csv: berths: two columns have this name, on line 1")
 }
 
 const swallowed = "a quote may have swallowed a row, in the cell that begins on line"
 
 test "ditto marks that would drop a station are refused" with scenarios {
-  expect_run(
-    with_column(["source", "survey", `"`, `"`, "GPS", "GPS", "GPS"]),
-    "{six_buses} --max-hold 60s --mornings 20",
-    refusal("line.csv: {swallowed} 3"),
-  )
+  stations = with_column(["source", "survey", `"`, `"`, "GPS", "GPS", "GPS"])
+  expect bunching("line.csv {six_buses} --max-hold 60s --mornings 20", stations)
+    == refusal("line.csv: {swallowed} 3")
 }
 
 test "ditto marks that would drop a plan's station are refused" with scenarios {
-  plans_file = """
+  own_plans = """
     plan,station,rule,since
     Today,Norte,timetable,May
     Today,Centro,timetable,"
     Today,Parque,timetable,"
     """
-  expect_run_with_files(marked_stations, plans_file, refusal("plans.csv: {swallowed} 3"))
+  expect bunching("line.csv {marked_options}", marked_stations, own_plans)
+    == refusal("plans.csv: {swallowed} 3")
 }
 
 test "marks under a slip in the heading are refused, and not dropped" with scenarios {
   (heading, named) = each(("holdings", "holdings"), ("", "column 7"))
-  expect_run(
-    marked_stations.replace("holding", heading),
-    "{six_buses} --max-hold 60s --mornings 20",
-    refusal(
-      "line.csv: {named}: has a never or always mark, but marks go under the heading holding"
-    ),
+  stations = marked_stations.replace("holding", heading)
+  expect bunching("line.csv {six_buses} --max-hold 60s --mornings 20", stations) == refusal(
+    "line.csv: {named}: has a never or always mark, but marks go under the heading holding"
   )
 }

@@ -8,7 +8,11 @@ import ./service { Service, Step }
 pub const header =
   "station,berths,travel_seconds,travel_spread_seconds,riders_per_hour,alight_percent"
 
-pub fn corridor_of(rows: Str) -> Corridor { Corridor.parse("{header}\n{rows}") }
+pub fn stations_csv(rows: Str) -> Text { "{header}\n{rows}" }
+
+pub fn plans_csv(rows: Str) -> Text { "plan,station,rule\n{rows}\n" }
+
+pub fn corridor_of(rows: Str) -> Corridor { Corridor.parse(stations_csv(rows)) }
 
 // A plan with these rules, by station.
 pub fn plan_with(rules: [Rule?]) -> Plan {
