@@ -1,4 +1,4 @@
-import ./samples { corridor_of, header }
+import ./samples { Column, corridor_of, header, stations_csv, with_columns, with_marks }
 
 test "a row becomes a station" {
   corridor = corridor_of("Héroes, 2, 80.5, 30, 480, 12.25\nEnd,1,60,0,0,100\n")
@@ -47,15 +47,13 @@ test "a number outside its range is refused, with its line" {
   expect corridor_of("{row}\nB,1,60,0,0,100") fails csv.RecordError { line: 2, .. }
 }
 
-// A corridor of the stations S0, S1 and so on, with these words in its last column.
-fn marked_with(words: [Str], heading: Str = "holding") -> Corridor {
-  rows = List.filled_by(words.size, at => "S{at},1,60,0,0,100,{words[at]}")
-  Corridor.parse("{header},{heading}\n{rows.join("\n")}")
-}
+const three_stations = stations_csv("A,1,60,0,9,0\nB,1,60,0,9,0\nC,1,60,0,0,100")
 
 test "a station is marked whatever the capitals and spaces, in its word or the heading" {
   heading = each("holding", "Holding", " HOLDING ")
-  corridor = marked_with(["ALWAYS", "", " Never ", "always\u{a0}", " ", "never"], heading)
+  stations = stations_csv(List.filled_by(6, at => "S{at},1,60,0,0,100").join("\n"))
+  marks = Column { cells: [heading, "ALWAYS", "", " Never ", "always\u{a0}", " ", "never"] }
+  corridor = Corridor.parse(with_columns(stations, [marks]).join("\n"))
   expect corridor.marked(:staffed) == [0, 3]
   expect corridor.marked(:barred) == [2, 5]
   expect corridor.marked(:unmarked) == [1, 4]
@@ -63,10 +61,14 @@ test "a station is marked whatever the capitals and spaces, in its word or the h
 
 test "an unknown mark, or always at the last station, is refused with its station" {
   word = each("sometimes", "no", "barred", "never always")
-  expect marked_with(["", word, ""]) fails InvalidCorridor { flaw: :unknown_mark, station: "S1" }
-  expect marked_with(["", "always"]) fails InvalidCorridor {
+  expect Corridor.parse(with_marks(three_stations, [("B", word)])) fails InvalidCorridor {
+    flaw: :unknown_mark,
+    station: "B",
+  }
+
+  expect Corridor.parse(with_marks(three_stations, [("C", "always")])) fails InvalidCorridor {
     flaw: :staffed_at_the_end,
-    station: "S1",
+    station: "C",
   }
 }
 
@@ -98,26 +100,20 @@ table Cell    | typed: Str      | mark: Mark? {
 }
 
 // A column after the usual six, with cells for the first two of three stations.
-data Column { heading: Heading, cells: [Cell; 2] }
+data Extra { heading: Heading, cells: [Cell; 2] }
 
-fn Column.has_mark(self) -> Bool { @cells.any(cell => cell.mark is some(:barred | :staffed)) }
+fn Extra.has_mark(self) -> Bool { @cells.any(cell => cell.mark is some(:barred | :staffed)) }
 
-fn file_with(columns: [Column]) -> Text {
-  var lines: List<Text> = [header, "A,1,60,0,9,0", "B,1,60,0,9,0", "C,1,60,0,0,100"]
-  for column in columns {
-    for at, cell in [column.heading.typed, column.cells[0].typed, column.cells[1].typed, ""] {
-      lines[at].add(",{cell}")
-    }
-  }
-
-  lines.join("\n")
+fn Extra.column(self) -> Column {
+  Column { cells: [@heading.typed, @cells[0].typed, @cells[1].typed] }
 }
 
-test "a mark is followed, or else the file is refused" (drawn: [Column; 3], count: u8) {
+test "a mark is followed, or else the file is refused" (drawn: [Extra; 3], count: u8) {
   columns = drawn[..Int(count) % 4]
   holding = columns.filter(column => column.heading is :proper)
   stray = if holding.is_empty() { columns.find_where(column => column.has_mark()) } else { none }
-  corridor = Corridor.parse(file_with(columns)) catch e {
+  rows = with_columns(three_stations, columns.map(extra => extra.column()))
+  corridor = Corridor.parse(rows.join("\n")) catch e {
     if stray is some(at) {
       expect "{e}".starts_with("{columns[at].heading.named else "column {7 + at}"}: ")
     } else {

@@ -1,21 +1,10 @@
 // These tests run the real main on a simulated machine.
 import server/scenarios { CommandResult, run_command }
 import ./corridor { Mark }
-import ./samples { header, plans_csv, ragged_rows, stations_csv }
+import ./samples { Column, header, plans_csv, ragged_rows, stations_csv, with_columns, with_marks }
 
 const ragged_report: Str = embed "ragged_report.txt"
 const caracas: Str = embed "../examples/caracas.csv"
-
-// Returns a stations file with the column `holding`, which has these words at the named stations.
-fn with_marks(rows: Str, marks: [(Str, Str)]) -> Text {
-  var text = "{header},holding\n"
-  for row in rows.lines() {
-    word = marks.first_where(mark => row.starts_with("{mark.0},"))?.1 else ""
-    text.add("{row},{word}\n")
-  }
-
-  text
-}
 
 // Runs the command on a new machine, where line.csv has these stations and plans.csv has any plans.
 fn bunching(arguments: Str, stations: Str, own_plans: Str? = none) -> CommandResult {
@@ -296,8 +285,7 @@ const six_stations = "{header}\n{six_rows}\n"
 const six_buses = "--capacity 160 --headway 180s"
 
 test "stations that are ruled out give way to the next best advice" with scenarios {
-  stations =
-    with_marks(caracas.trim_prefix("{header}\n"), [("Toberín", "never"), ("Mazurén", "never")])
+  stations = with_marks(caracas, [("Toberín", "never"), ("Mazurén", "never")])
   options = "--capacity 160 --headway 90s --max-hold 45s --mornings 48"
   expect bunching("line.csv {options}", stations) == printed("""
     24 stations, and about 17,994 riders a morning.
@@ -324,7 +312,7 @@ test "stations that are ruled out give way to the next best advice" with scenari
 }
 
 test "more always stations than --stations allows are refused" with scenarios {
-  stations = with_marks(six_rows, [("Norte", "always"), ("Centro", "always")])
+  stations = with_marks(six_stations, [("Norte", "always"), ("Centro", "always")])
   expect bunching("line.csv {six_buses} --max-hold 60s --mornings 20 --stations 1", stations)
     == refusal("line.csv: --stations allows 1, but holding is always at 2: Norte, Centro")
 }
@@ -334,12 +322,12 @@ test "a bad mark is refused, with its file and station" with scenarios {
     ("Museo", "seldom", "holding has to be never, always or blank"),
     ("Sur", "always", "holding can't be always at the last station"),
   )
-  expect bunching("line.csv {buses}", with_marks(six_rows, [(station, word)]))
+  expect bunching("line.csv {buses}", with_marks(six_stations, [(station, word)]))
     == refusal("line.csv: {station}: {reason}")
 }
 
 test "a holding column with no marks changes nothing" with scenarios {
-  expect bunching("line.csv {buses}", with_marks(ragged_rows, []))
+  expect bunching("line.csv {buses}", with_marks(stations_csv(ragged_rows), []))
     == CommandResult { stdout: ragged_report }
 }
 
@@ -383,7 +371,7 @@ test "a planner's plans are ranked, and set against the advice" with scenarios {
 }
 
 test "always stations come first, and a planner's plan needn't use them" with scenarios {
-  stations = with_marks(six_rows, [
+  stations = with_marks(six_stations, [
     ("Álamos", "Never"),
     ("Centro", "always"),
     ("Parque", "ALWAYS"),
@@ -465,7 +453,7 @@ test "a planner's plan can be best, with more stations than --stations" with sce
 }
 
 test "ties go to no holding, the rules, and then plans in the file's order" with scenarios {
-  stations = with_marks(six_rows, [("Centro", "always")])
+  stations = with_marks(six_stations, [("Centro", "always")])
   plan_rows = "Zeta,Norte,midway\nAlfa,Museo,80%"
   options = "{six_buses} --max-hold 0s --mornings 20 --stations 1 --plans plans.csv"
   expect bunching("line.csv {options}", stations, plans_csv(plan_rows)) == printed("""
@@ -494,7 +482,7 @@ test "ties go to no holding, the rules, and then plans in the file's order" with
 }
 
 test "a plan that holds at a never station is refused" with scenarios {
-  stations = with_marks(six_rows, [("Museo", "never")])
+  stations = with_marks(six_stations, [("Museo", "never")])
   plan_rows = "Today,Norte,timetable\nToday,Museo,timetable"
   options = "{six_buses} --max-hold 60s --mornings 20 --plans plans.csv"
   expect bunching("line.csv {options}", stations, plans_csv(plan_rows))
@@ -552,7 +540,8 @@ test "a plan that keeps riders past 24 hours stops the report" with scenarios {
 }
 
 test "a line break in a name can't forge a line of the report" with scenarios {
-  stations = with_marks(ragged_rows, [("D", "never")]).replace("\nD,", "\n\"D\nAlways at: A\",")
+  stations = with_marks(stations_csv(ragged_rows), [("D", "never")])
+    .replace("\nD,", "\n\"D\nAlways at: A\",")
   own_plans = plans_csv("\"Mine\nBest: me\",A,timetable")
   options = "{buses} --least-saving 1h --plans plans.csv"
   lines = bunching("line.csv {options}", stations, own_plans).stdout.lines()
@@ -562,7 +551,7 @@ test "a line break in a name can't forge a line of the report" with scenarios {
 }
 
 test "a line break in an always station's name can't forge the advice" with scenarios {
-  stations = with_marks(four_rows, [("C", "always")]).replace("\nC,", "\n\"C\nBest: me\",")
+  stations = with_marks(four_stations, [("C", "always")]).replace("\nC,", "\n\"C\nBest: me\",")
   text = bunching("line.csv {six_buses} --max-hold 60s --mornings 100", stations).stdout
   expect text.contains("hold at C\u{fffd}Best: me. Try without") and not text.contains("\nBest: ")
 }
@@ -594,7 +583,7 @@ test "with a step, the stations are chosen and the rules ranked on rounded holds
 }
 
 test "the step applies to a planner's plans, and comes last in the heading" with scenarios {
-  stations = with_marks(six_rows, [("Álamos", "never"), ("Centro", "always")])
+  stations = with_marks(six_stations, [("Álamos", "never"), ("Centro", "always")])
   plan_rows =
     "Today,Norte,timetable\nToday,Parque,timetable\nMixed,Norte,headway\nMixed,Centro,midway"
   options = "{six_buses} --max-hold 15m --rush 60m --mornings 100 --hold-step 30s --plans plans.csv"
@@ -728,10 +717,11 @@ test "the longest hold is the whole steps that fit in the maximum" with scenario
 }
 
 // Holding at A saves about 10 seconds a rider, and holding at C loses more than that.
-const four_rows = "A,2,120,30,900,0\nB,2,120,40,300,0\nC,2,120,40,100,10\nD,2,120,30,0,100"
+const four_stations =
+  stations_csv("A,2,120,30,900,0\nB,2,120,40,300,0\nC,2,120,40,100,10\nD,2,120,30,0,100")
 
 test "if an always station makes every rule lose, the advice says so" with scenarios {
-  stations = with_marks(four_rows, [("C", "always")])
+  stations = with_marks(four_stations, [("C", "always")])
   options = "{six_buses} --max-hold 60s --mornings 100"
   expect bunching("line.csv {options}", stations) == printed("""
     4 stations, and about 2,599 riders a morning.
@@ -753,7 +743,7 @@ test "if an always station makes every rule lose, the advice says so" with scena
 }
 
 test "if no step fits in the maximum, the advice says so" with scenarios {
-  stations = with_marks(six_rows, [("Álamos", "never"), ("Centro", "always")])
+  stations = with_marks(six_stations, [("Álamos", "never"), ("Centro", "always")])
   options = "{six_buses} --max-hold 45s --mornings 20 --hold-step 1m"
   expect bunching("line.csv {options}", stations) == printed("""
     6 stations, and about 5,402 riders a morning.
@@ -777,7 +767,7 @@ test "if no step fits in the maximum, the advice says so" with scenarios {
 }
 
 test "if no station saves as much as --least-saving, the advice says so" with scenarios {
-  stations = with_marks(six_rows, [("Álamos", "never")])
+  stations = with_marks(six_stations, [("Álamos", "never")])
   options = "{six_buses} --max-hold 60s --mornings 50 --least-saving 30s"
   expect bunching("line.csv {options}", stations) == printed("""
     6 stations, and about 5,402 riders a morning.
@@ -811,7 +801,7 @@ fn Limits.report(self) -> Text {
   marks = [("A", @marks[0].word), ("B", @marks[1].word), ("C", @marks[2].word)]
   var options = "--max-hold {@max_hold.seconds}s --least-saving {@least_saving.seconds}s"
   if @step is not :zero { options.add(" --hold-step {@step.seconds}s") }
-  bunching("line.csv {six_buses} --mornings 48 {options}", with_marks(four_rows, marks)).stdout
+  bunching("line.csv {six_buses} --mornings 48 {options}", with_marks(four_stations, marks)).stdout
 }
 
 // Lifts each limit that the advice names, if what it says of that limit is true.
@@ -906,15 +896,9 @@ test "unknown columns may share a heading, span lines or look like marks" with s
   expect bunching("line.csv {marked_options}", stations, own_plans) == printed(marked_report)
 }
 
-// Returns the stations of examples/marked.csv with one more column, which has these cells.
-fn with_column(cells: [Str]) -> Text {
-  var text = ""
-  for at, line in marked_stations.lines() { text.add("{line},{cells[at]}\n") }
-  text
-}
-
 test "a known column that's there twice is refused by name" with scenarios {
-  stations = with_column(["berths", "2", "2", "2", "2", "2", "2"])
+  column = Column { cells: ["berths", "2", "2", "2", "2", "2", "2"] }
+  stations = with_columns(marked_stations, [column]).join("\n")
   expect bunching("line.csv {six_buses} --max-hold 60s --mornings 20", stations)
     == refusal("line.csv: berths: two columns have this name, on line 1")
 }
@@ -922,7 +906,8 @@ test "a known column that's there twice is refused by name" with scenarios {
 const swallowed = "a quote may have swallowed a row, in the cell that begins on line"
 
 test "ditto marks that would drop a station are refused" with scenarios {
-  stations = with_column(["source", "survey", `"`, `"`, "GPS", "GPS", "GPS"])
+  column = Column { cells: ["source", "survey", `"`, `"`, "GPS", "GPS", "GPS"] }
+  stations = with_columns(marked_stations, [column]).join("\n")
   expect bunching("line.csv {six_buses} --max-hold 60s --mornings 20", stations)
     == refusal("line.csv: {swallowed} 3")
 }

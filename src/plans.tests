@@ -1,8 +1,9 @@
-import ./samples { header }
+import ./samples { stations_csv, with_marks }
 
 fn plans_in(text: Str) -> List<Plan> {
-  rows = "Norte,1,60,0,9,0,\nÁlamos,1,60,0,9,0,always\nMuseo,1,60,0,9,0,never\nSur,1,60,0,0,100,"
-  parse(text, Corridor.parse("{header},holding\n{rows}"))
+  rows = "Norte,1,60,0,9,0\nÁlamos,1,60,0,9,0\nMuseo,1,60,0,9,0\nSur,1,60,0,0,100"
+  stations = with_marks(stations_csv(rows), [("Álamos", "always"), ("Museo", "never")])
+  parse(text, Corridor.parse(stations))
 }
 
 fn plans_of(rows: Str) -> List<Plan> { plans_in("plan,station,rule\n{rows}") }

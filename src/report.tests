@@ -1,6 +1,6 @@
 import ./comparison { ranked }
 import ./holding { Rule, no_holding }
-import ./samples { corridor_of, header, round_service }
+import ./samples { corridor_of, round_service, stations_csv, with_marks }
 import ./service { Span, Step }
 
 // What a rule saves a lone rider on each of two mornings, in seconds.
@@ -61,9 +61,10 @@ test shown {
 
 // The reason for a corridor of A, B and C, with these marks at A and B. Times are in milliseconds.
 fn reason(at_a: Str, at_b: Str, max_hold: Span, hold_step: Step?, least_saving: Duration) -> Text {
-  rows = "A,1,60,0,9,0,{at_a}\nB,1,60,0,9,0,{at_b}\nC,1,60,0,0,100,"
+  rows = "A,1,60,0,9,0\nB,1,60,0,9,0\nC,1,60,0,0,100"
+  stations = with_marks(stations_csv(rows), [("A", at_a), ("B", at_b)])
   service = Service { ..round_service, max_hold, hold_step }
-  why_nothing_pays(Corridor.parse("{header},holding\n{rows}"), service, least_saving)
+  why_nothing_pays(Corridor.parse(stations), service, least_saving)
 }
 
 test "the first reason that fits is given" {

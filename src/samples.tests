@@ -1,4 +1,4 @@
-// Corridors and services that several modules' tests share.
+// Files, corridors and services that several modules' tests share.
 import random
 import ./corridor { Corridor }
 import ./holding { Plan, Post, Rule }
@@ -13,6 +13,38 @@ pub fn stations_csv(rows: Str) -> Text { "{header}\n{rows}" }
 pub fn plans_csv(rows: Str) -> Text { "plan,station,rule\n{rows}\n" }
 
 pub fn corridor_of(rows: Str) -> Corridor { Corridor.parse(stations_csv(rows)) }
+
+// A column to add to a CSV file. Its first cell is its heading, and any that it lacks are empty.
+pub data Column {
+  cells: List<Text>,  // As they're typed, with any quotes.
+  place: u8? = none,  // It goes last if it has none. A place that's past the end wraps around.
+}
+
+// Adds columns to a file that has no quotes. It returns the rows, since a new cell may span lines.
+pub fn with_columns(file: Str, columns: [Column]) -> List<Text> {
+  var rows = List<Text>()
+  for at, line in file.lines() {
+    var cells = line.split(',').map(cell => "{cell}")
+    for column in columns {
+      place = column.place.map(drawn => Int(drawn) % (cells.size + 1)) else cells.size
+      cells.insert(place, column.cells.get(at) else "")
+    }
+
+    rows.push(cells.join(","))
+  }
+
+  rows
+}
+
+// Gives a stations file the column `holding`, with these words at the named stations.
+pub fn with_marks(stations: Str, marks: [(Str, Str)]) -> Text {
+  var cells: List<Text> = ["holding"]
+  for row in stations.lines()[1..] {
+    cells.push(marks.first_where(mark => row.starts_with("{mark.0},"))?.1 else "")
+  }
+
+  with_columns(stations, [Column { cells }]).join("\n")
+}
 
 // A plan with these rules, by station.
 pub fn plan_with(rules: [Rule?]) -> Plan {

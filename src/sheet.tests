@@ -1,16 +1,18 @@
 // These tests clutter the example files, and read them as the command does.
 import ./corridor { Corridor }
 import ./plans
+import ./samples { Column, with_columns }
 
 const stations_text: Str = embed "../examples/marked.csv"
 const plans_text: Str = embed "../examples/plans.csv"
 
 type File = stations_file | plans_file
 
-fn File.lines(self) -> List<Text> {
-  text = if self is :stations_file { stations_text } else { plans_text }
-  text.lines().map(line => "{line}")
+fn File.tidy(self) -> Str {
+  if self is :stations_file { stations_text } else { plans_text }
 }
+
+fn File.lines(self) -> List<Text> { @tidy().lines().map(line => "{line}") }
 
 // Whether the command gets the same from these lines as from the tidy file.
 fn File.reads_the_same(self, lines: [Text]) -> Bool {
@@ -77,36 +79,28 @@ table Note  | typed: Str {
 // A column that the command doesn't know. Its notes repeat down the file.
 data Extra { place: u8, heading: Heading, notes: [Note; 3] }
 
-fn with_extras(lines: [Text], extras: [Extra]) -> List<Text> {
-  List.filled_by(lines.size, at => {
-    var cells = lines[at].split(',').map(cell => "{cell}")
-    for extra in extras {
-      cell = if at == 0 { extra.heading.typed } else { extra.notes[at % 3].typed }
-      cells.insert(Int(extra.place) % (cells.size + 1), cell)
-    }
-
-    cells.join(",")
-  })
+fn Extra.column(self) -> Column {
+  cells =
+    List.filled_by(8, at => if at == 0 { "{@heading.typed}" } else { "{@notes[at % 3].typed}" })
+  Column { cells, place: @place }
 }
 
 test "unknown columns change nothing" (file: File, extras: List<Extra>, blanks: List<BlankRow>) {
-  expect file.reads_the_same(with_blank_rows(with_extras(file.lines(), extras), blanks))
+  lines = with_columns(file.tidy(), extras.map(extra => extra.column()))
+  expect file.reads_the_same(with_blank_rows(lines, blanks))
 }
 
 test "a note beside a blank row changes nothing" (file: File, extras: List<Extra>, place: u8) {
   var lines = file.lines()
   lines.insert(1 + Int(place) % lines.size, ",".repeat(lines[0].count(",")))
-  expect file.reads_the_same(with_extras(lines, extras))
+  expect file.reads_the_same(with_columns(lines.join("\n"), extras.map(extra => extra.column())))
 }
 
 test "any known column that's there twice is refused by name" {
   file = each(File.all)
-  var lines = file.lines()
-  names = lines[0].split(',').map(name => "{name}")
+  names = file.lines()[0].split(',').map(name => "{name}")
   name = names[each(0..names.size)]
-  lines[0].add(",{each(name, " {name.upper_ascii()} ")}")
-  for edit line in lines[1..] { line.add(",") }
-
+  lines = with_columns(file.tidy(), [Column { cells: [each(name, " {name.upper_ascii()} ")] }])
   expect file.refusal([","] + lines) == "{name}: two columns have this name, on line 2"
 }
 
@@ -119,13 +113,9 @@ test "the message for a missing column lists the unknown headings, as they were 
   }
 }
 
-// Adds a column that has a ditto mark on these lines, counted from 0, and is otherwise empty.
-fn with_dittos(lines: [Text], place: u8, dittos: [Bool; 8]) -> List<Text> {
-  List.filled_by(lines.size, at => {
-    var cells = lines[at].split(',').map(cell => "{cell}")
-    cells.insert(Int(place) % (cells.size + 1), if dittos[at] { "\"" } else { "" })
-    cells.join(",")
-  })
+// A column that has a ditto mark on these lines, counted from 0, and is otherwise empty.
+fn ditto_column(place: u8, dittos: [Bool; 8]) -> Column {
+  Column { cells: dittos.map(is_ditto => if is_ditto { "\"" } else { "" }), place }
 }
 
 test "a column of ditto marks never loses a row" (
@@ -134,12 +124,12 @@ test "a column of ditto marks never loses a row" (
   dittos: [Bool; 8],
   blanks: List<BlankRow>,
 ) {
-  lines = with_blank_rows(with_dittos(file.lines(), place, dittos), blanks)
+  lines = with_blank_rows(with_columns(file.tidy(), [ditto_column(place, dittos)]), blanks)
   expect file.refusal(lines) != "" or file.reads_the_same(lines)
 }
 
 test "two or more ditto marks are refused at the first" (file: File, place: u8, dittos: [Bool; 8]) {
-  lines = with_dittos(file.lines(), place, dittos)
+  lines = with_columns(file.tidy(), [ditto_column(place, dittos)])
   if dittos[..lines.size].count(is_ditto => is_ditto) >= 2 and dittos.find(true) is some(first) {
     expect file.refusal(lines)
       .ends_with("swallowed a row, in the cell that begins on line {first + 1}")
