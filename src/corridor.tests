@@ -47,7 +47,7 @@ test "a number outside its range is refused, with its line" {
   expect corridor_of("{row}\nB,1,60,0,0,100") fails csv.RecordError { line: 2, .. }
 }
 
-const three_stations = stations_csv("A,1,60,0,9,0\nB,1,60,0,9,0\nC,1,60,0,0,100")
+const a_to_c = stations_csv("A,1,60,0,9,0\nB,1,60,0,9,0\nC,1,60,0,0,100")
 
 test "a station is marked whatever the capitals and spaces, in its word or the heading" {
   heading = each("holding", "Holding", " HOLDING ")
@@ -61,12 +61,12 @@ test "a station is marked whatever the capitals and spaces, in its word or the h
 
 test "an unknown mark, or always at the last station, is refused with its station" {
   word = each("sometimes", "no", "barred", "never always")
-  expect Corridor.parse(with_marks(three_stations, [("B", word)])) fails InvalidCorridor {
+  expect Corridor.parse(with_marks(a_to_c, [("B", word)])) fails InvalidCorridor {
     flaw: :unknown_mark,
     station: "B",
   }
 
-  expect Corridor.parse(with_marks(three_stations, [("C", "always")])) fails InvalidCorridor {
+  expect Corridor.parse(with_marks(a_to_c, [("C", "always")])) fails InvalidCorridor {
     flaw: :staffed_at_the_end,
     station: "C",
   }
@@ -112,7 +112,7 @@ test "a mark is followed, or else the file is refused" (drawn: [Extra; 3], count
   columns = drawn[..Int(count) % 4]
   holding = columns.filter(column => column.heading is :proper)
   stray = if holding.is_empty() { columns.find_where(column => column.has_mark()) } else { none }
-  rows = with_columns(three_stations, columns.map(extra => extra.column()))
+  rows = with_columns(a_to_c, columns.map(extra => extra.column()))
   corridor = Corridor.parse(rows.join("\n")) catch e {
     if stray is some(at) {
       expect "{e}".starts_with("{columns[at].heading.named else "column {7 + at}"}: ")

@@ -1,10 +1,13 @@
 // These tests run the real main on a simulated machine.
 import server/scenarios { CommandResult, run_command }
 import ./corridor { Mark }
-import ./samples { Column, header, plans_csv, ragged_rows, stations_csv, with_columns, with_marks }
+import ./samples {
+  Column, caracas, four_stations, marked_stations, plans_csv, ragged_buses, ragged_stations,
+  six_buses, six_stations, stations_csv, three_buses, three_stations, two_plans, with_columns,
+  with_marks,
+}
 
 const ragged_report: Str = embed "ragged_report.txt"
-const caracas: Str = embed "../examples/caracas.csv"
 
 // Runs the command on a new machine, where line.csv has these stations and plans.csv has any plans.
 fn bunching(arguments: Str, stations: Str, own_plans: Str? = none) -> CommandResult {
@@ -20,10 +23,8 @@ fn refusal(message: Str) -> CommandResult {
   CommandResult { exit_code: 2, stderr: "bunching: {message}\n" }
 }
 
-const buses = "--capacity 200 --headway 100s --max-hold 30s --rush 1000s --mornings 64"
-
 test "the report ranks the rules and names the stations" with scenarios {
-  expect bunching("line.csv {buses}", stations_csv(ragged_rows))
+  expect bunching("line.csv {ragged_buses}", ragged_stations)
     == CommandResult { stdout: ragged_report }
 }
 
@@ -195,12 +196,12 @@ test "with one berth, all who miss a full bus are reported as left behind" with 
 
 test "a station has to save as much as --least-saving" with scenarios {
   // By default the best plan also has C, which saves 1.59 seconds.
-  text = bunching("line.csv {buses} --least-saving 2s", stations_csv(ragged_rows)).stdout
+  text = bunching("line.csv {ragged_buses} --least-saving 2s", ragged_stations).stdout
   expect text.lines()[4].ends_with("  A, B")
 }
 
 test "a corridor with no riders has nothing to gain" with scenarios {
-  result = bunching("line.csv {buses}", stations_csv("A,1,60,30,0,0\nB,1,60,0,0,100"))
+  result = bunching("line.csv {ragged_buses}", stations_csv("A,1,60,30,0,0\nB,1,60,0,0,100"))
   expect result.exit_code == 0
   expect result.stdout.lines()[4].words().list().join(" ") == "no holding 0.0 0.0 0.0 - 0.0% -"
   expect result.stdout.contains(
@@ -211,7 +212,7 @@ test "a corridor with no riders has nothing to gain" with scenarios {
 test "the advice doesn't deny a saving that the table shows to be clear" with scenarios {
   // The timetable comes first with 4.88 ± 5.11, and the 80% rule third with 3.07 ± 2.99.
   stations = stations_csv("A,2,100,45,20,0\nB,2,60,0,0,100")
-  lines = bunching("line.csv {buses} --seed 100", stations).stdout.lines()
+  lines = bunching("line.csv {ragged_buses} --seed 100", stations).stdout.lines()
   expect lines[4].contains("4.88 ± 5.11") and lines[6].contains("3.07 ± 2.99")
   expect lines[11]
     == "Holding pays off, but the top rule's saving is within its margin. Try more --mornings."
@@ -252,14 +253,14 @@ test "an option outside its range is refused by name" with scenarios {
     ("--mornings", "1"),
     ("--stations", "0"),
   )
-  result = bunching("line.csv {buses} {option} {value}", stations_csv(ragged_rows))
+  result = bunching("line.csv {ragged_buses} {option} {value}", ragged_stations)
   expect result.exit_code == 2 and result.stdout == "" and result.stderr.contains("{option}")
 }
 
 test "a file that's missing or wrong is refused, and the message says where" with scenarios {
   stations = stations_csv("A,1,60,0,9,0\nB,1,60,0,5,100")
-  expect bunching("x.csv {buses}", stations) == refusal("x.csv: no such file or folder")
-  expect bunching("line.csv {buses}", stations)
+  expect bunching("x.csv {ragged_buses}", stations) == refusal("x.csv: no such file or folder")
+  expect bunching("line.csv {ragged_buses}", stations)
     == refusal("line.csv: B: riders_per_hour has to be 0 at the last station")
 }
 
@@ -269,20 +270,9 @@ test "a bad row is refused with its line, and a short corridor as a whole" with 
     ("A,1,60,0,9,0\nB,1,60", "line 3"),
     ("A,1,60,0,0,100", "line.csv: a corridor needs at least two stations"),
   )
-  result = bunching("line.csv {buses}", stations_csv(rows))
+  result = bunching("line.csv {ragged_buses}", stations_csv(rows))
   expect result.exit_code == 2 and result.stdout == "" and result.stderr.contains(detail)
 }
-
-const six_rows = """
-  Norte,3,120,50,900,0
-  Álamos,2,90,30,400,5
-  Centro,2,80,25,600,30
-  Museo,1,70,20,300,20
-  Parque,2,90,30,500,40
-  Sur,3,100,30,0,100
-  """
-const six_stations = "{header}\n{six_rows}\n"
-const six_buses = "--capacity 160 --headway 180s"
 
 test "stations that are ruled out give way to the next best advice" with scenarios {
   stations = with_marks(caracas, [("Toberín", "never"), ("Mazurén", "never")])
@@ -322,12 +312,12 @@ test "a bad mark is refused, with its file and station" with scenarios {
     ("Museo", "seldom", "holding has to be never, always or blank"),
     ("Sur", "always", "holding can't be always at the last station"),
   )
-  expect bunching("line.csv {buses}", with_marks(six_stations, [(station, word)]))
+  expect bunching("line.csv {ragged_buses}", with_marks(six_stations, [(station, word)]))
     == refusal("line.csv: {station}: {reason}")
 }
 
 test "a holding column with no marks changes nothing" with scenarios {
-  expect bunching("line.csv {buses}", with_marks(stations_csv(ragged_rows), []))
+  expect bunching("line.csv {ragged_buses}", with_marks(ragged_stations, []))
     == CommandResult { stdout: ragged_report }
 }
 
@@ -507,24 +497,25 @@ test "a bad plans file is refused, with any plan and station at fault" with scen
 }
 
 test "a plans file that's missing or lacks a column is refused" with scenarios {
-  stations = stations_csv(ragged_rows)
-  expect bunching("line.csv {buses} --plans x.csv", stations)
+  stations = ragged_stations
+  expect bunching("line.csv {ragged_buses} --plans x.csv", stations)
     == refusal("x.csv: no such file or folder")
-  expect bunching("line.csv {buses} --plans plans.csv", stations, "plan,station\nToday,A\n")
+  expect bunching("line.csv {ragged_buses} --plans plans.csv", stations, "plan,station\nToday,A\n")
     == refusal("plans.csv: rule: there's no column with this name, on line 1")
 }
 
 test "the help has --plans and --hold-step" with scenarios {
-  help = bunching("--help", stations_csv(ragged_rows)).stdout
+  help = bunching("--help", ragged_stations).stdout
   expect help.contains(each("--plans PLANS.csv", "--hold-step TIME"))
 }
 
 test "a plan counts for the advice and the last line, when no rule holds anywhere" with scenarios {
-  (stations, options) = (stations_csv(ragged_rows), "{buses} --least-saving 1h")
-  expect bunching("line.csv {options}", stations).stdout.ends_with("Longest hold: 0s of 30s.\n")
+  options = "{ragged_buses} --least-saving 1h"
+  expect bunching("line.csv {options}", ragged_stations).stdout
+    .ends_with("Longest hold: 0s of 30s.\n")
 
   own_plans = plans_csv("Mine,A,timetable")
-  text = bunching("line.csv {options} --plans plans.csv", stations, own_plans).stdout
+  text = bunching("line.csv {options} --plans plans.csv", ragged_stations, own_plans).stdout
   expect text.contains(`Best: plan "Mine".`) and text.contains("Saved against no holding\n")
   expect text.ends_with("Longest hold: 30s of 30s.\n")
 }
@@ -540,10 +531,9 @@ test "a plan that keeps riders past 24 hours stops the report" with scenarios {
 }
 
 test "a line break in a name can't forge a line of the report" with scenarios {
-  stations = with_marks(stations_csv(ragged_rows), [("D", "never")])
-    .replace("\nD,", "\n\"D\nAlways at: A\",")
+  stations = with_marks(ragged_stations, [("D", "never")]).replace("\nD,", "\n\"D\nAlways at: A\",")
   own_plans = plans_csv("\"Mine\nBest: me\",A,timetable")
-  options = "{buses} --least-saving 1h --plans plans.csv"
+  options = "{ragged_buses} --least-saving 1h --plans plans.csv"
   lines = bunching("line.csv {options}", stations, own_plans).stdout.lines()
   expect lines[2] == "Never at: D\u{fffd}Always at: A."
   expect lines.filter(line => line.starts_with("Best: ")).map(line => line.cut('.').0)
@@ -583,11 +573,8 @@ test "with a step, the stations are chosen and the rules ranked on rounded holds
 }
 
 test "the step applies to a planner's plans, and comes last in the heading" with scenarios {
-  stations = with_marks(six_stations, [("Álamos", "never"), ("Centro", "always")])
-  plan_rows =
-    "Today,Norte,timetable\nToday,Parque,timetable\nMixed,Norte,headway\nMixed,Centro,midway"
   options = "{six_buses} --max-hold 15m --rush 60m --mornings 100 --hold-step 30s --plans plans.csv"
-  expect bunching("line.csv {options}", stations, plans_csv(plan_rows)) == printed("""
+  expect bunching("line.csv {options}", marked_stations, two_plans) == printed("""
     6 stations, and about 2,701 riders a morning.
     Every rule met the same 100 mornings. Times are in seconds for the average rider.
     Never at: Álamos.
@@ -618,12 +605,9 @@ test "the step applies to a planner's plans, and comes last in the heading" with
     """)
 }
 
-const three_rows = "Norte,2,120,40,600,0\nCentro,2,80,25,500,30\nSur,2,100,30,0,100"
-const three_buses = "--capacity 120 --headway 240s --max-hold 10m --rush 60m --mornings 50"
-
 test "a step needn't be whole seconds" with scenarios {
   options = "{three_buses} --hold-step 2.5s"
-  expect bunching("line.csv {options}", stations_csv(three_rows)) == printed("""
+  expect bunching("line.csv {options}", three_stations) == printed("""
     3 stations, and about 1,106 riders a morning.
     Every rule met the same 50 mornings. Times are in seconds for the average rider.
     Holds are in steps of 2.5s.
@@ -646,10 +630,9 @@ test "a step needn't be whole seconds" with scenarios {
 }
 
 test "a long step can leave a rule with no station that pays" with scenarios {
-  stations = stations_csv(three_rows)
   plan_rows = "Today,Norte,timetable\nToday,Centro,80%"
   options = "{three_buses} --seed 7 --hold-step 60s --plans plans.csv"
-  expect bunching("line.csv {options}", stations, plans_csv(plan_rows)) == printed("""
+  expect bunching("line.csv {options}", three_stations, plans_csv(plan_rows)) == printed("""
     3 stations, and about 1,098 riders a morning.
     Every rule met the same 50 mornings. Times are in seconds for the average rider.
     Holds are in steps of 60s.
@@ -711,14 +694,10 @@ test "the longest hold is the whole steps that fit in the maximum" with scenario
     ("1m", "60s", "0s"),
     ("10m", "600s", "0s"),
   )
-  text = bunching("line.csv {buses} --hold-step {step}", stations_csv(ragged_rows)).stdout
+  text = bunching("line.csv {ragged_buses} --hold-step {step}", ragged_stations).stdout
   expect text.lines()[2] == "Holds are in steps of {shown}."
   expect text.ends_with("Longest hold: {longest} of 30s.\n")
 }
-
-// Holding at A saves about 10 seconds a rider, and holding at C loses more than that.
-const four_stations =
-  stations_csv("A,2,120,30,900,0\nB,2,120,40,300,0\nC,2,120,40,100,10\nD,2,120,30,0,100")
 
 test "if an always station makes every rule lose, the advice says so" with scenarios {
   stations = with_marks(four_stations, [("C", "always")])
@@ -743,9 +722,8 @@ test "if an always station makes every rule lose, the advice says so" with scena
 }
 
 test "if no step fits in the maximum, the advice says so" with scenarios {
-  stations = with_marks(six_stations, [("Álamos", "never"), ("Centro", "always")])
   options = "{six_buses} --max-hold 45s --mornings 20 --hold-step 1m"
-  expect bunching("line.csv {options}", stations) == printed("""
+  expect bunching("line.csv {options}", marked_stations) == printed("""
     6 stations, and about 5,402 riders a morning.
     Every rule met the same 20 mornings. Times are in seconds for the average rider.
     Never at: Álamos.
@@ -831,9 +809,6 @@ test "lifting the limits that the advice names leads to the saving" (drawn: Limi
     expect limits != tried
   }
 }
-
-const marked_stations: Str = embed "../examples/marked.csv"
-const two_plans: Str = embed "../examples/plans.csv"
 
 const marked_options = "{six_buses} --max-hold 60s --mornings 50 --plans plans.csv"
 const marked_report = """

@@ -14,6 +14,30 @@ pub fn plans_csv(rows: Str) -> Text { "plan,station,rule\n{rows}\n" }
 
 pub fn corridor_of(rows: Str) -> Corridor { Corridor.parse(stations_csv(rows)) }
 
+// Buses reach A at ragged times and nearly empty, and most riders wait at C. Holding at A is cheap.
+pub const ragged_rows = "A,2,100,45,20,0\nB,2,60,0,200,0\nC,2,60,0,900,0\nD,2,60,0,0,100"
+pub const ragged_stations = stations_csv(ragged_rows)
+pub const ragged_buses = "--capacity 200 --headway 100s --max-hold 30s --rush 1000s --mornings 64"
+
+pub const three_stations =
+  stations_csv("Norte,2,120,40,600,0\nCentro,2,80,25,500,30\nSur,2,100,30,0,100")
+
+pub const three_buses = "--capacity 120 --headway 240s --max-hold 10m --rush 60m --mornings 50"
+
+// With `six_buses`, holding at A saves about 10 seconds a rider, and holding at C loses more.
+pub const four_stations =
+  stations_csv("A,2,120,30,900,0\nB,2,120,40,300,0\nC,2,120,40,100,10\nD,2,120,30,0,100")
+
+// Álamos is marked never, and Centro always.
+pub const marked_stations: Str = embed "../examples/marked.csv"
+pub const two_plans: Str = embed "../examples/plans.csv"
+
+// The same stations, without their last column, which has the marks.
+pub const six_stations = marked_stations.lines().map(line => "{line.cut_last(',').0}\n").join("")
+pub const six_buses = "--capacity 160 --headway 180s"
+
+pub const caracas: Str = embed "../examples/caracas.csv"
+
 // A column to add to a CSV file. Its first cell is its heading, and any that it lacks are empty.
 pub data Column {
   cells: List<Text>,  // As they're typed, with any quotes.
@@ -99,6 +123,3 @@ pub fn random_step(edit rng: random.Rng) -> Step? {
 }
 
 fn one_of(edit rng: random.Rng, choices: [Int]) -> Int { choices[rng.below(choices.size)] }
-
-// Buses reach A at ragged times and nearly empty, and most riders wait at C. Holding at A is cheap.
-pub const ragged_rows = "A,2,100,45,20,0\nB,2,60,0,200,0\nC,2,60,0,900,0\nD,2,60,0,0,100"

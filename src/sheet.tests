@@ -1,25 +1,22 @@
 // These tests clutter the example files, and read them as the command does.
 import ./corridor { Corridor }
 import ./plans
-import ./samples { Column, with_columns }
-
-const stations_text: Str = embed "../examples/marked.csv"
-const plans_text: Str = embed "../examples/plans.csv"
+import ./samples { Column, marked_stations, two_plans, with_columns }
 
 type File = stations_file | plans_file
 
 fn File.tidy(self) -> Str {
-  if self is :stations_file { stations_text } else { plans_text }
+  if self is :stations_file { marked_stations } else { two_plans }
 }
 
 fn File.lines(self) -> List<Text> { @tidy().lines().map(line => "{line}") }
 
 // Whether the command gets the same from these lines as from the tidy file.
 fn File.reads_the_same(self, lines: [Text]) -> Bool {
-  (text, corridor) = (lines.join("\n"), Corridor.parse(stations_text))
+  (text, corridor) = (lines.join("\n"), Corridor.parse(marked_stations))
   match self {
     :stations_file => Corridor.parse(text).stations == corridor.stations
-    :plans_file => plans.parse(text, corridor) == plans.parse(plans_text, corridor)
+    :plans_file => plans.parse(text, corridor) == plans.parse(two_plans, corridor)
   }
 }
 
@@ -106,7 +103,7 @@ test "any known column that's there twice is refused by name" {
 
 test "the message for a missing column lists the unknown headings, as they were typed" {
   text = "plan,Stop,rule,Stop,notes"
-  expect plans.parse(text, Corridor.parse(stations_text)) fails csv.RecordError {
+  expect plans.parse(text, Corridor.parse(marked_stations)) fails csv.RecordError {
     column: "station",
     hint: "no field matches 'Stop' or 'notes'",
     ..,
@@ -139,7 +136,10 @@ test "two or more ditto marks are refused at the first" (file: File, place: u8, 
 // The line that's blamed for swallowing a row, in a plans file with five columns.
 fn swallowed_on(row: Str) -> Int? {
   text = "plan,station,rule,note,note\r\n{row}\r\n"
-  _ = plans.parse(text, Corridor.parse(stations_text)) catch SwallowedRow(cell) { return cell.line }
+  _ = plans.parse(text, Corridor.parse(marked_stations)) catch SwallowedRow(cell) {
+    return cell.line
+  }
+
   none
 }
 
