@@ -1,4 +1,4 @@
-import ./samples { Column, corridor_of, header, stations_csv, with_columns, with_marks }
+import ./samples { Column, corridor_of, stations_csv, with_columns, with_marks }
 
 test "a row becomes a station" {
   corridor = corridor_of("Héroes, 2, 80.5, 30, 480, 12.25\nEnd,1,60,0,0,100\n")
@@ -70,17 +70,6 @@ test "an unknown mark, or always at the last station, is refused with its statio
     flaw: :staffed_at_the_end,
     station: "C",
   }
-}
-
-test "blank rows and unknown columns are skipped" {
-  rows = "A,1,60,0,9,0,x,y\n,,,,,,,\n\nB,1,60,0,0,100,,\n,,,,,,,"
-  expect Corridor.parse("{header},note,Note\n{rows}").stations
-    == corridor_of("A,1,60,0,9,0\nB,1,60,0,0,100").stations
-}
-
-test "a missing column is refused on the header's line, even with no rows" {
-  text = each("", "berths", "berths\n1")
-  expect Corridor.parse(text) fails csv.RecordError { column: "station", line: 1, .. }
 }
 
 table Heading | typed: Str | named: Str? {

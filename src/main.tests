@@ -2,24 +2,23 @@
 import server/scenarios { CommandResult, run_command }
 import ./corridor { Mark }
 import ./samples {
-  Column, caracas, four_stations, marked_stations, plans_csv, ragged_buses, ragged_stations,
-  six_buses, six_stations, stations_csv, three_buses, three_stations, two_plans, with_columns,
-  with_marks,
+  caracas, four_stations, marked_stations, plans_csv, ragged_buses, ragged_stations, six_buses,
+  six_stations, stations_csv, three_buses, three_stations, two_plans, with_marks,
 }
 
 const ragged_report: Str = embed "ragged_report.txt"
 
 // Runs the command on a new machine, where line.csv has these stations and plans.csv has any plans.
-fn bunching(arguments: Str, stations: Str, own_plans: Str? = none) -> CommandResult {
+pub fn bunching(arguments: Str, stations: Str, own_plans: Str? = none) -> CommandResult {
   var files: List<(Str, [u8])> = [("line.csv", stations.bytes)], result = CommandResult {}
   if own_plans is some(text) { files.push(("plans.csv", text.bytes)) }
   scenarios.run(main, autostart: false, files: files, () => { result = run_command(arguments) })
   result
 }
 
-fn printed(report: Str) -> CommandResult { CommandResult { stdout: "{report}\n" } }
+pub fn printed(report: Str) -> CommandResult { CommandResult { stdout: "{report}\n" } }
 
-fn refusal(message: Str) -> CommandResult {
+pub fn refusal(message: Str) -> CommandResult {
   CommandResult { exit_code: 2, stderr: "bunching: {message}\n" }
 }
 
@@ -496,12 +495,9 @@ test "a bad plans file is refused, with any plan and station at fault" with scen
     == refusal("plans.csv: {reason}")
 }
 
-test "a plans file that's missing or lacks a column is refused" with scenarios {
-  stations = ragged_stations
-  expect bunching("line.csv {ragged_buses} --plans x.csv", stations)
+test "a plans file that's missing is refused" with scenarios {
+  expect bunching("line.csv {ragged_buses} --plans x.csv", ragged_stations)
     == refusal("x.csv: no such file or folder")
-  expect bunching("line.csv {ragged_buses} --plans plans.csv", stations, "plan,station\nToday,A\n")
-    == refusal("plans.csv: rule: there's no column with this name, on line 1")
 }
 
 test "the help has --plans and --hold-step" with scenarios {
@@ -808,94 +804,6 @@ test "lifting the limits that the advice names leads to the saving" (drawn: Limi
     limits.lift(advice)
     expect limits != tried
   }
-}
-
-const marked_options = "{six_buses} --max-hold 60s --mornings 50 --plans plans.csv"
-const marked_report = """
-  6 stations, and about 5,402 riders a morning.
-  Every rule met the same 50 mornings. Times are in seconds for the average rider.
-  Never at: Álamos.
-  Always at: Centro.
-
-  Rule                        Waiting  Extra aboard  Total         Saved  Left behind  Holds at
-  plan "Mixed"                  114.6          66.0  180.6  27.73 ± 2.17         0.4%  Norte (headway), Centro (midway)
-  leave midway between buses    114.6          66.2  180.8  27.49 ± 2.08         0.4%  Norte, Centro
-  keep the full headway         114.4          67.6  182.0  26.31 ± 2.12         0.4%  Norte, Centro
-  keep to the timetable         116.1          66.0  182.1  26.26 ± 1.91         0.2%  Norte, Centro
-  plan "Today"                  119.5          67.6  187.1  21.23 ± 1.77         0.3%  Norte (timetable), Parque (timetable)
-  keep 80% of the headway       121.1          67.4  188.4  19.89 ± 1.80         0.6%  Norte, Centro
-  keep 60% of the headway       125.1          70.1  195.2  13.16 ± 1.25         0.8%  Norte, Centro, Museo
-  no holding                    137.9          70.5  208.3             -         0.7%  -
-
-  Best: plan "Mixed". It makes 45.1 holds a morning, which average 42.7 seconds.
-
-  Add station  Saves a further
-  Norte           22.12 ± 1.93
-  Centro           5.61 ± 0.70
-
-  Your plan  Saved against leave midway between buses
-  Today                                  -6.27 ± 0.96
-  Mixed                                   0.24 ± 0.33
-
-  Every rider was delivered. Fullest bus: 160 of 160. Longest hold: 60s of 60s.
-  """
-
-test "blank rows of any length are skipped, anywhere in both files" with scenarios {
-  stations = marked_stations.replace("Centro,", ", , , , , ,\nCentro,")
-  own_plans = two_plans.replace("Mixed,Norte", ", ,\nMixed,Norte")
-  expect bunching(
-    "line.csv {marked_options}",
-    ",,,,,,\n{stations},,\n \n",
-    ",,\n{own_plans},,,,,\n",
-  ) == printed(marked_report)
-}
-
-test "unknown columns may share a heading, span lines or look like marks" with scenarios {
-  stations = """
-    station,berths,travel_seconds,travel_spread_seconds,riders_per_hour,alight_percent,holding,source,source,guard
-    Norte,3,120,50,900,0,,survey,GPS,always
-    Álamos,2,90,30,400,5,never,"counted in May,
-    and again in June",GPS,never
-    Centro,2,80,25,600,30,always,survey,GPS,
-    Museo,1,70,20,300,20,,survey,GPS,never
-    Parque,2,90,30,500,40,,survey,GPS,
-    Sur,3,100,30,0,100,,survey,GPS,
-    """
-  own_plans = """
-    plan,station,rule,note,note
-    Today,Norte,timetable,a,b
-    Today,Parque,timetable,a,b
-    Mixed,Norte,headway,always,
-    Mixed,Centro,midway,never,
-    """
-  expect bunching("line.csv {marked_options}", stations, own_plans) == printed(marked_report)
-}
-
-test "a known column that's there twice is refused by name" with scenarios {
-  column = Column { cells: ["berths", "2", "2", "2", "2", "2", "2"] }
-  stations = with_columns(marked_stations, [column]).join("\n")
-  expect bunching("line.csv {six_buses} --max-hold 60s --mornings 20", stations)
-    == refusal("line.csv: berths: two columns have this name, on line 1")
-}
-
-const swallowed = "a quote may have swallowed a row, in the cell that begins on line"
-
-test "ditto marks that would drop a station are refused" with scenarios {
-  column = Column { cells: ["source", "survey", `"`, `"`, "GPS", "GPS", "GPS"] }
-  stations = with_columns(marked_stations, [column]).join("\n")
-  expect bunching("line.csv {six_buses} --max-hold 60s --mornings 20", stations)
-    == refusal("line.csv: {swallowed} 3")
-}
-
-test "ditto marks that would drop a plan's station are refused" with scenarios {
-  own_plans = """
-    plan,station,rule,since
-    Today,Norte,timetable,May
-    Today,Centro,timetable,"
-    Today,Parque,timetable,"
-    """
-  expect bunching("line.csv {marked_options}", marked_stations, own_plans)
-    == refusal("plans.csv: {swallowed} 3")
 }
 
 test "marks under a slip in the heading are refused, and not dropped" with scenarios {

@@ -1,17 +1,14 @@
-import ./samples { stations_csv, with_marks }
+import ./samples { plans_csv, stations_csv, with_marks }
 
-fn plans_in(text: Str) -> List<Plan> {
-  rows = "Norte,1,60,0,9,0\nÁlamos,1,60,0,9,0\nMuseo,1,60,0,9,0\nSur,1,60,0,0,100"
-  stations = with_marks(stations_csv(rows), [("Álamos", "always"), ("Museo", "never")])
-  parse(text, Corridor.parse(stations))
+fn plans_of(rows: Str) -> List<Plan> {
+  line = "Norte,1,60,0,9,0\nÁlamos,1,60,0,9,0\nMuseo,1,60,0,9,0\nSur,1,60,0,0,100"
+  stations = with_marks(stations_csv(line), [("Álamos", "always"), ("Museo", "never")])
+  parse(plans_csv(rows), Corridor.parse(stations))
 }
-
-fn plans_of(rows: Str) -> List<Plan> { plans_in("plan,station,rule\n{rows}") }
 
 test "rows in any order and spelling become plans, as first named and down the line" {
   // The last row has a separate accent, and a no-break space.
-  rows =
-    "Zeta, ÁLAMOS ,Midway\nAño,norte,60%\n,,\nZETA,Norte,TIMETABLE\nan\u{303}o\u{a0},Álamos,80%"
+  rows = "Zeta, ÁLAMOS ,Midway\nAño,norte,60%\nZETA,Norte,TIMETABLE\nan\u{303}o\u{a0},Álamos,80%"
   expect plans_of(rows) == [
     Plan {
       origin: :given("Zeta"),
@@ -22,11 +19,6 @@ test "rows in any order and spelling become plans, as first named and down the l
       posts: [Post { station: 0, rule: :gap_60 }, Post { station: 1, rule: :gap_80 }],
     },
   ]
-}
-
-test "the columns may be in any order and capitals" {
-  expect plans_in("Rule,note,STATION,Plan\nheadway,since May,Norte,A")
-    == [Plan { origin: :given("A"), posts: [Post { station: 0, rule: :gap_100 }] }]
 }
 
 fn fault_in(rows: Str) -> (Flaw, Text, Text)? {
@@ -48,11 +40,4 @@ test fault_in {
   "A,Norte,60%\nB,Norte,60%" => none
   "A,Norte,60%\nA,Museo,60%" => (:barred_station, "A", "Museo")
   "A,Sur,60%"                => (:last_station, "A", "Sur")
-}
-
-test "a file that lacks a column is refused" {
-  expect plans_in("") fails csv.RecordError { column: "plan", .. }
-  expect plans_in("station,rule\nNorte,60%") fails csv.RecordError { column: "plan", .. }
-  expect plans_in("plan,rule\nA,60%") fails csv.RecordError { column: "station", .. }
-  expect plans_in("plan,station") fails csv.RecordError { column: "rule", .. }
 }
