@@ -2,11 +2,9 @@
 import server/scenarios { CommandResult, run_command }
 import ./corridor { Mark }
 import ./samples {
-  caracas, four_stations, marked_stations, plans_csv, ragged_buses, ragged_stations, six_buses,
-  six_stations, stations_csv, three_buses, three_stations, two_plans, with_marks,
+  caracas, four_stations, marked_stations, plans_csv, ragged_buses, ragged_report, ragged_stations,
+  six_buses, six_stations, stations_csv, three_buses, three_stations, two_plans, with_marks,
 }
-
-const ragged_report: Str = embed "ragged_report.txt"
 
 // Runs the command on a new machine, where line.csv has these stations and plans.csv has any plans.
 pub fn bunching(arguments: Str, stations: Str, own_plans: Str? = none) -> CommandResult {
@@ -273,174 +271,6 @@ test "a bad row is refused with its line, and a short corridor as a whole" with 
   expect result.exit_code == 2 and result.stdout == "" and result.stderr.contains(detail)
 }
 
-test "stations that are ruled out give way to the next best advice" with scenarios {
-  stations = with_marks(caracas, [("Toberín", "never"), ("Mazurén", "never")])
-  options = "--capacity 160 --headway 90s --max-hold 45s --mornings 48"
-  expect bunching("line.csv {options}", stations) == printed("""
-    24 stations, and about 17,994 riders a morning.
-    Every rule met the same 48 mornings. Times are in seconds for the average rider.
-    Never at: Toberín, Mazurén.
-
-    Rule                        Waiting  Extra aboard  Total         Saved  Left behind  Holds at
-    leave midway between buses    108.8         203.6  312.4  17.70 ± 2.84         6.3%  Portal Norte, Calle 161, Calle 146
-    keep the full headway         107.9         205.6  313.5  16.63 ± 2.86         5.8%  Portal Norte, Calle 161, Calle 146
-    keep to the timetable         110.8         204.7  315.5  14.64 ± 2.66         6.5%  Portal Norte, Calle 161, Calle 146
-    keep 80% of the headway       111.0         205.8  316.8  13.26 ± 2.66         7.0%  Portal Norte, Calle 161, Alcalá
-    keep 60% of the headway       114.0         205.8  319.7  10.37 ± 2.02         8.0%  Portal Norte, Calle 146, Alcalá
-    no holding                    122.4         207.7  330.1             -         9.7%  -
-
-    Best: leave midway between buses. It makes 120.7 holds a morning, which average 27.0 seconds.
-
-    Add station   Saves a further
-    Portal Norte      7.43 ± 2.50
-    Calle 161         5.65 ± 1.46
-    Calle 146         4.62 ± 1.45
-
-    Every rider was delivered. Fullest bus: 160 of 160. Longest hold: 45s of 45s.
-    """)
-}
-
-test "more always stations than --stations allows are refused" with scenarios {
-  stations = with_marks(six_stations, [("Norte", "always"), ("Centro", "always")])
-  expect bunching("line.csv {six_buses} --max-hold 60s --mornings 20 --stations 1", stations)
-    == refusal("line.csv: --stations allows 1, but holding is always at 2: Norte, Centro")
-}
-
-test "a bad mark is refused, with its file and station" with scenarios {
-  (station, word, reason) = each(
-    ("Museo", "seldom", "holding has to be never, always or blank"),
-    ("Sur", "always", "holding can't be always at the last station"),
-  )
-  expect bunching("line.csv {ragged_buses}", with_marks(six_stations, [(station, word)]))
-    == refusal("line.csv: {station}: {reason}")
-}
-
-test "a holding column with no marks changes nothing" with scenarios {
-  expect bunching("line.csv {ragged_buses}", with_marks(ragged_stations, []))
-    == CommandResult { stdout: ragged_report }
-}
-
-test "a planner's plans are ranked, and set against the advice" with scenarios {
-  plan_rows = """
-    Today,Portal Norte,timetable
-    Today,Calle 100,timetable
-    Today,Héroes,timetable
-    Mixed,Mazurén,midway
-    Mixed,Portal Norte,timetable
-    Mixed,Toberín,headway
-    """
-  options = "--capacity 160 --headway 90s --max-hold 45s --mornings 64 --plans plans.csv"
-  expect bunching("line.csv {options}", caracas, plans_csv(plan_rows)) == printed("""
-    24 stations, and about 17,968 riders a morning.
-    Every rule met the same 64 mornings. Times are in seconds for the average rider.
-
-    Rule                        Waiting  Extra aboard  Total         Saved  Left behind  Holds at
-    keep the full headway         107.5         204.7  312.2  20.04 ± 2.55         5.7%  Portal Norte, Toberín, Mazurén
-    plan "Mixed"                  108.5         204.3  312.8  19.47 ± 2.47         6.0%  Portal Norte (timetable), Toberín (headway), Mazurén (midway)
-    leave midway between buses    109.4         204.5  313.9  18.39 ± 2.48         6.3%  Portal Norte, Toberín, Mazurén
-    keep to the timetable         111.4         205.5  316.9  15.33 ± 2.26         6.7%  Portal Norte, Toberín, Mazurén
-    keep 80% of the headway       112.8         205.7  318.5  13.78 ± 2.35         7.2%  Portal Norte, Toberín, Calle 161
-    plan "Today"                  114.8         206.8  321.6  10.66 ± 1.94         7.8%  Portal Norte (timetable), Calle 100 (timetable), Héroes (timetable)
-    keep 60% of the headway       116.1         206.7  322.8   9.47 ± 1.72         8.5%  Portal Norte, Toberín, Alcalá
-    no holding                    124.0         208.2  332.3             -        10.2%  -
-
-    Best: keep the full headway. It makes 146.9 holds a morning, which average 31.5 seconds.
-
-    Add station   Saves a further
-    Portal Norte      8.30 ± 2.08
-    Toberín           5.73 ± 1.57
-    Mazurén           6.01 ± 1.64
-
-    Your plan  Saved against keep the full headway
-    Today                             -9.38 ± 2.05
-    Mixed                             -0.57 ± 1.12
-
-    Every rider was delivered. Fullest bus: 160 of 160. Longest hold: 45s of 45s.
-    """)
-}
-
-test "always stations come first, and a planner's plan needn't use them" with scenarios {
-  stations = with_marks(six_stations, [
-    ("Álamos", "Never"),
-    ("Centro", "always"),
-    ("Parque", "ALWAYS"),
-    ("Sur", "never"),
-  ])
-  plan_rows = "Depot only,Norte,80%"
-  options = "{six_buses} --max-hold 60s --mornings 100 --plans plans.csv"
-  expect bunching("line.csv {options}", stations, plans_csv(plan_rows)) == printed("""
-    6 stations, and about 5,403 riders a morning.
-    Every rule met the same 100 mornings. Times are in seconds for the average rider.
-    Never at: Álamos, Sur.
-    Always at: Centro, Parque.
-
-    Rule                        Waiting  Extra aboard  Total         Saved  Left behind  Holds at
-    leave midway between buses    109.3          69.3  178.6  26.21 ± 1.37         0.3%  Norte, Centro, Parque
-    keep to the timetable         112.2          67.1  179.3  25.50 ± 1.28         0.1%  Norte, Centro, Parque
-    keep the full headway         109.0          72.8  181.8  22.99 ± 1.44         0.2%  Norte, Centro, Parque
-    keep 80% of the headway       115.1          69.8  184.9  19.92 ± 1.25         0.4%  Norte, Centro, Parque
-    plan "Depot only"             124.9          65.2  190.1  14.71 ± 1.04         0.3%  Norte (80%)
-    keep 60% of the headway       122.1          69.0  191.1  13.65 ± 0.97         0.6%  Norte, Centro, Parque
-    no holding                    135.6          69.2  204.8             -         0.5%  -
-
-    Best: leave midway between buses. It makes 65.4 holds a morning, which average 39.7 seconds.
-
-    Add station  Saves a further
-    Centro           9.25 ± 0.52
-    Parque           0.07 ± 0.24
-    Norte           16.89 ± 1.02
-
-    Your plan   Saved against leave midway between buses
-    Depot only                             -11.49 ± 0.84
-
-    Every rider was delivered. Fullest bus: 160 of 160. Longest hold: 60s of 60s.
-    """)
-}
-
-test "a planner's plan can be best, with more stations than --stations" with scenarios {
-  plan_rows = """
-    Everywhere,Parque,60%
-    Same,NORTE,Timetable
-    everywhere,ÁLAMOS,midway
-    Late,Parque,headway
-    EVERYWHERE,norte,timetable
-    Everywhere,Museo,midway
-    Everywhere,Centro,80%
-    """
-  options = "{six_buses} --max-hold 60s --mornings 100 --stations 1 --plans plans.csv"
-  expect bunching("line.csv {options}", six_stations, plans_csv(plan_rows)) == printed("""
-    6 stations, and about 5,403 riders a morning.
-    Every rule met the same 100 mornings. Times are in seconds for the average rider.
-
-    Rule                        Waiting  Extra aboard  Total         Saved  Left behind  Holds at
-    plan "Everywhere"             105.0          72.0  177.0  27.81 ± 1.50         0.2%  Norte (timetable), Álamos (midway), Centro (80%), Museo (midway), Parque (60%)
-    keep the full headway         119.4          63.2  182.5  22.26 ± 1.28         0.2%  Norte
-    leave midway between buses    119.7          63.4  183.1  21.70 ± 1.26         0.2%  Norte
-    keep to the timetable         120.3          63.8  184.1  20.75 ± 1.17         0.2%  Norte
-    plan "Same"                   120.3          63.8  184.1  20.75 ± 1.17         0.2%  Norte (timetable)
-    keep 80% of the headway       124.9          65.2  190.1  14.71 ± 1.04         0.3%  Norte
-    keep 60% of the headway       130.1          67.4  197.5   7.25 ± 0.82         0.5%  Norte
-    no holding                    135.6          69.2  204.8             -         0.5%  -
-    plan "Late"                   131.8          73.1  204.9  -0.12 ± 0.27         0.6%  Parque (headway)
-
-    Best: plan "Everywhere". It makes 91.0 holds a morning, which average 34.7 seconds.
-
-    Add station  Saves a further
-    Norte           20.75 ± 1.17
-    Álamos           6.92 ± 0.62
-    Centro           2.68 ± 0.35
-    Museo           -2.01 ± 0.27
-    Parque          -0.53 ± 0.10
-
-    Your plan   Saved against keep the full headway
-    Everywhere                          5.56 ± 1.02
-    Same                               -1.51 ± 0.79
-    Late                              -22.38 ± 1.19
-
-    Every rider was delivered. Fullest bus: 160 of 160. Longest hold: 60s of 60s.
-    """)
-}
-
 test "ties go to no holding, the rules, and then plans in the file's order" with scenarios {
   stations = with_marks(six_stations, [("Centro", "always")])
   plan_rows = "Zeta,Norte,midway\nAlfa,Museo,80%"
@@ -470,50 +300,9 @@ test "ties go to no holding, the rules, and then plans in the file's order" with
     """)
 }
 
-test "a plan that holds at a never station is refused" with scenarios {
-  stations = with_marks(six_stations, [("Museo", "never")])
-  plan_rows = "Today,Norte,timetable\nToday,Museo,timetable"
-  options = "{six_buses} --max-hold 60s --mornings 20 --plans plans.csv"
-  expect bunching("line.csv {options}", stations, plans_csv(plan_rows))
-    == refusal(`plans.csv: plan "Today": Museo: a plan can't hold at a station that's marked never`)
-}
-
-test "a bad plans file is refused, with any plan and station at fault" with scenarios {
-  (plan_rows, reason) = each(
-    (
-      "Today,Centro,timetable\nOther,Centro,midway\ntoday,CENTRO,headway",
-      `plan "Today": Centro: the plan has this station twice`,
-    ),
-    ("Today,Nowhere,60%", `plan "Today": Nowhere: the stations file has no such station`),
-    ("Today,sur,60%", `plan "Today": Sur: a plan can't hold at the last station`),
-    (",Norte,60%", "Norte: the plan has no name"),
-    ("Today,Norte", "a row has a different number of cells than the header, on line 2"),
-    ("", "the file has no plans"),
-  )
-  options = "{six_buses} --max-hold 60s --mornings 20 --plans plans.csv"
-  expect bunching("line.csv {options}", six_stations, plans_csv(plan_rows))
-    == refusal("plans.csv: {reason}")
-}
-
-test "a plans file that's missing is refused" with scenarios {
-  expect bunching("line.csv {ragged_buses} --plans x.csv", ragged_stations)
-    == refusal("x.csv: no such file or folder")
-}
-
 test "the help has --plans and --hold-step" with scenarios {
   help = bunching("--help", ragged_stations).stdout
   expect help.contains(each("--plans PLANS.csv", "--hold-step TIME"))
-}
-
-test "a plan counts for the advice and the last line, when no rule holds anywhere" with scenarios {
-  options = "{ragged_buses} --least-saving 1h"
-  expect bunching("line.csv {options}", ragged_stations).stdout
-    .ends_with("Longest hold: 0s of 30s.\n")
-
-  own_plans = plans_csv("Mine,A,timetable")
-  text = bunching("line.csv {options} --plans plans.csv", ragged_stations, own_plans).stdout
-  expect text.contains(`Best: plan "Mine".`) and text.contains("Saved against no holding\n")
-  expect text.ends_with("Longest hold: 30s of 30s.\n")
 }
 
 test "a plan that keeps riders past 24 hours stops the report" with scenarios {
@@ -804,12 +593,4 @@ test "lifting the limits that the advice names leads to the saving" (drawn: Limi
     limits.lift(advice)
     expect limits != tried
   }
-}
-
-test "marks under a slip in the heading are refused, and not dropped" with scenarios {
-  (heading, named) = each(("holdings", "holdings"), ("", "column 7"))
-  stations = marked_stations.replace("holding", heading)
-  expect bunching("line.csv {six_buses} --max-hold 60s --mornings 20", stations) == refusal(
-    "line.csv: {named}: has a never or always mark, but marks go under the heading holding"
-  )
 }

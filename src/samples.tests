@@ -18,6 +18,7 @@ pub fn corridor_of(rows: Str) -> Corridor { Corridor.parse(stations_csv(rows)) }
 pub const ragged_rows = "A,2,100,45,20,0\nB,2,60,0,200,0\nC,2,60,0,900,0\nD,2,60,0,0,100"
 pub const ragged_stations = stations_csv(ragged_rows)
 pub const ragged_buses = "--capacity 200 --headway 100s --max-hold 30s --rush 1000s --mornings 64"
+pub const ragged_report: Str = embed "ragged_report.txt"
 
 pub const three_stations =
   stations_csv("Norte,2,120,40,600,0\nCentro,2,80,25,500,30\nSur,2,100,30,0,100")
