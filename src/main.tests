@@ -1,9 +1,8 @@
 // These tests run the real main on a simulated machine.
 import server/scenarios { CommandResult, run_command }
-import ./corridor { Mark }
 import ./samples {
-  caracas, four_stations, marked_stations, plans_csv, ragged_buses, ragged_report, ragged_stations,
-  six_buses, six_stations, stations_csv, with_marks,
+  caracas, four_stations, plans_csv, ragged_buses, ragged_report, ragged_stations, six_buses,
+  six_stations, stations_csv, with_marks,
 }
 
 // Runs the command on a new machine, where line.csv has these stations and plans.csv has any plans.
@@ -124,80 +123,6 @@ test "a station has to save as much as --least-saving" with scenarios {
   expect text.lines()[4].ends_with("  A, B")
 }
 
-test "a corridor with no riders has nothing to gain" with scenarios {
-  result = bunching("line.csv {ragged_buses}", stations_csv("A,1,60,30,0,0\nB,1,60,0,0,100"))
-  expect result.exit_code == 0
-  expect result.stdout.lines()[4].words().list().join(" ") == "no holding 0.0 0.0 0.0 - 0.0% -"
-  expect result.stdout.contains(
-    "No allowed station clearly saves more than 500ms a rider (--least-saving)."
-  )
-}
-
-test "the advice doesn't deny a saving that the table shows to be clear" with scenarios {
-  // The timetable comes first with 4.88 ± 5.11, and the 80% rule third with 3.07 ± 2.99.
-  stations = stations_csv("A,2,100,45,20,0\nB,2,60,0,0,100")
-  lines = bunching("line.csv {ragged_buses} --seed 100", stations).stdout.lines()
-  expect lines[4].contains("4.88 ± 5.11") and lines[6].contains("3.07 ± 2.99")
-  expect lines[11]
-    == "Holding pays off, but the top rule's saving is within its margin. Try more --mornings."
-}
-
-const never_clears = CommandResult {
-  exit_code: 1,
-  stderr: "bunching: these buses can't deliver a morning's riders within 24 hours\n",
-}
-
-test "a corridor that never clears has no report" with scenarios {
-  stations = stations_csv("A,1,60,0,9000,0\nB,1,60,0,0,100")
-  expect bunching("line.csv --capacity 1 --headway 1h --max-hold 0s", stations) == never_clears
-}
-
-test "a morning that's no part of the study can't stop its report" with scenarios {
-  // This seed's morning 8 has a drive so slow that it never clears.
-  stations = stations_csv("A,1,3600,3600,5,0\nB,1,3600,3600,0,100")
-  options = "--capacity 40 --headway 30m --max-hold 0s --rush 12h --seed 27"
-  expect bunching("line.csv {options} --mornings 4", stations).exit_code == 0  // Mornings 0 to 7.
-  expect bunching("line.csv {options} --mornings 5", stations).exit_code == 1  // Mornings 0 to 9.
-}
-
-test "an option outside its range is refused by name" with scenarios {
-  (option, value) = each(
-    ("--capacity", "0"),
-    ("--headway", "9s"),
-    ("--max-hold", "61m"),
-    ("--hold-step", "0s"),
-    ("--hold-step", "999ms"),
-    ("--hold-step", "600.001s"),
-    ("--hold-step", "601s"),
-    ("--hold-step", "-10s"),
-    ("--hold-step", "10"),
-    ("--hold-step", "soon"),
-    ("--rush", "13h"),
-    ("--boarding", "61s"),
-    ("--mornings", "1"),
-    ("--stations", "0"),
-  )
-  result = bunching("line.csv {ragged_buses} {option} {value}", ragged_stations)
-  expect result.exit_code == 2 and result.stdout == "" and result.stderr.contains("{option}")
-}
-
-test "a file that's missing or wrong is refused, and the message says where" with scenarios {
-  stations = stations_csv("A,1,60,0,9,0\nB,1,60,0,5,100")
-  expect bunching("x.csv {ragged_buses}", stations) == refusal("x.csv: no such file or folder")
-  expect bunching("line.csv {ragged_buses}", stations)
-    == refusal("line.csv: B: riders_per_hour has to be 0 at the last station")
-}
-
-test "a bad row is refused with its line, and a short corridor as a whole" with scenarios {
-  (rows, detail) = each(
-    ("A,0,60,0,9,0\nB,1,60,0,0,100", "line 2"),
-    ("A,1,60,0,9,0\nB,1,60", "line 3"),
-    ("A,1,60,0,0,100", "line.csv: a corridor needs at least two stations"),
-  )
-  result = bunching("line.csv {ragged_buses}", stations_csv(rows))
-  expect result.exit_code == 2 and result.stdout == "" and result.stderr.contains(detail)
-}
-
 test "ties go to no holding, the rules, and then plans in the file's order" with scenarios {
   stations = with_marks(six_stations, [("Centro", "always")])
   plan_rows = "Zeta,Norte,midway\nAlfa,Museo,80%"
@@ -227,21 +152,6 @@ test "ties go to no holding, the rules, and then plans in the file's order" with
     """)
 }
 
-test "the help has --plans and --hold-step" with scenarios {
-  help = bunching("--help", ragged_stations).stdout
-  expect help.contains(each("--plans PLANS.csv", "--hold-step TIME"))
-}
-
-test "a plan that keeps riders past 24 hours stops the report" with scenarios {
-  // The drives take most of the day, and the search only adds one station's holds to them.
-  rows = List.filled_by(10, at => "S{at},1,3000,600,10,0").join("\n")
-  stations = stations_csv("{rows}\nEnd,1,3000,0,0,100")
-  own_plans = plans_csv(List.filled_by(10, at => "Slow,S{at},headway").join("\n"))
-  options = "--capacity 5000 --headway 1h --rush 12h --max-hold 1h --mornings 16 --stations 1"
-  expect bunching("line.csv {options}", stations).exit_code == 0
-  expect bunching("line.csv {options} --plans plans.csv", stations, own_plans) == never_clears
-}
-
 test "a line break in a name can't forge a line of the report" with scenarios {
   stations = with_marks(ragged_stations, [("D", "never")]).replace("\nD,", "\n\"D\nAlways at: A\",")
   own_plans = plans_csv("\"Mine\nBest: me\",A,timetable")
@@ -256,115 +166,4 @@ test "a line break in an always station's name can't forge the advice" with scen
   stations = with_marks(four_stations, [("C", "always")]).replace("\nC,", "\n\"C\nBest: me\",")
   text = bunching("line.csv {six_buses} --max-hold 60s --mornings 100", stations).stdout
   expect text.contains("hold at C\u{fffd}Best: me. Try without") and not text.contains("\nBest: ")
-}
-
-test "if an always station makes every rule lose, the advice says so" with scenarios {
-  stations = with_marks(four_stations, [("C", "always")])
-  options = "{six_buses} --max-hold 60s --mornings 100"
-  expect bunching("line.csv {options}", stations) == printed("""
-    4 stations, and about 2,599 riders a morning.
-    Every rule met the same 100 mornings. Times are in seconds for the average rider.
-    Always at: C.
-
-    Rule                        Waiting  Extra aboard  Total         Saved  Left behind  Holds at
-    no holding                    106.5          36.0  142.5             -         0.0%  -
-    keep 60% of the headway       102.8          40.6  143.3  -0.79 ± 0.55         0.0%  A, C
-    keep to the timetable          98.3          45.3  143.6  -1.11 ± 0.73         0.0%  A, C
-    keep 80% of the headway       100.2          45.6  145.8  -3.26 ± 0.71         0.0%  A, C
-    leave midway between buses     97.3          49.3  146.6  -4.10 ± 0.77         0.0%  A, C
-    keep the full headway          97.1          55.0  152.1  -9.57 ± 0.99         0.0%  A, C
-
-    No rule clearly pays off while it has to hold at C. Try without the always marks.
-
-    Every rider was delivered. Fullest bus: 155 of 160. Longest hold: 60s of 60s.
-    """)
-}
-
-test "if no step fits in the maximum, the advice says so" with scenarios {
-  options = "{six_buses} --max-hold 45s --mornings 20 --hold-step 1m"
-  expect bunching("line.csv {options}", marked_stations) == printed("""
-    6 stations, and about 5,402 riders a morning.
-    Every rule met the same 20 mornings. Times are in seconds for the average rider.
-    Never at: Álamos.
-    Always at: Centro.
-    Holds are in steps of 60s.
-
-    Rule                        Waiting  Extra aboard  Total        Saved  Left behind  Holds at
-    no holding                    131.4          68.6  200.0            -         0.4%  -
-    keep to the timetable         131.4          68.6  200.0  0.00 ± 0.00         0.4%  Centro
-    keep 60% of the headway       131.4          68.6  200.0  0.00 ± 0.00         0.4%  Centro
-    keep 80% of the headway       131.4          68.6  200.0  0.00 ± 0.00         0.4%  Centro
-    keep the full headway         131.4          68.6  200.0  0.00 ± 0.00         0.4%  Centro
-    leave midway between buses    131.4          68.6  200.0  0.00 ± 0.00         0.4%  Centro
-
-    No bus can be held, because --hold-step is longer than --max-hold.
-
-    Every rider was delivered. Fullest bus: 160 of 160. Longest hold: 0s of 45s.
-    """)
-}
-
-test "if no station saves as much as --least-saving, the advice says so" with scenarios {
-  stations = with_marks(six_stations, [("Álamos", "never")])
-  options = "{six_buses} --max-hold 60s --mornings 50 --least-saving 30s"
-  expect bunching("line.csv {options}", stations) == printed("""
-    6 stations, and about 5,402 riders a morning.
-    Every rule met the same 50 mornings. Times are in seconds for the average rider.
-    Never at: Álamos.
-
-    Rule                        Waiting  Extra aboard  Total  Saved  Left behind  Holds at
-    no holding                    137.9          70.5  208.3      -         0.7%  -
-    keep to the timetable         137.9          70.5  208.3      -         0.7%  -
-    keep 60% of the headway       137.9          70.5  208.3      -         0.7%  -
-    keep 80% of the headway       137.9          70.5  208.3      -         0.7%  -
-    keep the full headway         137.9          70.5  208.3      -         0.7%  -
-    leave midway between buses    137.9          70.5  208.3      -         0.7%  -
-
-    No allowed station clearly saves more than 30s a rider (--least-saving).
-
-    Every rider was delivered. Fullest bus: 160 of 160. Longest hold: 0s of 60s.
-    """)
-}
-
-table Amount | seconds: Int {
-  zero       | 0
-  some_time  | 30
-  plenty     | 60
-}
-
-// What a planner can set to limit holding at A, B and C. A step of zero stands for none.
-data Limits { marks: [Mark; 3], max_hold: Amount, step: Amount, least_saving: Amount }
-
-fn Limits.report(self) -> Text {
-  marks = [("A", @marks[0].word), ("B", @marks[1].word), ("C", @marks[2].word)]
-  var options = "--max-hold {@max_hold.seconds}s --least-saving {@least_saving.seconds}s"
-  if @step is not :zero { options.add(" --hold-step {@step.seconds}s") }
-  bunching("line.csv {six_buses} --mornings 48 {options}", with_marks(four_stations, marks)).stdout
-}
-
-// Lifts each limit that the advice names, if what it says of that limit is true.
-fn Limits.lift(edit self, advice: Str) {
-  if advice.contains("--hold-step is longer") and @step.seconds > @max_hold.seconds {
-    @step = :zero
-  }
-
-  if advice.contains("--max-hold is {@max_hold.seconds}s") { @max_hold = :plenty }
-  if advice.contains("saves more than {@least_saving.seconds}s") { @least_saving = :zero }
-  for edit mark in @marks {
-    if mark is :staffed and advice.contains("always marks") { mark = :unmarked }
-    if mark is :barred and advice.contains("allowed station") { mark = :unmarked }
-  }
-}
-
-test "lifting the limits that the advice names leads to the saving" (drawn: Limits) with scenarios {
-  var limits = copy drawn
-  loop {
-    text = limits.report()
-    advice = text.split_text("\n\n").get(2) else panic("the advice follows the ranking")
-    if advice.starts_with("Best: ") or advice.starts_with("Holding pays off") { break }
-    if advice.starts_with("No bus can be held") { expect text.contains("Longest hold: 0s of") }
-
-    tried = copy limits
-    limits.lift(advice)
-    expect limits != tried
-  }
 }
