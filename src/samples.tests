@@ -29,6 +29,15 @@ pub const three_buses = "--capacity 120 --headway 240s --max-hold 10m --rush 60m
 pub const four_stations =
   stations_csv("A,2,120,30,900,0\nB,2,120,40,300,0\nC,2,120,40,100,10\nD,2,120,30,0,100")
 
+pub const five_stations = stations_csv("""
+  Norte,2,110,45,700,0
+  Prado,1,80,25,350,10
+  Flores,2,95,30,500,25
+  Museo,1,70,20,200,35
+  Sur,2,90,30,0,100
+  """)
+pub const five_buses = "--capacity 120 --headway 150s --mornings 40"
+
 // Álamos is marked never, and Centro always.
 pub const marked_stations: Str = embed "../examples/marked.csv"
 pub const two_plans: Str = embed "../examples/plans.csv"

@@ -6,8 +6,8 @@ import ./holding { Plan, Post }
 import ./main { bunching, printed, refusal }
 import ./plans
 import ./samples {
-  Column, corridor_of, header, marked_stations, ragged_buses, ragged_stations, six_buses, two_plans,
-  with_columns,
+  Column, corridor_of, five_buses, five_stations, header, marked_stations, ragged_buses,
+  ragged_stations, six_buses, two_plans, with_columns,
 }
 
 // What the command prints for the tidy example files.
@@ -174,6 +174,45 @@ test "unknown columns may share a heading, span lines or look like marks" with s
   expect bunching("line.csv {marked_options}", stations, own_plans) == printed(marked_report)
 }
 
+test "a row whose only text is in unknown columns is skipped" with scenarios {
+  stations = """
+    Note,ALIGHT_PERCENT,riders_per_hour,Station,berths,travel_spread_seconds,travel_seconds
+    survey,0,700,"Norte, Portal",2,45.5,110.125
+    ,12.25,350,Prado,1,25,80
+    ,100,0,Sur,2,30,90
+    Counted in May,,,,,,
+    """
+  own_plans = """
+    rule,plan,station,why
+    80%,Today,"norte, portal",
+    ,,,Agreed with the depot
+    """
+  options = "{five_buses} --max-hold 40s --plans plans.csv"
+  expect bunching("line.csv {options}", stations, own_plans) == printed("""
+    3 stations, and about 2,109 riders a morning.
+    Every rule met the same 40 mornings. Times are in seconds for the average rider.
+
+    Rule                        Waiting  Extra aboard  Total         Saved  Left behind  Holds at
+    leave midway between buses     88.4          16.5  104.8  10.79 ± 0.87         0.0%  Norte, Portal
+    keep the full headway          88.5          16.5  105.0  10.60 ± 0.82         0.0%  Norte, Portal
+    keep to the timetable          88.7          16.5  105.2  10.40 ± 0.81         0.0%  Norte, Portal
+    keep 80% of the headway        90.6          16.8  107.4   8.20 ± 0.89         0.0%  Norte, Portal
+    plan "Today"                   90.6          16.8  107.4   8.20 ± 0.89         0.0%  Norte, Portal (80%)
+    keep 60% of the headway        93.2          17.2  110.4   5.26 ± 0.84         0.0%  Norte, Portal
+    no holding                     98.0          17.7  115.6             -         0.0%  -
+
+    Best: leave midway between buses. It makes 27.4 holds a morning, which average 29.9 seconds.
+
+    Add station    Saves a further
+    Norte, Portal     10.79 ± 0.87
+
+    Your plan  Saved against leave midway between buses
+    Today                                  -2.59 ± 0.45
+
+    Every rider was delivered. Fullest bus: 120 of 120. Longest hold: 40s of 40s.
+    """)
+}
+
 // Known columns that are out of order, repeated or missing.
 
 test "the columns may be in any order and capitals" {
@@ -212,6 +251,13 @@ test "the command names the file, the missing column and the header's line" with
   own_plans = "plan,station\nToday,A\n"
   expect bunching("line.csv {ragged_buses} --plans plans.csv", ragged_stations, own_plans)
     == refusal("plans.csv: rule: there's no column with this name, on line 1")
+}
+
+test "a missing column is blamed on the header, even below blank rows" with scenarios {
+  stations = ",,,,,\n\n" + five_stations.replace("berths", "berth")
+  reason = "berths: there's no column with this name (no field matches 'berth')"
+  expect bunching("line.csv {five_buses} --max-hold 40s", stations)
+    == refusal("line.csv: {reason}, on line 3")
 }
 
 test "the message for a missing column lists the unknown headings, as they were typed" {

@@ -3,7 +3,8 @@ import server/scenarios
 import ../corridor { Mark }
 import ../main { bunching, printed }
 import ../samples {
-  four_stations, marked_stations, ragged_buses, six_buses, six_stations, stations_csv, with_marks,
+  five_buses, five_stations, four_stations, marked_stations, ragged_buses, six_buses, six_stations,
+  stations_csv, with_marks,
 }
 
 test "a corridor with no riders has nothing to gain" with scenarios {
@@ -16,12 +17,23 @@ test "a corridor with no riders has nothing to gain" with scenarios {
 }
 
 test "the advice doesn't deny a saving that the table shows to be clear" with scenarios {
-  // The timetable comes first with 4.88 ± 5.11, and the 80% rule third with 3.07 ± 2.99.
   stations = stations_csv("A,2,100,45,20,0\nB,2,60,0,0,100")
-  lines = bunching("line.csv {ragged_buses} --seed 100", stations).stdout.lines()
-  expect lines[4].contains("4.88 ± 5.11") and lines[6].contains("3.07 ± 2.99")
-  expect lines[11]
-    == "Holding pays off, but the top rule's saving is within its margin. Try more --mornings."
+  expect bunching("line.csv {ragged_buses} --seed 100", stations) == printed("""
+    2 stations, and about 5 riders a morning.
+    Every rule met the same 64 mornings. Times are in seconds for the average rider.
+
+    Rule                        Waiting  Extra aboard  Total        Saved  Left behind  Holds at
+    keep to the timetable          59.3           0.0   59.3  4.88 ± 5.11         0.0%  A
+    leave midway between buses     60.4           0.0   60.4  3.77 ± 4.03         0.0%  A
+    keep 80% of the headway        61.1           0.0   61.1  3.07 ± 2.99         0.0%  A
+    keep the full headway          61.3           0.0   61.3  2.88 ± 4.07         0.0%  A
+    keep 60% of the headway        61.8           0.0   61.8  2.44 ± 2.42         0.0%  A
+    no holding                     64.2           0.0   64.2            -         0.0%  -
+
+    Holding pays off, but the top rule's saving is within its margin. Try more --mornings.
+
+    Every rider was delivered. Fullest bus: 6 of 200. Longest hold: 30s of 30s.
+    """)
 }
 
 test "if an always station makes every rule lose, the advice says so" with scenarios {
@@ -88,6 +100,25 @@ test "if no station saves as much as --least-saving, the advice says so" with sc
     No allowed station clearly saves more than 30s a rider (--least-saving).
 
     Every rider was delivered. Fullest bus: 160 of 160. Longest hold: 0s of 60s.
+    """)
+}
+
+test "a very short maximum gets the advice that names --least-saving" with scenarios {
+  expect bunching("line.csv {five_buses} --max-hold 100ms", five_stations) == printed("""
+    5 stations, and about 3,508 riders a morning.
+    Every rule met the same 40 mornings. Times are in seconds for the average rider.
+
+    Rule                        Waiting  Extra aboard  Total  Saved  Left behind  Holds at
+    no holding                    106.9          45.8  152.7      -         0.2%  -
+    keep to the timetable         106.9          45.8  152.7      -         0.2%  -
+    keep 60% of the headway       106.9          45.8  152.7      -         0.2%  -
+    keep 80% of the headway       106.9          45.8  152.7      -         0.2%  -
+    keep the full headway         106.9          45.8  152.7      -         0.2%  -
+    leave midway between buses    106.9          45.8  152.7      -         0.2%  -
+
+    No allowed station clearly saves more than 500ms a rider (--least-saving).
+
+    Every rider was delivered. Fullest bus: 120 of 120. Longest hold: 0s of 100ms.
     """)
 }
 

@@ -1,7 +1,7 @@
 // Options and stations files that are refused, and the help that lists the options.
 import server/scenarios
 import ../main { bunching, refusal }
-import ../samples { ragged_buses, ragged_stations, stations_csv }
+import ../samples { five_buses, five_stations, ragged_buses, ragged_stations, stations_csv }
 
 test "an option outside its range is refused by name" with scenarios {
   (option, value) = each(
@@ -44,4 +44,22 @@ test "a bad row is refused with its line, and a short corridor as a whole" with 
   )
   result = bunching("line.csv {ragged_buses}", stations_csv(rows))
   expect result.exit_code == 2 and result.stdout == "" and result.stderr.contains(detail)
+}
+
+test "a number with too many decimal places is refused, and not rounded" with scenarios {
+  (row, reason) = each(
+    (
+      "Flores,2,95.3333,30,500,25",
+      "travel_seconds: must be a number with at most 3 decimal places",
+    ),
+    (
+      "Flores,2,95,30.0001,500,25",
+      "travel_spread_seconds: must be a number with at most 3 decimal places",
+    ),
+    ("Flores,2,95,30,500.5,25", "riders_per_hour: must be a whole number"),
+    ("Flores,2,95,30,500,25.001", "alight_percent: must be a number with at most 2 decimal places"),
+  )
+  stations = five_stations.replace("Flores,2,95,30,500,25", row)
+  expect bunching("line.csv {five_buses} --max-hold 40s", stations)
+    == refusal("line.csv: {reason}, on line 4")
 }

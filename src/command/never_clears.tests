@@ -13,6 +13,12 @@ test "a corridor that never clears has no report" with scenarios {
   expect bunching("line.csv --capacity 1 --headway 1h --max-hold 0s", stations) == never_clears
 }
 
+test "nor has one whose small buses come too seldom" with scenarios {
+  stations = stations_csv("Norte,1,60,10,3000,0\nSur,1,60,10,0,100")
+  options = "--capacity 20 --headway 10m --max-hold 30s --mornings 2"
+  expect bunching("line.csv {options}", stations) == never_clears
+}
+
 test "a morning that's no part of the study can't stop its report" with scenarios {
   // This seed's morning 8 has a drive so slow that it never clears.
   stations = stations_csv("A,1,3600,3600,5,0\nB,1,3600,3600,0,100")

@@ -2,7 +2,8 @@
 import server/scenarios
 import ../main { bunching, printed, refusal }
 import ../samples {
-  caracas, plans_csv, ragged_buses, ragged_stations, six_buses, six_stations, with_marks,
+  caracas, five_buses, five_stations, plans_csv, ragged_buses, ragged_stations, six_buses,
+  six_stations, with_marks,
 }
 
 test "a planner's plans are ranked, and set against the advice" with scenarios {
@@ -105,6 +106,14 @@ test "a plan that holds at a never station is refused" with scenarios {
   options = "{six_buses} --max-hold 60s --mornings 20 --plans plans.csv"
   expect bunching("line.csv {options}", stations, plans_csv(plan_rows))
     == refusal(`plans.csv: plan "Today": Museo: a plan can't hold at a station that's marked never`)
+}
+
+test "a plan that holds at the last station is refused, though its other rows are good"
+    with scenarios {
+  own_plans = plans_csv("Today,Norte,timetable\nToday,sur,midway")
+  options = "{five_buses} --max-hold 40s --plans plans.csv"
+  expect bunching("line.csv {options}", five_stations, own_plans)
+    == refusal(`plans.csv: plan "Today": Sur: a plan can't hold at the last station`)
 }
 
 test "a bad plans file is refused, with any plan and station at fault" with scenarios {

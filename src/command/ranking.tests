@@ -2,8 +2,8 @@
 import server/scenarios { CommandResult }
 import ../main { bunching, printed }
 import ../samples {
-  caracas, four_stations, plans_csv, ragged_buses, ragged_report, ragged_stations, six_buses,
-  six_stations, stations_csv, with_marks,
+  caracas, five_buses, five_stations, four_stations, plans_csv, ragged_buses, ragged_report,
+  ragged_stations, six_buses, six_stations, stations_csv, with_marks,
 }
 
 test "the report ranks the rules and names the stations" with scenarios {
@@ -59,6 +59,31 @@ test "the example's advice is the same with a second berth at those stations" wi
     Mazurén           5.40 ± 1.67
 
     Every rider was delivered. Fullest bus: 160 of 160. Longest hold: 45s of 45s.
+    """)
+}
+
+test "the report follows the options for the rush, the doors and each rider" with scenarios {
+  times = "--max-hold 40s --rush 90m --doors 20s --boarding 2.5s --alighting 1.2s"
+  options = "{five_buses} {times} --stations 2 --seed 11"
+  expect bunching("line.csv {options}", five_stations) == printed("""
+    5 stations, and about 2,609 riders a morning.
+    Every rule met the same 40 mornings. Times are in seconds for the average rider.
+
+    Rule                        Waiting  Extra aboard  Total         Saved  Left behind  Holds at
+    keep to the timetable         143.8         145.8  289.6  34.41 ± 5.11         2.4%  Norte, Prado
+    keep the full headway         147.7         147.0  294.7  29.28 ± 4.56         2.9%  Norte, Prado
+    leave midway between buses    147.8         147.1  294.9  29.10 ± 4.35         2.8%  Norte, Prado
+    keep 80% of the headway       152.4         150.6  303.0  21.04 ± 4.51         3.1%  Norte, Prado
+    keep 60% of the headway       158.6         153.0  311.6  12.43 ± 3.80         4.0%  Norte, Flores
+    no holding                    168.4         155.6  324.0             -         4.3%  -
+
+    Best: keep to the timetable. It makes 28.4 holds a morning, which average 28.4 seconds.
+
+    Add station  Saves a further
+    Norte           25.02 ± 4.33
+    Prado            9.40 ± 1.85
+
+    Every rider was delivered. Fullest bus: 120 of 120. Longest hold: 40s of 40s.
     """)
 }
 
