@@ -88,7 +88,7 @@ pub fn Corridor.parse(text: Str) -> Corridor {
   if not file.columns.has("holding") {
     for column in file.skipped {
       if column.cells.any(cell => Mark.read(cell) is some(:barred | :staffed)) {
-        fail StrayMarks { column: column.title }
+        fail StrayMarks { column: column.title() }
       }
     }
   }

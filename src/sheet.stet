@@ -5,8 +5,13 @@ import unicode { name_key }
 // A row's cells, and the line of the file where it begins.
 data Row { line: Size, cells: List<Text> }
 
-// A column that was skipped. Its title is its heading, or its place if it has none.
-pub data Skipped { title: Text, cells: List<Text> = [] }
+// A column that the command doesn't know, with its heading as it was typed.
+pub data Skipped { position: Size, heading: Text, cells: List<Text> = [] }
+
+// What a message calls it.
+pub fn Skipped.title(self) -> Text {
+  if @heading.is_blank() { "column {@position + 1}" } else { unicode.trim(@heading) }
+}
 
 pub data Sheet<T> {
   records: List<T>,        // One for each row that has something in a column that T knows.
@@ -23,79 +28,30 @@ pub SwallowedRow is Shown {
   }
 }
 
+// A file's columns, sorted into those that the command knows and those that it skips.
+data Columns {
+  known: Map<Text, Size>,  // Each one's position, by its name.
+  known_header: Text,      // Their names as a line of CSV, which every row is decoded under.
+  skipped: List<Skipped>,
+}
+
 // Blank rows are skipped, even above the header. The file may lack the `optional` columns.
 pub fn decode<T: csv.Csv + Owned>(text: Str, optional: [Str] = []) -> Sheet<T> {
   var reader = csv.reader(text, ','), records = List<T>()
   header = next_row(edit reader) else Row { line: 1, cells: [] }
   header.check_quotes(header.cells.size)
-  known = known_columns(header, csv.column_names<T>())
-  top = csv_line(known.keys())
-  var skipped = other_columns(header, known)
-
-  // The header is decoded alone, so that a missing column isn't blamed on the first row. It keeps
-  // its unknown headings, which the message lists as likely slips.
-  unknown = Set.of(header.cells.filter(heading => not known.has(name_key(heading))))
-  _ = decode_at<T>(header.line, csv_line(known.keys() + unknown.keys()), optional)
+  var columns = Columns.of(header, csv.column_names<T>())
+  check_none_missing<T>(header, columns, optional)
 
   while next_row(edit reader) is some(row) {
     row.check_quotes(header.cells.size)
-    if row.cells.size != header.cells.size {
-      fail csv.ParseError { line: row.line, kind: :wrong_cell_count }
-    }
-
-    for at, edit column in skipped { column.cells.push(row.cells[at]) }
-    cells = known.map((_, at) => row.cells[at])
-    if not are_blank(cells) {
-      records.append(decode_at<T>(row.line, top + csv_line(cells), optional))
-    }
+    row.check_width(header.cells.size)
+    columns.keep_skipped_cells(row)
+    if record_of<T>(row, columns, optional) is some(record) { records.push(record) }
   }
 
-  Sheet { records, columns: known.keys(), skipped: skipped.values() }
+  Sheet { records, columns: columns.known.keys(), skipped: take columns.skipped }
 }
-
-// Returns the position of each of these columns that the header has. Headings match as names do,
-// or else an optional column with a capital letter would be ignored without a word.
-fn known_columns(header: Row, names: [Text]) -> Map<Text, Size> {
-  var known = Map<Text, Size>()
-  for at, heading in header.cells {
-    name = name_key(heading)
-    if known.has(name) {
-      fail csv.RecordError {
-        column: name,
-        line: header.line,
-        message: "two columns have this name",
-      }
-    }
-
-    if names.has(name) { known[name] = at }
-  }
-
-  known
-}
-
-// Returns the rest of the columns by their positions, with no cells yet.
-fn other_columns(header: Row, known: Map<Text, Size>) -> Map<Size, Skipped> {
-  var others = Map<Size, Skipped>()
-  for at, heading in header.cells {
-    title: Text = if heading.is_blank() { "column {at + 1}" } else { unicode.trim(heading) }
-    if not known.has(name_key(heading)) { others[at] = Skipped { title } }
-  }
-
-  others
-}
-
-// To CSV, all that's between two ditto marks is one cell. If one is below the other, that cell has
-// a line break and a whole row's commas.
-fn Row.check_quotes(self, columns: Size) {
-  var line = @line
-  for cell in @cells {
-    has_line_break = cell.has('\n') or cell.has('\r')
-    if has_line_break and cell.count(",") >= columns - 1 { fail SwallowedRow { line } }
-    line += cell.count("\n")
-  }
-}
-
-fn are_blank(cells: [Text]) -> Bool { cells.all(cell => cell.is_blank()) }
 
 // Returns the next row that isn't blank.
 fn next_row(edit reader: csv.Reader) -> Row? {
@@ -106,10 +62,75 @@ fn next_row(edit reader: csv.Reader) -> Row? {
   none
 }
 
+fn are_blank(cells: [Text]) -> Bool { cells.all(cell => cell.is_blank()) }
+
+// To CSV, all that's between two ditto marks is one cell. If one is below the other, that cell has
+// a line break and a whole row's commas.
+fn Row.check_quotes(self, width: Size) {
+  var line = @line
+  for cell in @cells {
+    has_line_break = cell.has('\n') or cell.has('\r')
+    if has_line_break and cell.count(",") >= width - 1 { fail SwallowedRow { line } }
+    line += cell.count("\n")
+  }
+}
+
+fn Row.check_width(self, width: Size) {
+  if @cells.size != width { fail csv.ParseError { line: @line, kind: :wrong_cell_count } }
+}
+
+// A column is known if its heading is one of the `names`. Headings match as station names do, or
+// else an optional column with a capital letter would be ignored without a word.
+fn Columns.of(header: Row, names: [Text]) -> Columns {
+  var known = Map<Text, Size>(), skipped = List<Skipped>()
+  for position, heading in header.cells {
+    name = name_key(heading)
+    if known.has(name) {
+      fail csv.RecordError {
+        column: name,
+        line: header.line,
+        message: "two columns have this name",
+      }
+    }
+
+    if names.has(name) {
+      known[name] = position
+    } else {
+      skipped.push(Skipped { position, heading })
+    }
+  }
+
+  Columns { known_header: csv_line(known.keys()), known, skipped }
+}
+
+fn Columns.keep_skipped_cells(edit self, row: Row) {
+  for edit column in @skipped { column.cells.push(row.cells[column.position]) }
+}
+
+// The header is decoded alone, so that a missing column isn't blamed on the first row. It keeps its
+// unknown headings, which the message lists as likely slips.
+fn check_none_missing<T: csv.Csv + Owned>(header: Row, columns: Columns, optional: [Str]) {
+  var headings = Set.of(columns.known.keys())
+  for column in columns.skipped { headings.add(column.heading) }
+
+  _ = decode_excerpt<T>(csv_line(headings.keys()), header.line, optional)
+}
+
+// Returns none if the row's only text is in skipped columns.
+fn record_of<T: csv.Csv + Owned>(row: Row, columns: Columns, optional: [Str]) -> T? {
+  cells = columns.known.map((_, position) => row.cells[position])
+  if are_blank(cells) { return none }
+
+  var records = decode_excerpt<T>(columns.known_header + csv_line(cells), row.line, optional)
+  records.pop()
+}
+
 // Decodes a header and any row under it as a file of their own, and blames a fault on this line.
-// csv's named reader can't be given the whole file, since it refuses blank rows of another width
-// and any heading that's repeated.
-fn decode_at<T: csv.Csv + Owned>(line: Size, text: Str, optional: [Str]) -> List<T> {
+//
+// csv only makes records from text, and not from cells. It can't be given the whole file, since it
+// refuses blank rows of another width and any heading that's repeated. So the cells that it needs
+// are written back as CSV.
+fn decode_excerpt<T: csv.Csv + Owned>(text: Str, line: Size, optional: [Str]) -> List<T> {
   options = csv.RecordOptions { allow_missing: optional, trim_cells: true }
   csv.decode<T>(text, ',', options) catch csv.RecordError(error) {
     fail csv.RecordError { ..error, line }
