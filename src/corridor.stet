@@ -59,6 +59,12 @@ pub table Flaw        | message: Str {
 
 pub data InvalidCorridor { flaw: Flaw, station: Text = "" }
 
+pub InvalidCorridor is Shown {
+  fn text(self) -> Text {
+    if @station.is_blank() { "{@flaw.message}" } else { "{@station}: {@flaw.message}" }
+  }
+}
+
 // The failure of a file that has marks in another column, and no `holding` column.
 pub data StrayMarks { column: Text }
 

@@ -2,17 +2,14 @@
 //
 // Simulates rush hours on a bus corridor, and says where holding a bus helps riders most.
 import cli
-import csv
 import io
 import system
 import ./comparison { MorningCount }
-import ./corridor { Corridor, InvalidCorridor, StrayMarks }
-import ./holding { Plan }
+import ./corridor { Corridor }
 import ./line { Line }
-import ./plans { InvalidPlans }
+import ./plans
 import ./report { report }
 import ./service { NeverClears, Service, Step, max_capacity }
-import ./sheet { SwallowedRow }
 import ./study { Settings, Study }
 
 type Capacity = Int where 1 <= it <= max_capacity
@@ -77,50 +74,21 @@ fn Options.settings(self, corridor: Corridor) -> Settings {
   }
 }
 
-fn read_text(file: cli.File) -> Text {
-  io.read_text(file.path()) catch e { fail Failure.bad_input("{e.unquoted()}") }
-}
-
-fn read_corridor(file: cli.File) -> Corridor {
-  text = read_text(file)
-  Corridor.parse(text) catch e {
-    reason = match e {
-      csv.ParseError(error) => "{error}"
-      csv.RecordError(error) => "{error}"
-      SwallowedRow(error) => "{error}"
-      StrayMarks(error) => "{error}"
-      InvalidCorridor { flaw, station } => {
-        if station.is_blank() { "{flaw.message}" } else { "{station}: {flaw.message}" }
-      }
-    }
-
-    fail Failure.bad_input("{file.text()}: {reason}")
-  }
-}
-
-fn read_plans(file: cli.File, corridor: Corridor) -> List<Plan> {
-  text = read_text(file)
-  plans.parse(text, corridor) catch e {
-    reason = match e {
-      csv.ParseError(error) => "{error}"
-      csv.RecordError(error) => "{error}"
-      SwallowedRow(error) => "{error}"
-      InvalidPlans { flaw, plan, station } => {
-        var place = ""
-        if not plan.is_blank() { place.add("plan \"{plan}\": ") }
-        if not station.is_blank() { place.add("{station}: ") }
-        "{place}{flaw.message}"
-      }
-    }
-
-    fail Failure.bad_input("{file.text()}: {reason}")
-  }
+// Every failure of `parse` words itself, so this only adds the file's name.
+fn read_file<T: Owned, E: Shown>(file: cli.File, parse: fn(Str) -> T fails E) -> T {
+  text = io.read_text(file.path()) catch e { fail Failure.bad_input("{e.unquoted()}") }
+  parse(text) catch e { fail Failure.bad_input("{file.text()}: {e}") }
 }
 
 fn run(options: Options) {
-  corridor = read_corridor(options.file)
+  corridor = read_file(options.file, text => Corridor.parse(text))
   (service, settings) = (options.service(), options.settings(corridor))
-  given = if options.plans is some(file) { read_plans(file, corridor) } else { [] }
+  given = if options.plans is some(file) {
+    read_file(file, text => plans.parse(text, corridor))
+  } else {
+    []
+  }
+
   study = Study.of(Line.of(corridor, service), settings, given) catch NeverClears(_) {
     fail Failure.never_clears
   }

@@ -20,6 +20,15 @@ pub table Flaw     | message: Str {
 
 pub data InvalidPlans { flaw: Flaw, plan: Text = "", station: Text = "" }
 
+pub InvalidPlans is Shown {
+  fn text(self) -> Text {
+    var place = ""
+    if not @plan.is_blank() { place.add("plan \"{@plan}\": ") }
+    if not @station.is_blank() { place.add("{@station}: ") }
+    "{place}{@flaw.message}"
+  }
+}
+
 // A plan's rows so far, and its name as it was first spelt.
 data Draft { name: Text, posts: List<Post> = [] }
 
