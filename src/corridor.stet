@@ -10,11 +10,12 @@ pub type Seconds = Decimal(3) where 0 <= it <= 3600
 pub type HourlyRiders = Int where 0 <= it <= 100_000
 pub type Percent = Decimal(2) where 0 <= it <= 100
 
-// Whether the planner has ruled holding at a station out or in, and the file's word for that.
-pub table Mark | word: Str {
-  unmarked     | ""
-  barred       | "never"
-  staffed      | "always"
+// Whether the planner has ruled holding at a station out or in. The `word` is what the file says,
+// and the report lists the marked stations after the `label`.
+pub table Mark | word: Str | label: Str? {
+  unmarked     | ""        | none
+  never        | "never"   | "Never at"
+  always       | "always"  | "Always at"
 }
 
 fn Mark.read(cell: Str) -> Mark? {
@@ -54,7 +55,7 @@ pub table Flaw        | message: Str {
   boarding_at_the_end | "riders_per_hour has to be 0 at the last station"
   riding_past_the_end | "alight_percent has to be 100 at the last station"
   unknown_mark        | "holding has to be never, always or blank"
-  staffed_at_the_end  | "holding can't be always at the last station"
+  always_at_the_end   | "holding can't be always at the last station"
 }
 
 pub data InvalidCorridor { flaw: Flaw, station: Text = "" }
@@ -93,7 +94,7 @@ pub fn Corridor.parse(text: Str) -> Corridor {
   file = sheet.decode<Row>(text, optional: ["holding"])
   if not file.columns.has("holding") {
     for column in file.skipped {
-      if column.cells.any(cell => Mark.read(cell) is some(:barred | :staffed)) {
+      if column.cells.any(cell => Mark.read(cell) is some(:never | :always)) {
         fail StrayMarks { column: column.title() }
       }
     }
@@ -135,6 +136,6 @@ fn flaw_of(station: Station, earlier_names: Set<Text>, is_last: Bool) -> Flaw? {
   if station.travel_spread > station.travel { return :spread_above_travel }
   if is_last and station.riders_per_hour > 0 { return :boarding_at_the_end }
   if is_last and station.alighting < 100 { return :riding_past_the_end }
-  if is_last and station.mark is :staffed { return :staffed_at_the_end }
+  if is_last and station.mark is :always { return :always_at_the_end }
   none
 }

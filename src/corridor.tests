@@ -54,8 +54,8 @@ test "a station is marked whatever the capitals and spaces, in its word or the h
   stations = stations_csv(List.filled_by(6, at => "S{at},1,60,0,0,100").join("\n"))
   marks = Column { cells: [heading, "ALWAYS", "", " Never ", "always\u{a0}", " ", "never"] }
   corridor = Corridor.parse(with_columns(stations, [marks]).join("\n"))
-  expect corridor.marked(:staffed) == [0, 3]
-  expect corridor.marked(:barred) == [2, 5]
+  expect corridor.marked(:always) == [0, 3]
+  expect corridor.marked(:never) == [2, 5]
   expect corridor.marked(:unmarked) == [1, 4]
 }
 
@@ -67,7 +67,7 @@ test "an unknown mark, or always at the last station, is refused with its statio
   }
 
   expect Corridor.parse(with_marks(a_to_c, [("C", "always")])) fails InvalidCorridor {
-    flaw: :staffed_at_the_end,
+    flaw: :always_at_the_end,
     station: "C",
   }
 }
@@ -80,18 +80,18 @@ table Heading | typed: Str | named: Str? {
   just_spaces | "  "       | none
 }
 
-table Cell    | typed: Str      | mark: Mark? {
-  empty       | ""              | :unmarked
-  barred      | "never"         | :barred
-  loud_barred | " NEVER\u{a0}"  | :barred
-  staffed     | "Always "       | :staffed
-  remark      | "never on time" | none
+table Cell   | typed: Str      | mark: Mark? {
+  empty      | ""              | :unmarked
+  never      | "never"         | :never
+  loud_never | " NEVER\u{a0}"  | :never
+  always     | "Always "       | :always
+  remark     | "never on time" | none
 }
 
 // A column after the usual six, with cells for the first two of three stations.
 data Extra { heading: Heading, cells: [Cell; 2] }
 
-fn Extra.has_mark(self) -> Bool { @cells.any(cell => cell.mark is some(:barred | :staffed)) }
+fn Extra.has_mark(self) -> Bool { @cells.any(cell => cell.mark is some(:never | :always)) }
 
 fn Extra.column(self) -> Column {
   Column { cells: [@heading.typed, @cells[0].typed, @cells[1].typed] }

@@ -58,10 +58,10 @@ fn Options.service(self) -> Service {
 }
 
 fn Options.settings(self, corridor: Corridor) -> Settings {
-  staffed = corridor.marked(:staffed)
-  if staffed.size > @stations {
-    limit = "--stations allows {@stations}, but holding is always at {staffed.size}"
-    fail Failure.bad_input("{@file.text()}: {limit}: {corridor.names(staffed)}")
+  always_at = corridor.marked(:always)
+  if always_at.size > @stations {
+    limit = "--stations allows {@stations}, but holding is always at {always_at.size}"
+    fail Failure.bad_input("{@file.text()}: {limit}: {corridor.names(always_at)}")
   }
 
   Settings {
@@ -69,8 +69,8 @@ fn Options.settings(self, corridor: Corridor) -> Settings {
     mornings: @mornings,
     most_stations: min(@stations, corridor.stations.size),
     least_saving: @least_saving,
-    barred: corridor.marked(:barred),
-    staffed,
+    never_at: corridor.marked(:never),
+    always_at,
   }
 }
 

@@ -14,7 +14,7 @@ pub table Flaw     | message: Str {
   unknown_station  | "the stations file has no such station"
   unknown_rule     | "the rule has to be timetable, 60%, 80%, headway or midway"
   repeated_station | "the plan has this station twice"
-  barred_station   | "a plan can't hold at a station that's marked never"
+  never_station    | "a plan can't hold at a station that's marked never"
   last_station     | "a plan can't hold at the last station"
 }
 
@@ -34,8 +34,7 @@ data Draft { name: Text, posts: List<Post> = [] }
 
 pub spec fn are_allowed(posts: [Post], corridor: Corridor) -> Bool {
   every post in posts {
-    post.station < corridor.stations.size - 1
-      and corridor.stations[post.station].mark is not :barred
+    post.station < corridor.stations.size - 1 and corridor.stations[post.station].mark is not :never
   }
 }
 
@@ -70,7 +69,7 @@ fn Draft.add(edit self, station: Size, word: Str, corridor: Corridor) {
   if name_key(@name).is_empty() { fail Flaw.blank_name }
   rule = Rule.all.first_where(rule => rule.word == name_key(word)) else fail Flaw.unknown_rule
   if @posts.any(post => post.station == station) { fail Flaw.repeated_station }
-  if corridor.stations[station].mark is :barred { fail Flaw.barred_station }
+  if corridor.stations[station].mark is :never { fail Flaw.never_station }
   if station == corridor.stations.size - 1 { fail Flaw.last_station }
   @posts.push(Post { station, rule })
 }

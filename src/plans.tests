@@ -38,6 +38,6 @@ test fault_in {
   "A,Norte,"                 => (:unknown_rule, "A", "Norte")
   "A,Norte,60%\na,NORTE,60%" => (:repeated_station, "A", "Norte")
   "A,Norte,60%\nB,Norte,60%" => none
-  "A,Norte,60%\nA,Museo,60%" => (:barred_station, "A", "Museo")
+  "A,Norte,60%\nA,Museo,60%" => (:never_station, "A", "Museo")
   "A,Sur,60%"                => (:last_station, "A", "Sur")
 }

@@ -10,7 +10,7 @@ pub fn report(corridor: Corridor, service: Service, least_saving: Duration, stud
   // No row has a rule at a `never` station, and the reference only holds a bus where there's one.
   proved require every score in study.ranking {
     every at, station in corridor.stations {
-      if station.mark is :barred { score.plan.rule_for(at) is none }
+      if station.mark is :never { score.plan.rule_for(at) is none }
     }
   }
 
@@ -32,9 +32,10 @@ fn heading(corridor: Corridor, service: Service, study: Study) -> Text {
     Every rule met the same {mornings} mornings. Times are in seconds for the average rider.
 
     """
-  for (label, mark) in [("Never", Mark.barred), ("Always", Mark.staffed)] {
+  for mark in Mark.all {
+    label = mark.label else continue
     marked = corridor.marked(mark)
-    if not marked.is_empty() { text.add(safe_line("{label} at: {corridor.names(marked)}.")) }
+    if not marked.is_empty() { text.add(safe_line("{label}: {corridor.names(marked)}.")) }
   }
 
   if service.hold_step is some(step) {
@@ -94,9 +95,9 @@ fn why_nothing_pays(corridor: Corridor, service: Service, least_saving: Duration
     return "No bus can be held, because --hold-step is longer than --max-hold."
   }
 
-  staffed = corridor.marked(:staffed)
-  if not staffed.is_empty() {
-    names = corridor.names(staffed)
+  always_at = corridor.marked(:always)
+  if not always_at.is_empty() {
+    names = corridor.names(always_at)
     return "No rule clearly pays off while it has to hold at {names}. Try without the always marks."
   }
 

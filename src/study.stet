@@ -7,13 +7,13 @@ pub data Settings {
   seed: Int,
   mornings: MorningCount,
   most_stations: Size,
-  least_saving: Duration,    // What a station has to save the average rider, to be worth staffing.
-  barred: List<Size> = [],   // The stations that the search mustn't try.
-  staffed: List<Size> = [],  // Those that every rule starts with, whether they pay or not.
+  least_saving: Duration,  // What a station has to save the average rider, to be worth staffing.
+  never_at: List<Size> = [],  // The stations that the search mustn't try.
+  always_at: List<Size> = [],  // Those that every rule starts with, whether they pay or not.
 }
 
 spec fn Settings.agree(self) -> Bool {
-  every station in @staffed { not @barred.has(station) }
+  every station in @always_at { not @never_at.has(station) }
 }
 
 // What each of the planner's plans saves against the best plan that isn't theirs.
@@ -29,9 +29,9 @@ pub data Study {
 // The best of many candidates owes some of its lead to luck. So the stations are chosen on one
 // sample of mornings, and everything that's reported is measured on another.
 pub fn Study.of(line: Line, settings: Settings, given: [Plan] = []) -> Study {
-  proved require settings.agree(), every plan in given { plan.avoids(settings.barred) }
+  proved require settings.agree(), every plan in given { plan.avoids(settings.never_at) }
   claim if succeeds {
-    every score in result.ranking { score.plan.avoids(settings.barred) }
+    every score in result.ranking { score.plan.avoids(settings.never_at) }
   }
 
   search = Sample { seed: settings.seed, first: 0, count: settings.mornings }
@@ -54,17 +54,17 @@ pub fn Study.of(line: Line, settings: Settings, given: [Plan] = []) -> Study {
 fn choose_plans(line: Line, sample: Sample, settings: Settings) -> List<Plan> {
   proved require settings.agree()
   claim if succeeds {
-    every plan in result { plan.avoids(settings.barred) }
+    every plan in result { plan.avoids(settings.never_at) }
   }
 
-  var plans = Rule.all.map(rule => Plan.of(rule, settings.staffed))
-  for size in settings.staffed.size..settings.most_stations {
-    invariant every plan in plans { plan.avoids(settings.barred) }
+  var plans = Rule.all.map(rule => Plan.of(rule, settings.always_at))
+  for size in settings.always_at.size..settings.most_stations {
+    invariant every plan in plans { plan.avoids(settings.never_at) }
 
     var trials = List<Trial>()
     for at, plan in plans {
       if plan.posts.size == size {
-        add_candidates(edit trials, plan, Rule.all[at], line, settings.barred)
+        add_candidates(edit trials, plan, Rule.all[at], line, settings.never_at)
       }
     }
 
@@ -86,16 +86,16 @@ fn choose_plans(line: Line, sample: Sample, settings: Settings) -> List<Plan> {
 
 // Adds the plan as a baseline, and then the plan with each station that it lacks and may have.
 // Everyone gets off at the last station, so there's no point in holding there.
-fn add_candidates(edit trials: List<Trial>, plan: Plan, rule: Rule, line: Line, barred: [Size]) {
-  proved require plan.avoids(barred), every trial in trials { trial.plan.avoids(barred) }
-  claim every trial in trials { trial.plan.avoids(barred) }
+fn add_candidates(edit trials: List<Trial>, plan: Plan, rule: Rule, line: Line, never_at: [Size]) {
+  proved require plan.avoids(never_at), every trial in trials { trial.plan.avoids(never_at) }
+  claim every trial in trials { trial.plan.avoids(never_at) }
 
   baseline = trials.size
   trials.push(Trial { plan, baseline })
 
   // Of two stations that tie, the later one comes first, and is chosen.
   for station in reverse 0..line.stops.size - 1 {
-    if plan.rule_at(station) is not none or barred.has(station) { continue }
+    if plan.rule_at(station) is not none or never_at.has(station) { continue }
     posts = plan.posts + [Post { station, rule }]
     trials.push(Trial { plan: Plan { ..plan, posts }, baseline })
   }

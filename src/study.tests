@@ -91,33 +91,33 @@ test "the results come from mornings that the search didn't see" {
     == compare(line, later, [Trial { plan: no_holding, baseline: 0 }])[0]
 }
 
-test "a barred station gives way to the next best" {
+test "a never station gives way to the next best" {
   line = Line.of(corridor_of(ragged_rows), roomy)
   sample = Sample { seed: 1, first: 0, count: 64 }
   one = Settings { ..settings, most_stations: 1 }
   expect choose_plans(line, sample, one)[0].stations() == [0]
-  expect choose_plans(line, sample, Settings { ..one, barred: [0] })[0].stations() == [1]
-  expect choose_plans(line, sample, Settings { ..one, barred: [0, 1, 2] })[0].stations() == []
+  expect choose_plans(line, sample, Settings { ..one, never_at: [0] })[0].stations() == [1]
+  expect choose_plans(line, sample, Settings { ..one, never_at: [0, 1, 2] })[0].stations() == []
 }
 
-test "every rule starts with the staffed stations, and keeps away from the barred ones" {
+test "every rule starts with the always stations, and keeps away from the never ones" {
   marks = [each(Mark.all), each(Mark.all), each(Mark.all)]
-  barred = [Size(0), 1, 2].filter(at => marks[at] is :barred)
-  staffed = [Size(0), 1, 2].filter(at => marks[at] is :staffed)
-  most_stations = staffed.size + each(0, 1)
-  study = study_of(ragged_rows, roomy, Settings { ..settings, most_stations, barred, staffed })
+  never_at = [Size(0), 1, 2].filter(at => marks[at] is :never)
+  always_at = [Size(0), 1, 2].filter(at => marks[at] is :always)
+  most_stations = always_at.size + each(0, 1)
+  study = study_of(ragged_rows, roomy, Settings { ..settings, most_stations, never_at, always_at })
   expect study.unheld.plan == no_holding and study.unheld.holds == 0
   for score in study.ranking {
     if score.plan == no_holding { continue }
     stations = score.plan.stations()
-    expect stations[..staffed.size] == staffed and stations.size <= most_stations
-    expect Set.of(stations).size == stations.size and not stations.any(at => barred.has(at))
+    expect stations[..always_at.size] == always_at and stations.size <= most_stations
+    expect Set.of(stations).size == stations.size and not stations.any(at => never_at.has(at))
   }
 }
 
-test "a staffed station is kept even if it costs riders time" {
+test "an always station is kept even if it costs riders time" {
   rows = "A,2,60,0,3000,0\nB,2,100,45,0,0\nC,2,60,0,100,0\nD,2,60,0,0,100"
-  study = study_of(rows, Service { ..roomy, boarding: 0 }, Settings { ..settings, staffed: [1] })
+  study = study_of(rows, Service { ..roomy, boarding: 0 }, Settings { ..settings, always_at: [1] })
   expect study.ranking[0].plan == no_holding
   expect study.ranking[1..].all(score => score.plan.stations()[0] == 1 and score.gain.saved < 0)
 }

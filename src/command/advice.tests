@@ -147,8 +147,8 @@ fn Limits.lift(edit self, advice: Str) {
   if advice.contains("--max-hold is {@max_hold.seconds}s") { @max_hold = :plenty }
   if advice.contains("saves more than {@least_saving.seconds}s") { @least_saving = :zero }
   for edit mark in @marks {
-    if mark is :staffed and advice.contains("always marks") { mark = :unmarked }
-    if mark is :barred and advice.contains("allowed station") { mark = :unmarked }
+    if mark is :always and advice.contains("always marks") { mark = :unmarked }
+    if mark is :never and advice.contains("allowed station") { mark = :unmarked }
   }
 }
 
