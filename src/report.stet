@@ -75,8 +75,8 @@ fn advice(corridor: Corridor, service: Service, least_saving: Duration, study: S
   }
 
   var rows: List<List<Text>> = [["Add station", "Saves a further"]]
-  for step, added in best.plan.stations() {
-    rows.push([corridor.stations[added].name, saving(study.steps[step])])
+  for place, added in best.plan.stations() {
+    rows.push([corridor.stations[added].name, saving(study.station_gains[place])])
   }
 
   holds = ratio(best.holds, best.gain.mornings).to_fixed(1)

@@ -25,7 +25,7 @@ fn report_of(by_rule: [Savings]) -> Text {
   for at, savings in by_rule { scores.push(score_of(Plan.of(Rule.all[at], [0]), savings)) }
 
   ranking = ranked(scores)
-  study = Study { unheld, ranking, steps: [ranking[0].gain] }
+  study = Study { unheld, ranking, station_gains: [ranking[0].gain] }
   report(corridor_of("A,1,60,0,9,0\nB,1,60,0,0,100"), round_service, 500ms, study)
 }
 

@@ -21,8 +21,8 @@ pub data Contest { rival: Plan, entries: List<(Plan, Gain)> }
 
 pub data Study {
   unheld: Score,
-  ranking: List<Score>,  // Every plan, found or given, best first and against no holding.
-  steps: List<Gain>,     // What each of the best plan's stations adds to those before it.
+  ranking: List<Score>,       // Every plan, found or given, best first and against no holding.
+  station_gains: List<Gain>,  // What each of the best plan's stations adds to those before it.
   contest: Contest? = none,
 } where ranking.size > 0
 
@@ -44,7 +44,7 @@ pub fn Study.of(line: Line, settings: Settings, given: [Plan] = []) -> Study {
   Study {
     unheld: scores[0],
     ranking,
-    steps: steps_to(ranking[0].plan, line, fresh),
+    station_gains: gains_by_station(ranking[0].plan, line, fresh),
     contest: contest_of(given, ranking, line, fresh),
   }
 }
@@ -105,7 +105,7 @@ fn pays_off(gain: Gain, least_saving: Duration) -> Bool {
   gain.is_clear() and gain.saving() >= least_saving.float_seconds()
 }
 
-fn steps_to(plan: Plan, line: Line, sample: Sample) -> List<Gain> {
+fn gains_by_station(plan: Plan, line: Line, sample: Sample) -> List<Gain> {
   if plan.posts.is_empty() { return [] }
 
   var trials: List<Trial> = [Trial { plan: no_holding, baseline: 0 }]

@@ -17,19 +17,19 @@ test "ragged buses are held while they're still empty" {
   expect best.waiting < study.unheld.waiting and best.cost() < study.unheld.cost()
   expect study.ranking.size == Rule.all.size + 1
   expect study.ranking.all(score => score.gain.riders == study.unheld.gain.riders)
-  expect study.steps.size == best.plan.posts.size
-  expect study.steps.sum(step => step.saved) == best.gain.saved
+  expect study.station_gains.size == best.plan.posts.size
+  expect study.station_gains.sum(gain => gain.saved) == best.gain.saved
 }
 
-test "each step is what the best plan's next station adds, in the order that they were chosen" {
+test "each of the best plan's stations has the gain that it adds, in the order that they were chosen" {
   line = Line.of(corridor_of(ragged_rows), Service { ..roomy, doors: 12_000, boarding: 800 })
   study = Study.of(line, Settings { ..settings, seed: 3 })
   best = study.ranking[0].plan
   expect best.stations() == [0, 2, 1]
 
   fresh = Sample { seed: 3, first: 64, count: 64 }
-  expect study.steps == List.filled_by(3, step => {
-    trials = [best.posts[..step], best.posts[..step + 1]].map(posts => Trial {
+  expect study.station_gains == List.filled_by(3, place => {
+    trials = [best.posts[..place], best.posts[..place + 1]].map(posts => Trial {
       plan: Plan { ..best, posts },
       baseline: 0,
     })
@@ -48,7 +48,7 @@ test "a station isn't chosen if holding there cuts waiting but costs seated ride
 
   study = Study.of(line, Settings { ..settings, least_saving: 0s })
   expect study.ranking.all(score => score.plan.posts.is_empty())
-  expect study.ranking[0].plan == no_holding and study.steps.is_empty()
+  expect study.ranking[0].plan == no_holding and study.station_gains.is_empty()
 }
 
 test "the first station is the best of all single stations" {
@@ -153,8 +153,8 @@ test "given plans are set against the best that isn't theirs, though one of them
   given = [plan_with([none, none, :gap_60]), plan_with([:timetable, :midway, :timetable])]
   study = Study.of(line, Settings { ..settings, most_stations: 1 }, given)
   expect study.ranking[0].plan == given[1]
-  expect study.steps.size == 3
-    and study.steps.sum(step => step.saved) == study.ranking[0].gain.saved
+  expect study.station_gains.size == 3
+    and study.station_gains.sum(gain => gain.saved) == study.ranking[0].gain.saved
 
   rival = study.ranking[1].plan
   entries = given.map(plan => {
