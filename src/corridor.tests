@@ -60,7 +60,7 @@ test "a station is marked whatever the capitals and spaces, in its word or the h
 }
 
 test "an unknown mark, or always at the last station, is refused with its station" {
-  word = each("sometimes", "no", "barred", "never always")
+  word = each("sometimes", "no", "barred", "unmarked", "never always")
   expect Corridor.parse(with_marks(a_to_c, [("B", word)])) fails InvalidCorridor {
     flaw: :unknown_mark,
     station: "B",
