@@ -11,9 +11,9 @@ pub data Batch {
 pub fn Batch.draw(line: Line, seed: Int, first: Int, buses: Size) -> Batch {
   var drawn = Mornings.new(line)
   drawn.draw(Selection { seed, first }, buses)
-  var arrivals = List.filled(line.stops.size, Arrivals {})
-  var legs = List.filled(line.stops.size, List<Leg>())
-  for at in 0..line.stops.size {
+  var arrivals = List.filled(line.stations.size, Arrivals {})
+  var legs = List.filled(line.stations.size, List<Leg>())
+  for at in 0..line.stations.size {
     drawn.fill_arrivals(at, edit arrivals[at])
     drawn.fill_legs(at, edit legs[at])
   }

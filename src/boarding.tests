@@ -9,7 +9,8 @@ fn line_at(pace: Pace, rush: Time) -> Line {
   service = Service { ..round_service, boarding: pace, rush }
   var line = Line.of(corridor_of("A,1,60,0,0,0\nB,1,60,0,0,100"), service)
   crowds = min(max_slot_boarding / max(Int(pace), 1), max_crowd) + 1
-  line.stops[0].crowds = List.filled_by(quantiles.count, at => i32(at * crowds / quantiles.count))
+  line.stations[0].crowds =
+    List.filled_by(quantiles.count, at => i32(at * crowds / quantiles.count))
   line
 }
 
@@ -22,7 +23,7 @@ fn arrival_times(line: Line, arrivals: Arrivals, lane: Int) -> List<Int> {
     }
   }
 
-  times.filter(time => time <= line.service.rush).map(time => time + line.stops[0].opens)
+  times.filter(time => time <= line.service.rush).map(time => time + line.stations[0].opens)
 }
 
 // Lets riders on one at a time, until the next hasn't come.
@@ -45,7 +46,7 @@ fn expect_exact(pace: Pace, rush: Time, seed: Int, lane: Int) {
   if arrivals.largest_crowd == 0 { return }
   times = arrival_times(line, arrivals, lane)
   var table = Table.new()
-  table.fill(arrivals, line.stops[0].opens, pace)
+  table.fill(arrivals, line.stations[0].opens, pace)
   expect table.wanting(lane, 0, 0) == 0 and table.wanting(lane, 6 * day, 0) == times.size
 
   // Each bus just catches a rider, or just misses them.

@@ -95,7 +95,7 @@ inline fn add_up<T: Copy + Owned>(
   require trials.size > 0, trials.all(trial => trial.baseline < trials.size)
 
   plans = trials.map(trial => trial.plan)
-  branching = Branching.of(plans, line.stops.size)
+  branching = Branching.of(plans, line.stations.size)
   spare = simulator.spare_buses_for(line, sample.batch(0), plans[0])
   batches = sample.count.ceil_div(lanes)
   parts = min(batches, max_parts)

@@ -61,12 +61,12 @@ pub fn Dispatcher.new(rule: Rule, line: Line, at: Size, trail: Trail) -> Dispatc
   var reports = List<Report>()
   for back in 1..trail.records.size + 1 {
     left = trail.records[trail.records.size - back].value[..]
-    reports.push(Report { planned: line.stops[at - back].planned, left })
+    reports.push(Report { planned: line.stations[at - back].planned, left })
   }
 
   headway = line.service.headway
   gap = Span(Int(headway) * rule.gap / 100)
-  Dispatcher { rule, planned: line.stops[at].planned, headway, gap, reports }
+  Dispatcher { rule, planned: line.stations[at].planned, headway, gap, reports }
 }
 
 // Returns when the rule would like a bus to leave.

@@ -15,7 +15,8 @@ pub type Crowd = i32 where 0 <= it <= 700
 pub const share_bits = 16
 pub type Share = i32 where 0 <= it <= 1 << share_bits
 
-pub data Stop {
+// A corridor's station, with its timetable and the tables that its riders and traffic come from.
+pub data LineStation {
   berths: Berths,
   alighting: Share,
   planned: Time,       // When the timetable has bus 0 leave.
@@ -24,15 +25,15 @@ pub data Stop {
   crowds: List<Crowd>,
 } where drives.size == quantiles.count, crowds.size == quantiles.count
 
-pub data Line { service: Service, stops: List<Stop> }
+pub data Line { service: Service, stations: List<LineStation> }
 
 pub fn Line.of(corridor: Corridor, service: Service) -> Line {
-  var stops = List<Stop>()
+  var stations = List<LineStation>()
   for at, planned in timetable(corridor, service) {
     station = corridor.stations[at]
     drives = quantiles.lognormal(station.travel.units, station.travel_spread.units)
     crowds = quantiles.poisson(F64(station.riders_per_hour * slot_length) / F64(hour))
-    stops.push(Stop {
+    stations.push(LineStation {
       berths: station.berths,
       alighting: Share((station.alighting.units << share_bits) / 10_000),
       planned,
@@ -42,5 +43,5 @@ pub fn Line.of(corridor: Corridor, service: Service) -> Line {
     })
   }
 
-  Line { service, stops }
+  Line { service, stations }
 }

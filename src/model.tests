@@ -17,7 +17,7 @@ fn riders_of(line: Line, batch: Batch, at: Int, lane: Int) -> Deque<Rider> {
     for n in 0..crowd {
       elapsed = slot * 16_384 + ((2 * n + 1) * 8192).ceil_div(crowd)
       if elapsed <= line.service.rush {
-        riders.push_back(Rider { came: line.stops[at].opens + elapsed })
+        riders.push_back(Rider { came: line.stations[at].opens + elapsed })
       }
     }
   }
@@ -34,7 +34,7 @@ fn board_one(edit platform: Deque<Rider>, edit bus: Bus, capacity: Int, now: Int
 }
 
 fn planned_time(line: Line, at: Int, bus: Int) -> Int {
-  line.stops[at].planned + bus * Int(line.service.headway)
+  line.stations[at].planned + bus * Int(line.service.headway)
 }
 
 // When the dispatcher at a station would like bus n to leave, knowing only what's happened by now.
@@ -61,12 +61,12 @@ pub fn plain_morning(line: Line, batch: Batch, lane: Int, plan: Plan) -> Outcome
   rules = Map.of(plan.posts, post => (Int(post.station), post.rule))
   var outcome = Outcome {}
   var buses = List.filled_by(batch.buses, n => Bus { left: (n + 1) * Int(service.headway) })
-  for at, stop in line.stops {
+  for at, station in line.stations {
     var platform = riders_of(line, batch, at, lane), last_docking = 0
     var full_departures = List<Int>()
     for n in 0..buses.size {
       ahead_left = if n > 0 { buses[n - 1].left } else { 0 }
-      berth_free = if n >= stop.berths { buses[n - stop.berths].left } else { 0 }
+      berth_free = if n >= station.berths { buses[n - station.berths].left } else { 0 }
       leg = batch.legs[at][n]
       var bus = buses[n]
 
@@ -77,7 +77,7 @@ pub fn plain_morning(line: Line, batch: Batch, lane: Int, plan: Plan) -> Outcome
       outcome.extra_aboard += bus.riders.size * (docked - reached)
 
       var now = docked + service.doors
-      for _ in 0..(bus.riders.size * stop.alighting + leg.rounding[lane]) / 65_536 {
+      for _ in 0..(bus.riders.size * station.alighting + leg.rounding[lane]) / 65_536 {
         _ = bus.riders.pop() else panic("only those aboard can get off")
         outcome.riders += 1
         now += service.alighting

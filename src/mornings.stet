@@ -107,7 +107,7 @@ pub fn Mornings.new(line: Line) -> Mornings { Mornings { line } }
 // Each morning depends only on the seed and its own number, and drawing it again with more buses
 // only adds to it.
 pub simd fn Mornings.draw(edit self, selection: Selection, buses: Size) {
-  stations = @line.stops.size
+  stations = @line.stations.size
   var source = Dice.new(selection.seed, selection.by_lane())
   @crowd_dice.clear()
   for _ in 0..stations {
@@ -137,7 +137,7 @@ pub simd fn Mornings.fill_arrivals(self, at: Size, edit arrivals: Arrivals) {
 
   simd.enable_gathers()
   rush = @line.service.rush
-  table = @line.stops[at].crowds[..quantiles.count]
+  table = @line.stations[at].crowds[..quantiles.count]
   arrivals.slots.grow_to(slot_count(rush), [0; lanes])
   arrivals.slots.truncate(slot_count(rush))
   var source = copy @crowd_dice[at], before = [Riders(0); lanes], largest = [Crowd(0); lanes]
@@ -169,7 +169,7 @@ pub simd fn Mornings.fill_arrivals(self, at: Size, edit arrivals: Arrivals) {
 // Replaces `legs` with those that end at a station, by bus.
 pub simd fn Mornings.fill_legs(self, at: Size, edit legs: List<Leg>) {
   simd.enable_gathers()
-  table = @line.stops[at].drives[..quantiles.count]
+  table = @line.stations[at].drives[..quantiles.count]
   legs.clear()
   for packed in @leg_bits[at * @buses..(at + 1) * @buses] {
     var leg = Leg { drive: [0; lanes], rounding: [0; lanes] }

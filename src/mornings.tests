@@ -57,11 +57,12 @@ test "the totals agree with watching the platform each millisecond" {
   for elapsed in 0..=Int(rush) {
     now = Int(arrived_by(arrivals.slots[elapsed / slot_length][4], Time(elapsed)))
     expect now >= seen
-    time_sum += (now - seen) * (line.stops[0].opens + elapsed)
+    time_sum += (now - seen) * (line.stations[0].opens + elapsed)
     seen = now
   }
 
-  expect (Int(arrivals.riders[4]), arrivals.time_sums(line.stops[0].opens)[4]) == (seen, time_sum)
+  expect (Int(arrivals.riders[4]), arrivals.time_sums(line.stations[0].opens)[4])
+    == (seen, time_sum)
 }
 
 test "the busiest station and the slowest drive fit their lanes" {

@@ -1,6 +1,6 @@
 // The plain version of station.stet, which runs one plan at a time.
 //
-// Buses never pass each other, so a bus's stop depends only on its own departure from the station
+// Buses never pass each other, so a bus's visit depends only on its own departure from the station
 // before and on the buses ahead of it here. Each `for lane` is one vector operation.
 import ./batch { Batch }
 import ./holding { Plan, Rule, leaving_time }
@@ -81,7 +81,7 @@ fn known_lateness(
   offset = line.service.dispatch_time(bus) - line.service.headway
   var lateness = [i32(0); lanes], is_known = [i32(0); lanes]
   for row in reverse 1..upstream.size {
-    planned = line.stops[row - 1].planned + offset
+    planned = line.stations[row - 1].planned + offset
     left = upstream[row][bus].time
     var all_known: i32 = 1
     for lane in 0..lanes {
@@ -107,7 +107,7 @@ fn wanted_times(
   ahead_left: [Time; lanes],
 ) -> [i32; lanes] {
   headway = line.service.headway
-  planned = line.stops[upstream.size - 1].planned + line.service.dispatch_time(bus) - headway
+  planned = line.stations[upstream.size - 1].planned + line.service.dispatch_time(bus) - headway
   gap = i32(Int(headway) * rule.gap / 100)
   var wanted = [planned; lanes]
   match rule {
@@ -265,24 +265,24 @@ fn serve(
   upstream: [List<Departure>],
   edit outgoing: [Departure],
 ) -> Tally {
-  require 1 <= upstream.size <= line.stops.size
+  require 1 <= upstream.size <= line.stations.size
   require upstream[upstream.size - 1].size == legs.size, outgoing.size == legs.size
   require (line.service.rush >> slot_bits) < arrivals.slots.size
 
   service = line.service
-  stop = line.stops[upstream.size - 1]
+  station = line.stations[upstream.size - 1]
   incoming = upstream[upstream.size - 1]
-  platform = Platform { slots: arrivals.slots, opens: stop.opens, rush: service.rush }
+  platform = Platform { slots: arrivals.slots, opens: station.opens, rush: service.rush }
   rush_buses = service.rush_buses()
   var tally = Tally {}
   var docked: [Time; lanes] = [0; lanes], left: [Time; lanes] = [0; lanes]
   for bus, leg in legs {
-    if bus >= stop.berths {
-      berth_free = outgoing[bus - stop.berths].time
+    if bus >= station.berths {
+      berth_free = outgoing[bus - station.berths].time
       for lane in 0..lanes { docked[lane] = max(docked[lane], berth_free[lane]) }
     }
 
-    docking = dock(service, stop.alighting, incoming[bus], leg, docked)
+    docking = dock(service, station.alighting, incoming[bus], leg, docked)
     docked = copy docking.time
     ready = ready_times(service, platform, docking, tally.boarded)
 
@@ -310,14 +310,14 @@ fn serve(
 pub fn run(line: Line, batch: Batch, plan: Plan) -> List<Outcome>? {
   depot =
     List.filled_by(batch.buses, bus => Departure { time: [line.service.dispatch_time(bus); lanes] })
-  var departures = List.filled(line.stops.size + 1, depot)
+  var departures = List.filled(line.stations.size + 1, depot)
   var outcomes = List.filled(lanes, Outcome {})
   for at, arrivals in batch.arrivals {
     rule = plan.rule_at(at)
     tally =
       serve(line, rule, arrivals, batch.legs[at], departures[..at + 1], edit departures[at + 1])
     if tally.boarded != arrivals.riders or tally.last_delivery.has(day) { return none }
-    time_sums = arrivals.time_sums(line.stops[at].opens)
+    time_sums = arrivals.time_sums(line.stations[at].opens)
     for lane, edit outcome in outcomes {
       outcome.riders += tally.delivered[lane]
       outcome.waiting += tally.boarding_time_sum[lane] - time_sums[lane]

@@ -5,7 +5,7 @@
 part proofs/reference
 
 import ./holding { Rule }
-import ./line { Line, Stop }
+import ./line { Line, LineStation }
 import ./mornings { Arrivals, Lane, Leg }
 import ./service { Load, Service, Step, Time, day, max_capacity }
 
@@ -49,14 +49,15 @@ pub spec data Draw { arrivals: Arrivals, legs: List<Leg> }
 // The next station of a morning.
 pub spec data Scene {
   service: Service,
-  stop: Stop,
+  station: LineStation,
   draw: Draw,
   lane: Lane,
   rule: Rule?,
   past: Progress,
 }
 
-// One bus's stop. The default stands for the bus before the first, which is in nobody's way.
+// One bus at one station. The default stands for the bus before the first, which is in nobody's
+// way.
 pub spec data Visit {
   aboard: Int = 0,  // The riders that it came with.
   drive: Int = 0,
@@ -91,7 +92,7 @@ pub spec fn Progress.bus(self, number: Int) -> Bus { @buses.get(number) else Bus
 pub spec fn Report.time(self, bus: Int) -> Int { @left.get(bus) else 0 }
 
 pub spec fn Scene.come_by(self, time: Int) -> Int {
-  @draw.arrivals.come_by(@lane, time - @stop.opens)
+  @draw.arrivals.come_by(@lane, time - @station.opens)
 }
 
 // Lets riders on one at a time from `now`, until the bus is full or the next hasn't come.
@@ -113,7 +114,7 @@ pub spec fn known_lateness(reports: [Report], headway: Int, bus: Int, now: Int) 
 // When a rule would like a bus to leave, if it's asked at `now`.
 pub spec fn Scene.wanted(self, rule: Rule, bus: Int, ahead_left: Int, now: Int) -> Int {
   headway = Int(@service.headway)
-  planned = @stop.planned + bus * headway
+  planned = @station.planned + bus * headway
   next_leaves = planned + headway + known_lateness(@past.reports, headway, bus + 1, now)
   match rule {
     :timetable => planned
@@ -149,13 +150,13 @@ pub spec fn Scene.visit(self, number: Int) -> Visit {
   leg = @draw.legs.get(number) else return Visit {}
   bus = @past.bus(number)
   ahead = @visit(number - 1)
-  berth_free = @visit(max(number - @stop.berths, -1)).left
+  berth_free = @visit(max(number - @station.berths, -1)).left
 
   (aboard, drive) = (Int(bus.load), Int(leg.drive[@lane]))
   reached = bus.time + drive
   docked = max(max(reached, ahead.docked), berth_free)
-  off = if docked < day { (aboard * @stop.alighting + leg.rounding[@lane]) / 65_536 } else { 0 }
-  prove 0 <= aboard * @stop.alighting <= aboard * 65_536
+  off = if docked < day { (aboard * @station.alighting + leg.rounding[@lane]) / 65_536 } else { 0 }
+  prove 0 <= aboard * @station.alighting <= aboard * 65_536
   unloaded = docked + @service.doors + off * @service.alighting
 
   room = @service.capacity - (aboard - off)
@@ -222,7 +223,7 @@ pub spec fn Scene.after(self) -> Progress {
   count = @draw.legs.size
   numbers = range_list(0, count)
   riders = @draw.arrivals.riders[@lane]
-  report = Report { planned: @stop.planned, left: numbers.map(number => @visit(number).left) }
+  report = Report { planned: @station.planned, left: numbers.map(number => @visit(number).left) }
   Progress {
     buses: numbers.map(number => Bus {
       time: i32(@visit(number).left),
@@ -240,7 +241,7 @@ pub spec data Rush { line: Line, buses: Int, draws: List<Draw> }
 
 pub spec fn Rush.is_whole(self) -> Bool {
   @buses >= 0
-    and @draws.size <= @line.stops.size
+    and @draws.size <= @line.stations.size
     and every draw in @draws { draw.legs.size == @buses and draw.arrivals.add_up() }
 }
 
@@ -249,14 +250,14 @@ pub spec fn Rush.progress(self, lane: Lane, rules: [Rule?]) -> Progress {
   decreases rules.size
 
   at = rules.size - 1
-  if not (0 <= at < min(@draws.size, @line.stops.size)) {
+  if not (0 <= at < min(@draws.size, @line.stations.size)) {
     return Progress { buses: range_list(0, @buses).map(number => at_depot(@line.service, number)) }
   }
 
   past = @progress(lane, rules[..at])
   Scene {
     service: @line.service,
-    stop: @line.stops[at],
+    station: @line.stations[at],
     draw: @draws[at],
     lane,
     rule: rules[at],
@@ -306,7 +307,7 @@ pub proof fn every_morning_keeps_the_rules(rush: Rush, lane: Lane, rules: [Rule?
     past = rush.progress(lane, rules[..at])
     station_keeps_the_rules(Scene {
       service,
-      stop: rush.line.stops[at],
+      station: rush.line.stations[at],
       draw: rush.draws[at],
       lane,
       rule: rules[at],
@@ -316,7 +317,7 @@ pub proof fn every_morning_keeps_the_rules(rush: Rush, lane: Lane, rules: [Rule?
 }
 
 // The spec's rules, for one bus at one station.
-pub proof fn every_stop_keeps_the_rules(scene: Scene, number: Int) {
+pub proof fn every_visit_keeps_the_rules(scene: Scene, number: Int) {
   spec visit = scene.visit(number)
   spec ahead = scene.visit(number - 1)
 
@@ -345,7 +346,7 @@ pub proof fn every_stop_keeps_the_rules(scene: Scene, number: Int) {
   spec blocked = max(ahead.left - visit.ready, 0)
   claim visit.hold() == 0 or visit.in_line() + blocked + visit.hold() <= scene.service.max_hold
 
-  if number > 0 { every_stop_keeps_the_rules(scene, number - 1) }
+  if number > 0 { every_visit_keeps_the_rules(scene, number - 1) }
   room = scene.service.capacity - visit.staying()
   boarders_have_come(scene, visit.unloaded, ahead.boarded, room)
   only_more_come(scene, min(visit.ready, visit.left), visit.left)
@@ -381,7 +382,7 @@ pub proof fn rules_cannot_see_ahead(one: Scene, other: Scene, number: Int) {
   spec visit = one.visit(number)
   spec twin = other.visit(number)
 
-  require one.service == other.service, one.stop == other.stop, one.rule == other.rule
+  require one.service == other.service, one.station == other.station, one.rule == other.rule
   require 0 <= number < min(one.draw.legs.size, other.draw.legs.size)
   require visit.in_line() == twin.in_line()
   require visit.ready == twin.ready, one.visit(number - 1).left == other.visit(number - 1).left

@@ -17,7 +17,7 @@ pub data Service {
   capacity: Load where it >= 1,
   headway: Span where it >= 10_000,       // The planned gap between buses.
   rush: Time where 1 <= it <= 12 * hour,  // How long riders keep coming to each station.
-  doors: Span,                            // What each stop takes even if nobody gets on or off.
+  doors: Span,                            // What a visit takes even if nobody gets on or off.
   boarding: TimePerRider,
   alighting: TimePerRider,
   max_hold: Span,

@@ -48,7 +48,7 @@ pub type Simulator {
   arrival_time_sum: [Int; lanes] = [0; lanes],
   draws: ProofOnly<List<Draw>> = proof_only([]),  // What every plan met at each station so far.
 }
-  claim @mornings.line == @line, @branching.is_for(@plans, @line.stops.size)
+  claim @mornings.line == @line, @branching.is_for(@plans, @line.stations.size)
 
   // No bus ever leaves a station with more than its capacity.
   claim are_within(@departures, @line.service.capacity)
@@ -58,7 +58,7 @@ spec fn Simulator.rush(self) -> Rush { Rush { line: @line, buses: @buses, draws:
 // What the reference says of a plan on one of these mornings. The other plans have no part in it,
 // and nor does the detail. Every plan gets the same draws.
 pub spec fn Simulator.morning(self, plan: Plan, lane: Lane) -> Progress {
-  @rush().progress(lane, plan.rules(@line.stops.size))
+  @rush().progress(lane, plan.rules(@line.stations.size))
 }
 
 // Plans that hold in the same places by the same rules have the same morning, whatever their
@@ -71,7 +71,7 @@ pub proof fn only_where_and_how_matter(
   lane: Lane,
 ) {
   require one.rush() == other.rush()
-  require every at in 0..one.line.stops.size { plan.rule_for(at) == twin.rule_for(at) }
+  require every at in 0..one.line.stations.size { plan.rule_for(at) == twin.rule_for(at) }
   claim one.morning(plan, lane) == other.morning(twin, lane)
 }
 
@@ -99,7 +99,7 @@ pub fn Simulator.new(
   detail: Detail,
   spare_buses: Size,
 ) -> Simulator {
-  proved require branching.is_for(plans, line.stops.size)
+  proved require branching.is_for(plans, line.stations.size)
 
   Simulator { line, plans, branching, detail, spare_buses, mornings: Mornings.new(line) }
 }
@@ -113,7 +113,7 @@ pub fn spare_buses_for(
   at_least: Size = first_spare_buses,
 ) -> Size {
   plans = [plan]
-  branching = Branching.of(plans, line.stops.size)
+  branching = Branching.of(plans, line.stations.size)
   var alone = Simulator.new(line, plans, branching, :cost_only, at_least)
   loop {
     alone.drive(selection)
@@ -197,7 +197,7 @@ fn Simulator.drive(edit self, selection: Selection) {
   @mornings.draw(selection, @buses_to_run())
   @leave_depot(@mornings.buses)
   var arrivals = Arrivals {}, legs = List<Leg>()
-  for at in 0..@line.stops.size {
+  for at in 0..@line.stations.size {
     // Each branch has the reference's morning in it, as far as this station.
     invariant @has_passed(at)
 
@@ -232,7 +232,7 @@ fn Simulator.leave_depot(edit self, buses: Size) {
 }
 
 fn Simulator.pass_station(edit self, at: Size, arrivals: Arrivals, legs: [Leg]) {
-  require at < @line.stops.size, legs.size == @buses
+  require at < @line.stations.size, legs.size == @buses
   spec draw = Draw { arrivals, legs }
   proved require arrivals.cover(@line.service.rush), @has_passed(at)
   claim @has_passed(at + 1), @draws == old @draws + [draw]
@@ -240,7 +240,7 @@ fn Simulator.pass_station(edit self, at: Size, arrivals: Arrivals, legs: [Leg]) 
   @split_branches(at)
   has_table = boarding.suits(arrivals, @line.service.boarding)
   if has_table {
-    @table.fill(arrivals, @line.stops[at].opens, @line.service.boarding)
+    @table.fill(arrivals, @line.stations[at].opens, @line.service.boarding)
   }
 
   for group in 0..@tallies.size.ceil_div(group_size) {
@@ -252,7 +252,7 @@ fn Simulator.pass_station(edit self, at: Size, arrivals: Arrivals, legs: [Leg]) 
   spec served = self
   for lane in 0..lanes { @came[lane] += arrivals.riders[lane] }
   if @detail is :full {
-    for lane, sum in arrivals.time_sums(@line.stops[at].opens) { @arrival_time_sum[lane] += sum }
+    for lane, sum in arrivals.time_sums(@line.stations[at].opens) { @arrival_time_sum[lane] += sum }
   }
 
   @draws = proof_only(@draws + [draw])
@@ -267,11 +267,11 @@ fn Simulator.serve_group(
   has_table: Bool,
   group: Size,
 ) {
-  require at < @line.stops.size, legs.size == @buses, group * group_size < @tallies.size
+  require at < @line.stations.size, legs.size == @buses, group * group_size < @tallies.size
   spec draw = Draw { arrivals, legs }
   proved require arrivals.cover(@line.service.rush), @is_passing(at, draw, group)
   proved require not has_table
-    or @table.is_for(arrivals, @line.stops[at].opens, @line.service.boarding)
+    or @table.is_for(arrivals, @line.stations[at].opens, @line.service.boarding)
   claim @is_passing(at, draw, group + 1), @tallies.size == old @tallies.size
 
   first = group * group_size
@@ -355,7 +355,7 @@ fn remember(branches: [Branch], buses: [Departure], edit trails: [Trail], group:
 }
 
 fn Simulator.split_branches(edit self, at: Size) {
-  require at < @line.stops.size
+  require at < @line.stations.size
   proved require @has_passed(at)
   claim @is_split(at, @branching.junctions[at].branches.size)
 

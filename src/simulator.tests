@@ -27,7 +27,7 @@ data Trace { outcomes: List<Outcome>, departures: List<List<Departure>> }
 
 fn follow(line: Line, batch: Batch, plan: Plan) -> Trace {
   plans = [plan]
-  branching = Branching.of(plans, line.stops.size)
+  branching = Branching.of(plans, line.stations.size)
   var simulator = Simulator.new(line, plans, branching, :full, 0)
   var departures = List<List<Departure>>()
   simulator.leave_depot(batch.buses)
@@ -45,7 +45,7 @@ fn follow(line: Line, batch: Batch, plan: Plan) -> Trace {
 data Run { outcomes: List<List<Outcome>>, buses: Size }
 
 fn run(line: Line, seed: Int, plans: [Plan]) -> Run {
-  branching = Branching.of(plans, line.stops.size)
+  branching = Branching.of(plans, line.stations.size)
   var simulator = Simulator.new(line, plans, branching, :full, 1)
   simulator.run(Selection { seed, first: 0 })
   outcomes = simulator.outcomes()
@@ -282,7 +282,7 @@ fn random_rule(edit rng: random.Rng) -> Rule { Rule.all[rng.below(Rule.all.size)
 fn random_plan(edit rng: random.Rng, line: Line) -> Plan {
   var rules = List<Rule?>(), rule = random_rule(edit rng)
   is_mixed = rng.chance(0.5)
-  for _ in 0..line.stops.size {
+  for _ in 0..line.stations.size {
     if is_mixed { rule = random_rule(edit rng) }
     rules.push(if rng.chance(0.5) { rule } else { none })
   }
@@ -321,8 +321,8 @@ test "a plan doesn't depend on those beside it" (seed: u32) {
     plans.push(plan)
 
     // Change one station, as the search does, or else just the rule.
-    station = rng.below(line.stops.size + 1)
-    if station == line.stops.size {
+    station = rng.below(line.stations.size + 1)
+    if station == line.stations.size {
       plan = Plan.of(random_rule(edit rng), plan.stations())
     } else if plan.stations().has(station) {
       plan.posts.retain(post => post.station != station)
@@ -338,7 +338,7 @@ test "a run doesn't depend on the one before it" (seed: u32) {
   var rng = random.new(seed)
   line = random_line(edit rng)
   plans = List.filled_by(6, _ => random_plan(edit rng, line))
-  branching = Branching.of(plans, line.stops.size)
+  branching = Branching.of(plans, line.stations.size)
   var reused = Simulator.new(line, plans, branching, :full, 1)
   reused.run(Selection { seed, first: 100 })
   reused.run(Selection { seed, first: 0 })

@@ -1,11 +1,11 @@
 // The hot loop: runs every bus through one station, on a batch of mornings and a group of plans.
 //
-// Buses never pass each other, so a bus's stop depends only on its own departure from the station
-// before and on the buses ahead of it here. Each `for lane` is one vector operation. A stop is a
+// Buses never pass each other, so a bus's visit depends only on its own departure from the station
+// before and on the buses ahead of it here. Each `for lane` is one vector operation. A visit is a
 // long chain of those, so it's cut into short stages, and each stage is done for every plan in the
 // group before the next begins. That gives the processor plenty that doesn't have to wait.
 //
-// Each stage claims that it has done its part of a stop in reference.stet, in terms that are
+// Each stage claims that it has done its part of a visit in reference.stet, in terms that are
 // defined in proofs/station.stet. `stet doc src/station.stet --code` prints just the code.
 part proofs/station
 
@@ -14,7 +14,7 @@ import cpu/simd
 import ./boarding { Scratch, Table, Unloaded, Wanting }
 import ./dispatcher { Dispatcher }
 import ./holding { Rule, leaving_time, leaving_time_in_steps }
-import ./line { Line, Share, Stop, share_bits, slot_bits }
+import ./line { Line, Share, LineStation, share_bits, slot_bits }
 import ./mornings { Arrivals, Lane, Leg, Riders, Rounding, Slot, arrived_by, lanes }
 import ./reference { Draw, Progress, Scene, Sums, Visit }
 import ./rider_time { RiderTime }
@@ -69,7 +69,7 @@ data Platform { slots: [[Slot; lanes]], opens: Time, rush: Time }
 // When a bus has taken all the riders that it can. Like an Unloaded, it can be past the day's end.
 type Ready = i32 where 0 <= it <= 10 * day
 
-// The station under each of a group's plans, and the bus that's stopping there.
+// The station under each of a group's plans, and the bus that's visiting it.
 data Stand {
   group: ProofOnly<Group>,
   number: ProofOnly<Int> = proof_only(0),  // The bus's.
@@ -148,9 +148,9 @@ inline fn Stand.dock(
   berth_free: [Time; lanes],
 ) {
   proved require @is_waiting(member, bus), @is_cleared(member, @number % rider_time.max_buses)
-  proved require service == @group.service, share == @group.stop.alighting
+  proved require service == @group.service, share == @group.station.alighting
   proved require @group.draw.legs.get(@number) == leg
-  proved require @are_departures(berth_free, member, @number - @group.stop.berths)
+  proved require @are_departures(berth_free, member, @number - @group.station.berths)
   claim @is_docked(member), @docks_only(old self, member)
 
   // Those who stay and those who get off add up to the load.
@@ -587,7 +587,7 @@ inline fn Stand.finish_quickly(
   }
 }
 
-// Takes the bus that follows the `earlier` ones through each stage of its stop.
+// Takes the bus that follows the `earlier` ones through each stage of its visit.
 inline fn Stand.serve_bus(
   edit self,
   line: Line,
@@ -613,18 +613,18 @@ inline fn Stand.serve_bus(
   claim bus.is_same_from(old bus, tallies.size)
 
   service = line.service
-  stop = line.stops[at]
+  station = line.stations[at]
   (members, number) = (tallies.size, earlier.size)
-  platform = Platform { slots: arrivals.slots, opens: stop.opens, rush: service.rush }
+  platform = Platform { slots: arrivals.slots, opens: station.opens, rush: service.rush }
   ahead = departure_of(earlier, number - 1)
-  in_berth = departure_of(earlier, number - stop.berths)
+  in_berth = departure_of(earlier, number - station.berths)
   @reach(holders, leg, bus)
   for member in 0..members {
     invariant every other in 0..members {
       if other < member { @is_docked(other) } else { @is_cleared(other, pending) }
     }
 
-    @dock(member, service, stop.alighting, leg, bus, in_berth.time[member])
+    @dock(member, service, station.alighting, leg, bus, in_berth.time[member])
   }
 
   if table is some(lines) {
@@ -691,7 +691,7 @@ inline fn Stand.close(self, member: Member, arrivals: Arrivals, edit tally: Tall
 // A station on a batch of mornings, and each member's rule there and its progress in each lane.
 pub spec data Group {
   service: Service,
-  stop: Stop,
+  station: LineStation,
   draw: Draw,
   rules: List<Rule?>,
   pasts: List<List<Progress>>,
@@ -700,7 +700,7 @@ pub spec data Group {
 pub spec fn Group.scene(self, member: Int, lane: Lane) -> Scene {
   opaque
 
-  claim result.service == @service, result.stop == @stop, result.draw == @draw
+  claim result.service == @service, result.station == @station, result.draw == @draw
   claim result.lane == lane, result.rule == @rule(member)
 
   past = if 0 <= member < @pasts.size and lane < @pasts[member].size {
@@ -709,7 +709,7 @@ pub spec fn Group.scene(self, member: Int, lane: Lane) -> Scene {
     Progress {}
   }
 
-  Scene { service: @service, stop: @stop, draw: @draw, lane, rule: @rule(member), past }
+  Scene { service: @service, station: @station, draw: @draw, lane, rule: @rule(member), past }
 }
 
 pub spec fn Group.rule(self, member: Int) -> Rule? {
@@ -779,7 +779,7 @@ pub simd fn serve(
   edit tallies: [Tally],
   group: ProofOnly<Group>,
 ) {
-  require at < line.stops.size, buses.size == legs.size, 1 <= tallies.size <= group_size
+  require at < line.stations.size, buses.size == legs.size, 1 <= tallies.size <= group_size
   require (line.service.rush >> slot_bits) < arrivals.slots.size
   proved require group.is_station(line, at, arrivals, table, holders, tallies.size),
     group.draw.legs == legs
@@ -892,6 +892,6 @@ pub simd fn serve(
       }
     }
   } by {
-    reference.every_stop_keeps_the_rules(group.scene(member, lane), number)
+    reference.every_visit_keeps_the_rules(group.scene(member, lane), number)
   }
 }

@@ -94,7 +94,7 @@ fn add_candidates(edit trials: List<Trial>, plan: Plan, rule: Rule, line: Line, 
   trials.push(Trial { plan, baseline })
 
   // Of two stations that tie, the later one comes first, and is chosen.
-  for station in reverse 0..line.stops.size - 1 {
+  for station in reverse 0..line.stations.size - 1 {
     if plan.rule_at(station) is not none or never_at.has(station) { continue }
     posts = plan.posts + [Post { station, rule }]
     trials.push(Trial { plan: Plan { ..plan, posts }, baseline })

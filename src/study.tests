@@ -136,7 +136,7 @@ test "a row's figures are the same found or given, whatever else is given" (seed
   copies =
     alone.ranking.map(score => Plan { origin: :given("Copy"), posts: score.plan.posts.reversed() })
   others = List.filled_by(rng.between(1, 20), _ => {
-    plan_with(List.filled_by(line.stops.size - 1, _ => Rule.all.get(rng.below(7))))
+    plan_with(List.filled_by(line.stations.size - 1, _ => Rule.all.get(rng.below(7))))
   })
 
   crowded = Study.of(line, eager, others + copies)

@@ -66,16 +66,16 @@ pub proof fn trail_goes_on(trail: Trail, earlier: Trail, times: [[Time; lanes]],
 
 spec fn are_read_from(reports: [Report], line: Line, at: Int, trail: Trail) -> Bool {
   reports.size <= trail.records.size and every back in 0..reports.size {
-    0 <= at - 1 - back < line.stops.size
-      and reports[back].planned == line.stops[at - 1 - back].planned
+    0 <= at - 1 - back < line.stations.size
+      and reports[back].planned == line.stations[at - 1 - back].planned
       and reports[back].left == trail.records[trail.records.size - 1 - back].value
   }
 }
 
 pub spec fn Dispatcher.is_made_from(self, rule: Rule, line: Line, at: Int, trail: Trail) -> Bool {
-  0 <= at < line.stops.size
+  0 <= at < line.stations.size
     and @rule == rule
-    and @planned == line.stops[at].planned
+    and @planned == line.stations[at].planned
     and @headway == line.service.headway
     and @gap == Int(@headway) * rule.gap / 100
     and @reports.size == trail.records.size
@@ -154,7 +154,7 @@ pub proof fn dispatcher_obeys(
   require dispatcher.is_made_from(rule, line, at, trail), scene.past.is_on(line)
   require scene.rule == rule,
     scene.service == line.service,
-    scene.stop.planned == line.stops[at].planned
+    scene.station.planned == line.stations[at].planned
   require rule is not :midway or trail.recalls(scene.past, scene.lane)
 
   claim dispatcher.obeys(scene)

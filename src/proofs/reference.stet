@@ -13,7 +13,7 @@ pub proof fn only_more_come(scene: Scene, early: Int, late: Int) {
   require scene.draw.arrivals.add_up(), early <= late
   claim 0 <= scene.come_by(early) <= scene.come_by(late)
 
-  opens = scene.stop.opens
+  opens = scene.station.opens
   mornings.riders_only_come(scene.draw.arrivals, scene.lane, early - opens, late - opens)
 }
 
@@ -59,8 +59,8 @@ spec fn aboard(buses: [Bus]) -> Int { buses.sum(bus => Int(bus.load)) }
 
 // Whether its reports are from this line's first stations.
 pub spec fn Progress.is_on(self, line: Line) -> Bool {
-  @reports.size <= line.stops.size
-    and every at in 0..@reports.size { @reports[at].planned == line.stops[at].planned }
+  @reports.size <= line.stations.size
+    and every at in 0..@reports.size { @reports[at].planned == line.stations[at].planned }
 }
 
 pub proof fn each_bus_after(scene: Scene, number: Int) {
@@ -176,7 +176,7 @@ pub proof fn station_keeps_the_rules(scene: Scene) {
   sums_keep_the_rules(scene, count)
   only_full_buses_leave_riders(scene, count)
   if past.sums.are_in_steps(service) { sums_stay_in_steps(scene, count) }
-  if count > 0 { every_stop_keeps_the_rules(scene, count - 1) }
+  if count > 0 { every_visit_keeps_the_rules(scene, count - 1) }
 }
 
 pub proof fn reports_are_on_the_line(rush: Rush, lane: Lane, rules: [Rule?]) {

@@ -18,7 +18,7 @@ spec fn Course.morning(self, branch: Int, lane: Lane) -> Progress {
 }
 
 spec fn Course.has_next(self) -> Bool {
-  @rush.draws.size < min(@junctions.size, @rush.line.stops.size)
+  @rush.draws.size < min(@junctions.size, @rush.line.stations.size)
 }
 
 spec fn Course.next(self) -> Junction {
@@ -33,7 +33,7 @@ spec fn Course.scene(self, draw: Draw, branch: Int, lane: Lane) -> Scene {
 
   Scene {
     service: @rush.line.service,
-    stop: @rush.line.stops[@rush.draws.size],
+    station: @rush.line.stations[@rush.draws.size],
     draw,
     lane,
     rule: @next().branch(branch).rule,
@@ -50,7 +50,7 @@ spec fn Course.group(self, draw: Draw, group: Int) -> Group {
   branches = range_list(first, min(first + group_size, @next().branches.size))
   Group {
     service: @rush.line.service,
-    stop: @rush.line.stops[@rush.draws.size],
+    station: @rush.line.stations[@rush.draws.size],
     draw,
     rules: branches.map(branch => @next().branch(branch).rule),
     pasts: branches.map(branch => @lanes_of(@next().source(branch))),
@@ -119,7 +119,7 @@ spec fn Simulator.has_passed(self, stations: Int) -> Bool {
     }
 }
 
-spec fn Simulator.has_driven(self) -> Bool { @has_passed(@line.stops.size) }
+spec fn Simulator.has_driven(self) -> Bool { @has_passed(@line.stations.size) }
 
 // Whether a branch of the next junction is about to be served.
 spec fn Simulator.is_coming(self, branch: Int, lane: Lane) -> Bool {
@@ -271,7 +271,7 @@ proof fn at_the_depot(simulator: Simulator) {
 }
 
 proof fn before_splitting(simulator: Simulator, at: Int) {
-  require 0 <= at < simulator.line.stops.size, simulator.has_passed(at)
+  require 0 <= at < simulator.line.stations.size, simulator.has_passed(at)
 
   spec junction = simulator.branching.junctions[at]
   claim junction.follows(simulator.course().passed()), simulator.is_split(at, junction.inherited())
@@ -538,7 +538,7 @@ proof fn after_a_drive(simulator: Simulator, plan: Size, lane: Lane) {
   spec morning = simulator.morning(simulator.plans[plan], lane)
   claim simulator.shows(branch, lane, morning, false), simulator.came[lane] == morning.came
 
-  stations = simulator.line.stops.size
+  stations = simulator.line.stations.size
   reference.every_morning_keeps_the_rules(
     simulator.rush(),
     lane,
@@ -560,6 +560,6 @@ proof fn after_a_run(simulator: Simulator, plan: Size, lane: Lane) {
     sums.longest_hold <= simulator.line.service.max_hold
   claim sums.are_in_steps(simulator.line.service)
 
-  rules = simulator.plans[plan].rules(simulator.line.stops.size)
+  rules = simulator.plans[plan].rules(simulator.line.stations.size)
   reference.every_morning_keeps_the_rules(simulator.rush(), lane, rules)
 }

@@ -1,4 +1,4 @@
-// What each stage of a stop has done, in the reference's terms, and why.
+// What each stage of a visit has done, in the reference's terms, and why.
 part of station
 
 spec fn Group.holds(self, member: Int, number: Int) -> Bool {
@@ -19,9 +19,9 @@ pub spec fn Group.has_holders(self, holders: [Holder]) -> Bool {
 }
 
 pub spec fn Group.is_at(self, line: Line, at: Int) -> Bool {
-  0 <= at < line.stops.size
+  0 <= at < line.stations.size
     and @service == line.service
-    and @stop == line.stops[at]
+    and @station == line.stations[at]
     and every member in 0..@rules.size {
       every lane in 0..lanes {
         past = @scene(member, lane).past
@@ -40,13 +40,13 @@ pub spec fn Group.is_station(
   holders: [Holder],
   members: Int,
 ) -> Bool {
-  at < line.stops.size
+  at < line.stations.size
     and @service == line.service
-    and @stop == line.stops[at]
+    and @station == line.stations[at]
     and @draw.arrivals == arrivals
     and arrivals.cover(@service.rush)
     and (if table is some(lines) {
-      lines.is_for(arrivals, @stop.opens, @service.boarding)
+      lines.is_for(arrivals, @station.opens, @service.boarding)
     } else {
       true
     })
@@ -108,7 +108,7 @@ spec fn has_only(mask: u64, members: Int) -> Bool {
 spec fn Group.has_platform(self, platform: Platform) -> Bool {
   @draw.arrivals.cover(@service.rush)
     and platform.slots == @draw.arrivals.slots
-    and platform.opens == @stop.opens
+    and platform.opens == @station.opens
     and platform.rush == @service.rush
 }
 
@@ -407,7 +407,7 @@ proof fn next_docking(scene: Scene, number: Int) {
 
   spec visit = scene.visit(number)
   spec leg = scene.draw.legs[number]
-  spec berth_free = scene.visit(max(number - scene.stop.berths, -1)).left
+  spec berth_free = scene.visit(max(number - scene.station.berths, -1)).left
   spec before = scene.sums(number)
   spec sums = scene.sums(number + 1)
   claim visit.aboard == scene.past.bus(number).load, visit.drive == leg.drive[scene.lane]
@@ -415,7 +415,7 @@ proof fn next_docking(scene: Scene, number: Int) {
   claim visit.docked == max(max(visit.reached, scene.visit(number - 1).docked), berth_free)
   claim visit.off
     == if visit.docked < day {
-      (visit.aboard * scene.stop.alighting + leg.rounding[scene.lane]) / 65_536
+      (visit.aboard * scene.station.alighting + leg.rounding[scene.lane]) / 65_536
     } else {
       0
     }
@@ -465,7 +465,7 @@ proof fn passed_is_left_behind(scene: Scene, number: Int, rider: Int) {
     ahead = scene.visit(number - 1)
 
     // If the bus ahead left without a rider who had come, it was full.
-    reference.every_stop_keeps_the_rules(scene, number - 1)
+    reference.every_visit_keeps_the_rules(scene, number - 1)
     passed_is_left_behind(scene, number - 1, rider)
     prove every other in 0..number {
       scene.come_by(scene.visit(other).left) <= scene.come_by(ahead.left)
@@ -601,7 +601,7 @@ proof fn no_latecomers(stand: Stand, member: Member, lane: Lane) {
 
 proof fn table_boards(scene: Scene, key: Int, count: Int, boarded: Int, room: Int) {
   spec pace = Int(scene.service.boarding)
-  spec now = key + scene.stop.opens + boarded * pace
+  spec now = key + scene.station.opens + boarded * pace
 
   require boarding.are_in_time(scene.draw.arrivals, scene.lane, pace, key, count)
   require boarded >= 0, boarded + max(room, 0) < 1 << 23
@@ -614,12 +614,12 @@ proof fn table_boards(scene: Scene, key: Int, count: Int, boarded: Int, room: In
 }
 
 proof fn table_is_wanting(scene: Scene, number: Int, table: Table, start: Unloaded, boarded: Int) {
-  require table.is_for(scene.draw.arrivals, scene.stop.opens, scene.service.boarding)
+  require table.is_for(scene.draw.arrivals, scene.station.opens, scene.service.boarding)
   require 0 <= number < scene.draw.legs.size, 0 <= boarded < 1 << 16
   require start == scene.visit(number).unloaded, boarded == scene.visit(number - 1).boarded
   claim is_wanting(scene, number, table.answer(scene.lane, start, boarded))
 
-  key = start - scene.stop.opens - boarded * scene.service.boarding
+  key = start - scene.station.opens - boarded * scene.service.boarding
   count = table.answer(scene.lane, start, boarded)
   table_boards(scene, key, count, boarded, room_in(scene, number))
   table_boards(scene, key, count, boarded + scene.visit(number).queued, 0)
@@ -628,7 +628,7 @@ proof fn table_is_wanting(scene: Scene, number: Int, table: Table, start: Unload
 proof fn table_is_enough(stand: Stand, table: Table, member: Member) {
   spec group = stand.group
 
-  require table.is_for(group.draw.arrivals, group.stop.opens, group.service.boarding)
+  require table.is_for(group.draw.arrivals, group.station.opens, group.service.boarding)
   require stand.is_docked(member), stand.is_behind(member)
   require every lane in 0..lanes {
     boarded = stand.boarded[member][lane]
@@ -660,7 +660,7 @@ proof fn nobody_wants_it(stand: Stand, member: Member) {
 
   prove every lane in 0..lanes { is_wanting(stand.scene(member, lane), stand.number, 0) } by {
     (scene, visit) = (stand.scene(member, lane), stand.visit(member, lane))
-    mornings.empty_station(arrivals, lane, visit.unloaded - scene.stop.opens)
+    mornings.empty_station(arrivals, lane, visit.unloaded - scene.station.opens)
   }
 }
 
@@ -751,7 +751,7 @@ proof fn lane_is_served(
   prove every number in 0..went.size {
     went[number].load[member][lane] <= max(capacity, came[number].load[member][lane])
   } by {
-    reference.every_stop_keeps_the_rules(scene, number)
+    reference.every_visit_keeps_the_rules(scene, number)
   }
 }
 
