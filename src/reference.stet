@@ -237,16 +237,16 @@ pub spec fn Scene.after(self) -> Progress {
 }
 
 // A batch of mornings, as far as the stations that have been drawn. It has no rules in it.
-pub spec data Rush { line: Line, buses: Int, draws: List<Draw> }
+pub spec data DrawnBatch { line: Line, buses: Int, draws: List<Draw> }
 
-pub spec fn Rush.is_whole(self) -> Bool {
+pub spec fn DrawnBatch.is_whole(self) -> Bool {
   @buses >= 0
     and @draws.size <= @line.stations.size
     and every draw in @draws { draw.legs.size == @buses and draw.arrivals.add_up() }
 }
 
 // One of those mornings, after as many stations as there are `rules`. Each station has its own.
-pub spec fn Rush.progress(self, lane: Lane, rules: [Rule?]) -> Progress {
+pub spec fn DrawnBatch.progress(self, lane: Lane, rules: [Rule?]) -> Progress {
   decreases rules.size
 
   at = rules.size - 1
@@ -272,20 +272,20 @@ pub spec fn at_depot(service: Service, number: Int) -> Bus {
 pub spec fn Progress.aboard(self) -> Int { @buses.sum(bus => Int(bus.load)) }
 
 // The spec's rules, after any number of stations, whichever rules hold buses there.
-pub proof fn every_morning_keeps_the_rules(rush: Rush, lane: Lane, rules: [Rule?]) {
-  spec service = rush.line.service
-  spec morning = rush.progress(lane, rules)
+pub proof fn every_morning_keeps_the_rules(batch: DrawnBatch, lane: Lane, rules: [Rule?]) {
+  spec service = batch.line.service
+  spec morning = batch.progress(lane, rules)
   spec sums = morning.sums
 
-  require rush.is_whole(), rules.size <= rush.draws.size
+  require batch.is_whole(), rules.size <= batch.draws.size
   decreases rules.size
 
   // Those who have come equal those waiting, aboard and delivered.
-  claim morning.came == rush.draws[..rules.size].sum(draw => Int(draw.arrivals.riders[lane]))
+  claim morning.came == batch.draws[..rules.size].sum(draw => Int(draw.arrivals.riders[lane]))
   claim morning.came == morning.stranded + morning.aboard() + sums.delivered
   claim morning.came == morning.stranded + sums.boarded, morning.stranded >= 0
 
-  claim morning.buses.size == rush.buses
+  claim morning.buses.size == batch.buses
   claim every bus in morning.buses { bus.load <= service.capacity }
   claim sums.fullest <= service.capacity, sums.longest_hold <= service.max_hold
 
@@ -303,12 +303,12 @@ pub proof fn every_morning_keeps_the_rules(rush: Rush, lane: Lane, rules: [Rule?
 
   at = rules.size - 1
   if at >= 0 {
-    every_morning_keeps_the_rules(rush, lane, rules[..at])
-    past = rush.progress(lane, rules[..at])
+    every_morning_keeps_the_rules(batch, lane, rules[..at])
+    past = batch.progress(lane, rules[..at])
     station_keeps_the_rules(Scene {
       service,
-      station: rush.line.stations[at],
-      draw: rush.draws[at],
+      station: batch.line.stations[at],
+      draw: batch.draws[at],
       lane,
       rule: rules[at],
       past,

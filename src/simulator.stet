@@ -10,7 +10,7 @@ import ./dispatcher { Dispatcher, Trail }
 import ./holding { Plan }
 import ./line { Line }
 import ./mornings { Arrivals, Lane, Leg, Mornings, Selection, lanes }
-import ./reference { Draw, Progress, Rush, Scene }
+import ./reference { Draw, DrawnBatch, Progress, Scene }
 import ./service { NeverClears }
 import ./station { Departure, Detail, Group, Holder, Tally, are_within, group_size }
 
@@ -53,12 +53,14 @@ pub type Simulator {
   // No bus ever leaves a station with more than its capacity.
   claim are_within(@departures, @line.service.capacity)
 
-spec fn Simulator.rush(self) -> Rush { Rush { line: @line, buses: @buses, draws: @draws } }
+spec fn Simulator.batch(self) -> DrawnBatch {
+  DrawnBatch { line: @line, buses: @buses, draws: @draws }
+}
 
 // What the reference says of a plan on one of these mornings. The other plans have no part in it,
 // and nor does the detail. Every plan gets the same draws.
 pub spec fn Simulator.morning(self, plan: Plan, lane: Lane) -> Progress {
-  @rush().progress(lane, plan.rules(@line.stations.size))
+  @batch().progress(lane, plan.rules(@line.stations.size))
 }
 
 // Plans that hold in the same places by the same rules have the same morning, whatever their
@@ -70,7 +72,7 @@ pub proof fn only_where_and_how_matter(
   twin: Plan,
   lane: Lane,
 ) {
-  require one.rush() == other.rush()
+  require one.batch() == other.batch()
   require every at in 0..one.line.stations.size { plan.rule_for(at) == twin.rule_for(at) }
   claim one.morning(plan, lane) == other.morning(twin, lane)
 }

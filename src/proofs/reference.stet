@@ -179,20 +179,22 @@ pub proof fn station_keeps_the_rules(scene: Scene) {
   if count > 0 { every_visit_keeps_the_rules(scene, count - 1) }
 }
 
-pub proof fn reports_are_on_the_line(rush: Rush, lane: Lane, rules: [Rule?]) {
-  require rush.is_whole(), rules.size <= rush.draws.size
-  claim rush.progress(lane, rules).reports.size == rules.size,
-    rush.progress(lane, rules).is_on(rush.line)
-
-  if rules.size > 0 { reports_are_on_the_line(rush, lane, rules[..rules.size - 1]) }
-}
-
-pub proof fn later_draws_change_nothing(rush: Rush, draw: Draw, lane: Lane, rules: [Rule?]) {
-  require rules.size <= rush.draws.size
-  claim Rush { ..rush, draws: rush.draws + [draw] }.progress(lane, rules)
-    == rush.progress(lane, rules)
+pub proof fn reports_are_on_the_line(batch: DrawnBatch, lane: Lane, rules: [Rule?]) {
+  require batch.is_whole(), rules.size <= batch.draws.size
+  claim batch.progress(lane, rules).reports.size == rules.size,
+    batch.progress(lane, rules).is_on(batch.line)
 
   if rules.size > 0 {
-    later_draws_change_nothing(rush, draw, lane, rules[..rules.size - 1])
+    reports_are_on_the_line(batch, lane, rules[..rules.size - 1])
+  }
+}
+
+pub proof fn later_draws_change_nothing(batch: DrawnBatch, draw: Draw, lane: Lane, rules: [Rule?]) {
+  require rules.size <= batch.draws.size
+  claim DrawnBatch { ..batch, draws: batch.draws + [draw] }.progress(lane, rules)
+    == batch.progress(lane, rules)
+
+  if rules.size > 0 {
+    later_draws_change_nothing(batch, draw, lane, rules[..rules.size - 1])
   }
 }

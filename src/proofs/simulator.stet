@@ -2,29 +2,29 @@
 part of simulator
 
 // The stations that have been passed, and how the plans branch.
-spec data Course { rush: Rush, junctions: List<Junction> }
+spec data Course { batch: DrawnBatch, junctions: List<Junction> }
 
 spec fn Simulator.course(self) -> Course {
-  Course { rush: @rush(), junctions: @branching.junctions }
+  Course { batch: @batch(), junctions: @branching.junctions }
 }
 
 spec fn Course.passed(self) -> List<Junction> {
-  @junctions[..min(@rush.draws.size, @junctions.size)]
+  @junctions[..min(@batch.draws.size, @junctions.size)]
 }
 
 spec fn Course.morning(self, branch: Int, lane: Lane) -> Progress {
   opaque
-  @rush.progress(lane, rules_of(@passed(), branch))
+  @batch.progress(lane, rules_of(@passed(), branch))
 }
 
 spec fn Course.has_next(self) -> Bool {
-  @rush.draws.size < min(@junctions.size, @rush.line.stations.size)
+  @batch.draws.size < min(@junctions.size, @batch.line.stations.size)
 }
 
 spec fn Course.next(self) -> Junction {
   require @has_next()
 
-  @junctions[@rush.draws.size]
+  @junctions[@batch.draws.size]
 }
 
 // A branch of the next junction, at its station.
@@ -32,8 +32,8 @@ spec fn Course.scene(self, draw: Draw, branch: Int, lane: Lane) -> Scene {
   require @has_next()
 
   Scene {
-    service: @rush.line.service,
-    station: @rush.line.stations[@rush.draws.size],
+    service: @batch.line.service,
+    station: @batch.line.stations[@batch.draws.size],
     draw,
     lane,
     rule: @next().branch(branch).rule,
@@ -49,8 +49,8 @@ spec fn Course.group(self, draw: Draw, group: Int) -> Group {
   first = group * group_size
   branches = range_list(first, min(first + group_size, @next().branches.size))
   Group {
-    service: @rush.line.service,
-    station: @rush.line.stations[@rush.draws.size],
+    service: @batch.line.service,
+    station: @batch.line.stations[@batch.draws.size],
     draw,
     rules: branches.map(branch => @next().branch(branch).rule),
     pasts: branches.map(branch => @lanes_of(@next().source(branch))),
@@ -101,7 +101,7 @@ spec fn Simulator.shows(
 
 spec fn Simulator.is_at(self, at: Int, branches: Int) -> Bool {
   @draws.size == at
-    and @rush().is_whole()
+    and @batch().is_whole()
     and @tallies.size == branches
     and @trails.size == branches
 }
@@ -358,7 +358,7 @@ proof fn group_is_ready(simulator: Simulator, at: Size, draw: Draw, group: Size)
     }
   } by {
     source = course.next().source(first + member)
-    reference.reports_are_on_the_line(course.rush, lane, rules_of(course.passed(), source))
+    reference.reports_are_on_the_line(course.batch, lane, rules_of(course.passed(), source))
   }
 
   if (group + 1) * buses <= simulator.departures.size {
@@ -477,7 +477,10 @@ proof fn group_is_served(before: Simulator, after: Simulator, at: Size, draw: Dr
 }
 
 proof fn one_more_station(course: Course, draw: Draw, branch: Int, lane: Lane) {
-  spec later = Course { ..course, rush: Rush { ..course.rush, draws: course.rush.draws + [draw] } }
+  spec later = Course {
+    ..course,
+    batch: DrawnBatch { ..course.batch, draws: course.batch.draws + [draw] },
+  }
 
   require course.has_next()
 
@@ -489,7 +492,7 @@ proof fn one_more_station(course: Course, draw: Draw, branch: Int, lane: Lane) {
   unfold course.morning(source, lane)
   prove later.passed()[..course.passed().size] == course.passed()
   prove rules_of(later.passed(), branch)[..rules.size] == rules
-  reference.later_draws_change_nothing(course.rush, draw, lane, rules)
+  reference.later_draws_change_nothing(course.batch, draw, lane, rules)
 }
 
 proof fn station_is_passed(
@@ -506,7 +509,7 @@ proof fn station_is_passed(
     served.is_passing(at, draw, served.tallies.size.ceil_div(group_size))
   require draw.arrivals.add_up(), draw.legs.size == before.buses
   require after.course()
-    == Course { ..course, rush: Rush { ..course.rush, draws: course.rush.draws + [draw] } }
+    == Course { ..course, batch: DrawnBatch { ..course.batch, draws: course.batch.draws + [draw] } }
   require after.departures == served.departures,
     after.tallies == served.tallies,
     identical(after.trails, served.trails),
@@ -540,7 +543,7 @@ proof fn after_a_drive(simulator: Simulator, plan: Size, lane: Lane) {
 
   stations = simulator.line.stations.size
   reference.every_morning_keeps_the_rules(
-    simulator.rush(),
+    simulator.batch(),
     lane,
     simulator.plans[plan].rules(stations),
   )
@@ -561,5 +564,5 @@ proof fn after_a_run(simulator: Simulator, plan: Size, lane: Lane) {
   claim sums.are_in_steps(simulator.line.service)
 
   rules = simulator.plans[plan].rules(simulator.line.stations.size)
-  reference.every_morning_keeps_the_rules(simulator.rush(), lane, rules)
+  reference.every_morning_keeps_the_rules(simulator.batch(), lane, rules)
 }
