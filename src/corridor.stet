@@ -42,8 +42,8 @@ pub Station is csv.Csv {
 }
 
 // The mark is read as text, so that the message for an unknown one can name its station.
-data Row { station: Flat<Station>, holding: Text = "" }
-Row is csv.Csv
+data StationRecord { station: Flat<Station>, holding: Text = "" }
+StationRecord is csv.Csv
 
 pub type Corridor { pub readonly stations: List<Station> } where stations.size >= 2
 
@@ -91,7 +91,7 @@ pub fn Corridor.of(take stations: List<Station>) -> Corridor {
 }
 
 pub fn Corridor.parse(text: Str) -> Corridor {
-  file = sheet.decode<Row>(text, optional: ["holding"])
+  file = sheet.decode<StationRecord>(text, optional: ["holding"])
   if not file.columns.has("holding") {
     for column in file.skipped {
       if column.cells.any(cell => Mark.read(cell) is some(:never | :always)) {
@@ -101,9 +101,9 @@ pub fn Corridor.parse(text: Str) -> Corridor {
   }
 
   var stations = List<Station>()
-  for row in file.records {
-    station = row.station.value
-    mark = Mark.read(row.holding)
+  for record in file.records {
+    station = record.station.value
+    mark = Mark.read(record.holding)
       else fail InvalidCorridor { flaw: :unknown_mark, station: station.name }
     stations.push(Station { ..station, mark })
   }

@@ -5,8 +5,8 @@ import ./corridor { Corridor }
 import ./holding { Plan, Post, Rule }
 import ./sheet
 
-data Row { plan: Text, station: Text, rule: Text }
-Row is csv.Csv
+data PostRecord { plan: Text, station: Text, rule: Text }
+PostRecord is csv.Csv
 
 pub table Flaw     | message: Str {
   no_rows          | "the file has no plans"
@@ -47,13 +47,13 @@ pub fn parse(text: Str, corridor: Corridor) -> List<Plan> {
   var positions = Map<Text, Size>(), drafts = Map<Text, Draft>()
   for at, station in corridor.stations { positions[name_key(station.name)] = at }
 
-  for row in sheet.decode<Row>(text).records {
+  for record in sheet.decode<PostRecord>(text).records {
     invariant every _, draft in drafts { are_allowed(draft.posts, corridor) }
 
-    edit draft = drafts.get_or_insert(name_key(row.plan), Draft { name: row.plan })
-    at = positions.get(name_key(row.station))
-      else fail InvalidPlans { flaw: :unknown_station, plan: draft.name, station: row.station }
-    draft.add(at, row.rule, corridor) catch Flaw(flaw) {
+    edit draft = drafts.get_or_insert(name_key(record.plan), Draft { name: record.plan })
+    at = positions.get(name_key(record.station))
+      else fail InvalidPlans { flaw: :unknown_station, plan: draft.name, station: record.station }
+    draft.add(at, record.rule, corridor) catch Flaw(flaw) {
       fail InvalidPlans { flaw, plan: draft.name, station: corridor.stations[at].name }
     }
   }
