@@ -688,83 +688,6 @@ inline fn Stand.close(self, member: Member, arrivals: Arrivals, edit tally: Tall
   }
 }
 
-// A station on a batch of mornings, and each member's rule there and its progress in each lane.
-pub spec data Group {
-  service: Service,
-  station: LineStation,
-  draw: Draw,
-  rules: List<Rule?>,
-  pasts: List<List<Progress>>,
-}
-
-pub spec fn Group.scene(self, member: Int, lane: Lane) -> Scene {
-  opaque
-
-  claim result.service == @service, result.station == @station, result.draw == @draw
-  claim result.lane == lane, result.rule == @rule(member)
-
-  past = if 0 <= member < @pasts.size and lane < @pasts[member].size {
-    @pasts[member][lane]
-  } else {
-    Progress {}
-  }
-
-  Scene { service: @service, station: @station, draw: @draw, lane, rule: @rule(member), past }
-}
-
-pub spec fn Group.rule(self, member: Int) -> Rule? {
-  if 0 <= member < @rules.size { @rules[member] } else { none }
-}
-
-// Whether one lane of a member's buses and tally has this morning of the reference in it.
-pub spec fn shows(
-  buses: [Departure],
-  tally: Tally,
-  detail: Detail,
-  member: Member,
-  lane: Lane,
-  morning: Progress,
-) -> Bool {
-  buses.size == morning.buses.size
-    and (every number in 0..buses.size {
-      buses[number].is_bus(member, lane, morning.buses[number])
-    })
-    and tally.shows(detail, lane, morning)
-}
-
-pub spec fn Tally.shows(self, detail: Detail, lane: Lane, morning: Progress) -> Bool {
-  details = if detail is :full { morning.sums } else { Sums {} }
-  @boarded[lane] == morning.sums.boarded
-    and @stranded[lane] == morning.stranded
-    and @delivered[lane] == morning.sums.delivered
-    and @delivery_time_sum[lane] == morning.sums.delivery_time_sum
-    and @has_counts(lane, details)
-    and @has_peaks(lane, details)
-}
-
-// Whether a bus leaves once it's ready, or within what its time in line has left of the maximum, or
-// else along with the bus ahead.
-spec fn leaves_in_time(buses: [Departure], member: Member, scene: Scene, number: Int) -> Bool {
-  require 0 <= number < buses.size
-
-  ahead_left = if number > 0 { buses[number - 1].time[member][scene.lane] } else { 0 }
-  visit = scene.visit(number)
-  latest = visit.ready + max(scene.service.max_hold - visit.in_line(), 0)
-  ahead_left <= buses[number].time[member][scene.lane] <= max(latest, ahead_left)
-}
-
-pub spec fn are_within(buses: [Departure], capacity: Int) -> Bool {
-  every bus in buses {
-    every load in bus.load {
-      every lane in 0..lanes { load[lane] <= capacity }
-    }
-  }
-}
-
-pub spec fn aboard(buses: [Departure], member: Member, lane: Lane) -> Int {
-  buses.sum(bus => Int(bus.load[member][lane]))
-}
-
 // Turns the buses' departures from the station before `at` into their departures from it, and adds
 // to a tally for each member of the group.
 pub simd fn serve(
@@ -783,18 +706,10 @@ pub simd fn serve(
   require (line.service.rush >> slot_bits) < arrivals.slots.size
   proved require group.is_station(line, at, arrivals, table, holders, tallies.size),
     group.draw.legs == legs
-  proved require every member in 0..tallies.size {
-    every lane in 0..lanes {
-      shows(buses, tallies[member], detail, member, lane, group.scene(member, lane).past)
-    }
-  }
+  proved require group.is_before(buses, tallies, detail)
 
   // Each member does just what the reference does, whatever the others do, and in either detail.
-  claim every member in 0..tallies.size {
-    every lane in 0..lanes {
-      shows(buses, tallies[member], detail, member, lane, group.scene(member, lane).after())
-    }
-  }
+  claim group.is_after(buses, tallies, detail)
 
   // No bus leaves with more than its capacity, if none came with more.
   claim if are_within(old buses, line.service.capacity) { are_within(buses, line.service.capacity) }

@@ -1,5 +1,101 @@
-// What each stage of a visit has done, in the reference's terms, and why.
+// The terms of station.stet's claims, and the lemmas that prove them. Those of `serve` come first,
+// and then what each stage of a visit has done.
 part of station
+
+// A station on a batch of mornings, and each member's rule there and its progress in each lane.
+pub spec data Group {
+  service: Service,
+  station: LineStation,
+  draw: Draw,
+  rules: List<Rule?>,
+  pasts: List<List<Progress>>,
+}
+
+pub spec fn Group.scene(self, member: Int, lane: Lane) -> Scene {
+  opaque
+
+  claim result.service == @service, result.station == @station, result.draw == @draw
+  claim result.lane == lane, result.rule == @rule(member)
+
+  past = if 0 <= member < @pasts.size and lane < @pasts[member].size {
+    @pasts[member][lane]
+  } else {
+    Progress {}
+  }
+
+  Scene { service: @service, station: @station, draw: @draw, lane, rule: @rule(member), past }
+}
+
+pub spec fn Group.rule(self, member: Int) -> Rule? {
+  if 0 <= member < @rules.size { @rules[member] } else { none }
+}
+
+// Whether one lane of a member's buses and tally has this morning of the reference in it.
+pub spec fn shows(
+  buses: [Departure],
+  tally: Tally,
+  detail: Detail,
+  member: Member,
+  lane: Lane,
+  morning: Progress,
+) -> Bool {
+  buses.size == morning.buses.size
+    and (every number in 0..buses.size {
+      buses[number].is_bus(member, lane, morning.buses[number])
+    })
+    and tally.shows(detail, lane, morning)
+}
+
+pub spec fn Tally.shows(self, detail: Detail, lane: Lane, morning: Progress) -> Bool {
+  details = if detail is :full { morning.sums } else { Sums {} }
+  @boarded[lane] == morning.sums.boarded
+    and @stranded[lane] == morning.stranded
+    and @delivered[lane] == morning.sums.delivered
+    and @delivery_time_sum[lane] == morning.sums.delivery_time_sum
+    and @has_counts(lane, details)
+    and @has_peaks(lane, details)
+}
+
+// Whether the buses and tallies have each member's mornings in them, up to this station.
+pub spec fn Group.is_before(self, buses: [Departure], tallies: [Tally], detail: Detail) -> Bool {
+  tallies.size <= group_size and every member in 0..tallies.size {
+    every lane in 0..lanes {
+      shows(buses, tallies[member], detail, member, lane, @scene(member, lane).past)
+    }
+  }
+}
+
+// The same, once the reference has taken every bus through this station.
+pub spec fn Group.is_after(self, buses: [Departure], tallies: [Tally], detail: Detail) -> Bool {
+  tallies.size <= group_size and every member in 0..tallies.size {
+    every lane in 0..lanes {
+      shows(buses, tallies[member], detail, member, lane, @scene(member, lane).after())
+    }
+  }
+}
+
+// Whether a bus leaves once it's ready, or within what its time in line has left of the maximum, or
+// else along with the bus ahead.
+spec fn leaves_in_time(buses: [Departure], member: Member, scene: Scene, number: Int) -> Bool {
+  require 0 <= number < buses.size
+
+  ahead_left = if number > 0 { buses[number - 1].time[member][scene.lane] } else { 0 }
+  visit = scene.visit(number)
+  latest = visit.ready + max(scene.service.max_hold - visit.in_line(), 0)
+  ahead_left <= buses[number].time[member][scene.lane] <= max(latest, ahead_left)
+}
+
+pub spec fn are_within(buses: [Departure], capacity: Int) -> Bool {
+  every bus in buses {
+    every load in bus.load {
+      every lane in 0..lanes { load[lane] <= capacity }
+    }
+  }
+}
+
+pub spec fn aboard(buses: [Departure], member: Member, lane: Lane) -> Int {
+  buses.sum(bus => Int(bus.load[member][lane]))
+}
 
 spec fn Group.holds(self, member: Int, number: Int) -> Bool {
   @rule(member) is not none and number * @service.headway < @service.rush
@@ -661,22 +757,6 @@ proof fn nobody_wants_it(stand: Stand, member: Member) {
   prove every lane in 0..lanes { is_wanting(stand.scene(member, lane), stand.number, 0) } by {
     (scene, visit) = (stand.scene(member, lane), stand.visit(member, lane))
     mornings.empty_station(arrivals, lane, visit.unloaded - scene.station.opens)
-  }
-}
-
-pub spec fn Group.is_after(self, buses: [Departure], tallies: [Tally], detail: Detail) -> Bool {
-  tallies.size <= group_size and every member in 0..tallies.size {
-    every lane in 0..lanes {
-      shows(buses, tallies[member], detail, member, lane, @scene(member, lane).after())
-    }
-  }
-}
-
-pub spec fn Group.is_before(self, buses: [Departure], tallies: [Tally], detail: Detail) -> Bool {
-  tallies.size <= group_size and every member in 0..tallies.size {
-    every lane in 0..lanes {
-      shows(buses, tallies[member], detail, member, lane, @scene(member, lane).past)
-    }
   }
 }
 
