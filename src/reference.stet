@@ -346,6 +346,10 @@ pub proof fn every_visit_keeps_the_rules(scene: Scene, number: Int) {
   spec blocked = max(ahead.left - visit.ready, 0)
   claim visit.hold() == 0 or visit.in_line() + blocked + visit.hold() <= scene.service.max_hold
 
+  // So a bus that has used up the maximum goes as soon as it's ready and the bus ahead has gone.
+  spec latest = visit.ready + max(scene.service.max_hold - visit.in_line(), 0)
+  claim visit.left <= max(latest, ahead.left)
+
   if number > 0 { every_visit_keeps_the_rules(scene, number - 1) }
   room = scene.service.capacity - visit.staying()
   boarders_have_come(scene, visit.unloaded, ahead.boarded, room)

@@ -709,38 +709,12 @@ pub simd fn serve(
   proved require group.is_before(buses, tallies, detail)
 
   // Each member does just what the reference does, whatever the others do, and in either detail.
+  // So the rules that reference.stet proves of riders, loads and holds are true here too.
   claim group.is_after(buses, tallies, detail)
 
-  // No bus leaves with more than its capacity, if none came with more.
+  // No bus leaves with more than its capacity, if none came with more. The Simulator's own claim
+  // needs this, since the one above says nothing of the places in a Departure that no member uses.
   claim if are_within(old buses, line.service.capacity) { are_within(buses, line.service.capacity) }
-
-  // Everyone who rode in or got on here either got off or rides on.
-  claim every member in 0..tallies.size {
-    every lane in 0..lanes {
-      aboard(old buses, member, lane)
-          + tallies[member].boarded[lane]
-          - (old tallies)[member].boarded[lane]
-        == aboard(buses, member, lane)
-          + tallies[member].delivered[lane]
-          - (old tallies)[member].delivered[lane]
-    }
-  }
-
-  claim every member in 0..tallies.size {
-    every lane in 0..lanes {
-      tallies[member].longest_hold[lane]
-        <= max((old tallies)[member].longest_hold[lane], line.service.max_hold)
-    }
-  }
-
-  // The maximum holds of the departure times themselves, even when no hold is counted.
-  claim every member in 0..tallies.size {
-    every lane in 0..lanes {
-      every number in 0..buses.size {
-        leaves_in_time(buses, member, group.scene(member, lane), number)
-      }
-    }
-  }
 
   simd.enable_gathers()
   members = tallies.size
@@ -800,13 +774,4 @@ pub simd fn serve(
   }
 
   proof all_have_left(stand, old buses, buses, old tallies, tallies, detail)
-  prove every member in 0..members {
-    every lane in 0..lanes {
-      every number in 0..buses.size {
-        leaves_in_time(buses, member, group.scene(member, lane), number)
-      }
-    }
-  } by {
-    reference.every_visit_keeps_the_rules(group.scene(member, lane), number)
-  }
 }

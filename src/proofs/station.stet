@@ -74,27 +74,12 @@ pub spec fn Group.is_after(self, buses: [Departure], tallies: [Tally], detail: D
   }
 }
 
-// Whether a bus leaves once it's ready, or within what its time in line has left of the maximum, or
-// else along with the bus ahead.
-spec fn leaves_in_time(buses: [Departure], member: Member, scene: Scene, number: Int) -> Bool {
-  require 0 <= number < buses.size
-
-  ahead_left = if number > 0 { buses[number - 1].time[member][scene.lane] } else { 0 }
-  visit = scene.visit(number)
-  latest = visit.ready + max(scene.service.max_hold - visit.in_line(), 0)
-  ahead_left <= buses[number].time[member][scene.lane] <= max(latest, ahead_left)
-}
-
 pub spec fn are_within(buses: [Departure], capacity: Int) -> Bool {
   every bus in buses {
     every load in bus.load {
       every lane in 0..lanes { load[lane] <= capacity }
     }
   }
-}
-
-pub spec fn aboard(buses: [Departure], member: Member, lane: Lane) -> Int {
-  buses.sum(bus => Int(bus.load[member][lane]))
 }
 
 spec fn Group.holds(self, member: Int, number: Int) -> Bool {
@@ -800,51 +785,6 @@ proof fn closing(stand: Stand, member: Member, was: Tally, tally: Tally, detail:
   }
 }
 
-// What `serve` claims of one member and lane, from what the reference does.
-proof fn lane_is_served(
-  scene: Scene,
-  member: Member,
-  came: [Departure],
-  went: [Departure],
-  was: Tally,
-  tally: Tally,
-  detail: Detail,
-) {
-  spec lane = scene.lane
-  spec capacity = scene.service.capacity
-
-  require scene.draw.arrivals.add_up(), came.size == scene.draw.legs.size
-  require shows(came, was, detail, member, lane, scene.past),
-    shows(went, tally, detail, member, lane, scene.after())
-
-  claim every number in 0..went.size {
-    went[number].load[member][lane] <= max(capacity, came[number].load[member][lane])
-  }
-
-  claim aboard(came, member, lane) + tally.boarded[lane] - was.boarded[lane]
-    == aboard(went, member, lane) + tally.delivered[lane] - was.delivered[lane]
-  claim tally.longest_hold[lane] <= max(was.longest_hold[lane], scene.service.max_hold)
-
-  reference.station_keeps_the_rules(scene)
-  same_riders(came, member, lane, scene.past.buses)
-  same_riders(went, member, lane, scene.after().buses)
-  prove every number in 0..went.size {
-    went[number].load[member][lane] <= max(capacity, came[number].load[member][lane])
-  } by {
-    reference.every_visit_keeps_the_rules(scene, number)
-  }
-}
-
-pub proof fn same_riders(buses: [Departure], member: Member, lane: Lane, plain: [reference.Bus]) {
-  require buses.size == plain.size,
-    every number in 0..buses.size { buses[number].is_bus(member, lane, plain[number]) }
-  claim aboard(buses, member, lane) == plain.sum(bus => Int(bus.load))
-
-  if buses.size > 0 {
-    same_riders(buses[..buses.size - 1], member, lane, plain[..buses.size - 1])
-  }
-}
-
 proof fn all_have_left(
   stand: Stand,
   came: [Departure],
@@ -862,22 +802,16 @@ proof fn all_have_left(
   require every number in 0..went.size { went[number].is_same_from(came[number], members) }
   require every member in 0..members { stand.is_closed(member, tallies[member], detail) }
 
+  claim group.is_after(went, tallies, detail)
   claim every member in 0..members {
     every lane in 0..lanes {
-      (was, tally) = (were[member], tallies[member])
-      shows(went, tally, detail, member, lane, group.scene(member, lane).after())
-        and aboard(came, member, lane) + tally.boarded[lane] - was.boarded[lane]
-          == aboard(went, member, lane) + tally.delivered[lane] - was.delivered[lane]
-        and tally.longest_hold[lane] <= max(was.longest_hold[lane], group.service.max_hold)
-        and every number in 0..went.size {
-          went[number].load[member][lane]
-            <= max(group.service.capacity, came[number].load[member][lane])
-        }
+      every number in 0..went.size {
+        went[number].load[member][lane]
+          <= max(group.service.capacity, came[number].load[member][lane])
+      }
     }
   } by {
-    scene = group.scene(member, lane)
-
-    lane_is_served(scene, member, came, went, were[member], tallies[member], detail)
+    reference.every_visit_keeps_the_rules(group.scene(member, lane), number)
   }
 
   claim if are_within(came, group.service.capacity) { are_within(went, group.service.capacity) }
