@@ -1,5 +1,9 @@
-// A slow and obvious simulation of one morning, which follows every rider. It shares the random
-// draws with the real one, and none of its code.
+// A slow and obvious simulation of one morning, which follows every rider.
+//
+// The simulator and reference.stet both work with counts and sums of riders, so the proofs would
+// miss a mistake that they share. This model gives each rider their own wait, and so checks what
+// those sums mean. It shares the random draws with the real one, and none of its code. It's slow,
+// so the tests only run it on short corridors.
 import ./batch { Batch }
 import ./holding { Plan, Rule }
 import ./line { Line }

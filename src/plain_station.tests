@@ -1,7 +1,11 @@
-// The plain version of station.stet, which runs one plan at a time.
+// The plain version of station.stet, which runs one plan at a time through every station.
 //
-// Buses never pass each other, so a bus's visit depends only on its own departure from the station
-// before and on the buses ahead of it here. Each `for lane` is one vector operation.
+// It checks the simulator's shortcuts, since it has no groups of plans, branches or boarding table,
+// and forgets no departure. Unlike reference.stet it can be run, and it's quicker than model.tests.
+// So the tests use it for many rival plans, the whole trunk corridor and the end of the day.
+//
+// It calls the real `leaving_time`, `arrived_by` and `time_sums`, so a slip in those is left for
+// model.tests to catch. Its other helpers look like the simulator's, but are copies on purpose.
 import ./batch { Batch }
 import ./holding { Plan, Rule, leaving_time }
 import ./line { Line, Share, share_bits, slot_bits }

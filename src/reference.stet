@@ -2,6 +2,10 @@
 //
 // None of this is compiled. The simulator is proved to do just what it says, so the spec's rules
 // are proved here, where there are no lanes, tables or rival plans.
+//
+// A proof can't show that this is the morning that NOTES.md means. So tests compare the simulator
+// with two more descriptions, model.tests and plain_station.tests. Don't merge any of the three
+// with another or with the simulator, since one slip would then change both sides of a check.
 part proofs/reference
 
 import ./holding { Rule }

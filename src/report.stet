@@ -101,6 +101,7 @@ fn why_nothing_pays(corridor: Corridor, service: Service, least_saving: Duration
     return "No rule clearly pays off while it has to hold at {names}. Try without the always marks."
   }
 
+  // This drops any part of a millisecond, so that it's written like the report's other times.
   least = Duration.from_ms(least_saving.ms())
   "No allowed station clearly saves more than {least} a rider (--least-saving)."
 }

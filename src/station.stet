@@ -83,9 +83,12 @@ data Stand {
   wanting: [[Wanting; lanes]; group_size] = [[0; lanes]; group_size],
   ready: [[Ready; lanes]; group_size] = [[0; lanes]; group_size],
   boarded: [[Riders; lanes]; group_size] = [[0; lanes]; group_size],
-  seen: [[Riders; lanes]; group_size] = [[0; lanes]; group_size],  // Come, when the last bus left.
 
-  // The riders who had come when a bus last left at an earlier time than that one.
+  // Both are kept to count the riders left behind. A bus that leaves later than the one ahead goes
+  // by `seen`, the riders who had come when that one left. But a bus that leaves in the same
+  // millisecond as a rider's own doesn't count, so one that leaves with the bus ahead goes by
+  // `passed`, the riders who had come at the last departure before that millisecond.
+  seen: [[Riders; lanes]; group_size] = [[0; lanes]; group_size],
   passed: [[Riders; lanes]; group_size] = [[0; lanes]; group_size],
 
   scratch: Scratch<group_size> = Scratch.new(),
