@@ -9,13 +9,16 @@ study() { "$PROGRAM" "$project/examples/caracas.csv" --capacity 160 --headway 90
 study > report
 sed -n '/^24 stations/,/^Every rider was delivered/p' "$project/README.md" | diff - report
 
-# So does its example of plans and marks, with the files and the command that it shows.
+# So does its example of plans and marks, with the files and the command that it shows. It only has
+# one table of that report.
 shown() { sed -n "/$1/,/$2/p" "$project/README.md" | grep -v '^```'; }
 shown '^station,berths' '^```' | diff - "$project/examples/marked.csv"
 shown '^plan,station' '^```' | diff - "$project/examples/plans.csv"
 arguments=$(sed -n 's|^    tmp/main \(.* --plans .*\)|\1|p' "$project/README.md")
 (cd "$project" && "$PROGRAM" $arguments) > report
-shown '^6 stations' '^```' | diff - report
+diff "$project/test/marked_report.txt" report
+sed -n '/^Your plan/,/^Mixed/p' report > contest
+shown '^Your plan' '^```' | diff - contest
 
 # Thousands of blank rows and of columns with one heading leave that report as it is.
 clutter() {
@@ -30,12 +33,12 @@ clutter marked.csv
 clutter plans.csv
 "$PROGRAM" $arguments | diff report -
 
-# README.md also shows what's printed for holds in whole steps, but only the middle.
+# README.md's command for holds in whole steps has this in the middle of its report.
 arguments=$(sed -n 's|^    tmp/main \(.* --hold-step .*\)|\1|p' "$project/README.md")
 (cd "$project" && "$PROGRAM" $arguments) > report
 grep -q 'Longest hold: 40s of 45s' report
 sed -n '/^Holds are in steps/,/^Best/p' report > middle
-shown '^Holds are in steps' '^```' | diff - middle
+diff "$project/test/step_report.txt" middle
 
 # A long, busy corridor, with buses that are often full.
 "$PROGRAM" "$project/examples/trunk.csv" --capacity 160 --headway 60s --rush 3h --max-hold 45s \
