@@ -246,6 +246,7 @@ fn Simulator.pass_station(edit self, at: Size, arrivals: Arrivals, legs: [Leg]) 
   }
 
   for group in 0..@tallies.size.ceil_div(group_size) {
+    // The groups before this one have been served, and the rest are still to come.
     invariant @is_passing(at, draw, group)
 
     @serve_group(at, arrivals, legs, has_table, group)

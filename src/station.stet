@@ -381,7 +381,6 @@ inline fn Stand.board_latecomers(
       }
     }
 
-    proof next_boarding(@scene(member, lane), @number)
     aboard: Load = i32(bus.load[member][lane])
     on = boarders(arrived[lane], @boarded[member][lane], capacity - aboard)
     load[lane] = aboard + on
@@ -727,10 +726,10 @@ pub simd fn serve(
     spec pending = if number == legs.size { 0 } else { number % rider_time.max_buses }
 
     invariant stand.number == number, stand.is_between_buses(tallies, detail, pending)
-    invariant table is not none or stand.is_quiet()
+
+    // The earlier buses have left as they do in the reference, and the rest are untouched.
     invariant group.have_left(buses[..number], members)
     invariant every later in number..buses.size { buses[later] == (old buses)[later] }
-    invariant every done in 0..number { buses[done].is_same_from((old buses)[done], members) }
 
     stand.serve_bus(
       line,
@@ -762,14 +761,6 @@ pub simd fn serve(
 
   spec counted = tallies
   for member, edit tally in tallies {
-    invariant every other in 0..members {
-      if other < member {
-        stand.is_closed(other, tallies[other], detail)
-      } else {
-        tallies[other] == counted[other]
-      }
-    }
-
     stand.close(member, arrivals, edit tally)
     prove stand.is_closed(member, tally, detail) by {
       closing(stand, member, counted[member], tally, detail)

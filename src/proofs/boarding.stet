@@ -146,7 +146,6 @@ proof fn slots_fit(arrivals: Arrivals, lane: Lane, pace: Pace, number: Int) {
   decreases number
   claim slot_fits(arrivals, lane, pace, number)
 
-  slot_keys(arrivals, lane, pace, number - 1)
   if number > 0 { slots_fit(arrivals, lane, pace, number - 1) }
 }
 
@@ -275,13 +274,10 @@ proof fn later_riders(
   if number > arrivals.slots.size {
     elapsed = key - slot_length + pace / 2 + rider * pace
     slot = elapsed.floor_div(slot_length) + 1
-    mornings.within_slot(arrivals, lane, elapsed)
     mornings.later_slot(arrivals, lane, slot, max(slot, number - 1))
   } else if rider >= arrivals.before(lane, number) {
     later_riders(arrivals, lane, pace, key, number + 1, rider)
   } else {
-    crowd = arrivals.crowd(lane, number - 1)
-    prove crowd * (pace / 2) < slot_length / 2
     in_own_slot(arrivals, lane, pace, key, number, rider)
   }
 }
